@@ -1,0 +1,19 @@
+# Notes
+
+## Open questions about the spec
+- **What does a won auction cost?** The spec only says that it's never more than the bid. Here it
+  costs the competing price, as in a second-price auction, and a bid that equals that price wins.
+  On a marketplace that charges the bid itself, the spending here would be too low.
+- **Which settings are best?** Here, those with the highest expected profit. So the budget is kept
+  for the evening when evening shoppers earn more, and may be spent early when they don't.
+- **What if the best strategy only breaks even?** The spec covers strategies that lose money. Here
+  the ads stay off unless one is expected to gain something.
+
+## Rules that must always hold
+1. I never spend more than my budget, by even one rupiah.
+2. An auction that I win never costs me more than I bid.
+3. The spending that I'm shown for a strategy is exactly what a plain replay of it gives.
+4. If every strategy is expected to lose money, I'm told to leave the ads off.
+5. No strategy that was tried would have earned me more than the one that I'm advised to run.
+6. My hours add up to my day, and each auction is counted once: as won, or as missed for one reason.
+7. My bid only goes up when I'm behind plan, and only goes down when I'm ahead of it.
