@@ -1,0 +1,39 @@
+// What a replay is given: a day of auctions, and the merchant who bids in them.
+
+pub const hours_per_day = 24
+pub const seconds_per_hour = 3600
+
+// The chance of a sale that's sure to happen. Chances are whole millionths, so that every sum is
+// exact, and the same in whatever order it's added up.
+pub const certain = 1_000_000
+
+// The limit is the largest power of ten whose product with a Chance fits in 64 bits.
+pub type Rupiah = Int where 0 <= it <= 1_000_000_000_000
+pub type Chance = Int where 0 <= it <= certain
+pub type SecondOfDay = Int where 0 <= it < hours_per_day * seconds_per_hour
+
+pub data Auction {
+  second: SecondOfDay,  // Since midnight, by the shop's clock.
+  price: Rupiah,        // The highest competing bid, which is what winning costs.
+  sale_chance: Chance,  // How likely the ad is to sell one item, in millionths.
+}
+
+pub fn Auction.hour(self) -> Int { @second / seconds_per_hour }
+
+pub data Merchant { budget: Rupiah, profit_per_item: Rupiah }
+
+// One day's auctions, in the order that they were held.
+pub type Day { pub readonly auctions: List<Auction> }
+  claim is_in_order(@auctions)
+
+// Takes a log in any order. Auctions in the same second stay in the log's order.
+pub fn Day.new(take log: List<Auction>) -> Day {
+  claim is_permutation(result.auctions, old log)
+
+  if not is_in_order(log) { log.sort_by_int(auction => auction.second) }
+  Day { auctions: log }
+}
+
+fn is_in_order(auctions: [Auction]) -> Bool {
+  every i in 1..auctions.size { auctions[i - 1].second <= auctions[i].second }
+}
