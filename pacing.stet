@@ -4,6 +4,9 @@
 pub module
 
 import ./engine/market
+import ./engine/plan
+
+pub type Review = plan.Review
 
 pub type Rupiah = market.Rupiah
 pub type Chance = market.Chance
@@ -11,3 +14,4 @@ pub type SecondOfDay = market.SecondOfDay
 pub type Auction = market.Auction
 pub type Merchant = market.Merchant
 pub type Day = market.Day
+pub type Plan = plan.Plan

@@ -1,0 +1,40 @@
+// How a merchant means to spread the budget over the day.
+
+import ./market { Day, Rupiah, hours_per_day, seconds_per_hour }
+
+// Spending is compared with the plan every five minutes, starting at midnight.
+pub const reviews_per_hour = 12
+pub const reviews_per_day = hours_per_day * reviews_per_hour
+pub const seconds_per_review = seconds_per_hour / reviews_per_hour
+
+// Review 0 is at the start of the day, and the last one is at its end.
+pub type Review = Int where 0 <= it <= reviews_per_day
+
+// Each hour gets a share of the budget in proportion to its weight, and spreads it evenly.
+pub data Plan { weights: [Size; hours_per_day] } where weights.any(weight => weight > 0)
+
+// Plans the same spending in every hour.
+pub fn Plan.even() -> Plan { Plan { weights: [1; hours_per_day] } }
+
+// Plans to spend as the day's likely sales arrive, or evenly if it has no chance of any.
+pub fn Plan.following_shoppers(day: Day) -> Plan {
+  var weights: [Size; hours_per_day] = [0; hours_per_day]
+  for auction in day.auctions { weights[auction.hour()] += auction.sale_chance }
+  if weights.any(weight => weight > 0) { Plan { weights } } else { Plan.even() }
+}
+
+// Returns how much of the budget should be spent by a review, rounded down.
+pub fn Plan.due_by(self, review: Review, budget: Rupiah) -> Rupiah {
+  claim result <= budget
+  claim if review == 0 { result == 0 }
+  claim if review == reviews_per_day { result == budget }
+
+  var so_far: i128 = 0, whole: i128 = 0
+  for hour, weight in @weights {
+    elapsed = (review - hour * reviews_per_hour).clamp(0, reviews_per_hour)
+    so_far += weight * elapsed
+    whole += weight * reviews_per_hour
+  }
+
+  Int(so_far * budget / whole)
+}

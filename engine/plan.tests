@@ -1,0 +1,34 @@
+import ./market { Auction }
+
+test "an even plan spends at one pace all day" {
+  expect [0, 1, 12, 144, 288].map(review => Plan.even().due_by(review, 288_000))
+    == [0, 1000, 12_000, 144_000, 288_000]
+}
+
+test "a plan that follows shoppers keeps the budget for the hours when they buy" {
+  plan = Plan.following_shoppers(Day.new([
+    Auction { second: 9 * 3600, price: 700, sale_chance: 10_000 },
+    Auction { second: 20 * 3600, price: 100, sale_chance: 20_000 },
+    Auction { second: 21 * 3600 - 1, price: 100, sale_chance: 10_000 },
+  ]))
+
+  expect plan.due_by(9 * 12, 1000) == 0
+  expect plan.due_by(9 * 12 + 6, 1000) == 125
+  expect plan.due_by(20 * 12, 1000) == 250
+  expect plan.due_by(20 * 12 + 1, 1000) == 312  // Rounded down from 312.5.
+  expect plan.due_by(21 * 12, 1000) == 1000
+}
+
+test "a day with no chance of a sale gets an even plan" {
+  expect Plan.following_shoppers(Day.new([])) == Plan.even()
+  expect Plan.following_shoppers(Day.new([Auction { second: 0, price: 5, sale_chance: 0 }]))
+    == Plan.even()
+}
+
+test "the largest weights and budget don't overflow" {
+  expect Plan { weights: [1 << 56; 24] }.due_by(144, 1_000_000_000_000) == 500_000_000_000
+}
+
+test "what's due never falls" (plan: Plan, budget: Rupiah) {
+  expect List.filled_by(289, review => plan.due_by(review, budget)).is_sorted()
+}
