@@ -5,6 +5,8 @@ pub module
 
 import ./engine/market
 import ./engine/plan
+import ./engine/strategy
+import ./engine/bidding
 
 pub type Review = plan.Review
 
@@ -15,3 +17,12 @@ pub type Auction = market.Auction
 pub type Merchant = market.Merchant
 pub type Day = market.Day
 pub type Plan = plan.Plan
+pub type Strategy = strategy.Strategy
+pub type Decision = bidding.Decision
+pub type Outcome = bidding.Outcome
+pub type Reason = bidding.Reason
+
+// Replays one strategy, and returns its bid and the outcome in each of `day.auctions`.
+pub fn decisions(day: Day, merchant: Merchant, strategy: Strategy) -> List<Decision> {
+  bidding.decisions(day, merchant.budget, strategy)
+}
