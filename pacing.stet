@@ -11,6 +11,7 @@ import ./engine/bidding
 pub type Review = plan.Review
 
 pub type Rupiah = market.Rupiah
+pub type Sales = market.Sales
 pub type Chance = market.Chance
 pub type SecondOfDay = market.SecondOfDay
 pub type Auction = market.Auction

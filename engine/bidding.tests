@@ -2,9 +2,7 @@ import ./market { SecondOfDay }
 import ./plan { Plan }
 
 // With one chance in ten, the bid in an auction is a tenth of the bid per sale.
-fn at(second: SecondOfDay, price: Rupiah) -> Auction {
-  Auction { second, price, sale_chance: 100_000 }
-}
+fn at(second: SecondOfDay, price: Rupiah) -> Auction { Auction { second, price, sale_chance: 0.1 } }
 
 fn from_5000(step: Rupiah) -> Strategy {
   Strategy { plan: Plan.even(), opening_bid: 5000, highest_bid: 8000, step }

@@ -3,19 +3,20 @@
 pub const hours_per_day = 24
 pub const seconds_per_hour = 3600
 
-// The chance of a sale that's sure to happen. Chances are whole millionths, so that every sum is
-// exact, and the same in whatever order it's added up.
-pub const certain = 1_000_000
+// A number of sales that can be expected. It's kept in millionths and not as a float, so that every
+// sum is exact, and the same in whatever order it's added up.
+pub type Sales = Decimal(6)
+pub const units_per_sale = 1_000_000
+pub type Chance = Sales where 0 <= it <= 1
 
-// The limit is the largest power of ten whose product with a Chance fits in 64 bits.
+// The limit is the largest power of ten whose product with a Chance's units fits in 64 bits.
 pub type Rupiah = Int where 0 <= it <= 1_000_000_000_000
-pub type Chance = Int where 0 <= it <= certain
 pub type SecondOfDay = Int where 0 <= it < hours_per_day * seconds_per_hour
 
 pub data Auction {
   second: SecondOfDay,  // Since midnight, by the shop's clock.
   price: Rupiah,        // The highest competing bid, which is what winning costs.
-  sale_chance: Chance,  // How likely the ad is to sell one item, in millionths.
+  sale_chance: Chance,  // How likely the ad is to sell one item, such as 0.025.
 }
 
 pub fn Auction.hour(self) -> Int { @second / seconds_per_hour }

@@ -7,9 +7,9 @@ test "an even plan spends at one pace all day" {
 
 test "a plan that follows shoppers keeps the budget for the hours when they buy" {
   plan = Plan.following_shoppers(Day.new([
-    Auction { second: 9 * 3600, price: 700, sale_chance: 10_000 },
-    Auction { second: 20 * 3600, price: 100, sale_chance: 20_000 },
-    Auction { second: 21 * 3600 - 1, price: 100, sale_chance: 10_000 },
+    Auction { second: 9 * 3600, price: 700, sale_chance: 0.01 },
+    Auction { second: 20 * 3600, price: 100, sale_chance: 0.02 },
+    Auction { second: 21 * 3600 - 1, price: 100, sale_chance: 0.01 },
   ]))
 
   expect plan.due_by(9 * 12, 1000) == 0

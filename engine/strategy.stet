@@ -3,7 +3,7 @@
 // A strategy keeps a bid per sale, which is what it would pay for a sale that's certain. Its bid in
 // an auction is that times the auction's chance of a sale.
 
-import ./market { Chance, Rupiah, certain }
+import ./market { Chance, Rupiah, units_per_sale }
 import ./plan { Plan }
 
 pub data Strategy {
@@ -27,7 +27,7 @@ pub fn Strategy.reviewed_bid(self, bid_per_sale: Rupiah, spent: Rupiah, due: Rup
 
 // Returns what a bid per sale comes to in one auction, rounded down.
 pub fn bid_for(bid_per_sale: Rupiah, sale_chance: Chance) -> Rupiah {
-  claim result * certain <= bid_per_sale * sale_chance < (result + 1) * certain
+  claim 0 <= bid_per_sale * sale_chance.units - result * units_per_sale < units_per_sale
 
-  bid_per_sale * sale_chance / certain
+  bid_per_sale * sale_chance.units / units_per_sale
 }

@@ -13,8 +13,8 @@ test reviewed {
 }
 
 test bid_for {
-  40_000, 25_000               => 1000
-  39_999, 25_000               => 999
-  40_000, 0                    => 0
-  1_000_000_000_000, 1_000_000 => 1_000_000_000_000
+  40_000, 0.025        => 1000
+  39_999, 0.025        => 999
+  40_000, 0            => 0
+  1_000_000_000_000, 1 => 1_000_000_000_000
 }
