@@ -5,6 +5,7 @@ pub module
 
 import ./engine/market
 import ./engine/plan
+import ./engine/report
 import ./engine/strategy
 import ./engine/bidding
 
@@ -22,8 +23,15 @@ pub type Strategy = strategy.Strategy
 pub type Decision = bidding.Decision
 pub type Outcome = bidding.Outcome
 pub type Reason = bidding.Reason
+pub type Tally = report.Tally
+pub type Report = report.Report
 
 // Replays one strategy, and returns its bid and the outcome in each of `day.auctions`.
 pub fn decisions(day: Day, merchant: Merchant, strategy: Strategy) -> List<Decision> {
   bidding.decisions(day, merchant.budget, strategy)
+}
+
+// Replays one strategy, and returns its hourly spending and the reasons that it missed auctions.
+pub fn replay(day: Day, merchant: Merchant, strategy: Strategy) -> Report {
+  report.replay(day, merchant, strategy)
 }

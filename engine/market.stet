@@ -23,6 +23,14 @@ pub fn Auction.hour(self) -> Int { @second / seconds_per_hour }
 
 pub data Merchant { budget: Rupiah, profit_per_item: Rupiah }
 
+// Returns the profit on the sales, less what the ads cost. It's rounded down to a whole rupiah, so
+// the smallest loss still shows as one.
+pub fn Merchant.expected_profit(self, sales: Sales, spent: Int) -> i128 {
+  claim 0 <= sales.units * @profit_per_item - (result + spent) * units_per_sale < units_per_sale
+
+  (i128(sales.units) * @profit_per_item).floor_div(units_per_sale) - spent
+}
+
 // One day's auctions, in the order that they were held.
 pub type Day { pub readonly auctions: List<Auction> }
   claim is_in_order(@auctions)

@@ -38,3 +38,14 @@ pub fn Plan.due_by(self, review: Review, budget: Rupiah) -> Rupiah {
 
   Int(so_far * budget / whole)
 }
+
+// Returns how much of the budget falls due in each hour.
+pub fn Plan.by_hour(self, budget: Rupiah) -> [Rupiah; hours_per_day] {
+  var amounts: [Rupiah; hours_per_day] = [0; hours_per_day]
+  for hour in 0..hours_per_day {
+    start = hour * reviews_per_hour
+    amounts[hour] = @due_by(start + reviews_per_hour, budget) - @due_by(start, budget)
+  }
+
+  amounts
+}

@@ -32,3 +32,7 @@ test "the largest weights and budget don't overflow" {
 test "what's due never falls" (plan: Plan, budget: Rupiah) {
   expect List.filled_by(289, review => plan.due_by(review, budget)).is_sorted()
 }
+
+test "the hours share out the whole budget" (plan: Plan, budget: Rupiah) {
+  expect plan.by_hour(budget).sum() == budget
+}
