@@ -6,6 +6,7 @@ pub module
 import ./engine/market
 import ./engine/plan
 import ./engine/report
+import ./engine/scores
 import ./engine/strategy
 import ./engine/bidding
 
@@ -25,6 +26,7 @@ pub type Outcome = bidding.Outcome
 pub type Reason = bidding.Reason
 pub type Tally = report.Tally
 pub type Report = report.Report
+pub type Score = scores.Score
 
 // Replays one strategy, and returns its bid and the outcome in each of `day.auctions`.
 pub fn decisions(day: Day, merchant: Merchant, strategy: Strategy) -> List<Decision> {
@@ -34,4 +36,33 @@ pub fn decisions(day: Day, merchant: Merchant, strategy: Strategy) -> List<Decis
 // Replays one strategy, and returns its hourly spending and the reasons that it missed auctions.
 pub fn replay(day: Day, merchant: Merchant, strategy: Strategy) -> Report {
   report.replay(day, merchant, strategy)
+}
+
+// Replays every strategy, and returns their scores in the same order.
+pub fn score_all(day: Day, merchant: Merchant, strategies: [Strategy]) -> List<Score> {
+  scores.plain_scores(day, merchant, strategies)
+}
+
+// Both cases hold the best strategy's report. With the ads off, it shows why that didn't pay.
+pub type Advice = run_ads(Report) | leave_ads_off(Report)
+
+// Advises the strategy with the highest expected profit, unless it wouldn't gain even one rupiah.
+pub fn advise_among(day: Day, merchant: Merchant, strategies: [Strategy]) -> Advice {
+  require not strategies.is_empty()
+  claim match result {
+    :run_ads(best) => best.expected_profit > 0 and best.total.spent <= merchant.budget
+    :leave_ads_off(best) => best.expected_profit <= 0 and best.total.spent <= merchant.budget
+  }
+
+  claim if result is :run_ads(best) {
+    any tried in strategies { best == replay(day, merchant, tried) }
+  }
+
+  claim if every tried in strategies { replay(day, merchant, tried).expected_profit < 0 } {
+    result is :leave_ads_off(_)
+  }
+
+  best_at = scores.find_best(score_all(day, merchant, strategies))
+  winner = replay(day, merchant, strategies[best_at])
+  if winner.expected_profit > 0 { :run_ads(winner) } else { :leave_ads_off(winner) }
 }

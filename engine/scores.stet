@@ -1,0 +1,45 @@
+// The little that's needed to rank a strategy, and the plain way to work it out.
+
+import ./market { Day, Merchant, Sales }
+import ./report { Report, replay }
+import ./strategy { Strategy }
+
+pub data Score { spent: Int, expected_sales: Sales, expected_profit: i128 }
+
+pub fn Score.of(report: Report) -> Score {
+  Score {
+    spent: report.total.spent,
+    expected_sales: report.total.expected_sales,
+    expected_profit: report.expected_profit,
+  }
+}
+
+// Replays the strategies one at a time.
+pub fn plain_scores(day: Day, merchant: Merchant, strategies: [Strategy]) -> List<Score> {
+  strategies.map(strategy => Score.of(replay(day, merchant, strategy)))
+}
+
+// Finds the highest expected profit. In a tie, the score that risks less money wins, and then the
+// earlier one.
+pub fn find_best(scores: [Score]) -> Size {
+  require not scores.is_empty()
+  claim result < scores.size
+  claim every other in scores { other.expected_profit <= scores[result].expected_profit }
+  claim every at, other in scores {
+    if other.expected_profit == scores[result].expected_profit {
+      (scores[result].spent, result) <= (other.spent, at)
+    }
+  }
+
+  var best: Size = 0
+  for at, score in scores {
+    if score.is_better_than(scores[best]) { best = at }
+  }
+
+  best
+}
+
+fn Score.is_better_than(self, other: Score) -> Bool {
+  if @expected_profit == other.expected_profit { return @spent < other.spent }
+  @expected_profit > other.expected_profit
+}
