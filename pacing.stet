@@ -9,6 +9,7 @@ import ./engine/report
 import ./engine/scores
 import ./engine/strategy
 import ./engine/bidding
+import ./engine/candidates
 
 pub type Review = plan.Review
 
@@ -45,6 +46,16 @@ pub fn score_all(day: Day, merchant: Merchant, strategies: [Strategy]) -> List<S
 
 // Both cases hold the best strategy's report. With the ads off, it shows why that didn't pay.
 pub type Advice = run_ads(Report) | leave_ads_off(Report)
+
+// Returns 512 strategies that suit the merchant's profit per item and the day's shoppers.
+pub fn usual_strategies(day: Day, merchant: Merchant) -> List<Strategy> {
+  candidates.usual_strategies(day, merchant)
+}
+
+// Advises the best of the usual strategies, or leaving the ads off.
+pub fn advise(day: Day, merchant: Merchant) -> Advice {
+  advise_among(day, merchant, usual_strategies(day, merchant))
+}
 
 // Advises the strategy with the highest expected profit, unless it wouldn't gain even one rupiah.
 pub fn advise_among(day: Day, merchant: Merchant, strategies: [Strategy]) -> Advice {

@@ -38,3 +38,28 @@ test "a tie goes to the strategy that spends less, and then to the first" {
   advice = advise_among(day, Merchant { ..shop, budget: 5000 }, [10_000, 4000, 3000].map(fixed))
   expect advice is :run_ads(best) and best.strategy == fixed(4000)
 }
+
+test "there are 512 usual strategies, and each can move its bid" {
+  // With a profit much below this, the smallest steps round up to the same Rp 1.
+  strategies = usual_strategies(Day.new([at(9, 300)]), Merchant { ..shop, profit_per_item: 40_000 })
+  expect strategies.size == 512 and Set.of(strategies).size == 512
+
+  small = usual_strategies(Day.new([]), Merchant { ..shop, profit_per_item: 1 })
+  expect small.all(strategy => strategy.step == 1)
+}
+
+test "a usual strategy holds back in a dear morning, and buys a cheap evening" {
+  day = Day.new([at(8, 800), at(9, 800), at(19, 250), at(20, 250), at(21, 250), at(22, 250)])
+  expect advise(day, shop) is :run_ads(best)
+    and best.expected_profit == 3000
+    and best.hours[19..23].all(hour => hour.spent == 250)
+}
+
+test "the ads stay off with no auctions, no budget, no profit or no fair price" {
+  day = Day.new([at(9, 300)])
+  expect advise(Day.new([]), shop) is :leave_ads_off(_)
+  expect advise(day, Merchant { ..shop, budget: 0 }) is :leave_ads_off(_)
+  expect advise(day, Merchant { ..shop, profit_per_item: 0 }) is :leave_ads_off(_)
+  expect advise(Day.new([at(9, 1001)]), shop) is :leave_ads_off(best)
+    and best.total.too_expensive == 1
+}
