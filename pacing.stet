@@ -3,6 +3,7 @@
 
 pub module
 
+import ./engine/lanes
 import ./engine/market
 import ./engine/plan
 import ./engine/report
@@ -41,7 +42,7 @@ pub fn replay(day: Day, merchant: Merchant, strategy: Strategy) -> Report {
 
 // Replays every strategy, and returns their scores in the same order.
 pub fn score_all(day: Day, merchant: Merchant, strategies: [Strategy]) -> List<Score> {
-  scores.plain_scores(day, merchant, strategies)
+  lanes.fast_scores(day, merchant, strategies)
 }
 
 // Both cases hold the best strategy's report. With the ads off, it shows why that didn't pay.

@@ -1,0 +1,47 @@
+import ./strategy { bid_for }
+
+fn fixed(bid: Rupiah) -> Strategy {
+  Strategy { plan: Plan.even(), opening_bid: bid, highest_bid: bid, step: 0 }
+}
+
+test "the least winning bid wins, and one rupiah less doesn't" (auction: Auction) {
+  largest = 1_000_000_000_000
+  if least_winning_bid(auction) is some(bid) and bid <= largest {
+    expect bid_for(bid, auction.sale_chance) >= auction.price
+    expect bid == 0 or bid_for(bid - 1, auction.sale_chance) < auction.price
+  } else {
+    expect bid_for(largest, auction.sale_chance) < auction.price
+  }
+}
+
+test "each strategy gets its own score, however full the last group is" {
+  day = Day.new(List.filled_by(70, at => Auction { second: at, price: 1 + at, sale_chance: 1 }))
+  count = each(0, 1, lanes - 1, lanes, lanes + 1, 2 * lanes + 1)
+  scores = fast_scores(
+    day,
+    Merchant { budget: 9999, profit_per_item: 0 },
+    List.filled_by(count, bid => fixed(bid)),
+  )
+  expect scores.map(score => score.spent) == List.filled_by(count, bid => bid * (bid + 1) / 2)
+}
+
+test "a rush of sure sales between two reviews doesn't overflow a lane" {
+  day = Day.new(List.filled(9000, Auction { second: 70_000, price: 1, sale_chance: 1 }))
+  expect fast_scores(day, Merchant { budget: 8999, profit_per_item: 3 }, [fixed(1)])
+    == [Score { spent: 8999, expected_sales: 8999, expected_profit: 2 * 8999 }]
+}
+
+test "amounts at the edge of a lane are spent to the last rupiah" {
+  edge = each(2_147_483_646, 2_147_483_647, 2_147_483_648, 1_000_000_000_000)
+  prices = [edge - 1, 2, edge, 1, 1]
+  day = Day.new(prices.map(price => Auction { second: 600, price, sale_chance: 1 }))
+  leaper = Strategy {
+    plan: Plan.even(),
+    opening_bid: 1,
+    highest_bid: edge,
+    step: 1_000_000_000_000,
+  }
+
+  expect fast_scores(day, Merchant { budget: edge, profit_per_item: edge }, [leaper])
+    == [Score { spent: edge, expected_sales: 2, expected_profit: edge }]
+}
