@@ -3,6 +3,7 @@
 // What doesn't depend on the strategy is worked out once. Above all, each auction is turned into
 // the least bid per sale that wins it, so a lane only compares and adds, and never multiplies.
 
+import masks
 import parallel
 import ./market { Auction, Day, Merchant, Rupiah, Sales, units_per_sale }
 import ./plan { Plan, reviews_per_day, seconds_per_review }
@@ -16,8 +17,12 @@ const lanes = 32
 type Amount = i32 where it >= 0
 
 // A lane adds up chances in 32 bits, which have room for this many sure sales.
-const auctions_per_batch = 4096
+const lots_per_batch = 4096
 
+// Lots are screened in blocks, with a bit of a mask for each.
+const lots_per_block = 64
+
+// Money that doesn't fit in a lane, from Rp 2,147,483,648 up, gets the plain replay.
 pub fn fast_scores(day: Day, merchant: Merchant, strategies: [Strategy]) -> List<Score> {
   tested claim same as plain_scores
 
@@ -28,34 +33,43 @@ pub fn fast_scores(day: Day, merchant: Merchant, strategies: [Strategy]) -> List
 
   lots = Lots.of(day, merchant.budget, top_bid)
   schedules = Schedules.of(strategies, merchant.budget)
-  parallel
-    .filled_by(strategies.size.ceil_div(lanes), number => {
-      start = number * lanes
-      end = min(start + lanes, strategies.size)
-      var group = Group.of(strategies[start..end], schedules.positions[start..end], merchant.budget)
-      group.run(lots, schedules.left_by_review)
-      List.filled_by(end - start, lane => group.score(lane, merchant))
-    })
-    .flatten()
+  groups = parallel.filled_by(strategies.size.ceil_div(lanes), number => {
+    start = number * lanes
+    end = min(start + lanes, strategies.size)
+    var group = Group.of(strategies[start..end], schedules.positions[start..end], merchant.budget)
+    group.run(lots, schedules.left_by_review)
+    List.filled_by(end - start, lane => group.score(lane, merchant))
+  })
+
+  groups.flatten()
 }
 
-// An auction that some strategy might win.
-data Lot { least_bid: Amount, price: Amount, chance_units: u32 }
-
-// `counts` says how many of the lots come between each review and the next.
-data Lots { all: List<Lot>, counts: [Size; reviews_per_day] }
+// The auctions that some strategy might win, in columns. Each column ends with a block of padding,
+// so that a whole block can be read from any lot.
+data Lots {
+  least_bids: List<Amount> = [],
+  prices: List<Amount> = [],
+  chance_units: List<u32> = [],
+  counts: [Size; reviews_per_day] = [0; reviews_per_day],  // From each review until the next.
+}
 
 fn Lots.of(day: Day, budget: Rupiah, top_bid: Rupiah) -> Lots {
-  var lots = Lots { all: [], counts: [0; reviews_per_day] }
+  var lots = Lots {}
   for auction in day.auctions {
     if auction.price <= budget and least_winning_bid(auction) is some(bid) and bid <= top_bid {
-      chance_units = u32(auction.sale_chance.units)
-      lots.all.push(Lot { least_bid: i32(bid), price: i32(auction.price), chance_units })
+      lots.push(i32(bid), i32(auction.price), u32(auction.sale_chance.units))
       lots.counts[auction.second / seconds_per_review] += 1
     }
   }
 
+  for _ in 0..lots_per_block { lots.push(0, 0, 0) }
   lots
+}
+
+fn Lots.push(edit self, least_bid: Amount, price: Amount, chance_units: u32) {
+  @least_bids.push(least_bid)
+  @prices.push(price)
+  @chance_units.push(chance_units)
 }
 
 // Returns the least bid per sale whose `bid_for` reaches the price, or none if no bid does.
@@ -112,8 +126,12 @@ simd fn Group.run(edit self, lots: Lots, schedules: [Schedule]) {
   var start = 0
   for review, count in lots.counts {
     @review(schedules, review)
-    for batch in lots.all[start..start + count].chunks(auctions_per_batch) { @bid_on(batch) }
-    start += count
+    end = start + count
+    for batch in start..end by lots_per_batch {
+      @bid_on(lots, batch, min(batch + lots_per_batch, end))
+    }
+
+    start = end
   }
 }
 
@@ -121,6 +139,7 @@ inline fn Group.review(edit self, schedules: [Schedule], review: Size) {
   var planned: [Amount; lanes] = [0; lanes]
   for k in 0..lanes { planned[k] = schedules[@schedule[k]][review] }
   for k in 0..lanes {
+    // The limit comes before the step, so that their sum fits in the lane.
     raised = min(@bid[k], @highest_bid[k] - @step[k]) + @step[k]
     lowered = max(@bid[k] - @step[k], 0)
     @bid[k] = if @left[k] > planned[k] {
@@ -133,13 +152,33 @@ inline fn Group.review(edit self, schedules: [Schedule], review: Size) {
   }
 }
 
-inline fn Group.bid_on(edit self, batch: [Lot]) {
+inline fn Group.bid_on(edit self, lots: Lots, start: Size, end: Size) {
   var bid = @bid, left = @left, gained = [u32(0); lanes]
-  for lot in batch {
-    for k in 0..lanes {
-      wins = (lot.least_bid <= bid[k]) & (lot.price <= left[k])
-      left[k] = if wins { left[k] - lot.price } else { left[k] }
-      gained[k] +%= if wins { lot.chance_units } else { 0 }  // A batch is too short to wrap.
+
+  // A small budget buys few of the lots, so most are beyond every lane, and can be passed over.
+  var top_bid: Amount = 0, most_left: Amount = 0
+  for k in 0..lanes { top_bid = max(top_bid, bid[k]) }
+  for k in 0..lanes { most_left = max(most_left, left[k]) }
+
+  for block in start..end by lots_per_block {
+    least_bids = lots.least_bids[block..block + lots_per_block]
+    prices = lots.prices[block..block + lots_per_block]
+    chance_units = lots.chance_units[block..block + lots_per_block]
+
+    var in_reach = masks.bitmask_x64(at => (least_bids[at] <= top_bid) & (prices[at] <= most_left))
+
+    // The last block may run on into the next period's lots.
+    in_reach &= u64.max_value() >> max(block + lots_per_block - end, 0)
+
+    while in_reach != 0 {
+      at = masks.first_set_bit(in_reach)
+      in_reach = masks.clear_first_set_bit(in_reach)
+      (least_bid, price, chance) = (least_bids[at], prices[at], chance_units[at])
+      for k in 0..lanes {
+        misses = (least_bid > bid[k]) | (price > left[k])
+        left[k] -= if misses { 0 } else { price }
+        gained[k] +%= if misses { 0 } else { chance }  // A batch is too short to wrap.
+      }
     }
   }
 

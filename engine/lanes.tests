@@ -45,3 +45,15 @@ test "amounts at the edge of a lane are spent to the last rupiah" {
   expect fast_scores(day, Merchant { budget: edge, profit_per_item: edge }, [leaper])
     == [Score { spent: edge, expected_sales: 2, expected_profit: edge }]
 }
+
+test "a lot is bid on in its own period only, wherever that ends in a block" {
+  early = each(1, lots_per_block - 1, lots_per_block, lots_per_block + 1, lots_per_batch + 1)
+  day = Day.new(List.filled_by(early + 3, at => {
+    Auction { second: if at < early { 299 } else { 300 }, price: 1, sale_chance: 1 }
+  }))
+
+  // This is ahead of plan after its first win, so it stops bidding at the next review.
+  quitter = Strategy { ..fixed(1), step: 1 }
+  scores = fast_scores(day, Merchant { budget: early + 3, profit_per_item: 0 }, [quitter, fixed(1)])
+  expect scores.map(score => score.spent) == [early, early + 3]
+}
