@@ -32,8 +32,7 @@ pub fn Merchant.expected_profit(self, sales: Sales, spent: Int) -> i128 {
 }
 
 // One day's auctions, in the order that they were held.
-pub type Day { pub readonly auctions: List<Auction> }
-  claim is_in_order(@auctions)
+pub type Day { pub readonly auctions: List<Auction> } where is_in_order(auctions)
 
 // Takes a log in any order. Auctions in the same second stay in the log's order.
 pub fn Day.new(take log: List<Auction>) -> Day {
