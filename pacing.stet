@@ -74,7 +74,11 @@ pub fn advise_among(day: Day, merchant: Merchant, strategies: [Strategy]) -> Adv
     result is :leave_ads_off(_)
   }
 
-  best_at = scores.find_best(score_all(day, merchant, strategies))
+  all_scores = score_all(day, merchant, strategies)
+  best_at = scores.find_best(all_scores)
+
+  // The lanes only choose the winner. Every figure that the merchant sees is from a plain replay.
   winner = replay(day, merchant, strategies[best_at])
+  if Score.of(winner) != all_scores[best_at] { panic("the lanes disagree with the plain replay") }
   if winner.expected_profit > 0 { :run_ads(winner) } else { :leave_ads_off(winner) }
 }

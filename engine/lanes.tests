@@ -57,3 +57,15 @@ test "a lot is bid on in its own period only, wherever that ends in a block" {
   scores = fast_scores(day, Merchant { budget: early + 3, profit_per_item: 0 }, [quitter, fixed(1)])
   expect scores.map(score => score.spent) == [early, early + 3]
 }
+
+test "a free auction is won with no bid and no budget, and a hopeless one never is" {
+  day = Day.new([
+    Auction { second: 0, price: 0, sale_chance: 0 },
+    Auction { second: 1, price: 0, sale_chance: 0.5 },
+    Auction { second: 2, price: 1, sale_chance: 0 },
+  ])
+
+  free = Score { spent: 0, expected_sales: 0.5, expected_profit: 5 }
+  merchant = Merchant { budget: each(0, 100), profit_per_item: 10 }
+  expect fast_scores(day, merchant, [fixed(0), fixed(2_147_483_647)]) == [free, free]
+}
