@@ -32,11 +32,18 @@ pub type Score = scores.Score
 
 // Replays one strategy, and returns its bid and the outcome in each of `day.auctions`.
 pub fn decisions(day: Day, merchant: Merchant, strategy: Strategy) -> List<Decision> {
+  claim result.size == day.auctions.size
+  claim every decision in result {
+    if decision.outcome is :won(cost) { cost <= decision.bid }
+  }
+
   bidding.decisions(day, merchant.budget, strategy)
 }
 
 // Replays one strategy, and returns its hourly spending and the reasons that it missed auctions.
 pub fn replay(day: Day, merchant: Merchant, strategy: Strategy) -> Report {
+  claim result.total.spent <= merchant.budget
+
   report.replay(day, merchant, strategy)
 }
 
@@ -55,6 +62,10 @@ pub fn usual_strategies(day: Day, merchant: Merchant) -> List<Strategy> {
 
 // Advises the best of the usual strategies, or leaving the ads off.
 pub fn advise(day: Day, merchant: Merchant) -> Advice {
+  claim if result is :run_ads(best) {
+    best.expected_profit > 0 and best.total.spent <= merchant.budget
+  }
+
   advise_among(day, merchant, usual_strategies(day, merchant))
 }
 

@@ -1,6 +1,6 @@
 // The plain replay: one strategy bids its way through a day, an auction at a time.
 
-import ./market { Auction, Day, Rupiah }
+import ./market { Auction, Day, Rupiah, units_per_sale }
 import ./plan { Review, seconds_per_review }
 import ./strategy { Strategy, bid_for }
 
@@ -27,10 +27,14 @@ pub fn decisions(day: Day, budget: Rupiah, strategy: Strategy) -> List<Decision>
   claim result.size == day.auctions.size
   claim result.sum(decision => decision.cost()) <= budget
   claim every at, decision in result { is_fair(decision, day.auctions[at]) }
+  claim every at, decision in result { is_within(decision, day.auctions[at], strategy.highest_bid) }
 
   var decided = List<Decision>(), spent: Rupiah = 0
   var bid_per_sale = strategy.opening_bid, review: Review = 0
   for auction in day.auctions {
+    invariant bid_per_sale <= strategy.highest_bid
+    invariant every at, each in decided { is_within(each, day.auctions[at], strategy.highest_bid) }
+
     // Reviews go on while there are no auctions, and one comes before an auction in its own second.
     while review * seconds_per_review <= auction.second {
       bid_per_sale =
@@ -54,8 +58,14 @@ spec fn is_fair(decision: Decision, auction: Auction) -> Bool {
   }
 }
 
+// The bid is no more than the auction is worth at this much a sale.
+spec fn is_within(decision: Decision, auction: Auction, per_sale: Int) -> Bool {
+  decision.bid * units_per_sale <= per_sale * auction.sale_chance.units
+}
+
 fn decide(auction: Auction, bid_per_sale: Rupiah, highest_bid: Rupiah, left: Rupiah) -> Decision {
   claim result.bid <= left and is_fair(result, auction)
+  claim if bid_per_sale <= highest_bid { is_within(result, auction, highest_bid) }
 
   bid = min(bid_for(bid_per_sale, auction.sale_chance), left)
   outcome: Outcome = if auction.price <= bid {
