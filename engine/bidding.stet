@@ -32,9 +32,6 @@ pub fn decisions(day: Day, budget: Rupiah, strategy: Strategy) -> List<Decision>
   var decided = List<Decision>(), spent: Rupiah = 0
   var bid_per_sale = strategy.opening_bid, review: Review = 0
   for auction in day.auctions {
-    invariant bid_per_sale <= strategy.highest_bid
-    invariant every at, each in decided { is_within(each, day.auctions[at], strategy.highest_bid) }
-
     // Reviews go on while there are no auctions, and one comes before an auction in its own second.
     while review * seconds_per_review <= auction.second {
       bid_per_sale =

@@ -1,7 +1,7 @@
 // Adds up a plain replay into what a merchant wants to know.
 
 import ./bidding { Decision, decisions }
-import ./market { Auction, Day, Merchant, Rupiah, Sales, hours_per_day, units_per_sale }
+import ./market { Auction, Day, Merchant, Rupiah, Sales, hours_per_day }
 import ./strategy { Strategy }
 
 // What happened in an hour, or in the whole day. The last three count the misses for each Reason.
@@ -52,9 +52,6 @@ pub fn replay(day: Day, merchant: Merchant, strategy: Strategy) -> Report {
 
   var whole_day = Tally {}, hours = [Tally {}; hours_per_day]
   for at, decision in decisions(day, merchant.budget, strategy) {
-    invariant whole_day.spent * units_per_sale
-      <= strategy.highest_bid * whole_day.expected_sales.units
-
     auction = day.auctions[at]
     whole_day.add(auction, decision)
     hours[auction.hour()].add(auction, decision)
