@@ -1,5 +1,7 @@
 // What a replay is given: a day of auctions, and the merchant who bids in them.
 
+import csv
+
 pub const hours_per_day = 24
 pub const seconds_per_hour = 3600
 
@@ -18,6 +20,8 @@ pub data Auction {
   price: Rupiah,        // The highest competing bid, which is what winning costs.
   sale_chance: Chance,  // How likely the ad is to sell one item, such as 0.025.
 }
+
+pub Auction is csv.Csv
 
 pub fn Auction.hour(self) -> Int { @second / seconds_per_hour }
 
