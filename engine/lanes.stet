@@ -26,7 +26,7 @@ const lots_per_block = 64
 pub fn fast_scores(day: Day, merchant: Merchant, strategies: [Strategy]) -> List<Score> {
   tested claim same as plain_scores
 
-  top_bid = strategies.map(strategy => strategy.highest_bid).max() else return []
+  top_bid = strategies.map(highest_reachable_bid).max() else return []
   if max(top_bid, merchant.budget) > i32.max_value() {
     return plain_scores(day, merchant, strategies)
   }
@@ -42,6 +42,12 @@ pub fn fast_scores(day: Day, merchant: Merchant, strategies: [Strategy]) -> List
   })
 
   groups.flatten()
+}
+
+// A caller who wants no cap gives a huge highest bid. A day's steps seldom get near it, so such a
+// strategy can still have a lane.
+fn highest_reachable_bid(strategy: Strategy) -> Rupiah {
+  min(strategy.highest_bid, strategy.opening_bid + strategy.step * reviews_per_day)
 }
 
 // The auctions that some strategy might win, in columns. Each column ends with a block of padding,
@@ -111,10 +117,11 @@ fn Group.of(strategies: [Strategy], positions: [Size], budget: Rupiah) -> Group 
   var group = Group {}
   for lane, strategy in strategies {
     group.schedule[lane] = positions[lane]
-    group.highest_bid[lane] = i32(strategy.highest_bid)
+    highest_bid = highest_reachable_bid(strategy)
+    group.highest_bid[lane] = i32(highest_bid)
 
     // A larger step does no more, since this one already takes any bid to either limit.
-    group.step[lane] = i32(min(strategy.step, strategy.highest_bid))
+    group.step[lane] = i32(min(strategy.step, highest_bid))
     group.bid[lane] = i32(strategy.opening_bid)
     group.left[lane] = i32(budget)
   }

@@ -69,3 +69,12 @@ test "a free auction is won with no bid and no budget, and a hopeless one never 
   merchant = Merchant { budget: each(0, 100), profit_per_item: 10 }
   expect fast_scores(day, merchant, [fixed(0), fixed(2_147_483_647)]) == [free, free]
 }
+
+test "a strategy with no real cap fits in a lane, and climbs all day" {
+  climber = Strategy { ..fixed(1_000_000_000_000), opening_bid: 10, step: 1 }
+  expect highest_reachable_bid(climber) <= i32.max_value()
+
+  // Nothing is due at the first review, so the other 287 raise the bid.
+  day = Day.new([298, 297].map(price => Auction { second: 86_399, price, sale_chance: 1 }))
+  expect fast_scores(day, Merchant { budget: 9999, profit_per_item: 0 }, [climber])[0].spent == 297
+}
