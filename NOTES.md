@@ -17,3 +17,15 @@
 5. No strategy that was tried would have earned me more than the one that I'm advised to run.
 6. My hours add up to my day, and each auction is counted once: as won, or as missed for one reason.
 7. My bid only goes up when I'm behind plan, and only goes down when I'm ahead of it.
+
+## Other rules
+- Auctions in the same second are held in the log's order, after any review in that second.
+- The amount due at a review is rounded down, and rises evenly through each hour. Spending exactly
+  that amount leaves the bid where it is.
+- An auction whose price is 0 is always won, even with no budget left.
+- Of two strategies with the same expected profit, the one that spends less is better, and then the
+  one that's earlier in the list.
+- Advice to leave the ads off still holds the best strategy's report, to show why.
+- `Plan.following_shoppers` weighs each hour by its auctions' chances of a sale. If they're all 0, it
+  gives the even plan.
+- An empty list of strategies is the caller's mistake in `advise_among`, which panics.

@@ -33,8 +33,12 @@ pub type Score = scores.Score
 // Replays one strategy, and returns its bid and the outcome in each of `day.auctions`.
 pub fn decisions(day: Day, merchant: Merchant, strategy: Strategy) -> List<Decision> {
   claim result.size == day.auctions.size
-  claim every decision in result {
-    if decision.outcome is :won(cost) { cost <= decision.bid }
+  claim result.sum(decision => decision.cost()) <= merchant.budget
+  claim every at, decision in result {
+    match decision.outcome {
+      :won(cost) => cost <= decision.bid and cost == day.auctions[at].price
+      :missed(_) => decision.bid < day.auctions[at].price
+    }
   }
 
   bidding.decisions(day, merchant.budget, strategy)
@@ -42,7 +46,7 @@ pub fn decisions(day: Day, merchant: Merchant, strategy: Strategy) -> List<Decis
 
 // Replays one strategy, and returns its hourly spending and the reasons that it missed auctions.
 pub fn replay(day: Day, merchant: Merchant, strategy: Strategy) -> Report {
-  claim result.total.spent <= merchant.budget
+  claim result.strategy == strategy and result.total.spent <= merchant.budget
 
   report.replay(day, merchant, strategy)
 }

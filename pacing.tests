@@ -63,3 +63,17 @@ test "the ads stay off with no auctions, no budget, no profit or no fair price" 
   expect advise(Day.new([at(9, 1001)]), shop) is :leave_ads_off(best)
     and best.total.too_expensive == 1
 }
+
+test "the example in README.md passes up the morning, and buys the evening" {
+  day = Day.new([
+    Auction { second: 9 * 3600, price: 800, sale_chance: 0.02 },
+    Auction { second: 19 * 3600, price: 500, sale_chance: 0.04 },
+    Auction { second: 20 * 3600, price: 450, sale_chance: 0.05 },
+  ])
+
+  merchant = Merchant { budget: 1000, profit_per_item: 45_000 }
+  :run_ads(best) = advise(day, merchant) else panic("the evening pays")
+  expect (best.strategy.opening_bid, best.total.spent, best.expected_profit) == (11_250, 950, 3100)
+  expect decisions(day, merchant, best.strategy).map(decision => decision.outcome)
+    == [:missed(:held_back), :won(500), :won(450)]
+}
