@@ -3,17 +3,16 @@
 
 pub module
 
+import ./engine/bidding
+import ./engine/candidates
 import ./engine/lanes
 import ./engine/market
 import ./engine/plan
 import ./engine/report
 import ./engine/scores
 import ./engine/strategy
-import ./engine/bidding
-import ./engine/candidates
 
-pub type Review = plan.Review
-
+// Each of these is described where it's declared.
 pub type Rupiah = market.Rupiah
 pub type Sales = market.Sales
 pub type Chance = market.Chance
@@ -22,6 +21,7 @@ pub type Auction = market.Auction
 pub type Merchant = market.Merchant
 pub type Day = market.Day
 pub type Plan = plan.Plan
+pub type Review = plan.Review
 pub type Strategy = strategy.Strategy
 pub type Decision = bidding.Decision
 pub type Outcome = bidding.Outcome
