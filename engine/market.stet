@@ -1,6 +1,7 @@
 // What a replay is given: a day of auctions, and the merchant who bids in them.
 
 import csv
+import ./ordering { in_time_order }
 
 pub const hours_per_day = 24
 pub const seconds_per_hour = 3600
@@ -40,10 +41,9 @@ pub type Day { pub readonly auctions: List<Auction> } where is_in_order(auctions
 
 // Takes a log in any order. Auctions in the same second stay in the log's order.
 pub fn Day.new(take log: List<Auction>) -> Day {
-  claim is_permutation(result.auctions, old log)
+  tested claim is_permutation(result.auctions, old log)
 
-  if not is_in_order(log) { log.sort_by_int(auction => auction.second) }
-  Day { auctions: log }
+  Day { auctions: if is_in_order(log) { log } else { in_time_order(log) } }
 }
 
 fn is_in_order(auctions: [Auction]) -> Bool {

@@ -1,0 +1,126 @@
+// Puts a log in time order. Both sorts count and place, and never compare, so auctions in the same
+// second stay in the log's order.
+
+import parallel
+import ./market { Auction, Sales, hours_per_day, seconds_per_hour }
+import ./plan { reviews_per_day, seconds_per_review }
+
+// A position in a short log fits in 16 bits, and the log fits in one core's cache.
+const short_log = 1 << 15
+const high_digits = hours_per_day * seconds_per_hour / 256 + 1
+
+pub fn in_time_order(take log: List<Auction>) -> List<Auction> {
+  tested claim same as plainly_ordered
+
+  if log.size <= short_log { return short_in_order(log) }
+  sort_long(edit log, short_log)
+  log
+}
+
+fn plainly_ordered(take log: List<Auction>) -> List<Auction> {
+  log.sorted_by(auction => auction.second)
+}
+
+// Sorts the positions by their second's low byte and then by the rest of it, so that each auction
+// is only moved once.
+fn short_in_order(log: [Auction]) -> List<Auction> {
+  require log.size <= short_log
+
+  var by_low = [0; 256], by_high = [0; high_digits]
+  for auction in log {
+    by_low[auction.second % 256] += 1
+    by_high[auction.second / 256] += 1
+  }
+
+  counts_to_starts(edit by_low)
+  counts_to_starts(edit by_high)
+
+  var half_sorted = List.filled(log.size, u32(0))
+  for at, auction in log {
+    half_sorted[next_place(edit by_low[auction.second % 256])] =
+      u32(auction.second / 256 * short_log + at)
+  }
+
+  var order = List.filled(log.size, u16(0))
+  for key in half_sorted {
+    order[next_place(edit by_high[key / short_log])] = u16(key % short_log)
+  }
+
+  order.map(at => log[at])
+}
+
+// Each core first groups a piece of the log by period, which is the time between two reviews. Then
+// it collects a period from every piece, and writes it back over the log.
+fn sort_long(edit log: [Auction], piece_size: Size) {
+  require 0 < piece_size <= short_log
+
+  pieces = parallel.map(log.chunks(piece_size).list(), Piece.of)
+  bounds =
+    List.filled_by(reviews_per_day + 1, period => { pieces.sum(piece => piece.starts[period]) })
+
+  parallel.parts(
+    edit log,
+    bounds,
+    (period, edit auctions) => collect(pieces, period, edit auctions),
+  )
+}
+
+// Auctions that are grouped by period, in 10 bytes each where an Auction takes 24.
+type Piece {
+  starts: [Int; reviews_per_day + 1],
+  seconds_late: List<u16>,  // Since the period began.
+  prices_and_chances: List<Int>,
+}
+
+const chance_span = 1 << 20
+
+fn Piece.of(log: [Auction]) -> Piece {
+  var next = [0; reviews_per_day + 1]
+  for auction in log { next[auction.second / seconds_per_review] += 1 }
+  counts_to_starts(edit next)
+
+  var piece = Piece {
+    starts: next,
+    seconds_late: List.filled(log.size, u16(0)),
+    prices_and_chances: List.filled(log.size, 0),
+  }
+
+  for auction in log {
+    at = next_place(edit next[auction.second / seconds_per_review])
+    piece.seconds_late[at] = u16(auction.second % seconds_per_review)
+    piece.prices_and_chances[at] = auction.price * chance_span + auction.sale_chance.units
+  }
+
+  piece
+}
+
+fn collect(pieces: [Piece], period: Size, edit auctions: [Auction]) {
+  var next = [0; seconds_per_review]
+  for piece in pieces {
+    for late in piece.seconds_late[piece.starts[period]..piece.starts[period + 1]] {
+      next[late] += 1
+    }
+  }
+
+  counts_to_starts(edit next)
+  for piece in pieces {
+    for at in piece.starts[period]..piece.starts[period + 1] {
+      (late, packed) = (piece.seconds_late[at], piece.prices_and_chances[at])
+      auctions[next_place(edit next[late])] = Auction {
+        second: period * seconds_per_review + late,
+        price: packed / chance_span,
+        sale_chance: Sales.units(packed % chance_span),
+      }
+    }
+  }
+}
+
+inline fn counts_to_starts(edit counts: [Int]) {
+  var start = 0
+  for edit count in counts { (count, start) = (start, start + count) }
+}
+
+inline fn next_place(edit next: Int) -> Int {
+  next += 1
+  next - 1
+}
