@@ -61,7 +61,7 @@ pub type Advice = run_ads(Report) | leave_ads_off(Report)
 
 // Returns 512 strategies that suit the merchant's profit per item and the day's shoppers.
 pub fn usual_strategies(day: Day, merchant: Merchant) -> List<Strategy> {
-  candidates.usual_strategies(day, merchant)
+  candidates.usual_lineup(day, merchant).strategies()
 }
 
 // Advises the best of the usual strategies, or leaving the ads off.

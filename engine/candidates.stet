@@ -1,8 +1,9 @@
 // The strategies to try for a merchant who has none in mind.
 
+import arrays
+import ./lineup { Entry, Lineup }
 import ./market { Day, Merchant, Rupiah }
 import ./plan { Plan }
-import ./strategy { Strategy }
 
 // The settings to combine, in thousandths. A highest bid is a share of the profit per item, since
 // an auction that only a higher bid would win is expected to lose money. They go down a long way,
@@ -14,30 +15,25 @@ const opening_bids = [250, 500, 750, 1000]
 const steps = [1, 4, 15, 50]
 
 // Returns every combination of those settings, with an even plan and one that follows shoppers.
-pub fn usual_strategies(day: Day, merchant: Merchant) -> List<Strategy> {
-  claim not result.is_empty()
-  claim every strategy in result { strategy.highest_bid <= merchant.profit_per_item }
+pub fn usual_lineup(day: Day, merchant: Merchant) -> Lineup {
+  claim not result.entries.is_empty()
+  claim every entry in result.entries { entry.highest_bid <= merchant.profit_per_item }
 
-  plans = [Plan.following_shoppers(day), Plan.even()]
-  var strategies = List<Strategy>()
+  plans: List<Plan> = [Plan.following_shoppers(day), Plan.even()]
+  var entries = List<Entry>()
+  entries.reserve(highest_bids.size * plans.size * opening_bids.size * steps.size)
   for highest in highest_bids {
     highest_bid = share(merchant.profit_per_item, highest)
-    for plan in plans {
-      for opening in opening_bids {
-        opening_bid = share(highest_bid, opening)
-        for step in steps {
-          strategies.push(Strategy {
-            plan,
-            opening_bid,
-            highest_bid,
-            step: share(highest_bid, step),
-          })
-        }
+    own_openings = arrays.map(opening_bids, opening => share(highest_bid, opening))
+    own_steps = arrays.map(steps, step => share(highest_bid, step))
+    for plan in 0..plans.size {
+      for opening_bid in own_openings {
+        for step in own_steps { entries.push(Entry { plan, opening_bid, highest_bid, step }) }
       }
     }
   }
 
-  strategies
+  Lineup { plans, entries }
 }
 
 // Rounds up, so that a small bid still has a step that moves it.

@@ -3,8 +3,10 @@
 // What doesn't depend on the strategy is worked out once. Above all, each auction is turned into
 // the least bid per sale that wins it, so a lane only compares and adds, and never multiplies.
 
+import arrays
 import masks
 import parallel
+import ./lineup { Entry, Lineup }
 import ./market { Auction, Day, Merchant, Rupiah, Sales, units_per_sale }
 import ./plan { Plan, reviews_per_day, seconds_per_review }
 import ./scores { Score, plain_scores }
@@ -26,28 +28,21 @@ const lots_per_block = 64
 pub fn fast_scores(day: Day, merchant: Merchant, strategies: [Strategy]) -> List<Score> {
   tested claim same as plain_scores
 
-  top_bid = strategies.map(highest_reachable_bid).max() else return []
+  lineup = Lineup.of(strategies)
+  top_bid = lineup.entries.map(entry => entry.highest_reachable_bid()).max() else return []
   if max(top_bid, merchant.budget) > i32.max_value() {
     return plain_scores(day, merchant, strategies)
   }
 
   lots = Lots.of(day, merchant.budget, top_bid)
-  schedules = Schedules.of(strategies, merchant.budget)
-  groups = parallel.filled_by(strategies.size.ceil_div(lanes), number => {
-    start = number * lanes
-    end = min(start + lanes, strategies.size)
-    var group = Group.of(strategies[start..end], schedules.positions[start..end], merchant.budget)
-    group.run(lots, schedules.left_by_review)
-    List.filled_by(end - start, lane => group.score(lane, merchant))
+  targets = parallel.map(lineup.plans, plan => targets_of(plan, merchant.budget))
+  groups = parallel.map(lineup.entries.chunks(lanes).list(), entries => {
+    var group = Group.of(entries, merchant.budget)
+    group.run(lots, targets)
+    List.filled_by(entries.size, lane => group.score(lane, merchant))
   })
 
   groups.flatten()
-}
-
-// A caller who wants no cap gives a huge highest bid. A day's steps seldom get near it, so such a
-// strategy can still have a lane.
-fn highest_reachable_bid(strategy: Strategy) -> Rupiah {
-  min(strategy.highest_bid, strategy.opening_bid + strategy.step * reviews_per_day)
 }
 
 // The auctions that some strategy might win, in columns. Each column ends with a block of padding,
@@ -86,26 +81,15 @@ fn least_winning_bid(auction: Auction) -> Int? {
 }
 
 // How much of the budget a plan means to have left at each review.
-type Schedule = [Amount; reviews_per_day]
+type Targets = [Amount; reviews_per_day + 1]
 
-// Many strategies share a plan, so each one has a position in a list of the different plans.
-data Schedules { left_by_review: List<Schedule>, positions: List<Size> }
-
-fn Schedules.of(strategies: [Strategy], budget: Rupiah) -> Schedules {
-  var known = Map<Plan, Size>()
-  positions = strategies.map(strategy => known.get_or_insert(strategy.plan, known.size))
-  left_by_review = parallel.map(known.keys(), plan => {
-    var schedule: Schedule = [0; reviews_per_day]
-    for review, edit left in schedule { left = i32(budget - plan.due_by(review, budget)) }
-    schedule
-  })
-
-  Schedules { left_by_review, positions }
+fn targets_of(plan: Plan, budget: Rupiah) -> Targets {
+  arrays.map(plan.schedule(budget), due => Amount(i32(budget - due)))
 }
 
 // The strategies that run side by side. A lane with no strategy bids nothing, and isn't scored.
 type Group {
-  schedule: [Size; lanes] = [0; lanes],
+  plan: [Size; lanes] = [0; lanes],
   highest_bid: [Amount; lanes] = [0; lanes],
   step: [Amount; lanes] = [0; lanes],
   bid: [Amount; lanes] = [0; lanes],
@@ -113,26 +97,26 @@ type Group {
   sales_units: [Int; lanes] = [0; lanes],
 }
 
-fn Group.of(strategies: [Strategy], positions: [Size], budget: Rupiah) -> Group {
+fn Group.of(entries: [Entry], budget: Rupiah) -> Group {
   var group = Group {}
-  for lane, strategy in strategies {
-    group.schedule[lane] = positions[lane]
-    highest_bid = highest_reachable_bid(strategy)
+  for lane, entry in entries {
+    group.plan[lane] = entry.plan
+    highest_bid = entry.highest_reachable_bid()
     group.highest_bid[lane] = i32(highest_bid)
 
     // A larger step does no more, since this one already takes any bid to either limit.
-    group.step[lane] = i32(min(strategy.step, highest_bid))
-    group.bid[lane] = i32(strategy.opening_bid)
+    group.step[lane] = i32(min(entry.step, highest_bid))
+    group.bid[lane] = i32(entry.opening_bid)
     group.left[lane] = i32(budget)
   }
 
   group
 }
 
-simd fn Group.run(edit self, lots: Lots, schedules: [Schedule]) {
+simd fn Group.run(edit self, lots: Lots, targets: [Targets]) {
   var start = 0
   for review, count in lots.counts {
-    @review(schedules, review)
+    @review(targets, review)
     end = start + count
     for batch in start..end by lots_per_batch {
       @bid_on(lots, batch, min(batch + lots_per_batch, end))
@@ -142,9 +126,9 @@ simd fn Group.run(edit self, lots: Lots, schedules: [Schedule]) {
   }
 }
 
-inline fn Group.review(edit self, schedules: [Schedule], review: Size) {
+inline fn Group.review(edit self, targets: [Targets], review: Size) {
   var planned: [Amount; lanes] = [0; lanes]
-  for k in 0..lanes { planned[k] = schedules[@schedule[k]][review] }
+  for k in 0..lanes { planned[k] = targets[@plan[k]][review] }
   for k in 0..lanes {
     // The limit comes before the step, so that their sum fits in the lane.
     raised = min(@bid[k], @highest_bid[k] - @step[k]) + @step[k]

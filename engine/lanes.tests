@@ -72,7 +72,7 @@ test "a free auction is won with no bid and no budget, and a hopeless one never 
 
 test "a strategy with no real cap fits in a lane, and climbs all day" {
   climber = Strategy { ..fixed(1_000_000_000_000), opening_bid: 10, step: 1 }
-  expect highest_reachable_bid(climber) <= i32.max_value()
+  expect Lineup.of([climber]).entries[0].highest_reachable_bid() <= i32.max_value()
 
   // Nothing is due at the first review, so the other 287 raise the bid.
   day = Day.new([298, 297].map(price => Auction { second: 86_399, price, sale_chance: 1 }))

@@ -39,6 +39,32 @@ pub fn Plan.due_by(self, review: Review, budget: Rupiah) -> Rupiah {
   Int(so_far * budget / whole)
 }
 
+// What's due by each review.
+pub type Schedule = [Rupiah; reviews_per_day + 1]
+
+// Returns every review's `due_by`, with one division for each hour. The fraction of a rupiah that
+// each review rounds away is carried to the next.
+pub fn Plan.schedule(self, budget: Rupiah) -> Schedule {
+  tested claim every review in 0..=reviews_per_day { result[review] == @due_by(review, budget) }
+
+  whole = @weights.sum(weight => i128(weight)) * reviews_per_hour
+  var schedule: Schedule = [0; reviews_per_day + 1], due = 0, carried: i128 = 0
+  for hour, weight in @weights {
+    share = i128(weight) * budget
+    each_review = Int(share / whole)
+    fraction = share - each_review * whole
+    for period in 0..reviews_per_hour {
+      carried += fraction
+      carries = carried >= whole
+      carried -= if carries { whole } else { 0 }
+      due += each_review + Int(carries)
+      schedule[hour * reviews_per_hour + period + 1] = due
+    }
+  }
+
+  schedule
+}
+
 // Returns how much of the budget falls due in each hour.
 pub fn Plan.by_hour(self, budget: Rupiah) -> [Rupiah; hours_per_day] {
   var amounts: [Rupiah; hours_per_day] = [0; hours_per_day]

@@ -36,3 +36,7 @@ test "what's due never falls" (plan: Plan, budget: Rupiah) {
 test "the hours share out the whole budget" (plan: Plan, budget: Rupiah) {
   expect plan.by_hour(budget).sum() == budget
 }
+
+test "a schedule has what's due by each review" (plan: Plan, budget: Rupiah) {
+  expect plan.schedule(budget).list() == List.filled_by(289, review => plan.due_by(review, budget))
+}
