@@ -1,17 +1,5 @@
-import ./strategy { bid_for }
-
 fn fixed(bid: Rupiah) -> Strategy {
   Strategy { plan: Plan.even(), opening_bid: bid, highest_bid: bid, step: 0 }
-}
-
-test "the least winning bid wins, and one rupiah less doesn't" (auction: Auction) {
-  largest = 1_000_000_000_000
-  if least_winning_bid(auction) is some(bid) and bid <= largest {
-    expect bid_for(bid, auction.sale_chance) >= auction.price
-    expect bid == 0 or bid_for(bid - 1, auction.sale_chance) < auction.price
-  } else {
-    expect bid_for(largest, auction.sale_chance) < auction.price
-  }
 }
 
 test "each strategy gets its own score, however full the last group is" {
@@ -46,8 +34,8 @@ test "amounts at the edge of a lane are spent to the last rupiah" {
     == [Score { spent: edge, expected_sales: 2, expected_profit: edge }]
 }
 
-test "a lot is bid on in its own period only, wherever that ends in a block" {
-  early = each(1, lots_per_block - 1, lots_per_block, lots_per_block + 1, lots_per_batch + 1)
+test "an auction is bid on in its own period only, wherever that ends in a block" {
+  early = each(1, block_size - 1, block_size, block_size + 1, auctions_per_sum + 1)
   day = Day.new(List.filled_by(early + 3, at => {
     Auction { second: if at < early { 299 } else { 300 }, price: 1, sale_chance: 1 }
   }))

@@ -1,6 +1,7 @@
 // What a replay is given: a day of auctions, and the merchant who bids in them.
 
 import csv
+import ./hour { Hour, hours_of }
 import ./ordering { in_time_order }
 
 pub const hours_per_day = 24
@@ -37,13 +38,20 @@ pub fn Merchant.expected_profit(self, sales: Sales, spent: Int) -> i128 {
 }
 
 // One day's auctions, in the order that they were held.
-pub type Day { pub readonly auctions: List<Auction> } where is_in_order(auctions)
+pub type Day {
+  pub readonly auctions: List<Auction>,
+  internal readonly hours: List<Hour>,  // They're worked out once, for every merchant who asks.
+} where is_in_order(auctions), hours.size == hours_per_day
+  claim @hours == hours_of(@auctions)
+
+Day is Equal
 
 // Takes a log in any order. Auctions in the same second stay in the log's order.
 pub fn Day.new(take log: List<Auction>) -> Day {
   tested claim is_permutation(result.auctions, old log)
 
-  Day { auctions: if is_in_order(log) { log } else { in_time_order(log) } }
+  auctions = if is_in_order(log) { log } else { in_time_order(log) }
+  Day { hours: hours_of(auctions), auctions }
 }
 
 fn is_in_order(auctions: [Auction]) -> Bool {
