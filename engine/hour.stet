@@ -6,6 +6,7 @@
 import masks
 import parallel
 import cpu/simd512
+import ./ladder { Ladder }
 import ./market { Auction, hours_per_day, seconds_per_hour, units_per_sale }
 import ./plan { reviews_per_hour, seconds_per_review }
 
@@ -19,6 +20,10 @@ pub const passed_over = 2_147_483_647
 // Auctions are screened in blocks, with a bit of a mask for each.
 pub const block_size = 64
 
+// An hour with more auctions than this is busy. In a quiet one, visiting them is as fast as looking
+// them up, and the chances that a lane wins fit in 32 bits.
+pub const quiet_limit = 4096
+
 // A shorter day isn't worth waking the other cores for.
 const long_day = 20_000
 
@@ -28,6 +33,7 @@ pub data Hour {
   period_starts: [Size; reviews_per_hour + 1],  // A period runs from one review until the next.
   losing_bids: List<Amount>,  // It's padded, so that a whole block can be read from any auction.
   summary: Summary,
+  ladders: List<Ladder>,  // One for each period of a busy hour, and none in a quiet one.
 } where losing_bids.size == period_starts[reviews_per_hour] + block_size
 
 pub data Summary {
@@ -37,15 +43,17 @@ pub data Summary {
 }
 
 // Takes a day's auctions, in time order.
-pub fn hours_of(auctions: [Auction]) -> List<Hour> {
+pub fn hours_of(auctions: [Auction], most_quiet: Size) -> List<Hour> {
+  require most_quiet <= quiet_limit
+
   if auctions.size < long_day {
-    List.filled_by(hours_per_day, hour => Hour.of(auctions, hour))
+    List.filled_by(hours_per_day, hour => Hour.of(auctions, hour, most_quiet))
   } else {
-    parallel.filled_by(hours_per_day, hour => Hour.of(auctions, hour))
+    parallel.filled_by(hours_per_day, hour => Hour.of(auctions, hour, most_quiet))
   }
 }
 
-fn Hour.of(day: [Auction], hour: Int) -> Hour {
+fn Hour.of(day: [Auction], hour: Int, most_quiet: Size) -> Hour {
   start = day.partition_point(auction => auction.second < hour * seconds_per_hour)
   end = day.partition_point(auction => auction.second < (hour + 1) * seconds_per_hour)
   auctions = day[start..end]
@@ -58,7 +66,15 @@ fn Hour.of(day: [Auction], hour: Int) -> Hour {
 
   var losing_bids = List<Amount>.filled(auctions.size + block_size, 0)
   summary = find_losing_bids(auctions, edit losing_bids[..auctions.size])
-  Hour { start, period_starts, losing_bids, summary }
+  var ladders = List<Ladder>()
+  if auctions.size > most_quiet {
+    ladders = parallel.filled_by(reviews_per_hour, period => {
+      (first, last) = (period_starts[period], period_starts[period + 1])
+      Ladder.of(auctions[first..last], losing_bids[first..last])
+    })
+  }
+
+  Hour { start, period_starts, losing_bids, summary, ladders }
 }
 
 simd fn find_losing_bids(auctions: [Auction], edit losing_bids: [Amount]) -> Summary {

@@ -29,7 +29,10 @@ test "a losing bid is exact at the ends of the ranges" {
 
 test "an hour knows where its periods start, what's free and what's cheapest" {
   log = [(3599, 1), (3600, 0), (3899, 70), (3900, 50), (7199, 60), (7200, 2)]
-  hour = hours_of(log.map(((second, price)) => Auction { second, price, sale_chance: 1 }))[1]
+  hour = hours_of(
+    log.map(((second, price)) => Auction { second, price, sale_chance: 1 }),
+    quiet_limit,
+  )[1]
   expect hour.start == 1
     and hour.summary == Summary { free_count: 1, free_units: 1_000_000, cheapest: 50 }
   expect hour.period_starts == [0, 2, 3, 3, 3, 3, 3, 3, 3, 3, 3, 3, 4]

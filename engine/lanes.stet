@@ -4,7 +4,7 @@ import arrays
 import masks
 import parallel
 import cpu/simd512
-import ./hour { Amount, Hour, block_size }
+import ./hour { Amount, Hour, block_size, quiet_limit }
 import ./lineup { Entry, Lineup }
 import ./market { Auction, Day, Merchant, Rupiah, Sales, hours_per_day }
 import ./plan { Plan, reviews_per_day, reviews_per_hour }
@@ -13,9 +13,6 @@ import ./strategy { Strategy }
 
 // Four AVX2 vectors, which is enough to hide the wait for each lane's budget to be updated.
 pub const lanes = 32
-
-// A lane adds up chances in 32 bits, which have room for this many sure sales.
-const auctions_per_sum = 4096
 
 // The groups in a batch take turns at each hour, while it's in their core's cache.
 const batches = 32
@@ -86,31 +83,107 @@ pub fn Group.of(entries: [Entry], budget: Rupiah) -> Group {
 }
 
 // Runs one hour of the day.
-pub simd fn Group.run(edit self, day: Day, hour_of_day: Size, targets: [Targets]) {
-  simd512.enable()
+pub fn Group.run(edit self, day: Day, hour_of_day: Size, targets: [Targets]) {
   hour = day.hours[hour_of_day]
   auctions = day.auctions[hour.start..hour.start + hour.size()]
+  if hour.ladders.is_empty() {
+    @run_quiet(hour, auctions, hour_of_day, targets)
+  } else {
+    @run_busy(hour, auctions, hour_of_day, targets)
+  }
+}
+
+// Visits each auction that some lane might win.
+simd fn Group.run_quiet(
+  edit self,
+  hour: Hour,
+  auctions: [Auction],
+  hour_of_day: Size,
+  targets: [Targets],
+) {
+  simd512.enable()
   planned = @targets_in(hour_of_day, targets)
 
   // This is for the whole hour, so that which auctions to visit never waits for the lanes.
   top_bid = @top_bid_in(hour)
 
-  var bid = @bid, left = @left, gained = [u32(0); lanes], summed = 0
+  var bid = @bid, left = @left, gained = [u32(0); lanes]
   for period in 0..reviews_per_hour {
     @review(edit bid, left, planned[period])
     end = hour.period_starts[period + 1]
     for block in hour.period_starts[period]..end by block_size {
-      if block + block_size - summed > auctions_per_sum {
-        for k in 0..lanes { @sales_units[k] += gained[k] }
-        (gained, summed) = ([0; lanes], block)
-      }
-
       bid_on(hour, auctions, block, hour.reached(top_bid, block, end), bid, edit left, edit gained)
     }
   }
 
   (@bid, @left) = (bid, left)
   for k in 0..lanes { @sales_units[k] += Int(gained[k]) + hour.summary.free_units }
+}
+
+// Looks up what each lane wins in a period, and only visits auctions for those that run short.
+simd fn Group.run_busy(
+  edit self,
+  hour: Hour,
+  auctions: [Auction],
+  hour_of_day: Size,
+  targets: [Targets],
+) {
+  simd512.enable()
+  planned = @targets_in(hour_of_day, targets)
+  for period, ladder in hour.ladders {
+    var bid = @bid
+    @review(edit bid, @left, planned[period])
+    @bid = bid
+
+    var waiting = @running & masks.bitmask_x32(k => Int(@left[k]) >= ladder.cheapest)
+    var short: u32 = 0
+    while waiting != 0 {
+      lane = waiting.trailing_zeros()
+      waiting &= waiting - 1
+      if ladder.total_within(ladder.count_reached(@bid[lane]), @left[lane]) is some(total) {
+        @left[lane] -= i32(total.price)
+        @sales_units[lane] += total.chance_units
+      } else {
+        short |= u32(1) << lane
+      }
+    }
+
+    if short != 0 { @run_short(short, hour, auctions, period) }
+  }
+
+  for k in 0..lanes { @sales_units[k] += hour.summary.free_units }
+}
+
+// Runs a period for the lanes that can't pay for all that they reach, until none can pay for any.
+simd fn Group.run_short(edit self, short: u32, hour: Hour, auctions: [Auction], period: Size) {
+  simd512.enable()
+
+  // The other lanes bid 0, which wins nothing.
+  var bid: Row = [0; lanes], cheapest: Row = [0; lanes], top_bid: Amount = 0
+  var buying: u32 = 0, waiting = short
+  while waiting != 0 {
+    lane = waiting.trailing_zeros()
+    waiting &= waiting - 1
+    cheapest[lane] = hour.ladders[period].cheapest_reached(@bid[lane])
+    if @left[lane] >= cheapest[lane] {
+      buying |= u32(1) << lane
+      bid[lane] = @bid[lane]
+      top_bid = max(top_bid, @bid[lane])
+    }
+  }
+
+  end = hour.period_starts[period + 1]
+  for start in hour.period_starts[period]..end by quiet_limit {
+    var left = @left, gained = [u32(0); lanes]
+    for block in start..min(start + quiet_limit, end) by block_size {
+      if buying == 0 { break }
+      bid_on(hour, auctions, block, hour.reached(top_bid, block, end), bid, edit left, edit gained)
+      buying &= masks.bitmask_x32(k => left[k] >= cheapest[k])
+    }
+
+    @left = left
+    for k in 0..lanes { @sales_units[k] += gained[k] }
+  }
 }
 
 // Returns each lane's target at each of the hour's reviews. It takes a pass for each different
@@ -159,7 +232,8 @@ inline fn Group.review(self, edit bid: Row, left: Row, target: Row) {
   }
 }
 
-// Has every lane bid in those of a block's auctions that have a bit in the mask.
+// Has every lane bid in those of a block's auctions that have a bit in the mask. No more than
+// `quiet_limit` auctions go into `gained`, so it can't wrap.
 inline fn bid_on(
   hour: Hour,
   auctions: [Auction],
@@ -178,7 +252,7 @@ inline fn bid_on(
     for k in 0..lanes {
       wins = (bid[k] > losing_bid) & (left[k] >= price)
       left[k] = if wins { left[k] - price } else { left[k] }
-      gained[k] = if wins { gained[k] +% chance } else { gained[k] }  // A sum is too short to wrap.
+      gained[k] = if wins { gained[k] +% chance } else { gained[k] }
     }
   }
 }

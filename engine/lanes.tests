@@ -1,3 +1,5 @@
+import ./samples { any_sample }
+
 fn fixed(bid: Rupiah) -> Strategy {
   Strategy { plan: Plan.even(), opening_bid: bid, highest_bid: bid, step: 0 }
 }
@@ -35,7 +37,7 @@ test "amounts at the edge of a lane are spent to the last rupiah" {
 }
 
 test "an auction is bid on in its own period only, wherever that ends in a block" {
-  early = each(1, block_size - 1, block_size, block_size + 1, auctions_per_sum + 1)
+  early = each(1, block_size - 1, block_size, block_size + 1, quiet_limit + 1)
   day = Day.new(List.filled_by(early + 3, at => {
     Auction { second: if at < early { 299 } else { 300 }, price: 1, sale_chance: 1 }
   }))
@@ -65,4 +67,10 @@ test "a strategy with no real cap fits in a lane, and climbs all day" {
   // Nothing is due at the first review, so the other 287 raise the bid.
   day = Day.new([298, 297].map(price => Auction { second: 86_399, price, sale_chance: 1 }))
   expect fast_scores(day, Merchant { budget: 9999, profit_per_item: 0 }, [climber])[0].spent == 297
+}
+
+test "quiet hours and busy ones get the plain replay's scores" (seed: u32) {
+  sample = any_sample(seed, most_strategies: 40)
+  expect fast_scores(sample.day, sample.merchant, sample.strategies)
+    == plain_scores(sample.day, sample.merchant, sample.strategies)
 }

@@ -1,7 +1,7 @@
 // What a replay is given: a day of auctions, and the merchant who bids in them.
 
 import csv
-import ./hour { Hour, hours_of }
+import ./hour { Hour, hours_of, quiet_limit }
 import ./ordering { in_time_order }
 
 pub const hours_per_day = 24
@@ -41,8 +41,9 @@ pub fn Merchant.expected_profit(self, sales: Sales, spent: Int) -> i128 {
 pub type Day {
   pub readonly auctions: List<Auction>,
   internal readonly hours: List<Hour>,  // They're worked out once, for every merchant who asks.
+  most_quiet: Size,
 } where is_in_order(auctions), hours.size == hours_per_day
-  claim @hours == hours_of(@auctions)
+  claim @hours == hours_of(@auctions, @most_quiet)
 
 Day is Equal
 
@@ -50,8 +51,15 @@ Day is Equal
 pub fn Day.new(take log: List<Auction>) -> Day {
   tested claim is_permutation(result.auctions, old log)
 
+  Day.with_limit(log, quiet_limit)
+}
+
+// Tests lower the limit on a quiet hour, so that a small day is replayed as a large one is.
+internal fn Day.with_limit(take log: List<Auction>, most_quiet: Size) -> Day {
+  require most_quiet <= quiet_limit
+
   auctions = if is_in_order(log) { log } else { in_time_order(log) }
-  Day { hours: hours_of(auctions), auctions }
+  Day { hours: hours_of(auctions, most_quiet), auctions, most_quiet }
 }
 
 fn is_in_order(auctions: [Auction]) -> Bool {

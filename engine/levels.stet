@@ -1,0 +1,19 @@
+// Divides bids into levels that get wider as the bids get higher, so that a small table can cover
+// them all. Between each power of two and the next there are 2^precision levels.
+
+import ./hour { Amount }
+
+pub inline fn level_of(bid: Amount, precision: Int) -> Size {
+  require 0 <= precision <= 8
+
+  shift = max(bid.bit_width() - 1 - precision, 0)
+  (shift << precision) + (Int(bid) >> shift)
+}
+
+// Returns the lowest bid in a level.
+pub inline fn floor_of(level: Size, precision: Int) -> Int {
+  require 0 <= precision <= 8
+
+  shift = max((level >> precision) - 1, 0)
+  (level - (shift << precision)) << shift
+}
