@@ -5,6 +5,7 @@ pub module
 
 import ./engine/bidding
 import ./engine/candidates
+import ./engine/fast_report
 import ./engine/lanes
 import ./engine/market
 import ./engine/plan
@@ -92,8 +93,11 @@ pub fn advise_among(day: Day, merchant: Merchant, strategies: [Strategy]) -> Adv
   all_scores = score_all(day, merchant, strategies)
   best_at = scores.find_best(all_scores)
 
-  // The lanes only choose the winner. Every figure that the merchant sees is from a plain replay.
-  winner = replay(day, merchant, strategies[best_at])
-  if Score.of(winner) != all_scores[best_at] { panic("the lanes disagree with the plain replay") }
+  // The lanes only choose the winner. The figures that the merchant sees are worked out again.
+  winner = fast_report.fast_replay(day, merchant, strategies[best_at])
+  if Score.of(winner) != all_scores[best_at] {
+    panic("the lanes disagree with the winner's report")
+  }
+
   if winner.expected_profit > 0 { :run_ads(winner) } else { :leave_ads_off(winner) }
 }

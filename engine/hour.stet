@@ -7,7 +7,7 @@ import masks
 import parallel
 import cpu/simd512
 import ./ladder { Ladder }
-import ./market { Auction, hours_per_day, seconds_per_hour, units_per_sale }
+import ./market { Auction, Day, hours_per_day, seconds_per_hour, units_per_sale }
 import ./plan { reviews_per_hour, seconds_per_review }
 
 // Money in a lane. It's signed, since AVX2 can only compare signed numbers.
@@ -105,6 +105,8 @@ inline fn losing_bid(auction: Auction) -> Amount {
 }
 
 pub fn Hour.size(self) -> Size { @period_starts[reviews_per_hour] }
+
+pub fn Hour.auctions_in(self, day: Day) -> [Auction] { day.auctions[@start..@start + @size()] }
 
 // Returns a bit for each auction in a block that the bid reaches, leaving out those from `end` on.
 pub inline fn Hour.reached(self, bid: Amount, block: Size, end: Size) -> u64 {

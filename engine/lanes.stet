@@ -85,7 +85,7 @@ pub fn Group.of(entries: [Entry], budget: Rupiah) -> Group {
 // Runs one hour of the day.
 pub fn Group.run(edit self, day: Day, hour_of_day: Size, targets: [Targets]) {
   hour = day.hours[hour_of_day]
-  auctions = day.auctions[hour.start..hour.start + hour.size()]
+  auctions = hour.auctions_in(day)
   if hour.ladders.is_empty() {
     @run_quiet(hour, auctions, hour_of_day, targets)
   } else {

@@ -29,6 +29,15 @@ fn Tally.add(edit self, auction: Auction, decision: Decision) {
   }
 }
 
+internal fn Tally.include(edit self, other: Tally) {
+  @spent += other.spent
+  @expected_sales += other.expected_sales
+  @won += other.won
+  @too_expensive += other.too_expensive
+  @out_of_budget += other.out_of_budget
+  @held_back += other.held_back
+}
+
 // How one strategy's day went. `planned` and `hours` start with the hour after midnight.
 pub data Report {
   strategy: Strategy,

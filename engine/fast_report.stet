@@ -1,0 +1,119 @@
+// Makes one strategy's report from a day's hours, without a decision for each auction.
+
+import masks
+import cpu/simd512
+import ./hour { Amount, Hour, block_size }
+import ./ladder { Ladder }
+import ./market { Auction, Day, Merchant, Rupiah, Sales, hours_per_day }
+import ./plan { reviews_per_hour }
+import ./report { Report, Tally, replay }
+import ./strategy { Strategy }
+
+pub fn fast_replay(day: Day, merchant: Merchant, strategy: Strategy) -> Report {
+  tested claim same as replay
+
+  if max(merchant.budget, strategy.highest_bid) > i32.max_value() {
+    return replay(day, merchant, strategy)
+  }
+
+  due = strategy.plan.schedule(merchant.budget)
+  var bidder = Bidder {
+    bid: i32(strategy.opening_bid),
+    highest_bid: i32(strategy.highest_bid),
+    left: i32(merchant.budget),
+  }
+
+  var whole_day = Tally {}, hours = [Tally {}; hours_per_day]
+  var planned: [Rupiah; hours_per_day] = [0; hours_per_day]
+  for number, hour in day.hours {
+    own_due = due[number * reviews_per_hour..=(number + 1) * reviews_per_hour]
+    hours[number] = bidder.run(hour, hour.auctions_in(day), strategy, merchant.budget, own_due)
+    planned[number] = own_due[reviews_per_hour] - own_due[0]
+    whole_day.include(hours[number])
+  }
+
+  expected_profit = merchant.expected_profit(whole_day.expected_sales, whole_day.spent)
+  Report { strategy, expected_profit, total: whole_day, hours, planned }
+}
+
+type Bidder { bid: Amount, highest_bid: Amount, left: Amount }
+
+// These count only the auctions that cost something, and that the highest bid reaches.
+type Counts { reached: Int = 0, won: Int = 0, chance_units: Int = 0, out_of_budget: Int = 0 }
+
+simd fn Bidder.run(
+  edit self,
+  hour: Hour,
+  auctions: [Auction],
+  strategy: Strategy,
+  budget: Rupiah,
+  due: [Rupiah],
+) -> Tally {
+  simd512.enable()
+  left_before = @left
+  var counts = Counts {}
+  for period in 0..reviews_per_hour {
+    @bid = i32(strategy.reviewed_bid(@bid, budget - @left, due[period]))
+    is_done = hour.ladders.get(period) is some(ladder) and @look_up(ladder, edit counts)
+    if not is_done { @visit(hour, auctions, period, edit counts) }
+  }
+
+  Tally {
+    spent: left_before - @left,
+    expected_sales: Sales.units(counts.chance_units + hour.summary.free_units),
+    won: counts.won + hour.summary.free_count,
+    too_expensive: hour.size() - hour.summary.free_count - counts.reached,
+    out_of_budget: counts.out_of_budget,
+    held_back: counts.reached - counts.won - counts.out_of_budget,
+  }
+}
+
+// Counts a whole period at once, if what's left covers every price in it to the end, or none of
+// them. Otherwise it returns false, and changes nothing.
+inline fn Bidder.look_up(edit self, ladder: Ladder, edit counts: Counts) -> Bool {
+  reached = ladder.count_reached(@highest_bid)
+  if @left < ladder.cheapest {
+    counts.out_of_budget += reached
+  } else {
+    won = ladder.count_reached(@bid)
+    total = ladder.total_within(won, @left) else return false
+    left = @left - i32(total.price)
+    if left < ladder.dearest { return false }
+
+    @left = left
+    counts.won += won
+    counts.chance_units += total.chance_units
+  }
+
+  counts.reached += reached
+  true
+}
+
+inline fn Bidder.visit(
+  edit self,
+  hour: Hour,
+  auctions: [Auction],
+  period: Size,
+  edit counts: Counts,
+) {
+  var left: Int = @left
+  end = hour.period_starts[period + 1]
+  for block in hour.period_starts[period]..end by block_size {
+    var waiting = hour.reached(@highest_bid, block, end)
+    counts.reached += waiting.count_ones()
+    while waiting != 0 {
+      at = block + masks.first_set_bit(waiting)
+      waiting = masks.clear_first_set_bit(waiting)
+      Auction { price, sale_chance, .. } = auctions[at]
+
+      // A branch on these would often be guessed wrong.
+      wins = Int((hour.losing_bids[at] < @bid) & (price <= left))
+      counts.out_of_budget += Int(price > left)
+      counts.won += wins
+      counts.chance_units += sale_chance.units & -wins
+      left -= price & -wins
+    }
+  }
+
+  @left = i32(left)
+}

@@ -1,0 +1,31 @@
+import ./plan { Plan }
+import ./samples { any_sample }
+
+test "quiet hours and busy ones get the plain replay's report" (seed: u32) {
+  sample = any_sample(seed, most_strategies: 8)
+  for strategy in sample.strategies {
+    expect fast_replay(sample.day, sample.merchant, strategy)
+      == replay(sample.day, sample.merchant, strategy)
+  }
+}
+
+test "a miss is out of budget once a win in the same period has left too little" {
+  log: List<Auction> = [
+    Auction { second: 0, price: 300, sale_chance: 1 },
+    Auction { second: 0, price: 200, sale_chance: 0.25 },
+  ]
+
+  day = Day.with_limit(log, most_quiet: each(0, 2))
+  strategy = Strategy { plan: Plan.even(), opening_bid: 300, highest_bid: 800, step: 0 }
+  budget = each(499, 500, 600)
+  total = fast_replay(day, Merchant { budget, profit_per_item: 0 }, strategy).total
+  expect (total.won, total.out_of_budget, total.held_back)
+    == if budget == 499 { (1, 1, 0) } else { (1, 0, 1) }
+}
+
+test "a highest bid that's beyond a lane still reaches the dearest auctions" {
+  day = Day.new([Auction { second: 0, price: 3_000_000_000, sale_chance: 1 }])
+  strategy = Strategy { plan: Plan.even(), opening_bid: 1, highest_bid: 3_000_000_000, step: 0 }
+  total = fast_replay(day, Merchant { budget: 5, profit_per_item: 0 }, strategy).total
+  expect total == Tally { out_of_budget: 1 }
+}
