@@ -7,6 +7,7 @@ import masks
 import parallel
 import cpu/simd512
 import ./ladder { Ladder }
+import ./levels { level_of }
 import ./market { Auction, Day, hours_per_day, seconds_per_hour, units_per_sale }
 import ./plan { reviews_per_hour, seconds_per_review }
 
@@ -33,13 +34,28 @@ pub data Hour {
   period_starts: [Size; reviews_per_hour + 1],  // A period runs from one review until the next.
   losing_bids: List<Amount>,  // It's padded, so that a whole block can be read from any auction.
   summary: Summary,
+  lowest_level: Size,
+  stock: List<Stock>,     // For each level of losing bid, from that one up.
   ladders: List<Ladder>,  // One for each period of a busy hour, and none in a quiet one.
 } where losing_bids.size == period_starts[reviews_per_hour] + block_size
 
 pub data Summary {
+  chance_units: Int,  // Of every auction.
   free_count: Int,
   free_units: Int,  // Their chances of a sale.
-  cheapest: Int,    // The lowest price of the others.
+  lowest_losing_bid: Amount,
+  highest_losing_bid: Amount,  // Of those that aren't passed over.
+  cheapest: Int,               // The lowest price of the others.
+}
+
+// The total of some auctions, for estimating what a strategy could still earn. Four levels to each
+// doubling of the bid are enough for that.
+pub data Stock { price: Int = 0, chance_units: Int = 0 }
+pub const stock_precision = 2
+
+pub fn Stock.include(edit self, other: Stock) {
+  @price += other.price
+  @chance_units += other.chance_units
 }
 
 // Takes a day's auctions, in time order.
@@ -66,6 +82,17 @@ fn Hour.of(day: [Auction], hour: Int, most_quiet: Size) -> Hour {
 
   var losing_bids = List<Amount>.filled(auctions.size + block_size, 0)
   summary = find_losing_bids(auctions, edit losing_bids[..auctions.size])
+  lowest_level = level_of(summary.lowest_losing_bid, stock_precision)
+  level_count = max(level_of(summary.highest_losing_bid, stock_precision) + 1 - lowest_level, 0)
+  var stock = List.filled(level_count, Stock {})
+  for at, auction in auctions {
+    if losing_bids[at] == passed_over { continue }
+    stock[level_of(losing_bids[at], stock_precision) - lowest_level].include(Stock {
+      price: auction.price,
+      chance_units: auction.sale_chance.units,
+    })
+  }
+
   var ladders = List<Ladder>()
   if auctions.size > most_quiet {
     ladders = parallel.filled_by(reviews_per_hour, period => {
@@ -74,18 +101,25 @@ fn Hour.of(day: [Auction], hour: Int, most_quiet: Size) -> Hour {
     })
   }
 
-  Hour { start, period_starts, losing_bids, summary, ladders }
+  Hour { start, period_starts, losing_bids, summary, lowest_level, stock, ladders }
 }
 
 simd fn find_losing_bids(auctions: [Auction], edit losing_bids: [Amount]) -> Summary {
   require auctions.size == losing_bids.size
 
   simd512.enable()
-  var free_count = 0, cheapest = Int.max_value()
+  var chance_units = 0, free_count = 0, cheapest = Int.max_value()
   for at, auction in auctions {
     losing_bids[at] = losing_bid(auction)
+    chance_units += auction.sale_chance.units
     free_count += Int(auction.price == 0)
     cheapest = min(cheapest, if auction.price == 0 { Int.max_value() } else { auction.price })
+  }
+
+  var lowest_losing_bid: Amount = passed_over, highest_losing_bid: Amount = 0
+  for losing in losing_bids {
+    lowest_losing_bid = min(lowest_losing_bid, losing)
+    highest_losing_bid = max(highest_losing_bid, if losing == passed_over { 0 } else { losing })
   }
 
   free_units = if free_count == 0 {
@@ -94,7 +128,7 @@ simd fn find_losing_bids(auctions: [Auction], edit losing_bids: [Amount]) -> Sum
     auctions.sum(auction => if auction.price == 0 { auction.sale_chance.units } else { 0 })
   }
 
-  Summary { free_count, free_units, cheapest }
+  Summary { chance_units, free_count, free_units, lowest_losing_bid, highest_losing_bid, cheapest }
 }
 
 // Floats divide in vectors, and this quotient's floor is exact: either the dividend is below 2^53,
@@ -105,6 +139,8 @@ inline fn losing_bid(auction: Auction) -> Amount {
 }
 
 pub fn Hour.size(self) -> Size { @period_starts[reviews_per_hour] }
+
+pub fn Hour.stock_at(self, level: Size) -> Stock { @stock.get(level - @lowest_level) else Stock {} }
 
 pub fn Hour.auctions_in(self, day: Day) -> [Auction] { day.auctions[@start..@start + @size()] }
 

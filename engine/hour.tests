@@ -34,7 +34,16 @@ test "an hour knows where its periods start, what's free and what's cheapest" {
     quiet_limit,
   )[1]
   expect hour.start == 1
-    and hour.summary == Summary { free_count: 1, free_units: 1_000_000, cheapest: 50 }
+    and hour.summary == Summary {
+      chance_units: 4_000_000,
+      free_count: 1,
+      free_units: 1_000_000,
+      lowest_losing_bid: 49,
+      highest_losing_bid: 69,
+      cheapest: 50,
+    }
+
+  expect hour.stock == [50, 60, 70].map(price => Stock { price, chance_units: 1_000_000 })
   expect hour.period_starts == [0, 2, 3, 3, 3, 3, 3, 3, 3, 3, 3, 3, 4]
   expect hour.reached(60, block: 0, end: hour.size()) == 0b1100
 }

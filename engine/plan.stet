@@ -19,7 +19,7 @@ pub fn Plan.even() -> Plan { Plan { weights: [1; hours_per_day] } }
 // Plans to spend as the day's likely sales arrive, or evenly if it has no chance of any.
 pub fn Plan.following_shoppers(day: Day) -> Plan {
   var weights: [Size; hours_per_day] = [0; hours_per_day]
-  for auction in day.auctions { weights[auction.hour()] += auction.sale_chance.units }
+  for number, hour in day.hours { weights[number] = hour.summary.chance_units }
   if weights.any(weight => weight > 0) { Plan { weights } } else { Plan.even() }
 }
 

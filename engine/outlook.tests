@@ -1,0 +1,52 @@
+import ./lanes { targets_of }
+import ./lineup { Lineup }
+import ./market { Auction }
+import ./plan { Plan }
+import ./samples { any_sample }
+import ./scores { plain_scores }
+import ./strategy { Strategy }
+
+test "no strategy is ever said to be unable to reach the worth that it ends with" (seed: u32) {
+  sample = any_sample(seed, most_strategies: 12)
+  (day, merchant) = (sample.day, sample.merchant)
+  scores = plain_scores(day, merchant, sample.strategies)
+  lineup = Lineup.of(sample.strategies)
+  targets = lineup.plans.map(plan => targets_of(plan, merchant.budget))
+  outlook = Outlook.of(day, merchant)
+
+  var group = Group.of(lineup.entries, merchant.budget)
+  for hour in 0..hours_per_day {
+    for lane, score in scores {
+      worth = F32(F64(score.expected_profit + merchant.budget))
+      expect (outlook.might_reach(worth, group, hour) >> lane) & 1 == 1
+    }
+
+    group.run(day, hour, targets)
+  }
+}
+
+test "a ceiling counts the money that's left, the highest bid and the hours to come" {
+  // The morning's auctions cost Rp 1,025 a sale, and the evening's Rp 4,097.
+  day = Day.new([(9, 1025), (9, 1025), (20, 4097)].map(((hour, price)) => {
+    Auction { second: hour * 3600, price, sale_chance: 1 }
+  }))
+
+  strategies = [1024, 2000, 9000].map(bid => {
+    Strategy { plan: Plan.even(), opening_bid: bid, highest_bid: bid, step: 0 }
+  })
+
+  (budget, hour, profit, expected) = each(
+    (9000, 0, 0, 0b111),
+    (9000, 0, 1, 0b110),
+    (9000, 0, 17_951, 0b100),
+    (9000, 0, 23_854, 0b000),
+    (9000, 10, 5903, 0b100),
+    (9000, 10, 5904, 0b000),
+    (1025, 0, 8975, 0b110),
+    (1025, 0, 9000, 0b000),
+  )
+
+  outlook = Outlook.of(day, Merchant { budget, profit_per_item: 10_000 })
+  group = Group.of(Lineup.of(strategies).entries, budget)
+  expect outlook.might_reach(F32(budget + profit), group, hour) & group.running == expected
+}
