@@ -5,8 +5,10 @@ pub module
 
 import ./engine/bidding
 import ./engine/candidates
+import ./engine/contest
 import ./engine/fast_report
 import ./engine/lanes
+import ./engine/lineup { Lineup }
 import ./engine/market
 import ./engine/plan
 import ./engine/report
@@ -71,7 +73,7 @@ pub fn advise(day: Day, merchant: Merchant) -> Advice {
     best.expected_profit > 0 and best.total.spent <= merchant.budget
   }
 
-  advise_among(day, merchant, usual_strategies(day, merchant))
+  advice_from(day, merchant, candidates.usual_lineup(day, merchant))
 }
 
 // Advises the strategy with the highest expected profit, unless it wouldn't gain even one rupiah.
@@ -90,14 +92,16 @@ pub fn advise_among(day: Day, merchant: Merchant, strategies: [Strategy]) -> Adv
     result is :leave_ads_off(_)
   }
 
-  all_scores = score_all(day, merchant, strategies)
-  best_at = scores.find_best(all_scores)
+  advice_from(day, merchant, Lineup.of(strategies))
+}
+
+fn advice_from(day: Day, merchant: Merchant, entrants: Lineup) -> Advice {
+  require not entrants.entries.is_empty()
+
+  best = contest.fast_best(day, merchant, entrants)
 
   // The lanes only choose the winner. The figures that the merchant sees are worked out again.
-  winner = fast_report.fast_replay(day, merchant, strategies[best_at])
-  if Score.of(winner) != all_scores[best_at] {
-    panic("the lanes disagree with the winner's report")
-  }
-
+  winner = fast_report.fast_replay(day, merchant, entrants.strategy(best.position))
+  if Score.of(winner) != best.score { panic("the lanes disagree with the winner's report") }
   if winner.expected_profit > 0 { :run_ads(winner) } else { :leave_ads_off(winner) }
 }

@@ -27,7 +27,10 @@ pub fn fast_scores(day: Day, merchant: Merchant, strategies: [Strategy]) -> List
   batch_size = max(strategies.size.ceil_div(batches), 1).round_up(lanes)
   parallel
     .map(lineup.entries.chunks(batch_size).list(), entries => {
-      var groups = entries.chunks(lanes).map(members => Group.of(members, merchant.budget))
+      var groups = List.filled_by(entries.size.ceil_div(lanes), number => {
+        Group.of(entries, start: number * lanes, budget: merchant.budget)
+      })
+
       for hour in 0..hours_per_day {
         for edit group in groups { group.run(day, hour, targets) }
       }
@@ -53,9 +56,10 @@ pub fn targets_of(plan: Plan, budget: Rupiah) -> Targets {
 // An amount for each lane.
 type Row = [Amount; lanes]
 
-// The strategies that run side by side. A lane with no strategy bids nothing, and isn't scored.
+// The strategies that run side by side. What a lane holds means nothing unless it's running.
 pub data Group {
-  running: u32 = 0,  // A bit for each lane that has a strategy.
+  running: u32 = 0,                      // A bit for each lane.
+  position: [Size; lanes] = [0; lanes],  // Among the entries.
   plan: [u32; lanes] = [0; lanes],
   highest_bid: Row = [0; lanes],
   step: Row = [0; lanes],
@@ -64,11 +68,12 @@ pub data Group {
   sales_units: [Int; lanes] = [0; lanes],
 }
 
-pub fn Group.of(entries: [Entry], budget: Rupiah) -> Group {
-  require entries.size <= lanes
-
-  var group = Group { running: u32((1 << entries.size) - 1) }
-  for lane, entry in entries {
+// Takes as many entries as fit, from `start` on.
+pub fn Group.of(entries: [Entry], start: Size, budget: Rupiah) -> Group {
+  members = entries[start..].first_items(lanes)
+  var group = Group { running: u32((1 << members.size) - 1) }
+  for lane, entry in members {
+    group.position[lane] = start + lane
     group.plan[lane] = u32(entry.plan)
     highest_bid = entry.highest_reachable_bid()
     group.highest_bid[lane] = i32(highest_bid)
@@ -80,6 +85,24 @@ pub fn Group.of(entries: [Entry], budget: Rupiah) -> Group {
   }
 
   group
+}
+
+pub fn Group.is_full(self) -> Bool { @running == u32.max_value() }
+
+// Moves the other group's running lanes that are in the mask to this one, while it has room.
+pub fn Group.take_from(edit self, edit other: Group, mask: u32) {
+  while other.running & mask != 0 and not @is_full() {
+    (from, to) = ((other.running & mask).trailing_zeros(), (~@running).trailing_zeros())
+    other.running &= ~(u32(1) << from)
+    @running |= u32(1) << to
+    @position[to] = other.position[from]
+    @plan[to] = other.plan[from]
+    @highest_bid[to] = other.highest_bid[from]
+    @step[to] = other.step[from]
+    @bid[to] = other.bid[from]
+    @left[to] = other.left[from]
+    @sales_units[to] = other.sales_units[from]
+  }
 }
 
 // Runs one hour of the day.
@@ -211,7 +234,8 @@ inline fn Group.top_bid_in(self, hour: Hour) -> Amount {
   var top = 0
   for k in 0..lanes {
     reach = min(Int(@bid[k]) + Int(@step[k]) * reviews_per_hour, Int(@highest_bid[k]))
-    top = max(top, if Int(@left[k]) >= hour.summary.cheapest { reach } else { 0 })
+    can_buy = ((@running >> k) & 1 == 1) & (Int(@left[k]) >= hour.summary.cheapest)
+    top = max(top, if can_buy { reach } else { 0 })
   }
 
   i32(top)

@@ -14,7 +14,7 @@ test "no strategy is ever said to be unable to reach the worth that it ends with
   targets = lineup.plans.map(plan => targets_of(plan, merchant.budget))
   outlook = Outlook.of(day, merchant)
 
-  var group = Group.of(lineup.entries, merchant.budget)
+  var group = Group.of(lineup.entries, start: 0, budget: merchant.budget)
   for hour in 0..hours_per_day {
     for lane, score in scores {
       worth = F32(F64(score.expected_profit + merchant.budget))
@@ -47,6 +47,6 @@ test "a ceiling counts the money that's left, the highest bid and the hours to c
   )
 
   outlook = Outlook.of(day, Merchant { budget, profit_per_item: 10_000 })
-  group = Group.of(Lineup.of(strategies).entries, budget)
+  group = Group.of(Lineup.of(strategies).entries, start: 0, budget: budget)
   expect outlook.might_reach(F32(budget + profit), group, hour) & group.running == expected
 }

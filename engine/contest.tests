@@ -1,0 +1,60 @@
+import ./market { Auction }
+import ./plan { Plan }
+import ./samples { any_sample }
+import ./strategy { Strategy }
+
+fn fixed(bid: Int) -> Strategy {
+  Strategy { plan: Plan.even(), opening_bid: bid, highest_bid: bid, step: 0 }
+}
+
+test "the winner is the one that plain replays of them all would give" (seed: u32) {
+  sample = any_sample(seed, most_strategies: 110)
+  lineup = Lineup.of(sample.strategies)
+  expect fast_best(sample.day, sample.merchant, lineup)
+    == plain_best(sample.day, sample.merchant, lineup)
+}
+
+// Every bid from Rp 1,000 to Rp 8,999 buys just the evening's auction, and the going rate is far
+// above most of them.
+const day = Day.new([
+  Auction { second: 9 * 3600, price: 9000, sale_chance: 1 },
+  Auction { second: 20 * 3600, price: 1000, sale_chance: 1 },
+])
+
+const shop = Merchant { budget: 9000, profit_per_item: 20_000 }
+
+test "an outsider wins from any place in any heat" {
+  size = lanes * (groups_per_heat + 1) + 1
+  position = each(0, lanes, lanes * groups_per_heat - 1, lanes * groups_per_heat, size - 1)
+  strategies = List.filled_by(size, at => fixed(if at == position { 1000 } else { 9000 }))
+  expect fast_best(day, shop, Lineup.of(strategies)).position == position
+}
+
+test "a tie goes to the first strategy, though the favorites have already set its score" {
+  strategies = [fixed(1000)] + List.filled(2 * lanes, fixed(8999))
+  expect fast_best(day, shop, Lineup.of(strategies)).position == 0
+}
+
+test "closing ranks keeps every running lane, in as few groups as possible" (running: List<u32>) {
+  masks = running.first_items(6)
+  entries = Lineup.of(List.filled_by(masks.size * lanes, fixed)).entries
+  var groups = List.filled_by(masks.size, number => {
+    Group { ..Group.of(entries, start: number * lanes, budget: 0), running: masks[number] }
+  })
+
+  before = running_lanes(groups)
+  count = close_ranks(edit groups)
+  expect count == before.size.ceil_div(lanes)
+  expect running_lanes(groups[..count]) == before and running_lanes(groups[count..]).is_empty()
+}
+
+fn running_lanes(groups: [Group]) -> List<(Size, Int)> {
+  var found = List<(Size, Int)>()
+  for group in groups {
+    for lane in 0..lanes {
+      if (group.running >> lane) & 1 == 1 { found.push((group.position[lane], group.bid[lane])) }
+    }
+  }
+
+  found.sorted()
+}
