@@ -62,23 +62,35 @@ pub fn Stock.include(edit self, other: Stock) {
 pub fn hours_of(auctions: [Auction], most_quiet: Size) -> List<Hour> {
   require most_quiet <= quiet_limit
 
+  starts = starts_of<hours_per_day + 1>(auctions, 0, seconds_per_hour)
   if auctions.size < long_day {
-    List.filled_by(hours_per_day, hour => Hour.of(auctions, hour, most_quiet))
+    List.filled_by(hours_per_day, hour => Hour.of(auctions, starts, hour, most_quiet))
   } else {
-    parallel.filled_by(hours_per_day, hour => Hour.of(auctions, hour, most_quiet))
+    parallel.filled_by(hours_per_day, hour => Hour.of(auctions, starts, hour, most_quiet))
   }
 }
 
-fn Hour.of(day: [Auction], hour: Int, most_quiet: Size) -> Hour {
-  start = day.partition_point(auction => auction.second < hour * seconds_per_hour)
-  end = day.partition_point(auction => auction.second < (hour + 1) * seconds_per_hour)
-  auctions = day[start..end]
+// Counts the auctions before each of n evenly spaced times. The binary searches run side by side,
+// and have no branches to guess.
+fn starts_of<n>(auctions: [Auction], first_second: Int, spacing: Int) -> [Size; n] {
+  var starts: [Size; n] = [0; n], span = auctions.size
+  while span > 0 {
+    half = span - span / 2
+    for at, edit start in starts {
+      start += half & -Int(auctions[start + half - 1].second < first_second + at * spacing)
+    }
 
-  var period_starts: [Size; reviews_per_hour + 1] = [0; reviews_per_hour + 1]
-  for period in 1..=reviews_per_hour {
-    begins = hour * seconds_per_hour + period * seconds_per_review
-    period_starts[period] = auctions.partition_point(auction => auction.second < begins)
+    span /= 2
   }
+
+  starts
+}
+
+fn Hour.of(day: [Auction], starts: [Size], hour: Int, most_quiet: Size) -> Hour {
+  start = starts[hour]
+  auctions = day[start..starts[hour + 1]]
+  period_starts =
+    starts_of<reviews_per_hour + 1>(auctions, hour * seconds_per_hour, seconds_per_review)
 
   var losing_bids = List<Amount>.filled(auctions.size + block_size, 0)
   summary = find_losing_bids(auctions, edit losing_bids[..auctions.size])

@@ -1,6 +1,7 @@
 // What a replay is given: a day of auctions, and the merchant who bids in them.
 
 import csv
+import cpu/simd512
 import ./hour { Hour, hours_of, quiet_limit }
 import ./ordering { in_time_order }
 
@@ -62,6 +63,20 @@ internal fn Day.with_limit(take log: List<Auction>, most_quiet: Size) -> Day {
   Day { hours: hours_of(auctions, most_quiet), auctions, most_quiet }
 }
 
-fn is_in_order(auctions: [Auction]) -> Bool {
-  every i in 1..auctions.size { auctions[i - 1].second <= auctions[i].second }
+// Each block is compared in vectors, with no early way out.
+simd fn is_in_order(auctions: [Auction]) -> Bool {
+  tested claim result
+    == every i in 1..auctions.size { auctions[i - 1].second <= auctions[i].second }
+
+  simd512.enable()
+  for start in 1..auctions.size by 256 {
+    var out_of_order = 0
+    for i in start..min(start + 256, auctions.size) {
+      out_of_order += Int(auctions[i - 1].second > auctions[i].second)
+    }
+
+    if out_of_order > 0 { return false }
+  }
+
+  true
 }

@@ -5,7 +5,7 @@ import parallel
 import ./market { Auction, Sales, hours_per_day, seconds_per_hour }
 import ./plan { reviews_per_day, seconds_per_review }
 
-// A position in a short log fits in 16 bits, and the log fits in one core's cache.
+// A position in a short log fits in 32 bits beside a second, and the log fits in one core's cache.
 const short_log = 1 << 15
 const high_digits = hours_per_day * seconds_per_hour / 256 + 1
 
@@ -21,32 +21,29 @@ fn plainly_ordered(take log: List<Auction>) -> List<Auction> {
   log.sorted_by(auction => auction.second)
 }
 
-// Sorts the positions by their second's low byte and then by the rest of it, so that each auction
-// is only moved once.
+// Sorts keys that hold a second and a position, by the second's low byte and then by the rest of
+// it. So each auction is only moved once.
 fn short_in_order(log: [Auction]) -> List<Auction> {
   require log.size <= short_log
 
-  var by_low = [0; 256], by_high = [0; high_digits]
-  for auction in log {
+  var keys = List.filled(log.size, u32(0)), by_low = [0; 256], by_high = [0; 512]
+  for at, auction in log {
+    keys[at] = u32(auction.second * short_log + at)
     by_low[auction.second % 256] += 1
     by_high[auction.second / 256] += 1
   }
 
   counts_to_starts(edit by_low)
-  counts_to_starts(edit by_high)
+  counts_to_starts(edit by_high[..high_digits])
 
   var half_sorted = List.filled(log.size, u32(0))
-  for at, auction in log {
-    half_sorted[next_place(edit by_low[auction.second % 256])] =
-      u32(auction.second / 256 * short_log + at)
+  for key in keys {
+    half_sorted[next_place(edit by_low[key / short_log % 256])] = key
   }
 
-  var order = List.filled(log.size, u16(0))
-  for key in half_sorted {
-    order[next_place(edit by_high[key / short_log])] = u16(key % short_log)
-  }
+  for key in half_sorted { keys[next_place(edit by_high[key / short_log / 256])] = key }
 
-  order.map(at => log[at])
+  List.filled_by(keys.size, at => log[keys[at] % short_log])
 }
 
 // Each core first groups a piece of the log by period, which is the time between two reviews. Then

@@ -47,17 +47,24 @@ pub type Schedule = [Rupiah; reviews_per_day + 1]
 pub fn Plan.schedule(self, budget: Rupiah) -> Schedule {
   tested claim every review in 0..=reviews_per_day { result[review] == @due_by(review, budget) }
 
-  whole = @weights.sum(weight => i128(weight)) * reviews_per_hour
-  var schedule: Schedule = [0; reviews_per_day + 1], due = 0, carried: i128 = 0
+  var schedule: Schedule = [0; reviews_per_day + 1]
+  exact_whole = @weights.sum(weight => i128(weight)) * reviews_per_hour
+  if exact_whole > Int.max_value() / 2 {
+    for review, edit due in schedule { due = @due_by(review, budget) }
+    return schedule
+  }
+
+  whole = Int(exact_whole)
+  var due = 0, carried = 0
   for hour, weight in @weights {
     share = i128(weight) * budget
     each_review = Int(share / whole)
-    fraction = share - each_review * whole
+    fraction = Int(share - i128(each_review) * whole)
     for period in 0..reviews_per_hour {
       carried += fraction
-      carries = carried >= whole
-      carried -= if carries { whole } else { 0 }
-      due += each_review + Int(carries)
+      carries = Int(carried >= whole)
+      carried -= whole & -carries
+      due += each_review + carries
       schedule[hour * reviews_per_hour + period + 1] = due
     }
   }
