@@ -5,7 +5,7 @@
 
 import masks
 import parallel
-import cpu/simd512
+import ./hour { each_bit }
 import ./lanes { Group, Targets, fits_in_lanes, lanes, targets_of }
 import ./lineup { Lineup }
 import ./market { Day, Merchant, hours_per_day }
@@ -60,7 +60,6 @@ pub fn plain_best(day: Day, merchant: Merchant, lineup: Lineup) -> Finisher {
 
 // Moves the strategies that look best into a group of their own. A poor guess only costs time.
 simd fn take_favorites(edit groups: [Group], going_rate: F32) -> Group {
-  simd512.enable()
   var misfits = List.filled(groups.size * lanes, F32.infinity())
   for number, group in groups {
     edit row = misfits[number * lanes..(number + 1) * lanes]
@@ -122,13 +121,11 @@ fn close_ranks(edit groups: [Group]) -> Size {
 
 // Returns the best of a group's finishers and the best so far.
 fn best_in(group: Group, merchant: Merchant, so_far: Finisher?) -> Finisher? {
-  var best = so_far, waiting = group.running
-  while waiting != 0 {
-    lane = waiting.trailing_zeros()
-    waiting &= waiting - 1
+  var best = so_far
+  each_bit(group.running, lane => {
     finisher = Finisher { position: group.position[lane], score: group.score(lane, merchant) }
     if best is not some(other) or finisher.rank() < other.rank() { best = finisher }
-  }
+  })
 
   best
 }

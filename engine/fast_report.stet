@@ -1,8 +1,7 @@
 // Makes one strategy's report from a day's hours, without a decision for each auction.
 
-import masks
 import cpu/simd512
-import ./hour { Amount, Hour, block_size }
+import ./hour { Amount, Hour, block_size, each_bit }
 import ./ladder { Ladder }
 import ./market { Auction, Day, Merchant, Rupiah, Sales, hours_per_day }
 import ./plan { reviews_per_hour }
@@ -54,7 +53,12 @@ simd fn Bidder.run(
   var counts = Counts {}
   for period in 0..reviews_per_hour {
     @bid = i32(strategy.reviewed_bid(@bid, budget - @left, due[period]))
-    is_done = hour.ladders.get(period) is some(ladder) and @look_up(ladder, edit counts)
+    is_done = if hour.ladders.get(period) is some(ladder) {
+      @look_up(ladder, edit counts)
+    } else {
+      @add_up(hour, period, edit counts)
+    }
+
     if not is_done { @visit(hour, auctions, period, edit counts) }
   }
 
@@ -89,6 +93,31 @@ inline fn Bidder.look_up(edit self, ladder: Ladder, edit counts: Counts) -> Bool
   true
 }
 
+// Counts a quiet period from the wins alone, if what's left covers every price in it to the end.
+// Otherwise it returns false, and changes nothing.
+inline fn Bidder.add_up(edit self, hour: Hour, period: Size, edit counts: Counts) -> Bool {
+  var reached = 0, won = 0, price = 0, chance_units = 0
+  end = hour.period_starts[period + 1]
+  for block in hour.period_starts[period]..end by block_size {
+    reached += hour.reached(@highest_bid, block, end).count_ones()
+    wins = hour.reached(@bid, block, end)
+    won += wins.count_ones()
+    lots = hour.lots[block..block + block_size]
+    each_bit(wins, at => {
+      price += lots[at].price
+      chance_units += lots[at].chance_units
+    })
+  }
+
+  if @left - price < hour.summary.dearest { return false }
+
+  @left -= i32(price)
+  counts.reached += reached
+  counts.won += won
+  counts.chance_units += chance_units
+  true
+}
+
 inline fn Bidder.visit(
   edit self,
   hour: Hour,
@@ -99,20 +128,18 @@ inline fn Bidder.visit(
   var left: Int = @left
   end = hour.period_starts[period + 1]
   for block in hour.period_starts[period]..end by block_size {
-    var waiting = hour.reached(@highest_bid, block, end)
-    counts.reached += waiting.count_ones()
-    while waiting != 0 {
-      at = block + masks.first_set_bit(waiting)
-      waiting = masks.clear_first_set_bit(waiting)
-      Auction { price, sale_chance, .. } = auctions[at]
+    reached = hour.reached(@highest_bid, block, end)
+    counts.reached += reached.count_ones()
+    each_bit(reached, at => {
+      Auction { price, sale_chance, .. } = auctions[block + at]
 
       // A branch on these would often be guessed wrong.
-      wins = Int((hour.losing_bids[at] < @bid) & (price <= left))
+      wins = Int((hour.losing_bids[block + at] < @bid) & (price <= left))
       counts.out_of_budget += Int(price > left)
       counts.won += wins
       counts.chance_units += sale_chance.units & -wins
       left -= price & -wins
-    }
+    })
   }
 
   @left = i32(left)

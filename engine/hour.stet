@@ -36,7 +36,8 @@ pub data Hour {
   summary: Summary,
   lowest_level: Size,
   stock: List<Stock>,     // For each level of losing bid, from that one up.
-  ladders: List<Ladder>,  // One for each period of a busy hour, and none in a quiet one.
+  lots: List<Lot>,        // A quiet hour has one for each auction, and is padded in the same way.
+  ladders: List<Ladder>,  // A busy hour has one for each period instead.
 } where losing_bids.size == period_starts[reviews_per_hour] + block_size
 
 pub data Summary {
@@ -45,13 +46,27 @@ pub data Summary {
   free_units: Int,  // Their chances of a sale.
   lowest_losing_bid: Amount,
   highest_losing_bid: Amount,  // Of those that aren't passed over.
-  cheapest: Int,               // The lowest price of the others.
+  dearest: Int,
+  cheapest: Int,  // The lowest price of the others.
+}
+
+// What a lane pays and gains by winning an auction.
+pub data Lot { price: Amount, chance_units: u32 }
+
+// A price that's beyond an Amount is never read, since its auction is passed over.
+pub inline fn Lot.of(auction: Auction) -> Lot {
+  Lot {
+    price: i32(min(auction.price, i32.max_value())),
+    chance_units: u32(auction.sale_chance.units),
+  }
 }
 
 // The total of some auctions, for estimating what a strategy could still earn. Four levels to each
 // doubling of the bid are enough for that.
 pub data Stock { price: Int = 0, chance_units: Int = 0 }
 pub const stock_precision = 2
+const stock_levels = 30 << stock_precision  // Enough for any Amount.
+const no_level: u8 = 255
 
 pub fn Stock.include(edit self, other: Stock) {
   @price += other.price
@@ -96,35 +111,72 @@ fn Hour.of(day: [Auction], starts: [Size], hour: Int, most_quiet: Size) -> Hour 
   summary = find_losing_bids(auctions, edit losing_bids[..auctions.size])
   lowest_level = level_of(summary.lowest_losing_bid, stock_precision)
   level_count = max(level_of(summary.highest_losing_bid, stock_precision) + 1 - lowest_level, 0)
-  var stock = List.filled(level_count, Stock {})
-  for at, auction in auctions {
-    if losing_bids[at] == passed_over { continue }
-    stock[level_of(losing_bids[at], stock_precision) - lowest_level].include(Stock {
-      price: auction.price,
-      chance_units: auction.sale_chance.units,
-    })
-  }
+  stock = stock_of(auctions, losing_bids[..auctions.size], lowest_level, level_count)
 
-  var ladders = List<Ladder>()
-  if auctions.size > most_quiet {
+  var lots = List<Lot>(), ladders = List<Ladder>()
+  if auctions.size <= most_quiet {
+    lots = lots_of(auctions, losing_bids[..auctions.size])
+  } else {
     ladders = parallel.filled_by(reviews_per_hour, period => {
       (first, last) = (period_starts[period], period_starts[period + 1])
       Ladder.of(auctions[first..last], losing_bids[first..last])
     })
   }
 
-  Hour { start, period_starts, losing_bids, summary, lowest_level, stock, ladders }
+  Hour { start, period_starts, losing_bids, summary, lowest_level, stock, lots, ladders }
+}
+
+simd fn stock_of(
+  auctions: [Auction],
+  losing_bids: [Amount],
+  lowest_level: Size,
+  level_count: Size,
+) -> List<Stock> {
+  require auctions.size == losing_bids.size
+
+  simd512.enable()
+  levels = List.filled_by(losing_bids.size, at => {
+    if losing_bids[at] == passed_over {
+      no_level
+    } else {
+      u8(level_of(losing_bids[at], stock_precision))
+    }
+  })
+
+  var stock = [Stock {}; stock_levels]
+  for at, auction in auctions {
+    if levels[at] == no_level { continue }
+    stock[levels[at]].include(Stock {
+      price: auction.price,
+      chance_units: auction.sale_chance.units,
+    })
+  }
+
+  stock[lowest_level..lowest_level + level_count].list()
+}
+
+simd fn lots_of(auctions: [Auction], losing_bids: [Amount]) -> List<Lot> {
+  require auctions.size == losing_bids.size
+
+  simd512.enable()
+  var lots = List.filled(auctions.size + block_size, Lot { price: 0, chance_units: 0 })
+  for at, edit lot in lots[..auctions.size] { lot = Lot.of(auctions[at]) }
+  lots
 }
 
 simd fn find_losing_bids(auctions: [Auction], edit losing_bids: [Amount]) -> Summary {
   require auctions.size == losing_bids.size
 
   simd512.enable()
-  var chance_units = 0, free_count = 0, cheapest = Int.max_value()
+  var chance_units = 0, free_count = 0, cheapest = Int.max_value(), dearest = 0
   for at, auction in auctions {
     losing_bids[at] = losing_bid(auction)
     chance_units += auction.sale_chance.units
+  }
+
+  for auction in auctions {
     free_count += Int(auction.price == 0)
+    dearest = max(dearest, auction.price)
     cheapest = min(cheapest, if auction.price == 0 { Int.max_value() } else { auction.price })
   }
 
@@ -140,7 +192,15 @@ simd fn find_losing_bids(auctions: [Auction], edit losing_bids: [Amount]) -> Sum
     auctions.sum(auction => if auction.price == 0 { auction.sale_chance.units } else { 0 })
   }
 
-  Summary { chance_units, free_count, free_units, lowest_losing_bid, highest_losing_bid, cheapest }
+  Summary {
+    chance_units,
+    free_count,
+    free_units,
+    lowest_losing_bid,
+    highest_losing_bid,
+    dearest,
+    cheapest,
+  }
 }
 
 // Floats divide in vectors, and this quotient's floor is exact: either the dividend is below 2^53,
@@ -161,6 +221,44 @@ pub inline fn Hour.reached(self, bid: Amount, block: Size, end: Size) -> u64 {
   require block < end
 
   losing_bids = @losing_bids[block..block + block_size]
-  masks.bitmask_x64(at => losing_bids[at] < bid)
-    & (u64.max_value() >> max(block + block_size - end, 0))
+  masks.bitmask_x64(at => losing_bids[at] < bid) & bits_before(end, block)
+}
+
+// A bit for each auction of a quiet hour, and a word of padding.
+pub type Marks { words: [u64; quiet_limit / block_size + 1] }
+
+// Marks every auction of a quiet hour that the bid reaches.
+pub inline fn Marks.of(hour: Hour, bid: Amount) -> Marks {
+  var marks = Marks { words: [0; quiet_limit / block_size + 1] }
+  for word in 0..hour.size().ceil_div(block_size) {
+    losing_bids = hour.losing_bids[word * block_size..(word + 1) * block_size]
+    marks.words[word] = masks.bitmask_x64(at => losing_bids[at] < bid)
+  }
+
+  marks
+}
+
+// Returns what `Hour.reached` would. It's ready sooner, which matters after a loop's end was
+// guessed wrong, as it is in most periods.
+pub inline fn Marks.reached(self, block: Size, end: Size) -> u64 {
+  require block < end
+
+  (word, shift) = (block / block_size, block % block_size)
+  ((@words[word] >> shift) | ((@words[word + 1] <<% 1) <<% (63 - shift))) & bits_before(end, block)
+}
+
+inline fn bits_before(end: Size, block: Size) -> u64 {
+  require block < end
+
+  u64.max_value() >> max(block + block_size - end, 0)
+}
+
+// Calls `visit` with the place of each bit that's set, lowest first.
+pub inline fn each_bit(mask: u64, visit: fn(masks.Lane64)) {
+  var waiting = mask
+  while waiting != 0 {
+    at = masks.first_set_bit(waiting)
+    waiting = masks.clear_first_set_bit(waiting)
+    visit(at)
+  }
 }

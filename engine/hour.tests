@@ -40,6 +40,7 @@ test "an hour knows where its periods start, what's free and what's cheapest" {
       free_units: 1_000_000,
       lowest_losing_bid: 49,
       highest_losing_bid: 69,
+      dearest: 70,
       cheapest: 50,
     }
 

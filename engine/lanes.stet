@@ -4,7 +4,7 @@ import arrays
 import masks
 import parallel
 import cpu/simd512
-import ./hour { Amount, Hour, block_size, quiet_limit }
+import ./hour { Amount, Hour, Lot, Marks, block_size, each_bit, quiet_limit }
 import ./lineup { Entry, Lineup }
 import ./market { Auction, Day, Merchant, Rupiah, Sales, hours_per_day }
 import ./plan { Plan, reviews_per_day, reviews_per_hour }
@@ -91,8 +91,10 @@ pub fn Group.is_full(self) -> Bool { @running == u32.max_value() }
 
 // Moves the other group's running lanes that are in the mask to this one, while it has room.
 pub fn Group.take_from(edit self, edit other: Group, mask: u32) {
-  while other.running & mask != 0 and not @is_full() {
-    (from, to) = ((other.running & mask).trailing_zeros(), (~@running).trailing_zeros())
+  each_bit(other.running & mask, from => {
+    if @is_full() { return }
+
+    to = (~@running).trailing_zeros()
     other.running &= ~(u32(1) << from)
     @running |= u32(1) << to
     @position[to] = other.position[from]
@@ -102,7 +104,7 @@ pub fn Group.take_from(edit self, edit other: Group, mask: u32) {
     @bid[to] = other.bid[from]
     @left[to] = other.left[from]
     @sales_units[to] = other.sales_units[from]
-  }
+  })
 }
 
 // Runs one hour of the day.
@@ -110,32 +112,31 @@ pub fn Group.run(edit self, day: Day, hour_of_day: Size, targets: [Targets]) {
   hour = day.hours[hour_of_day]
   auctions = hour.auctions_in(day)
   if hour.ladders.is_empty() {
-    @run_quiet(hour, auctions, hour_of_day, targets)
+    @run_quiet(hour, hour_of_day, targets)
   } else {
     @run_busy(hour, auctions, hour_of_day, targets)
   }
 }
 
 // Visits each auction that some lane might win.
-simd fn Group.run_quiet(
-  edit self,
-  hour: Hour,
-  auctions: [Auction],
-  hour_of_day: Size,
-  targets: [Targets],
-) {
+simd fn Group.run_quiet(edit self, hour: Hour, hour_of_day: Size, targets: [Targets]) {
   simd512.enable()
   planned = @targets_in(hour_of_day, targets)
 
   // This is for the whole hour, so that which auctions to visit never waits for the lanes.
-  top_bid = @top_bid_in(hour)
+  marks = Marks.of(hour, @top_bid_in(hour))
 
   var bid = @bid, left = @left, gained = [u32(0); lanes]
   for period in 0..reviews_per_hour {
     @review(edit bid, left, planned[period])
     end = hour.period_starts[period + 1]
     for block in hour.period_starts[period]..end by block_size {
-      bid_on(hour, auctions, block, hour.reached(top_bid, block, end), bid, edit left, edit gained)
+      lots = hour.lots[block..block + block_size]
+      losing_bids = hour.losing_bids[block..block + block_size]
+      each_bit(
+        marks.reached(block, end),
+        at => bid_on(lots[at], losing_bids[at], bid, edit left, edit gained),
+      )
     }
   }
 
@@ -158,18 +159,15 @@ simd fn Group.run_busy(
     @review(edit bid, @left, planned[period])
     @bid = bid
 
-    var waiting = @running & masks.bitmask_x32(k => Int(@left[k]) >= ladder.cheapest)
     var short: u32 = 0
-    while waiting != 0 {
-      lane = waiting.trailing_zeros()
-      waiting &= waiting - 1
+    each_bit(@running & masks.bitmask_x32(k => Int(@left[k]) >= ladder.cheapest), lane => {
       if ladder.total_within(ladder.count_reached(@bid[lane]), @left[lane]) is some(total) {
         @left[lane] -= i32(total.price)
         @sales_units[lane] += total.chance_units
       } else {
         short |= u32(1) << lane
       }
-    }
+    })
 
     if short != 0 { @run_short(short, hour, auctions, period) }
   }
@@ -183,24 +181,26 @@ simd fn Group.run_short(edit self, short: u32, hour: Hour, auctions: [Auction], 
 
   // The other lanes bid 0, which wins nothing.
   var bid: Row = [0; lanes], cheapest: Row = [0; lanes], top_bid: Amount = 0
-  var buying: u32 = 0, waiting = short
-  while waiting != 0 {
-    lane = waiting.trailing_zeros()
-    waiting &= waiting - 1
+  var buying: u32 = 0
+  each_bit(short, lane => {
     cheapest[lane] = hour.ladders[period].cheapest_reached(@bid[lane])
     if @left[lane] >= cheapest[lane] {
       buying |= u32(1) << lane
       bid[lane] = @bid[lane]
       top_bid = max(top_bid, @bid[lane])
     }
-  }
+  })
 
   end = hour.period_starts[period + 1]
   for start in hour.period_starts[period]..end by quiet_limit {
     var left = @left, gained = [u32(0); lanes]
     for block in start..min(start + quiet_limit, end) by block_size {
       if buying == 0 { break }
-      bid_on(hour, auctions, block, hour.reached(top_bid, block, end), bid, edit left, edit gained)
+      each_bit(hour.reached(top_bid, block, end), at => {
+        lot = Lot.of(auctions[block + at])
+        bid_on(lot, hour.losing_bids[block + at], bid, edit left, edit gained)
+      })
+
       buying &= masks.bitmask_x32(k => left[k] >= cheapest[k])
     }
 
@@ -256,28 +256,19 @@ inline fn Group.review(self, edit bid: Row, left: Row, target: Row) {
   }
 }
 
-// Has every lane bid in those of a block's auctions that have a bit in the mask. No more than
-// `quiet_limit` auctions go into `gained`, so it can't wrap.
+// Has every lane bid in one auction. No more than `quiet_limit` auctions go into `gained`, so it
+// can't wrap.
 inline fn bid_on(
-  hour: Hour,
-  auctions: [Auction],
-  block: Size,
-  mask: u64,
+  lot: Lot,
+  losing_bid: Amount,
   bid: Row,
   edit left: Row,
   edit gained: [u32; lanes],
 ) {
-  var waiting = mask
-  while waiting != 0 {
-    at = block + masks.first_set_bit(waiting)
-    waiting = masks.clear_first_set_bit(waiting)
-    losing_bid = hour.losing_bids[at]
-    (price, chance) = (i32(auctions[at].price), u32(auctions[at].sale_chance.units))
-    for k in 0..lanes {
-      wins = (bid[k] > losing_bid) & (left[k] >= price)
-      left[k] = if wins { left[k] - price } else { left[k] }
-      gained[k] = if wins { gained[k] +% chance } else { gained[k] }
-    }
+  for k in 0..lanes {
+    wins = (bid[k] > losing_bid) & (left[k] >= lot.price)
+    left[k] = if wins { left[k] - lot.price } else { left[k] }
+    gained[k] = if wins { gained[k] +% lot.chance_units } else { gained[k] }
   }
 }
 
