@@ -5,7 +5,7 @@
 
 import masks
 import parallel
-import ./hour { each_bit }
+import ./blocks { each_bit }
 import ./lanes { Group, Targets, fits_in_lanes, lanes, targets_of }
 import ./lineup { Lineup }
 import ./market { Day, Merchant, hours_per_day }

@@ -1,7 +1,8 @@
 // Makes one strategy's report from a day's hours, without a decision for each auction.
 
 import cpu/simd512
-import ./hour { Amount, Hour, block_size, each_bit }
+import ./blocks { block_size, each_bit, reached_in }
+import ./hour { Amount, Hour }
 import ./ladder { Ladder }
 import ./market { Auction, Day, Merchant, Rupiah, Sales, hours_per_day }
 import ./plan { reviews_per_hour }
@@ -99,8 +100,8 @@ inline fn Bidder.add_up(edit self, hour: Hour, period: Size, edit counts: Counts
   var reached = 0, won = 0, price = 0, chance_units = 0
   end = hour.period_starts[period + 1]
   for block in hour.period_starts[period]..end by block_size {
-    reached += hour.reached(@highest_bid, block, end).count_ones()
-    wins = hour.reached(@bid, block, end)
+    reached += reached_in(hour, @highest_bid, block, end).count_ones()
+    wins = reached_in(hour, @bid, block, end)
     won += wins.count_ones()
     lots = hour.lots[block..block + block_size]
     each_bit(wins, at => {
@@ -128,7 +129,7 @@ inline fn Bidder.visit(
   var left: Int = @left
   end = hour.period_starts[period + 1]
   for block in hour.period_starts[period]..end by block_size {
-    reached = hour.reached(@highest_bid, block, end)
+    reached = reached_in(hour, @highest_bid, block, end)
     counts.reached += reached.count_ones()
     each_bit(reached, at => {
       Auction { price, sale_chance, .. } = auctions[block + at]

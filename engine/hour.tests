@@ -33,18 +33,12 @@ test "an hour knows where its periods start, what's free and what's cheapest" {
     log.map(((second, price)) => Auction { second, price, sale_chance: 1 }),
     quiet_limit,
   )[1]
-  expect hour.start == 1
-    and hour.summary == Summary {
-      chance_units: 4_000_000,
-      free_count: 1,
-      free_units: 1_000_000,
-      lowest_losing_bid: 49,
-      highest_losing_bid: 69,
-      dearest: 70,
-      cheapest: 50,
-    }
-
-  expect hour.stock == [50, 60, 70].map(price => Stock { price, chance_units: 1_000_000 })
-  expect hour.period_starts == [0, 2, 3, 3, 3, 3, 3, 3, 3, 3, 3, 3, 4]
-  expect hour.reached(60, block: 0, end: hour.size()) == 0b1100
+  expect hour.start == 1 and hour.period_starts == [0, 2, 3, 3, 3, 3, 3, 3, 3, 3, 3, 3, 4]
+  expect hour.summary == Summary {
+    chance_units: 4_000_000,
+    free_count: 1,
+    free_units: 1_000_000,
+    cheapest: 50,
+    dearest: 70,
+  }
 }

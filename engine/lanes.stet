@@ -4,7 +4,8 @@ import arrays
 import masks
 import parallel
 import cpu/simd512
-import ./hour { Amount, Hour, Lot, Marks, block_size, each_bit, quiet_limit }
+import ./blocks { Marks, block_size, each_bit, reached_in }
+import ./hour { Amount, Hour, Lot, quiet_limit }
 import ./lineup { Entry, Lineup }
 import ./market { Auction, Day, Merchant, Rupiah, Sales, hours_per_day }
 import ./plan { Plan, reviews_per_day, reviews_per_hour }
@@ -110,11 +111,10 @@ pub fn Group.take_from(edit self, edit other: Group, mask: u32) {
 // Runs one hour of the day.
 pub fn Group.run(edit self, day: Day, hour_of_day: Size, targets: [Targets]) {
   hour = day.hours[hour_of_day]
-  auctions = hour.auctions_in(day)
   if hour.ladders.is_empty() {
     @run_quiet(hour, hour_of_day, targets)
   } else {
-    @run_busy(hour, auctions, hour_of_day, targets)
+    @run_busy(hour, hour.auctions_in(day), hour_of_day, targets)
   }
 }
 
@@ -196,9 +196,9 @@ simd fn Group.run_short(edit self, short: u32, hour: Hour, auctions: [Auction], 
     var left = @left, gained = [u32(0); lanes]
     for block in start..min(start + quiet_limit, end) by block_size {
       if buying == 0 { break }
-      each_bit(hour.reached(top_bid, block, end), at => {
-        lot = Lot.of(auctions[block + at])
-        bid_on(lot, hour.losing_bids[block + at], bid, edit left, edit gained)
+      each_bit(reached_in(hour, top_bid, block, end), at => {
+        losing_bid = hour.losing_bids[block + at]
+        bid_on(Lot.of(auctions[block + at], losing_bid), losing_bid, bid, edit left, edit gained)
       })
 
       buying &= masks.bitmask_x32(k => left[k] >= cheapest[k])

@@ -9,10 +9,11 @@
 
 import masks
 import cpu/simd512
-import ./hour { Amount, Stock, stock_precision }
+import ./hour { Amount }
 import ./lanes { Group, lanes }
 import ./levels { floor_of, level_of }
 import ./market { Day, Merchant, hours_per_day, units_per_sale }
+import ./stock { Stock, stock_precision }
 
 // Rounding must never put a ceiling too low. Stock is counted as this much richer than it is, which
 // covers each subtraction in F64, since what's taken away is no more than the takings.
@@ -44,7 +45,7 @@ pub simd fn Outlook.of(day: Day, merchant: Merchant) -> Outlook {
   for number in paying_levels(day, merchant) {
     var sales = [0.0; hours_per_day], cost = [0.0; hours_per_day], later = Stock {}
     for hour in reverse 0..hours_per_day {
-      later.include(day.hours[hour].stock_at(number))
+      later.include(day.hours[hour].shelves.at(number))
       (sales[hour], cost[hour]) = (F64(later.chance_units), F64(later.price))
     }
 
@@ -97,7 +98,7 @@ pub simd fn Outlook.of(day: Day, merchant: Merchant) -> Outlook {
 fn paying_levels(day: Day, merchant: Merchant) -> List<Size> {
   if merchant.profit_per_item == 0 { return [] }
 
-  first = day.hours.map(hour => hour.lowest_level).min() else return []
+  first = day.hours.map(hour => hour.shelves.lowest_level).min() else return []
   last = level_of(i32(min(merchant.profit_per_item - 1, i32.max_value())), stock_precision)
   List.filled_by(max(last + 1 - first, 0), at => first + at)
 }
