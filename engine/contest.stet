@@ -6,7 +6,7 @@
 import masks
 import parallel
 import ./blocks { each_bit }
-import ./lanes { Group, Targets, fits_in_lanes, lanes, targets_of }
+import ./lanes { Group, Targets, fast_scores, fits_in_lanes, groups_of, lanes, targets_of }
 import ./lineup { Lineup }
 import ./market { Day, Merchant, hours_per_day }
 import ./outlook { Outlook }
@@ -22,14 +22,13 @@ pub fn fast_best(day: Day, merchant: Merchant, lineup: Lineup) -> Finisher {
   require not lineup.entries.is_empty()
   tested claim same as plain_best
 
-  if not fits_in_lanes(lineup, merchant) { return plain_best(day, merchant, lineup) }
+  if not fits_in_lanes(lineup, merchant) {
+    return best_of(fast_scores(day, merchant, lineup.strategies()))
+  }
 
-  targets = lineup.plans.map(plan => targets_of(plan, merchant.budget))
+  targets = parallel.map(lineup.plans, plan => targets_of(plan, merchant.budget))
   outlook = Outlook.of(day, merchant)
-  var groups = List.filled_by(lineup.entries.size.ceil_div(lanes), number => {
-    Group.of(lineup.entries, start: number * lanes, budget: merchant.budget)
-  })
-
+  var groups = groups_of(lineup, merchant.budget)
   var favorites = take_favorites(edit groups, outlook.going_rate)
   for hour in 0..hours_per_day { favorites.run(day, hour, targets) }
   leader = best_in(favorites, merchant, none) else panic("a lineup has a favorite")
@@ -53,7 +52,12 @@ pub fn fast_best(day: Day, merchant: Merchant, lineup: Lineup) -> Finisher {
 pub fn plain_best(day: Day, merchant: Merchant, lineup: Lineup) -> Finisher {
   require not lineup.entries.is_empty()
 
-  scores = plain_scores(day, merchant, lineup.strategies())
+  best_of(plain_scores(day, merchant, lineup.strategies()))
+}
+
+fn best_of(scores: [Score]) -> Finisher {
+  require not scores.is_empty()
+
   position = find_best(scores)
   Finisher { position, score: scores[position] }
 }

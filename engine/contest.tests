@@ -37,10 +37,8 @@ test "a tie goes to the first strategy, though the favorites have already set it
 
 test "closing ranks keeps every running lane, in as few groups as possible" (running: List<u32>) {
   masks = running.first_items(6)
-  entries = Lineup.of(List.filled_by(masks.size * lanes, fixed)).entries
-  var groups = List.filled_by(masks.size, number => {
-    Group { ..Group.of(entries, start: number * lanes, budget: 0), running: masks[number] }
-  })
+  var groups = groups_of(Lineup.of(List.filled_by(masks.size * lanes, fixed)), budget: 0)
+  for number, edit group in groups { group.running = masks[number] }
 
   before = running_lanes(groups)
   count = close_ranks(edit groups)

@@ -21,24 +21,22 @@ const batches = 32
 pub fn fast_scores(day: Day, merchant: Merchant, strategies: [Strategy]) -> List<Score> {
   tested claim same as plain_scores
 
+  batch_size = max(strategies.size.ceil_div(batches), 1).round_up(lanes)
+  parts = strategies.chunks(batch_size).list()
+  parallel.map(parts, batch => batch_scores(day, merchant, batch)).flatten()
+}
+
+fn batch_scores(day: Day, merchant: Merchant, strategies: [Strategy]) -> List<Score> {
   lineup = Lineup.of(strategies)
   if not fits_in_lanes(lineup, merchant) { return plain_scores(day, merchant, strategies) }
 
-  targets = parallel.map(lineup.plans, plan => targets_of(plan, merchant.budget))
-  batch_size = max(strategies.size.ceil_div(batches), 1).round_up(lanes)
-  parallel
-    .map(lineup.entries.chunks(batch_size).list(), entries => {
-      var groups = List.filled_by(entries.size.ceil_div(lanes), number => {
-        Group.of(entries, start: number * lanes, budget: merchant.budget)
-      })
+  targets = lineup.plans.map(plan => targets_of(plan, merchant.budget))
+  var groups = groups_of(lineup, merchant.budget)
+  for hour in 0..hours_per_day {
+    for edit group in groups { group.run(day, hour, targets) }
+  }
 
-      for hour in 0..hours_per_day {
-        for edit group in groups { group.run(day, hour, targets) }
-      }
-
-      List.filled_by(entries.size, at => groups[at / lanes].score(at % lanes, merchant))
-    })
-    .flatten()
+  List.filled_by(strategies.size, at => groups[at / lanes].score(at % lanes, merchant))
 }
 
 // Money from Rp 2,147,483,648 up doesn't fit, and gets the plain replay.
@@ -69,8 +67,13 @@ pub data Group {
   sales_units: [Int; lanes] = [0; lanes],
 }
 
+pub fn groups_of(lineup: Lineup, budget: Rupiah) -> List<Group> {
+  count = lineup.entries.size.ceil_div(lanes)
+  List.filled_by(count, number => Group.of(lineup.entries, number * lanes, budget))
+}
+
 // Takes as many entries as fit, from `start` on.
-pub fn Group.of(entries: [Entry], start: Size, budget: Rupiah) -> Group {
+fn Group.of(entries: [Entry], start: Size, budget: Rupiah) -> Group {
   members = entries[start..].first_items(lanes)
   var group = Group { running: u32((1 << members.size) - 1) }
   for lane, entry in members {

@@ -1,4 +1,4 @@
-import ./lanes { targets_of }
+import ./lanes { groups_of, targets_of }
 import ./lineup { Lineup }
 import ./market { Auction }
 import ./plan { Plan }
@@ -14,7 +14,7 @@ test "no strategy is ever said to be unable to reach the worth that it ends with
   targets = lineup.plans.map(plan => targets_of(plan, merchant.budget))
   outlook = Outlook.of(day, merchant)
 
-  var group = Group.of(lineup.entries, start: 0, budget: merchant.budget)
+  var group = groups_of(lineup, merchant.budget)[0]
   for hour in 0..hours_per_day {
     for lane, score in scores {
       worth = F32(F64(score.expected_profit + merchant.budget))
@@ -47,6 +47,6 @@ test "a ceiling counts the money that's left, the highest bid and the hours to c
   )
 
   outlook = Outlook.of(day, Merchant { budget, profit_per_item: 10_000 })
-  group = Group.of(Lineup.of(strategies).entries, start: 0, budget: budget)
+  group = groups_of(Lineup.of(strategies), budget)[0]
   expect outlook.might_reach(F32(budget + profit), group, hour) & group.running == expected
 }
