@@ -1,27 +1,68 @@
-// Runs a day of a million auctions through built code, with its real vector instructions and
+// Runs days of up to a million auctions through built code, with its real vector instructions and
 // threads.
 
-import pacing { Day, Merchant, Score }
+import pacing { Day, Merchant, Report, Score }
+import random
 import ../demo/sample_day
 
 fn main() {
-  day = Day.new(sample_day.auctions(1_000_000))
+  var rng = random.new(1)
+  day = shuffled_day(edit rng, 1_000_000)
   for budget in [400_000, 80_000_000, 2_147_483_647] {
-    shop = Merchant { budget, profit_per_item: 45_000 }
-    strategies = pacing.usual_strategies(day, shop)
-    scores = pacing.score_all(day, shop, strategies)
-    if scores.any(score => score.spent > budget) { panic("a strategy overspent") }
-
     // A plain replay of them all would be slow. This stride takes one from each group of lanes.
-    for at in 0..strategies.size by 33 {
-      if scores[at] != Score.of(pacing.replay(day, shop, strategies[at])) {
-        panic("strategy {at} differs from its plain replay, with a budget of {budget}")
-      }
-    }
-
-    :run_ads(best) = pacing.advise(day, shop) else panic("this day pays")
+    best = checked_advice(day, Merchant { budget, profit_per_item: 45_000 }, stride: 33)
+    if best.expected_profit <= 0 { panic("this day pays") }
     if best.hours[18..].sum(hour => hour.spent) < best.total.spent / 3 {
       panic("too little of a budget of {budget} was kept for the evening")
     }
   }
+
+  // The largest of these has both quiet hours and busy ones.
+  for count in [300, 5000, 100_000] {
+    smaller = shuffled_day(edit rng, count)
+    for _ in 0..40 {
+      budget = rng.between(0, count << rng.below(11))
+      shop = Merchant { budget, profit_per_item: rng.between(0, 4000 << rng.below(7)) }
+      _ = checked_advice(smaller, shop, stride: 1 + count / 300)
+    }
+  }
+}
+
+fn shuffled_day(edit rng: random.Rng, count: Size) -> Day {
+  var log = sample_day.auctions(count)
+  rng.shuffle(edit log)
+  expected = log.sorted_by(auction => auction.second)
+  day = Day.new(log)
+  if day.auctions != expected { panic("a log of {count} auctions was sorted wrong") }
+  day
+}
+
+// Checks some scores against plain replays, and then the advice against all the scores.
+fn checked_advice(day: Day, shop: Merchant, stride: Int) -> Report {
+  require stride > 0
+
+  strategies = pacing.usual_strategies(day, shop)
+  scores = pacing.score_all(day, shop, strategies)
+  if scores.any(score => score.spent > shop.budget) { panic("a strategy overspent") }
+
+  for at in 0..strategies.size by stride {
+    if scores[at] != Score.of(pacing.replay(day, shop, strategies[at])) {
+      panic("strategy {at} differs from its plain replay, with a budget of {shop.budget}")
+    }
+  }
+
+  best_at = scores.find_min_by(score => (-score.expected_profit, score.spent))
+    else panic("there are usual strategies")
+  best = pacing.replay(day, shop, strategies[best_at])
+  expected: pacing.Advice = if best.expected_profit > 0 {
+    :run_ads(best)
+  } else {
+    :leave_ads_off(best)
+  }
+
+  if pacing.advise(day, shop) != expected {
+    panic("the advice isn't the best strategy's plain replay, with a budget of {shop.budget}")
+  }
+
+  best
 }
