@@ -84,11 +84,11 @@ pub fn advise_among(day: Day, merchant: Merchant, strategies: [Strategy]) -> Adv
     :leave_ads_off(best) => best.expected_profit <= 0 and best.total.spent <= merchant.budget
   }
 
-  claim if result is :run_ads(best) {
+  tested claim if result is :run_ads(best) {
     any tried in strategies { best == replay(day, merchant, tried) }
   }
 
-  claim if every tried in strategies { replay(day, merchant, tried).expected_profit < 0 } {
+  tested claim if every tried in strategies { replay(day, merchant, tried).expected_profit < 0 } {
     result is :leave_ads_off(_)
   }
 
@@ -97,6 +97,10 @@ pub fn advise_among(day: Day, merchant: Merchant, strategies: [Strategy]) -> Adv
 
 fn advice_from(day: Day, merchant: Merchant, entrants: Lineup) -> Advice {
   require not entrants.entries.is_empty()
+  claim match result {
+    :run_ads(best) => best.expected_profit > 0 and best.total.spent <= merchant.budget
+    :leave_ads_off(best) => best.expected_profit <= 0 and best.total.spent <= merchant.budget
+  }
 
   best = contest.fast_best(day, merchant, entrants)
 

@@ -1,6 +1,5 @@
 // The strategies to try for a merchant who has none in mind.
 
-import arrays
 import ./lineup { Entry, Lineup }
 import ./market { Day, Merchant, Rupiah }
 import ./plan { Plan }
@@ -24,10 +23,11 @@ pub fn usual_lineup(day: Day, merchant: Merchant) -> Lineup {
   entries.reserve(highest_bids.size * plans.size * opening_bids.size * steps.size)
   for highest in highest_bids {
     highest_bid = share(merchant.profit_per_item, highest)
-    own_openings = arrays.map(opening_bids, opening => share(highest_bid, opening))
-    own_steps = arrays.map(steps, step => share(highest_bid, step))
+    var own_steps: [Rupiah; 4] = [0; 4]
+    for at, step in steps { own_steps[at] = share(highest_bid, step) }
     for plan in 0..plans.size {
-      for opening_bid in own_openings {
+      for opening in opening_bids {
+        opening_bid = share(highest_bid, opening)
         for step in own_steps { entries.push(Entry { plan, opening_bid, highest_bid, step }) }
       }
     }

@@ -10,6 +10,7 @@ import ./report { Report, Tally, replay }
 import ./strategy { Strategy }
 
 pub fn fast_replay(day: Day, merchant: Merchant, strategy: Strategy) -> Report {
+  claim result.total.spent <= merchant.budget
   tested claim same as replay
 
   if max(merchant.budget, strategy.highest_bid) > i32.max_value() {
@@ -26,6 +27,8 @@ pub fn fast_replay(day: Day, merchant: Merchant, strategy: Strategy) -> Report {
   var whole_day = Tally {}, hours = [Tally {}; hours_per_day]
   var planned: [Rupiah; hours_per_day] = [0; hours_per_day]
   for number, hour in day.hours {
+    invariant whole_day.spent == merchant.budget - bidder.left
+
     own_due = due[number * reviews_per_hour..=(number + 1) * reviews_per_hour]
     hours[number] = bidder.run(hour, hour.auctions_in(day), strategy, merchant.budget, own_due)
     planned[number] = own_due[reviews_per_hour] - own_due[0]
@@ -49,6 +52,8 @@ simd fn Bidder.run(
   budget: Rupiah,
   due: [Rupiah],
 ) -> Tally {
+  claim result.spent == old @left - @left
+
   simd512.enable()
   left_before = @left
   var counts = Counts {}

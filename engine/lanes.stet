@@ -1,6 +1,5 @@
 // The fast replay: each SIMD lane runs one strategy, and a group of lanes runs an hour at a time.
 
-import arrays
 import masks
 import parallel
 import cpu/simd512
@@ -49,7 +48,9 @@ pub fn fits_in_lanes(lineup: Lineup, merchant: Merchant) -> Bool {
 pub type Targets = [Amount; reviews_per_day + 1]
 
 pub fn targets_of(plan: Plan, budget: Rupiah) -> Targets {
-  arrays.map(plan.schedule(budget), due => Amount(i32(budget - due)))
+  var targets: Targets = [0; reviews_per_day + 1]
+  for review, due in plan.schedule(budget) { targets[review] = i32(budget - due) }
+  targets
 }
 
 // An amount for each lane.

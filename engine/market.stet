@@ -65,8 +65,7 @@ internal fn Day.with_limit(take log: List<Auction>, most_quiet: Size) -> Day {
 
 // Each block is compared in vectors, with no early way out.
 simd fn is_in_order(auctions: [Auction]) -> Bool {
-  tested claim result
-    == every i in 1..auctions.size { auctions[i - 1].second <= auctions[i].second }
+  claim result == every i in 1..auctions.size { auctions[i - 1].second <= auctions[i].second }
 
   simd512.enable()
   for start in 1..auctions.size by 256 {

@@ -49,6 +49,8 @@ pub fn Plan.schedule(self, budget: Rupiah) -> Schedule {
 
   var schedule: Schedule = [0; reviews_per_day + 1]
   exact_whole = @weights.sum(weight => i128(weight)) * reviews_per_hour
+
+  // What's carried can be nearly twice the whole, and has to fit in an Int.
   if exact_whole > Int.max_value() / 2 {
     for review, edit due in schedule { due = @due_by(review, budget) }
     return schedule

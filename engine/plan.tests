@@ -40,3 +40,11 @@ test "the hours share out the whole budget" (plan: Plan, budget: Rupiah) {
 test "a schedule has what's due by each review" (plan: Plan, budget: Rupiah) {
   expect plan.schedule(budget).list() == List.filled_by(289, review => plan.due_by(review, budget))
 }
+
+test "a schedule is exact for weights on either side of what 64 bits can carry" {
+  limit = Int.max_value() / 2 / (24 * 12)
+  var plan = Plan { weights: [each(limit, limit + 1, 1 << 56); 24] }
+  plan.weights[7] -= 1
+  budget = each(1, 999_999_999_989, 1_000_000_000_000)
+  expect plan.schedule(budget).list() == List.filled_by(289, review => plan.due_by(review, budget))
+}
