@@ -8,6 +8,10 @@
   for the evening when evening shoppers earn more, and may be spent early when they don't.
 - **What if the best strategy only breaks even?** The spec covers strategies that lose money. Here
   the ads stay off unless one is expected to gain something.
+- **Does any caller take a `Day` apart with a pattern?** It now has hidden fields, for the work that
+  merchants share, so `Day { auctions } = day` has to be written `Day { auctions, .. } = day`. I
+  assumed that callers write `day.auctions`, as README.md does. Without those fields, each shop's
+  advice would have to read the whole log again.
 
 ## Rules that must always hold
 1. I never spend more than my budget, by even one rupiah.

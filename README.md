@@ -79,28 +79,48 @@ rivals who don't react, so expect less from another day.
 
 ## Speed
 
-`score_all` and the advice run one strategy in each SIMD lane, 32 to a group, with groups on all
-cores. These times are for the 512 usual strategies, on a four-core Xeon with AVX-512:
+Make a `Day` once, and use it for every merchant who bids on that day. `Day.new` does the work that
+they share, and keeps about 16 bytes for each auction beside the auction's own 24.
 
-| Auctions | Plain replays | `score_all`, one core | `score_all`, four cores | `advise` |
-|-:|-:|-:|-:|-:|
-| 5,000 | 45 ms | 0.5 ms | 0.5 ms | 0.5 ms |
-| 1,000,000 | 12 s | 33 ms | 21 ms | 55 ms |
+These times are for a marketplace's nightly run, on a four-core Xeon with AVX-512. Its logs are out
+of time order, and its peak memory is 48 MB.
 
-    stet build demo/bench.stet -o tmp/bench && tmp/bench 1000000
+| Work | Four cores | One core |
+|-|-:|-:|
+| `Day.new` for 1,000,000 auctions | 20 ms | 52 ms |
+| `advise` for 100 shops on that day | 40 ms | 35 ms |
+| `score_all` for 16,384 strategies on that day | 14 ms | 43 ms |
+| `Day.new` for 2,000 logs of 5,000 auctions | 128 ms | 124 ms |
+| `advise` for a shop on each of those | 115 ms | 112 ms |
+
+    stet build demo/nightly.stet -o tmp/nightly && tmp/nightly
+
+A small day and the usual strategies only use one core, so run many shops with `parallel.map`.
+`replay` and `decisions` are the plain replay, which takes about 14 ms for a million auctions.
+demo/bench.stet compares it with the lanes.
+
+- One strategy runs in each SIMD lane, 32 to a group (engine/lanes.stet).
+- In an hour with over 4,096 auctions, a lane looks up what it wins in five minutes from running
+  totals, and only visits auctions when its money runs short (engine/ladder.stet).
+- The advice runs the likely winners first, and drops another strategy once it can't even tie with
+  them (engine/contest.stet).
 
 A lane holds up to Rp 2,147,483,647. If the budget is larger, or some strategy's bid per sale can
-get that high, the call gives the same answers at the speed of plain replays.
+get that high, the call gives the same answers by plain replays, on all cores.
 
 ## What's proved
 
-These are about the plain replay, which gives every figure in a report, a decision or the advice.
+Of the advice:
+
+- The spending in its report never exceeds the budget.
+- It's to run the ads if that report expects a profit of at least Rp 1, and otherwise to leave them
+  off.
+
+Of the plain replay, which is what `replay` and `decisions` return:
 
 - Spending never exceeds the budget.
 - A won auction costs its competing price, and never more than the bid. An auction is only missed if
   the bid was below that price.
-- If every strategy is expected to lose money, the advice is to leave the ads off. Advice to run them
-  holds the plain replay of one of the strategies, with an expected profit of at least Rp 1.
 - A strategy whose highest bid is at most the profit per item is never expected to lose money.
 - The hours' spending and wins add up to the day's, and the wins and misses add up to the number of
   auctions.
@@ -108,9 +128,11 @@ These are about the plain replay, which gives every figure in a report, a decisi
 
 ## What's only tested
 
-- **That the SIMD lanes match the plain replay exactly,** and so that no score from `score_all` is
-  over the budget, that the advised strategy is the best, and that the ads are only left off when none
-  pays. The winner's score is also checked against its plain replay whenever advice is given, and a
-  difference panics.
+- **That `score_all` matches the plain replay exactly,** and so that no score is over the budget.
+- **That the advice's report matches the plain replay of the best strategy,** and so that the ads are
+  left off if every strategy is expected to lose money, and only if none pays. The winner's score and
+  its report are worked out separately whenever advice is given, and a difference panics.
+- That a `Day` has the log's auctions, with those in the same second in the log's order. That they're
+  in time order is checked on every call of `Day.new`.
 - When reviews happen and what they're given, the amounts due, the exact bids, the expected sales, and which
   hour and reason an auction is counted under. A separate slow model checks these, and the lanes.
