@@ -2,6 +2,7 @@
 
 import ./market { Auction, Day, Rupiah, units_per_sale }
 import ./plan { Review, seconds_per_review }
+import ./rules { Run, Totals, outcome_of, review_splits, start_of, totals_at_review }
 import ./strategy { Strategy, bid_for }
 
 // Why an auction was missed. If several reasons apply, it's the first of them.
@@ -24,6 +25,9 @@ pub fn Decision.cost(self) -> Rupiah {
 
 // Returns a decision for each of the day's auctions, in the same order.
 pub fn decisions(day: Day, budget: Rupiah, strategy: Strategy) -> List<Decision> {
+  spec run = Run.of(day, budget, strategy)
+
+  claim every at, decision in result { follows(decision, run, at) }
   claim result.size == day.auctions.size
   claim result.sum(decision => decision.cost()) <= budget
   claim every at, decision in result { is_fair(decision, day.auctions[at]) }
@@ -31,9 +35,23 @@ pub fn decisions(day: Day, budget: Rupiah, strategy: Strategy) -> List<Decision>
 
   var decided = List<Decision>(), spent: Rupiah = 0
   var bid_per_sale = strategy.opening_bid, review: Review = 0
-  for auction in day.auctions {
+  for at, auction in day.auctions {
+    invariant decided.size == at and every i, decision in decided { follows(decision, run, i) }
+    invariant spent == run.up_to(at).spent
+      and spent == decided.sum(decision => decision.cost())
+      and spent <= budget
+    invariant bid_per_sale == run.before(review).bid
+    invariant review
+      == if at == 0 { 0 } else { day.auctions[at - 1].second / seconds_per_review + 1 }
+
     // Reviews go on while there are no auctions, and one comes before an auction in its own second.
     while review * seconds_per_review <= auction.second {
+      invariant bid_per_sale == run.before(review).bid
+      invariant at == 0 or day.auctions[at - 1].second < review * seconds_per_review
+      invariant review <= auction.second / seconds_per_review + 1
+
+      prove start_of(day.auctions, review) == at by { review_splits(day.auctions, review) }
+      proof totals_at_review(run, review)
       bid_per_sale =
         strategy.reviewed_bid(bid_per_sale, spent, strategy.plan.due_by(review, budget))
       review += 1
@@ -45,6 +63,23 @@ pub fn decisions(day: Day, budget: Rupiah, strategy: Strategy) -> List<Decision>
   }
 
   decided
+}
+
+// The bid and the outcome are those that the rules give for this auction of the day.
+pub spec fn follows(decision: Decision, run: Run, at: Int) -> Bool {
+  auction = run.auctions.get(at) else return false
+  (bid, left) = (run.bid_in(auction), run.budget - run.up_to(at).spent)
+  decision.bid == min(bid * auction.sale_chance.units / units_per_sale, left)
+    and decision.totals(auction) == outcome_of(auction, bid, run.strategy.highest_bid, left)
+}
+
+internal spec fn Decision.totals(self, auction: Auction) -> Totals {
+  match @outcome {
+    :won(cost) => Totals { spent: cost, sales_units: auction.sale_chance.units, won: 1 }
+    :missed(:too_expensive) => Totals { too_expensive: 1 }
+    :missed(:out_of_budget) => Totals { out_of_budget: 1 }
+    :missed(:held_back) => Totals { held_back: 1 }
+  }
 }
 
 // An auction is won exactly when the bid reaches the competing price, and that's what it costs.
@@ -61,6 +96,8 @@ spec fn is_within(decision: Decision, auction: Auction, per_sale: Int) -> Bool {
 }
 
 fn decide(auction: Auction, bid_per_sale: Rupiah, highest_bid: Rupiah, left: Rupiah) -> Decision {
+  claim result.bid == min(bid_per_sale * auction.sale_chance.units / units_per_sale, left)
+  claim result.totals(auction) == outcome_of(auction, bid_per_sale, highest_bid, left)
   claim result.bid <= left and is_fair(result, auction)
   claim if bid_per_sale <= highest_bid { is_within(result, auction, highest_bid) }
 

@@ -1,7 +1,9 @@
 // Adds up a plain replay into what a merchant wants to know.
 
-import ./bidding { Decision, decisions }
-import ./market { Auction, Day, Merchant, Rupiah, Sales, hours_per_day }
+import ./bidding { Decision, decisions, follows }
+import ./market { Auction, Day, Merchant, Rupiah, Sales, hours_per_day, units_per_sale }
+import ./plan { due_in, reviews_per_day, reviews_per_hour }
+import ./rules { Run, Totals, review_splits, start_of, starts_rise, totals_at_review }
 import ./strategy { Strategy }
 
 // What happened in an hour, or in the whole day. The last three count the misses for each Reason.
@@ -16,7 +18,20 @@ pub data Tally {
 
 pub fn Tally.missed(self) -> Int { @too_expensive + @out_of_budget + @held_back }
 
+internal spec fn Tally.totals(self) -> Totals {
+  Totals {
+    spent: @spent,
+    sales_units: @expected_sales.units,
+    won: @won,
+    too_expensive: @too_expensive,
+    out_of_budget: @out_of_budget,
+    held_back: @held_back,
+  }
+}
+
 fn Tally.add(edit self, auction: Auction, decision: Decision) {
+  claim @totals() == (old self).totals().plus(decision.totals(auction))
+
   @spent += decision.cost()
   match decision.outcome {
     :won(_) => {
@@ -47,9 +62,28 @@ pub data Report {
   planned: [Rupiah; hours_per_day],
 }
 
+// Every figure in the report is the one that the rules give.
+pub spec fn is_report_of(report: Report, run: Run, profit_per_item: Int) -> Bool {
+  whole_day = run.before(reviews_per_day).totals
+  report.strategy == run.strategy
+    and report.total.totals() == whole_day
+    and report.expected_profit == whole_day.profit(profit_per_item)
+    and every hour in 0..hours_per_day {
+      is_hour_of(report.hours[hour], run, hour)
+        and report.planned[hour] == due_in(run.strategy.plan, hour, run.budget)
+    }
+}
+
+pub spec fn is_hour_of(tally: Tally, run: Run, hour: Int) -> Bool {
+  run.before(hour * reviews_per_hour).totals.plus(tally.totals())
+    == run.before((hour + 1) * reviews_per_hour).totals
+}
+
 pub fn replay(day: Day, merchant: Merchant, strategy: Strategy) -> Report {
   spec total = result.total
+  spec run = Run.of(day, merchant.budget, strategy)
 
+  claim is_report_of(result, run, merchant.profit_per_item)
   claim result.strategy == strategy
   claim 0 <= total.spent <= merchant.budget
   claim total.spent == decisions(day, merchant.budget, strategy).sum(decision => decision.cost())
@@ -61,11 +95,33 @@ pub fn replay(day: Day, merchant: Merchant, strategy: Strategy) -> Report {
 
   var whole_day = Tally {}, hours = [Tally {}; hours_per_day]
   for at, decision in decisions(day, merchant.budget, strategy) {
+    invariant whole_day.totals() == run.up_to(at)
+    invariant every hour, tally in hours { is_hour_so_far(tally, run, hour, at) }
+    invariant whole_day.spent * units_per_sale
+      <= strategy.highest_bid * whole_day.expected_sales.units
+
     auction = day.auctions[at]
+    prove follows(decision, run, at)
+    prove run.up_to(at + 1) == run.up_to(at).plus(decision.totals(auction))
+    prove every hour in 0..=hours_per_day {
+      (at < start_of(day.auctions, hour * reviews_per_hour)) == (auction.hour() < hour)
+    } by {
+      review_splits(day.auctions, hour * reviews_per_hour)
+    }
+
     whole_day.add(auction, decision)
     hours[auction.hour()].add(auction, decision)
   }
 
+  proof starts_rise(day.auctions, 0, reviews_per_day)
+  prove every hour in 0..=hours_per_day {
+    run.up_to(start_of(day.auctions, hour * reviews_per_hour))
+      == run.before(hour * reviews_per_hour).totals
+  } by {
+    totals_at_review(run, hour * reviews_per_hour)
+  }
+
+  proof totals_at_review(run, reviews_per_day)
   Report {
     strategy,
     expected_profit: merchant.expected_profit(whole_day.expected_sales, whole_day.spent),
@@ -73,6 +129,12 @@ pub fn replay(day: Day, merchant: Merchant, strategy: Strategy) -> Report {
     hours,
     planned: strategy.plan.by_hour(merchant.budget),
   }
+}
+
+spec fn is_hour_so_far(tally: Tally, run: Run, hour: Int, done: Int) -> Bool {
+  start = start_of(run.auctions, hour * reviews_per_hour)
+  end = start_of(run.auctions, (hour + 1) * reviews_per_hour)
+  run.up_to(min(start, done)).plus(tally.totals()) == run.up_to(min(end, done))
 }
 
 spec fn counted(tally: Tally) -> Int {

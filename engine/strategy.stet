@@ -5,6 +5,7 @@
 
 import ./market { Chance, Rupiah, units_per_sale }
 import ./plan { Plan }
+import ./rules { reviewed }
 
 pub data Strategy {
   plan: Plan,
@@ -16,6 +17,7 @@ pub data Strategy {
 // Returns the bid per sale after a review, which compares what's been spent with what was due.
 pub fn Strategy.reviewed_bid(self, bid_per_sale: Rupiah, spent: Rupiah, due: Rupiah) -> Rupiah {
   require bid_per_sale <= @highest_bid
+  claim result == reviewed(bid_per_sale, @step, @highest_bid, behind: due - spent)
   claim result <= @highest_bid and (result - bid_per_sale).abs() <= @step
   claim (result > bid_per_sale) == (spent < due and @step > 0 and bid_per_sale < @highest_bid)
   claim (result < bid_per_sale) == (spent > due and @step > 0 and bid_per_sale > 0)

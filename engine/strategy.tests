@@ -1,9 +1,9 @@
-fn reviewed(bid_per_sale: Rupiah, spent: Rupiah) -> Rupiah {
+fn after_review(bid_per_sale: Rupiah, spent: Rupiah) -> Rupiah {
   strategy = Strategy { plan: Plan.even(), opening_bid: 500, highest_bid: 1000, step: 100 }
   strategy.reviewed_bid(bid_per_sale, spent, due: 50)
 }
 
-test reviewed {
+test after_review {
   500, 49 => 600
   500, 50 => 500
   500, 51 => 400

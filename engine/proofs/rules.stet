@@ -1,0 +1,85 @@
+part of rules
+
+proof fn earlier_is_earlier(auctions: [Auction], from: Int, to: Int) {
+  require in_order(auctions), 0 <= from <= to < auctions.size
+  decreases to - from
+  claim auctions[from].second <= auctions[to].second
+
+  if from < to { earlier_is_earlier(auctions, from, to - 1) }
+}
+
+// A review splits the auctions into those that are earlier and the rest.
+pub proof fn review_splits(auctions: [Auction], review: Int) {
+  require in_order(auctions)
+  decreases auctions.size
+  claim every at, auction in auctions {
+    (at < start_of(auctions, review)) == (auction.second < review * seconds_per_review)
+  }
+
+  unfold start_of(auctions, review)
+  if auctions.size > 0 {
+    rest = auctions[..auctions.size - 1]
+    review_splits(rest, review)
+    unfold start_of(rest, review)
+    prove every at, auction in auctions {
+      auction.second <= auctions[auctions.size - 1].second
+    } by {
+      earlier_is_earlier(auctions, at, auctions.size - 1)
+    }
+  }
+}
+
+pub proof fn starts_rise(auctions: [Auction], early: Int, late: Int) {
+  require in_order(auctions), early <= late
+  claim start_of(auctions, early) <= start_of(auctions, late)
+  claim if early <= 0 { start_of(auctions, early) == 0 }
+  claim if late >= reviews_per_day { start_of(auctions, late) == auctions.size }
+
+  review_splits(auctions, early)
+  review_splits(auctions, late)
+  if start_of(auctions, late) < auctions.size {
+    prove auctions[start_of(auctions, late)].second >= late * seconds_per_review
+  }
+
+  if start_of(auctions, early) > 0 { prove auctions[0].second < early * seconds_per_review }
+}
+
+// Going an auction at a time comes to the same as going a period at a time.
+pub proof fn totals_at_review(run: Run, review: Int) {
+  require in_order(run.auctions), review >= 0
+  decreases review
+  claim run.up_to(start_of(run.auctions, review)) == run.before(review).totals
+
+  if review == 0 {
+    starts_rise(run.auctions, 0, 0)
+  } else {
+    totals_at_review(run, review - 1)
+    starts_rise(run.auctions, review - 1, review)
+    totals_in_period(run, review - 1, start_of(run.auctions, review))
+  }
+}
+
+proof fn totals_in_period(run: Run, review: Int, end: Int) {
+  spec start = start_of(run.auctions, review)
+  spec before = run.up_to(start)
+
+  require in_order(run.auctions), start <= end <= start_of(run.auctions, review + 1)
+  decreases end - start
+
+  claim run.up_to(end) == before.plus(
+    totals_of(
+      run.auctions[start..end],
+      run.before(review + 1).bid,
+      run.strategy.highest_bid,
+      run.budget - before.spent,
+    )
+  )
+
+  if start < end {
+    totals_in_period(run, review, end - 1)
+    review_splits(run.auctions, review)
+    review_splits(run.auctions, review + 1)
+    prove run.auctions[end - 1].second / seconds_per_review == review
+    prove run.auctions[start..end][..end - start - 1] == run.auctions[start..end - 1]
+  }
+}

@@ -1,0 +1,130 @@
+// The rules of a replay, as README.md gives them, in terms that only proofs use. The plain replay
+// and the fast ones are each proved to follow them, so nothing here may call any of those.
+
+part proofs/rules
+
+import ./market { Auction, Day, seconds_per_hour, units_per_sale }
+import ./plan { due, reviews_per_day, seconds_per_review }
+import ./strategy { Strategy }
+
+// A Tally whose numbers have no limits.
+pub spec data Totals {
+  spent: Int = 0,
+  sales_units: Int = 0,
+  won: Int = 0,
+  too_expensive: Int = 0,
+  out_of_budget: Int = 0,
+  held_back: Int = 0,
+}
+
+pub spec fn Totals.plus(self, other: Totals) -> Totals {
+  Totals {
+    spent: @spent + other.spent,
+    sales_units: @sales_units + other.sales_units,
+    won: @won + other.won,
+    too_expensive: @too_expensive + other.too_expensive,
+    out_of_budget: @out_of_budget + other.out_of_budget,
+    held_back: @held_back + other.held_back,
+  }
+}
+
+pub spec fn Totals.profit(self, profit_per_item: Int) -> Int {
+  @sales_units * profit_per_item / units_per_sale - @spent
+}
+
+// A bid per sale, times the chance of a sale, comes to the competing price or more.
+pub spec fn reaches(bid: Int, auction: Auction) -> Bool {
+  auction.price * units_per_sale <= bid * auction.sale_chance.units
+}
+
+pub spec fn outcome_of(auction: Auction, bid: Int, highest_bid: Int, left: Int) -> Totals {
+  if reaches(bid, auction) and auction.price <= left {
+    Totals { spent: auction.price, sales_units: auction.sale_chance.units, won: 1 }
+  } else if not reaches(highest_bid, auction) {
+    Totals { too_expensive: 1 }
+  } else if auction.price > left {
+    Totals { out_of_budget: 1 }
+  } else {
+    Totals { held_back: 1 }
+  }
+}
+
+// What comes of some auctions that have no review between them.
+pub spec fn totals_of(auctions: [Auction], bid: Int, highest_bid: Int, left: Int) -> Totals {
+  claim 0 <= result.spent <= max(left, 0) and result.sales_units >= 0
+
+  last = auctions.last() else return Totals {}
+  before = totals_of(auctions[..auctions.size - 1], bid, highest_bid, left)
+  before.plus(outcome_of(last, bid, highest_bid, left - before.spent))
+}
+
+// The bid per sale after a review, at which spending is this far behind plan.
+pub spec fn reviewed(bid: Int, step: Int, highest_bid: Int, behind: Int) -> Int {
+  if behind > 0 {
+    min(bid + step, highest_bid)
+  } else if behind < 0 {
+    max(bid - step, 0)
+  } else {
+    bid
+  }
+}
+
+// Where the auctions from a review on begin, if they're in time order.
+pub spec fn start_of(auctions: [Auction], review: Int) -> Int {
+  opaque
+
+  claim 0 <= result <= auctions.size
+
+  auctions.count(auction => auction.second < review * seconds_per_review)
+}
+
+// The auctions from a review until the next one.
+pub spec fn period_of(auctions: [Auction], review: Int) -> [Auction] {
+  start = start_of(auctions, review)
+  auctions[start..max(start, start_of(auctions, review + 1))]
+}
+
+// One strategy's day.
+pub spec data Run { auctions: List<Auction>, budget: Int, strategy: Strategy }
+
+pub spec data Standing { bid: Int, totals: Totals }
+
+// How things stand just before a review.
+pub spec fn Run.before(self, review: Int) -> Standing {
+  decreases review
+  claim 0 <= result.bid <= @strategy.highest_bid
+  claim 0 <= result.totals.spent <= max(@budget, 0) and result.totals.sales_units >= 0
+
+  if review <= 0 {
+    return Standing { bid: @strategy.opening_bid, totals: Totals {} }
+  }
+
+  last = @before(review - 1)
+  behind = due(@strategy.plan, review - 1, @budget) - last.totals.spent
+  bid = reviewed(last.bid, @strategy.step, @strategy.highest_bid, behind)
+  left = @budget - last.totals.spent
+  own = totals_of(period_of(@auctions, review - 1), bid, @strategy.highest_bid, left)
+  Standing { bid, totals: last.totals.plus(own) }
+}
+
+pub spec fn Run.of(day: Day, budget: Int, strategy: Strategy) -> Run {
+  Run { auctions: day.auctions, budget, strategy }
+}
+
+// The bid per sale in an auction, which is the one that the last review left.
+pub spec fn Run.bid_in(self, auction: Auction) -> Int {
+  @before(auction.second / seconds_per_review + 1).bid
+}
+
+// The totals of the first `count` auctions.
+pub spec fn Run.up_to(self, count: Int) -> Totals {
+  decreases count
+
+  auction = @auctions.get(count - 1) else return Totals {}
+  before = @up_to(count - 1)
+  before.plus(outcome_of(auction, @bid_in(auction), @strategy.highest_bid, @budget - before.spent))
+}
+
+pub spec fn in_order(auctions: [Auction]) -> Bool {
+  every i in 1..auctions.size { auctions[i - 1].second <= auctions[i].second }
+}
