@@ -10,6 +10,11 @@ pub inline fn level_of(bid: Amount, precision: Int) -> Size {
   (shift << precision) + (Int(bid) >> shift)
 }
 
+pub proof fn levels_rise(low: Amount, high: Amount, precision: Int) {
+  require low <= high, 0 <= precision <= 8
+  claim level_of(low, precision) <= level_of(high, precision) by { cases precision }
+}
+
 // Returns the lowest bid in a level.
 pub inline fn floor_of(level: Size, precision: Int) -> Int {
   require 0 <= precision <= 8

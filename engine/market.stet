@@ -45,6 +45,7 @@ pub type Day {
   most_quiet: Size,
 } where is_in_order(auctions), hours.size == hours_per_day
   claim @hours == hours_of(@auctions, @most_quiet)
+  claim every number, hour in @hours { hour.is_part_of(@auctions, number) }
 
 Day is Equal
 
@@ -60,6 +61,7 @@ internal fn Day.with_limit(take log: List<Auction>, most_quiet: Size) -> Day {
   require most_quiet <= quiet_limit
 
   auctions = if is_in_order(log) { log } else { in_time_order(log) }
+  if not is_in_order(auctions) { panic("the log was sorted wrong") }
   Day { hours: hours_of(auctions, most_quiet), auctions, most_quiet }
 }
 
