@@ -1,15 +1,28 @@
 // Makes one strategy's report from a day's hours, without a decision for each auction.
 
+part proofs/fast_report
+
 import cpu/simd512
-import ./blocks { block_size, each_bit, reached_in }
+import ./blocks { block_size, each_bit, mask_counts, reached_in }
 import ./hour { Amount, Hour }
-import ./ladder { Ladder }
+import ./ladder { Ladder, answers }
 import ./market { Auction, Day, Merchant, Rupiah, Sales, hours_per_day }
-import ./plan { reviews_per_hour }
-import ./report { Report, Tally, replay }
+import ./plan { due_in, reviews_per_hour }
+import ./reach {
+  Terms, all_affordable, contest_for, contested, contested_and_the_rest, costs_at_most,
+  losing_bid_of, none_affordable, none_reached, each_is_counted, reached_skips, one_more,
+  out_of_reach, price_of, reached_joins, units_of, with_the_rest,
+}
+import ./reach
+import ./plan
+import ./rules { Run, Totals, period_of, totals_of }
+import ./report { Report, Tally, is_hour_of, is_report_of, replay }
 import ./strategy { Strategy }
 
 pub fn fast_replay(day: Day, merchant: Merchant, strategy: Strategy) -> Report {
+  spec run = Run.of(day, merchant.budget, strategy)
+
+  claim is_report_of(result, run, merchant.profit_per_item)
   claim result.total.spent <= merchant.budget
   tested claim same as replay
 
@@ -27,10 +40,23 @@ pub fn fast_replay(day: Day, merchant: Merchant, strategy: Strategy) -> Report {
   var whole_day = Tally {}, hours = [Tally {}; hours_per_day]
   var planned: [Rupiah; hours_per_day] = [0; hours_per_day]
   for number, hour in day.hours {
-    invariant whole_day.spent == merchant.budget - bidder.left
+    invariant bidder.is_at(run, number * reviews_per_hour)
+    invariant whole_day.totals() == run.before(number * reviews_per_hour).totals
+    invariant every done in 0..number {
+      is_hour_of(hours[done], run, done)
+        and planned[done] == due_in(strategy.plan, done, merchant.budget)
+    }
 
     own_due = due[number * reviews_per_hour..=(number + 1) * reviews_per_hour]
-    hours[number] = bidder.run(hour, hour.auctions_in(day), strategy, merchant.budget, own_due)
+    hours[number] = bidder.run(
+      hour,
+      hour.auctions_in(day),
+      strategy,
+      merchant.budget,
+      own_due,
+      proof_only(run),
+      proof_only(number),
+    )
     planned[number] = own_due[reviews_per_hour] - own_due[0]
     whole_day.include(hours[number])
   }
@@ -51,21 +77,45 @@ simd fn Bidder.run(
   strategy: Strategy,
   budget: Rupiah,
   due: [Rupiah],
+  run: ProofOnly<Run>,
+  number: ProofOnly<Int>,
 ) -> Tally {
+  spec first = number * reviews_per_hour
+
+  proved require number >= 0
+    and hour.is_part_of(run.auctions, number)
+    and auctions == run.auctions[hour.start..hour.start + hour.size()]
+  proved require strategy == run.strategy and budget == run.budget and @is_at(run, first)
+  proved require every period, amount in due {
+    amount == plan.due(strategy.plan, first + period, budget)
+  }
+
+  claim @is_at(run, first + reviews_per_hour) and is_hour_of(result, run, number)
   claim result.spent == old @left - @left
 
   simd512.enable()
   left_before = @left
   var counts = Counts {}
   for period in 0..reviews_per_hour {
+    invariant @is_at(run, first + period)
+    invariant run.before(first + period).totals == run.before(first).totals.plus(
+      with_the_rest(counts.totals(left_before - @left), auctions[..hour.period_starts[period]])
+    )
+
     @bid = i32(strategy.reviewed_bid(@bid, budget - @left, due[period]))
+    spec (from, to) = (hour.period_starts[period], hour.period_starts[period + 1])
+    spec terms = @terms()
+    spec counted = counts.totals(left_before - @left)
+    proof period_passes(run, hour, auctions, number, period, terms)
     is_done = if hour.ladders.get(period) is some(ladder) {
-      @look_up(ladder, edit counts)
+      @look_up(ladder, edit counts, proof_only(auctions), proof_only(from), proof_only(to))
     } else {
-      @add_up(hour, period, edit counts)
+      @add_up(hour, period, edit counts, proof_only(auctions))
     }
 
     if not is_done { @visit(hour, auctions, period, edit counts) }
+    prove counts.totals(left_before - @left) == counted.plus(contested(auctions, from, to, terms))
+    proof rest_joins(counted, contested(auctions, from, to, terms), auctions, from, to)
   }
 
   Tally {
@@ -80,9 +130,32 @@ simd fn Bidder.run(
 
 // Counts a whole period at once, if what's left covers every price in it to the end, or none of
 // them. Otherwise it returns false, and changes nothing.
-inline fn Bidder.look_up(edit self, ladder: Ladder, edit counts: Counts) -> Bool {
+inline fn Bidder.look_up(
+  edit self,
+  ladder: Ladder,
+  edit counts: Counts,
+  auctions: ProofOnly<List<Auction>>,
+  from: ProofOnly<Size>,
+  to: ProofOnly<Size>,
+) -> Bool {
+  spec terms = (old self).terms()
+
+  proved require @terms().fit()
+    and from <= to <= auctions.size
+    and ladder.describes(auctions[from..to])
+  claim has_counted(
+    old self,
+    self,
+    old counts,
+    counts,
+    if result { contested(auctions, from, to, terms) } else { Totals {} },
+  )
+
+  proof answers(ladder, auctions[from..to], @highest_bid)
+  proof answers(ladder, auctions[from..to], @bid)
   reached = ladder.count_reached(@highest_bid)
   if @left < ladder.cheapest {
+    proof none_affordable(auctions, from, to, terms)
     counts.out_of_budget += reached
   } else {
     won = ladder.count_reached(@bid)
@@ -90,6 +163,7 @@ inline fn Bidder.look_up(edit self, ladder: Ladder, edit counts: Counts) -> Bool
     left = @left - i32(total.price)
     if left < ladder.dearest { return false }
 
+    proof all_affordable(auctions, from, to, terms, ladder.dearest)
     @left = left
     counts.won += won
     counts.chance_units += total.chance_units
@@ -101,22 +175,74 @@ inline fn Bidder.look_up(edit self, ladder: Ladder, edit counts: Counts) -> Bool
 
 // Counts a quiet period from the wins alone, if what's left covers every price in it to the end.
 // Otherwise it returns false, and changes nothing.
-inline fn Bidder.add_up(edit self, hour: Hour, period: Size, edit counts: Counts) -> Bool {
+inline fn Bidder.add_up(
+  edit self,
+  hour: Hour,
+  period: Size,
+  edit counts: Counts,
+  auctions: ProofOnly<List<Auction>>,
+) -> Bool {
+  spec terms = (old self).terms()
+  spec from = hour.period_starts[period]
+
+  proved require period < reviews_per_hour
+    and @terms().fit()
+    and hour.describes(auctions)
+    and hour.ladders.is_empty()
+  claim has_counted(
+    old self,
+    self,
+    old counts,
+    counts,
+    if result {
+      contested(auctions, from, hour.period_starts[period + 1], terms)
+    } else {
+      Totals {}
+    },
+  )
+
   var reached = 0, won = 0, price = 0, chance_units = 0
   end = hour.period_starts[period + 1]
   for block in hour.period_starts[period]..end by block_size {
-    reached += reached_in(hour, @highest_bid, block, end).count_ones()
+    spec done = auctions[from..min(block, end)]
+
+    invariant reached == reach.reached(done, @highest_bid).size
+      and won == reach.reached(done, @bid).size
+    invariant price == price_of(reach.reached(done, @bid))
+      and chance_units == units_of(reach.reached(done, @bid))
+
+    spec stop = min(block + block_size, end)
+    in_reach = reached_in(hour, @highest_bid, block, end)
+    reached += in_reach.count_ones()
     wins = reached_in(hour, @bid, block, end)
     won += wins.count_ones()
+    proof {
+      mask_counts(in_reach, auctions[block..stop], @highest_bid)
+      mask_counts(wins, auctions[block..stop], @bid)
+      reached_joins(auctions, from, block, stop, @highest_bid)
+      reached_joins(auctions, from, block, stop, @bid)
+    }
+
     lots = hour.lots[block..block + block_size]
+    spec var next = block
     each_bit(wins, at => {
+      invariant block <= next and none_reached(auctions, next, min(block + at, end), @bid)
+      invariant price == price_of(reach.reached(auctions[from..next], @bid))
+      invariant chance_units == units_of(reach.reached(auctions[from..next], @bid))
+
       price += lots[at].price
       chance_units += lots[at].chance_units
+      proof reached_skips(auctions, from, next, block + at, @bid)
+      proof reached_joins(auctions, from, block + at, block + at + 1, @bid)
+      spec next = block + at + 1
     })
+
+    proof reached_skips(auctions, from, next, stop, @bid)
   }
 
   if @left - price < hour.summary.dearest { return false }
 
+  proof all_affordable(auctions, from, end, terms, hour.summary.dearest)
   @left -= i32(price)
   counts.reached += reached
   counts.won += won
@@ -131,12 +257,43 @@ inline fn Bidder.visit(
   period: Size,
   edit counts: Counts,
 ) {
+  spec terms = (old self).terms()
+  spec from = hour.period_starts[period]
+
+  proved require period < reviews_per_hour and @terms().fit() and hour.describes(auctions)
+  claim has_counted(
+    old self,
+    self,
+    old counts,
+    counts,
+    contested(auctions, from, hour.period_starts[period + 1], terms),
+  )
+
   var left: Int = @left
   end = hour.period_starts[period + 1]
   for block in hour.period_starts[period]..end by block_size {
+    invariant counts.totals(@left - left)
+      == (old counts).totals(0).plus(contested(auctions, from, min(block, end), terms))
+
+    spec stop = min(block + block_size, end)
     reached = reached_in(hour, @highest_bid, block, end)
     counts.reached += reached.count_ones()
+    proof mask_counts(reached, auctions[block..stop], @highest_bid)
+    proof reached_joins(auctions, from, block, stop, @highest_bid)
+    proof each_is_counted(auctions, from, min(block, end), terms)
+    proof each_is_counted(auctions, from, stop, terms)
+    spec var next = block
     each_bit(reached, at => {
+      spec own = contested(auctions, from, next, terms)
+
+      invariant block <= next and none_reached(auctions, next, min(block + at, end), @highest_bid)
+      invariant left == @left - own.spent and counts.won == old counts.won + own.won
+      invariant counts.chance_units == old counts.chance_units + own.sales_units
+      invariant counts.out_of_budget == old counts.out_of_budget + own.out_of_budget
+
+      proof out_of_reach(auctions, from, next, block + at, terms)
+      proof one_more(auctions, from, block + at, terms)
+      spec next = block + at + 1
       Auction { price, sale_chance, .. } = auctions[block + at]
 
       // A branch on these would often be guessed wrong.
@@ -146,6 +303,8 @@ inline fn Bidder.visit(
       counts.chance_units += sale_chance.units & -wins
       left -= price & -wins
     })
+
+    proof out_of_reach(auctions, from, next, stop, terms)
   }
 
   @left = i32(left)

@@ -1,0 +1,61 @@
+part of fast_report
+
+spec fn Bidder.terms(self) -> Terms { Terms { bid: @bid, highest_bid: @highest_bid, left: @left } }
+
+spec fn Bidder.is_at(self, run: Run, review: Int) -> Bool {
+  @bid == run.before(review).bid
+    and @highest_bid == run.strategy.highest_bid
+    and @left == run.budget - run.before(review).totals.spent
+}
+
+spec fn Counts.totals(self, spent: Int) -> Totals {
+  Totals {
+    spent,
+    sales_units: @chance_units,
+    won: @won,
+    out_of_budget: @out_of_budget,
+    held_back: @reached - @won - @out_of_budget,
+  }
+}
+
+// The bidder has paid for these totals and they've been counted, and nothing else has changed.
+spec fn has_counted(was: Bidder, now: Bidder, before: Counts, after: Counts, own: Totals) -> Bool {
+  now.bid == was.bid
+    and now.highest_bid == was.highest_bid
+    and after.totals(was.left - now.left) == before.totals(0).plus(own)
+}
+
+proof fn period_passes(
+  run: Run,
+  hour: Hour,
+  auctions: [Auction],
+  number: Int,
+  period: Int,
+  terms: Terms,
+) {
+  spec review = number * reviews_per_hour + period
+  spec before = run.before(review)
+  spec from = hour.period_starts[period]
+  spec to = hour.period_starts[period + 1]
+
+  require number >= 0, 0 <= period < reviews_per_hour, hour.is_part_of(run.auctions, number)
+  require auctions == run.auctions[hour.start..hour.start + hour.size()]
+  require terms.fit(),
+    terms.highest_bid == run.strategy.highest_bid,
+    terms.left == run.budget - before.totals.spent
+  require terms.bid == run.before(review + 1).bid
+
+  claim run.before(review + 1).totals
+    == before.totals.plus(with_the_rest(contested(auctions, from, to, terms), auctions[from..to]))
+
+  contested_and_the_rest(auctions, from, to, terms)
+  prove period_of(run.auctions, review) == auctions[from..to]
+}
+
+proof fn rest_joins(first: Totals, second: Totals, auctions: [Auction], middle: Int, end: Int) {
+  require 0 <= middle <= end <= auctions.size
+  claim with_the_rest(first.plus(second), auctions[..end])
+    == with_the_rest(first, auctions[..middle]).plus(with_the_rest(second, auctions[middle..end]))
+
+  prove auctions[..end] == auctions[..middle] + auctions[middle..end]
+}

@@ -1,0 +1,106 @@
+part of reach
+
+pub proof fn contested_and_the_rest(auctions: [Auction], from: Int, to: Int, terms: Terms) {
+  require terms.fit(), 0 <= from <= to <= auctions.size
+  decreases to - from
+  claim totals_of(auctions[from..to], terms.bid, terms.highest_bid, terms.left)
+    == with_the_rest(contested(auctions, from, to, terms), auctions[from..to])
+
+  if from < to {
+    contested_and_the_rest(auctions, from, to - 1, terms)
+    one_more(auctions, from, to - 1, terms)
+    reaches_above_losing_bid(terms.bid, auctions[to - 1])
+    reaches_above_losing_bid(terms.highest_bid, auctions[to - 1])
+    prove auctions[from..to][..to - from - 1] == auctions[from..to - 1]
+  }
+}
+
+pub proof fn one_more(auctions: [Auction], from: Int, at: Int, terms: Terms) {
+  spec before = contested(auctions, from, at, terms)
+
+  require 0 <= from <= at < auctions.size
+
+  claim contested(auctions, from, at + 1, terms)
+    == before.plus(contest_for(auctions[at], terms, terms.left - before.spent))
+
+  unfold contested(auctions, from, at + 1, terms)
+}
+
+// Nothing comes of auctions that the highest bid doesn't reach.
+pub proof fn out_of_reach(auctions: [Auction], from: Int, gap: Int, to: Int, terms: Terms) {
+  require 0 <= from <= gap, none_reached(auctions, gap, to, terms.highest_bid)
+  decreases to - gap
+  claim contested(auctions, from, to, terms) == contested(auctions, from, gap, terms)
+
+  if gap < to {
+    out_of_reach(auctions, from, gap, to - 1, terms)
+    one_more(auctions, from, to - 1, terms)
+  }
+}
+
+// A bid that can pay for all that it reaches wins all that it reaches.
+pub proof fn all_affordable(auctions: [Auction], from: Int, to: Int, terms: Terms, dearest: Int) {
+  spec wins = reached(auctions[from..to], terms.bid)
+  spec own = contested(auctions, from, to, terms)
+
+  require terms.fit(), 0 <= from <= to <= auctions.size, price_of(wins) <= terms.left
+  decreases to - from
+
+  claim own.spent == price_of(wins) and own.sales_units == units_of(wins) and own.won == wins.size
+  claim own.won + own.out_of_budget + own.held_back
+    == reached(auctions[from..to], terms.highest_bid).size
+  claim if costs_at_most(auctions[from..to], dearest) and price_of(wins) + dearest <= terms.left {
+    own.out_of_budget == 0
+  }
+
+  if from < to {
+    prove auctions[from..to] == auctions[from..to - 1] + [auctions[to - 1]]
+    all_affordable(auctions, from, to - 1, terms, dearest)
+    one_more(auctions, from, to - 1, terms)
+  }
+}
+
+pub proof fn none_affordable(auctions: [Auction], from: Int, to: Int, terms: Terms) {
+  require terms.fit(), 0 <= from <= to <= auctions.size
+  require costs_at_least(auctions[from..to], terms.highest_bid, terms.left + 1)
+  decreases to - from
+  claim contested(auctions, from, to, terms)
+    == Totals { out_of_budget: reached(auctions[from..to], terms.highest_bid).size }
+
+  if from < to {
+    prove auctions[from..to] == auctions[from..to - 1] + [auctions[to - 1]]
+    none_affordable(auctions, from, to - 1, terms)
+    one_more(auctions, from, to - 1, terms)
+  }
+}
+
+pub proof fn reached_joins(auctions: [Auction], from: Int, middle: Int, to: Int, bid: Int) {
+  require 0 <= from <= middle <= to <= auctions.size
+  claim reached(auctions[from..to], bid)
+    == reached(auctions[from..middle], bid) + reached(auctions[middle..to], bid)
+
+  prove auctions[from..to] == auctions[from..middle] + auctions[middle..to]
+}
+
+pub proof fn reached_skips(auctions: [Auction], from: Int, gap: Int, to: Int, bid: Int) {
+  require 0 <= from <= gap, none_reached(auctions, gap, to, bid)
+  claim reached(auctions[from..to], bid) == reached(auctions[from..gap], bid)
+
+  reached_joins(auctions, from, gap, to, bid)
+}
+
+pub proof fn each_is_counted(auctions: [Auction], from: Int, to: Int, terms: Terms) {
+  spec own = contested(auctions, from, to, terms)
+
+  require 0 <= from <= to <= auctions.size
+  decreases to - from
+
+  claim own.won + own.out_of_budget + own.held_back
+    == reached(auctions[from..to], terms.highest_bid).size
+
+  if from < to {
+    reached_joins(auctions, from, to - 1, to, terms.highest_bid)
+    each_is_counted(auctions, from, to - 1, terms)
+    one_more(auctions, from, to - 1, terms)
+  }
+}
