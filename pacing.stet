@@ -11,7 +11,8 @@ import ./engine/lanes
 import ./engine/lineup { Lineup }
 import ./engine/market
 import ./engine/plan
-import ./engine/report
+import ./engine/report { is_report_of, is_safe, only_one_report, rules_are_safe }
+import ./engine/rules { Run }
 import ./engine/scores
 import ./engine/strategy
 
@@ -49,7 +50,9 @@ pub fn decisions(day: Day, merchant: Merchant, strategy: Strategy) -> List<Decis
 
 // Replays one strategy, and returns its hourly spending and the reasons that it missed auctions.
 pub fn replay(day: Day, merchant: Merchant, strategy: Strategy) -> Report {
-  claim result.strategy == strategy and result.total.spent <= merchant.budget
+  claim is_report_of(result, Run.of(day, merchant.budget, strategy), merchant.profit_per_item)
+  claim result.strategy == strategy and is_safe(result, day, merchant)
+  claim result.total.spent == decisions(day, merchant, strategy).sum(decision => decision.cost())
 
   report.replay(day, merchant, strategy)
 }
@@ -64,31 +67,36 @@ pub type Advice = run_ads(Report) | leave_ads_off(Report)
 
 // Returns 512 strategies that suit the merchant's profit per item and the day's shoppers.
 pub fn usual_strategies(day: Day, merchant: Merchant) -> List<Strategy> {
+  claim result.size == 512
+  claim every strategy in result { strategy.highest_bid <= merchant.profit_per_item }
+
   candidates.usual_lineup(day, merchant).strategies()
 }
 
 // Advises the best of the usual strategies, or leaving the ads off.
 pub fn advise(day: Day, merchant: Merchant) -> Advice {
-  claim if result is :run_ads(best) {
-    best.expected_profit > 0 and best.total.spent <= merchant.budget
-  }
+  spec best = report_in(result)
+
+  claim (result is :run_ads(_)) == (best.expected_profit > 0)
+  claim if usual_strategies(day, merchant) returns usual { usual.has(best.strategy) }
+  claim best == replay(day, merchant, best.strategy)
+  claim is_safe(best, day, merchant)
+  claim best.expected_profit >= 0
 
   advice_from(day, merchant, candidates.usual_lineup(day, merchant))
 }
 
 // Advises the strategy with the highest expected profit, unless it wouldn't gain even one rupiah.
 pub fn advise_among(day: Day, merchant: Merchant, strategies: [Strategy]) -> Advice {
+  spec best = report_in(result)
+
   require not strategies.is_empty()
-  claim match result {
-    :run_ads(best) => best.expected_profit > 0 and best.total.spent <= merchant.budget
-    :leave_ads_off(best) => best.expected_profit <= 0 and best.total.spent <= merchant.budget
-  }
-
-  tested claim if result is :run_ads(best) {
-    any tried in strategies { best == replay(day, merchant, tried) }
-  }
-
-  tested claim if every tried in strategies { replay(day, merchant, tried).expected_profit < 0 } {
+  claim (result is :run_ads(_)) == (best.expected_profit > 0)
+  claim strategies.has(best.strategy) and best == replay(day, merchant, best.strategy)
+  claim is_safe(best, day, merchant)
+  claim if every tried in strategies {
+    replay(day, merchant, tried) returns plain and plain.expected_profit < 0
+  } {
     result is :leave_ads_off(_)
   }
 
@@ -96,16 +104,33 @@ pub fn advise_among(day: Day, merchant: Merchant, strategies: [Strategy]) -> Adv
 }
 
 fn advice_from(day: Day, merchant: Merchant, entrants: Lineup) -> Advice {
+  spec shown = report_in(result)
+
   require not entrants.entries.is_empty()
-  claim match result {
-    :run_ads(best) => best.expected_profit > 0 and best.total.spent <= merchant.budget
-    :leave_ads_off(best) => best.expected_profit <= 0 and best.total.spent <= merchant.budget
-  }
+  claim (result is :run_ads(_)) == (shown.expected_profit > 0)
+  claim any at in 0..entrants.entries.size { entrants.has_at(at, shown.strategy) }
+  claim is_report_of(shown, Run.of(day, merchant.budget, shown.strategy), merchant.profit_per_item)
+  claim is_safe(shown, day, merchant)
+  claim if shown.strategy.highest_bid <= merchant.profit_per_item { shown.expected_profit >= 0 }
+  claim if replay(day, merchant, shown.strategy) returns plain { shown == plain }
 
   best = contest.fast_best(day, merchant, entrants)
 
   // The lanes only choose the winner. The figures that the merchant sees are worked out again.
   winner = fast_report.fast_replay(day, merchant, entrants.strategy(best.position))
+  spec run = Run.of(day, merchant.budget, winner.strategy)
+  proof rules_are_safe(winner, day, merchant)
+  prove every other: Report {
+    if is_report_of(other, run, merchant.profit_per_item) { winner == other }
+  } by {
+    only_one_report(winner, other, run, merchant.profit_per_item)
+  }
+
   if Score.of(winner) != best.score { panic("the lanes disagree with the winner's report") }
   if winner.expected_profit > 0 { :run_ads(winner) } else { :leave_ads_off(winner) }
+}
+
+spec fn report_in(advice: Advice) -> Report {
+  :run_ads(best) | :leave_ads_off(best) = advice
+  best
 }

@@ -15,20 +15,34 @@ const steps = [1, 4, 15, 50]
 
 // Returns every combination of those settings, with an even plan and one that follows shoppers.
 pub fn usual_lineup(day: Day, merchant: Merchant) -> Lineup {
-  claim not result.entries.is_empty()
+  claim result.entries.size == 512 and result.is_whole()
   claim every entry in result.entries { entry.highest_bid <= merchant.profit_per_item }
 
   plans: List<Plan> = [Plan.following_shoppers(day), Plan.even()]
   var entries = List<Entry>()
   entries.reserve(highest_bids.size * plans.size * opening_bids.size * steps.size)
-  for highest in highest_bids {
+  for i, highest in highest_bids {
+    invariant entries.size == i * 32
+    invariant every entry in entries { entry.plan < plans.size }
+
     highest_bid = share(merchant.profit_per_item, highest)
     var own_steps: [Rupiah; 4] = [0; 4]
     for at, step in steps { own_steps[at] = share(highest_bid, step) }
     for plan in 0..plans.size {
-      for opening in opening_bids {
+      invariant entries.size == i * 32 + plan * 16
+      invariant every entry in entries { entry.plan < plans.size }
+
+      for j, opening in opening_bids {
+        invariant entries.size == i * 32 + plan * 16 + j * 4
+        invariant every entry in entries { entry.plan < plans.size }
+
         opening_bid = share(highest_bid, opening)
-        for step in own_steps { entries.push(Entry { plan, opening_bid, highest_bid, step }) }
+        for k, step in own_steps {
+          invariant entries.size == i * 32 + plan * 16 + j * 4 + k
+          invariant every entry in entries { entry.plan < plans.size }
+
+          entries.push(Entry { plan, opening_bid, highest_bid, step })
+        }
       }
     }
   }

@@ -11,10 +11,34 @@ pub data Lineup { plans: List<Plan>, entries: List<Entry> }
 pub data Entry { plan: Size, opening_bid: Rupiah, highest_bid: Rupiah, step: Rupiah }
   where opening_bid <= highest_bid
 
+// Every entry has a plan.
+pub spec fn Lineup.is_whole(self) -> Bool {
+  every entry in @entries { entry.plan < @plans.size }
+}
+
+// The entry at this position stands for the strategy.
+pub spec fn Lineup.has_at(self, at: Int, strategy: Strategy) -> Bool {
+  entry = @entries.get(at) else return false
+  @plans.get(entry.plan) == strategy.plan
+    and entry.opening_bid == strategy.opening_bid
+    and entry.highest_bid == strategy.highest_bid
+    and entry.step == strategy.step
+}
+
+pub spec fn Lineup.lists(self, strategies: [Strategy]) -> Bool {
+  @entries.size == strategies.size and every at, strategy in strategies { @has_at(at, strategy) }
+}
+
 pub fn Lineup.of(strategies: [Strategy]) -> Lineup {
+  claim result.lists(strategies)
+
   var known = Map<Plan, Size>(), entries = List<Entry>(), plan: Size = 0
   entries.reserve(strategies.size)
   for at, strategy in strategies {
+    invariant every i, pair in known.entry_list() { pair.value == i }
+    invariant Lineup { plans: known.keys(), entries }.lists(strategies[..at])
+    invariant at == 0 or plan == entries[at - 1].plan
+
     if at == 0 or strategy.plan != strategies[at - 1].plan {
       plan = known.get_or_insert(strategy.plan, known.size)
     }
@@ -27,11 +51,15 @@ pub fn Lineup.of(strategies: [Strategy]) -> Lineup {
 }
 
 pub fn Lineup.strategy(self, at: Size) -> Strategy {
+  claim @has_at(at, result)
+
   Entry { plan, opening_bid, highest_bid, step } = @entries[at]
   Strategy { plan: @plans[plan], opening_bid, highest_bid, step }
 }
 
 pub fn Lineup.strategies(self) -> List<Strategy> {
+  claim @lists(result)
+
   List.filled_by(@entries.size, at => @strategy(at))
 }
 

@@ -1,9 +1,13 @@
 // Adds up a plain replay into what a merchant wants to know.
 
+part proofs/report
+
 import ./bidding { Decision, decisions, follows }
 import ./market { Auction, Day, Merchant, Rupiah, Sales, hours_per_day, units_per_sale }
 import ./plan { due_in, reviews_per_day, reviews_per_hour }
-import ./rules { Run, Totals, review_splits, start_of, starts_rise, totals_at_review }
+import ./rules {
+  Run, Totals, review_splits, start_of, starts_rise, totals_are_fair, totals_grow, totals_at_review,
+}
 import ./strategy { Strategy }
 
 // What happened in an hour, or in the whole day. The last three count the misses for each Reason.
@@ -79,6 +83,36 @@ pub spec fn is_hour_of(tally: Tally, run: Run, hour: Int) -> Bool {
     == run.before((hour + 1) * reviews_per_hour).totals
 }
 
+// What must never happen to a merchant, whatever the rules are.
+pub spec fn is_safe(report: Report, day: Day, merchant: Merchant) -> Bool {
+  Report { total, hours, strategy, .. } = report
+
+  // The wins cost no more than the highest bid comes to, on their chances of a sale.
+  is_within_bid = total.spent * units_per_sale <= strategy.highest_bid * total.expected_sales.units
+  0 <= total.spent <= merchant.budget
+    and hours.sum(hour => hour.spent) <= merchant.budget
+    and is_within_bid
+    and add_up(hours, total)
+    and counted(total) == day.auctions.size
+}
+
+spec fn add_up(hours: [Tally], total: Tally) -> Bool {
+  sum_of(hours) == total.totals()
+    and hours.sum(counted) == counted(total)
+    and every hour in hours { hour.totals().are_counts() }
+}
+
+spec fn sum_of(hours: [Tally]) -> Totals {
+  Totals {
+    spent: hours.sum(hour => hour.spent),
+    sales_units: hours.sum(hour => hour.expected_sales.units),
+    won: hours.sum(hour => hour.won),
+    too_expensive: hours.sum(hour => hour.too_expensive),
+    out_of_budget: hours.sum(hour => hour.out_of_budget),
+    held_back: hours.sum(hour => hour.held_back),
+  }
+}
+
 pub fn replay(day: Day, merchant: Merchant, strategy: Strategy) -> Report {
   spec total = result.total
   spec run = Run.of(day, merchant.budget, strategy)
@@ -87,18 +121,16 @@ pub fn replay(day: Day, merchant: Merchant, strategy: Strategy) -> Report {
   claim result.strategy == strategy
   claim 0 <= total.spent <= merchant.budget
   claim total.spent == decisions(day, merchant.budget, strategy).sum(decision => decision.cost())
-  claim result.hours.sum(hour => hour.spent) == total.spent
-  claim result.hours.sum(hour => hour.won) == total.won
-  claim result.hours.sum(counted) == counted(total) and counted(total) == day.auctions.size
+  claim is_safe(result, day, merchant) by { rules_are_safe(result, day, merchant) }
   claim result.expected_profit == merchant.expected_profit(total.expected_sales, total.spent)
-  claim if strategy.highest_bid <= merchant.profit_per_item { result.expected_profit >= 0 }
+  claim if strategy.highest_bid <= merchant.profit_per_item { result.expected_profit >= 0 } by {
+    rules_are_safe(result, day, merchant)
+  }
 
   var whole_day = Tally {}, hours = [Tally {}; hours_per_day]
   for at, decision in decisions(day, merchant.budget, strategy) {
     invariant whole_day.totals() == run.up_to(at)
     invariant every hour, tally in hours { is_hour_so_far(tally, run, hour, at) }
-    invariant whole_day.spent * units_per_sale
-      <= strategy.highest_bid * whole_day.expected_sales.units
 
     auction = day.auctions[at]
     prove follows(decision, run, at)
@@ -129,12 +161,6 @@ pub fn replay(day: Day, merchant: Merchant, strategy: Strategy) -> Report {
     hours,
     planned: strategy.plan.by_hour(merchant.budget),
   }
-}
-
-spec fn is_hour_so_far(tally: Tally, run: Run, hour: Int, done: Int) -> Bool {
-  start = start_of(run.auctions, hour * reviews_per_hour)
-  end = start_of(run.auctions, (hour + 1) * reviews_per_hour)
-  run.up_to(min(start, done)).plus(tally.totals()) == run.up_to(min(end, done))
 }
 
 spec fn counted(tally: Tally) -> Int {

@@ -28,6 +28,26 @@ pub spec fn Totals.plus(self, other: Totals) -> Totals {
   }
 }
 
+pub spec fn Totals.minus(self, other: Totals) -> Totals {
+  Totals {
+    spent: @spent - other.spent,
+    sales_units: @sales_units - other.sales_units,
+    won: @won - other.won,
+    too_expensive: @too_expensive - other.too_expensive,
+    out_of_budget: @out_of_budget - other.out_of_budget,
+    held_back: @held_back - other.held_back,
+  }
+}
+
+pub spec fn Totals.are_counts(self) -> Bool {
+  @spent >= 0
+    and @sales_units >= 0
+    and @won >= 0
+    and @too_expensive >= 0
+    and @out_of_budget >= 0
+    and @held_back >= 0
+}
+
 pub spec fn Totals.profit(self, profit_per_item: Int) -> Int {
   @sales_units * profit_per_item / units_per_sale - @spent
 }
@@ -51,7 +71,7 @@ pub spec fn outcome_of(auction: Auction, bid: Int, highest_bid: Int, left: Int) 
 
 // What comes of some auctions that have no review between them.
 pub spec fn totals_of(auctions: [Auction], bid: Int, highest_bid: Int, left: Int) -> Totals {
-  claim 0 <= result.spent <= max(left, 0) and result.sales_units >= 0
+  claim result.spent <= max(left, 0) and result.are_counts()
 
   last = auctions.last() else return Totals {}
   before = totals_of(auctions[..auctions.size - 1], bid, highest_bid, left)

@@ -83,3 +83,24 @@ proof fn totals_in_period(run: Run, review: Int, end: Int) {
     prove run.auctions[start..end][..end - start - 1] == run.auctions[start..end - 1]
   }
 }
+
+// Each auction is counted once, and none that's won costs more than the highest bid comes to.
+pub proof fn totals_are_fair(run: Run, count: Int) {
+  spec totals = run.up_to(count)
+
+  require 0 <= count <= run.auctions.size
+  decreases count
+
+  claim totals.won + totals.too_expensive + totals.out_of_budget + totals.held_back == count
+  claim totals.spent * units_per_sale <= run.strategy.highest_bid * totals.sales_units
+
+  if count > 0 { totals_are_fair(run, count - 1) }
+}
+
+pub proof fn totals_grow(run: Run, early: Int, late: Int) {
+  require 0 <= early <= late
+  decreases late - early
+  claim run.before(late).totals.minus(run.before(early).totals).are_counts()
+
+  if early < late { totals_grow(run, early, late - 1) }
+}
