@@ -25,7 +25,17 @@ pub inline fn reached_in(hour: Hour, bid: Amount, block: Size, end: Size) -> u64
 // The masks for the whole of a quiet hour, and a word of padding.
 pub type Marks { words: [u64; quiet_limit / block_size + 1] }
 
+pub spec fn Marks.are_for(self, hour: Hour, bid: Int) -> Bool {
+  every at in 0..hour.size() {
+    at / block_size < @words.size
+      and at < hour.losing_bids.size
+      and has_bit(@words[at / block_size], at % block_size) == (hour.losing_bids[at] < bid)
+  }
+}
+
 pub inline fn Marks.of(hour: Hour, bid: Amount) -> Marks {
+  claim result.are_for(hour, bid)
+
   var marks = Marks { words: [0; quiet_limit / block_size + 1] }
   for word in 0..hour.size().ceil_div(block_size) {
     marks.words[word] = whole_block(hour, bid, word * block_size)
@@ -38,9 +48,23 @@ pub inline fn Marks.of(hour: Hour, bid: Amount) -> Marks {
 // a loop's end wrong, as it does in most quiet periods.
 pub inline fn Marks.reached(self, block: Size, end: Size) -> u64 {
   require block < end
+  claim every k in 0..block_size {
+    has_bit(result, k)
+      == (block + k < end and has_bit(@words[(block + k) / block_size], (block + k) % block_size))
+  }
 
   (word, shift) = (block / block_size, block % block_size)
-  ((@words[word] >> shift) | ((@words[word + 1] <<% 1) <<% (63 - shift))) & bits_before(end, block)
+  spliced(@words[word], @words[word + 1], shift) & bits_before(end, block)
+}
+
+// Returns 64 bits from `shift` on, of two words side by side.
+inline fn spliced(low: u64, high: u64, shift: masks.Lane64) -> u64 {
+  claim every k in 0..64 {
+    has_bit(result, k)
+      == if shift + k < 64 { has_bit(low, shift + k) } else { has_bit(high, shift + k - 64) }
+  }
+
+  (low >> shift) | ((high <<% 1) <<% (63 - shift))
 }
 
 // Calls `visit` with the place of each bit that's set, lowest first.

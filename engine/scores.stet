@@ -1,6 +1,8 @@
 // The little that's needed to rank a strategy, and the plain way to work it out.
 
 import ./market { Day, Merchant, Sales }
+import ./plan { reviews_per_day }
+import ./rules { Run }
 import ./report { Report, replay }
 import ./strategy { Strategy }
 
@@ -14,8 +16,28 @@ pub fn Score.of(report: Report) -> Score {
   }
 }
 
+// The score is the one that the rules give the strategy.
+pub spec fn is_score_of(score: Score, day: Day, merchant: Merchant, strategy: Strategy) -> Bool {
+  whole_day = Run.of(day, merchant.budget, strategy).before(reviews_per_day).totals
+  score.spent == whole_day.spent
+    and score.expected_sales.units == whole_day.sales_units
+    and score.expected_profit == whole_day.profit(merchant.profit_per_item)
+}
+
+pub spec fn are_scores_of(
+  scores: [Score],
+  day: Day,
+  merchant: Merchant,
+  strategies: [Strategy],
+) -> Bool {
+  scores.size == strategies.size
+    and every at, score in scores { is_score_of(score, day, merchant, strategies[at]) }
+}
+
 // Replays the strategies one at a time.
 pub fn plain_scores(day: Day, merchant: Merchant, strategies: [Strategy]) -> List<Score> {
+  claim are_scores_of(result, day, merchant, strategies)
+
   strategies.map(strategy => Score.of(replay(day, merchant, strategy)))
 }
 

@@ -104,3 +104,52 @@ pub proof fn each_is_counted(auctions: [Auction], from: Int, to: Int, terms: Ter
     one_more(auctions, from, to - 1, terms)
   }
 }
+
+// What a bid wins doesn't depend on the highest bid, which only gives a miss its reason.
+pub proof fn highest_is_ignored(auctions: [Auction], bid: Int, highest_bid: Int, left: Int) {
+  decreases auctions.size
+  claim totals_of(auctions, bid, highest_bid, left).spent
+    == totals_of(auctions, bid, bid, left).spent
+  claim totals_of(auctions, bid, highest_bid, left).sales_units
+    == totals_of(auctions, bid, bid, left).sales_units
+
+  if auctions.size > 0 {
+    highest_is_ignored(auctions[..auctions.size - 1], bid, highest_bid, left)
+  }
+}
+
+// Nothing is won in auctions that are each out of reach, or dearer than what's left.
+pub proof fn nothing_won(auctions: [Auction], from: Int, gap: Int, to: Int, terms: Terms) {
+  spec before = contested(auctions, from, gap, terms)
+
+  require 0 <= from <= gap <= to <= auctions.size
+  require every at in gap..to {
+    losing_bid_of(auctions[at]) >= terms.bid or auctions[at].price > terms.left - before.spent
+  }
+
+  decreases to - gap
+
+  claim contested(auctions, from, to, terms).spent == before.spent
+  claim contested(auctions, from, to, terms).sales_units == before.sales_units
+
+  if gap < to {
+    nothing_won(auctions, from, gap, to - 1, terms)
+    one_more(auctions, from, to - 1, terms)
+  }
+}
+
+pub proof fn contested_joins(auctions: [Auction], from: Int, middle: Int, to: Int, terms: Terms) {
+  spec first = contested(auctions, from, middle, terms)
+  spec later = Terms { ..terms, left: terms.left - first.spent }
+
+  require 0 <= from <= middle <= to <= auctions.size
+  decreases to - middle
+
+  claim contested(auctions, from, to, terms) == first.plus(contested(auctions, middle, to, later))
+
+  if middle < to {
+    contested_joins(auctions, from, middle, to - 1, terms)
+    one_more(auctions, from, to - 1, terms)
+    one_more(auctions, middle, to - 1, later)
+  }
+}
