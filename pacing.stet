@@ -59,6 +59,12 @@ pub fn replay(day: Day, merchant: Merchant, strategy: Strategy) -> Report {
 
 // Replays every strategy, and returns their scores in the same order.
 pub fn score_all(day: Day, merchant: Merchant, strategies: [Strategy]) -> List<Score> {
+  claim result.size == strategies.size
+  claim every score in result { 0 <= score.spent <= merchant.budget }
+  claim every at, score in result {
+    if replay(day, merchant, strategies[at]) returns plain { score == Score.of(plain) }
+  }
+
   lanes.fast_scores(day, merchant, strategies)
 }
 

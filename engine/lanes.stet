@@ -1,22 +1,22 @@
 // The fast replay: each SIMD lane runs one strategy, and a group of lanes runs an hour at a time.
 
-part proofs/lane_hours
+part proofs/lane_days, proofs/lane_hours
 
 import masks
 import parallel
 import cpu/simd512
 import ./blocks { Marks, block_size, each_bit, is_mask, reached_in }
-import ./hour { Amount, Hour, Lot, is_lot, quiet_limit }
+import ./hour { Amount, Hour, Lot, is_lot, passed_over, quiet_limit }
 import ./ladder { Ladder, answers }
 import ./lineup { Entry, Lineup }
 import ./market { Auction, Day, Merchant, Rupiah, Sales, hours_per_day, units_per_sale }
-import ./plan { Plan, reviews_per_day, reviews_per_hour }
+import ./plan { Plan, due, reviews_per_day, reviews_per_hour }
 import ./reach {
-  Terms, all_affordable, contested, contested_joins, costs_at_least, losing_bid_of, none_reached,
-  nothing_won, one_more,
+  Terms, all_affordable, contested, contested_and_the_rest, contested_joins, free_in,
+  highest_is_ignored, units_of, costs_at_least, losing_bid_of, none_reached, nothing_won, one_more,
 }
-import ./rules { Totals, reviewed }
-import ./scores { Score, plain_scores }
+import ./rules { Run, Standing, Totals, period_of, reviewed }
+import ./scores { Score, are_scores_of, is_score_of, plain_scores }
 import ./strategy { Strategy }
 
 // Four AVX2 vectors, which is enough to hide the wait for each lane's budget to be updated.
@@ -26,21 +26,43 @@ pub const lanes = 32
 const batches = 32
 
 pub fn fast_scores(day: Day, merchant: Merchant, strategies: [Strategy]) -> List<Score> {
+  claim are_scores_of(result, day, merchant, strategies)
   tested claim same as plain_scores
 
   batch_size = max(strategies.size.ceil_div(batches), 1).round_up(lanes)
   parts = strategies.chunks(batch_size).list()
-  parallel.map(parts, batch => batch_scores(day, merchant, batch)).flatten()
+  scored = parallel.map(parts, batch => batch_scores(day, merchant, batch))
+  proof batches_join(scored, parts, day, merchant)
+  scored.flatten()
 }
 
 fn batch_scores(day: Day, merchant: Merchant, strategies: [Strategy]) -> List<Score> {
+  claim are_scores_of(result, day, merchant, strategies)
+
   lineup = Lineup.of(strategies)
   if not fits_in_lanes(lineup, merchant) { return plain_scores(day, merchant, strategies) }
 
   targets = lineup.plans.map(plan => targets_of(plan, merchant.budget))
   var groups = groups_of(lineup, merchant.budget)
+  spec field = Field { day, budget: merchant.budget, lineup }
+  spec start = groups
   for hour in 0..hours_per_day {
-    for edit group in groups { group.run(day, hour, targets) }
+    invariant groups.size == start.size
+    invariant every number, group in groups { field.is_after(start[number], group, hour) }
+
+    for number, edit group in groups {
+      invariant groups.size == start.size
+      invariant every i, each in groups { field.is_after(start[i], each, hour + Int(i < number)) }
+
+      spec before = group
+      group.run(day, hour, targets)
+      proof group_keeps_up(field, before, group, hour, targets)
+    }
+  }
+
+  prove every at, strategy in strategies {
+    groups[at / lanes].lane(at % lanes) == field.lane(at, hours_per_day)
+      and lineup.at(at) == strategy
   }
 
   List.filled_by(strategies.size, at => groups[at / lanes].score(at % lanes, merchant))
@@ -56,8 +78,10 @@ pub fn fits_in_lanes(lineup: Lineup, merchant: Merchant) -> Bool {
 pub type Targets = [Amount; reviews_per_day + 1]
 
 pub fn targets_of(plan: Plan, budget: Rupiah) -> Targets {
+  claim are_targets(result, plan, budget)
+
   var targets: Targets = [0; reviews_per_day + 1]
-  for review, due in plan.schedule(budget) { targets[review] = i32(budget - due) }
+  for review, amount in plan.schedule(budget) { targets[review] = i32(budget - amount) }
   targets
 }
 
@@ -77,15 +101,23 @@ pub data Group {
 }
 
 pub fn groups_of(lineup: Lineup, budget: Rupiah) -> List<Group> {
+  claim result.size == lineup.entries.size.ceil_div(lanes)
+  claim every number, group in result { group.starts_with(lineup.entries, number * lanes, budget) }
+
   count = lineup.entries.size.ceil_div(lanes)
   List.filled_by(count, number => Group.of(lineup.entries, number * lanes, budget))
 }
 
 // Takes as many entries as fit, from `start` on.
 fn Group.of(entries: [Entry], start: Size, budget: Rupiah) -> Group {
+  claim result.starts_with(entries, start, budget)
+
   members = entries[start..].first_items(lanes)
   var group = Group { running: u32((1 << members.size) - 1) }
   for lane, entry in members {
+    invariant every k in 0..lanes { group.is_running(k) == (k < members.size) }
+    invariant every k in 0..lane { group.lane(k) == first_lane(members[k], start + k, budget) }
+
     group.position[lane] = start + lane
     group.plan[lane] = u32(entry.plan)
     highest_bid = entry.highest_reachable_bid()

@@ -1,7 +1,7 @@
 // A list of strategies in which each different plan is only held once. A plan is eight times the
 // size of the rest of a strategy, and most strategies share theirs.
 
-import ./market { Rupiah }
+import ./market { Rupiah, hours_per_day }
 import ./plan { Plan, reviews_per_day }
 import ./strategy { Strategy }
 
@@ -23,6 +23,22 @@ pub spec fn Lineup.has_at(self, at: Int, strategy: Strategy) -> Bool {
     and entry.opening_bid == strategy.opening_bid
     and entry.highest_bid == strategy.highest_bid
     and entry.step == strategy.step
+}
+
+// The strategy at a position, as `strategy` returns it. Anywhere else, it's one that never bids.
+pub spec fn Lineup.at(self, at: Int) -> Strategy {
+  entry = @entry_at(at)
+  plan = @plans.get(entry.plan) else Plan { weights: [1; hours_per_day] }
+  Strategy {
+    plan,
+    opening_bid: entry.opening_bid,
+    highest_bid: entry.highest_bid,
+    step: entry.step,
+  }
+}
+
+pub spec fn Lineup.entry_at(self, at: Int) -> Entry {
+  @entries.get(at) else Entry { plan: 0, opening_bid: 0, highest_bid: 0, step: 0 }
 }
 
 pub spec fn Lineup.lists(self, strategies: [Strategy]) -> Bool {

@@ -1,0 +1,184 @@
+// Ties what a lane does in an hour to the rules for its strategy's day.
+
+part of lanes
+
+// A lineup that's run on a day.
+pub spec data Field { day: Day, budget: Int, lineup: Lineup }
+
+pub spec fn Field.run(self, position: Int) -> Run { Run.of(@day, @budget, @lineup.at(position)) }
+
+pub spec fn first_lane(entry: Entry, position: Int, budget: Int) -> Lane {
+  highest_bid = min(entry.highest_bid, entry.opening_bid + entry.step * reviews_per_day)
+  Lane {
+    position,
+    plan: entry.plan,
+    highest_bid,
+    step: min(entry.step, highest_bid),
+    bid: entry.opening_bid,
+    left: budget,
+    sales_units: 0,
+  }
+}
+
+// What the rules say that a strategy's lane holds, at the start of an hour.
+pub spec fn Field.lane(self, position: Int, hour: Int) -> Lane {
+  opaque
+
+  claim result.position == position
+  claim if hour == 0 {
+    result == first_lane(@lineup.entry_at(position), position, @budget)
+  }
+
+  claim result.sales_units == @run(position).before(hour * reviews_per_hour).totals.sales_units
+  claim result.left == @budget - @run(position).before(hour * reviews_per_hour).totals.spent
+
+  lane_before(
+    @run(position),
+    first_lane(@lineup.entry_at(position), position, @budget),
+    hour * reviews_per_hour,
+  )
+}
+
+spec fn lane_before(run: Run, first: Lane, review: Int) -> Lane {
+  Standing { bid, totals } = run.before(review)
+  Lane { ..first, bid, left: run.budget - totals.spent, sales_units: totals.sales_units }
+}
+
+pub spec fn Group.starts_with(self, entries: [Entry], start: Int, budget: Int) -> Bool {
+  start >= 0 and every k in 0..lanes {
+    @is_running(k) == (start + k < entries.size)
+      and (not @is_running(k) or @lane(k) == first_lane(entries[start + k], start + k, budget))
+  }
+}
+
+// Each running lane is where the rules put one of the lineup's strategies.
+pub spec fn Field.has(self, group: Group, hour: Int) -> Bool {
+  every k in 0..lanes {
+    if group.is_running(k) {
+      group.position[k] < @lineup.entries.size and group.lane(k) == @lane(group.position[k], hour)
+    }
+  }
+}
+
+// The group still has the same strategies in the same lanes.
+pub spec fn Field.is_after(self, start: Group, now: Group, hour: Int) -> Bool {
+  @has(now, hour) and now.running == start.running and every k in 0..lanes {
+    if now.is_running(k) { now.position[k] == start.position[k] }
+  }
+}
+
+pub spec fn are_targets(targets: Targets, plan: Plan, budget: Int) -> Bool {
+  every review, target in targets { target == budget - due(plan, review, budget) }
+}
+
+pub spec fn Field.has_targets(self, targets: [Targets]) -> Bool {
+  @budget >= 0
+    and @lineup.is_whole()
+    and targets.size == @lineup.plans.size
+    and every plan, own in targets { are_targets(own, @lineup.plans[plan], @budget) }
+}
+
+proof fn bid_is_reachable(run: Run, review: Int) {
+  require review >= 0
+  decreases review
+  claim run.before(review).bid <= run.strategy.opening_bid + run.strategy.step * review
+
+  if review > 0 { bid_is_reachable(run, review - 1) }
+}
+
+// The lane's lower limits on the bid and the step make no difference.
+proof fn same_review(run: Run, review: Int, behind: Int) {
+  spec strategy = run.strategy
+  spec highest_bid =
+    min(strategy.highest_bid, strategy.opening_bid + strategy.step * reviews_per_day)
+  spec bid = run.before(review).bid
+
+  require 0 <= review < reviews_per_day
+
+  claim reviewed(bid, min(strategy.step, highest_bid), highest_bid, behind)
+    == reviewed(bid, strategy.step, strategy.highest_bid, behind)
+
+  bid_is_reachable(run, review)
+  prove strategy.step * (review + 1) <= strategy.step * reviews_per_day
+}
+
+proof fn lane_keeps_up(course: Course, run: Run, first: Lane, periods: Int) {
+  spec review = course.hour_of_day * reviews_per_hour
+  spec lane = course.after(lane_before(run, first, review), periods)
+  spec free_units = units_of(free_in(course.auctions[..course.hour.period_starts[periods]]))
+
+  require 0 <= periods <= reviews_per_hour, 0 <= course.hour_of_day < hours_per_day, run.budget >= 0
+  require course.hour.is_part_of(run.auctions, course.hour_of_day)
+  require course.auctions == run.auctions[course.hour.start..course.hour.start + course.hour.size()]
+  require 0 <= first.plan < course.targets.size
+    and are_targets(course.targets[first.plan], run.strategy.plan, run.budget)
+  require first.highest_bid
+    == min(run.strategy.highest_bid, run.strategy.opening_bid + run.strategy.step * reviews_per_day)
+  require first.step == min(run.strategy.step, first.highest_bid), first.highest_bid <= passed_over
+  decreases periods
+
+  claim Lane { ..lane, sales_units: lane.sales_units + free_units }
+    == lane_before(run, first, review + periods)
+
+  if periods > 0 {
+    lane_keeps_up(course, run, first, periods - 1)
+    last = review + periods - 1
+    (from, to) = (course.hour.period_starts[periods - 1], course.hour.period_starts[periods])
+    (bid, left) = (run.before(last + 1).bid, run.budget - run.before(last).totals.spent)
+    same_review(run, last, due(run.strategy.plan, last, run.budget) - run.before(last).totals.spent)
+    prove lane.bid == bid
+    bid_is_reachable(run, last + 1)
+    prove bid <= first.highest_bid
+    prove period_of(run.auctions, last) == course.auctions[from..to]
+    highest_is_ignored(course.auctions[from..to], bid, run.strategy.highest_bid, left)
+    contested_and_the_rest(course.auctions, from, to, terms_of(bid, left))
+    prove course.auctions[..to] == course.auctions[..from] + course.auctions[from..to]
+  }
+}
+
+pub proof fn group_keeps_up(
+  field: Field,
+  before: Group,
+  after: Group,
+  hour: Int,
+  targets: [Targets],
+) {
+  spec course = Course.of(field.day, hour, targets)
+
+  require 0 <= hour < hours_per_day,
+    field.has_targets(targets),
+    field.has(before, hour),
+    course.is_run(before, after)
+
+  claim field.is_after(before, after, hour + 1)
+
+  prove every k in 0..lanes {
+    if before.is_running(k) { after.lane(k) == field.lane(before.position[k], hour + 1) }
+  } by {
+    position = before.position[k]
+    unfold field.lane(position, hour)
+    unfold field.lane(position, hour + 1)
+    lane_keeps_up(
+      course,
+      field.run(position),
+      first_lane(field.lineup.entry_at(position), position, field.budget),
+      reviews_per_hour,
+    )
+  }
+}
+
+proof fn batches_join(scored: [List<Score>], parts: [[Strategy]], day: Day, merchant: Merchant) {
+  require scored.size == parts.size,
+    every at, scores in scored { are_scores_of(scores, day, merchant, parts[at]) }
+  decreases parts.size
+  claim are_scores_of(
+    scored.flat_map(scores => scores),
+    day,
+    merchant,
+    parts.flat_map(part => part),
+  )
+
+  if parts.size > 0 {
+    batches_join(scored[..parts.size - 1], parts[..parts.size - 1], day, merchant)
+  }
+}
