@@ -61,7 +61,7 @@ pub inline fn Lot.of(auction: Auction, losing_bid: Amount) -> Lot {
   }
 }
 
-// All that's kept about an hour is true of its own auctions. Its shelves only steer the search.
+// All that's kept about an hour is true of its own auctions.
 pub spec fn Hour.describes(self, auctions: [Auction]) -> Bool {
   @period_starts[0] == 0
     and @period_starts[reviews_per_hour] == auctions.size
@@ -70,6 +70,7 @@ pub spec fn Hour.describes(self, auctions: [Auction]) -> Bool {
     })
     and are_losing_bids(@losing_bids, auctions)
     and @summary.describes(auctions)
+    and @shelves.describe(auctions)
     and if @ladders.is_empty() {
       auctions.size <= quiet_limit and are_lots(@lots, auctions)
     } else {

@@ -17,7 +17,8 @@ pub proof fn levels_rise(low: Amount, high: Amount, precision: Int) {
 
 // Returns the lowest bid in a level.
 pub inline fn floor_of(level: Size, precision: Int) -> Int {
-  require 0 <= precision <= 8
+  require 0 <= precision <= 8, level <= 32 << precision
+  claim never panics
 
   shift = max((level >> precision) - 1, 0)
   (level - (shift << precision)) << shift

@@ -7,13 +7,22 @@
 //   except on the stock below that level, which earns a known surplus.
 // - A strategy that can't bid above the level gains at most the profit on all the stock up to it.
 
+part proofs/outlook
+
 import masks
 import cpu/simd512
-import ./hour { Amount }
-import ./lanes { Group, lanes }
+import ./hour { Amount, passed_over }
+import ./lanes { Field, Group, bid_is_reachable, lanes }
 import ./levels { floor_of, level_of }
-import ./market { Day, Merchant, hours_per_day, units_per_sale }
-import ./stock { Stock, stock_precision }
+import ./market { Auction, Day, Merchant, Rupiah, hours_per_day, units_per_sale }
+import ./plan { reviews_per_day, reviews_per_hour }
+import ./reach { free_in, losing_bid_of, price_of, reached, reaches_above_losing_bid, units_of }
+import ./rules { Run, start_of, starts_rise, totals_at_review }
+import ./scores { Score, is_score_of }
+import ./stock {
+  Stock, floors_rise, floors_split, is_stock, level_floor, lower_floors_are_lower, no_level,
+  on_shelves, stock_precision,
+}
 
 // Rounding must never put a ceiling too low. Stock is counted as this much richer than it is, which
 // covers each subtraction in F64, since what's taken away is no more than the takings.
@@ -37,82 +46,235 @@ type ByHour = [F32; hours_per_day]
 type Level { floor: Amount, takings_per_rupiah: F32, surplus_below: ByHour, profit_up_to: ByHour }
 
 pub simd fn Outlook.of(day: Day, merchant: Merchant) -> Outlook {
+  claim result.is_for(day, merchant.profit_per_item)
+
   simd512.enable()
-  profit = F64(merchant.profit_per_item)
-  var levels = List<Level>(), going_rate = profit, unspent = F64(merchant.budget)
-  var sales_below = [0.0; hours_per_day], cost_below = [0.0; hours_per_day]
-  var gain = [0.0; hours_per_day]
-  for number in paying_levels(day, merchant) {
-    var sales = [0.0; hours_per_day], cost = [0.0; hours_per_day], later = Stock {}
-    for hour in reverse 0..hours_per_day {
-      later.include(day.hours[hour].shelves.at(number))
-      (sales[hour], cost[hour]) = (F64(later.chance_units), F64(later.price))
+  profit = merchant.profit_per_item
+  var levels = List<Level>(), going_rate = F64(profit), unspent = F64(merchant.budget)
+  var up_to = [Stock {}; hours_per_day]
+  (first, end) = paying_levels(day, profit)
+  prove every hour in 0..hours_per_day {
+    is_all_of(up_to[hour], rest_of(day, hour), level_floor(first))
+      and are_caps(levels, hour, rest_of(day, hour), profit, level_floor(first))
+  } by {
+    nothing_below(day, hour, first)
+    caps_start(rest_of(day, hour), hour, profit, level_floor(first))
+  }
+
+  for number in first..end {
+    invariant every hour in 0..hours_per_day {
+      is_all_of(up_to[hour], rest_of(day, hour), level_floor(number))
     }
 
-    if later.price == 0 { continue }
-
-    // The level's auctions cost from `low` to `high` a sale. None costs less than Rp 1.
-    floor = floor_of(number, stock_precision)
-    (low, high) = (F64(floor), F64(floor_of(number + 1, stock_precision)))
-    rate = profit / max(low, 1.0)
-
-    // The profit on a sale is no more than a straight line between its values at those two ends.
-    at_high = max(profit - high, 0.0)
-    slope = (profit - low - at_high) / (high - low)
-
-    var level = Level {
-      floor: i32(floor),
-      takings_per_rupiah: F32(rate),
-      surplus_below: [0.0; hours_per_day],
-      profit_up_to: [0.0; hours_per_day],
+    invariant every hour in 0..hours_per_day {
+      are_caps(levels, hour, rest_of(day, hour), profit, level_floor(number))
     }
 
-    for hour in 0..hours_per_day {
-      own_sales = sales[hour] * (stock_margin / units_per_sale)
-      gain[hour] += own_sales * at_high + slope * (own_sales * high - cost[hour])
-      level.surplus_below[hour] = F32(sales_below[hour] * profit - cost_below[hour] * rate)
-      level.profit_up_to[hour] = F32(gain[hour])
-      sales_below[hour] += own_sales
-      cost_below[hour] += cost[hour]
+    below = up_to
+    own = add_level(edit up_to, day, number)
+    proof floors_rise(number)
+    proof if own.price == 0 {
+      prove every hour in 0..hours_per_day {
+        are_caps(levels, hour, rest_of(day, hour), profit, level_floor(number + 1))
+      } by {
+        caps_skip(levels, day, hour, profit, number)
+      }
+    }
+
+    if own.price == 0 { continue }
+
+    // The level's auctions cost from `low` to `high` a sale.
+    low = i32(floor_of(number, stock_precision))
+    high = i32(min(floor_of(number + 1, stock_precision), passed_over))
+    level = Level.of(low, high, profit, below, up_to)
+    prove every hour in 0..hours_per_day {
+      are_caps(levels + [level], hour, rest_of(day, hour), profit, high)
+    } by {
+      caps_grow(levels, level, hour, rest_of(day, hour), profit, high, below[hour], up_to[hour])
     }
 
     levels.push(level)
-    if 0.0 <= unspent < cost[0] {
-      going_rate = min(low + (high - low) * unspent / cost[0], profit)
+    cost = F64(own.price)
+    if 0.0 <= unspent < cost {
+      going_rate = min(F64(low) + F64(high - low) * unspent / cost, F64(profit))
     }
 
-    unspent -= cost[0]
+    unspent -= cost
   }
 
-  var free_takings: ByHour = [0.0; hours_per_day], free_units = 0
-  for hour in reverse 0..hours_per_day {
-    free_units += day.hours[hour].summary.free_units
-    free_takings[hour] = F32(F64(free_units) * profit / units_per_sale)
+  prove every hour in 0..hours_per_day {
+    are_caps(levels, hour, rest_of(day, hour), profit, passed_over)
+  } by {
+    caps_end(levels, hour, rest_of(day, hour), profit, level_floor(end))
   }
 
-  unit_takings = F32(profit / units_per_sale)
-  Outlook { unit_takings, free_takings, levels, going_rate: F32(going_rate) }
+  unit_takings = F32(F64(profit) / units_per_sale)
+  Outlook {
+    unit_takings,
+    free_takings: free_takings(day, profit),
+    levels,
+    going_rate: F32(going_rate),
+  }
 }
 
-// Returns the levels that might have stock which costs less per sale than the profit on one.
-fn paying_levels(day: Day, merchant: Merchant) -> List<Size> {
-  if merchant.profit_per_item == 0 { return [] }
+// Adds a level's stock to what the rest of the day has from each hour, and returns the whole day's.
+inline fn add_level(edit stock: [Stock; hours_per_day], day: Day, number: Size) -> Stock {
+  proved require number < no_level
+  proved require every hour in 0..hours_per_day {
+    is_all_of(stock[hour], rest_of(day, hour), level_floor(number))
+  }
 
-  first = day.hours.map(hour => hour.shelves.lowest_level).min() else return []
-  last = level_of(i32(min(merchant.profit_per_item - 1, i32.max_value())), stock_precision)
-  List.filled_by(max(last + 1 - first, 0), at => first + at)
+  claim every hour in 0..hours_per_day {
+    is_all_of(stock[hour], rest_of(day, hour), level_floor(number + 1))
+  }
+
+  claim is_stock(result, rest_of(day, 0), number)
+
+  var later = Stock {}
+  proof starts_rise(day.auctions, 0, reviews_per_day)
+  for hour in reverse 0..hours_per_day {
+    invariant is_stock(later, rest_of(day, hour), number)
+    invariant every each in 0..hours_per_day {
+      is_all_of(stock[each], rest_of(day, each), level_floor(number + Int(each >= hour)))
+    }
+
+    proof rest_splits(day, hour)
+    proof on_shelves(day.hours[hour].shelves, own_auctions(day, hour), number)
+    later.include(day.hours[hour].shelves.at(number))
+    prove is_stock(later, rest_of(day, hour), number)
+    stock[hour].include(later)
+  }
+
+  later
+}
+
+inline fn Level.of(
+  low: Amount,
+  high: Amount,
+  profit: Rupiah,
+  below: [Stock; hours_per_day],
+  up_to: [Stock; hours_per_day],
+) -> Level {
+  claim result.floor == low and identical(result.takings_per_rupiah, F32(rate_at(low, profit)))
+  claim every hour in 0..hours_per_day { result.has(hour, high, profit, below[hour], up_to[hour]) }
+
+  var level = Level {
+    floor: low,
+    takings_per_rupiah: F32(rate_at(low, profit)),
+    surplus_below: [0.0; hours_per_day],
+    profit_up_to: [0.0; hours_per_day],
+  }
+
+  for hour in 0..hours_per_day {
+    invariant level.floor == low and identical(level.takings_per_rupiah, F32(rate_at(low, profit)))
+    invariant every done in 0..hour { level.has(done, high, profit, below[done], up_to[done]) }
+
+    level.surplus_below[hour] = surplus_on(below[hour], low, profit)
+    level.profit_up_to[hour] = profit_on(below[hour], up_to[hour], low, high, profit)
+  }
+
+  level
+}
+
+// What a rupiah takes, if it's spent at this much a sale. No sale costs less than Rp 1.
+inline fn rate_at(low: Amount, profit: Rupiah) -> F64 { F64(profit) / F64(max(low, 1)) }
+
+// What buying all of the stock gains, if each sale is worth this much.
+inline fn gain_on(stock: Stock, value: Rupiah) -> F64 {
+  F64(stock.chance_units) * (stock_margin / units_per_sale) * F64(value) - F64(stock.price)
+}
+
+inline fn surplus_on(below: Stock, low: Amount, profit: Rupiah) -> F32 {
+  F32(gain_on(below, max(low, 1)) * rate_at(low, profit))
+}
+
+// If the profit is inside the level, only some of its stock pays. That gains no more than a
+// straight line between what the level's two ends would.
+inline fn profit_on(below: Stock, up_to: Stock, low: Amount, high: Amount, profit: Rupiah) -> F32 {
+  top = max(Int(high), profit)
+  (low_share, top_share) = (F64(top - profit) / F64(top - low), F64(profit - low) / F64(top - low))
+  F32(low_share * gain_on(below, max(low, 1)) + top_share * gain_on(up_to, top))
+}
+
+inline fn free_takings(day: Day, profit: Rupiah) -> ByHour {
+  claim every hour, takings in result {
+    is_takings(takings, units_of(free_in(rest_of(day, hour))), profit)
+  }
+
+  var takings: ByHour = [0.0; hours_per_day], free_units = 0
+  proof starts_rise(day.auctions, 0, reviews_per_day)
+  for hour in reverse 0..hours_per_day {
+    invariant free_units == units_of(free_in(rest_of(day, hour)))
+    invariant every done in hour..hours_per_day {
+      is_takings(takings[done], units_of(free_in(rest_of(day, done))), profit)
+    }
+
+    proof rest_splits(day, hour)
+    free_units += day.hours[hour].summary.free_units
+    takings[hour] = F32(F64(free_units) * F64(profit) / units_per_sale)
+  }
+
+  takings
+}
+
+// Returns the range of levels that might have stock which costs less per sale than the profit on
+// one.
+fn paying_levels(day: Day, profit: Rupiah) -> (Size, Size) {
+  spec first = result.0
+  spec end = result.1
+
+  claim first <= end <= no_level and level_floor(end) >= min(profit, passed_over)
+  claim every number in first..end { level_floor(number) < profit }
+  claim every hour in day.hours { first <= hour.shelves.lowest_level }
+
+  if profit == 0 { return (0, 0) }
+
+  lowest = day.hours.map(hour => hour.shelves.lowest_level).min() else panic("a day has hours")
+  dearest = i32(min(profit, passed_over) - 1)
+  past_dearest = level_of(dearest, stock_precision) + 1
+  prove every hour, each in day.hours { each.shelves.lowest_level <= no_level } by {
+    rest_splits(day, hour)
+    on_shelves(each.shelves, own_auctions(day, hour), 0)
+  }
+
+  prove every number in 0..=no_level {
+    (past_dearest <= number) == (dearest < level_floor(number))
+  } by {
+    floors_split(dearest, number)
+  }
+
+  proof unfold level_floor(no_level)
+  (lowest, max(lowest, past_dearest))
 }
 
 // Returns a bit for each lane that might still end the day with at least this worth.
 pub simd fn Outlook.might_reach(self, worth: F32, group: Group, hour: Size) -> u32 {
   require hour < hours_per_day
+  claim every k in 0..lanes {
+    has_bit32(result, k)
+      == (@ceiling(hour, group.sales_units[k], group.left[k], group.highest_bid[k]) >= worth)
+  }
 
   simd512.enable()
   var left = [F32(0); lanes], by_money = [F32.infinity(); lanes], by_bid = [F32(0); lanes]
   for k in 0..lanes { left[k] = F32(group.left[k]) }
-  for level in @levels {
+  for at, level in @levels {
+    invariant every k in 0..lanes {
+      identical(by_money[k], money_ceiling(@levels[..at], hour, group.left[k]))
+        and identical(by_bid[k], bid_ceiling(@levels[..at], hour, group.highest_bid[k]))
+    }
+
     (surplus, profit) = (level.surplus_below[hour], level.profit_up_to[hour])
+    prove identical(@levels[..at + 1][..at], @levels[..at])
     for k in 0..lanes {
+      invariant every j in 0..lanes {
+        identical(by_money[j], money_ceiling(@levels[..at + Int(j < k)], hour, group.left[j]))
+          and identical(
+            by_bid[j],
+            bid_ceiling(@levels[..at + Int(j < k)], hour, group.highest_bid[j]),
+          )
+      }
+
       ceiling = surplus + left[k] * level.takings_per_rupiah
       by_money[k] = if ceiling < by_money[k] { ceiling } else { by_money[k] }
       by_bid[k] = if group.highest_bid[k] > level.floor { profit } else { by_bid[k] }

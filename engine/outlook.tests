@@ -50,3 +50,10 @@ test "a ceiling counts the money that's left, the highest bid and the hours to c
   group = groups_of(Lineup.of(strategies), budget)[0]
   expect outlook.might_reach(F32(budget + profit), group, hour) & group.running == expected
 }
+
+test "rounding never takes from the gain on a large stock that barely pays" {
+  // At this much a sale, the stock is worth Rp 1 more than it costs.
+  (sales, value) = (each(1_000_003, 7_777_777, 999_999_937), each(1025, 1_342_177_280, passed_over))
+  stock = Stock { price: sales * value - 1, chance_units: sales * units_per_sale }
+  expect gain_on(stock, value) >= 1.0
+}

@@ -78,7 +78,7 @@ pub spec fn Field.has_targets(self, targets: [Targets]) -> Bool {
     and every plan, own in targets { are_targets(own, @lineup.plans[plan], @budget) }
 }
 
-proof fn bid_is_reachable(run: Run, review: Int) {
+pub proof fn bid_is_reachable(run: Run, review: Int) {
   require review >= 0
   decreases review
   claim run.before(review).bid <= run.strategy.opening_bid + run.strategy.step * review
