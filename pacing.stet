@@ -84,7 +84,10 @@ pub fn advise(day: Day, merchant: Merchant) -> Advice {
   spec best = report_in(result)
 
   claim (result is :run_ads(_)) == (best.expected_profit > 0)
-  claim if usual_strategies(day, merchant) returns usual { usual.has(best.strategy) }
+  claim if usual_strategies(day, merchant) returns usual {
+    usual.has(best.strategy) and is_best_among(best, day, merchant, usual)
+  }
+
   claim best == replay(day, merchant, best.strategy)
   claim is_safe(best, day, merchant)
   claim best.expected_profit >= 0
@@ -100,6 +103,11 @@ pub fn advise_among(day: Day, merchant: Merchant, strategies: [Strategy]) -> Adv
   claim (result is :run_ads(_)) == (best.expected_profit > 0)
   claim strategies.has(best.strategy) and best == replay(day, merchant, best.strategy)
   claim is_safe(best, day, merchant)
+  claim is_best_among(best, day, merchant, strategies)
+  claim every tried in strategies {
+    if replay(day, merchant, tried) returns other { other.expected_profit <= best.expected_profit }
+  }
+
   claim if every tried in strategies {
     replay(day, merchant, tried) returns plain and plain.expected_profit < 0
   } {
@@ -114,7 +122,16 @@ fn advice_from(day: Day, merchant: Merchant, entrants: Lineup) -> Advice {
 
   require not entrants.entries.is_empty()
   claim (result is :run_ads(_)) == (shown.expected_profit > 0)
-  claim any at in 0..entrants.entries.size { entrants.has_at(at, shown.strategy) }
+  claim any at: Size {
+    entrants.has_at(at, shown.strategy)
+      and contest.is_winner(
+        contest.Finisher { position: at, score: Score.of(shown) },
+        day,
+        merchant,
+        entrants,
+      )
+  }
+
   claim is_report_of(shown, Run.of(day, merchant.budget, shown.strategy), merchant.profit_per_item)
   claim is_safe(shown, day, merchant)
   claim if shown.strategy.highest_bid <= merchant.profit_per_item { shown.expected_profit >= 0 }
@@ -132,6 +149,7 @@ fn advice_from(day: Day, merchant: Merchant, entrants: Lineup) -> Advice {
     only_one_report(winner, other, run, merchant.profit_per_item)
   }
 
+  prove entrants.at(best.position) == winner.strategy and Score.of(winner) == best.score
   if Score.of(winner) != best.score { panic("the lanes disagree with the winner's report") }
   if winner.expected_profit > 0 { :run_ads(winner) } else { :leave_ads_off(winner) }
 }
@@ -139,4 +157,14 @@ fn advice_from(day: Day, merchant: Merchant, entrants: Lineup) -> Advice {
 spec fn report_in(advice: Advice) -> Report {
   :run_ads(best) | :leave_ads_off(best) = advice
   best
+}
+
+// No strategy would have earned more, or as much for less. If one ties on both, it isn't earlier.
+spec fn is_best_among(best: Report, day: Day, merchant: Merchant, strategies: [Strategy]) -> Bool {
+  every at, tried in strategies {
+    if scores.rank_by_rules(day, merchant, tried) is some(rival) {
+      own = (-best.expected_profit, best.total.spent)
+      own < rival or (own == rival and strategies[..=at].has(best.strategy))
+    }
+  }
 }

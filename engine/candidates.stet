@@ -15,7 +15,7 @@ const steps = [1, 4, 15, 50]
 
 // Returns every combination of those settings, with an even plan and one that follows shoppers.
 pub fn usual_lineup(day: Day, merchant: Merchant) -> Lineup {
-  claim result.entries.size == 512 and result.is_whole()
+  claim result.entries.size == 512
   claim every entry in result.entries { entry.highest_bid <= merchant.profit_per_item }
 
   plans: List<Plan> = [Plan.following_shoppers(day), Plan.even()]

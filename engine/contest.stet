@@ -3,14 +3,19 @@
 // One group of likely winners runs first, to set a mark. The others then run an hour at a time, and
 // each drops out once its ceiling is below that mark. A strategy that could tie never drops out.
 
+part proofs/contest
+
 import masks
 import parallel
 import ./blocks { each_bit }
-import ./lanes { Group, Targets, fast_scores, fits_in_lanes, groups_of, lanes, targets_of }
+import ./lanes {
+  Field, Group, Lane, Targets, bids_are_in_range, group_keeps_up, running_lanes_are_had,
+  fast_scores, fits_in_lanes, groups_of, lanes, targets_of,
+}
 import ./lineup { Lineup }
-import ./market { Day, Merchant, hours_per_day }
-import ./outlook { Outlook }
-import ./scores { Score, find_best, plain_scores }
+import ./market { Day, Merchant, hours_per_day, units_per_sale }
+import ./outlook { Outlook, ceiling_holds }
+import ./scores { Score, find_best, is_score_of, rank_by_rules, plain_scores }
 
 // A strategy's position in its lineup, and its score.
 pub data Finisher { position: Size, score: Score }
@@ -18,8 +23,21 @@ pub data Finisher { position: Size, score: Score }
 // The groups in a heat share their free lanes, and each heat can have a core.
 const groups_per_heat = 16
 
+// No strategy of the lineup would have earned more, or as much for less, or the same from an
+// earlier position.
+pub spec fn is_winner(best: Finisher, day: Day, merchant: Merchant, lineup: Lineup) -> Bool {
+  best.position < lineup.entries.size
+    and is_score_of(best.score, day, merchant, lineup.at(best.position))
+    and every at in 0..lineup.entries.size {
+      if rank_by_rules(day, merchant, lineup.at(at)) is some((loss, spent)) {
+        rank_of(best) <= (loss, spent, at)
+      }
+    }
+}
+
 pub fn fast_best(day: Day, merchant: Merchant, lineup: Lineup) -> Finisher {
   require not lineup.entries.is_empty()
+  claim is_winner(result, day, merchant, lineup)
   tested claim same as plain_best
 
   if not fits_in_lanes(lineup, merchant) {
@@ -29,23 +47,45 @@ pub fn fast_best(day: Day, merchant: Merchant, lineup: Lineup) -> Finisher {
   targets = parallel.map(lineup.plans, plan => targets_of(plan, merchant.budget))
   outlook = Outlook.of(day, merchant)
   var groups = groups_of(lineup, merchant.budget)
+  spec field = Field { day, budget: merchant.budget, lineup }
+  proof all_line_up(field, groups)
+
   var favorites = take_favorites(edit groups, outlook.going_rate)
-  for hour in 0..hours_per_day { favorites.run(day, hour, targets) }
+  spec chosen = favorites
+  proof sound_by_lanes(field, favorites, 0)
+  for hour in 0..hours_per_day {
+    invariant field.is_after(chosen, favorites, hour)
+
+    spec before = favorites
+    proof bids_are_in_range(field, favorites, hour)
+    favorites.run(day, hour, targets)
+    proof group_keeps_up(field, before, favorites, hour, targets)
+  }
+
   leader = best_in(favorites, merchant, none) else panic("a lineup has a favorite")
 
-  mark = F32(F64(leader.score.expected_profit + merchant.budget))
-  bounds = List.filled_by(groups.size.ceil_div(groups_per_heat) + 1, heat => {
-    min(heat * groups_per_heat, groups.size)
-  })
+  // A lower mark only keeps more strategies running.
+  worth = Int(min(leader.score.expected_profit + merchant.budget, Int.max_value()))
+  race: ProofOnly<Race> = proof_only(Race { field, merchant, worth })
+  prove race.is_finisher(leader) and race.leads(leader, favorites) by {
+    best_is_ranked(race, favorites, none, leader)
+  }
 
-  parallel.parts(
-    edit groups,
-    bounds,
-    (_, edit heat) => run_heat(edit heat, day, targets, outlook, mark),
-  )
+  spec outsiders = groups
+  run_heats(edit groups, day, targets, outlook, F32(F64(worth)), race)
 
   var best = leader
-  for group in groups { best = best_in(group, merchant, best) else best }
+  for number, group in groups {
+    invariant race.is_finisher(best) and race.rank(best.position) <= race.rank(leader.position)
+    invariant every done in 0..number { race.leads(best, groups[done]) }
+
+    spec before = best
+    best = best_in(group, merchant, best) else best
+    proof sound_by_lanes(field, group, hours_per_day)
+    proof best_is_ranked(race, group, before, best)
+  }
+
+  proof winner_is_found(race, chosen, favorites, outsiders, groups, leader, best)
   best
 }
 
@@ -64,6 +104,8 @@ fn best_of(scores: [Score]) -> Finisher {
 
 // Moves the strategies that look best into a group of their own. A poor guess only costs time.
 simd fn take_favorites(edit groups: [Group], going_rate: F32) -> Group {
+  claim is_split(old groups, result, groups)
+
   var misfits = List.filled(groups.size * lanes, F32.infinity())
   for number, group in groups {
     edit row = misfits[number * lanes..(number + 1) * lanes]
@@ -80,11 +122,18 @@ simd fn take_favorites(edit groups: [Group], going_rate: F32) -> Group {
   }
 
   var favorites = Group {}
+  proof idle_has_none(favorites)
   for limit in [low, high, F32.infinity()] {
-    for number, edit group in groups {
+    invariant is_split(old groups, favorites, groups)
+
+    for number in 0..groups.size {
+      invariant is_split(old groups, favorites, groups)
+
       if favorites.is_full() { return favorites }
       row = misfits[number * lanes..(number + 1) * lanes]
-      favorites.take_from(edit group, masks.bitmask_x32(k => row[k] <= limit))
+      spec was = groups
+      favorites.take_from(edit groups[number], masks.bitmask_x32(k => row[k] <= limit))
+      proof one_changes(was, groups, number)
     }
   }
 
@@ -100,22 +149,139 @@ inline fn misfit(opening_bid: i32, highest_bid: i32, going_rate: F32) -> F32 {
 }
 
 // Leaves only the lanes that ran to the end of the day.
-fn run_heat(edit groups: [Group], day: Day, targets: [Targets], outlook: Outlook, mark: F32) {
+fn run_heats(
+  edit groups: [Group],
+  day: Day,
+  targets: [Targets],
+  outlook: Outlook,
+  mark: F32,
+  race: ProofOnly<Race>,
+) {
+  proved require race.is_set(day, targets, outlook, mark) and is_sound(race.field, groups, 0)
+  claim race.goes(old groups, 0, groups, hours_per_day)
+
+  count = groups.size
+  bounds =
+    List.filled_by(count.ceil_div(groups_per_heat) + 1, heat => min(heat * groups_per_heat, count))
+
+  proof stays(race, groups[..0], 0, hours_per_day)
+  parallel.parts(edit groups, bounds, (number, edit heat) => {
+    invariant groups.size == count and groups[bounds[number]..] == (old groups)[bounds[number]..]
+    invariant race.goes((old groups)[..bounds[number]], 0, groups[..bounds[number]], hours_per_day)
+
+    run_heat(edit heat, day, targets, outlook, mark, race)
+  })
+}
+
+fn run_heat(
+  edit groups: [Group],
+  day: Day,
+  targets: [Targets],
+  outlook: Outlook,
+  mark: F32,
+  race: ProofOnly<Race>,
+) {
+  proved require race.is_set(day, targets, outlook, mark) and is_sound(race.field, groups, 0)
+  claim race.goes(old groups, 0, groups, hours_per_day)
+
   var count = groups.size
   for hour in 0..hours_per_day {
-    for edit group in groups[..count] { group.running &= outlook.might_reach(mark, group, hour) }
-    count = close_ranks(edit groups[..count])
-    for edit group in groups[..count] { group.run(day, hour, targets) }
+    invariant race.goes(old groups, 0, groups[..count], hour) and are_idle(groups, count)
+
+    drop_hopeless(edit groups[..count], outlook, mark, hour, race)
+    needed = close_ranks(edit groups[..count])
+    proof idle_add_nothing(groups[..count], needed)
+    prove groups[..count][..needed] == groups[..needed]
+    prove race.goes(old groups, 0, groups[..needed], hour)
+    count = needed
+    run_hour(edit groups[..count], day, hour, targets, race)
   }
+
+  proof idle_add_nothing(groups, count)
+}
+
+inline fn drop_hopeless(
+  edit groups: [Group],
+  outlook: Outlook,
+  mark: F32,
+  hour: Size,
+  race: ProofOnly<Race>,
+) {
+  proved require hour < hours_per_day
+    and race.is_watched_by(outlook, mark)
+    and is_sound(race.field, groups, hour)
+  claim race.goes(old groups, hour, groups, hour)
+
+  for number, edit group in groups {
+    invariant every at, each in groups {
+      if at < number {
+        race.group_goes((old groups)[at], hour, each, hour)
+      } else {
+        each == (old groups)[at]
+      }
+    }
+
+    spec before = group
+    group.running &= outlook.might_reach(mark, group, hour)
+    proof sound_by_lanes(race.field, before, hour)
+    proof contenders_stay(race, outlook, mark, before, group, hour)
+  }
+
+  proof each_goes(race, old groups, hour, groups, hour)
+}
+
+inline fn run_hour(
+  edit groups: [Group],
+  day: Day,
+  hour: Size,
+  targets: [Targets],
+  race: ProofOnly<Race>,
+) {
+  proved require hour < hours_per_day
+    and identical(race.field.day, day)
+    and race.field.has_targets(targets)
+    and is_sound(race.field, groups, hour)
+  claim race.goes(old groups, hour, groups, hour + 1)
+
+  for number, edit group in groups {
+    invariant every at, each in groups {
+      if at < number {
+        race.group_goes((old groups)[at], hour, each, hour + 1)
+      } else {
+        each == (old groups)[at]
+      }
+    }
+
+    spec before = group
+    proof sound_by_lanes(race.field, before, hour)
+    proof bids_are_in_range(race.field, before, hour)
+    group.run(day, hour, targets)
+    proof group_keeps_up(race.field, before, group, hour, targets)
+    proof all_go_on(race, before, hour, group, hour + 1)
+  }
+
+  proof each_goes(race, old groups, hour, groups, hour + 1)
 }
 
 // Moves lanes into as few groups as will hold them, at the front, and returns how many that is.
 fn close_ranks(edit groups: [Group]) -> Size {
+  claim are_idle(groups, result)
+  claim every lane: Lane { holds(groups, lane) == holds(old groups, lane) }
+
   needed = groups.sum(group => group.running.count_ones()).ceil_div(lanes)
   var open = 0
   for spare in needed..groups.size {
+    invariant every at in needed..spare { groups[at].running == 0 }
+    invariant every lane: Lane { holds(groups, lane) == holds(old groups, lane) }
+
     while groups[spare].running != 0 {
+      invariant every at in needed..spare { groups[at].running == 0 }
+      invariant every lane: Lane { holds(groups, lane) == holds(old groups, lane) }
+
+      if open >= needed { panic("the lanes fit in the groups that they need") }
+      spec was = groups
       groups.edit_two(open, spare, (kept, emptied) => kept.take_from(edit emptied, u32.max_value()))
+      proof two_change(was, groups, open, spare)
       if groups[open].is_full() { open += 1 }
     }
   }
@@ -125,8 +291,12 @@ fn close_ranks(edit groups: [Group]) -> Size {
 
 // Returns the best of a group's finishers and the best so far.
 fn best_in(group: Group, merchant: Merchant, so_far: Finisher?) -> Finisher? {
+  claim is_best_of(result, so_far, group, merchant, lanes)
+
   var best = so_far
   each_bit(group.running, lane => {
+    invariant is_best_of(best, so_far, group, merchant, min(lane, lanes))
+
     finisher = Finisher { position: group.position[lane], score: group.score(lane, merchant) }
     if best is not some(other) or finisher.rank() < other.rank() { best = finisher }
   })

@@ -55,6 +55,7 @@ fn batch_scores(day: Day, merchant: Merchant, strategies: [Strategy]) -> List<Sc
       invariant every i, each in groups { field.is_after(start[i], each, hour + Int(i < number)) }
 
       spec before = group
+      proof bids_are_in_range(field, group, hour)
       group.run(day, hour, targets)
       proof group_keeps_up(field, before, group, hour, targets)
     }
@@ -136,25 +137,43 @@ pub fn Group.is_full(self) -> Bool { @running == u32.max_value() }
 
 // Moves the other group's running lanes that are in the mask to this one, while it has room.
 pub fn Group.take_from(edit self, edit other: Group, mask: u32) {
-  each_bit(other.running & mask, from => {
-    if @is_full() { return }
+  claim have_same_lanes(old self, old other, self, other)
 
-    to = (~@running).trailing_zeros()
-    other.running &= ~(u32(1) << from)
-    @running |= u32(1) << to
-    @position[to] = other.position[from]
-    @plan[to] = other.plan[from]
-    @highest_bid[to] = other.highest_bid[from]
-    @step[to] = other.step[from]
-    @bid[to] = other.bid[from]
-    @left[to] = other.left[from]
-    @sales_units[to] = other.sales_units[from]
+  each_bit(other.running & mask, from => {
+    invariant have_same_lanes(old self, old other, self, other)
+    invariant every k in from..lanes { other.is_running(k) == (old other).is_running(k) }
+
+    if not @is_full() { @move_in(edit other, from) }
   })
+}
+
+inline fn Group.move_in(edit self, edit other: Group, from: Size) {
+  spec can_move = old @running != u32.max_value() and (old other).is_running(from)
+
+  claim if can_move { have_same_lanes(old self, old other, self, other) }
+  claim every k in 0..lanes {
+    other.is_running(k) == (k != from and (old other).is_running(k))
+  }
+
+  to = (~@running).trailing_zeros()
+  other.running &= ~(u32(1) << from)
+  @running |= u32(1) << to
+  @position[to] = other.position[from]
+  @plan[to] = other.plan[from]
+  @highest_bid[to] = other.highest_bid[from]
+  @step[to] = other.step[from]
+  @bid[to] = other.bid[from]
+  @left[to] = other.left[from]
+  @sales_units[to] = other.sales_units[from]
+  proof if can_move { lane_moves(old self, old other, self, other, from, to) }
 }
 
 // Runs one hour of the day.
 pub fn Group.run(edit self, day: Day, hour_of_day: Size, targets: [Targets]) {
-  require every k in 0..lanes { (@running >> k) & 1 == 0 or @bid[k] <= @highest_bid[k] }
+  proved require every k in 0..lanes {
+    if @is_running(k) { @bid[k] <= @highest_bid[k] }
+  }
+
   claim Course.of(day, hour_of_day, targets).is_run(old self, self)
 
   hour = day.hours[hour_of_day]

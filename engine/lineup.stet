@@ -6,15 +6,11 @@ import ./plan { Plan, reviews_per_day }
 import ./strategy { Strategy }
 
 pub data Lineup { plans: List<Plan>, entries: List<Entry> }
+  where every entry in entries { entry.plan < plans.size }
 
 // A Strategy, with its plan as a position in the lineup's plans.
 pub data Entry { plan: Size, opening_bid: Rupiah, highest_bid: Rupiah, step: Rupiah }
   where opening_bid <= highest_bid
-
-// Every entry has a plan.
-pub spec fn Lineup.is_whole(self) -> Bool {
-  every entry in @entries { entry.plan < @plans.size }
-}
 
 // The entry at this position stands for the strategy.
 pub spec fn Lineup.has_at(self, at: Int, strategy: Strategy) -> Bool {

@@ -18,7 +18,6 @@ import ./market { Auction, Day, Merchant, Rupiah, hours_per_day, units_per_sale 
 import ./plan { reviews_per_day, reviews_per_hour }
 import ./reach { free_in, losing_bid_of, price_of, reached, reaches_above_losing_bid, units_of }
 import ./rules { Run, start_of, starts_rise, totals_at_review }
-import ./scores { Score, is_score_of }
 import ./stock {
   Stock, floors_rise, floors_split, is_stock, level_floor, lower_floors_are_lower, no_level,
   on_shelves, stock_precision,

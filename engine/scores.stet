@@ -34,6 +34,14 @@ pub spec fn are_scores_of(
     and every at, score in scores { is_score_of(score, day, merchant, strategies[at]) }
 }
 
+// A strategy's loss and then its spending, so the lowest is the best. It's none if the strategy has
+// too many sales for any Score to hold.
+pub spec fn rank_by_rules(day: Day, merchant: Merchant, strategy: Strategy) -> (Int, Int)? {
+  whole_day = Run.of(day, merchant.budget, strategy).before(reviews_per_day).totals
+  if whole_day.sales_units > Int.max_value() { return none }
+  (-whole_day.profit(merchant.profit_per_item), whole_day.spent)
+}
+
 // Replays the strategies one at a time.
 pub fn plain_scores(day: Day, merchant: Merchant, strategies: [Strategy]) -> List<Score> {
   claim are_scores_of(result, day, merchant, strategies)

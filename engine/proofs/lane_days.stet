@@ -7,6 +7,10 @@ pub spec data Field { day: Day, budget: Int, lineup: Lineup }
 
 pub spec fn Field.run(self, position: Int) -> Run { Run.of(@day, @budget, @lineup.at(position)) }
 
+pub spec fn Field.totals(self, position: Int) -> Totals {
+  @run(position).before(reviews_per_day).totals
+}
+
 pub spec fn first_lane(entry: Entry, position: Int, budget: Int) -> Lane {
   highest_bid = min(entry.highest_bid, entry.opening_bid + entry.step * reviews_per_day)
   Lane {
@@ -73,7 +77,6 @@ pub spec fn are_targets(targets: Targets, plan: Plan, budget: Int) -> Bool {
 
 pub spec fn Field.has_targets(self, targets: [Targets]) -> Bool {
   @budget >= 0
-    and @lineup.is_whole()
     and targets.size == @lineup.plans.size
     and every plan, own in targets { are_targets(own, @lineup.plans[plan], @budget) }
 }
@@ -180,5 +183,59 @@ proof fn batches_join(scored: [List<Score>], parts: [[Strategy]], day: Day, merc
 
   if parts.size > 0 {
     batches_join(scored[..parts.size - 1], parts[..parts.size - 1], day, merchant)
+  }
+}
+
+pub proof fn bids_are_in_range(field: Field, group: Group, hour: Int) {
+  require 0 <= hour <= hours_per_day, field.has(group, hour)
+  claim every k in 0..lanes {
+    if group.is_running(k) { group.bid[k] <= group.highest_bid[k] }
+  } by {
+    unfold field.lane(group.position[k], hour)
+    bid_is_reachable(field.run(group.position[k]), hour * reviews_per_hour)
+  }
+}
+
+pub spec fn Group.has(self, lane: Lane) -> Bool {
+  opaque
+
+  any k in 0..lanes { @is_running(k) and @lane(k) == lane }
+}
+
+// Between them, the two groups run the same lanes as before.
+pub spec fn have_same_lanes(was_a: Group, was_b: Group, a: Group, b: Group) -> Bool {
+  every lane: Lane {
+    (a.has(lane) or b.has(lane)) == (was_a.has(lane) or was_b.has(lane))
+  }
+}
+
+pub proof fn running_lanes_are_had(group: Group) {
+  claim every k in 0..lanes {
+    if group.is_running(k) { group.has(group.lane(k)) }
+  } by {
+    unfold group.has(group.lane(k))
+  }
+}
+
+proof fn lane_moves(was_into: Group, was_out: Group, into: Group, out: Group, from: Int, to: Int) {
+  require 0 <= from < lanes, 0 <= to < lanes, was_out.is_running(from), not was_into.is_running(to)
+  require into.is_running(to), into.lane(to) == was_out.lane(from), not out.is_running(from)
+  require every k in 0..lanes {
+    k == to or (into.is_running(k) == was_into.is_running(k) and into.lane(k) == was_into.lane(k))
+  }
+
+  require every k in 0..lanes {
+    k == from or (out.is_running(k) == was_out.is_running(k) and out.lane(k) == was_out.lane(k))
+  }
+
+  claim have_same_lanes(was_into, was_out, into, out)
+
+  prove every lane: Lane {
+    (into.has(lane) or out.has(lane)) == (was_into.has(lane) or was_out.has(lane))
+  } by {
+    unfold into.has(lane)
+    unfold out.has(lane)
+    unfold was_into.has(lane)
+    unfold was_out.has(lane)
   }
 }

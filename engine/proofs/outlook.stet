@@ -646,16 +646,20 @@ pub proof fn ceiling_holds(
   group: Group,
   k: Int,
   hour: Int,
-  score: Score,
   worth: Int,
 ) {
+  spec totals = field.totals(group.position[k])
+
   require 0 <= hour < hours_per_day,
     0 <= k < lanes,
     outlook.is_for(field.day, merchant.profit_per_item),
     field.budget == merchant.budget
   require group.lane(k) == field.lane(group.position[k], hour)
-  require is_score_of(score, field.day, merchant, field.lineup.at(group.position[k]))
-  require 0 <= worth <= min(score.expected_profit + merchant.budget, Int.max_value())
+  require totals.sales_units <= Int.max_value()
+  require 0
+    <= worth
+    <= min(totals.profit(merchant.profit_per_item) + merchant.budget, Int.max_value())
+
   claim outlook.ceiling(hour, group.sales_units[k], group.left[k], group.highest_bid[k])
     >= F32(F64(worth))
 
@@ -675,7 +679,7 @@ pub proof fn ceiling_holds(
   prove units_of(free_in(run.auctions[from..to])) >= 0
   purchase = Purchase {
     units: paid_units(run, from, to),
-    price: i32(score.spent - run.up_to(from).spent),
+    price: i32(totals.spent - run.up_to(from).spent),
     highest_bid,
   }
 
