@@ -1,13 +1,26 @@
 // Puts a log in time order. Both sorts count and place, and never compare, so auctions in the same
 // second stay in the log's order.
 
+part proofs/ordering
+
 import parallel
-import ./market { Auction, Sales, hours_per_day, seconds_per_hour }
+import ./buckets {
+  are_counts, are_grouped, are_placed, bucket_start, finer_bucket, fit, have_same_buckets,
+  in_bucket, next_start, nothing_is_lost, placing_ends, placing_goes_on, placing_starts,
+}
+import ./market { Auction, Sales, SecondOfDay, hours_per_day, seconds_per_hour }
 import ./plan { reviews_per_day, seconds_per_review }
 
 // A position in a short log fits in 32 bits beside a second, and the log fits in one core's cache.
 const short_log = 1 << 15
 const high_digits = hours_per_day * seconds_per_hour / 256 + 1
+
+// Each second has the same auctions in both lists, in the same order.
+pub spec fn has_same_seconds(a: [Auction], b: [Auction]) -> Bool {
+  every second: SecondOfDay {
+    a.filter(auction => auction.second == second) == b.filter(auction => auction.second == second)
+  }
+}
 
 pub fn in_time_order(take log: List<Auction>) -> List<Auction> {
   tested claim same as plainly_ordered
@@ -25,25 +38,56 @@ fn plainly_ordered(take log: List<Auction>) -> List<Auction> {
 // it. So each auction is only moved once.
 fn short_in_order(log: [Auction]) -> List<Auction> {
   require log.size <= short_log
+  claim has_same_seconds(result, log)
 
   var keys = List.filled(log.size, u32(0)), by_low = [0; 256], by_high = [0; 512]
+  spec listed = range_list(0, log.size).map(at => key_at(log, at))
   for at, auction in log {
+    invariant keys.size == log.size and every i in 0..at { keys[i] == listed[i] }
+    invariant are_counts(by_low, listed[..at], low_digit)
+      and are_counts(by_high[..high_digits], listed[..at], high_digit)
+
     keys[at] = u32(auction.second * short_log + at)
+    prove keys[at] == listed[at] and listed[..at + 1] == listed[..at] + [listed[at]]
+    prove low_digit(listed[at]) == auction.second % 256
+      and high_digit(listed[at]) == auction.second / 256
     by_low[auction.second % 256] += 1
     by_high[auction.second / 256] += 1
   }
 
+  prove keys == listed and every key in listed { is_key(key, log) }
+  spec (low_counts, high_counts) = (by_low, by_high[..high_digits])
   counts_to_starts(edit by_low)
   counts_to_starts(edit by_high[..high_digits])
 
   var half_sorted = List.filled(log.size, u32(0))
-  for key in keys {
+  proof placing_starts(half_sorted, low_counts, by_low, listed, low_digit)
+  for at, key in keys {
+    invariant are_placed(half_sorted, by_low, listed, low_digit, at)
+
+    proof placing_goes_on(half_sorted, by_low, listed, low_digit, at)
     half_sorted[next_place(edit by_low[key / short_log % 256])] = key
   }
 
-  for key in half_sorted { keys[next_place(edit by_high[key / short_log / 256])] = key }
+  proof {
+    placing_ends(half_sorted, by_low, listed, low_digit)
+    counts_carry_over(half_sorted, listed, high_counts, log)
+    placing_starts(keys, high_counts, by_high[..high_digits], half_sorted, high_digit)
+  }
 
-  List.filled_by(keys.size, at => log[keys[at] % short_log])
+  for at, key in half_sorted {
+    invariant are_placed(keys, by_high[..high_digits], half_sorted, high_digit, at)
+
+    proof placing_goes_on(keys, by_high[..high_digits], half_sorted, high_digit, at)
+    spec was = by_high[..high_digits]
+    keys[next_place(edit by_high[key / short_log / 256])] = key
+    prove by_high[..high_digits] == was.with_item_at(high_digit(key), was[high_digit(key)] + 1)
+  }
+
+  proof placing_ends(keys, by_high[..high_digits], half_sorted, high_digit)
+  sorted = List.filled_by(keys.size, at => log[keys[at] % short_log])
+  proof keys_give_auctions(sorted, keys, half_sorted, listed, log)
+  sorted
 }
 
 // Each core first groups a piece of the log by period, which is the time between two reviews. Then
@@ -113,6 +157,8 @@ fn collect(pieces: [Piece], period: Size, edit auctions: [Auction]) {
 }
 
 inline fn counts_to_starts(edit counts: [Int]) {
+  claim every at, start in counts { start == (old counts)[..at].sum() }
+
   var start = 0
   for edit count in counts { (count, start) = (start, start + count) }
 }
