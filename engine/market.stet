@@ -3,7 +3,7 @@
 import csv
 import cpu/simd512
 import ./hour { Hour, hours_of, quiet_limit }
-import ./ordering { in_time_order }
+import ./ordering { has_same_seconds, in_time_order }
 
 pub const hours_per_day = 24
 pub const seconds_per_hour = 3600
@@ -51,7 +51,7 @@ Day is Equal
 
 // Takes a log in any order. Auctions in the same second stay in the log's order.
 pub fn Day.new(take log: List<Auction>) -> Day {
-  tested claim is_permutation(result.auctions, old log)
+  claim is_permutation(result.auctions, old log) and has_same_seconds(result.auctions, old log)
 
   Day.with_limit(log, quiet_limit)
 }
@@ -59,6 +59,7 @@ pub fn Day.new(take log: List<Auction>) -> Day {
 // Tests lower the limit on a quiet hour, so that a small day is replayed as a large one is.
 internal fn Day.with_limit(take log: List<Auction>, most_quiet: Size) -> Day {
   require most_quiet <= quiet_limit
+  claim is_permutation(result.auctions, old log) and has_same_seconds(result.auctions, old log)
 
   auctions = if is_in_order(log) { log } else { in_time_order(log) }
   if not is_in_order(auctions) { panic("the log was sorted wrong") }

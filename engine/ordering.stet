@@ -5,8 +5,8 @@ part proofs/ordering
 
 import parallel
 import ./buckets {
-  are_counts, are_grouped, are_placed, bucket_start, finer_bucket, fit, have_same_buckets,
-  in_bucket, next_start, nothing_is_lost, placing_ends, placing_goes_on, placing_starts,
+  are_counts, are_placed, bucket_start, finer_bucket, fit, have_same_buckets, in_bucket, next_start,
+  nothing_is_lost, placing_ends, placing_goes_on, placing_starts,
 }
 import ./market { Auction, Sales, SecondOfDay, hours_per_day, seconds_per_hour }
 import ./plan { reviews_per_day, seconds_per_review }
@@ -23,6 +23,8 @@ pub spec fn has_same_seconds(a: [Auction], b: [Auction]) -> Bool {
 }
 
 pub fn in_time_order(take log: List<Auction>) -> List<Auction> {
+  claim has_same_seconds(result, old log)
+  claim is_permutation(result, old log) by { same_seconds_lose_nothing(result, old log) }
   tested claim same as plainly_ordered
 
   if log.size <= short_log { return short_in_order(log) }
@@ -94,16 +96,30 @@ fn short_in_order(log: [Auction]) -> List<Auction> {
 // it collects a period from every piece, and writes it back over the log.
 fn sort_long(edit log: [Auction], piece_size: Size) {
   require 0 < piece_size <= short_log
+  claim has_same_seconds(log, old log)
 
-  pieces = parallel.map(log.chunks(piece_size).list(), Piece.of)
+  chunks = log.chunks(piece_size).list()
+  pieces = parallel.map(chunks, Piece.of)
+  prove sources(pieces) == old log by { sources_are_chunks(pieces, chunks) }
   bounds =
     List.filled_by(reviews_per_day + 1, period => { pieces.sum(piece => piece.starts[period]) })
+  prove every period, bound in bounds { bound == bucket_start(old log, period_of, period) } by {
+    starts_add_up(pieces, period)
+  }
 
-  parallel.parts(
-    edit log,
-    bounds,
-    (period, edit auctions) => collect(pieces, period, edit auctions),
-  )
+  spec var sorted = List<Auction>()
+  parallel.parts(edit log, bounds, (period, edit auctions) => {
+    invariant log.size == (old log).size and log[..bounds[period]] == sorted
+    invariant has_periods(sorted, old log, period)
+
+    collect(pieces, period, edit auctions)
+    proof next_start(old log, period_of, period)
+    proof one_more_period(sorted, old log, period, auctions)
+    spec sorted = sorted + auctions
+  })
+
+  prove bounds[reviews_per_day] == log.size and log == sorted
+  proof all_periods(sorted, old log)
 }
 
 // Auctions that are grouped by period, in 10 bytes each where an Auction takes 24.
@@ -111,49 +127,108 @@ type Piece {
   starts: [Int; reviews_per_day + 1],
   seconds_late: List<u16>,  // Since the period began.
   prices_and_chances: List<Int>,
+  source: ProofOnly<List<Auction>>,
 }
 
 const chance_span = 1 << 20
 
 fn Piece.of(log: [Auction]) -> Piece {
+  claim result.source == log and result.is_packed() by { unfold result.is_packed() }
+
   var next = [0; reviews_per_day + 1]
-  for auction in log { next[auction.second / seconds_per_review] += 1 }
+  for at, auction in log {
+    invariant are_counts(next, log[..at], period_of)
+
+    next[auction.second / seconds_per_review] += 1
+  }
+
+  spec counts = next
   counts_to_starts(edit next)
 
   var piece = Piece {
     starts: next,
     seconds_late: List.filled(log.size, u16(0)),
     prices_and_chances: List.filled(log.size, 0),
+    source: proof_only(log),
   }
 
-  for auction in log {
+  spec starts = next
+  spec var placed = log.map(_ => Auction { second: 0, price: 0, sale_chance: 0 })
+  proof placing_starts(placed, counts, next, log, period_of)
+  for done, auction in log {
+    invariant piece.source == log
+      and piece.starts == starts
+      and are_placed(placed, next, log, period_of, done)
+    invariant placed.size == log.size and every i, each in placed { piece.has_at(i, each) }
+
+    proof placing_goes_on(placed, next, log, period_of, done)
     at = next_place(edit next[auction.second / seconds_per_review])
     piece.seconds_late[at] = u16(auction.second % seconds_per_review)
     piece.prices_and_chances[at] = auction.price * chance_span + auction.sale_chance.units
+    spec placed = placed.with_item_at(at, auction)
+  }
+
+  proof placing_ends(placed, next, log, period_of)
+  prove every period in 0..reviews_per_day { piece.has_period(period) } by {
+    next_start(log, period_of, period)
   }
 
   piece
 }
 
 fn collect(pieces: [Piece], period: Size, edit auctions: [Auction]) {
+  spec own = in_bucket(sources(pieces), period_of, period)
+  spec is_ready = period < reviews_per_day
+    and (old auctions).size == own.size
+    and every piece in pieces { piece.is_packed() }
+
+  claim if is_ready {
+    have_same_buckets(auctions, own, lateness, seconds_per_review)
+  }
+
   var next = [0; seconds_per_review]
-  for piece in pieces {
-    for late in piece.seconds_late[piece.starts[period]..piece.starts[period + 1]] {
+  for number, piece in pieces {
+    spec earlier = in_bucket(sources(pieces[..number]), period_of, period)
+
+    invariant if is_ready { are_counts(next, earlier, lateness) }
+
+    proof if is_ready { piece_follows(pieces, number, period) }
+    for done, late in piece.seconds_late[piece.starts[period]..piece.starts[period + 1]] {
+      invariant if is_ready { are_counts(next, own[..earlier.size + done], lateness) }
+
+      prove if is_ready { late == lateness(own[earlier.size + done]) }
       next[late] += 1
     }
   }
 
+  spec counts = next
   counts_to_starts(edit next)
-  for piece in pieces {
+  proof if is_ready { placing_starts(auctions, counts, next, own, lateness) }
+  for number, piece in pieces {
+    spec earlier = in_bucket(sources(pieces[..number]), period_of, period)
+
+    invariant if is_ready { are_placed(auctions, next, own, lateness, earlier.size) }
+
+    proof if is_ready { piece_follows(pieces, number, period) }
     for at in piece.starts[period]..piece.starts[period + 1] {
+      spec done = earlier.size + at - piece.starts[period]
+
+      invariant if is_ready { are_placed(auctions, next, own, lateness, done) }
+
       (late, packed) = (piece.seconds_late[at], piece.prices_and_chances[at])
-      auctions[next_place(edit next[late])] = Auction {
+      auction = Auction {
         second: period * seconds_per_review + late,
         price: packed / chance_span,
         sale_chance: Sales.units(packed % chance_span),
       }
+
+      prove if is_ready { auction == own[done] and late == lateness(auction) }
+      proof if is_ready { placing_goes_on(auctions, next, own, lateness, done) }
+      auctions[next_place(edit next[late])] = auction
     }
   }
+
+  proof if is_ready { placing_ends(auctions, next, own, lateness) }
 }
 
 inline fn counts_to_starts(edit counts: [Int]) {

@@ -80,3 +80,137 @@ proof fn keys_give_auctions(
     keys_of_a_second(log, listed, log, second)
   }
 }
+
+spec fn second_of(auction: Auction) -> Int { auction.second }
+spec fn period_of(auction: Auction) -> Int { auction.second / seconds_per_review }
+spec fn lateness(auction: Auction) -> Int { auction.second % seconds_per_review }
+
+spec fn Piece.has_at(self, at: Int, auction: Auction) -> Bool {
+  0 <= at < min(@seconds_late.size, @prices_and_chances.size)
+    and @seconds_late[at] == lateness(auction)
+    and @prices_and_chances[at] == auction.price * chance_span + auction.sale_chance.units
+}
+
+spec fn Piece.has_period(self, period: Int) -> Bool {
+  require 0 <= period < reviews_per_day
+
+  own = in_bucket(@source, period_of, period)
+  @starts[period + 1] == @starts[period] + own.size
+    and every at, auction in own { @has_at(@starts[period] + at, auction) }
+}
+
+spec fn Piece.is_packed(self) -> Bool {
+  opaque
+
+  (every period, start in @starts { start == bucket_start(@source, period_of, period) })
+    and every period in 0..reviews_per_day { @has_period(period) }
+}
+
+spec fn sources(pieces: [Piece]) -> List<Auction> { pieces.flat_map(piece => piece.source) }
+
+proof fn sources_are_chunks(pieces: [Piece], chunks: [[Auction]]) {
+  require pieces.size == chunks.size, every at, piece in pieces { piece.source == chunks[at] }
+  decreases pieces.size
+  claim sources(pieces) == chunks.flat_map(chunk => chunk)
+
+  if pieces.size > 0 {
+    sources_are_chunks(pieces[..pieces.size - 1], chunks[..pieces.size - 1])
+  }
+}
+
+proof fn starts_add_up(pieces: [Piece], period: Int) {
+  require 0 <= period <= reviews_per_day, every piece in pieces { piece.is_packed() }
+  decreases pieces.size
+  claim pieces.sum(piece => piece.starts[period])
+    == bucket_start(sources(pieces), period_of, period)
+
+  if pieces.last() is some(last) {
+    starts_add_up(pieces[..pieces.size - 1], period)
+    unfold last.is_packed()
+    prove sources(pieces) == sources(pieces[..pieces.size - 1]) + last.source
+  }
+}
+
+// A piece's share of a period comes straight after those of the pieces before it.
+proof fn piece_follows(pieces: [Piece], number: Int, period: Int) {
+  spec piece = pieces[number]
+  spec own = in_bucket(sources(pieces), period_of, period)
+  spec earlier = in_bucket(sources(pieces[..number]), period_of, period)
+  spec so_far = in_bucket(sources(pieces[..number + 1]), period_of, period)
+
+  require 0 <= number < pieces.size, 0 <= period < reviews_per_day, piece.is_packed()
+
+  claim earlier.size <= so_far.size <= own.size
+    and own[..earlier.size] == earlier
+    and own[..so_far.size] == so_far
+  claim so_far.size - earlier.size == piece.starts[period + 1] - piece.starts[period]
+  claim every at in earlier.size..so_far.size {
+    period_of(own[at]) == period and piece.has_at(piece.starts[period] + at - earlier.size, own[at])
+  }
+
+  unfold piece.is_packed()
+  prove piece.has_period(period)
+  prove identical(pieces, pieces[..number + 1] + pieces[number + 1..])
+  prove sources(pieces) == sources(pieces[..number + 1]) + sources(pieces[number + 1..])
+  prove sources(pieces[..number + 1]) == sources(pieces[..number]) + piece.source
+  prove so_far == earlier + in_bucket(piece.source, period_of, period)
+  prove own == so_far + in_bucket(sources(pieces[number + 1..]), period_of, period)
+}
+
+// What's sorted has the log's auctions from the first `count` periods, and no others.
+spec fn has_periods(sorted: [Auction], log: [Auction], count: Int) -> Bool {
+  every second: SecondOfDay {
+    in_bucket(sorted, second_of, second)
+      == if second < count * seconds_per_review { in_bucket(log, second_of, second) } else { [] }
+  }
+}
+
+proof fn only_its_period(log: [Auction], period: Int, collected: [Auction], second: SecondOfDay) {
+  spec own = in_bucket(log, period_of, period)
+  spec late = second % seconds_per_review
+
+  require have_same_buckets(collected, own, lateness, seconds_per_review)
+
+  claim in_bucket(collected, second_of, second)
+    == if second / seconds_per_review == period { in_bucket(log, second_of, second) } else { [] }
+
+  finer_bucket(collected, lateness, late, second_of, second)
+  finer_bucket(own, lateness, late, second_of, second)
+  if second / seconds_per_review == period {
+    finer_bucket(log, period_of, period, second_of, second)
+  } else {
+    prove in_bucket(own, second_of, second).size == 0
+  }
+}
+
+proof fn one_more_period(sorted: [Auction], log: [Auction], period: Int, collected: [Auction]) {
+  require has_periods(sorted, log, period),
+    have_same_buckets(collected, in_bucket(log, period_of, period), lateness, seconds_per_review)
+  claim has_periods(sorted + collected, log, period + 1)
+
+  prove every second: SecondOfDay {
+    in_bucket(collected, second_of, second)
+      == if second / seconds_per_review == period { in_bucket(log, second_of, second) } else { [] }
+  } by {
+    only_its_period(log, period, collected, second)
+  }
+}
+
+proof fn all_periods(sorted: [Auction], log: [Auction]) {
+  require has_periods(sorted, log, reviews_per_day)
+  claim has_same_seconds(sorted, log)
+
+  prove every second: SecondOfDay {
+    sorted.filter(auction => auction.second == second)
+      == log.filter(auction => auction.second == second)
+  } by {
+    prove in_bucket(sorted, second_of, second) == in_bucket(log, second_of, second)
+  }
+}
+
+proof fn same_seconds_lose_nothing(a: [Auction], b: [Auction]) {
+  require has_same_seconds(a, b)
+  claim is_permutation(a, b)
+
+  nothing_is_lost(a, b, second_of, hours_per_day * seconds_per_hour)
+}
