@@ -36,7 +36,14 @@ pub type Score = scores.Score
 
 // Replays one strategy, and returns its bid and the outcome in each of `day.auctions`.
 pub fn decisions(day: Day, merchant: Merchant, strategy: Strategy) -> List<Decision> {
+  spec run = Run.of(day, merchant.budget, strategy)
+
   claim result.size == day.auctions.size
+  claim every at, decision in result { bidding.follows(decision, run, at) }
+  claim every review in 0..plan.reviews_per_day { bidding.keeps_to_plan(result, run, review) } by {
+    bidding.bid_keeps_to_plan(result, run, review)
+  }
+
   claim result.sum(decision => decision.cost()) <= merchant.budget
   claim every at, decision in result {
     match decision.outcome {

@@ -1,8 +1,8 @@
 // The plain replay: one strategy bids its way through a day, an auction at a time.
 
 import ./market { Auction, Day, Rupiah, units_per_sale }
-import ./plan { Review, seconds_per_review }
-import ./rules { Run, Totals, outcome_of, review_splits, start_of, totals_at_review }
+import ./plan { Review, due, seconds_per_review }
+import ./rules { Run, Totals, in_order, outcome_of, review_splits, start_of, totals_at_review }
 import ./strategy { Strategy, bid_for }
 
 // Why an auction was missed. If several reasons apply, it's the first of them.
@@ -71,6 +71,28 @@ pub spec fn follows(decision: Decision, run: Run, at: Int) -> Bool {
   (bid, left) = (run.bid_in(auction), run.budget - run.up_to(at).spent)
   decision.bid == min(bid * auction.sale_chance.units / units_per_sale, left)
     and decision.totals(auction) == outcome_of(auction, bid, run.strategy.highest_bid, left)
+}
+
+// The bid per sale only goes up at a review if the auctions before it cost less than is due, and
+// only goes down if they cost more.
+pub spec fn keeps_to_plan(decided: [Decision], run: Run, review: Int) -> Bool {
+  spent =
+    decided[..min(start_of(run.auctions, review), decided.size)].sum(decision => decision.cost())
+  planned = due(run.strategy.plan, review, run.budget)
+  (before, after) = (run.before(review).bid, run.before(review + 1).bid)
+  (after <= before or spent < planned) and (after >= before or spent > planned)
+}
+
+pub proof fn bid_keeps_to_plan(decided: [Decision], run: Run, review: Int) {
+  require in_order(run.auctions), review >= 0, decided.size == run.auctions.size
+  require every at, decision in decided { follows(decision, run, at) }
+  claim keeps_to_plan(decided, run, review)
+
+  prove every count in 0..=decided.size {
+    decided[..count].sum(decision => decision.cost()) == run.up_to(count).spent
+  }
+
+  totals_at_review(run, review)
 }
 
 internal spec fn Decision.totals(self, auction: Auction) -> Totals {

@@ -549,6 +549,14 @@ inline fn Group.top_bid_in(self, hour: Hour) -> Amount {
 }
 
 inline fn Group.review(self, edit bid: Row, left: Row, target: Row) {
+  // A lane with more left than its target is behind plan.
+  claim every k in 0..lanes {
+    if old bid[k] <= @highest_bid[k] {
+      (bid[k] <= old bid[k] or left[k] > target[k])
+        and (bid[k] >= old bid[k] or left[k] < target[k])
+    }
+  }
+
   claim every k in 0..lanes {
     bid[k] == reviewed(old bid[k], @step[k], @highest_bid[k], behind: left[k] - target[k])
   }
