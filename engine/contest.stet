@@ -15,7 +15,7 @@ import ./lanes {
 import ./lineup { Lineup }
 import ./market { Day, Merchant, hours_per_day, units_per_sale }
 import ./outlook { Outlook, ceiling_holds }
-import ./scores { Score, find_best, is_score_of, rank_by_rules, plain_scores }
+import ./scores { Score, find_best, is_score_of, rank_by_rules }
 
 // A strategy's position in its lineup, and its score.
 pub data Finisher { position: Size, score: Score }
@@ -38,7 +38,6 @@ pub spec fn is_winner(best: Finisher, day: Day, merchant: Merchant, lineup: Line
 pub fn fast_best(day: Day, merchant: Merchant, lineup: Lineup) -> Finisher {
   require not lineup.entries.is_empty()
   claim is_winner(result, day, merchant, lineup)
-  tested claim same as plain_best
 
   if not fits_in_lanes(lineup, merchant) {
     return best_of(fast_scores(day, merchant, lineup.strategies()))
@@ -87,12 +86,6 @@ pub fn fast_best(day: Day, merchant: Merchant, lineup: Lineup) -> Finisher {
 
   proof winner_is_found(race, chosen, favorites, outsiders, groups, leader, best)
   best
-}
-
-pub fn plain_best(day: Day, merchant: Merchant, lineup: Lineup) -> Finisher {
-  require not lineup.entries.is_empty()
-
-  best_of(plain_scores(day, merchant, lineup.strategies()))
 }
 
 fn best_of(scores: [Score]) -> Finisher {

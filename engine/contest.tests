@@ -1,17 +1,24 @@
 import ./market { Auction }
 import ./plan { Plan }
-import ./samples { any_sample }
+import ./samples { Case, Sample, any_sample }
+import ./scores { plain_scores }
 import ./strategy { Strategy }
 
 fn fixed(bid: Int) -> Strategy {
   Strategy { plan: Plan.even(), opening_bid: bid, highest_bid: bid, step: 0 }
 }
 
+fn expect_plain_winner(sample: Sample) {
+  expect fast_best(sample.day, sample.merchant, Lineup.of(sample.strategies))
+    == best_of(plain_scores(sample.day, sample.merchant, sample.strategies))
+}
+
 test "the winner is the one that plain replays of them all would give" (seed: u32) {
-  sample = any_sample(seed, most_strategies: 110)
-  lineup = Lineup.of(sample.strategies)
-  expect fast_best(sample.day, sample.merchant, lineup)
-    == plain_best(sample.day, sample.merchant, lineup)
+  expect_plain_winner(any_sample(seed, most_strategies: 110))
+}
+
+test "a generated day has the plain replays' winner" (case: Case) {
+  expect_plain_winner(case.sample())
 }
 
 // Every bid from Rp 1,000 to Rp 8,999 buys just the evening's auction, and the going rate is far

@@ -24,7 +24,6 @@ pub fn fast_replay(day: Day, merchant: Merchant, strategy: Strategy) -> Report {
 
   claim is_report_of(result, run, merchant.profit_per_item)
   claim result.total.spent <= merchant.budget
-  tested claim same as replay
 
   if max(merchant.budget, strategy.highest_bid) > i32.max_value() {
     return replay(day, merchant, strategy)

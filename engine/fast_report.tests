@@ -1,12 +1,19 @@
 import ./plan { Plan }
-import ./samples { any_sample }
+import ./samples { Case, Sample, any_sample }
 
-test "quiet hours and busy ones get the plain replay's report" (seed: u32) {
-  sample = any_sample(seed, most_strategies: 8)
+fn expect_plain_reports(sample: Sample) {
   for strategy in sample.strategies {
     expect fast_replay(sample.day, sample.merchant, strategy)
       == replay(sample.day, sample.merchant, strategy)
   }
+}
+
+test "quiet hours and busy ones get the plain replay's report" (seed: u32) {
+  expect_plain_reports(any_sample(seed, most_strategies: 8))
+}
+
+test "a generated day gets the plain replay's report" (case: Case) {
+  expect_plain_reports(case.sample())
 }
 
 test "a miss is out of budget once a win in the same period has left too little" {

@@ -27,7 +27,6 @@ const batches = 32
 
 pub fn fast_scores(day: Day, merchant: Merchant, strategies: [Strategy]) -> List<Score> {
   claim are_scores_of(result, day, merchant, strategies)
-  tested claim same as plain_scores
 
   batch_size = max(strategies.size.ceil_div(batches), 1).round_up(lanes)
   parts = strategies.chunks(batch_size).list()

@@ -1,4 +1,4 @@
-import ./samples { any_sample }
+import ./samples { Case, Sample, any_sample }
 
 fn fixed(bid: Rupiah) -> Strategy {
   Strategy { plan: Plan.even(), opening_bid: bid, highest_bid: bid, step: 0 }
@@ -69,8 +69,15 @@ test "a strategy with no real cap fits in a lane, and climbs all day" {
   expect fast_scores(day, Merchant { budget: 9999, profit_per_item: 0 }, [climber])[0].spent == 297
 }
 
-test "quiet hours and busy ones get the plain replay's scores" (seed: u32) {
-  sample = any_sample(seed, most_strategies: 40)
+fn expect_plain_scores(sample: Sample) {
   expect fast_scores(sample.day, sample.merchant, sample.strategies)
     == plain_scores(sample.day, sample.merchant, sample.strategies)
+}
+
+test "quiet hours and busy ones get the plain replay's scores" (seed: u32) {
+  expect_plain_scores(any_sample(seed, most_strategies: 40))
+}
+
+test "a generated day gets the plain replay's scores" (case: Case) {
+  expect_plain_scores(case.sample())
 }

@@ -25,15 +25,10 @@ pub spec fn has_same_seconds(a: [Auction], b: [Auction]) -> Bool {
 pub fn in_time_order(take log: List<Auction>) -> List<Auction> {
   claim has_same_seconds(result, old log)
   claim is_permutation(result, old log) by { same_seconds_lose_nothing(result, old log) }
-  tested claim same as plainly_ordered
 
   if log.size <= short_log { return short_in_order(log) }
   sort_long(edit log, short_log)
   log
-}
-
-fn plainly_ordered(take log: List<Auction>) -> List<Auction> {
-  log.sorted_by(auction => auction.second)
 }
 
 // Sorts keys that hold a second and a position, by the second's low byte and then by the rest of

@@ -20,6 +20,10 @@ test "both sorts give what a stable sort does" (seed: u32, count: u8, piece_size
   expect log == expected
 }
 
+test "a generated log is sorted as a stable sort would" (log: List<Auction>) {
+  expect in_time_order(log) == log.sorted_by(auction => auction.second)
+}
+
 test "a log is sorted on either side of the size where the sorts meet" {
   log = any_log(1, each(short_log, short_log + 1))
   expect in_time_order(log) == log.sorted_by(auction => auction.second)

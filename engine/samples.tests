@@ -1,6 +1,7 @@
 // Makes up small cases that take the paths of large ones, for comparing with the plain replay.
 
 import random
+import ./hour { quiet_limit }
 import ./market { Auction, Day, Merchant, Sales }
 import ./plan { Plan }
 import ./strategy { Strategy }
@@ -47,4 +48,37 @@ pub fn any_sample(seed: Int, most_strategies: Size) -> Sample {
   }
 
   Sample { day, merchant, strategies }
+}
+
+// A Day can't be generated, but all that it's made from can. Unlike a seed, a Case leans toward the
+// ends of every range, and shrinks when it fails.
+pub data Case {
+  log: List<Auction>,
+  most_quiet: QuietLimit,
+  scale: Scale,
+  merchant: Merchant,
+  first: Strategy,
+  others: Others,
+}
+
+pub type QuietLimit = Int where 0 <= it <= quiet_limit
+pub type Others = List<Strategy> where it.size <= 40
+
+// The most that a budget, a bid or a price can be.
+pub table Scale | most: Int {
+  tiny          | 7
+  lane          | 2_147_483_647
+  unlimited     | 1_000_000_000_000
+}
+
+pub fn Case.sample(self) -> Sample {
+  span = @scale.most + 1
+  log = @log.map(auction => Auction { ..auction, price: auction.price % span })
+  strategies = ([@first] + @others).map(strategy => {
+    (a, b) = (strategy.opening_bid % span, strategy.highest_bid % span)
+    Strategy { ..strategy, opening_bid: min(a, b), highest_bid: max(a, b) }
+  })
+
+  merchant = Merchant { ..@merchant, budget: @merchant.budget % span }
+  Sample { day: Day.with_limit(log, @most_quiet), merchant, strategies }
 }
