@@ -150,13 +150,16 @@ fn advice_from(day: Day, merchant: Merchant, entrants: Lineup) -> Advice {
   winner = fast_report.fast_replay(day, merchant, entrants.strategy(best.position))
   spec run = Run.of(day, merchant.budget, winner.strategy)
   proof rules_are_safe(winner, day, merchant)
+
+  // The plain replay follows the same rules, so its report is this one.
   prove every other: Report {
     if is_report_of(other, run, merchant.profit_per_item) { winner == other }
   } by {
     only_one_report(winner, other, run, merchant.profit_per_item)
   }
 
-  prove entrants.at(best.position) == winner.strategy and Score.of(winner) == best.score
+  // So only a fault outside the proofs, such as in the processor, could set off this panic.
+  prove Score.of(winner) == best.score
   if Score.of(winner) != best.score { panic("the lanes disagree with the winner's report") }
   if winner.expected_profit > 0 { :run_ads(winner) } else { :leave_ads_off(winner) }
 }

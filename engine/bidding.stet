@@ -47,7 +47,6 @@ pub fn decisions(day: Day, budget: Rupiah, strategy: Strategy) -> List<Decision>
     // Reviews go on while there are no auctions, and one comes before an auction in its own second.
     while review * seconds_per_review <= auction.second {
       invariant bid_per_sale == run.before(review).bid
-      invariant at == 0 or day.auctions[at - 1].second < review * seconds_per_review
       invariant review <= auction.second / seconds_per_review + 1
 
       prove start_of(day.auctions, review) == at by { review_splits(day.auctions, review) }

@@ -50,20 +50,12 @@ pub proof fn next_start<T: Exact>(items: [T], key: fn(T) -> Int, bucket: Int) {
   if items.size > 0 { next_start(items[..items.size - 1], key, bucket) }
 }
 
-proof fn starts_rise<T: Exact>(items: [T], key: fn(T) -> Int, low: Int, high: Int) {
-  require low <= high
-  claim bucket_start(items, key, low) <= bucket_start(items, key, high)
-}
-
 proof fn counts_add_up<T: Exact>(counts: [Int], items: [T], key: fn(T) -> Int, bucket: Int) {
   require are_counts(counts, items, key), fit(items, key, counts.size), 0 <= bucket <= counts.size
   decreases bucket
   claim counts[..bucket].sum() == bucket_start(items, key, bucket)
 
-  if bucket > 0 {
-    counts_add_up(counts, items, key, bucket - 1)
-    next_start(items, key, bucket - 1)
-  }
+  if bucket > 0 { counts_add_up(counts, items, key, bucket - 1) }
 }
 
 pub proof fn placing_starts<T: Exact>(
@@ -79,7 +71,7 @@ pub proof fn placing_starts<T: Exact>(
     counts_add_up(counts, items, key, bucket)
   }
 
-  claim are_placed(out, next, items, key, 0) by { unfold are_placed(out, next, items, key, 0) }
+  claim are_placed(out, next, items, key, 0)
 }
 
 pub proof fn placing_goes_on<T: Exact>(
@@ -102,31 +94,11 @@ pub proof fn placing_goes_on<T: Exact>(
     done + 1,
   )
 
-  unfold are_placed(out, next, items, key, done)
-  prove identical(items[..done + 1], items[..done] + [items[done]])
   prove every bucket, end in next {
     end + Int(bucket == own) <= bucket_start(items, key, bucket + 1)
   } by {
     next_start(items, key, bucket)
-    prove identical(items, items[..done + 1] + items[done + 1..])
-    prove in_bucket(items[..done + 1], key, bucket).size <= in_bucket(items, key, bucket).size
   }
-
-  prove every bucket, end in next {
-    bucket == own or end <= next[own] or next[own] < bucket_start(items, key, bucket)
-  } by {
-    starts_rise(items, key, min(bucket, own) + 1, max(bucket, own))
-  }
-
-  after = out.with_item_at(next[own], items[done])
-  prove every bucket, end in next {
-    identical(
-      after[bucket_start(items, key, bucket)..end + Int(bucket == own)],
-      in_bucket(items[..done + 1], key, bucket),
-    )
-  }
-
-  unfold are_placed(after, next.with_item_at(own, next[own] + 1), items, key, done + 1)
 }
 
 pub spec fn are_grouped<T: Exact>(out: [T], items: [T], key: fn(T) -> Int, count: Int) -> Bool {
@@ -145,7 +117,6 @@ pub proof fn placing_ends<T: Exact>(out: [T], next: [Int], items: [T], key: fn(T
     next_start(items, key, bucket)
   }
 
-  prove bucket_start(items, key, next.size) == items.size
   first_groups(out, items, key, next.size, next.size, 0)
   prove every bucket in 0..next.size {
     identical(in_bucket(out, key, bucket), in_bucket(items, key, bucket))
@@ -178,10 +149,6 @@ proof fn first_groups<T: Exact>(
 
   if done > 0 {
     first_groups(out, items, key, count, done - 1, bucket)
-    prove identical(
-      first,
-      out[..bucket_start(items, key, done - 1)] + in_bucket(items, key, done - 1),
-    )
     bucket_of_bucket(items, key, done - 1, bucket)
   }
 }
@@ -225,7 +192,6 @@ pub proof fn nothing_is_lost<T: Exact>(a: [T], b: [T], key: fn(T) -> Int, count:
 
   prove every item in a + b { a.count_of(item) == b.count_of(item) } by {
     counted_in_its_bucket(a, key, item)
-    counted_in_its_bucket(b, key, item)
   }
 }
 

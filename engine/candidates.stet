@@ -22,27 +22,17 @@ pub fn usual_lineup(day: Day, merchant: Merchant) -> Lineup {
   var entries = List<Entry>()
   entries.reserve(highest_bids.size * plans.size * opening_bids.size * steps.size)
   for i, highest in highest_bids {
-    invariant entries.size == i * 32
-    invariant every entry in entries { entry.plan < plans.size }
-
     highest_bid = share(merchant.profit_per_item, highest)
     var own_steps: [Rupiah; 4] = [0; 4]
     for at, step in steps { own_steps[at] = share(highest_bid, step) }
     for plan in 0..plans.size {
       invariant entries.size == i * 32 + plan * 16
-      invariant every entry in entries { entry.plan < plans.size }
 
       for j, opening in opening_bids {
         invariant entries.size == i * 32 + plan * 16 + j * 4
-        invariant every entry in entries { entry.plan < plans.size }
 
         opening_bid = share(highest_bid, opening)
-        for k, step in own_steps {
-          invariant entries.size == i * 32 + plan * 16 + j * 4 + k
-          invariant every entry in entries { entry.plan < plans.size }
-
-          entries.push(Entry { plan, opening_bid, highest_bid, step })
-        }
+        for step in own_steps { entries.push(Entry { plan, opening_bid, highest_bid, step }) }
       }
     }
   }

@@ -9,8 +9,8 @@ import masks
 import parallel
 import ./blocks { each_bit }
 import ./lanes {
-  Field, Group, Lane, Targets, bids_are_in_range, group_keeps_up, running_lanes_are_had,
-  fast_scores, fits_in_lanes, groups_of, lanes, targets_of,
+  Field, Group, Lane, Targets, bids_are_in_range, fast_scores, fits_in_lanes, group_keeps_up,
+  groups_of, lanes, targets_of,
 }
 import ./lineup { Lineup }
 import ./market { Day, Merchant, hours_per_day, units_per_sale }
@@ -51,8 +51,8 @@ pub fn fast_best(day: Day, merchant: Merchant, lineup: Lineup) -> Finisher {
 
   var favorites = take_favorites(edit groups, outlook.going_rate)
   spec chosen = favorites
-  proof sound_by_lanes(field, favorites, 0)
   for hour in 0..hours_per_day {
+    // The favorites all run to the end, and each is where the rules put its strategy.
     invariant field.is_after(chosen, favorites, hour)
 
     spec before = favorites
@@ -75,7 +75,6 @@ pub fn fast_best(day: Day, merchant: Merchant, lineup: Lineup) -> Finisher {
 
   var best = leader
   for number, group in groups {
-    invariant race.is_finisher(best) and race.rank(best.position) <= race.rank(leader.position)
     invariant every done in 0..number { race.leads(best, groups[done]) }
 
     spec before = best
@@ -115,18 +114,11 @@ simd fn take_favorites(edit groups: [Group], going_rate: F32) -> Group {
   }
 
   var favorites = Group {}
-  proof idle_has_none(favorites)
   for limit in [low, high, F32.infinity()] {
-    invariant is_split(old groups, favorites, groups)
-
     for number in 0..groups.size {
-      invariant is_split(old groups, favorites, groups)
-
       if favorites.is_full() { return favorites }
       row = misfits[number * lanes..(number + 1) * lanes]
-      spec was = groups
       favorites.take_from(edit groups[number], masks.bitmask_x32(k => row[k] <= limit))
-      proof one_changes(was, groups, number)
     }
   }
 
@@ -157,7 +149,6 @@ fn run_heats(
   bounds =
     List.filled_by(count.ceil_div(groups_per_heat) + 1, heat => min(heat * groups_per_heat, count))
 
-  proof stays(race, groups[..0], 0, hours_per_day)
   parallel.parts(edit groups, bounds, (number, edit heat) => {
     invariant groups.size == count and groups[bounds[number]..] == (old groups)[bounds[number]..]
     invariant race.goes((old groups)[..bounds[number]], 0, groups[..bounds[number]], hours_per_day)
@@ -184,13 +175,9 @@ fn run_heat(
     drop_hopeless(edit groups[..count], outlook, mark, hour, race)
     needed = close_ranks(edit groups[..count])
     proof idle_add_nothing(groups[..count], needed)
-    prove groups[..count][..needed] == groups[..needed]
-    prove race.goes(old groups, 0, groups[..needed], hour)
     count = needed
     run_hour(edit groups[..count], day, hour, targets, race)
   }
-
-  proof idle_add_nothing(groups, count)
 }
 
 inline fn drop_hopeless(
@@ -205,22 +192,12 @@ inline fn drop_hopeless(
     and is_sound(race.field, groups, hour)
   claim race.goes(old groups, hour, groups, hour)
 
-  for number, edit group in groups {
-    invariant every at, each in groups {
-      if at < number {
-        race.group_goes((old groups)[at], hour, each, hour)
-      } else {
-        each == (old groups)[at]
-      }
-    }
-
+  for edit group in groups {
     spec before = group
     group.running &= outlook.might_reach(mark, group, hour)
     proof sound_by_lanes(race.field, before, hour)
     proof contenders_stay(race, outlook, mark, before, group, hour)
   }
-
-  proof each_goes(race, old groups, hour, groups, hour)
 }
 
 inline fn run_hour(
@@ -252,8 +229,6 @@ inline fn run_hour(
     proof group_keeps_up(race.field, before, group, hour, targets)
     proof all_go_on(race, before, hour, group, hour + 1)
   }
-
-  proof each_goes(race, old groups, hour, groups, hour + 1)
 }
 
 // Moves lanes into as few groups as will hold them, at the front, and returns how many that is.
@@ -264,17 +239,11 @@ fn close_ranks(edit groups: [Group]) -> Size {
   needed = groups.sum(group => group.running.count_ones()).ceil_div(lanes)
   var open = 0
   for spare in needed..groups.size {
-    invariant every at in needed..spare { groups[at].running == 0 }
-    invariant every lane: Lane { holds(groups, lane) == holds(old groups, lane) }
-
     while groups[spare].running != 0 {
-      invariant every at in needed..spare { groups[at].running == 0 }
       invariant every lane: Lane { holds(groups, lane) == holds(old groups, lane) }
 
       if open >= needed { panic("the lanes fit in the groups that they need") }
-      spec was = groups
       groups.edit_two(open, spare, (kept, emptied) => kept.take_from(edit emptied, u32.max_value()))
-      proof two_change(was, groups, open, spare)
       if groups[open].is_full() { open += 1 }
     }
   }

@@ -5,18 +5,16 @@ part proofs/fast_report
 import cpu/simd512
 import ./blocks { block_size, each_bit, mask_counts, reached_in }
 import ./hour { Amount, Hour }
-import ./ladder { Ladder, answers }
+import ./ladder { Ladder }
 import ./market { Auction, Day, Merchant, Rupiah, Sales, hours_per_day }
 import ./plan { due_in, reviews_per_hour }
 import ./reach {
-  Terms, all_affordable, contest_for, contested, contested_and_the_rest, costs_at_most,
-  losing_bid_of, none_affordable, none_reached, each_is_counted, reached_skips, one_more,
-  out_of_reach, price_of, reached_joins, units_of, with_the_rest,
+  Terms, all_affordable, contested, contested_and_the_rest, each_is_counted, none_affordable,
+  none_reached, one_more, out_of_reach, price_of, reached_joins, reached_skips, units_of,
+  with_the_rest,
 }
-import ./reach
-import ./plan
-import ./rules { Run, Totals, period_of, totals_of }
 import ./report { Report, Tally, is_hour_of, is_report_of, replay }
+import ./rules { Run, Totals }
 import ./strategy { Strategy }
 
 pub fn fast_replay(day: Day, merchant: Merchant, strategy: Strategy) -> Report {
@@ -39,7 +37,6 @@ pub fn fast_replay(day: Day, merchant: Merchant, strategy: Strategy) -> Report {
   var whole_day = Tally {}, hours = [Tally {}; hours_per_day]
   var planned: [Rupiah; hours_per_day] = [0; hours_per_day]
   for number, hour in day.hours {
-    invariant bidder.is_at(run, number * reviews_per_hour)
     invariant whole_day.totals() == run.before(number * reviews_per_hour).totals
     invariant every done in 0..number {
       is_hour_of(hours[done], run, done)
@@ -113,7 +110,6 @@ simd fn Bidder.run(
     }
 
     if not is_done { @visit(hour, auctions, period, edit counts) }
-    prove counts.totals(left_before - @left) == counted.plus(contested(auctions, from, to, terms))
     proof rest_joins(counted, contested(auctions, from, to, terms), auctions, from, to)
   }
 
@@ -150,8 +146,6 @@ inline fn Bidder.look_up(
     if result { contested(auctions, from, to, terms) } else { Totals {} },
   )
 
-  proof answers(ladder, auctions[from..to], @highest_bid)
-  proof answers(ladder, auctions[from..to], @bid)
   reached = ladder.count_reached(@highest_bid)
   if @left < ladder.cheapest {
     proof none_affordable(auctions, from, to, terms)

@@ -12,7 +12,7 @@ import ./ladder { Ladder }
 import ./market { Auction, Day, hours_per_day, seconds_per_hour, units_per_sale }
 import ./plan { reviews_per_hour, seconds_per_review }
 import ./reach { are_losing_bids, free_in, losing_bid_of, units_of }
-import ./rules { in_order, review_splits, start_of, starts_rise }
+import ./rules { in_order, review_splits, start_of }
 import ./stock { Shelves }
 
 // Money in a lane. It's signed, since AVX2 can only compare signed numbers.
@@ -204,7 +204,6 @@ simd fn Summary.of(auctions: [Auction]) -> Summary {
     for at, auction in auctions {
       invariant free_count == free_in(auctions[..at]).size
         and free_units == units_of(free_in(auctions[..at]))
-      invariant every i in 0..at { auctions[i].price == 0 or cheapest <= auctions[i].price }
 
       is_free = auction.price == 0
       free_count += Int(is_free)
@@ -249,7 +248,6 @@ inline fn losing_bid(auction: Auction) -> Amount {
     prove losing == passed_over or needed <= (losing + 1) * units
   }
 
-  proof unfold losing_bid_of(auction)
   i32(if (needed == 0) | (units == 0) { passed_over } else { losing })
 }
 

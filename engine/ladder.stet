@@ -59,7 +59,7 @@ const positions = 1 << 32
 pub fn Ladder.of(auctions: [Auction], losing_bids: [Amount]) -> Ladder {
   require auctions.size == losing_bids.size
   proved require are_losing_bids(losing_bids, auctions)
-  claim result.describes(auctions) by { unfold result.describes(auctions) }
+  claim result.describes(auctions)
 
   order = order_of(auctions, losing_bids)
   spec ranked = ranked_by(order, auctions)
@@ -68,13 +68,10 @@ pub fn Ladder.of(auctions: [Auction], losing_bids: [Amount]) -> Ladder {
   var totals = List.filled(order.size + 1, Total { price: 0, chance_units: 0 }), fitting = 0
   var bargains = List<Bargain>(), cheapest = Int.max_value(), dearest = 0, price = 0, units = 0
   for rung, key in order {
-    invariant rungs.size == order.size + rungs_per_look and totals.size == order.size + 1
-    invariant every i, losing_bid in rungs {
-      losing_bid == if i < rung { losing_bid_of(ranked[i]) } else { passed_over }
-    }
-
     invariant price == price_of(ranked[..rung]) and units == units_of(ranked[..rung])
     invariant 0 <= fitting <= rung and (fitting == rung or max(price, units) > u32.max_value())
+
+    // Each total is that of the rungs below it.
     invariant every count in 0..=fitting { is_total(totals[count], ranked[..count]) }
     invariant every i in 0..rung { cheapest <= ranked[i].price <= dearest }
     invariant if bargains.last() is some(last) { last.price == cheapest }
@@ -126,9 +123,6 @@ inline fn order_of(auctions: [Auction], losing_bids: [Amount]) -> List<Int> {
   var order = List<Int>()
   order.reserve(auctions.size)
   for at, losing_bid in losing_bids {
-    invariant every key in order { is_key(key, auctions) }
-    invariant ranked_by(order, auctions) == reached(auctions[..at], passed_over)
-
     if losing_bid != passed_over { order.push(losing_bid * positions + u32(at)) }
   }
 
@@ -146,16 +140,10 @@ fn level_starts_of(rungs: [Amount], lowest_level: Size) -> List<u32> {
   top = rungs.last() else return [0]
   var starts = List.filled(level_of(top, precision) - lowest_level + 2, u32(0))
   for rung, losing_bid in rungs {
-    invariant are_level_starts(starts, rungs, lowest_level)
-
     starts[level_of(losing_bid, precision) - lowest_level + 1] = u32(rung + 1)
   }
 
-  for level in 1..starts.size {
-    invariant are_level_starts(starts, rungs, lowest_level)
-
-    starts[level] = max(starts[level], starts[level - 1])
-  }
+  for level in 1..starts.size { starts[level] = max(starts[level], starts[level - 1]) }
 
   starts
 }

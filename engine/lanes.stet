@@ -12,11 +12,11 @@ import ./lineup { Entry, Lineup }
 import ./market { Auction, Day, Merchant, Rupiah, Sales, hours_per_day, units_per_sale }
 import ./plan { Plan, due, reviews_per_day, reviews_per_hour }
 import ./reach {
-  Terms, all_affordable, contested, contested_and_the_rest, contested_joins, free_in,
-  highest_is_ignored, units_of, costs_at_least, losing_bid_of, none_reached, nothing_won, one_more,
+  Terms, all_affordable, contested, contested_and_the_rest, contested_joins, costs_at_least,
+  free_in, highest_is_ignored, losing_bid_of, none_reached, nothing_won, units_of,
 }
 import ./rules { Run, Standing, Totals, period_of, reviewed }
-import ./scores { Score, are_scores_of, is_score_of, plain_scores }
+import ./scores { Score, are_scores_of, plain_scores }
 import ./strategy { Strategy }
 
 // Four AVX2 vectors, which is enough to hide the wait for each lane's budget to be updated.
@@ -115,9 +115,6 @@ fn Group.of(entries: [Entry], start: Size, budget: Rupiah) -> Group {
   members = entries[start..].first_items(lanes)
   var group = Group { running: u32((1 << members.size) - 1) }
   for lane, entry in members {
-    invariant every k in 0..lanes { group.is_running(k) == (k < members.size) }
-    invariant every k in 0..lane { group.lane(k) == first_lane(members[k], start + k, budget) }
-
     group.position[lane] = start + lane
     group.plan[lane] = u32(entry.plan)
     highest_bid = entry.highest_reachable_bid()
@@ -139,7 +136,6 @@ pub fn Group.take_from(edit self, edit other: Group, mask: u32) {
   claim have_same_lanes(old self, old other, self, other)
 
   each_bit(other.running & mask, from => {
-    invariant have_same_lanes(old self, old other, self, other)
     invariant every k in from..lanes { other.is_running(k) == (old other).is_running(k) }
 
     if not @is_full() { @move_in(edit other, from) }
@@ -283,11 +279,6 @@ simd fn Group.run_busy(
   simd512.enable()
   planned = @targets_in(hour_of_day, targets)
   for period, ladder in hour.ladders {
-    invariant @running == old @running
-      and @position == old @position
-      and @plan == old @plan
-      and @step == old @step
-      and @highest_bid == old @highest_bid
     invariant every k in 0..lanes {
       if @is_running(k) { @lane(k) == course.after((old self).lane(k), period) }
     }
@@ -330,7 +321,6 @@ inline fn Group.look_up(
       if has_bit32(short, k) { k < lane and has_bit32(funded, k) }
     }
 
-    invariant self == Group { ..old self, left: @left, sales_units: @sales_units }
     invariant every k in 0..lanes {
       has_paid(
         old self,
@@ -359,7 +349,6 @@ inline fn Group.look_up(
       has_paid(old self, self, k, (old self).haul(k, auctions, from, end))
     }
   } by {
-    answers(ladder, auctions[from..end], 0)
     priced_out(auctions, from, end, @bid[k], @left[k], ladder.cheapest)
   }
 

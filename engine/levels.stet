@@ -12,7 +12,7 @@ pub inline fn level_of(bid: Amount, precision: Int) -> Size {
 
 pub proof fn levels_rise(low: Amount, high: Amount, precision: Int) {
   require low <= high, 0 <= precision <= 8
-  claim level_of(low, precision) <= level_of(high, precision) by { cases precision }
+  claim level_of(low, precision) <= level_of(high, precision)
 }
 
 // Returns the lowest bid in a level.

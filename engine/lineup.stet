@@ -48,7 +48,6 @@ pub fn Lineup.of(strategies: [Strategy]) -> Lineup {
   entries.reserve(strategies.size)
   for at, strategy in strategies {
     invariant every i, pair in known.entry_list() { pair.value == i }
-    invariant Lineup { plans: known.keys(), entries }.lists(strategies[..at])
     invariant at == 0 or plan == entries[at - 1].plan
 
     if at == 0 or strategy.plan != strategies[at - 1].plan {

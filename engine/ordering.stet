@@ -40,19 +40,14 @@ fn short_in_order(log: [Auction]) -> List<Auction> {
   var keys = List.filled(log.size, u32(0)), by_low = [0; 256], by_high = [0; 512]
   spec listed = range_list(0, log.size).map(at => key_at(log, at))
   for at, auction in log {
-    invariant keys.size == log.size and every i in 0..at { keys[i] == listed[i] }
     invariant are_counts(by_low, listed[..at], low_digit)
       and are_counts(by_high[..high_digits], listed[..at], high_digit)
 
     keys[at] = u32(auction.second * short_log + at)
-    prove keys[at] == listed[at] and listed[..at + 1] == listed[..at] + [listed[at]]
-    prove low_digit(listed[at]) == auction.second % 256
-      and high_digit(listed[at]) == auction.second / 256
     by_low[auction.second % 256] += 1
     by_high[auction.second / 256] += 1
   }
 
-  prove keys == listed and every key in listed { is_key(key, log) }
   spec (low_counts, high_counts) = (by_low, by_high[..high_digits])
   counts_to_starts(edit by_low)
   counts_to_starts(edit by_high[..high_digits])
@@ -60,8 +55,6 @@ fn short_in_order(log: [Auction]) -> List<Auction> {
   var half_sorted = List.filled(log.size, u32(0))
   proof placing_starts(half_sorted, low_counts, by_low, listed, low_digit)
   for at, key in keys {
-    invariant are_placed(half_sorted, by_low, listed, low_digit, at)
-
     proof placing_goes_on(half_sorted, by_low, listed, low_digit, at)
     half_sorted[next_place(edit by_low[key / short_log % 256])] = key
   }
@@ -73,12 +66,8 @@ fn short_in_order(log: [Auction]) -> List<Auction> {
   }
 
   for at, key in half_sorted {
-    invariant are_placed(keys, by_high[..high_digits], half_sorted, high_digit, at)
-
     proof placing_goes_on(keys, by_high[..high_digits], half_sorted, high_digit, at)
-    spec was = by_high[..high_digits]
     keys[next_place(edit by_high[key / short_log / 256])] = key
-    prove by_high[..high_digits] == was.with_item_at(high_digit(key), was[high_digit(key)] + 1)
   }
 
   proof placing_ends(keys, by_high[..high_digits], half_sorted, high_digit)
@@ -105,7 +94,6 @@ fn sort_long(edit log: [Auction], piece_size: Size) {
   spec var sorted = List<Auction>()
   parallel.parts(edit log, bounds, (period, edit auctions) => {
     invariant log.size == (old log).size and log[..bounds[period]] == sorted
-    invariant has_periods(sorted, old log, period)
 
     collect(pieces, period, edit auctions)
     proof next_start(old log, period_of, period)
@@ -113,7 +101,6 @@ fn sort_long(edit log: [Auction], piece_size: Size) {
     spec sorted = sorted + auctions
   })
 
-  prove bounds[reviews_per_day] == log.size and log == sorted
   proof all_periods(sorted, old log)
 }
 
@@ -128,14 +115,10 @@ type Piece {
 const chance_span = 1 << 20
 
 fn Piece.of(log: [Auction]) -> Piece {
-  claim result.source == log and result.is_packed() by { unfold result.is_packed() }
+  claim result.source == log and result.is_packed()
 
   var next = [0; reviews_per_day + 1]
-  for at, auction in log {
-    invariant are_counts(next, log[..at], period_of)
-
-    next[auction.second / seconds_per_review] += 1
-  }
+  for auction in log { next[auction.second / seconds_per_review] += 1 }
 
   spec counts = next
   counts_to_starts(edit next)
@@ -147,13 +130,9 @@ fn Piece.of(log: [Auction]) -> Piece {
     source: proof_only(log),
   }
 
-  spec starts = next
   spec var placed = log.map(_ => Auction { second: 0, price: 0, sale_chance: 0 })
   proof placing_starts(placed, counts, next, log, period_of)
   for done, auction in log {
-    invariant piece.source == log
-      and piece.starts == starts
-      and are_placed(placed, next, log, period_of, done)
     invariant placed.size == log.size and every i, each in placed { piece.has_at(i, each) }
 
     proof placing_goes_on(placed, next, log, period_of, done)
@@ -161,11 +140,6 @@ fn Piece.of(log: [Auction]) -> Piece {
     piece.seconds_late[at] = u16(auction.second % seconds_per_review)
     piece.prices_and_chances[at] = auction.price * chance_span + auction.sale_chance.units
     spec placed = placed.with_item_at(at, auction)
-  }
-
-  proof placing_ends(placed, next, log, period_of)
-  prove every period in 0..reviews_per_day { piece.has_period(period) } by {
-    next_start(log, period_of, period)
   }
 
   piece
@@ -191,7 +165,6 @@ fn collect(pieces: [Piece], period: Size, edit auctions: [Auction]) {
     for done, late in piece.seconds_late[piece.starts[period]..piece.starts[period + 1]] {
       invariant if is_ready { are_counts(next, own[..earlier.size + done], lateness) }
 
-      prove if is_ready { late == lateness(own[earlier.size + done]) }
       next[late] += 1
     }
   }
@@ -217,7 +190,6 @@ fn collect(pieces: [Piece], period: Size, edit auctions: [Auction]) {
         sale_chance: Sales.units(packed % chance_span),
       }
 
-      prove if is_ready { auction == own[done] and late == lateness(auction) }
       proof if is_ready { placing_goes_on(auctions, next, own, lateness, done) }
       auctions[next_place(edit next[late])] = auction
     }

@@ -19,8 +19,7 @@ import ./plan { reviews_per_day, reviews_per_hour }
 import ./reach { free_in, losing_bid_of, price_of, reached, reaches_above_losing_bid, units_of }
 import ./rules { Run, start_of, starts_rise, totals_at_review }
 import ./stock {
-  Stock, floors_rise, floors_split, is_stock, level_floor, lower_floors_are_lower, no_level,
-  on_shelves, stock_precision,
+  Stock, floors_rise, floors_split, is_stock, level_floor, no_level, on_shelves, stock_precision,
 }
 
 // Rounding must never put a ceiling too low. Stock is counted as this much richer than it is, which
@@ -61,10 +60,6 @@ pub simd fn Outlook.of(day: Day, merchant: Merchant) -> Outlook {
   }
 
   for number in first..end {
-    invariant every hour in 0..hours_per_day {
-      is_all_of(up_to[hour], rest_of(day, hour), level_floor(number))
-    }
-
     invariant every hour in 0..hours_per_day {
       are_caps(levels, hour, rest_of(day, hour), profit, level_floor(number))
     }
@@ -165,9 +160,6 @@ inline fn Level.of(
   }
 
   for hour in 0..hours_per_day {
-    invariant level.floor == low and identical(level.takings_per_rupiah, F32(rate_at(low, profit)))
-    invariant every done in 0..hour { level.has(done, high, profit, below[done], up_to[done]) }
-
     level.surplus_below[hour] = surplus_on(below[hour], low, profit)
     level.profit_up_to[hour] = profit_on(below[hour], up_to[hour], low, high, profit)
   }
@@ -232,7 +224,6 @@ fn paying_levels(day: Day, profit: Rupiah) -> (Size, Size) {
   dearest = i32(min(profit, passed_over) - 1)
   past_dearest = level_of(dearest, stock_precision) + 1
   prove every hour, each in day.hours { each.shelves.lowest_level <= no_level } by {
-    rest_splits(day, hour)
     on_shelves(each.shelves, own_auctions(day, hour), 0)
   }
 
@@ -242,7 +233,6 @@ fn paying_levels(day: Day, profit: Rupiah) -> (Size, Size) {
     floors_split(dearest, number)
   }
 
-  proof unfold level_floor(no_level)
   (lowest, max(lowest, past_dearest))
 }
 
@@ -266,14 +256,6 @@ pub simd fn Outlook.might_reach(self, worth: F32, group: Group, hour: Size) -> u
     (surplus, profit) = (level.surplus_below[hour], level.profit_up_to[hour])
     prove identical(@levels[..at + 1][..at], @levels[..at])
     for k in 0..lanes {
-      invariant every j in 0..lanes {
-        identical(by_money[j], money_ceiling(@levels[..at + Int(j < k)], hour, group.left[j]))
-          and identical(
-            by_bid[j],
-            bid_ceiling(@levels[..at + Int(j < k)], hour, group.highest_bid[j]),
-          )
-      }
-
       ceiling = surplus + left[k] * level.takings_per_rupiah
       by_money[k] = if ceiling < by_money[k] { ceiling } else { by_money[k] }
       by_bid[k] = if group.highest_bid[k] > level.floor { profit } else { by_bid[k] }

@@ -21,8 +21,6 @@ pub spec fn losing_bid_of(auction: Auction) -> Int {
 pub proof fn reaches_above_losing_bid(bid: Int, auction: Auction) {
   require 0 <= bid <= passed_over
   claim reaches(bid, auction) == (auction.price == 0 or losing_bid_of(auction) < bid)
-
-  unfold losing_bid_of(auction)
 }
 
 pub spec fn are_losing_bids(losing_bids: [Int], auctions: [Auction]) -> Bool {

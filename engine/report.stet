@@ -2,11 +2,11 @@
 
 part proofs/report
 
-import ./bidding { Decision, decisions, follows }
+import ./bidding { Decision, decisions }
 import ./market { Auction, Day, Merchant, Rupiah, Sales, hours_per_day, units_per_sale }
 import ./plan { due_in, reviews_per_day, reviews_per_hour }
 import ./rules {
-  Run, Totals, review_splits, start_of, starts_rise, totals_are_fair, totals_grow, totals_at_review,
+  Run, Totals, review_splits, start_of, starts_rise, totals_are_fair, totals_at_review, totals_grow,
 }
 import ./strategy { Strategy }
 
@@ -123,9 +123,7 @@ pub fn replay(day: Day, merchant: Merchant, strategy: Strategy) -> Report {
   claim total.spent == decisions(day, merchant.budget, strategy).sum(decision => decision.cost())
   claim is_safe(result, day, merchant) by { rules_are_safe(result, day, merchant) }
   claim result.expected_profit == merchant.expected_profit(total.expected_sales, total.spent)
-  claim if strategy.highest_bid <= merchant.profit_per_item { result.expected_profit >= 0 } by {
-    rules_are_safe(result, day, merchant)
-  }
+  claim if strategy.highest_bid <= merchant.profit_per_item { result.expected_profit >= 0 }
 
   var whole_day = Tally {}, hours = [Tally {}; hours_per_day]
   for at, decision in decisions(day, merchant.budget, strategy) {
@@ -133,8 +131,6 @@ pub fn replay(day: Day, merchant: Merchant, strategy: Strategy) -> Report {
     invariant every hour, tally in hours { is_hour_so_far(tally, run, hour, at) }
 
     auction = day.auctions[at]
-    prove follows(decision, run, at)
-    prove run.up_to(at + 1) == run.up_to(at).plus(decision.totals(auction))
     prove every hour in 0..=hours_per_day {
       (at < start_of(day.auctions, hour * reviews_per_hour)) == (auction.hour() < hour)
     } by {
@@ -153,7 +149,6 @@ pub fn replay(day: Day, merchant: Merchant, strategy: Strategy) -> Report {
     totals_at_review(run, hour * reviews_per_hour)
   }
 
-  proof totals_at_review(run, reviews_per_day)
   Report {
     strategy,
     expected_profit: merchant.expected_profit(whole_day.expected_sales, whole_day.spent),

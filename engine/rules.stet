@@ -3,7 +3,7 @@
 
 part proofs/rules
 
-import ./market { Auction, Day, seconds_per_hour, units_per_sale }
+import ./market { Auction, Day, units_per_sale }
 import ./plan { due, reviews_per_day, seconds_per_review }
 import ./strategy { Strategy }
 

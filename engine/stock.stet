@@ -38,7 +38,6 @@ pub proof fn floors_split(bid: Amount, level: Int) {
   require bid < passed_over
   claim (level_of(bid, stock_precision) < level) == (bid < level_floor(level))
 
-  unfold level_floor(level)
   if 0 < level < no_level {
     prove (level_of(bid, stock_precision) < level)
       == (bid < floor_of(level, stock_precision)) by bits
@@ -123,8 +122,6 @@ proof fn level_is_found(level: Int, losing_bid: Amount) {
     prove every other in 0..=no_level { (level < other) == (losing_bid < level_floor(other)) } by {
       floors_split(losing_bid, other)
     }
-
-    unfold level_floor(no_level)
   }
 }
 
@@ -133,10 +130,6 @@ pub proof fn floors_rise(level: Size) {
   claim level_floor(level) == floor_of(level, stock_precision)
     and level_floor(level) < level_floor(level + 1)
   claim level_floor(level + 1) == min(floor_of(level + 1, stock_precision), passed_over)
-
-  unfold level_floor(level)
-  unfold level_floor(level + 1)
-  prove floor_of(level, stock_precision) < floor_of(level + 1, stock_precision) by bits
 }
 
 pub proof fn lower_floors_are_lower(low: Size, high: Size) {
@@ -144,10 +137,7 @@ pub proof fn lower_floors_are_lower(low: Size, high: Size) {
   decreases high - low
   claim level_floor(low) <= level_floor(high)
 
-  if low < high {
-    lower_floors_are_lower(low, high - 1)
-    floors_rise(high - 1)
-  }
+  if low < high { lower_floors_are_lower(low, high - 1) }
 }
 
 // What can be read from an hour's shelves.
@@ -159,6 +149,5 @@ pub proof fn on_shelves(shelves: Shelves, auctions: [Auction], level: Size) {
     every auction in auctions { losing_bid_of(auction) >= level_floor(level) }
   }
 
-  unfold shelves.describe(auctions)
   if level <= shelves.lowest_level { lower_floors_are_lower(level, shelves.lowest_level) }
 }

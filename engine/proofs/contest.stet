@@ -74,53 +74,9 @@ spec fn is_split(all: [Group], favorites: Group, others: [Group]) -> Bool {
   }
 }
 
-proof fn idle_has_none(group: Group) {
-  require group.running == 0
-  claim every lane: Lane { not group.has(lane) } by { unfold group.has(lane) }
-}
-
 proof fn idle_add_nothing(groups: [Group], count: Int) {
   require are_idle(groups, count)
   claim every lane: Lane { holds(groups, lane) == holds(groups[..count], lane) }
-
-  prove every at in count..groups.size {
-    every lane: Lane { not groups[at].has(lane) }
-  } by {
-    idle_has_none(groups[at])
-  }
-}
-
-proof fn one_changes(was: [Group], now: [Group], at: Int) {
-  require 0 <= at < was.size, now == was.with_item_at(at, now.get(at) else was[at])
-  claim every lane: Lane {
-    (holds(now, lane) or was[at].has(lane)) == (holds(was, lane) or now[at].has(lane))
-  }
-
-  claim every lane: Lane {
-    if was[at].has(lane) == now[at].has(lane) { holds(now, lane) == holds(was, lane) }
-  }
-}
-
-proof fn two_change(was: [Group], now: [Group], a: Int, b: Int) {
-  require 0 <= a < b < was.size,
-    now.size == was.size,
-    every at, group in now { at == a or at == b or group == was[at] }
-  require every lane: Lane {
-    (now[a].has(lane) or now[b].has(lane)) == (was[a].has(lane) or was[b].has(lane))
-  }
-
-  claim every lane: Lane { holds(now, lane) == holds(was, lane) }
-}
-
-proof fn stays(race: Race, groups: [Group], from: Int, to: Int) {
-  require groups.size == 0
-  claim race.goes(groups, from, groups, to)
-}
-
-proof fn each_goes(race: Race, before: [Group], from: Int, after: [Group], to: Int) {
-  require before.size == after.size,
-    every at, group in after { race.group_goes(before[at], from, group, to) }
-  claim race.goes(before, from, after, to)
 }
 
 proof fn sound_by_lanes(field: Field, group: Group, hour: Int) {
@@ -129,8 +85,6 @@ proof fn sound_by_lanes(field: Field, group: Group, hour: Int) {
   }
 
   claim field.has(group, hour)
-
-  running_lanes_are_had(group)
 }
 
 proof fn all_line_up(field: Field, groups: [Group]) {
@@ -144,15 +98,6 @@ proof fn all_line_up(field: Field, groups: [Group]) {
     holds(groups, field.lane(position, 0))
   } by {
     prove groups[position / lanes].lane(position % lanes) == field.lane(position, 0)
-    running_lanes_are_had(groups[position / lanes])
-  }
-
-  prove every group in groups {
-    every lane: Lane {
-      if group.has(lane) { is_on_course(field, lane, 0) }
-    }
-  } by {
-    unfold group.has(lane)
   }
 }
 
@@ -166,21 +111,6 @@ proof fn all_go_on(race: Race, before: Group, from: Int, after: Group, to: Int) 
   }
 
   claim race.group_goes(before, from, after, to)
-
-  running_lanes_are_had(after)
-  prove every lane: Lane {
-    if after.has(lane) { is_on_course(race.field, lane, to) }
-  } by {
-    unfold after.has(lane)
-  }
-
-  prove every position in 0..race.field.lineup.entries.size {
-    if race.is_contender(position) and before.has(race.field.lane(position, from)) {
-      after.has(race.field.lane(position, to))
-    }
-  } by {
-    unfold before.has(race.field.lane(position, from))
-  }
 }
 
 proof fn contenders_stay(
@@ -205,11 +135,8 @@ proof fn contenders_stay(
   prove every k in 0..lanes {
     if before.is_running(k) and race.is_contender(before.position[k]) { after.is_running(k) }
   } by {
-    unfold race.is_contender(before.position[k])
     ceiling_holds(outlook, race.field, race.merchant, before, k, hour, race.worth)
   }
-
-  all_go_on(race, before, hour, after, hour)
 }
 
 spec fn rank_of(finisher: Finisher) -> (Int, Int, Int) {
@@ -305,14 +232,6 @@ proof fn winner_is_found(
       race.rank(best.position) <= race.rank(position)
     }
   } by {
-    unfold race.is_contender(position)
     unfold chosen.has(field.lane(position, 0))
-    prove every group in finishers {
-      if group.has(field.lane(position, hours_per_day)) {
-        race.rank(best.position) <= race.rank(position)
-      }
-    } by {
-      unfold group.has(field.lane(position, hours_per_day))
-    }
   }
 }

@@ -49,13 +49,10 @@ proof fn period_passes(
     == before.totals.plus(with_the_rest(contested(auctions, from, to, terms), auctions[from..to]))
 
   contested_and_the_rest(auctions, from, to, terms)
-  prove period_of(run.auctions, review) == auctions[from..to]
 }
 
 proof fn rest_joins(first: Totals, second: Totals, auctions: [Auction], middle: Int, end: Int) {
   require 0 <= middle <= end <= auctions.size
   claim with_the_rest(first.plus(second), auctions[..end])
     == with_the_rest(first, auctions[..middle]).plus(with_the_rest(second, auctions[middle..end]))
-
-  prove auctions[..end] == auctions[..middle] + auctions[middle..end]
 }

@@ -3,8 +3,6 @@ part of hour
 proof fn start_is_found(auctions: [Auction], review: Int, start: Int) {
   require in_order(auctions), is_near(auctions, review * seconds_per_review, start, 0)
   claim start == start_of(auctions, review)
-
-  review_splits(auctions, review)
 }
 
 // Searching an hour's auctions finds the same starts as searching the whole day's.
@@ -29,11 +27,5 @@ proof fn periods_are_found(day: [Auction], hour: Int, period_starts: [Int]) {
     first + start == start_of(day, hour * reviews_per_hour + period)
   } by {
     start_is_found(day, hour * reviews_per_hour + period, first + start)
-  }
-
-  prove every period in 0..reviews_per_hour {
-    period_starts[period] <= period_starts[period + 1]
-  } by {
-    starts_rise(day, hour * reviews_per_hour + period, hour * reviews_per_hour + period + 1)
   }
 }

@@ -86,8 +86,6 @@ proof fn sorted_keys_rank(order: [Int], unsorted: [Int], auctions: [Auction]) {
   claim is_ranking(ranked_by(order, auctions), auctions)
 
   neighbors_rise(order)
-  permutation_all(order, unsorted, key => is_key(key, auctions))
-  permutation_map(order, unsorted, key => auction_at(key, auctions))
 }
 
 proof fn reached_twice(auctions: [Auction], bid: Int) {
@@ -135,14 +133,6 @@ proof fn totals_answer(
     reached(auctions, passed_over),
     auction => losing_bid_of(auction) < bid,
   )
-  prove is_permutation(reached(ranked, bid), reached(auctions, bid))
-  permutation_size(reached(ranked, bid), reached(auctions, bid))
-  permutation_sum(reached(ranked, bid), reached(auctions, bid), auction => auction.price)
-  permutation_sum(
-    reached(ranked, bid),
-    reached(auctions, bid),
-    auction => auction.sale_chance.units,
-  )
 }
 
 proof fn prices_carry_over(
@@ -161,14 +151,6 @@ proof fn bargains_answer(bargains: [Bargain], ranked: [Auction], auctions: [Auct
   require is_permutation(ranked, reached(auctions, passed_over)), bid <= passed_over
   require are_cheapest_so_far(bargains, ranked, ranked.size)
   claim are_bargains(bargains, auctions, bid)
-
-  prove every at, bargain in bargains {
-    if at + 1 == bargains.size or bid <= bargains[at + 1].losing_bid {
-      costs_at_least(auctions, bid, bargain.price)
-    }
-  } by {
-    prices_carry_over(ranked, auctions, bid, bargain.price, 0)
-  }
 }
 
 // If a mask's bits are all at its low end, then its count says which they are.
@@ -198,8 +180,4 @@ pub proof fn answers(ladder: Ladder, auctions: [Auction], bid: Amount) {
       }
     }
   }
-
-  unfold ladder.describes(auctions)
-  prove are_totals(ladder.totals, ladder.losing_bids, auctions, bid)
-    and are_bargains(ladder.bargains, auctions, bid)
 }

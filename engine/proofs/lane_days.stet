@@ -102,7 +102,6 @@ proof fn same_review(run: Run, review: Int, behind: Int) {
     == reviewed(bid, strategy.step, strategy.highest_bid, behind)
 
   bid_is_reachable(run, review)
-  prove strategy.step * (review + 1) <= strategy.step * reviews_per_day
 }
 
 proof fn lane_keeps_up(course: Course, run: Run, first: Lane, periods: Int) {
@@ -131,7 +130,6 @@ proof fn lane_keeps_up(course: Course, run: Run, first: Lane, periods: Int) {
     same_review(run, last, due(run.strategy.plan, last, run.budget) - run.before(last).totals.spent)
     prove lane.bid == bid
     bid_is_reachable(run, last + 1)
-    prove bid <= first.highest_bid
     prove period_of(run.auctions, last) == course.auctions[from..to]
     highest_is_ignored(course.auctions[from..to], bid, run.strategy.highest_bid, left)
     contested_and_the_rest(course.auctions, from, to, terms_of(bid, left))
@@ -159,8 +157,6 @@ pub proof fn group_keeps_up(
     if before.is_running(k) { after.lane(k) == field.lane(before.position[k], hour + 1) }
   } by {
     position = before.position[k]
-    unfold field.lane(position, hour)
-    unfold field.lane(position, hour + 1)
     lane_keeps_up(
       course,
       field.run(position),
@@ -191,7 +187,6 @@ pub proof fn bids_are_in_range(field: Field, group: Group, hour: Int) {
   claim every k in 0..lanes {
     if group.is_running(k) { group.bid[k] <= group.highest_bid[k] }
   } by {
-    unfold field.lane(group.position[k], hour)
     bid_is_reachable(field.run(group.position[k]), hour * reviews_per_hour)
   }
 }
@@ -206,14 +201,6 @@ pub spec fn Group.has(self, lane: Lane) -> Bool {
 pub spec fn have_same_lanes(was_a: Group, was_b: Group, a: Group, b: Group) -> Bool {
   every lane: Lane {
     (a.has(lane) or b.has(lane)) == (was_a.has(lane) or was_b.has(lane))
-  }
-}
-
-pub proof fn running_lanes_are_had(group: Group) {
-  claim every k in 0..lanes {
-    if group.is_running(k) { group.has(group.lane(k)) }
-  } by {
-    unfold group.has(group.lane(k))
   }
 }
 
@@ -232,10 +219,5 @@ proof fn lane_moves(was_into: Group, was_out: Group, into: Group, out: Group, fr
 
   prove every lane: Lane {
     (into.has(lane) or out.has(lane)) == (was_into.has(lane) or was_out.has(lane))
-  } by {
-    unfold into.has(lane)
-    unfold out.has(lane)
-    unfold was_into.has(lane)
-    unfold was_out.has(lane)
   }
 }

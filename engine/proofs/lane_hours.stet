@@ -134,11 +134,6 @@ proof fn priced_out(auctions: [Auction], from: Int, end: Int, bid: Int, left: In
   claim if bid == 0 or (left < cheapest and costs_at_least(auctions[from..end], bid, cheapest)) {
     own.spent == 0 and own.sales_units == 0
   }
-
-  if bid == 0 or (left < cheapest and costs_at_least(auctions[from..end], bid, cheapest)) {
-    prove every at in from..end { auctions[at] == auctions[from..end][at - from] }
-    nothing_won(auctions, from, from, end, terms_of(bid, left))
-  }
 }
 
 // Some auctions that the lanes visit one by one, and the lanes as they were before the first.
@@ -186,15 +181,6 @@ proof fn sale_skips(sale: Sale, top_bid: Int, gap: Int, to: Int, left: Row, gain
   require sale.is_screened_by(top_bid), sale.is_at(gap, left, gained)
   require sale.from <= gap, to <= sale.end, none_reached(sale.auctions, gap, to, top_bid)
   claim sale.is_at(to, left, gained)
-
-  unfold sale.is_at(gap, left, gained)
-  prove every k in 0..lanes { sale.has_lane_at(k, to, left[k], gained[k]) } by {
-    if has_bit32(sale.running, k) {
-      nothing_won(sale.auctions, sale.from, gap, to, terms_of(sale.bid[k], sale.left[k]))
-    }
-  }
-
-  unfold sale.is_at(to, left, gained)
 }
 
 spec fn after_lot(lot: Lot, losing_bid: Int, bid: Int, left: Int, gained: u32) -> (Int, u32) {
@@ -224,13 +210,6 @@ proof fn sale_moves(
   }
 
   claim sale.is_at(at + 1, left, gained)
-
-  unfold sale.is_at(at, had, had_gained)
-  prove every k in 0..lanes { sale.has_lane_at(k, at + 1, left[k], gained[k]) } by {
-    one_more(sale.auctions, sale.from, at, terms_of(sale.bid[k], sale.left[k]))
-  }
-
-  unfold sale.is_at(at + 1, left, gained)
 }
 
 // Once no lane can pay for the cheapest auction that it reaches, the rest change nothing.
@@ -253,13 +232,9 @@ proof fn sale_stalls(
 
   claim sale.is_at(sale.end, left, gained)
 
-  unfold sale.is_at(at, left, gained)
-  prove every i in first..last { sale.auctions[i] == sale.auctions[first..last][i - first] }
   prove every k in 0..lanes { sale.has_lane_at(k, sale.end, left[k], gained[k]) } by {
     if has_bit32(sale.running, k) {
       nothing_won(sale.auctions, sale.from, at, sale.end, terms_of(sale.bid[k], sale.left[k]))
     }
   }
-
-  unfold sale.is_at(sale.end, left, gained)
 }

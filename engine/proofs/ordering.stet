@@ -24,15 +24,10 @@ proof fn counts_carry_over(half_sorted: [u32], listed: [u32], counts: [Int], log
   claim are_counts(counts, half_sorted, high_digit) and fit(half_sorted, high_digit, high_digits)
 
   nothing_is_lost(half_sorted, listed, low_digit, 256)
-  permutation_all(half_sorted, listed, key => is_key(key, log))
   prove every bucket, count in counts {
     count == in_bucket(half_sorted, high_digit, bucket).size
   } by {
     permutation_filter(half_sorted, listed, key => high_digit(key) == bucket)
-    permutation_size(
-      in_bucket(half_sorted, high_digit, bucket),
-      in_bucket(listed, high_digit, bucket),
-    )
   }
 }
 
@@ -66,7 +61,6 @@ proof fn keys_give_auctions(
   nothing_is_lost(half_sorted, listed, low_digit, 256)
   nothing_is_lost(keys, half_sorted, high_digit, high_digits)
   permutation_all(half_sorted, listed, key => is_key(key, log))
-  permutation_all(keys, half_sorted, key => is_key(key, log))
   prove every second: SecondOfDay {
     sorted.filter(auction => auction.second == second)
       == log.filter(auction => auction.second == second)
@@ -75,7 +69,6 @@ proof fn keys_give_auctions(
     finer_bucket(half_sorted, low_digit, second % 256, second_in, second)
     finer_bucket(half_sorted, high_digit, second / 256, second_in, second)
     finer_bucket(keys, high_digit, second / 256, second_in, second)
-    prove in_bucket(keys, second_in, second) == in_bucket(listed, second_in, second)
     keys_of_a_second(sorted, keys, log, second)
     keys_of_a_second(log, listed, log, second)
   }
@@ -124,11 +117,7 @@ proof fn starts_add_up(pieces: [Piece], period: Int) {
   claim pieces.sum(piece => piece.starts[period])
     == bucket_start(sources(pieces), period_of, period)
 
-  if pieces.last() is some(last) {
-    starts_add_up(pieces[..pieces.size - 1], period)
-    unfold last.is_packed()
-    prove sources(pieces) == sources(pieces[..pieces.size - 1]) + last.source
-  }
+  if pieces.last() is some(last) { starts_add_up(pieces[..pieces.size - 1], period) }
 }
 
 // A piece's share of a period comes straight after those of the pieces before it.
@@ -148,13 +137,7 @@ proof fn piece_follows(pieces: [Piece], number: Int, period: Int) {
     period_of(own[at]) == period and piece.has_at(piece.starts[period] + at - earlier.size, own[at])
   }
 
-  unfold piece.is_packed()
-  prove piece.has_period(period)
   prove identical(pieces, pieces[..number + 1] + pieces[number + 1..])
-  prove sources(pieces) == sources(pieces[..number + 1]) + sources(pieces[number + 1..])
-  prove sources(pieces[..number + 1]) == sources(pieces[..number]) + piece.source
-  prove so_far == earlier + in_bucket(piece.source, period_of, period)
-  prove own == so_far + in_bucket(sources(pieces[number + 1..]), period_of, period)
 }
 
 // What's sorted has the log's auctions from the first `count` periods, and no others.
@@ -199,13 +182,6 @@ proof fn one_more_period(sorted: [Auction], log: [Auction], period: Int, collect
 proof fn all_periods(sorted: [Auction], log: [Auction]) {
   require has_periods(sorted, log, reviews_per_day)
   claim has_same_seconds(sorted, log)
-
-  prove every second: SecondOfDay {
-    sorted.filter(auction => auction.second == second)
-      == log.filter(auction => auction.second == second)
-  } by {
-    prove in_bucket(sorted, second_of, second) == in_bucket(log, second_of, second)
-  }
 }
 
 proof fn same_seconds_lose_nothing(a: [Auction], b: [Auction]) {

@@ -20,10 +20,6 @@ proof fn rest_splits(day: Day, hour: Int) {
   require 0 <= hour < hours_per_day
   claim rest_of(day, hour) == own_auctions(day, hour) + rest_of(day, hour + 1)
   claim day.hours[hour].describes(own_auctions(day, hour))
-
-  prove day.hours[hour].is_part_of(day.auctions, hour)
-  prove day.hours[hour].start + day.hours[hour].period_starts[reviews_per_hour]
-    == start_of(day.auctions, (hour + 1) * reviews_per_hour)
 }
 
 // The stock is all that a bid reaches.
@@ -72,9 +68,6 @@ proof fn auction_pays(auction: Auction, value: Int) {
 
   claim if losing < min(value, passed_over) { gain >= 0 }
   claim if value <= max(losing, 1) and auction.price > 0 { gain <= 0 }
-
-  if losing < passed_over { reaches_above_losing_bid(losing + 1, auction) }
-  reaches_above_losing_bid(losing, auction)
 }
 
 proof fn gain_is_positive(auctions: [Auction], top: Amount, value: Int) {
@@ -136,12 +129,6 @@ proof fn wins_gain_no_more(
       == run.up_to(to - 1).spent - run.up_to(from).spent + if is_paid { last.price } else { 0 }
     prove if is_paid { losing_bid_of(last) < highest_bid }
     prove if is_paid and losing_bid_of(last) >= top { one <= 0 }
-    prove exact_gain(paid_units(run, from, to), price, value)
-      == exact_gain(
-        paid_units(run, from, to - 1),
-        run.up_to(to - 1).spent - run.up_to(from).spent,
-        value,
-      ) + if is_paid { one } else { 0 }
   }
 }
 
@@ -252,9 +239,6 @@ proof fn products_round(mean: Amount, whole: Amount, a: Amount, x: Amount, b: Am
   require mean * whole == a * x + b * y
   claim F64(mean) * F64(whole) <= (F64(a) * F64(x) + F64(b) * F64(y)) * 1.000_000_000_01 + 1e-12
 
-  product_rounds(mean, whole, Int(mean) * whole)
-  product_rounds(a, x, Int(a) * x)
-  product_rounds(b, y, Int(b) * y)
   sum_rounds(
     Int(mean) * whole,
     Int(a) * x,
@@ -267,11 +251,6 @@ proof fn products_round(mean: Amount, whole: Amount, a: Amount, x: Amount, b: Am
 
 spec fn is_close(rounded: F64, exact: Count) -> Bool {
   0.0 <= rounded <= 1e19 and (rounded - F64(exact)).abs() <= F64(exact) * 1e-13 + 1e-20
-}
-
-proof fn product_rounds(a: Amount, b: Amount, product: Count) {
-  require product == a * b
-  claim is_close(F64(a) * F64(b), product)
 }
 
 proof fn sum_rounds(sum: Count, a: Count, b: Count, near_sum: F64, near_a: F64, near_b: F64) {
@@ -457,7 +436,6 @@ proof fn gains_at_most(
     is_all_that_pays(auctions, top, value, purchase.highest_bid)
   claim purchase.gains_at_most(gain_on(stock, value), value)
 
-  unfold purchase.is_from(auctions)
   gain_is_positive(auctions, top, value)
   gain_rounds_up(stock, value, purchase)
 }
@@ -468,11 +446,8 @@ proof fn nothing_below(day: Day, hour: Int, number: Size) {
   decreases hours_per_day - hour
   claim none_between(rest_of(day, hour), 0, level_floor(number))
 
-  if hour == hours_per_day {
-    starts_rise(day.auctions, 0, reviews_per_day)
-  } else {
+  if hour < hours_per_day {
     nothing_below(day, hour + 1, number)
-    rest_splits(day, hour)
     on_shelves(day.hours[hour].shelves, own_auctions(day, hour), number)
   }
 }
@@ -481,7 +456,6 @@ proof fn caps_start(auctions: [Auction], hour: Int, profit: Rupiah, top: Int) {
   require 0 <= hour < hours_per_day, none_between(auctions, 0, top)
   claim is_all_of(Stock {}, auctions, top) and are_caps([], hour, auctions, profit, top)
 
-  prove reached(auctions, top).size == 0 and reached(auctions, 0).size == 0
   prove every purchase: Purchase {
     if purchase.is_from(auctions) { is_capped(purchase, [], hour, auctions, profit, top) }
   } by {
@@ -489,8 +463,6 @@ proof fn caps_start(auctions: [Auction], hour: Int, profit: Rupiah, top: Int) {
       gains_at_most(purchase, auctions, Stock {}, 0, profit)
     }
   }
-
-  unfold are_caps([], hour, auctions, profit, top)
 }
 
 proof fn empty_if_costless(auctions: [Auction], low: Int, high: Int) {
@@ -515,18 +487,11 @@ proof fn caps_skip(levels: [Level], day: Day, hour: Int, profit: Rupiah, number:
   claim are_caps(levels, hour, auctions, profit, high)
 
   empty_if_costless(rest_of(day, 0), low, high)
-  starts_rise(day.auctions, 0, 0)
-  prove none_between(auctions, low, high)
-  unfold are_caps(levels, hour, auctions, profit, low)
-  unfold are_caps(levels, hour, auctions, profit, high)
 }
 
 proof fn caps_end(levels: [Level], hour: Int, auctions: [Auction], profit: Rupiah, top: Int) {
   require are_caps(levels, hour, auctions, profit, top), top >= min(profit, passed_over)
   claim are_caps(levels, hour, auctions, profit, passed_over)
-
-  unfold are_caps(levels, hour, auctions, profit, top)
-  unfold are_caps(levels, hour, auctions, profit, passed_over)
 }
 
 proof fn caps_grow(
@@ -548,14 +513,12 @@ proof fn caps_grow(
 
   claim are_caps(levels + [level], hour, auctions, profit, high)
 
-  unfold are_caps(levels, hour, auctions, profit, low)
   prove identical((levels + [level])[..levels.size], levels)
   prove every purchase: Purchase {
     if purchase.is_from(auctions) {
       is_capped(purchase, levels + [level], hour, auctions, profit, high)
     }
   } by {
-    prove is_capped(purchase, levels, hour, auctions, profit, low)
     gains_at_most(purchase, auctions, below, low, max(low, 1))
     surplus_rounds(gain_on(below, max(low, 1)), low, profit, purchase)
     prove purchase.is_capped_by_money(level.surplus_below[hour], level.takings_per_rupiah, profit)
@@ -576,8 +539,6 @@ proof fn caps_grow(
       prove purchase.is_capped_by_bid(level.profit_up_to[hour], profit)
     }
   }
-
-  unfold are_caps(levels + [level], hour, auctions, profit, high)
 }
 
 proof fn lowest_is_a_ceiling(
@@ -626,7 +587,6 @@ proof fn purchase_is_under_ceiling(
   claim outlook.ceiling(hour, sales_units, left, purchase.highest_bid) >= F32(F64(worth))
 
   unfold are_caps(outlook.levels, hour, auctions, profit, passed_over)
-  prove is_capped(purchase, outlook.levels, hour, auctions, profit, passed_over)
   gain = bid_ceiling(outlook.levels, hour, purchase.highest_bid)
   bid_rounds(gain, left, profit, purchase)
   if outlook.levels.size > 0 {
@@ -634,7 +594,6 @@ proof fn purchase_is_under_ceiling(
   }
 
   rest = min(money_ceiling(outlook.levels, hour, left), F32(left) + gain)
-  prove purchase.leaves_at_most(rest, left, profit)
   worth_rounds(worth, sales_units, free_units, left, profit, purchase, rest)
 }
 
@@ -676,7 +635,6 @@ pub proof fn ceiling_holds(
   totals_at_review(run, hour * reviews_per_hour)
   totals_at_review(run, reviews_per_day)
   wins_gain_no_more(run, from, to, highest_bid, 0, 0)
-  prove units_of(free_in(run.auctions[from..to])) >= 0
   purchase = Purchase {
     units: paid_units(run, from, to),
     price: i32(totals.spent - run.up_to(from).spent),
@@ -694,7 +652,6 @@ pub proof fn ceiling_holds(
     wins_gain_no_more(run, from, to, highest_bid, top, value)
   }
 
-  unfold purchase.is_from(rest_of(field.day, hour))
   purchase_is_under_ceiling(
     outlook,
     field.day,

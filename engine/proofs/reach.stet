@@ -8,10 +8,7 @@ pub proof fn contested_and_the_rest(auctions: [Auction], from: Int, to: Int, ter
 
   if from < to {
     contested_and_the_rest(auctions, from, to - 1, terms)
-    one_more(auctions, from, to - 1, terms)
     reaches_above_losing_bid(terms.bid, auctions[to - 1])
-    reaches_above_losing_bid(terms.highest_bid, auctions[to - 1])
-    prove auctions[from..to][..to - from - 1] == auctions[from..to - 1]
   }
 }
 
@@ -22,8 +19,6 @@ pub proof fn one_more(auctions: [Auction], from: Int, at: Int, terms: Terms) {
 
   claim contested(auctions, from, at + 1, terms)
     == before.plus(contest_for(auctions[at], terms, terms.left - before.spent))
-
-  unfold contested(auctions, from, at + 1, terms)
 }
 
 // Nothing comes of auctions that the highest bid doesn't reach.
@@ -32,10 +27,7 @@ pub proof fn out_of_reach(auctions: [Auction], from: Int, gap: Int, to: Int, ter
   decreases to - gap
   claim contested(auctions, from, to, terms) == contested(auctions, from, gap, terms)
 
-  if gap < to {
-    out_of_reach(auctions, from, gap, to - 1, terms)
-    one_more(auctions, from, to - 1, terms)
-  }
+  if gap < to { out_of_reach(auctions, from, gap, to - 1, terms) }
 }
 
 // A bid that can pay for all that it reaches wins all that it reaches.
@@ -67,26 +59,18 @@ pub proof fn none_affordable(auctions: [Auction], from: Int, to: Int, terms: Ter
   claim contested(auctions, from, to, terms)
     == Totals { out_of_budget: reached(auctions[from..to], terms.highest_bid).size }
 
-  if from < to {
-    prove auctions[from..to] == auctions[from..to - 1] + [auctions[to - 1]]
-    none_affordable(auctions, from, to - 1, terms)
-    one_more(auctions, from, to - 1, terms)
-  }
+  if from < to { none_affordable(auctions, from, to - 1, terms) }
 }
 
 pub proof fn reached_joins(auctions: [Auction], from: Int, middle: Int, to: Int, bid: Int) {
   require 0 <= from <= middle <= to <= auctions.size
   claim reached(auctions[from..to], bid)
     == reached(auctions[from..middle], bid) + reached(auctions[middle..to], bid)
-
-  prove auctions[from..to] == auctions[from..middle] + auctions[middle..to]
 }
 
 pub proof fn reached_skips(auctions: [Auction], from: Int, gap: Int, to: Int, bid: Int) {
   require 0 <= from <= gap, none_reached(auctions, gap, to, bid)
   claim reached(auctions[from..to], bid) == reached(auctions[from..gap], bid)
-
-  reached_joins(auctions, from, gap, to, bid)
 }
 
 pub proof fn each_is_counted(auctions: [Auction], from: Int, to: Int, terms: Terms) {
@@ -98,11 +82,7 @@ pub proof fn each_is_counted(auctions: [Auction], from: Int, to: Int, terms: Ter
   claim own.won + own.out_of_budget + own.held_back
     == reached(auctions[from..to], terms.highest_bid).size
 
-  if from < to {
-    reached_joins(auctions, from, to - 1, to, terms.highest_bid)
-    each_is_counted(auctions, from, to - 1, terms)
-    one_more(auctions, from, to - 1, terms)
-  }
+  if from < to { each_is_counted(auctions, from, to - 1, terms) }
 }
 
 // What a bid wins doesn't depend on the highest bid, which only gives a miss its reason.
@@ -132,10 +112,7 @@ pub proof fn nothing_won(auctions: [Auction], from: Int, gap: Int, to: Int, term
   claim contested(auctions, from, to, terms).spent == before.spent
   claim contested(auctions, from, to, terms).sales_units == before.sales_units
 
-  if gap < to {
-    nothing_won(auctions, from, gap, to - 1, terms)
-    one_more(auctions, from, to - 1, terms)
-  }
+  if gap < to { nothing_won(auctions, from, gap, to - 1, terms) }
 }
 
 pub proof fn contested_joins(auctions: [Auction], from: Int, middle: Int, to: Int, terms: Terms) {
@@ -147,9 +124,5 @@ pub proof fn contested_joins(auctions: [Auction], from: Int, middle: Int, to: In
 
   claim contested(auctions, from, to, terms) == first.plus(contested(auctions, middle, to, later))
 
-  if middle < to {
-    contested_joins(auctions, from, middle, to - 1, terms)
-    one_more(auctions, from, to - 1, terms)
-    one_more(auctions, middle, to - 1, later)
-  }
+  if middle < to { contested_joins(auctions, from, middle, to - 1, terms) }
 }

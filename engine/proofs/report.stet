@@ -10,10 +10,6 @@ spec fn is_hour_so_far(tally: Tally, run: Run, hour: Int, done: Int) -> Bool {
 pub proof fn only_one_report(a: Report, b: Report, run: Run, profit_per_item: Int) {
   require is_report_of(a, run, profit_per_item), is_report_of(b, run, profit_per_item)
   claim a == b
-
-  prove every hour in 0..hours_per_day {
-    a.hours[hour] == b.hours[hour] and a.planned[hour] == b.planned[hour]
-  }
 }
 
 pub proof fn rules_are_safe(report: Report, day: Day, merchant: Merchant) {
@@ -25,7 +21,6 @@ pub proof fn rules_are_safe(report: Report, day: Day, merchant: Merchant) {
   claim if report.strategy.highest_bid <= merchant.profit_per_item { report.expected_profit >= 0 }
 
   first_hours_add_up(report.hours, run, hours_per_day)
-  starts_rise(day.auctions, 0, reviews_per_day)
   totals_at_review(run, reviews_per_day)
   totals_are_fair(run, day.auctions.size)
 }

@@ -1,13 +1,5 @@
 part of rules
 
-proof fn earlier_is_earlier(auctions: [Auction], from: Int, to: Int) {
-  require in_order(auctions), 0 <= from <= to < auctions.size
-  decreases to - from
-  claim auctions[from].second <= auctions[to].second
-
-  if from < to { earlier_is_earlier(auctions, from, to - 1) }
-}
-
 // A review splits the auctions into those that are earlier and the rest.
 pub proof fn review_splits(auctions: [Auction], review: Int) {
   require in_order(auctions)
@@ -16,16 +8,9 @@ pub proof fn review_splits(auctions: [Auction], review: Int) {
     (at < start_of(auctions, review)) == (auction.second < review * seconds_per_review)
   }
 
-  unfold start_of(auctions, review)
   if auctions.size > 0 {
     rest = auctions[..auctions.size - 1]
     review_splits(rest, review)
-    unfold start_of(rest, review)
-    prove every at, auction in auctions {
-      auction.second <= auctions[auctions.size - 1].second
-    } by {
-      earlier_is_earlier(auctions, at, auctions.size - 1)
-    }
   }
 }
 
@@ -34,14 +19,6 @@ pub proof fn starts_rise(auctions: [Auction], early: Int, late: Int) {
   claim start_of(auctions, early) <= start_of(auctions, late)
   claim if early <= 0 { start_of(auctions, early) == 0 }
   claim if late >= reviews_per_day { start_of(auctions, late) == auctions.size }
-
-  review_splits(auctions, early)
-  review_splits(auctions, late)
-  if start_of(auctions, late) < auctions.size {
-    prove auctions[start_of(auctions, late)].second >= late * seconds_per_review
-  }
-
-  if start_of(auctions, early) > 0 { prove auctions[0].second < early * seconds_per_review }
 }
 
 // Going an auction at a time comes to the same as going a period at a time.
@@ -50,11 +27,8 @@ pub proof fn totals_at_review(run: Run, review: Int) {
   decreases review
   claim run.up_to(start_of(run.auctions, review)) == run.before(review).totals
 
-  if review == 0 {
-    starts_rise(run.auctions, 0, 0)
-  } else {
+  if review > 0 {
     totals_at_review(run, review - 1)
-    starts_rise(run.auctions, review - 1, review)
     totals_in_period(run, review - 1, start_of(run.auctions, review))
   }
 }
@@ -79,8 +53,6 @@ proof fn totals_in_period(run: Run, review: Int, end: Int) {
     totals_in_period(run, review, end - 1)
     review_splits(run.auctions, review)
     review_splits(run.auctions, review + 1)
-    prove run.auctions[end - 1].second / seconds_per_review == review
-    prove run.auctions[start..end][..end - start - 1] == run.auctions[start..end - 1]
   }
 }
 
