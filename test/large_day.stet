@@ -1,7 +1,7 @@
-// Runs days of up to a million auctions through built code, with its real vector instructions and
+// Runs days of up to ten million auctions through built code, with its real vector instructions and
 // threads.
 
-import pacing { Day, Merchant, Report, Score }
+import pacing { Auction, Day, Merchant, Plan, Report, Score, Strategy }
 import random
 import ../demo/sample_day
 
@@ -25,6 +25,30 @@ fn main() {
       shop = Merchant { budget, profit_per_item: rng.between(0, 4000 << rng.below(7)) }
       _ = checked_advice(smaller, shop, stride: 1 + count / 300)
     }
+  }
+
+  check_profit_beyond_64_bits()
+}
+
+// The leader's mark is cut to 64 bits here, and an outsider still has to win by its one last sale.
+fn check_profit_beyond_64_bits() {
+  var log = List.filled(9_300_000, Auction { second: 0, price: 0, sale_chance: 1 })
+  log.push(Auction { second: 86_399, price: 2_000_000_000, sale_chance: 1 })
+  day = Day.new(log)
+  shop = Merchant { budget: 2_000_000_000, profit_per_item: 1_000_000_000_000 }
+  strategies = List.filled_by(100, at => {
+    highest_bid = if at == 99 { 2_000_000_000 } else { 1_999_999_999 }
+    Strategy {
+      plan: Plan.even(),
+      opening_bid: if at == 99 { 0 } else { highest_bid },
+      highest_bid,
+      step: 10_000_000,
+    }
+  })
+
+  if pacing.advise_among(day, shop, strategies)
+      != :run_ads(pacing.replay(day, shop, strategies[99])) {
+    panic("the advice is wrong when the profit is beyond 64 bits")
   }
 }
 
