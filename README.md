@@ -110,29 +110,58 @@ get that high, the call gives the same answers by plain replays, on all cores.
 
 ## What's proved
 
-Of the advice:
+engine/rules.stet states the rules under "How a strategy bids", with the amounts due in
+engine/plan.stet. The plain replay, the lanes and the advice's report are each proved to follow them,
+for every day, merchant and strategy. The longer proofs are in engine/proofs/.
 
-- The spending in its report never exceeds the budget.
+Of the advice, from `advise` or `advise_among`:
+
+- Its report is exactly the plain replay of one of the strategies that were tried.
+- None of those would have earned more, or as much for less, and a tie goes to the earliest. This
+  covers the strategies that are dropped early, and the rounding of the floats that drop them.
 - It's to run the ads if that report expects a profit of at least Rp 1, and otherwise to leave them
-  off.
+  off. So they stay off if every strategy loses money.
 
-Of the plain replay, which is what `replay` and `decisions` return:
+Of every report, from `replay` or in the advice:
 
-- Spending never exceeds the budget.
+- Neither the day's spending nor the sum of its hours exceeds the budget.
+- The hours add up to the day in every column, and each auction is counted once: as won, or as
+  missed for one reason.
+- Its spending is what its `decisions` cost.
+- Each hour's figures, the planned amounts and the expected profit are those that the rules give.
+
+Of `decisions`:
+
+- Each bid and each outcome is the one that the rules give, and together they stay within the budget.
 - A won auction costs its competing price, and never more than the bid. An auction is only missed if
   the bid was below that price.
-- A strategy whose highest bid is at most the profit per item is never expected to lose money.
-- The hours' spending and wins add up to the day's, and the wins and misses add up to the number of
-  auctions.
-- A review only raises the bid if spending is below the amount due, and only lowers it if it's above.
+- The bid per sale only goes up at a review if the auctions before it cost less than is due, and only
+  goes down if they cost more.
+
+Of the rest:
+
+- Each score from `score_all` is exactly the plain replay's, and is within the budget.
+- `usual_strategies` returns 512 strategies, none of which bids above the profit per item. No such
+  strategy is ever expected to lose money.
+- A `Day` has the log's auctions, with those in the same second in the log's order. Its losing bids
+  and running totals are true of those auctions.
+
+## Where the proofs stop
+
+- They're about calls that return. That a valid call doesn't panic, or run forever, is only tested.
+  A comparison with the plain replay also supposes that it returns.
+- That a `Day` is in time order is checked on every call of `Day.new`, and isn't proved of the sort.
+- They take the compiler, the standard library and the processor on trust. The winner's score and its
+  report are still compared whenever advice is given, and a difference panics.
 
 ## What's only tested
 
-- **That `score_all` matches the plain replay exactly,** and so that no score is over the budget.
-- **That the advice's report matches the plain replay of the best strategy,** and so that the ads are
-  left off if every strategy is expected to lose money, and only if none pays. The winner's score and
-  its report are worked out separately whenever advice is given, and a difference panics.
-- That a `Day` has the log's auctions, with those in the same second in the log's order. That they're
-  in time order is checked on every call of `Day.new`.
-- When reviews happen and what they're given, the amounts due, the exact bids, the expected sales, and which
-  hour and reason an auction is counted under. A separate slow model checks these, and the lanes.
+- That the rules in engine/rules.stet are the ones on this page. They share constants with the code,
+  such as the five minutes. A slow model that shares nothing checks both (tests/model.tests).
+- That the fast code returns, on generated days, merchants and strategies. test/large_day.stet also
+  runs days of up to ten million auctions, with real vector instructions and threads.
+- Which settings the usual strategies have, and the weights from `Plan.following_shoppers`.
+- Reading a log from CSV.
+
+Nothing checks the speed, or that hopeless strategies are dropped from the search. Time
+demo/nightly.stet after a change.
