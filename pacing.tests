@@ -55,6 +55,13 @@ test "a usual strategy holds back in a dear morning, and buys a cheap evening" {
     and best.hours[19..23].all(hour => hour.spent == 250)
 }
 
+test "a shop that makes a lot on each item still keeps its budget for a cheap evening" {
+  day = Day.new(List.filled(20, at(9, 500)) + List.filled(20, at(20, 100)))
+  dealer = Merchant { budget: 2000, profit_per_item: 20_000_000 }
+  :run_ads(best) = advise(day, dealer) else panic("the whole day pays")
+  expect (best.hours[9].spent, best.hours[20].spent) == (0, 2000)
+}
+
 test "the ads stay off with no auctions, no budget, no profit or no fair price" {
   day = Day.new([at(9, 300)])
   expect advise(Day.new([]), shop) is :leave_ads_off(_)
