@@ -12,7 +12,7 @@ import ./engine/lineup { Lineup }
 import ./engine/market
 import ./engine/plan
 import ./engine/report { is_report_of, is_safe, only_one_report, rules_are_safe }
-import ./engine/rules { Run }
+import ./engine/rules { Run, cost_of_all }
 import ./engine/scores
 import ./engine/strategy
 
@@ -82,6 +82,12 @@ pub type Advice = run_ads(Report) | leave_ads_off(Report)
 pub fn usual_strategies(day: Day, merchant: Merchant) -> List<Strategy> {
   claim result.size == 512
   claim every strategy in result { strategy.highest_bid <= merchant.profit_per_item }
+
+  // The highest bids come down from the profit per item with no wide gap, to one that the budget
+  // can keep up all day.
+  claim result[0].highest_bid == merchant.profit_per_item
+  claim every at in 1..result.size { result[at - 1].highest_bid <= 3 * result[at].highest_bid + 1 }
+  claim cost_of_all(day.auctions, result[result.size - 1].highest_bid) <= merchant.budget
 
   candidates.usual_lineup(day, merchant).strategies()
 }

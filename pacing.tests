@@ -1,3 +1,5 @@
+import random
+
 const shop = Merchant { budget: 1000, profit_per_item: 10_000 }
 
 // With one chance in ten, each auction is worth Rp 1,000 to the shop.
@@ -60,6 +62,19 @@ test "a shop that makes a lot on each item still keeps its budget for a cheap ev
   dealer = Merchant { budget: 2000, profit_per_item: 20_000_000 }
   :run_ads(best) = advise(day, dealer) else panic("the whole day pays")
   expect (best.hours[9].spent, best.hours[20].spent) == (0, 2000)
+}
+
+// The usual highest bids are at most three times apart, so one of them tells these hours apart.
+test "a cheap evening gets the whole budget, at every scale of price and profit" (seed: u32) {
+  var rng = random.new(seed)
+  cheap = rng.between(1, 1 << rng.below(25))
+  dear = cheap * rng.between(4, 1 << rng.between(2, 10))
+  budget = cheap * rng.between(1, 20)
+  profit_per_item = rng.between(11 * cheap, min((11 * cheap) << rng.below(34), 1_000_000_000_000))
+
+  day = Day.new(List.filled(5, at(rng.below(12), dear)) + List.filled(20, at(20, cheap)))
+  :run_ads(best) = advise(day, Merchant { budget, profit_per_item }) else panic("the evening pays")
+  expect best.hours[20].spent == budget
 }
 
 test "the ads stay off with no auctions, no budget, no profit or no fair price" {

@@ -57,6 +57,11 @@ pub spec fn reaches(bid: Int, auction: Auction) -> Bool {
   auction.price * units_per_sale <= bid * auction.sale_chance.units
 }
 
+// What it would cost to win every auction that a bid per sale reaches.
+pub spec fn cost_of_all(auctions: [Auction], bid: Int) -> Int {
+  auctions.filter(auction => reaches(bid, auction)).sum(auction => auction.price)
+}
+
 pub spec fn outcome_of(auction: Auction, bid: Int, highest_bid: Int, left: Int) -> Totals {
   if reaches(bid, auction) and auction.price <= left {
     Totals { spent: auction.price, sales_units: auction.sale_chance.units, won: 1 }
