@@ -48,7 +48,7 @@ With it, the same budget lasts past 22:00, and is expected to earn four times as
 |-|-|
 | `advise(day, merchant)` | The advice, from the usual strategies |
 | `advise_among(day, merchant, strategies)` | The advice, from one or more of your own |
-| `usual_strategies(day, merchant)` | 512 strategies, none of which bids more than an auction is worth |
+| `usual_strategies(day, merchant)` | 512 or more strategies, none of which bids more than an auction is worth |
 | `score_all(day, merchant, strategies)` | Each strategy's spending, expected sales and expected profit |
 | `replay(day, merchant, strategy)` | One strategy's `Report`, with a `Tally` and a planned amount for each hour |
 | `decisions(day, merchant, strategy)` | Its bid and the outcome in each of `day.auctions` |
@@ -76,6 +76,10 @@ A missed auction gets the first of these reasons that applies:
 Expected profit is the won auctions' chances times the profit per item, less the spending, rounded
 down to a rupiah. The best strategy has the most of it. It's the best for the day in the log, with
 rivals who don't react, so expect less from another day.
+
+The usual strategies have 16 highest bids, from the profit per item down to a hundredth of it, with
+32 strategies for each. If even the lowest of those could spend the whole budget, lower ones are
+added. They're a coarse search, so a strategy of your own may earn more.
 
 ## Speed
 
@@ -141,8 +145,10 @@ Of `decisions`:
 Of the rest:
 
 - Each score from `score_all` is exactly the plain replay's, and is within the budget.
-- `usual_strategies` returns 512 strategies, none of which bids above the profit per item. No such
-  strategy is ever expected to lose money.
+- `usual_strategies` returns at least 512 strategies, none of which bids above the profit per item.
+  No such strategy is ever expected to lose money.
+- Their highest bids start at the profit per item, and never drop by more than about two thirds at a
+  time. At the last one, the budget would pay for every auction of the day that it reaches.
 - A `Day` has the log's auctions, with those in the same second in the log's order. Its losing bids
   and running totals are true of those auctions.
 
@@ -160,7 +166,9 @@ Of the rest:
   such as the five minutes. A slow model that shares nothing checks both (tests/model.tests).
 - That the fast code returns, on generated days, merchants and strategies. test/large_day.stet also
   runs days of up to ten million auctions, with real vector instructions and threads.
-- Which settings the usual strategies have, and the weights from `Plan.following_shoppers`.
+- The usual strategies' plans, opening bids and steps, and so that the advice keeps the budget for a
+  much cheaper evening.
+- The weights from `Plan.following_shoppers`.
 - Reading a log from CSV.
 
 Nothing checks the speed, or that hopeless strategies are dropped from the search. Time

@@ -78,9 +78,9 @@ pub fn score_all(day: Day, merchant: Merchant, strategies: [Strategy]) -> List<S
 // Both cases hold the best strategy's report. With the ads off, it shows why that didn't pay.
 pub type Advice = run_ads(Report) | leave_ads_off(Report)
 
-// Returns 512 strategies that suit the merchant's profit per item and the day's shoppers.
+// Returns 512 or more strategies that suit the merchant's money and the day's shoppers.
 pub fn usual_strategies(day: Day, merchant: Merchant) -> List<Strategy> {
-  claim result.size == 512
+  claim result.size >= 512
   claim every strategy in result { strategy.highest_bid <= merchant.profit_per_item }
 
   // The highest bids come down from the profit per item with no wide gap, to one that the budget

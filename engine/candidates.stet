@@ -2,11 +2,12 @@
 
 import ./lineup { Entry, Lineup }
 import ./market { Day, Merchant, Rupiah }
+import ./outlook { lasting_bid }
 import ./plan { Plan }
+import ./rules { cost_of_all }
 
 // The settings to combine, in thousandths. A highest bid is a share of the profit per item, since
-// an auction that only a higher bid would win is expected to lose money. They go down a long way,
-// for a budget that can only buy the very best of a large market.
+// an auction that only a higher bid would win is expected to lose money.
 const highest_bids = [1000, 850, 720, 610, 520, 440, 370, 310, 250, 200, 150, 110, 80, 50, 25, 10]
 
 // These are shares of the highest bid.
@@ -15,14 +16,17 @@ const steps = [1, 4, 15, 50]
 
 // Returns every combination of those settings, with an even plan and one that follows shoppers.
 pub fn usual_lineup(day: Day, merchant: Merchant) -> Lineup {
-  claim result.entries.size == 512
-  claim every entry in result.entries { entry.highest_bid <= merchant.profit_per_item }
+  claim result.entries.size >= 512
+  claim span_the_market(result.entries.map(entry => entry.highest_bid), day, merchant)
 
   plans: List<Plan> = [Plan.following_shoppers(day), Plan.even()]
+  bids = highest_bids_for(day, merchant)
   var entries = List<Entry>()
-  entries.reserve(highest_bids.size * plans.size * opening_bids.size * steps.size)
-  for i, highest in highest_bids {
-    highest_bid = share(merchant.profit_per_item, highest)
+  entries.reserve(bids.size * plans.size * opening_bids.size * steps.size)
+  for i, highest_bid in bids {
+    invariant entries.size == i * 32
+    invariant every at, entry in entries { entry.highest_bid == bids[at / 32] }
+
     var own_steps: [Rupiah; 4] = [0; 4]
     for at, step in steps { own_steps[at] = share(highest_bid, step) }
     for plan in 0..plans.size {
@@ -38,6 +42,30 @@ pub fn usual_lineup(day: Day, merchant: Merchant) -> Lineup {
   }
 
   Lineup { plans, entries }
+}
+
+spec fn span_the_market(bids: [Int], day: Day, merchant: Merchant) -> Bool {
+  bids.size > 0
+    and bids[0] == merchant.profit_per_item
+    and (every bid in bids { bid <= merchant.profit_per_item })
+    and (every at in 1..bids.size { bids[at - 1] <= 3 * bids[at] + 1 })
+    and cost_of_all(day.auctions, bids[bids.size - 1]) <= merchant.budget
+}
+
+// Where sales are cheap beside the profit on one, even the lowest share could spend the budget on
+// the first auctions that come. So the bids go on down until the money would last all day.
+fn highest_bids_for(day: Day, merchant: Merchant) -> List<Rupiah> {
+  claim result.size >= 16 and span_the_market(result, day, merchant)
+
+  var bids = highest_bids.map(highest => share(merchant.profit_per_item, highest))
+  var lowest = bids[bids.size - 1]
+  lasting = lasting_bid(day, merchant.budget, at_most: lowest)
+  while lowest > lasting {
+    lowest = lowest * 2 / 3
+    bids.push(lowest)
+  }
+
+  bids
 }
 
 // Rounds up, so that a small bid still has a step that moves it.

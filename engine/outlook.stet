@@ -16,8 +16,11 @@ import ./lanes { Field, Group, bid_is_reachable, lanes }
 import ./levels { floor_of, level_of }
 import ./market { Auction, Day, Merchant, Rupiah, hours_per_day, units_per_sale }
 import ./plan { reviews_per_day, reviews_per_hour }
-import ./reach { free_in, losing_bid_of, price_of, reached, reaches_above_losing_bid, units_of }
-import ./rules { Run, start_of, starts_rise, totals_at_review }
+import ./reach {
+  free_in, losing_bid_of, lower_bids_cost_less, price_of, reached, reaches_above_losing_bid,
+  units_of,
+}
+import ./rules { Run, cost_of_all, start_of, starts_rise, totals_at_review }
 import ./stock {
   Stock, floors_rise, floors_split, is_stock, level_floor, no_level, on_shelves, stock_precision,
 }
@@ -109,6 +112,36 @@ pub simd fn Outlook.of(day: Day, merchant: Merchant) -> Outlook {
     levels,
     going_rate: F32(going_rate),
   }
+}
+
+// Returns a bid per sale that's low enough for the budget to pay for every auction that it reaches.
+// It's only below `at_most` if the next level would cost too much, or is beyond a lane.
+pub fn lasting_bid(day: Day, budget: Rupiah, at_most: Rupiah) -> Rupiah {
+  claim every bid in 0..=result { cost_of_all(day.auctions, bid) <= budget }
+
+  var up_to = [Stock {}; hours_per_day]
+  (first, end) = paying_levels(day, at_most)
+  prove every hour in 0..hours_per_day {
+    is_all_of(up_to[hour], rest_of(day, hour), level_floor(first))
+  } by {
+    nothing_below(day, hour, first)
+  }
+
+  proof starts_rise(day.auctions, 0, reviews_per_day)
+  for number in first..end {
+    invariant up_to[0].price <= budget
+    invariant every hour in 0..hours_per_day {
+      is_all_of(up_to[hour], rest_of(day, hour), level_floor(number))
+    }
+
+    proof floors_rise(number)
+    proof lower_bids_cost_less(day.auctions, level_floor(number))
+    _ = add_level(edit up_to, day, number)
+    if up_to[0].price > budget { return floor_of(number, stock_precision) }
+  }
+
+  proof lower_bids_cost_less(day.auctions, level_floor(end))
+  min(at_most, passed_over)
 }
 
 // Adds a level's stock to what the rest of the day has from each hour, and returns the whole day's.

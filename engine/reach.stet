@@ -4,7 +4,7 @@ part proofs/reach
 
 import ./hour { passed_over }
 import ./market { Auction, units_per_sale }
-import ./rules { Totals, reaches, totals_of }
+import ./rules { Totals, cost_of_all, reaches, totals_of }
 
 // The highest bid per sale that loses an auction, if that fits in a lane.
 pub spec fn losing_bid_of(auction: Auction) -> Int {

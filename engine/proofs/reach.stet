@@ -126,3 +126,22 @@ pub proof fn contested_joins(auctions: [Auction], from: Int, middle: Int, to: In
 
   if middle < to { contested_joins(auctions, from, middle, to - 1, terms) }
 }
+
+pub proof fn lower_bids_cost_less(auctions: [Auction], top: Int) {
+  require top <= passed_over
+  decreases auctions.size
+  claim every bid in 0..=top {
+    cost_of_all(auctions, bid) <= price_of(reached(auctions, top))
+  }
+
+  if auctions.last() is some(last) {
+    rest = auctions[..auctions.size - 1]
+    lower_bids_cost_less(rest, top)
+    prove auctions == rest + [last]
+    prove every bid in 0..=top {
+      cost_of_all(auctions, bid) <= price_of(reached(auctions, top))
+    } by {
+      reaches_above_losing_bid(bid, last)
+    }
+  }
+}
