@@ -20,7 +20,11 @@ pub data Tally {
   held_back: Int = 0,
 }
 
-pub fn Tally.missed(self) -> Int { @too_expensive + @out_of_budget + @held_back }
+pub fn Tally.missed(self) -> Int {
+  claim @won + result == counted(self)
+
+  @too_expensive + @out_of_budget + @held_back
+}
 
 internal spec fn Tally.totals(self) -> Totals {
   Totals {
