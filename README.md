@@ -149,6 +149,8 @@ Of the rest:
   No such strategy is ever expected to lose money.
 - Their highest bids start at the profit per item, and never drop by more than about two thirds at a
   time. At the last one, the budget would pay for every auction of the day that it reaches.
+- `Plan.following_shoppers` weighs each hour by the sum of its auctions' chances of a sale, and is
+  even if they're all 0.
 - A `Day` has the log's auctions, with those in the same second in the log's order. Its losing bids
   and running totals are true of those auctions.
 
@@ -168,7 +170,6 @@ Of the rest:
   runs days of up to ten million auctions, with real vector instructions and threads.
 - The usual strategies' plans, opening bids and steps, and so that the advice keeps the budget for a
   much cheaper evening.
-- The weights from `Plan.following_shoppers`.
 - Reading a log from CSV.
 
 Nothing checks the speed, or that hopeless strategies are dropped from the search. Time

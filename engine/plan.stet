@@ -1,6 +1,7 @@
 // How a merchant means to spread the budget over the day.
 
-import ./market { Day, Rupiah, hours_per_day, seconds_per_hour }
+import ./market { Auction, Day, Rupiah, hours_per_day, seconds_per_hour }
+import ./rules { review_splits, start_of }
 
 // Spending is compared with the plan every five minutes, starting at midnight.
 pub const reviews_per_hour = 12
@@ -18,9 +19,43 @@ pub fn Plan.even() -> Plan { Plan { weights: [1; hours_per_day] } }
 
 // Plans to spend as the day's likely sales arrive, or evenly if it has no chance of any.
 pub fn Plan.following_shoppers(day: Day) -> Plan {
+  spec has_shoppers = any hour in 0..hours_per_day { shoppers_in(day.auctions, hour) > 0 }
+
+  claim every hour, weight in result.weights {
+    weight == if has_shoppers { shoppers_in(day.auctions, hour) } else { 1 }
+  }
+
+  prove every number, hour in day.hours {
+    hour.summary.chance_units == shoppers_in(day.auctions, number)
+  } by {
+    hour_has_its_shoppers(day, number)
+  }
+
   var weights: [Size; hours_per_day] = [0; hours_per_day]
   for number, hour in day.hours { weights[number] = hour.summary.chance_units }
   if weights.any(weight => weight > 0) { Plan { weights } } else { Plan.even() }
+}
+
+// The chances of a sale in an hour's auctions, in millionths.
+spec fn shoppers_in(auctions: [Auction], hour: Int) -> Int {
+  auctions
+    .filter(auction => auction.second / seconds_per_hour == hour)
+    .sum(auction => auction.sale_chance.units)
+}
+
+proof fn hour_has_its_shoppers(day: Day, hour: Int) {
+  require 0 <= hour < hours_per_day
+  claim day.hours[hour].summary.chance_units == shoppers_in(day.auctions, hour)
+
+  all = day.auctions
+  (from, to) =
+    (start_of(all, hour * reviews_per_hour), start_of(all, (hour + 1) * reviews_per_hour))
+  review_splits(all, hour * reviews_per_hour)
+  review_splits(all, (hour + 1) * reviews_per_hour)
+  prove all == all[..from] + all[from..to] + all[to..]
+  prove all[..from].filter(auction => auction.second / seconds_per_hour == hour) == []
+  prove all[to..].filter(auction => auction.second / seconds_per_hour == hour) == []
+  prove all[from..to].filter(auction => auction.second / seconds_per_hour == hour) == all[from..to]
 }
 
 // The weight of the periods before a review. Each period has its hour's weight.
