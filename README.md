@@ -169,7 +169,8 @@ Of the rest:
 - That the fast code returns, on generated days, merchants and strategies. test/large_day.stet also
   runs days of up to ten million auctions, with real vector instructions and threads.
 - The usual strategies' plans, opening bids and steps, and so that the advice keeps the budget for a
-  much cheaper evening.
+  much cheaper evening. On one large day, it earns at least 80% of what the best steady bid would,
+  for eight shops.
 - Reading a log from CSV.
 
 Nothing checks the speed, or that hopeless strategies are dropped from the search. Time

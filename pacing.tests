@@ -50,6 +50,21 @@ test "there are 512 usual strategies, and each can move its bid" {
   expect small.all(strategy => strategy.step == 1)
 }
 
+test "each highest bid is tried with both plans, and with low and high openings and steps" {
+  day = Day.new([at(9, 300), at(20, 300)])
+  dealer = Merchant { budget: 100, profit_per_item: 20_000_000 }
+  for highest_bid, same_bid in usual_strategies(day, dealer).group_by(each => each.highest_bid) {
+    plans = Set.of(same_bid.map(strategy => strategy.plan))
+    expect plans == Set.of([Plan.even(), Plan.following_shoppers(day)])
+
+    openings = same_bid.map(strategy => strategy.opening_bid)
+    expect openings.min() == highest_bid.ceil_div(4) and openings.max() == highest_bid
+
+    steps = same_bid.map(strategy => strategy.step)
+    expect steps.min() == highest_bid.ceil_div(1000) and steps.max() == highest_bid.ceil_div(20)
+  }
+}
+
 test "a usual strategy holds back in a dear morning, and buys a cheap evening" {
   day = Day.new([at(8, 800), at(9, 800), at(19, 250), at(20, 250), at(21, 250), at(22, 250)])
   expect advise(day, shop) is :run_ads(best)

@@ -17,6 +17,12 @@ fn main() {
     }
   }
 
+  for profit_per_item in [45_000, 500_000, 5_000_000, 100_000_000] {
+    for budget in [50_000, 5_000_000] {
+      check_against_steady_bids(day, Merchant { budget, profit_per_item })
+    }
+  }
+
   // The largest of these has both quiet hours and busy ones.
   for count in [300, 5000, 100_000] {
     smaller = shuffled_day(edit rng, count)
@@ -28,6 +34,19 @@ fn main() {
   }
 
   check_profit_beyond_64_bits()
+}
+
+// With hindsight, one well-chosen bid for the whole day is about as good as any strategy can be.
+fn check_against_steady_bids(day: Day, shop: Merchant) {
+  steady = List.filled_by(1000, at => {
+    Strategy { plan: Plan.even(), opening_bid: 20 * at, highest_bid: 20 * at, step: 0 }
+  })
+
+  :run_ads(rival) = pacing.advise_among(day, shop, steady) else panic("a steady bid pays")
+  :run_ads(best) = pacing.advise(day, shop) else panic("this day pays")
+  if best.expected_profit * 5 < rival.expected_profit * 4 {
+    panic("the advice earns under 80% of a steady bid, at {shop.profit_per_item} an item")
+  }
 }
 
 // The leader's mark is cut to 64 bits here, and an outsider still has to win by its one last sale.
