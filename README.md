@@ -151,14 +151,13 @@ Of the rest:
   time. At the last one, the budget would pay for every auction of the day that it reaches.
 - `Plan.following_shoppers` weighs each hour by the sum of its auctions' chances of a sale, and is
   even if they're all 0.
-- A `Day` has the log's auctions, with those in the same second in the log's order. Its losing bids
-  and running totals are true of those auctions.
+- A `Day` has the log's auctions in time order, with those in the same second in the log's order.
+  Its losing bids and running totals are true of those auctions.
 
 ## Where the proofs stop
 
 - They're about calls that return. That a valid call doesn't panic, or run forever, is only tested.
   A comparison with the plain replay also supposes that it returns.
-- That a `Day` is in time order is checked on every call of `Day.new`, and isn't proved of the sort.
 - They take the compiler, the standard library and the processor on trust. The winner's score and its
   report are still compared whenever advice is given, and a difference panics.
 

@@ -19,6 +19,12 @@ pub spec fn fit<T: Exact>(items: [T], key: fn(T) -> Int, count: Int) -> Bool {
   every item in items { 0 <= key(item) < count }
 }
 
+pub spec fn is_sorted_by<T: Exact>(items: [T], key: fn(T) -> Int) -> Bool {
+  every i in 0..items.size {
+    every j in i..items.size { key(items[i]) <= key(items[j]) }
+  }
+}
+
 pub spec fn are_counts<T: Exact>(counts: [Int], items: [T], key: fn(T) -> Int) -> Bool {
   every bucket, count in counts { count == in_bucket(items, key, bucket).size }
 }
@@ -111,6 +117,7 @@ pub spec fn are_grouped<T: Exact>(out: [T], items: [T], key: fn(T) -> Int, count
 pub proof fn placing_ends<T: Exact>(out: [T], next: [Int], items: [T], key: fn(T) -> Int) {
   require are_placed(out, next, items, key, items.size)
   claim are_grouped(out, items, key, next.size) and have_same_buckets(out, items, key, next.size)
+  claim is_sorted_by(out, key)
 
   unfold are_placed(out, next, items, key, items.size)
   prove every bucket, end in next { end == bucket_start(items, key, bucket + 1) } by {
@@ -141,7 +148,7 @@ proof fn first_groups<T: Exact>(
     are_grouped(out, items, key, count)
   decreases done
 
-  claim fit(first, key, done)
+  claim fit(first, key, done) and is_sorted_by(first, key)
   claim identical(
     in_bucket(first, key, bucket),
     if bucket < done { in_bucket(items, key, bucket) } else { [] },
@@ -200,4 +207,40 @@ proof fn counted_in_its_bucket<T: Exact>(items: [T], key: fn(T) -> Int, item: T)
   claim items.count_of(item) == in_bucket(items, key, key(item)).count_of(item)
 
   if items.size > 0 { counted_in_its_bucket(items[..items.size - 1], key, item) }
+}
+
+// A bucket's items are in the order that they were in.
+pub proof fn bucket_stays_sorted<T: Exact>(
+  items: [T],
+  key: fn(T) -> Int,
+  bucket: Int,
+  order: fn(T) -> Int,
+) {
+  require is_sorted_by(items, order)
+  decreases items.size
+  claim is_sorted_by(in_bucket(items, key, bucket), order)
+
+  if items.size > 0 {
+    bucket_stays_sorted(items[..items.size - 1], key, bucket, order)
+  }
+}
+
+// Neighbors in one bucket are in order if that bucket is.
+pub proof fn neighbors_in_bucket<T: Exact>(
+  items: [T],
+  key: fn(T) -> Int,
+  order: fn(T) -> Int,
+  at: Int,
+) {
+  require 1 <= at < items.size, key(items[at - 1]) == key(items[at])
+  require is_sorted_by(in_bucket(items, key, key(items[at])), order)
+  claim order(items[at - 1]) <= order(items[at])
+
+  bucket = key(items[at])
+  (before, after) =
+    (in_bucket(items[..at - 1], key, bucket), in_bucket(items[at + 1..], key, bucket))
+  prove identical(items, items[..at - 1] + [items[at - 1], items[at]] + items[at + 1..])
+  own = in_bucket(items, key, bucket)
+  prove identical(own, before + [items[at - 1], items[at]] + after)
+  prove identical(own[before.size], items[at - 1]) and identical(own[before.size + 1], items[at])
 }

@@ -62,7 +62,6 @@ internal fn Day.with_limit(take log: List<Auction>, most_quiet: Size) -> Day {
   claim is_permutation(result.auctions, old log) and has_same_seconds(result.auctions, old log)
 
   auctions = if is_in_order(log) { log } else { in_time_order(log) }
-  if not is_in_order(auctions) { panic("the log was sorted wrong") }
   Day { hours: hours_of(auctions, most_quiet), auctions, most_quiet }
 }
 

@@ -5,11 +5,13 @@ part proofs/ordering
 
 import parallel
 import ./buckets {
-  are_counts, are_placed, bucket_start, finer_bucket, fit, have_same_buckets, in_bucket, next_start,
-  nothing_is_lost, placing_ends, placing_goes_on, placing_starts,
+  are_counts, are_placed, bucket_start, bucket_stays_sorted, finer_bucket, fit, have_same_buckets,
+  in_bucket, is_sorted_by, neighbors_in_bucket, next_start, nothing_is_lost, placing_ends,
+  placing_goes_on, placing_starts,
 }
 import ./market { Auction, Sales, SecondOfDay, hours_per_day, seconds_per_hour }
 import ./plan { reviews_per_day, seconds_per_review }
+import ./rules { in_order }
 
 // A position in a short log fits in 32 bits beside a second, and the log fits in one core's cache.
 const short_log = 1 << 15
@@ -23,7 +25,7 @@ pub spec fn has_same_seconds(a: [Auction], b: [Auction]) -> Bool {
 }
 
 pub fn in_time_order(take log: List<Auction>) -> List<Auction> {
-  claim has_same_seconds(result, old log)
+  claim in_order(result) and has_same_seconds(result, old log)
   claim is_permutation(result, old log) by { same_seconds_lose_nothing(result, old log) }
 
   if log.size <= short_log { return short_in_order(log) }
@@ -35,7 +37,7 @@ pub fn in_time_order(take log: List<Auction>) -> List<Auction> {
 // it. So each auction is only moved once.
 fn short_in_order(log: [Auction]) -> List<Auction> {
   require log.size <= short_log
-  claim has_same_seconds(result, log)
+  claim in_order(result) and has_same_seconds(result, log)
 
   var keys = List.filled(log.size, u32(0)), by_low = [0; 256], by_high = [0; 512]
   spec listed = range_list(0, log.size).map(at => key_at(log, at))
@@ -73,6 +75,7 @@ fn short_in_order(log: [Auction]) -> List<Auction> {
   proof placing_ends(keys, by_high[..high_digits], half_sorted, high_digit)
   sorted = List.filled_by(keys.size, at => log[keys[at] % short_log])
   proof keys_give_auctions(sorted, keys, half_sorted, listed, log)
+  proof both_digits_rise(keys, half_sorted)
   sorted
 }
 
@@ -80,7 +83,7 @@ fn short_in_order(log: [Auction]) -> List<Auction> {
 // it collects a period from every piece, and writes it back over the log.
 fn sort_long(edit log: [Auction], piece_size: Size) {
   require 0 < piece_size <= short_log
-  claim has_same_seconds(log, old log)
+  claim in_order(log) and has_same_seconds(log, old log)
 
   chunks = log.chunks(piece_size).list()
   pieces = parallel.map(chunks, Piece.of)
@@ -94,10 +97,12 @@ fn sort_long(edit log: [Auction], piece_size: Size) {
   spec var sorted = List<Auction>()
   parallel.parts(edit log, bounds, (period, edit auctions) => {
     invariant log.size == (old log).size and log[..bounds[period]] == sorted
+    invariant is_in_order_until(sorted, period)
 
     collect(pieces, period, edit auctions)
     proof next_start(old log, period_of, period)
     proof one_more_period(sorted, old log, period, auctions)
+    proof period_comes_next(sorted, old log, period, auctions)
     spec sorted = sorted + auctions
   })
 
@@ -153,6 +158,7 @@ fn collect(pieces: [Piece], period: Size, edit auctions: [Auction]) {
 
   claim if is_ready {
     have_same_buckets(auctions, own, lateness, seconds_per_review)
+      and is_sorted_by(auctions, lateness)
   }
 
   var next = [0; seconds_per_review]

@@ -57,6 +57,7 @@ proof fn keys_give_auctions(
     every at, key in listed { is_key(key, log) and key % short_log == at }
   require sorted.size == keys.size, every at, key in keys { sorted[at] == auction_for(key, log) }
   claim has_same_seconds(sorted, log)
+  claim every at, key in keys { sorted[at].second == second_in(key) }
 
   nothing_is_lost(half_sorted, listed, low_digit, 256)
   nothing_is_lost(keys, half_sorted, high_digit, high_digits)
@@ -71,6 +72,18 @@ proof fn keys_give_auctions(
     finer_bucket(keys, high_digit, second / 256, second_in, second)
     keys_of_a_second(sorted, keys, log, second)
     keys_of_a_second(log, listed, log, second)
+  }
+}
+
+// The second pass leaves the keys that share a high digit in order of the low one.
+proof fn both_digits_rise(keys: [u32], half_sorted: [u32]) {
+  require is_sorted_by(half_sorted, low_digit), is_sorted_by(keys, high_digit)
+  require have_same_buckets(keys, half_sorted, high_digit, high_digits)
+  claim every at in 1..keys.size { second_in(keys[at - 1]) <= second_in(keys[at]) } by {
+    if high_digit(keys[at - 1]) == high_digit(keys[at]) {
+      bucket_stays_sorted(half_sorted, high_digit, high_digit(keys[at]), low_digit)
+      neighbors_in_bucket(keys, high_digit, low_digit, at)
+    }
   }
 }
 
@@ -177,6 +190,23 @@ proof fn one_more_period(sorted: [Auction], log: [Auction], period: Int, collect
   } by {
     only_its_period(log, period, collected, second)
   }
+}
+
+spec fn is_in_order_until(sorted: [Auction], period: Int) -> Bool {
+  in_order(sorted) and every auction in sorted { period_of(auction) < period }
+}
+
+proof fn period_comes_next(sorted: [Auction], log: [Auction], period: Int, collected: [Auction]) {
+  spec own = in_bucket(log, period_of, period)
+
+  require is_in_order_until(sorted, period), is_sorted_by(collected, lateness)
+  require have_same_buckets(collected, own, lateness, seconds_per_review)
+
+  claim is_in_order_until(sorted + collected, period + 1)
+
+  nothing_is_lost(collected, own, lateness, seconds_per_review)
+  permutation_all(collected, own, auction => period_of(auction) == period)
+  prove in_order(collected)
 }
 
 proof fn all_periods(sorted: [Auction], log: [Auction]) {
