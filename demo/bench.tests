@@ -1,6 +1,6 @@
 import system { FakeEnv }
 
-test "a day on which the ads should stay off isn't called wrong"
-    with Env = FakeEnv { arguments: ["0"] } {
+test "right answers aren't called wrong, whether or not the day pays"
+    with Env = FakeEnv { arguments: [each("0", "1", "5")], trusts_arguments: true } {
   expect main() == 0
 }
