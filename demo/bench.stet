@@ -1,5 +1,5 @@
-// Times the SIMD replay against the plain one on a made-up day, and fails if their scores differ.
-// Its argument is the number of auctions.
+// Times the SIMD replay against the plain one on a made-up day, and fails if their scores or
+// their winners differ. Its argument is the number of auctions.
 
 import pacing { Day, Merchant, Score }
 import ./sample_day
@@ -22,7 +22,9 @@ fn main() -> u8 {
     advice = pacing.advise(day, shop)
     end = Clock.monotonic()
 
-    if fast != plain or advice is not :run_ads(_) {
+    :run_ads(best) | :leave_ads_off(best) = advice
+    winner = plain.min_by(score => (-score.expected_profit, score.spent))
+    if fast != plain or winner != Score.of(best) {
       Log.line("the results are wrong for a budget of {shop.budget}")
       return 1
     }
