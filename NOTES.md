@@ -1,11 +1,14 @@
 # Notes
 
 ## Open questions about the spec
+- **Should the budget last until evening even when that earns no more?** Here the best settings are
+  those with the highest expected profit, and a tie ignores when the money is spent. So if every
+  auction costs the same for the same chance, the advice can spend it all in the first hour, though
+  other strategies earn as much and last all day. The alternative is to prefer one that keeps to its
+  plan, and then the question is how much profit it may give up for that.
 - **What does a won auction cost?** The spec only says that it's never more than the bid. Here it
   costs the competing price, as in a second-price auction, and a bid that equals that price wins.
   On a marketplace that charges the bid itself, the spending here would be too low.
-- **Which settings are best?** Here, those with the highest expected profit. So the budget is kept
-  for the evening when evening shoppers earn more, and may be spent early when they don't.
 - **What if the best strategy only breaks even?** The spec covers strategies that lose money. Here
   the ads stay off unless one is expected to gain something.
 - **Does any caller take a `Day` apart with a pattern?** It now has hidden fields, for the work that
@@ -30,6 +33,4 @@
 - Of two strategies with the same expected profit, the one that spends less is better, and then the
   one that's earlier in the list.
 - Advice to leave the ads off still holds the best strategy's report, to show why.
-- `Plan.following_shoppers` weighs each hour by its auctions' chances of a sale. If they're all 0, it
-  gives the even plan.
 - An empty list of strategies is the caller's mistake in `advise_among`, which panics.

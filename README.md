@@ -71,7 +71,10 @@ A missed auction gets the first of these reasons that applies:
 |-|-|
 | `too_expensive` | Even `highest_bid` would have lost |
 | `out_of_budget` | What was left didn't cover the price |
-| `held_back` | The bid was being kept lower, to stay on plan |
+| `held_back` | The bid was too low at that time, though `highest_bid` would have won |
+
+A bid is low after spending ran ahead of plan, but also while it's still climbing from a low
+`opening_bid`. So compare an hour's spending with its plan before blaming `held_back` on the budget.
 
 Expected profit is the won auctions' chances times the profit per item, less the spending, rounded
 down to a rupiah. The best strategy has the most of it. It's the best for the day in the log, with
@@ -110,7 +113,8 @@ demo/bench.stet compares it with the lanes.
   them (engine/contest.stet).
 
 A lane holds up to Rp 2,147,483,647. If the budget is larger, or some strategy's bid per sale can
-get that high, the call gives the same answers by plain replays, on all cores.
+get that high, the call gives the same answers by plain replays, in batches of at least 32 to a
+core. Advice on a million auctions then takes a second or two.
 
 ## What's proved
 

@@ -9,7 +9,7 @@ import ./strategy { Strategy, bid_for }
 pub type Reason =
   | too_expensive  // Even the strategy's highest bid would have lost.
   | out_of_budget  // What was left of the budget didn't cover the price.
-  | held_back      // The bid was being kept below the highest, to stay on plan.
+  | held_back      // The bid had been lowered, or hadn't yet risen far enough.
 
 pub type Outcome = won(cost: Rupiah) | missed(Reason)
 
