@@ -224,23 +224,3 @@ pub proof fn bucket_stays_sorted<T: Exact>(
     bucket_stays_sorted(items[..items.size - 1], key, bucket, order)
   }
 }
-
-// Neighbors in one bucket are in order if that bucket is.
-pub proof fn neighbors_in_bucket<T: Exact>(
-  items: [T],
-  key: fn(T) -> Int,
-  order: fn(T) -> Int,
-  at: Int,
-) {
-  require 1 <= at < items.size, key(items[at - 1]) == key(items[at])
-  require is_sorted_by(in_bucket(items, key, key(items[at])), order)
-  claim order(items[at - 1]) <= order(items[at])
-
-  bucket = key(items[at])
-  (before, after) =
-    (in_bucket(items[..at - 1], key, bucket), in_bucket(items[at + 1..], key, bucket))
-  prove identical(items, items[..at - 1] + [items[at - 1], items[at]] + items[at + 1..])
-  own = in_bucket(items, key, bucket)
-  prove identical(own, before + [items[at - 1], items[at]] + after)
-  prove identical(own[before.size], items[at - 1]) and identical(own[before.size + 1], items[at])
-}

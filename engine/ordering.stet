@@ -6,8 +6,8 @@ part proofs/ordering
 import parallel
 import ./buckets {
   are_counts, are_placed, bucket_start, bucket_stays_sorted, finer_bucket, fit, have_same_buckets,
-  in_bucket, is_sorted_by, neighbors_in_bucket, next_start, nothing_is_lost, placing_ends,
-  placing_goes_on, placing_starts,
+  in_bucket, is_sorted_by, next_start, nothing_is_lost, placing_ends, placing_goes_on,
+  placing_starts,
 }
 import ./market { Auction, Sales, SecondOfDay, hours_per_day, seconds_per_hour }
 import ./plan { reviews_per_day, seconds_per_review }
@@ -97,6 +97,8 @@ fn sort_long(edit log: [Auction], piece_size: Size) {
   spec var sorted = List<Auction>()
   parallel.parts(edit log, bounds, (period, edit auctions) => {
     invariant log.size == (old log).size and log[..bounds[period]] == sorted
+
+    // The periods so far are in order, and this one's auctions all come after them.
     invariant is_in_order_until(sorted, period)
 
     collect(pieces, period, edit auctions)

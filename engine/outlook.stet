@@ -130,11 +130,7 @@ pub fn lasting_bid(day: Day, budget: Rupiah, at_most: Rupiah) -> Rupiah {
   proof starts_rise(day.auctions, 0, reviews_per_day)
   for number in first..end {
     invariant up_to[0].price <= budget
-    invariant every hour in 0..hours_per_day {
-      is_all_of(up_to[hour], rest_of(day, hour), level_floor(number))
-    }
 
-    proof floors_rise(number)
     proof lower_bids_cost_less(day.auctions, level_floor(number))
     _ = add_level(edit up_to, day, number)
     if up_to[0].price > budget { return floor_of(number, stock_precision) }

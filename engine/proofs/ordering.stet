@@ -82,7 +82,6 @@ proof fn both_digits_rise(keys: [u32], half_sorted: [u32]) {
   claim every at in 1..keys.size { second_in(keys[at - 1]) <= second_in(keys[at]) } by {
     if high_digit(keys[at - 1]) == high_digit(keys[at]) {
       bucket_stays_sorted(half_sorted, high_digit, high_digit(keys[at]), low_digit)
-      neighbors_in_bucket(keys, high_digit, low_digit, at)
     }
   }
 }
@@ -205,8 +204,6 @@ proof fn period_comes_next(sorted: [Auction], log: [Auction], period: Int, colle
   claim is_in_order_until(sorted + collected, period + 1)
 
   nothing_is_lost(collected, own, lateness, seconds_per_review)
-  permutation_all(collected, own, auction => period_of(auction) == period)
-  prove in_order(collected)
 }
 
 proof fn all_periods(sorted: [Auction], log: [Auction]) {

@@ -137,7 +137,6 @@ pub proof fn lower_bids_cost_less(auctions: [Auction], top: Int) {
   if auctions.last() is some(last) {
     rest = auctions[..auctions.size - 1]
     lower_bids_cost_less(rest, top)
-    prove auctions == rest + [last]
     prove every bid in 0..=top {
       cost_of_all(auctions, bid) <= price_of(reached(auctions, top))
     } by {
