@@ -88,8 +88,15 @@ test "a cheap evening gets the whole budget, at every scale of price and profit"
   profit_per_item = rng.between(11 * cheap, min((11 * cheap) << rng.below(34), 1_000_000_000_000))
 
   day = Day.new(List.filled(5, at(rng.below(12), dear)) + List.filled(20, at(20, cheap)))
-  :run_ads(best) = advise(day, Merchant { budget, profit_per_item }) else panic("the evening pays")
-  expect best.hours[20].spent == budget
+  evening_profit = budget / cheap * profit_per_item / 10 - budget
+  :run_ads(best) | :leave_ads_off(best) = advise(day, Merchant { budget, profit_per_item })
+  expect best.expected_profit == evening_profit
+  expect best.hours[20].spent == if evening_profit > 0 { budget } else { 0 }
+}
+
+test "the ads stay off for an evening that gains less than a rupiah" {
+  day = Day.new([at(9, 22), at(20, 1)])
+  expect advise(day, Merchant { budget: 1, profit_per_item: 12 }) is :leave_ads_off(_)
 }
 
 test "the ads stay off with no auctions, no budget, no profit or no fair price" {
