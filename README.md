@@ -174,7 +174,7 @@ Of the rest:
 - The usual strategies' plans, opening bids and steps, and so that the advice keeps the budget for a
   much cheaper evening. On one large day, it earns at least 80% of what the best steady bid would,
   for eight shops.
+- That the search drops strategies which can't tie, when it's given the leader's profit.
 - Reading a log from CSV.
 
-Nothing checks the speed, or that hopeless strategies are dropped from the search. Time
-demo/nightly.stet after a change.
+Nothing checks the speed. Time demo/nightly.stet after a change.

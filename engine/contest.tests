@@ -42,6 +42,31 @@ test "a tie goes to the first strategy, though the favorites have already set it
   expect fast_best(day, shop, Lineup.of(strategies)).position == 0
 }
 
+test "strategies that spent it all in the morning are dropped before the evening" {
+  lineup = Lineup.of(List.filled(lanes, fixed(8999)) + List.filled(lanes, fixed(20_000)))
+  best = fast_best(day, shop, lineup)
+  expect (best.position, best.score.expected_profit) == (0, 19_000)
+
+  targets = lineup.plans.map(plan => targets_of(plan, shop.budget))
+  outlook = Outlook.of(day, shop)
+  worth = shop.budget + 19_000
+  race: ProofOnly<Race> =
+    proof_only(Race { field: Field { day, budget: shop.budget, lineup }, merchant: shop, worth })
+
+  var groups = groups_of(lineup, shop.budget)
+  for hour in 0..20 {
+    drop_hopeless(edit groups, outlook, F32(worth), hour, race)
+    run_hour(edit groups, day, hour, targets, race)
+  }
+
+  expect groups[0].is_full() and groups[1].running == 0
+
+  // The heats drop them too, when they're left to run the day.
+  var finishers = groups_of(lineup, shop.budget)
+  run_heats(edit finishers, day, targets, outlook, F32(worth), race)
+  expect running_lanes(finishers) == running_lanes(groups)
+}
+
 test "closing ranks keeps every running lane, in as few groups as possible" (running: List<u32>) {
   masks = running.first_items(6)
   var groups = groups_of(Lineup.of(List.filled_by(masks.size * lanes, fixed)), budget: 0)
