@@ -1,0 +1,81 @@
+// Which strategy is advised, when several earn about as much.
+
+import pacing { Auction, Day, Merchant, Plan, Report, Strategy }
+
+test "on a day of identical auctions, the advice lasts until the last hour" {
+  day = Day.new(List.filled_by(1440, at => Auction {
+    second: 60 * at,
+    price: 200,
+    sale_chance: 0.02,
+  }))
+
+  merchant = Merchant { budget: 50_000, profit_per_item: 60_000 }
+  :run_ads(best) = pacing.advise(day, merchant) else panic("the whole day pays")
+
+  plan = Plan.following_shoppers(day)
+  expect best.hours.map(hour => hour.spent)
+    == List.filled_by(24, hour => if hour is 8 | 20 { 3000 } else { 2000 })
+  expect best.strategy == Strategy { plan, opening_bid: 15_000, highest_bid: 60_000, step: 3000 }
+  expect best.expected_profit == 250_000
+}
+
+const shop = Merchant { budget: 2400, profit_per_item: 50_000 }
+const steady = Strategy { plan: Plan.even(), opening_bid: 24_000, highest_bid: 24_000, step: 0 }
+const climbing = Strategy { ..steady, opening_bid: 0, step: 100 }
+
+fn at(hour: Int, price: Int) -> Auction { Auction { second: hour * 3600, price, sale_chance: 0.1 } }
+
+// The steady strategy buys the earlier auction, and the climbing one buys the evening's.
+fn day_with(earlier: Auction) -> Day { Day.new([earlier, at(20, 2400)]) }
+
+fn advised(day: Day, merchant: Merchant, strategies: [Strategy]) -> Report {
+  :run_ads(best) = pacing.advise_among(day, merchant, strategies) else panic("each auction pays")
+  best
+}
+
+test "of two that earn and spend the same, the one that drifts less wins, at any size" {
+  scale = each(1, 10_000_000)
+  day = Day.new([at(1, 2400 * scale), at(20, 2400 * scale)])
+  merchant = Merchant { budget: 2400 * scale, profit_per_item: 50_000 * scale }
+  both = [steady, climbing].map(small => Strategy {
+    plan: small.plan,
+    opening_bid: small.opening_bid * scale,
+    highest_bid: small.highest_bid * scale,
+    step: small.step * scale,
+  })
+
+  expect pacing.score_all(day, merchant, both).all(score => score.expected_profit == 2600 * scale)
+  expect advised(day, merchant, both).strategy == both[1]
+  expect advised(day, merchant, both.reversed()).strategy == both[1]
+}
+
+test "not even a rupiah of profit is given up for less drift" {
+  day = day_with(at(1, 2399))
+  best = advised(day, shop, each([steady, climbing], [climbing, steady]))
+  expect (best.strategy, best.expected_profit) == (steady, 2601)
+}
+
+test "spending less counts for more than drifting less" {
+  day = day_with(Auction { ..at(1, 2350), sale_chance: 0.099 })
+  best = advised(day, shop, each([steady, climbing], [climbing, steady]))
+  expect (best.strategy, best.expected_profit) == (steady, 2600)
+}
+
+test "being behind plan is drift too, so the winner may spend it all in the morning" {
+  day = day_with(at(9, 2400))
+  expect advised(day, shop, each([steady, climbing], [climbing, steady])).strategy == steady
+}
+
+test "of two that also drift the same, the first wins" {
+  day = day_with(at(3, 2400))
+  both = each([steady, climbing], [climbing, steady])
+  expect advised(day, shop, both).strategy == both[0]
+}
+
+test "with the ads off, the report is of the strategy that drifts least" {
+  var weights: [Size; 24] = [0; 24]
+  weights[20] = 1
+  (day, late) = (Day.new([]), Strategy { ..steady, plan: Plan { weights } })
+  expect pacing.advise_among(day, shop, [steady, late])
+    == :leave_ads_off(pacing.replay(day, shop, late))
+}
