@@ -101,6 +101,14 @@ pub fn advise(day: Day, merchant: Merchant) -> Advice {
     usual.has(best.strategy) and is_best_among(best, day, merchant, usual)
   }
 
+  claim if usual_strategies(day, merchant) returns usual {
+    every tried in usual {
+      if replay(day, merchant, tried) returns other and are_tied(best, other) {
+        best.drift() <= other.drift()
+      }
+    }
+  }
+
   claim best == replay(day, merchant, best.strategy)
   claim is_safe(best, day, merchant)
   claim best.expected_profit >= 0
@@ -119,6 +127,12 @@ pub fn advise_among(day: Day, merchant: Merchant, strategies: [Strategy]) -> Adv
   claim is_best_among(best, day, merchant, strategies)
   claim every tried in strategies {
     if replay(day, merchant, tried) returns other { other.expected_profit <= best.expected_profit }
+  }
+
+  claim every tried in strategies {
+    if replay(day, merchant, tried) returns other and are_tied(best, other) {
+      best.drift() <= other.drift()
+    }
   }
 
   claim if every tried in strategies {
@@ -175,11 +189,17 @@ spec fn report_in(advice: Advice) -> Report {
   best
 }
 
-// No strategy would have earned more, or as much for less. If one ties on both, it isn't earlier.
+spec fn are_tied(a: Report, b: Report) -> Bool {
+  a.expected_profit == b.expected_profit and a.total.spent == b.total.spent
+}
+
+// No strategy would have earned more, or as much for less, or the same with less drift. If one ties
+// on all three, it isn't earlier.
 spec fn is_best_among(best: Report, day: Day, merchant: Merchant, strategies: [Strategy]) -> Bool {
+  drift = Run.of(day, merchant.budget, best.strategy).drift(market.hours_per_day)
   every at, tried in strategies {
     if scores.rank_by_rules(day, merchant, tried) is some(rival) {
-      own = (-best.expected_profit, best.total.spent)
+      own = (-best.expected_profit, best.total.spent, drift)
       own < rival or (own == rival and strategies[..=at].has(best.strategy))
     }
   }

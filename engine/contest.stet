@@ -29,7 +29,7 @@ pub spec fn is_winner(best: Finisher, day: Day, merchant: Merchant, lineup: Line
   best.position < lineup.entries.size
     and is_score_of(best.score, day, merchant, lineup.at(best.position))
     and every at in 0..lineup.entries.size {
-      if rank_by_rules(day, merchant, lineup.at(at)) is some((loss, spent)) {
+      if rank_by_rules(day, merchant, lineup.at(at)) is some((loss, spent, _)) {
         rank_of(best) <= (loss, spent, at)
       }
     }

@@ -4,7 +4,7 @@ part proofs/report
 
 import ./bidding { Decision, decisions }
 import ./market { Auction, Day, Merchant, Rupiah, Sales, hours_per_day, units_per_sale }
-import ./plan { due_in, reviews_per_day, reviews_per_hour }
+import ./plan { due, due_in, reviews_per_day, reviews_per_hour }
 import ./rules {
   Run, Totals, review_splits, start_of, starts_rise, totals_are_fair, totals_at_review, totals_grow,
 }
@@ -70,16 +70,44 @@ pub data Report {
   planned: [Rupiah; hours_per_day],
 }
 
+// Returns how far the strategy strayed from its plan. At the end of each hour, there's a gap
+// between all that it has spent and all that it had planned, and this is their sum, in rupiah.
+pub fn Report.drift(self) -> Int {
+  claim every run: Run {
+    if has_hours_of(self, run) { result == run.drift(hours_per_day) }
+  }
+
+  var ahead = 0, drift = 0
+  for hour, tally in @hours {
+    invariant every run: Run {
+      if has_hours_of(self, run) {
+        review = hour * reviews_per_hour
+        drift == run.drift(hour)
+          and ahead == run.before(review).totals.spent - due(run.strategy.plan, review, run.budget)
+      }
+    }
+
+    ahead += tally.spent - @planned[hour]
+    drift += ahead.abs()
+  }
+
+  drift
+}
+
 // Every figure in the report is the one that the rules give.
 pub spec fn is_report_of(report: Report, run: Run, profit_per_item: Int) -> Bool {
   whole_day = run.before(reviews_per_day).totals
   report.strategy == run.strategy
     and report.total.totals() == whole_day
     and report.expected_profit == whole_day.profit(profit_per_item)
-    and every hour in 0..hours_per_day {
-      is_hour_of(report.hours[hour], run, hour)
-        and report.planned[hour] == due_in(run.strategy.plan, hour, run.budget)
-    }
+    and has_hours_of(report, run)
+}
+
+pub spec fn has_hours_of(report: Report, run: Run) -> Bool {
+  every hour in 0..hours_per_day {
+    is_hour_of(report.hours[hour], run, hour)
+      and report.planned[hour] == due_in(run.strategy.plan, hour, run.budget)
+  }
 }
 
 pub spec fn is_hour_of(tally: Tally, run: Run, hour: Int) -> Bool {

@@ -4,7 +4,7 @@
 part proofs/rules
 
 import ./market { Auction, Day, units_per_sale }
-import ./plan { due, reviews_per_day, seconds_per_review }
+import ./plan { due, reviews_per_day, reviews_per_hour, seconds_per_review }
 import ./strategy { Strategy }
 
 // A Tally whose numbers have no limits.
@@ -134,6 +134,15 @@ pub spec fn Run.before(self, review: Int) -> Standing {
 
 pub spec fn Run.of(day: Day, budget: Int, strategy: Strategy) -> Run {
   Run { auctions: day.auctions, budget, strategy }
+}
+
+// The sum of the gaps between what's spent and what's due, at the end of each of the first hours.
+pub spec fn Run.drift(self, hours: Int) -> Int {
+  decreases hours
+
+  if hours <= 0 { return 0 }
+  review = hours * reviews_per_hour
+  @drift(hours - 1) + (@before(review).totals.spent - due(@strategy.plan, review, @budget)).abs()
 }
 
 // The bid per sale in an auction, which is the one that the last review left.

@@ -1,6 +1,6 @@
 // The little that's needed to rank a strategy, and the plain way to work it out.
 
-import ./market { Day, Merchant, Sales }
+import ./market { Day, Merchant, Sales, hours_per_day }
 import ./plan { reviews_per_day }
 import ./rules { Run }
 import ./report { Report, replay }
@@ -34,12 +34,13 @@ pub spec fn are_scores_of(
     and every at, score in scores { is_score_of(score, day, merchant, strategies[at]) }
 }
 
-// A strategy's loss and then its spending, so the lowest is the best. It's none if the strategy has
-// too many sales for any Score to hold.
-pub spec fn rank_by_rules(day: Day, merchant: Merchant, strategy: Strategy) -> (Int, Int)? {
-  whole_day = Run.of(day, merchant.budget, strategy).before(reviews_per_day).totals
+// A strategy's loss, its spending and then its drift, so the lowest is the best. It's none if the
+// strategy has too many sales for any Score to hold.
+pub spec fn rank_by_rules(day: Day, merchant: Merchant, strategy: Strategy) -> (Int, Int, Int)? {
+  run = Run.of(day, merchant.budget, strategy)
+  whole_day = run.before(reviews_per_day).totals
   if whole_day.sales_units > Int.max_value() { return none }
-  (-whole_day.profit(merchant.profit_per_item), whole_day.spent)
+  (-whole_day.profit(merchant.profit_per_item), whole_day.spent, run.drift(hours_per_day))
 }
 
 // Replays the strategies one at a time.

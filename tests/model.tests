@@ -41,19 +41,37 @@ fn model_score(hours: [Tally], profit_per_item: Int) -> Score {
   Score { spent, expected_sales, expected_profit }
 }
 
+fn model_drift(hours: [Tally], budget: Int, plan: Plan) -> Int {
+  whole_plan = plan.weights.sum(weight => i128(weight))
+  var drift = 0
+  for end in 1..=24 {
+    planned = Int(plan.weights[..end].sum(weight => i128(weight)) * budget / whole_plan)
+    spent = hours[..end].sum(hour => hour.spent)
+    drift += max(planned, spent) - min(planned, spent)
+  }
+
+  drift
+}
+
 fn expect_as_modeled(log: [Auction], merchant: Merchant, strategies: [Strategy]) {
   day = Day.new(copy log)
-  var scores = List<Score>()
+  var scores = List<Score>(), drifts = List<Int>()
   for strategy in strategies {
     hours = model_hours(log, merchant.budget, strategy)
-    expect pacing.replay(day, merchant, strategy).hours == hours
+    drift = model_drift(hours, merchant.budget, strategy.plan)
+    report = pacing.replay(day, merchant, strategy)
+    expect report.hours == hours and report.drift() == drift
+    drifts.push(drift)
     scores.push(model_score(hours, merchant.profit_per_item))
   }
 
   expect pacing.score_all(day, merchant, strategies) == scores
 
-  ranking = List.filled_by(scores.size, at => (-scores[at].expected_profit, scores[at].spent, at))
-  (loss, _, best_at) = ranking.min() else return
+  ranking = List.filled_by(
+    scores.size,
+    at => (-scores[at].expected_profit, scores[at].spent, drifts[at], at),
+  )
+  (loss, _, _, best_at) = ranking.min() else return
   best = pacing.replay(day, merchant, strategies[best_at])
   expect best.expected_profit == -loss
   expect pacing.advise_among(day, merchant, strategies)
@@ -96,6 +114,37 @@ test "busy days at every scale of money are as modeled" (seed: u32) {
   }
 
   merchant = Merchant { budget: rng.between(0, scale), profit_per_item: rng.between(0, scale / 4) }
+  expect_as_modeled(log, merchant, strategies)
+}
+
+// With one price and one chance, strategies tie whenever they win as many auctions. The larger
+// prices put the budget beyond a lane, or only some of the bids.
+test "days with many ties are as modeled, at every scale of money" (seed: u32) {
+  var rng = random.new(seed)
+  prices = [1, 200, 50_000_000, 54_000_000, 10_000_000_000]
+  price = prices[rng.below(prices.size)]
+  log = List.filled_by(rng.below(60), _ => Auction {
+    second: rng.below(86_400),
+    price,
+    sale_chance: 0.1,
+  })
+
+  plans = [Plan.even(), Plan.following_shoppers(Day.new(log)), any_plan(edit rng)]
+  strategies = List.filled_by(rng.between(2, 70), _ => {
+    highest_bid = rng.between(5 * price, 40 * price)
+    Strategy {
+      plan: plans[rng.below(plans.size)],
+      opening_bid: rng.between(0, highest_bid),
+      highest_bid,
+      step: rng.between(0, price),
+    }
+  })
+
+  merchant = Merchant {
+    budget: rng.between(0, 42 * price),
+    profit_per_item: rng.between(0, 60 * price),
+  }
+
   expect_as_modeled(log, merchant, strategies)
 }
 

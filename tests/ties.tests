@@ -16,7 +16,8 @@ test "on a day of identical auctions, the advice lasts until the last hour" {
   expect best.hours.map(hour => hour.spent)
     == List.filled_by(24, hour => if hour is 8 | 20 { 3000 } else { 2000 })
   expect best.strategy == Strategy { plan, opening_bid: 15_000, highest_bid: 60_000, step: 3000 }
-  expect best.expected_profit == 250_000
+  expect (best.expected_profit, best.drift()) == (250_000, 6996)
+  expect drifts(day, merchant, [Strategy { ..best.strategy, step: 60 }]) == [495_008]
 }
 
 const shop = Merchant { budget: 2400, profit_per_item: 50_000 }
@@ -33,6 +34,10 @@ fn advised(day: Day, merchant: Merchant, strategies: [Strategy]) -> Report {
   best
 }
 
+fn drifts(day: Day, merchant: Merchant, strategies: [Strategy]) -> List<Int> {
+  strategies.map(strategy => pacing.replay(day, merchant, strategy).drift())
+}
+
 test "of two that earn and spend the same, the one that drifts less wins, at any size" {
   scale = each(1, 10_000_000)
   day = Day.new([at(1, 2400 * scale), at(20, 2400 * scale)])
@@ -45,6 +50,7 @@ test "of two that earn and spend the same, the one that drifts less wins, at any
   })
 
   expect pacing.score_all(day, merchant, both).all(score => score.expected_profit == 2600 * scale)
+  expect drifts(day, merchant, both) == [25_400 * scale, 21_600 * scale]
   expect advised(day, merchant, both).strategy == both[1]
   expect advised(day, merchant, both.reversed()).strategy == both[1]
 }
@@ -52,22 +58,24 @@ test "of two that earn and spend the same, the one that drifts less wins, at any
 test "not even a rupiah of profit is given up for less drift" {
   day = day_with(at(1, 2399))
   best = advised(day, shop, each([steady, climbing], [climbing, steady]))
-  expect (best.strategy, best.expected_profit) == (steady, 2601)
+  expect (best.strategy, best.expected_profit, best.drift()) == (steady, 2601, 25_379)
 }
 
 test "spending less counts for more than drifting less" {
   day = day_with(Auction { ..at(1, 2350), sale_chance: 0.099 })
   best = advised(day, shop, each([steady, climbing], [climbing, steady]))
-  expect (best.strategy, best.expected_profit) == (steady, 2600)
+  expect (best.strategy, best.expected_profit, best.drift()) == (steady, 2600, 24_350)
 }
 
 test "being behind plan is drift too, so the winner may spend it all in the morning" {
   day = day_with(at(9, 2400))
+  expect drifts(day, shop, [steady, climbing]) == [15_000, 21_600]
   expect advised(day, shop, each([steady, climbing], [climbing, steady])).strategy == steady
 }
 
 test "of two that also drift the same, the first wins" {
   day = day_with(at(3, 2400))
+  expect drifts(day, shop, [steady, climbing]) == [21_600, 21_600]
   both = each([steady, climbing], [climbing, steady])
   expect advised(day, shop, both).strategy == both[0]
 }
@@ -76,6 +84,7 @@ test "with the ads off, the report is of the strategy that drifts least" {
   var weights: [Size; 24] = [0; 24]
   weights[20] = 1
   (day, late) = (Day.new([]), Strategy { ..steady, plan: Plan { weights } })
+  expect drifts(day, shop, [steady, late]) == [30_000, 9600]
   expect pacing.advise_among(day, shop, [steady, late])
     == :leave_ads_off(pacing.replay(day, shop, late))
 }
