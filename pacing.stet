@@ -13,7 +13,7 @@ import ./engine/market
 import ./engine/plan
 import ./engine/report { is_report_of, is_safe, only_one_report, rules_are_safe }
 import ./engine/rules { Run, cost_of_all }
-import ./engine/scores
+import ./engine/scores { Rating }
 import ./engine/strategy
 
 // Each of these is described where it's declared.
@@ -72,7 +72,7 @@ pub fn score_all(day: Day, merchant: Merchant, strategies: [Strategy]) -> List<S
     if replay(day, merchant, strategies[at]) returns plain { score == Score.of(plain) }
   }
 
-  lanes.fast_scores(day, merchant, strategies)
+  lanes.fast_ratings(day, merchant, strategies).map(rating => rating.score)
 }
 
 // Both cases hold the best strategy's report. With the ads off, it shows why that didn't pay.
@@ -103,8 +103,10 @@ pub fn advise(day: Day, merchant: Merchant) -> Advice {
 
   claim if usual_strategies(day, merchant) returns usual {
     every tried in usual {
-      if replay(day, merchant, tried) returns other and are_tied(best, other) {
-        best.drift() <= other.drift()
+      if replay(day, merchant, tried) returns other {
+        if best.drift() returns own and other.drift() returns rival and are_tied(best, other) {
+          own <= rival
+        }
       }
     }
   }
@@ -117,6 +119,7 @@ pub fn advise(day: Day, merchant: Merchant) -> Advice {
 }
 
 // Advises the strategy with the highest expected profit, unless it wouldn't gain even one rupiah.
+// A tie goes to the least spending, then to the least drift, and then to the first in the list.
 pub fn advise_among(day: Day, merchant: Merchant, strategies: [Strategy]) -> Advice {
   spec best = report_in(result)
 
@@ -130,8 +133,10 @@ pub fn advise_among(day: Day, merchant: Merchant, strategies: [Strategy]) -> Adv
   }
 
   claim every tried in strategies {
-    if replay(day, merchant, tried) returns other and are_tied(best, other) {
-      best.drift() <= other.drift()
+    if replay(day, merchant, tried) returns other {
+      if best.drift() returns own and other.drift() returns rival and are_tied(best, other) {
+        own <= rival
+      }
     }
   }
 
@@ -152,7 +157,7 @@ fn advice_from(day: Day, merchant: Merchant, entrants: Lineup) -> Advice {
   claim any at: Size {
     entrants.has_at(at, shown.strategy)
       and contest.is_winner(
-        contest.Finisher { position: at, score: Score.of(shown) },
+        contest.Finisher { position: at, rating: Rating.of(shown) },
         day,
         merchant,
         entrants,
@@ -178,9 +183,11 @@ fn advice_from(day: Day, merchant: Merchant, entrants: Lineup) -> Advice {
     only_one_report(winner, other, run, merchant.profit_per_item)
   }
 
+  rating = Rating.of(winner)
+
   // So only a fault outside the proofs, such as in the processor, could set off this panic.
-  prove Score.of(winner) == best.score
-  if Score.of(winner) != best.score { panic("the lanes disagree with the winner's report") }
+  prove rating == best.rating
+  if rating != best.rating { panic("the lanes disagree with the winner's report") }
   if winner.expected_profit > 0 { :run_ads(winner) } else { :leave_ads_off(winner) }
 }
 

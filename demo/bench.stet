@@ -15,7 +15,7 @@ fn main() -> u8 {
     strategies = pacing.usual_strategies(day, shop)
 
     plain_start = Clock.monotonic()
-    plain = strategies.map(strategy => Score.of(pacing.replay(day, shop, strategy)))
+    plain = strategies.map(strategy => pacing.replay(day, shop, strategy))
     lanes_start = Clock.monotonic()
     fast = pacing.score_all(day, shop, strategies)
     advice_start = Clock.monotonic()
@@ -23,8 +23,8 @@ fn main() -> u8 {
     end = Clock.monotonic()
 
     :run_ads(best) | :leave_ads_off(best) = advice
-    winner = plain.min_by(score => (-score.expected_profit, score.spent))
-    if fast != plain or winner != Score.of(best) {
+    winner = plain.min_by(report => (-report.expected_profit, report.total.spent, report.drift()))
+    if fast != plain.map(Score.of) or winner != best {
       Log.line("the results are wrong for a budget of {shop.budget}")
       return 1
     }

@@ -9,28 +9,28 @@ import masks
 import parallel
 import ./blocks { each_bit }
 import ./lanes {
-  Field, Group, Lane, Targets, bids_are_in_range, fast_scores, fits_in_lanes, group_keeps_up,
+  Field, Group, Lane, Targets, bids_are_in_range, fast_ratings, fits_in_lanes, group_keeps_up,
   groups_of, lanes, targets_of,
 }
 import ./lineup { Lineup }
 import ./market { Day, Merchant, hours_per_day, units_per_sale }
 import ./outlook { Outlook, ceiling_holds }
-import ./scores { Score, find_best, is_score_of, rank_by_rules }
+import ./scores { Rating, find_best, is_rating_of, rank_by_rules }
 
-// A strategy's position in its lineup, and its score.
-pub data Finisher { position: Size, score: Score }
+// A strategy's position in its lineup, and its rating.
+pub data Finisher { position: Size, rating: Rating }
 
 // The groups in a heat share their free lanes, and each heat can have a core.
 const groups_per_heat = 16
 
-// No strategy of the lineup would have earned more, or as much for less, or the same from an
-// earlier position.
+// No strategy of the lineup would have earned more, or as much for less, or the same with less
+// drift, or tied on all three from an earlier position.
 pub spec fn is_winner(best: Finisher, day: Day, merchant: Merchant, lineup: Lineup) -> Bool {
   best.position < lineup.entries.size
-    and is_score_of(best.score, day, merchant, lineup.at(best.position))
+    and is_rating_of(best.rating, day, merchant, lineup.at(best.position))
     and every at in 0..lineup.entries.size {
-      if rank_by_rules(day, merchant, lineup.at(at)) is some((loss, spent, _)) {
-        rank_of(best) <= (loss, spent, at)
+      if rank_by_rules(day, merchant, lineup.at(at)) is some((loss, spent, drift)) {
+        rank_of(best) <= (loss, spent, drift, at)
       }
     }
 }
@@ -40,7 +40,7 @@ pub fn fast_best(day: Day, merchant: Merchant, lineup: Lineup) -> Finisher {
   claim is_winner(result, day, merchant, lineup)
 
   if not fits_in_lanes(lineup, merchant) {
-    return best_of(fast_scores(day, merchant, lineup.strategies()))
+    return best_of(fast_ratings(day, merchant, lineup.strategies()))
   }
 
   targets = parallel.map(lineup.plans, plan => targets_of(plan, merchant.budget))
@@ -64,7 +64,7 @@ pub fn fast_best(day: Day, merchant: Merchant, lineup: Lineup) -> Finisher {
   leader = best_in(favorites, merchant, none) else panic("a lineup has a favorite")
 
   // A lower mark only keeps more strategies running.
-  worth = Int(min(leader.score.expected_profit + merchant.budget, Int.max_value()))
+  worth = Int(min(leader.rating.score.expected_profit + merchant.budget, Int.max_value()))
   race: ProofOnly<Race> = proof_only(Race { field, merchant, worth })
   prove race.is_finisher(leader) and race.leads(leader, favorites) by {
     best_is_ranked(race, favorites, none, leader)
@@ -87,11 +87,11 @@ pub fn fast_best(day: Day, merchant: Merchant, lineup: Lineup) -> Finisher {
   best
 }
 
-fn best_of(scores: [Score]) -> Finisher {
-  require not scores.is_empty()
+fn best_of(ratings: [Rating]) -> Finisher {
+  require not ratings.is_empty()
 
-  position = find_best(scores)
-  Finisher { position, score: scores[position] }
+  position = find_best(ratings)
+  Finisher { position, rating: ratings[position] }
 }
 
 // Moves the strategies that look best into a group of their own. A poor guess only costs time.
@@ -259,11 +259,11 @@ fn best_in(group: Group, merchant: Merchant, so_far: Finisher?) -> Finisher? {
   each_bit(group.running, lane => {
     invariant is_best_of(best, so_far, group, merchant, min(lane, lanes))
 
-    finisher = Finisher { position: group.position[lane], score: group.score(lane, merchant) }
+    finisher = Finisher { position: group.position[lane], rating: group.rating(lane, merchant) }
     if best is not some(other) or finisher.rank() < other.rank() { best = finisher }
   })
 
   best
 }
 
-fn Finisher.rank(self) -> (i128, Int, Size) { (-@score.expected_profit, @score.spent, @position) }
+fn Finisher.rank(self) -> ((i128, Int, Int), Size) { (@rating.rank(), @position) }

@@ -1,7 +1,7 @@
 import ./market { Auction }
 import ./plan { Plan }
 import ./samples { Case, Sample, any_sample }
-import ./scores { plain_scores }
+import ./scores { plain_ratings }
 import ./strategy { Strategy }
 
 fn fixed(bid: Int) -> Strategy {
@@ -10,7 +10,7 @@ fn fixed(bid: Int) -> Strategy {
 
 fn expect_plain_winner(sample: Sample) {
   expect fast_best(sample.day, sample.merchant, Lineup.of(sample.strategies))
-    == best_of(plain_scores(sample.day, sample.merchant, sample.strategies))
+    == best_of(plain_ratings(sample.day, sample.merchant, sample.strategies))
 }
 
 test "the winner is the one that plain replays of them all would give" (seed: u32) {
@@ -42,10 +42,25 @@ test "a tie goes to the first strategy, though the favorites have already set it
   expect fast_best(day, shop, Lineup.of(strategies)).position == 0
 }
 
+test "a tied outsider wins by its drift from any place, in the lanes or beside a bid beyond them" {
+  var weights: [Size; hours_per_day] = [0; hours_per_day]
+  (weights[0], weights[20]) = (1, 8)
+  size = lanes * (groups_per_heat + 1) + 1
+  position = each(1, lanes * groups_per_heat - 1, size - 1)
+
+  // Half of these are dropped after the morning, so the winner may have to change lanes.
+  var strategies = List.filled_by(size, at => fixed(if at % 2 == 0 { 8999 } else { 20_000 }))
+  strategies[0] = fixed(each(8999, 3_000_000_000))
+  strategies[position] = Strategy { ..fixed(1000), plan: Plan { weights } }
+
+  best = fast_best(day, shop, Lineup.of(strategies))
+  expect (best.position, best.rating.drift) == (position, 20 * 1000 + 4 * 8000)
+}
+
 test "strategies that spent it all in the morning are dropped before the evening" {
   lineup = Lineup.of(List.filled(lanes, fixed(8999)) + List.filled(lanes, fixed(20_000)))
   best = fast_best(day, shop, lineup)
-  expect (best.position, best.score.expected_profit) == (0, 19_000)
+  expect (best.position, best.rating.score.expected_profit) == (0, 19_000)
 
   targets = lineup.plans.map(plan => targets_of(plan, shop.budget))
   outlook = Outlook.of(day, shop)

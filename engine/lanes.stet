@@ -16,7 +16,7 @@ import ./reach {
   free_in, highest_is_ignored, losing_bid_of, none_reached, nothing_won, units_of,
 }
 import ./rules { Run, Standing, Totals, period_of, reviewed }
-import ./scores { Score, are_scores_of, plain_scores }
+import ./scores { Rating, Score, are_ratings_of, plain_ratings }
 import ./strategy { Strategy }
 
 // Four AVX2 vectors, which is enough to hide the wait for each lane's budget to be updated.
@@ -25,21 +25,21 @@ pub const lanes = 32
 // The groups in a batch take turns at each hour, while it's in their core's cache.
 const batches = 32
 
-pub fn fast_scores(day: Day, merchant: Merchant, strategies: [Strategy]) -> List<Score> {
-  claim are_scores_of(result, day, merchant, strategies)
+pub fn fast_ratings(day: Day, merchant: Merchant, strategies: [Strategy]) -> List<Rating> {
+  claim are_ratings_of(result, day, merchant, strategies)
 
   batch_size = max(strategies.size.ceil_div(batches), 1).round_up(lanes)
   parts = strategies.chunks(batch_size).list()
-  scored = parallel.map(parts, batch => batch_scores(day, merchant, batch))
-  proof batches_join(scored, parts, day, merchant)
-  scored.flatten()
+  rated = parallel.map(parts, batch => batch_ratings(day, merchant, batch))
+  proof batches_join(rated, parts, day, merchant)
+  rated.flatten()
 }
 
-fn batch_scores(day: Day, merchant: Merchant, strategies: [Strategy]) -> List<Score> {
-  claim are_scores_of(result, day, merchant, strategies)
+fn batch_ratings(day: Day, merchant: Merchant, strategies: [Strategy]) -> List<Rating> {
+  claim are_ratings_of(result, day, merchant, strategies)
 
   lineup = Lineup.of(strategies)
-  if not fits_in_lanes(lineup, merchant) { return plain_scores(day, merchant, strategies) }
+  if not fits_in_lanes(lineup, merchant) { return plain_ratings(day, merchant, strategies) }
 
   targets = lineup.plans.map(plan => targets_of(plan, merchant.budget))
   var groups = groups_of(lineup, merchant.budget)
@@ -65,7 +65,7 @@ fn batch_scores(day: Day, merchant: Merchant, strategies: [Strategy]) -> List<Sc
       and lineup.at(at) == strategy
   }
 
-  List.filled_by(strategies.size, at => groups[at / lanes].score(at % lanes, merchant))
+  List.filled_by(strategies.size, at => groups[at / lanes].rating(at % lanes, merchant))
 }
 
 // Money from Rp 2,147,483,648 up doesn't fit, and gets the plain replay.
@@ -98,6 +98,7 @@ pub data Group {
   bid: Row = [0; lanes],
   left: Row = [0; lanes],
   sales_units: [Int; lanes] = [0; lanes],
+  drift: [Int; lanes] = [0; lanes],  // Over the hours that have ended.
 }
 
 pub fn groups_of(lineup: Lineup, budget: Rupiah) -> List<Group> {
@@ -160,6 +161,7 @@ inline fn Group.move_in(edit self, edit other: Group, from: Size) {
   @bid[to] = other.bid[from]
   @left[to] = other.left[from]
   @sales_units[to] = other.sales_units[from]
+  @drift[to] = other.drift[from]
   proof if can_move { lane_moves(old self, old other, self, other, from, to) }
 }
 
@@ -169,13 +171,28 @@ pub fn Group.run(edit self, day: Day, hour_of_day: Size, targets: [Targets]) {
     if @is_running(k) { @bid[k] <= @highest_bid[k] }
   }
 
-  claim Course.of(day, hour_of_day, targets).is_run(old self, self)
+  claim Course.of(day, hour_of_day, targets).is_completed(old self, self)
 
   hour = day.hours[hour_of_day]
   if hour.ladders.is_empty() {
     @run_quiet(hour, proof_only(hour.auctions_in(day)), hour_of_day, targets)
   } else {
     @run_busy(hour, hour.auctions_in(day), hour_of_day, targets)
+  }
+
+  @add_drift(hour_of_day, targets)
+}
+
+// Adds the gap between each lane and its plan, at the end of an hour.
+inline fn Group.add_drift(edit self, hour: Size, targets: [Targets]) {
+  claim self == Group { ..old self, drift: @drift }
+  claim every k in 0..lanes {
+    @drift[k] == old @drift[k] + gap_after(hour, targets, @plan[k], @left[k])
+  }
+
+  review = (hour + 1) * reviews_per_hour
+  for k in 0..lanes {
+    @drift[k] += (Int(@left[k]) - targets[@plan[k]][review]).abs()
   }
 }
 
@@ -583,8 +600,9 @@ inline fn bid_on(
   }
 }
 
-pub fn Group.score(self, lane: Size, merchant: Merchant) -> Score {
+pub fn Group.rating(self, lane: Size, merchant: Merchant) -> Rating {
   spent = merchant.budget - @left[lane]
   expected_sales = Sales.units(@sales_units[lane])
-  Score { spent, expected_sales, expected_profit: merchant.expected_profit(expected_sales, spent) }
+  expected_profit = merchant.expected_profit(expected_sales, spent)
+  Rating { score: Score { spent, expected_sales, expected_profit }, drift: @drift[lane] }
 }

@@ -4,6 +4,10 @@ fn fixed(bid: Rupiah) -> Strategy {
   Strategy { plan: Plan.even(), opening_bid: bid, highest_bid: bid, step: 0 }
 }
 
+fn fast_scores(day: Day, merchant: Merchant, strategies: [Strategy]) -> List<Score> {
+  fast_ratings(day, merchant, strategies).map(rating => rating.score)
+}
+
 test "each strategy gets its own score, however full the last group is" {
   day = Day.new(List.filled_by(70, at => Auction { second: at, price: 1 + at, sale_chance: 1 }))
   count = each(0, 1, lanes - 1, lanes, lanes + 1, 2 * lanes + 1)
@@ -69,15 +73,15 @@ test "a strategy with no real cap fits in a lane, and climbs all day" {
   expect fast_scores(day, Merchant { budget: 9999, profit_per_item: 0 }, [climber])[0].spent == 297
 }
 
-fn expect_plain_scores(sample: Sample) {
-  expect fast_scores(sample.day, sample.merchant, sample.strategies)
-    == plain_scores(sample.day, sample.merchant, sample.strategies)
+fn expect_plain_ratings(sample: Sample) {
+  expect fast_ratings(sample.day, sample.merchant, sample.strategies)
+    == plain_ratings(sample.day, sample.merchant, sample.strategies)
 }
 
-test "quiet hours and busy ones get the plain replay's scores" (seed: u32) {
-  expect_plain_scores(any_sample(seed, most_strategies: 40))
+test "quiet hours and busy ones get the plain replay's scores and drifts" (seed: u32) {
+  expect_plain_ratings(any_sample(seed, most_strategies: 40))
 }
 
-test "a generated day gets the plain replay's scores" (case: Case) {
-  expect_plain_scores(case.sample())
+test "a generated day gets the plain replay's scores and drifts" (case: Case) {
+  expect_plain_ratings(case.sample())
 }

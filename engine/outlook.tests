@@ -3,13 +3,13 @@ import ./lineup { Lineup }
 import ./market { Auction }
 import ./plan { Plan }
 import ./samples { any_sample }
-import ./scores { plain_scores }
+import ./scores { plain_ratings }
 import ./strategy { Strategy }
 
 test "no strategy is ever said to be unable to reach the worth that it ends with" (seed: u32) {
   sample = any_sample(seed, most_strategies: 12)
   (day, merchant) = (sample.day, sample.merchant)
-  scores = plain_scores(day, merchant, sample.strategies)
+  scores = plain_ratings(day, merchant, sample.strategies).map(rating => rating.score)
   lineup = Lineup.of(sample.strategies)
   targets = lineup.plans.map(plan => targets_of(plan, merchant.budget))
   outlook = Outlook.of(day, merchant)

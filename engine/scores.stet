@@ -24,14 +24,29 @@ pub spec fn is_score_of(score: Score, day: Day, merchant: Merchant, strategy: St
     and score.expected_profit == whole_day.profit(merchant.profit_per_item)
 }
 
-pub spec fn are_scores_of(
-  scores: [Score],
+// A score, and the drift from the plan that settles a tie.
+pub data Rating { score: Score, drift: Int }
+
+pub fn Rating.of(report: Report) -> Rating {
+  Rating { score: Score.of(report), drift: report.drift() }
+}
+
+// The lowest is the best: the most profit, then the least spending, and then the least drift.
+pub fn Rating.rank(self) -> (i128, Int, Int) { (-@score.expected_profit, @score.spent, @drift) }
+
+pub spec fn is_rating_of(rating: Rating, day: Day, merchant: Merchant, strategy: Strategy) -> Bool {
+  is_score_of(rating.score, day, merchant, strategy)
+    and rating.drift == Run.of(day, merchant.budget, strategy).drift(hours_per_day)
+}
+
+pub spec fn are_ratings_of(
+  ratings: [Rating],
   day: Day,
   merchant: Merchant,
   strategies: [Strategy],
 ) -> Bool {
-  scores.size == strategies.size
-    and every at, score in scores { is_score_of(score, day, merchant, strategies[at]) }
+  ratings.size == strategies.size
+    and every at, rating in ratings { is_rating_of(rating, day, merchant, strategies[at]) }
 }
 
 // A strategy's loss, its spending and then its drift, so the lowest is the best. It's none if the
@@ -44,33 +59,29 @@ pub spec fn rank_by_rules(day: Day, merchant: Merchant, strategy: Strategy) -> (
 }
 
 // Replays the strategies one at a time.
-pub fn plain_scores(day: Day, merchant: Merchant, strategies: [Strategy]) -> List<Score> {
-  claim are_scores_of(result, day, merchant, strategies)
+pub fn plain_ratings(day: Day, merchant: Merchant, strategies: [Strategy]) -> List<Rating> {
+  claim are_ratings_of(result, day, merchant, strategies)
 
-  strategies.map(strategy => Score.of(replay(day, merchant, strategy)))
+  strategies.map(strategy => Rating.of(replay(day, merchant, strategy)))
 }
 
-// Finds the highest expected profit. In a tie, the score that risks less money wins, and then the
-// earlier one.
-pub fn find_best(scores: [Score]) -> Size {
-  require not scores.is_empty()
-  claim result < scores.size
-  claim every other in scores { other.expected_profit <= scores[result].expected_profit }
-  claim every at, other in scores {
-    if other.expected_profit == scores[result].expected_profit {
-      (scores[result].spent, result) <= (other.spent, at)
+// Finds the first of the best ratings.
+pub fn find_best(ratings: [Rating]) -> Size {
+  spec winner = ratings[result]
+
+  require not ratings.is_empty()
+  claim result < ratings.size
+  claim every other in ratings { other.score.expected_profit <= winner.score.expected_profit }
+  claim every at, other in ratings {
+    if other.score.expected_profit == winner.score.expected_profit {
+      (winner.score.spent, winner.drift, result) <= (other.score.spent, other.drift, at)
     }
   }
 
   var best: Size = 0
-  for at, score in scores {
-    if score.is_better_than(scores[best]) { best = at }
+  for at, rating in ratings {
+    if rating.rank() < ratings[best].rank() { best = at }
   }
 
   best
-}
-
-fn Score.is_better_than(self, other: Score) -> Bool {
-  if @expected_profit == other.expected_profit { return @spent < other.spent }
-  @expected_profit > other.expected_profit
 }

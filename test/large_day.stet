@@ -33,7 +33,21 @@ fn main() {
     }
   }
 
+  check_identical_auctions()
   check_profit_beyond_64_bits()
+}
+
+// About 200 of the usual strategies tie here, so their drift decides.
+fn check_identical_auctions() {
+  count = 1_000_000
+  day = Day.new(List.filled_by(count, at => Auction {
+    second: at * 86_400 / count,
+    price: 200,
+    sale_chance: 0.02,
+  }))
+
+  best = checked_advice(day, Merchant { budget: 5_000_000, profit_per_item: 60_000 }, stride: 33)
+  if best.hours[23].spent == 0 { panic("the budget ran dry for no gain") }
 }
 
 // With hindsight, one well-chosen bid for the whole day is about as good as any strategy can be.
@@ -94,9 +108,14 @@ fn checked_advice(day: Day, shop: Merchant, stride: Int) -> Report {
     }
   }
 
-  best_at = scores.find_min_by(score => (-score.expected_profit, score.spent))
-    else panic("there are usual strategies")
-  best = pacing.replay(day, shop, strategies[best_at])
+  ranks = scores.map(score => (-score.expected_profit, score.spent))
+  best_rank = ranks.min()
+  var tied = List<Report>()
+  for at, rank in ranks {
+    if rank == best_rank { tied.push(pacing.replay(day, shop, strategies[at])) }
+  }
+
+  best = tied.min_by(report => report.drift()) else panic("there are usual strategies")
   expected: pacing.Advice = if best.expected_profit > 0 {
     :run_ads(best)
   } else {

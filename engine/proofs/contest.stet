@@ -5,9 +5,10 @@ part of contest
 // `worth` is the mark that the leader has set.
 spec data Race { field: Field, merchant: Merchant, worth: Int }
 
-spec fn Race.rank(self, position: Int) -> (Int, Int, Int) {
+spec fn Race.rank(self, position: Int) -> (Int, Int, Int, Int) {
   totals = @field.totals(position)
-  (-totals.profit(@merchant.profit_per_item), totals.spent, position)
+  drift = @field.run(position).drift(hours_per_day)
+  (-totals.profit(@merchant.profit_per_item), totals.spent, drift, position)
 }
 
 // It has a score that reaches the mark.
@@ -139,17 +140,19 @@ proof fn contenders_stay(
   }
 }
 
-spec fn rank_of(finisher: Finisher) -> (Int, Int, Int) {
-  (-finisher.score.expected_profit, finisher.score.spent, finisher.position)
+spec fn rank_of(finisher: Finisher) -> (Int, Int, Int, Int) {
+  Rating { score, drift } = finisher.rating
+  (-score.expected_profit, score.spent, drift, finisher.position)
 }
 
-spec fn lane_rank(group: Group, k: Int, merchant: Merchant) -> (Int, Int, Int) {
+spec fn lane_rank(group: Group, k: Int, merchant: Merchant) -> (Int, Int, Int, Int) {
   require 0 <= k < lanes
 
   spent = merchant.budget - group.left[k]
   (
     spent - (group.sales_units[k] * merchant.profit_per_item).floor_div(units_per_sale),
     spent,
+    group.drift[k],
     group.position[k],
   )
 }
@@ -168,7 +171,7 @@ spec fn is_best_of(
   (so_far == best or any k in 0..count {
     group.is_running(k)
       and rank_of(best) == lane_rank(group, k, merchant)
-      and best.score.expected_sales.units == group.sales_units[k]
+      and best.rating.score.expected_sales.units == group.sales_units[k]
   })
     and (so_far is not some(other) or rank_of(best) <= rank_of(other))
     and every k in 0..count {
@@ -178,7 +181,7 @@ spec fn is_best_of(
 
 spec fn Race.is_finisher(self, finisher: Finisher) -> Bool {
   finisher.position < @field.lineup.entries.size
-    and is_score_of(finisher.score, @field.day, @merchant, @field.lineup.at(finisher.position))
+    and is_rating_of(finisher.rating, @field.day, @merchant, @field.lineup.at(finisher.position))
 }
 
 spec fn Race.leads(self, best: Finisher, group: Group) -> Bool {
@@ -214,7 +217,7 @@ proof fn winner_is_found(
   spec field = race.field
 
   require field.budget == race.merchant.budget,
-    race.worth <= leader.score.expected_profit + field.budget
+    race.worth <= leader.rating.score.expected_profit + field.budget
   require every position in 0..field.lineup.entries.size {
     chosen.has(field.lane(position, 0)) or holds(outsiders, field.lane(position, 0))
   }

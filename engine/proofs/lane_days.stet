@@ -21,6 +21,7 @@ pub spec fn first_lane(entry: Entry, position: Int, budget: Int) -> Lane {
     bid: entry.opening_bid,
     left: budget,
     sales_units: 0,
+    drift: 0,
   }
 }
 
@@ -35,10 +36,12 @@ pub spec fn Field.lane(self, position: Int, hour: Int) -> Lane {
 
   claim result.sales_units == @run(position).before(hour * reviews_per_hour).totals.sales_units
   claim result.left == @budget - @run(position).before(hour * reviews_per_hour).totals.spent
+  claim result.drift == @run(position).drift(hour)
 
+  first = first_lane(@lineup.entry_at(position), position, @budget)
   lane_before(
     @run(position),
-    first_lane(@lineup.entry_at(position), position, @budget),
+    Lane { ..first, drift: @run(position).drift(hour) },
     hour * reviews_per_hour,
   )
 }
@@ -149,7 +152,7 @@ pub proof fn group_keeps_up(
   require 0 <= hour < hours_per_day,
     field.has_targets(targets),
     field.has(before, hour),
-    course.is_run(before, after)
+    course.is_completed(before, after)
 
   claim field.is_after(before, after, hour + 1)
 
@@ -157,28 +160,29 @@ pub proof fn group_keeps_up(
     if before.is_running(k) { after.lane(k) == field.lane(before.position[k], hour + 1) }
   } by {
     position = before.position[k]
+    first = first_lane(field.lineup.entry_at(position), position, field.budget)
     lane_keeps_up(
       course,
       field.run(position),
-      first_lane(field.lineup.entry_at(position), position, field.budget),
+      Lane { ..first, drift: before.drift[k] },
       reviews_per_hour,
     )
   }
 }
 
-proof fn batches_join(scored: [List<Score>], parts: [[Strategy]], day: Day, merchant: Merchant) {
-  require scored.size == parts.size,
-    every at, scores in scored { are_scores_of(scores, day, merchant, parts[at]) }
+proof fn batches_join(rated: [List<Rating>], parts: [[Strategy]], day: Day, merchant: Merchant) {
+  require rated.size == parts.size,
+    every at, ratings in rated { are_ratings_of(ratings, day, merchant, parts[at]) }
   decreases parts.size
-  claim are_scores_of(
-    scored.flat_map(scores => scores),
+  claim are_ratings_of(
+    rated.flat_map(ratings => ratings),
     day,
     merchant,
     parts.flat_map(part => part),
   )
 
   if parts.size > 0 {
-    batches_join(scored[..parts.size - 1], parts[..parts.size - 1], day, merchant)
+    batches_join(rated[..parts.size - 1], parts[..parts.size - 1], day, merchant)
   }
 }
 

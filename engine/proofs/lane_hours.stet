@@ -10,6 +10,7 @@ pub spec data Lane {
   bid: Int,
   left: Int,
   sales_units: Int,
+  drift: Int,
 }
 
 pub spec fn Group.lane(self, k: Int) -> Lane {
@@ -23,6 +24,7 @@ pub spec fn Group.lane(self, k: Int) -> Lane {
     bid: @bid[k],
     left: @left[k],
     sales_units: @sales_units[k],
+    drift: @drift[k],
   }
 }
 
@@ -85,11 +87,29 @@ spec fn Course.after(self, lane: Lane, periods: Int) -> Lane {
   Lane { ..lane, bid, left: last.left - own.spent, sales_units: last.sales_units + own.sales_units }
 }
 
+// A lane after all of the hour's auctions.
+spec fn Course.after_all(self, start: Lane) -> Lane {
+  lane = @after(start, reviews_per_hour)
+  Lane { ..lane, sales_units: lane.sales_units + @hour.summary.free_units }
+}
+
 spec fn Course.is_run(self, before: Group, after: Group) -> Bool {
   after.running == before.running and every k in 0..lanes {
+    if before.is_running(k) { after.lane(k) == @after_all(before.lane(k)) }
+  }
+}
+
+spec fn gap_after(hour: Int, targets: [Targets], plan: Int, left: Int) -> Int {
+  (left - target_at(targets, plan, (hour + 1) * reviews_per_hour)).abs()
+}
+
+// The hour is run, and each lane's drift has the gap at its end.
+spec fn Course.is_completed(self, before: Group, after: Group) -> Bool {
+  after.running == before.running and every k in 0..lanes {
     if before.is_running(k) {
-      lane = @after(before.lane(k), reviews_per_hour)
-      after.lane(k) == Lane { ..lane, sales_units: lane.sales_units + @hour.summary.free_units }
+      lane = @after_all(before.lane(k))
+      gap = gap_after(@hour_of_day, @targets, lane.plan, lane.left)
+      after.lane(k) == Lane { ..lane, drift: lane.drift + gap }
     }
   }
 }
