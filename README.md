@@ -51,6 +51,7 @@ With it, the same budget lasts past 22:00, and is expected to earn four times as
 | `usual_strategies(day, merchant)` | 512 or more strategies, none of which bids more than an auction is worth |
 | `score_all(day, merchant, strategies)` | Each strategy's spending, expected sales and expected profit |
 | `replay(day, merchant, strategy)` | One strategy's `Report`, with a `Tally` and a planned amount for each hour |
+| `report.drift()` | How far a `Report`'s spending strayed from its plan, in rupiah |
 | `decisions(day, merchant, strategy)` | Its bid and the outcome in each of `day.auctions` |
 
 ## How a strategy bids
@@ -76,9 +77,28 @@ A missed auction gets the first of these reasons that applies:
 A bid is low after spending ran ahead of plan, but also while it's still climbing from a low
 `opening_bid`. So compare an hour's spending with its plan before blaming `held_back` on the budget.
 
+## Which strategy is best
+
 Expected profit is the won auctions' chances times the profit per item, less the spending, rounded
-down to a rupiah. The best strategy has the most of it. It's the best for the day in the log, with
-rivals who don't react, so expect less from another day.
+down to a rupiah.
+
+A strategy's **drift** says how far it strayed from its own plan. At the end of each of the 24 hours,
+take the gap between all that it has spent so far and all that it had planned so far, by its report's
+hourly figures. Being behind counts the same as being ahead. The drift is the sum of those gaps.
+
+The best strategy is the one with:
+
+1. the highest expected profit;
+2. then the least spending;
+3. then the least drift;
+4. then the earliest place in the list.
+
+If it only breaks even or loses money, the ads stay off, and the advice holds its report to show why.
+It's the best for the day in the log, with rivals who don't react, so expect less from another day.
+
+No profit is given up for less drift, not even a rupiah. And the least drift doesn't always leave
+money for the evening. On an even plan for Rp 2,400, spending it all at 09:00 drifts 15,000, and
+spending it all at 20:00 drifts 21,600. If they earn the same, the morning is advised.
 
 The usual strategies have 16 highest bids, from the profit per item down to a hundredth of it, with
 32 strategies for each. If even the lowest of those could spend the whole budget, lower ones are
@@ -102,6 +122,10 @@ of time order, and its peak memory is 48 MB.
 
     stet build demo/nightly.stet -o tmp/nightly && tmp/nightly
 
+Ties need no extra replays, since each lane adds up its own drift. On a day of a million identical
+auctions, where up to about 300 usual strategies tie, `advise` takes under 4 ms. If they're all in
+one second, it takes up to 25 ms. With a budget beyond a lane (see below), it takes about a second.
+
 A small day and the usual strategies only use one core, so run many shops with `parallel.map`.
 `replay` and `decisions` are the plain replay, which takes about 14 ms for a million auctions.
 demo/bench.stet compares it with the lanes.
@@ -118,15 +142,16 @@ core. Advice on a million auctions then takes a second or two.
 
 ## What's proved
 
-engine/rules.stet states the rules under "How a strategy bids", with the amounts due in
-engine/plan.stet. The plain replay, the lanes and the advice's report are each proved to follow them,
-for every day, merchant and strategy. The longer proofs are in engine/proofs/.
+engine/rules.stet states the rules under "How a strategy bids", and the drift, with the amounts due
+in engine/plan.stet. The plain replay, the lanes and the advice's report are each proved to follow
+them, for every day, merchant and strategy. The longer proofs are in engine/proofs/.
 
 Of the advice, from `advise` or `advise_among`:
 
 - Its report is exactly the plain replay of one of the strategies that were tried.
-- None of those would have earned more, or as much for less, and a tie goes to the earliest. This
-  covers the strategies that are dropped early, and the rounding of the floats that drop them.
+- None of those would have earned more, or as much for less. Of those that earn and spend the same,
+  none drifts less, and a tie on all three goes to the earliest. This covers budgets and bids of
+  every size, the strategies that are dropped early, and the rounding of the floats that drop them.
 - It's to run the ads if that report expects a profit of at least Rp 1, and otherwise to leave them
   off. So they stay off if every strategy loses money.
 
@@ -136,7 +161,8 @@ Of every report, from `replay` or in the advice:
 - The hours add up to the day in every column, and each auction is counted once: as won, or as
   missed for one reason.
 - Its spending is what its `decisions` cost.
-- Each hour's figures, the planned amounts and the expected profit are those that the rules give.
+- Each hour's figures, the planned amounts, the drift and the expected profit are those that the
+  rules give.
 
 Of `decisions`:
 
@@ -162,8 +188,8 @@ Of the rest:
 
 - They're about calls that return. That a valid call doesn't panic, or run forever, is only tested.
   A comparison with the plain replay also supposes that it returns.
-- They take the compiler, the standard library and the processor on trust. The winner's score and its
-  report are still compared whenever advice is given, and a difference panics.
+- They take the compiler, the standard library and the processor on trust. The winner's score and drift
+  are still compared with its report whenever advice is given, and a difference panics.
 
 ## What's only tested
 
