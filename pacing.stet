@@ -180,6 +180,7 @@ fn advice_from(day: Day, merchant: Merchant, entrants: Lineup) -> Advice {
   prove every other: Report {
     if is_report_of(other, run, merchant.profit_per_item) { winner == other }
   } by {
+    // The rules fix every figure of a report.
     only_one_report(winner, other, run, merchant.profit_per_item)
   }
 

@@ -75,6 +75,7 @@ pub fn fast_best(day: Day, merchant: Merchant, lineup: Lineup) -> Finisher {
 
   var best = leader
   for number, group in groups {
+    // The best so far leads every group that has been looked at.
     invariant every done in 0..number { race.leads(best, groups[done]) }
 
     spec before = best

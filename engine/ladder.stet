@@ -78,7 +78,6 @@ pub fn Ladder.of(auctions: [Auction], losing_bids: [Amount]) -> Ladder {
     invariant are_cheapest_so_far(bargains, ranked, rung)
 
     (losing_bid, auction) = (i32(key / positions), auctions[key % positions])
-    prove auction == ranked[rung] and losing_bid == losing_bid_of(auction)
     rungs[rung] = losing_bid
     dearest = max(dearest, auction.price)
     if auction.price < cheapest {

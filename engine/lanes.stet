@@ -245,12 +245,9 @@ simd fn Group.run_quiet(
       gained,
     }
 
-    prove every k in 0..lanes {
-      if @is_running(k) { bid[k] == course.after(@lane(k), period + 1).bid }
-    }
-
     prove sale.is_screened_by(top_bid)
     for block in hour.period_starts[period]..end by block_size {
+      // Each lane has bought what it would of the period's earlier blocks.
       invariant sale.is_at(min(block, end), left, gained)
 
       lots = hour.lots[block..block + block_size]

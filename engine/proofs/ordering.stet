@@ -148,8 +148,6 @@ proof fn piece_follows(pieces: [Piece], number: Int, period: Int) {
   claim every at in earlier.size..so_far.size {
     period_of(own[at]) == period and piece.has_at(piece.starts[period] + at - earlier.size, own[at])
   }
-
-  prove identical(pieces, pieces[..number + 1] + pieces[number + 1..])
 }
 
 // What's sorted has the log's auctions from the first `count` periods, and no others.

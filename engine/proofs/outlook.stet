@@ -513,7 +513,6 @@ proof fn caps_grow(
 
   claim are_caps(levels + [level], hour, auctions, profit, high)
 
-  prove identical((levels + [level])[..levels.size], levels)
   prove every purchase: Purchase {
     if purchase.is_from(auctions) {
       is_capped(purchase, levels + [level], hour, auctions, profit, high)
@@ -521,7 +520,6 @@ proof fn caps_grow(
   } by {
     gains_at_most(purchase, auctions, below, low, max(low, 1))
     surplus_rounds(gain_on(below, max(low, 1)), low, profit, purchase)
-    prove purchase.is_capped_by_money(level.surplus_below[hour], level.takings_per_rupiah, profit)
     if none_between(auctions, high, min(purchase.highest_bid, profit)) {
       top = max(Int(high), profit)
       gains_at_most(purchase, auctions, up_to, high, top)
@@ -536,7 +534,6 @@ proof fn caps_grow(
         profit,
         purchase,
       )
-      prove purchase.is_capped_by_bid(level.profit_up_to[hour], profit)
     }
   }
 }
