@@ -7,17 +7,28 @@ None.
 1. I never spend more than my budget, by even one rupiah.
 2. An auction that I win never costs me more than I bid.
 3. The spending that I'm shown for a strategy is exactly what a plain replay of it gives.
-4. If every strategy is expected to lose money, I'm told to leave the ads off.
-5. No strategy that was tried would have earned me more than the one that I'm advised to run.
+4. If every strategy is expected to lose money, I'm told to leave the ads off. Over several days,
+   that goes by each strategy's total.
+5. No strategy that was tried would have earned me more, over my day or my days, than the one that
+   I'm advised to run.
 6. My hours add up to my day, and each auction is counted once: as won, or as missed for one reason.
 7. My bid only goes up when I'm behind plan, and only goes down when I'm ahead of it.
 8. Of the strategies that earn me the most for the least spending, I'm advised one that keeps closest
    to its plan.
+9. Before my evening starts, I never spend even one rupiah of my reserve.
+10. Before my evening starts, none of my reserve is due, so my bid isn't pushed up after it.
+11. Each day that I'm shown is exactly a plain replay of that day, within my budget.
 
 ## Other rules
 - Auctions in the same second are held in the log's order, after any review in that second.
 - The amount due at a review is rounded down, and rises evenly through each hour. Spending exactly
   that amount leaves the bid where it is.
+- Whether a reserve changes the amounts due goes by the rounded amount that's due when the evening
+  starts. So a plan that's over by a fraction of a rupiah stays as it is.
 - An auction whose price is 0 is always won, even with no budget left.
 - A `Day` has hidden fields, so a pattern for one is written `Day { auctions, .. }`.
-- An empty list of strategies is the caller's mistake in `advise_among`, which panics.
+- A reserve or an evening that's out of range is refused when the `Merchant` is made, by a panic, as
+  a budget that's out of range is. That includes a copy whose budget is lowered below its reserve.
+- An empty list of strategies or of days is the caller's mistake, and the call panics. Listing the
+  usual strategies for no days does too.
+- A day that's given twice counts twice.
