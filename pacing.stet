@@ -21,6 +21,7 @@ pub type Rupiah = market.Rupiah
 pub type Sales = market.Sales
 pub type Chance = market.Chance
 pub type SecondOfDay = market.SecondOfDay
+pub type EveningHour = market.EveningHour
 pub type Auction = market.Auction
 pub type Merchant = market.Merchant
 pub type Day = market.Day
@@ -36,7 +37,7 @@ pub type Score = scores.Score
 
 // Replays one strategy, and returns its bid and the outcome in each of `day.auctions`.
 pub fn decisions(day: Day, merchant: Merchant, strategy: Strategy) -> List<Decision> {
-  spec run = Run.of(day, merchant.budget, strategy)
+  spec run = Run.of(day, merchant, strategy)
 
   claim result.size == day.auctions.size
   claim every at, decision in result { bidding.follows(decision, run, at) }
@@ -52,12 +53,12 @@ pub fn decisions(day: Day, merchant: Merchant, strategy: Strategy) -> List<Decis
     }
   }
 
-  bidding.decisions(day, merchant.budget, strategy)
+  bidding.decisions(day, merchant, strategy)
 }
 
 // Replays one strategy, and returns its hourly spending and the reasons that it missed auctions.
 pub fn replay(day: Day, merchant: Merchant, strategy: Strategy) -> Report {
-  claim is_report_of(result, Run.of(day, merchant.budget, strategy), merchant.profit_per_item)
+  claim is_report_of(result, Run.of(day, merchant, strategy), merchant.profit_per_item)
   claim result.strategy == strategy and is_safe(result, day, merchant)
   claim result.total.spent == decisions(day, merchant, strategy).sum(decision => decision.cost())
 
@@ -164,7 +165,7 @@ fn advice_from(day: Day, merchant: Merchant, entrants: Lineup) -> Advice {
       )
   }
 
-  claim is_report_of(shown, Run.of(day, merchant.budget, shown.strategy), merchant.profit_per_item)
+  claim is_report_of(shown, Run.of(day, merchant, shown.strategy), merchant.profit_per_item)
   claim is_safe(shown, day, merchant)
   claim if shown.strategy.highest_bid <= merchant.profit_per_item { shown.expected_profit >= 0 }
   claim if replay(day, merchant, shown.strategy) returns plain { shown == plain }
@@ -173,7 +174,7 @@ fn advice_from(day: Day, merchant: Merchant, entrants: Lineup) -> Advice {
 
   // The lanes only choose the winner. The figures that the merchant sees are worked out again.
   winner = fast_report.fast_replay(day, merchant, entrants.strategy(best.position))
-  spec run = Run.of(day, merchant.budget, winner.strategy)
+  spec run = Run.of(day, merchant, winner.strategy)
   proof rules_are_safe(winner, day, merchant)
 
   // The plain replay follows the same rules, so its report is this one.
@@ -204,7 +205,7 @@ spec fn are_tied(a: Report, b: Report) -> Bool {
 // No strategy would have earned more, or as much for less, or the same with less drift. If one ties
 // on all three, it isn't earlier.
 spec fn is_best_among(best: Report, day: Day, merchant: Merchant, strategies: [Strategy]) -> Bool {
-  drift = Run.of(day, merchant.budget, best.strategy).drift(market.hours_per_day)
+  drift = Run.of(day, merchant, best.strategy).drift(market.hours_per_day)
   every at, tried in strategies {
     if scores.rank_by_rules(day, merchant, tried) is some(rival) {
       own = (-best.expected_profit, best.total.spent, drift)

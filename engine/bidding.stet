@@ -1,6 +1,6 @@
 // The plain replay: one strategy bids its way through a day, an auction at a time.
 
-import ./market { Auction, Day, Rupiah, units_per_sale }
+import ./market { Auction, Day, Merchant, Rupiah, units_per_sale }
 import ./plan { Review, due, seconds_per_review }
 import ./rules { Run, Totals, in_order, outcome_of, review_splits, start_of, totals_at_review }
 import ./strategy { Strategy, bid_for }
@@ -24,12 +24,12 @@ pub fn Decision.cost(self) -> Rupiah {
 }
 
 // Returns a decision for each of the day's auctions, in the same order.
-pub fn decisions(day: Day, budget: Rupiah, strategy: Strategy) -> List<Decision> {
-  spec run = Run.of(day, budget, strategy)
+pub fn decisions(day: Day, merchant: Merchant, strategy: Strategy) -> List<Decision> {
+  spec run = Run.of(day, merchant, strategy)
 
   claim every at, decision in result { follows(decision, run, at) }
   claim result.size == day.auctions.size
-  claim result.sum(decision => decision.cost()) <= budget
+  claim result.sum(decision => decision.cost()) <= merchant.budget
   claim every at, decision in result { is_fair(decision, day.auctions[at]) }
   claim every at, decision in result { is_within(decision, day.auctions[at], strategy.highest_bid) }
 
@@ -39,7 +39,7 @@ pub fn decisions(day: Day, budget: Rupiah, strategy: Strategy) -> List<Decision>
     invariant decided.size == at and every i, decision in decided { follows(decision, run, i) }
     invariant spent == run.up_to(at).spent
       and spent == decided.sum(decision => decision.cost())
-      and spent <= budget
+      and spent <= merchant.budget
     invariant bid_per_sale == run.before(review).bid
     invariant review
       == if at == 0 { 0 } else { day.auctions[at - 1].second / seconds_per_review + 1 }
@@ -52,11 +52,11 @@ pub fn decisions(day: Day, budget: Rupiah, strategy: Strategy) -> List<Decision>
       prove start_of(day.auctions, review) == at by { review_splits(day.auctions, review) }
       proof totals_at_review(run, review)
       bid_per_sale =
-        strategy.reviewed_bid(bid_per_sale, spent, strategy.plan.due_by(review, budget))
+        strategy.reviewed_bid(bid_per_sale, spent, strategy.plan.due_for(review, merchant))
       review += 1
     }
 
-    decision = decide(auction, bid_per_sale, strategy.highest_bid, left: budget - spent)
+    decision = decide(auction, bid_per_sale, strategy.highest_bid, left: merchant.budget - spent)
     spent += decision.cost()
     decided.push(decision)
   }
@@ -67,7 +67,7 @@ pub fn decisions(day: Day, budget: Rupiah, strategy: Strategy) -> List<Decision>
 // The bid and the outcome are those that the rules give for this auction of the day.
 pub spec fn follows(decision: Decision, run: Run, at: Int) -> Bool {
   auction = run.auctions.get(at) else return false
-  (bid, left) = (run.bid_in(auction), run.budget - run.up_to(at).spent)
+  (bid, left) = (run.bid_in(auction), run.merchant.budget - run.up_to(at).spent)
   decision.bid == min(bid * auction.sale_chance.units / units_per_sale, left)
     and decision.totals(auction) == outcome_of(auction, bid, run.strategy.highest_bid, left)
 }
@@ -77,7 +77,7 @@ pub spec fn follows(decision: Decision, run: Run, at: Int) -> Bool {
 pub spec fn keeps_to_plan(decided: [Decision], run: Run, review: Int) -> Bool {
   spent =
     decided[..min(start_of(run.auctions, review), decided.size)].sum(decision => decision.cost())
-  planned = due(run.strategy.plan, review, run.budget)
+  planned = due(run.strategy.plan, review, run.merchant)
   (before, after) = (run.before(review).bid, run.before(review + 1).bid)
   (after <= before or spent < planned) and (after >= before or spent > planned)
 }

@@ -43,10 +43,10 @@ pub fn fast_best(day: Day, merchant: Merchant, lineup: Lineup) -> Finisher {
     return best_of(fast_ratings(day, merchant, lineup.strategies()))
   }
 
-  targets = parallel.map(lineup.plans, plan => targets_of(plan, merchant.budget))
+  targets = parallel.map(lineup.plans, plan => targets_of(plan, merchant))
   outlook = Outlook.of(day, merchant)
   var groups = groups_of(lineup, merchant.budget)
-  spec field = Field { day, budget: merchant.budget, lineup }
+  spec field = Field { day, merchant, lineup }
   proof all_line_up(field, groups)
 
   var favorites = take_favorites(edit groups, outlook.going_rate)
@@ -65,7 +65,7 @@ pub fn fast_best(day: Day, merchant: Merchant, lineup: Lineup) -> Finisher {
 
   // A lower mark only keeps more strategies running.
   worth = Int(min(leader.rating.score.expected_profit + merchant.budget, Int.max_value()))
-  race: ProofOnly<Race> = proof_only(Race { field, merchant, worth })
+  race: ProofOnly<Race> = proof_only(Race { field, worth })
   prove race.is_finisher(leader) and race.leads(leader, favorites) by {
     best_is_ranked(race, favorites, none, leader)
   }

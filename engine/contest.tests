@@ -62,11 +62,10 @@ test "strategies that spent it all in the morning are dropped before the evening
   best = fast_best(day, shop, lineup)
   expect (best.position, best.rating.score.expected_profit) == (0, 19_000)
 
-  targets = lineup.plans.map(plan => targets_of(plan, shop.budget))
+  targets = lineup.plans.map(plan => targets_of(plan, shop))
   outlook = Outlook.of(day, shop)
   worth = shop.budget + 19_000
-  race: ProofOnly<Race> =
-    proof_only(Race { field: Field { day, budget: shop.budget, lineup }, merchant: shop, worth })
+  race: ProofOnly<Race> = proof_only(Race { field: Field { day, merchant: shop, lineup }, worth })
 
   var groups = groups_of(lineup, shop.budget)
   for hour in 0..20 {

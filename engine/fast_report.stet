@@ -18,7 +18,7 @@ import ./rules { Run, Totals }
 import ./strategy { Strategy }
 
 pub fn fast_replay(day: Day, merchant: Merchant, strategy: Strategy) -> Report {
-  spec run = Run.of(day, merchant.budget, strategy)
+  spec run = Run.of(day, merchant, strategy)
 
   claim is_report_of(result, run, merchant.profit_per_item)
   claim result.total.spent <= merchant.budget
@@ -27,7 +27,7 @@ pub fn fast_replay(day: Day, merchant: Merchant, strategy: Strategy) -> Report {
     return replay(day, merchant, strategy)
   }
 
-  due = strategy.plan.schedule(merchant.budget)
+  due = strategy.plan.schedule_for(merchant)
   var bidder = Bidder {
     bid: i32(strategy.opening_bid),
     highest_bid: i32(strategy.highest_bid),
@@ -39,8 +39,7 @@ pub fn fast_replay(day: Day, merchant: Merchant, strategy: Strategy) -> Report {
   for number, hour in day.hours {
     invariant whole_day.totals() == run.before(number * reviews_per_hour).totals
     invariant every done in 0..number {
-      is_hour_of(hours[done], run, done)
-        and planned[done] == due_in(strategy.plan, done, merchant.budget)
+      is_hour_of(hours[done], run, done) and planned[done] == due_in(strategy.plan, done, merchant)
     }
 
     own_due = due[number * reviews_per_hour..=(number + 1) * reviews_per_hour]
@@ -81,9 +80,9 @@ simd fn Bidder.run(
   proved require number >= 0
     and hour.is_part_of(run.auctions, number)
     and auctions == run.auctions[hour.start..hour.start + hour.size()]
-  proved require strategy == run.strategy and budget == run.budget and @is_at(run, first)
+  proved require strategy == run.strategy and budget == run.merchant.budget and @is_at(run, first)
   proved require every period, amount in due {
-    amount == plan.due(strategy.plan, first + period, budget)
+    amount == plan.due(strategy.plan, first + period, run.merchant)
   }
 
   claim @is_at(run, first + reviews_per_hour) and is_hour_of(result, run, number)

@@ -41,9 +41,9 @@ fn batch_ratings(day: Day, merchant: Merchant, strategies: [Strategy]) -> List<R
   lineup = Lineup.of(strategies)
   if not fits_in_lanes(lineup, merchant) { return plain_ratings(day, merchant, strategies) }
 
-  targets = lineup.plans.map(plan => targets_of(plan, merchant.budget))
+  targets = lineup.plans.map(plan => targets_of(plan, merchant))
   var groups = groups_of(lineup, merchant.budget)
-  spec field = Field { day, budget: merchant.budget, lineup }
+  spec field = Field { day, merchant, lineup }
   spec start = groups
   for hour in 0..hours_per_day {
     invariant groups.size == start.size
@@ -77,11 +77,14 @@ pub fn fits_in_lanes(lineup: Lineup, merchant: Merchant) -> Bool {
 // How much of the budget a plan means to have left at each review.
 pub type Targets = [Amount; reviews_per_day + 1]
 
-pub fn targets_of(plan: Plan, budget: Rupiah) -> Targets {
-  claim are_targets(result, plan, budget)
+pub fn targets_of(plan: Plan, merchant: Merchant) -> Targets {
+  claim are_targets(result, plan, merchant)
 
   var targets: Targets = [0; reviews_per_day + 1]
-  for review, amount in plan.schedule(budget) { targets[review] = i32(budget - amount) }
+  for review, amount in plan.schedule_for(merchant) {
+    targets[review] = i32(merchant.budget - amount)
+  }
+
   targets
 }
 

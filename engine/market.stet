@@ -28,7 +28,15 @@ pub Auction is csv.Csv
 
 pub fn Auction.hour(self) -> Int { @second / seconds_per_hour }
 
-pub data Merchant { budget: Rupiah, profit_per_item: Rupiah }
+// Both the evening and the daytime before it have at least an hour.
+pub type EveningHour = Int where 1 <= it < hours_per_day
+
+pub data Merchant {
+  budget: Rupiah,
+  profit_per_item: Rupiah,
+  reserve: Rupiah = 0,             // The part of the budget that's kept for the evening.
+  evening_hour: EveningHour = 18,  // When the evening starts.
+} where reserve <= budget
 
 // Returns the profit on the sales, less what the ads cost. It's rounded down to a whole rupiah, so
 // the smallest loss still shows as one.

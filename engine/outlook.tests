@@ -11,7 +11,7 @@ test "no strategy is ever said to be unable to reach the worth that it ends with
   (day, merchant) = (sample.day, sample.merchant)
   scores = plain_ratings(day, merchant, sample.strategies).map(rating => rating.score)
   lineup = Lineup.of(sample.strategies)
-  targets = lineup.plans.map(plan => targets_of(plan, merchant.budget))
+  targets = lineup.plans.map(plan => targets_of(plan, merchant))
   outlook = Outlook.of(day, merchant)
 
   var group = groups_of(lineup, merchant.budget)[0]

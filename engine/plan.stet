@@ -1,6 +1,6 @@
 // How a merchant means to spread the budget over the day.
 
-import ./market { Auction, Day, Rupiah, hours_per_day, seconds_per_hour }
+import ./market { Auction, Day, Merchant, Rupiah, hours_per_day, seconds_per_hour }
 import ./rules { review_splits, start_of }
 
 // Spending is compared with the plan every five minutes, starting at midnight.
@@ -14,8 +14,10 @@ pub type Review = Int where 0 <= it <= reviews_per_day
 // Each hour gets a share of the budget in proportion to its weight, and spreads it evenly.
 pub data Plan { weights: [Size; hours_per_day] } where weights.any(weight => weight > 0)
 
+const even_weights: [Size; hours_per_day] = [1; hours_per_day]
+
 // Plans the same spending in every hour.
-pub fn Plan.even() -> Plan { Plan { weights: [1; hours_per_day] } }
+pub fn Plan.even() -> Plan { Plan { weights: even_weights } }
 
 // Plans to spend as the day's likely sales arrive, or evenly if it has no chance of any.
 pub fn Plan.following_shoppers(day: Day) -> Plan {
@@ -58,79 +60,161 @@ proof fn hour_has_its_shoppers(day: Day, hour: Int) {
   prove all[from..to].filter(auction => auction.second / seconds_per_hour == hour) == all[from..to]
 }
 
-// The weight of the periods before a review. Each period has its hour's weight.
-spec fn Plan.weight_before(self, review: Int) -> Int {
-  hour = (review / reviews_per_hour).clamp(0, hours_per_day - 1)
-  @weights[..hour].sum() * reviews_per_hour + @weights[hour] * (review - hour * reviews_per_hour)
+// The weight of the first periods of some hours. Each period has its hour's weight.
+spec fn weight_of(weights: [Size], periods: Int) -> Int {
+  hour = (periods / reviews_per_hour).clamp(0, weights.size)
+  weights[..hour].sum() * reviews_per_hour
+    + (weights.get(hour) else 0) * (periods - hour * reviews_per_hour)
 }
 
-// What's due by a review is that weight's share of the budget, rounded down.
-pub spec fn due(plan: Plan, review: Int, budget: Int) -> Int {
+// That weight's share of an amount, rounded down.
+spec fn share(weights: [Size], periods: Int, amount: Int) -> Int {
   opaque
 
-  plan.weight_before(review) * budget / max(plan.weights.sum() * reviews_per_hour, 1)
+  weight_of(weights, periods) * amount / max(weights.sum() * reviews_per_hour, 1)
 }
 
-pub spec fn due_in(plan: Plan, hour: Int, budget: Int) -> Int {
-  due(plan, (hour + 1) * reviews_per_hour, budget) - due(plan, hour * reviews_per_hour, budget)
+// What's due by a review is its share of the budget. But if some of the reserve would then be due
+// when the evening starts, the daytime shares the rest of the budget, and the evening the reserve.
+pub spec fn due(plan: Plan, review: Int, merchant: Merchant) -> Int {
+  opaque
+
+  Merchant { budget, reserve, evening_hour, .. } = merchant
+  evening = evening_hour * reviews_per_hour
+  if share(plan.weights, evening, budget) <= budget - reserve {
+    share(plan.weights, review, budget)
+  } else if review <= evening {
+    share(plan.weights[..evening_hour], review, budget - reserve)
+  } else if plan.weights[evening_hour..].any(weight => weight > 0) {
+    budget - reserve + share(plan.weights[evening_hour..], review - evening, reserve)
+  } else {
+    budget - reserve + share(even_weights[evening_hour..], review - evening, reserve)
+  }
 }
 
-// Returns how much of the budget should be spent by a review, rounded down.
+pub spec fn due_in(plan: Plan, hour: Int, merchant: Merchant) -> Int {
+  due(plan, (hour + 1) * reviews_per_hour, merchant) - due(plan, hour * reviews_per_hour, merchant)
+}
+
+// Returns how much of a budget with no reserve should be spent by a review, rounded down.
 pub fn Plan.due_by(self, review: Review, budget: Rupiah) -> Rupiah {
-  claim result == due(self, review, budget)
+  claim result == share(@weights, review, budget)
   claim result <= budget
   claim if review == 0 { result == 0 }
   claim if review == reviews_per_day { result == budget }
 
-  var so_far: i128 = 0, whole: i128 = 0
-  for hour, weight in @weights {
-    invariant whole == @weights[..hour].sum() * reviews_per_hour
-    invariant so_far
-      == if hour * reviews_per_hour <= review { whole } else { @weight_before(review) }
+  share_after(@weights, review, budget)
+}
 
-    elapsed = (review - hour * reviews_per_hour).clamp(0, reviews_per_hour)
+// Returns how much the merchant should have spent by a review, rounded down.
+pub fn Plan.due_for(self, review: Review, merchant: Merchant) -> Rupiah {
+  claim result == due(self, review, merchant)
+  claim result <= merchant.budget
+  claim if review == 0 { result == 0 }
+  claim if review == reviews_per_day { result == merchant.budget }
+
+  Merchant { budget, reserve, evening_hour, .. } = merchant
+  if not @digs_into_reserve(merchant) { return @due_by(review, budget) }
+
+  evening = evening_hour * reviews_per_hour
+  if review <= evening {
+    return share_after(@weights[..evening_hour], review, budget - reserve)
+  }
+
+  budget - reserve + share_after(@weights_from(evening_hour), review - evening, reserve)
+}
+
+// Left as it is, the plan would have some of the reserve due when the evening starts.
+fn Plan.digs_into_reserve(self, merchant: Merchant) -> Bool {
+  Merchant { budget, reserve, evening_hour, .. } = merchant
+  reserve > 0 and @due_by(evening_hour * reviews_per_hour, budget) > budget - reserve
+}
+
+// Returns the weights of the rest of the day, or even ones if those are all 0.
+fn Plan.weights_from(self, hour: Size) -> [Size] {
+  if @weights[hour..].any(weight => weight > 0) { @weights[hour..] } else { even_weights[hour..] }
+}
+
+// Returns the part of an amount that falls to the first periods of some hours, rounded down.
+inline fn share_after(weights: [Size], periods: Size, amount: Rupiah) -> Rupiah {
+  require periods <= weights.size * reviews_per_hour
+  claim result == share(weights, periods, amount)
+
+  var so_far: i128 = 0, whole: i128 = 0
+  for hour, weight in weights {
+    invariant whole == weights[..hour].sum() * reviews_per_hour
+    invariant so_far
+      == if hour * reviews_per_hour <= periods { whole } else { weight_of(weights, periods) }
+
+    elapsed = (periods - hour * reviews_per_hour).clamp(0, reviews_per_hour)
     so_far += weight * elapsed
     whole += weight * reviews_per_hour
   }
 
-  Int(so_far * budget / whole)
+  Int(so_far * amount / whole)
 }
 
 // What's due by each review.
 pub type Schedule = [Rupiah; reviews_per_day + 1]
 
-// Returns every review's `due_by`, with one division for each hour. The fraction of a rupiah that
-// each review rounds away is carried to the next.
+// Returns every review's `due_by`.
 pub fn Plan.schedule(self, budget: Rupiah) -> Schedule {
-  claim every review in 0..=reviews_per_day { result[review] == due(self, review, budget) }
+  claim every review in 0..=reviews_per_day { result[review] == share(@weights, review, budget) }
 
   var schedule: Schedule = [0; reviews_per_day + 1]
-  exact_whole = @weights.sum(weight => i128(weight)) * reviews_per_hour
+  spread(edit schedule, @weights, budget, on_top_of: 0)
+  schedule
+}
+
+// Returns every review's `due_for`.
+pub fn Plan.schedule_for(self, merchant: Merchant) -> Schedule {
+  claim every review in 0..=reviews_per_day { result[review] == due(self, review, merchant) }
+
+  Merchant { budget, reserve, evening_hour, .. } = merchant
+  if not @digs_into_reserve(merchant) { return @schedule(budget) }
+
+  var schedule: Schedule = [0; reviews_per_day + 1]
+  (evening, daytime) = (evening_hour * reviews_per_hour, budget - reserve)
+  spread(edit schedule[evening..], @weights_from(evening_hour), reserve, on_top_of: daytime)
+  spread(edit schedule[..=evening], @weights[..evening_hour], daytime, on_top_of: 0)
+  schedule
+}
+
+// Works out `share_after` for each number of periods, with one division for each hour. The fraction
+// of a rupiah that each review rounds away is carried to the next.
+inline fn spread(edit schedule: [Rupiah], weights: [Size], amount: Rupiah, on_top_of: Rupiah) {
+  require schedule.size == weights.size * reviews_per_hour + 1
+  claim every review in 0..schedule.size {
+    schedule[review] == on_top_of + share(weights, review, amount)
+  }
+
+  exact_whole = weights.sum(weight => i128(weight)) * reviews_per_hour
 
   // What's carried can be nearly twice the whole, and has to fit in an Int.
   if exact_whole > Int.max_value() / 2 {
-    for review, edit amount in schedule { amount = @due_by(review, budget) }
-    return schedule
+    for review, edit each in schedule { each = on_top_of + share_after(weights, review, amount) }
+    return
   }
 
   whole = Int(exact_whole)
   var so_far = 0, carried = 0
-  for hour, weight in @weights {
-    invariant 0 <= carried < whole
-    invariant so_far * whole + carried == @weights[..hour].sum() * reviews_per_hour * budget
+  schedule[0] = on_top_of
+  for hour, weight in weights {
+    invariant 0 <= carried < max(whole, 1)
+    invariant so_far * whole + carried == weights[..hour].sum() * reviews_per_hour * amount
     invariant every review in 0..=hour * reviews_per_hour {
-      schedule[review] == due(self, review, budget)
+      schedule[review] == on_top_of + share(weights, review, amount)
     }
 
-    share = i128(weight) * budget
-    each_review = Int(share / whole)
-    fraction = Int(share - i128(each_review) * whole)
+    weighted = i128(weight) * amount
+    each_review = Int(weighted / whole)
+    fraction = Int(weighted - i128(each_review) * whole)
     for period in 0..reviews_per_hour {
       invariant 0 <= carried < whole
       invariant so_far * whole + carried
-        == (@weights[..hour].sum() * reviews_per_hour + weight * period) * budget
+        == (weights[..hour].sum() * reviews_per_hour + weight * period) * amount
       invariant every review in 0..=hour * reviews_per_hour + period {
-        schedule[review] == due(self, review, budget)
+        schedule[review] == on_top_of + share(weights, review, amount)
       }
 
       carried += fraction
@@ -138,25 +222,34 @@ pub fn Plan.schedule(self, budget: Rupiah) -> Schedule {
       carried -= whole & -carries
       so_far += each_review + carries
       spec next = hour * reviews_per_hour + period + 1
-      prove @weight_before(next)
-        == @weights[..hour].sum() * reviews_per_hour + weight * (period + 1)
-      prove so_far * whole + carried == @weight_before(next) * budget
-      prove so_far == due(self, next, budget) by { unfold due(self, next, budget) }
-      schedule[hour * reviews_per_hour + period + 1] = so_far
+      prove weight_of(weights, next)
+        == weights[..hour].sum() * reviews_per_hour + weight * (period + 1)
+      prove so_far * whole + carried == weight_of(weights, next) * amount
+      prove so_far == share(weights, next, amount) by { unfold share(weights, next, amount) }
+      schedule[hour * reviews_per_hour + period + 1] = on_top_of + so_far
     }
   }
-
-  schedule
 }
 
-// Returns how much of the budget falls due in each hour.
+// Returns how much of a budget with no reserve falls due in each hour.
 pub fn Plan.by_hour(self, budget: Rupiah) -> [Rupiah; hours_per_day] {
-  claim every hour, amount in result { amount == due_in(self, hour, budget) }
+  claim every hour, amount in result {
+    amount
+      == share(@weights, (hour + 1) * reviews_per_hour, budget)
+        - share(@weights, hour * reviews_per_hour, budget)
+  }
+
+  @by_hour_for(Merchant { budget, profit_per_item: 0 })
+}
+
+// Returns how much of the merchant's budget falls due in each hour.
+pub fn Plan.by_hour_for(self, merchant: Merchant) -> [Rupiah; hours_per_day] {
+  claim every hour, amount in result { amount == due_in(self, hour, merchant) }
 
   var amounts: [Rupiah; hours_per_day] = [0; hours_per_day]
   for hour in 0..hours_per_day {
     start = hour * reviews_per_hour
-    amounts[hour] = @due_by(start + reviews_per_hour, budget) - @due_by(start, budget)
+    amounts[hour] = @due_for(start + reviews_per_hour, merchant) - @due_for(start, merchant)
   }
 
   amounts

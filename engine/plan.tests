@@ -48,3 +48,27 @@ test "a schedule is exact for weights on either side of what 64 bits can carry" 
   budget = each(1, 999_999_999_989, 1_000_000_000_000)
   expect plan.schedule(budget).list() == List.filled_by(289, review => plan.due_by(review, budget))
 }
+
+test "with a reserve, what's due never falls, and none of the reserve is due before the evening" (
+  plan: Plan,
+  merchant: Merchant,
+) {
+  amounts = List.filled_by(289, review => plan.due_for(review, merchant))
+  expect amounts.is_sorted() and amounts == plan.schedule_for(merchant).list()
+  expect amounts[merchant.evening_hour * 12] <= merchant.budget - merchant.reserve
+  expect plan.by_hour_for(merchant).sum() == merchant.budget
+}
+
+test "a plan that's over by only a fraction of a rupiah stays as it is" {
+  // Rp 7.5 would be due at 18:00.
+  merchant = Merchant { budget: 10, profit_per_item: 0, reserve: 3 }
+  expect Plan.even().schedule_for(merchant) == Plan.even().schedule(10)
+}
+
+test "the daytime and the evening are exact for the largest weights and budget" {
+  plan = Plan { weights: [1 << 56; 24] }
+  merchant = Merchant { budget: 1_000_000_000_000, profit_per_item: 0, reserve: 600_000_000_000 }
+  schedule = plan.schedule_for(merchant)
+  expect (schedule[9 * 12], schedule[21 * 12]) == (200_000_000_000, 700_000_000_000)
+  expect schedule.list() == List.filled_by(289, review => plan.due_for(review, merchant))
+}

@@ -83,7 +83,8 @@ pub fn Report.drift(self) -> Int {
       if has_hours_of(self, run) {
         review = hour * reviews_per_hour
         drift == run.drift(hour)
-          and ahead == run.before(review).totals.spent - due(run.strategy.plan, review, run.budget)
+          and ahead
+            == run.before(review).totals.spent - due(run.strategy.plan, review, run.merchant)
       }
     }
 
@@ -106,7 +107,7 @@ pub spec fn is_report_of(report: Report, run: Run, profit_per_item: Int) -> Bool
 pub spec fn has_hours_of(report: Report, run: Run) -> Bool {
   every hour in 0..hours_per_day {
     is_hour_of(report.hours[hour], run, hour)
-      and report.planned[hour] == due_in(run.strategy.plan, hour, run.budget)
+      and report.planned[hour] == due_in(run.strategy.plan, hour, run.merchant)
   }
 }
 
@@ -147,18 +148,18 @@ spec fn sum_of(hours: [Tally]) -> Totals {
 
 pub fn replay(day: Day, merchant: Merchant, strategy: Strategy) -> Report {
   spec total = result.total
-  spec run = Run.of(day, merchant.budget, strategy)
+  spec run = Run.of(day, merchant, strategy)
 
   claim is_report_of(result, run, merchant.profit_per_item)
   claim result.strategy == strategy
   claim 0 <= total.spent <= merchant.budget
-  claim total.spent == decisions(day, merchant.budget, strategy).sum(decision => decision.cost())
+  claim total.spent == decisions(day, merchant, strategy).sum(decision => decision.cost())
   claim is_safe(result, day, merchant) by { rules_are_safe(result, day, merchant) }
   claim result.expected_profit == merchant.expected_profit(total.expected_sales, total.spent)
   claim if strategy.highest_bid <= merchant.profit_per_item { result.expected_profit >= 0 }
 
   var whole_day = Tally {}, hours = [Tally {}; hours_per_day]
-  for at, decision in decisions(day, merchant.budget, strategy) {
+  for at, decision in decisions(day, merchant, strategy) {
     invariant whole_day.totals() == run.up_to(at)
     invariant every hour, tally in hours { is_hour_so_far(tally, run, hour, at) }
 
@@ -186,7 +187,7 @@ pub fn replay(day: Day, merchant: Merchant, strategy: Strategy) -> Report {
     expected_profit: merchant.expected_profit(whole_day.expected_sales, whole_day.spent),
     total: whole_day,
     hours,
-    planned: strategy.plan.by_hour(merchant.budget),
+    planned: strategy.plan.by_hour_for(merchant),
   }
 }
 

@@ -3,7 +3,7 @@
 
 part proofs/rules
 
-import ./market { Auction, Day, units_per_sale }
+import ./market { Auction, Day, Merchant, units_per_sale }
 import ./plan { due, reviews_per_day, reviews_per_hour, seconds_per_review }
 import ./strategy { Strategy }
 
@@ -110,7 +110,7 @@ pub spec fn period_of(auctions: [Auction], review: Int) -> [Auction] {
 }
 
 // One strategy's day.
-pub spec data Run { auctions: List<Auction>, budget: Int, strategy: Strategy }
+pub spec data Run { auctions: List<Auction>, merchant: Merchant, strategy: Strategy }
 
 pub spec data Standing { bid: Int, totals: Totals }
 
@@ -118,22 +118,22 @@ pub spec data Standing { bid: Int, totals: Totals }
 pub spec fn Run.before(self, review: Int) -> Standing {
   decreases review
   claim 0 <= result.bid <= @strategy.highest_bid
-  claim 0 <= result.totals.spent <= max(@budget, 0) and result.totals.sales_units >= 0
+  claim 0 <= result.totals.spent <= @merchant.budget and result.totals.sales_units >= 0
 
   if review <= 0 {
     return Standing { bid: @strategy.opening_bid, totals: Totals {} }
   }
 
   last = @before(review - 1)
-  behind = due(@strategy.plan, review - 1, @budget) - last.totals.spent
+  behind = due(@strategy.plan, review - 1, @merchant) - last.totals.spent
   bid = reviewed(last.bid, @strategy.step, @strategy.highest_bid, behind)
-  left = @budget - last.totals.spent
+  left = @merchant.budget - last.totals.spent
   own = totals_of(period_of(@auctions, review - 1), bid, @strategy.highest_bid, left)
   Standing { bid, totals: last.totals.plus(own) }
 }
 
-pub spec fn Run.of(day: Day, budget: Int, strategy: Strategy) -> Run {
-  Run { auctions: day.auctions, budget, strategy }
+pub spec fn Run.of(day: Day, merchant: Merchant, strategy: Strategy) -> Run {
+  Run { auctions: day.auctions, merchant, strategy }
 }
 
 // The sum of the gaps between what's spent and what's due, at the end of each of the first hours.
@@ -142,7 +142,7 @@ pub spec fn Run.drift(self, hours: Int) -> Int {
 
   if hours <= 0 { return 0 }
   review = hours * reviews_per_hour
-  @drift(hours - 1) + (@before(review).totals.spent - due(@strategy.plan, review, @budget)).abs()
+  @drift(hours - 1) + (@before(review).totals.spent - due(@strategy.plan, review, @merchant)).abs()
 }
 
 // The bid per sale in an auction, which is the one that the last review left.
@@ -156,7 +156,9 @@ pub spec fn Run.up_to(self, count: Int) -> Totals {
 
   auction = @auctions.get(count - 1) else return Totals {}
   before = @up_to(count - 1)
-  before.plus(outcome_of(auction, @bid_in(auction), @strategy.highest_bid, @budget - before.spent))
+  before.plus(
+    outcome_of(auction, @bid_in(auction), @strategy.highest_bid, @merchant.budget - before.spent)
+  )
 }
 
 pub spec fn in_order(auctions: [Auction]) -> Bool {

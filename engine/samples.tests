@@ -42,9 +42,12 @@ pub fn any_sample(seed: Int, most_strategies: Size) -> Sample {
     }
   })
 
+  budget = rng.between(0, scale / rng.between(1, 3))
   merchant = Merchant {
-    budget: rng.between(0, scale / rng.between(1, 3)),
+    budget,
     profit_per_item: rng.between(0, 2 * scale / rng.between(1, 20)),
+    reserve: [0, rng.between(0, budget), rng.between(0, budget), budget][rng.below(4)],
+    evening_hour: rng.between(1, 23),
   }
 
   Sample { day, merchant, strategies }
@@ -79,6 +82,7 @@ pub fn Case.sample(self) -> Sample {
     Strategy { ..strategy, opening_bid: min(a, b), highest_bid: max(a, b) }
   })
 
-  merchant = Merchant { ..@merchant, budget: @merchant.budget % span }
+  budget = @merchant.budget % span
+  merchant = Merchant { ..@merchant, budget, reserve: @merchant.reserve % (budget + 1) }
   Sample { day: Day.with_limit(log, @most_quiet), merchant, strategies }
 }

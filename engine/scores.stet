@@ -18,7 +18,7 @@ pub fn Score.of(report: Report) -> Score {
 
 // The score is the one that the rules give the strategy.
 pub spec fn is_score_of(score: Score, day: Day, merchant: Merchant, strategy: Strategy) -> Bool {
-  whole_day = Run.of(day, merchant.budget, strategy).before(reviews_per_day).totals
+  whole_day = Run.of(day, merchant, strategy).before(reviews_per_day).totals
   score.spent == whole_day.spent
     and score.expected_sales.units == whole_day.sales_units
     and score.expected_profit == whole_day.profit(merchant.profit_per_item)
@@ -36,7 +36,7 @@ pub fn Rating.rank(self) -> (i128, Int, Int) { (-@score.expected_profit, @score.
 
 pub spec fn is_rating_of(rating: Rating, day: Day, merchant: Merchant, strategy: Strategy) -> Bool {
   is_score_of(rating.score, day, merchant, strategy)
-    and rating.drift == Run.of(day, merchant.budget, strategy).drift(hours_per_day)
+    and rating.drift == Run.of(day, merchant, strategy).drift(hours_per_day)
 }
 
 pub spec fn are_ratings_of(
@@ -52,7 +52,7 @@ pub spec fn are_ratings_of(
 // A strategy's loss, its spending and then its drift, so the lowest is the best. It's none if the
 // strategy has too many sales for any Score to hold.
 pub spec fn rank_by_rules(day: Day, merchant: Merchant, strategy: Strategy) -> (Int, Int, Int)? {
-  run = Run.of(day, merchant.budget, strategy)
+  run = Run.of(day, merchant, strategy)
   whole_day = run.before(reviews_per_day).totals
   if whole_day.sales_units > Int.max_value() { return none }
   (-whole_day.profit(merchant.profit_per_item), whole_day.spent, run.drift(hours_per_day))

@@ -3,16 +3,38 @@
 import pacing { Auction, Day, Merchant, Plan, Sales, Score, Strategy, Tally }
 import random
 
-// Walks through the day five minutes at a time, and searches the unsorted log for each period.
-fn model_hours(log: [Auction], budget: Int, strategy: Strategy) -> [Tally; 24] {
-  var hours = [Tally {}; 24], left = budget, bid: Int = strategy.opening_bid
-  var whole_plan: i128 = 0, plan_so_far: i128 = 0
-  for weight in strategy.plan.weights { whole_plan += weight * 12 }
+// What's due after each period of some hours that share an amount.
+fn model_rise(weights: [Size], amount: Int) -> List<Int> {
+  whole = weights.sum(weight => i128(weight) * 12)
+  var so_far: i128 = 0, amounts = List<Int>()
+  for period in 0..weights.size * 12 {
+    so_far += weights[period / 12]
+    amounts.push(Int(so_far * amount / whole))
+  }
 
+  amounts
+}
+
+// What's due at midnight, and then every five minutes.
+fn model_due(plan: Plan, merchant: Merchant) -> List<Int> {
+  (evening, for_daytime) = (merchant.evening_hour, merchant.budget - merchant.reserve)
+  usual = [0] + model_rise(plan.weights, merchant.budget)
+  if usual[evening * 12] <= for_daytime { return usual }
+
+  var late = copy plan.weights[evening..]
+  if late.all(weight => weight == 0) { late = List<Size>.filled(late.size, 1) }
+  [0]
+    + model_rise(plan.weights[..evening], for_daytime)
+    + model_rise(late, merchant.reserve).map(amount => for_daytime + amount)
+}
+
+// Walks through the day five minutes at a time, and searches the unsorted log for each period.
+fn model_hours(log: [Auction], merchant: Merchant, strategy: Strategy) -> [Tally; 24] {
+  var hours = [Tally {}; 24], left = merchant.budget, bid: Int = strategy.opening_bid
+  due = model_due(strategy.plan, merchant)
   for period in 0..288 {
-    due = Int(plan_so_far * budget / whole_plan)
-    bid = (bid + strategy.step * (due - (budget - left)).sign()).clamp(0, strategy.highest_bid)
-    plan_so_far += strategy.plan.weights[period / 12]
+    behind = due[period] - (merchant.budget - left)
+    bid = (bid + strategy.step * behind.sign()).clamp(0, strategy.highest_bid)
 
     edit hour = hours[period / 12]
     for auction in log.filter(each => each.second / 300 == period).sorted_by(each => each.second) {
@@ -41,11 +63,11 @@ fn model_score(hours: [Tally], profit_per_item: Int) -> Score {
   Score { spent, expected_sales, expected_profit }
 }
 
-fn model_drift(hours: [Tally], budget: Int, plan: Plan) -> Int {
-  whole_plan = plan.weights.sum(weight => i128(weight))
+fn model_drift(hours: [Tally], merchant: Merchant, plan: Plan) -> Int {
+  due = model_due(plan, merchant)
   var drift = 0
   for end in 1..=24 {
-    planned = Int(plan.weights[..end].sum(weight => i128(weight)) * budget / whole_plan)
+    planned = due[end * 12]
     spent = hours[..end].sum(hour => hour.spent)
     drift += max(planned, spent) - min(planned, spent)
   }
@@ -57,8 +79,8 @@ fn expect_as_modeled(log: [Auction], merchant: Merchant, strategies: [Strategy])
   day = Day.new(copy log)
   var scores = List<Score>(), drifts = List<Int>()
   for strategy in strategies {
-    hours = model_hours(log, merchant.budget, strategy)
-    drift = model_drift(hours, merchant.budget, strategy.plan)
+    hours = model_hours(log, merchant, strategy)
+    drift = model_drift(hours, merchant, strategy.plan)
     report = pacing.replay(day, merchant, strategy)
     expect report.hours == hours and report.drift() == drift
     drifts.push(drift)
@@ -114,7 +136,7 @@ test "busy days at every scale of money are as modeled" (seed: u32) {
   }
 
   merchant = Merchant { budget: rng.between(0, scale), profit_per_item: rng.between(0, scale / 4) }
-  expect_as_modeled(log, merchant, strategies)
+  expect_as_modeled(log, any_reserve(merchant, edit rng), strategies)
 }
 
 // With one price and one chance, strategies tie whenever they win as many auctions. The larger
@@ -145,7 +167,14 @@ test "days with many ties are as modeled, at every scale of money" (seed: u32) {
     profit_per_item: rng.between(0, 60 * price),
   }
 
-  expect_as_modeled(log, merchant, strategies)
+  expect_as_modeled(log, any_reserve(merchant, edit rng), strategies)
+}
+
+// About half of the merchants are left with no reserve.
+fn any_reserve(merchant: Merchant, edit rng: random.Rng) -> Merchant {
+  if rng.chance(0.5) { return merchant }
+  reserve = if rng.chance(0.1) { merchant.budget } else { rng.between(0, merchant.budget) }
+  Merchant { ..merchant, reserve, evening_hour: rng.between(1, 23) }
 }
 
 fn any_plan(edit rng: random.Rng) -> Plan {

@@ -3,12 +3,12 @@
 part of contest
 
 // `worth` is the mark that the leader has set.
-spec data Race { field: Field, merchant: Merchant, worth: Int }
+spec data Race { field: Field, worth: Int }
 
 spec fn Race.rank(self, position: Int) -> (Int, Int, Int, Int) {
   totals = @field.totals(position)
   drift = @field.run(position).drift(hours_per_day)
-  (-totals.profit(@merchant.profit_per_item), totals.spent, drift, position)
+  (-totals.profit(@field.merchant.profit_per_item), totals.spent, drift, position)
 }
 
 // It has a score that reaches the mark.
@@ -17,12 +17,11 @@ spec fn Race.is_contender(self, position: Int) -> Bool {
 
   totals = @field.totals(position)
   totals.sales_units <= Int.max_value()
-    and totals.profit(@merchant.profit_per_item) + @merchant.budget >= @worth
+    and totals.profit(@field.merchant.profit_per_item) + @field.merchant.budget >= @worth
 }
 
 spec fn Race.is_watched_by(self, outlook: Outlook, mark: F32) -> Bool {
-  @field.budget == @merchant.budget
-    and outlook.is_for(@field.day, @merchant.profit_per_item)
+  outlook.is_for(@field.day, @field.merchant.profit_per_item)
     and 0 <= @worth <= Int.max_value()
     and identical(mark, F32(F64(@worth)))
 }
@@ -91,7 +90,7 @@ proof fn sound_by_lanes(field: Field, group: Group, hour: Int) {
 proof fn all_line_up(field: Field, groups: [Group]) {
   require groups.size == field.lineup.entries.size.ceil_div(lanes)
   require every number, group in groups {
-    group.starts_with(field.lineup.entries, number * lanes, field.budget)
+    group.starts_with(field.lineup.entries, number * lanes, field.merchant.budget)
   }
 
   claim is_sound(field, groups, 0)
@@ -136,7 +135,7 @@ proof fn contenders_stay(
   prove every k in 0..lanes {
     if before.is_running(k) and race.is_contender(before.position[k]) { after.is_running(k) }
   } by {
-    ceiling_holds(outlook, race.field, race.merchant, before, k, hour, race.worth)
+    ceiling_holds(outlook, race.field, before, k, hour, race.worth)
   }
 }
 
@@ -181,7 +180,12 @@ spec fn is_best_of(
 
 spec fn Race.is_finisher(self, finisher: Finisher) -> Bool {
   finisher.position < @field.lineup.entries.size
-    and is_rating_of(finisher.rating, @field.day, @merchant, @field.lineup.at(finisher.position))
+    and is_rating_of(
+      finisher.rating,
+      @field.day,
+      @field.merchant,
+      @field.lineup.at(finisher.position),
+    )
 }
 
 spec fn Race.leads(self, best: Finisher, group: Group) -> Bool {
@@ -191,16 +195,15 @@ spec fn Race.leads(self, best: Finisher, group: Group) -> Bool {
 }
 
 proof fn best_is_ranked(race: Race, group: Group, so_far: Finisher?, best: Finisher) {
-  require race.field.budget == race.merchant.budget,
-    race.field.has(group, hours_per_day),
-    is_best_of(best, so_far, group, race.merchant, lanes)
+  require race.field.has(group, hours_per_day),
+    is_best_of(best, so_far, group, race.field.merchant, lanes)
   require so_far is not some(other) or race.is_finisher(other)
   claim race.is_finisher(best) and race.leads(best, group)
   claim so_far is not some(other) or race.rank(best.position) <= race.rank(other.position)
 
   prove every k in 0..lanes {
     if group.is_running(k) {
-      lane_rank(group, k, race.merchant) == race.rank(group.position[k])
+      lane_rank(group, k, race.field.merchant) == race.rank(group.position[k])
     }
   }
 }
@@ -216,8 +219,7 @@ proof fn winner_is_found(
 ) {
   spec field = race.field
 
-  require field.budget == race.merchant.budget,
-    race.worth <= leader.rating.score.expected_profit + field.budget
+  require race.worth <= leader.rating.score.expected_profit + field.merchant.budget
   require every position in 0..field.lineup.entries.size {
     chosen.has(field.lane(position, 0)) or holds(outsiders, field.lane(position, 0))
   }
@@ -228,7 +230,7 @@ proof fn winner_is_found(
   require race.is_finisher(best), race.rank(best.position) <= race.rank(leader.position)
   require every group in finishers { race.leads(best, group) }
 
-  claim is_winner(best, field.day, race.merchant, field.lineup)
+  claim is_winner(best, field.day, race.field.merchant, field.lineup)
 
   prove every position in 0..field.lineup.entries.size {
     if field.totals(position).sales_units <= Int.max_value() {

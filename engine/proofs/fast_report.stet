@@ -5,7 +5,7 @@ spec fn Bidder.terms(self) -> Terms { Terms { bid: @bid, highest_bid: @highest_b
 spec fn Bidder.is_at(self, run: Run, review: Int) -> Bool {
   @bid == run.before(review).bid
     and @highest_bid == run.strategy.highest_bid
-    and @left == run.budget - run.before(review).totals.spent
+    and @left == run.merchant.budget - run.before(review).totals.spent
 }
 
 spec fn Counts.totals(self, spent: Int) -> Totals {
@@ -42,7 +42,7 @@ proof fn period_passes(
   require auctions == run.auctions[hour.start..hour.start + hour.size()]
   require terms.fit(),
     terms.highest_bid == run.strategy.highest_bid,
-    terms.left == run.budget - before.totals.spent
+    terms.left == run.merchant.budget - before.totals.spent
   require terms.bid == run.before(review + 1).bid
 
   claim run.before(review + 1).totals

@@ -3,9 +3,9 @@
 part of lanes
 
 // A lineup that's run on a day.
-pub spec data Field { day: Day, budget: Int, lineup: Lineup }
+pub spec data Field { day: Day, merchant: Merchant, lineup: Lineup }
 
-pub spec fn Field.run(self, position: Int) -> Run { Run.of(@day, @budget, @lineup.at(position)) }
+pub spec fn Field.run(self, position: Int) -> Run { Run.of(@day, @merchant, @lineup.at(position)) }
 
 pub spec fn Field.totals(self, position: Int) -> Totals {
   @run(position).before(reviews_per_day).totals
@@ -31,14 +31,15 @@ pub spec fn Field.lane(self, position: Int, hour: Int) -> Lane {
 
   claim result.position == position
   claim if hour == 0 {
-    result == first_lane(@lineup.entry_at(position), position, @budget)
+    result == first_lane(@lineup.entry_at(position), position, @merchant.budget)
   }
 
   claim result.sales_units == @run(position).before(hour * reviews_per_hour).totals.sales_units
-  claim result.left == @budget - @run(position).before(hour * reviews_per_hour).totals.spent
+  claim result.left
+    == @merchant.budget - @run(position).before(hour * reviews_per_hour).totals.spent
   claim result.drift == @run(position).drift(hour)
 
-  first = first_lane(@lineup.entry_at(position), position, @budget)
+  first = first_lane(@lineup.entry_at(position), position, @merchant.budget)
   lane_before(
     @run(position),
     Lane { ..first, drift: @run(position).drift(hour) },
@@ -48,7 +49,7 @@ pub spec fn Field.lane(self, position: Int, hour: Int) -> Lane {
 
 spec fn lane_before(run: Run, first: Lane, review: Int) -> Lane {
   Standing { bid, totals } = run.before(review)
-  Lane { ..first, bid, left: run.budget - totals.spent, sales_units: totals.sales_units }
+  Lane { ..first, bid, left: run.merchant.budget - totals.spent, sales_units: totals.sales_units }
 }
 
 pub spec fn Group.starts_with(self, entries: [Entry], start: Int, budget: Int) -> Bool {
@@ -74,14 +75,13 @@ pub spec fn Field.is_after(self, start: Group, now: Group, hour: Int) -> Bool {
   }
 }
 
-pub spec fn are_targets(targets: Targets, plan: Plan, budget: Int) -> Bool {
-  every review, target in targets { target == budget - due(plan, review, budget) }
+pub spec fn are_targets(targets: Targets, plan: Plan, merchant: Merchant) -> Bool {
+  every review, target in targets { target == merchant.budget - due(plan, review, merchant) }
 }
 
 pub spec fn Field.has_targets(self, targets: [Targets]) -> Bool {
-  @budget >= 0
-    and targets.size == @lineup.plans.size
-    and every plan, own in targets { are_targets(own, @lineup.plans[plan], @budget) }
+  targets.size == @lineup.plans.size
+    and every plan, own in targets { are_targets(own, @lineup.plans[plan], @merchant) }
 }
 
 pub proof fn bid_is_reachable(run: Run, review: Int) {
@@ -112,11 +112,11 @@ proof fn lane_keeps_up(course: Course, run: Run, first: Lane, periods: Int) {
   spec lane = course.after(lane_before(run, first, review), periods)
   spec free_units = units_of(free_in(course.auctions[..course.hour.period_starts[periods]]))
 
-  require 0 <= periods <= reviews_per_hour, 0 <= course.hour_of_day < hours_per_day, run.budget >= 0
+  require 0 <= periods <= reviews_per_hour, 0 <= course.hour_of_day < hours_per_day
   require course.hour.is_part_of(run.auctions, course.hour_of_day)
   require course.auctions == run.auctions[course.hour.start..course.hour.start + course.hour.size()]
   require 0 <= first.plan < course.targets.size
-    and are_targets(course.targets[first.plan], run.strategy.plan, run.budget)
+    and are_targets(course.targets[first.plan], run.strategy.plan, run.merchant)
   require first.highest_bid
     == min(run.strategy.highest_bid, run.strategy.opening_bid + run.strategy.step * reviews_per_day)
   require first.step == min(run.strategy.step, first.highest_bid), first.highest_bid <= passed_over
@@ -129,8 +129,12 @@ proof fn lane_keeps_up(course: Course, run: Run, first: Lane, periods: Int) {
     lane_keeps_up(course, run, first, periods - 1)
     last = review + periods - 1
     (from, to) = (course.hour.period_starts[periods - 1], course.hour.period_starts[periods])
-    (bid, left) = (run.before(last + 1).bid, run.budget - run.before(last).totals.spent)
-    same_review(run, last, due(run.strategy.plan, last, run.budget) - run.before(last).totals.spent)
+    (bid, left) = (run.before(last + 1).bid, run.merchant.budget - run.before(last).totals.spent)
+    same_review(
+      run,
+      last,
+      due(run.strategy.plan, last, run.merchant) - run.before(last).totals.spent,
+    )
     prove lane.bid == bid
     bid_is_reachable(run, last + 1)
     prove period_of(run.auctions, last) == course.auctions[from..to]
@@ -160,7 +164,7 @@ pub proof fn group_keeps_up(
     if before.is_running(k) { after.lane(k) == field.lane(before.position[k], hour + 1) }
   } by {
     position = before.position[k]
-    first = first_lane(field.lineup.entry_at(position), position, field.budget)
+    first = first_lane(field.lineup.entry_at(position), position, field.merchant.budget)
     lane_keeps_up(
       course,
       field.run(position),

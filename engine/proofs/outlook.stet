@@ -103,7 +103,7 @@ proof fn wins_gain_no_more(
 ) {
   spec price = run.up_to(to).spent - run.up_to(from).spent
 
-  require 0 <= from <= to <= run.auctions.size, bids_within(run, highest_bid), run.budget >= 0
+  require 0 <= from <= to <= run.auctions.size, bids_within(run, highest_bid)
   require is_all_that_pays(run.auctions[from..to], top, value, highest_bid)
   decreases to - from
 
@@ -115,7 +115,7 @@ proof fn wins_gain_no_more(
     last = run.auctions[to - 1]
     prove run.auctions[from..to] == run.auctions[from..to - 1] + [last]
     wins_gain_no_more(run, from, to - 1, highest_bid, top, value)
-    prove run.up_to(to - 1).spent <= run.budget by { never_overspends(run, to - 1) }
+    prove run.up_to(to - 1).spent <= run.merchant.budget by { never_overspends(run, to - 1) }
     reaches_above_losing_bid(run.bid_in(last), last)
     auction_pays(last, value)
     one = exact_gain(last.sale_chance.units, last.price, value)
@@ -133,9 +133,8 @@ proof fn wins_gain_no_more(
 }
 
 proof fn never_overspends(run: Run, count: Int) {
-  require run.budget >= 0
   decreases count
-  claim run.up_to(count).spent <= run.budget
+  claim run.up_to(count).spent <= run.merchant.budget
 
   if count > 0 { never_overspends(run, count - 1) }
 }
@@ -598,18 +597,17 @@ proof fn purchase_is_under_ceiling(
 pub proof fn ceiling_holds(
   outlook: Outlook,
   field: Field,
-  merchant: Merchant,
   group: Group,
   k: Int,
   hour: Int,
   worth: Int,
 ) {
+  spec merchant = field.merchant
   spec totals = field.totals(group.position[k])
 
   require 0 <= hour < hours_per_day,
     0 <= k < lanes,
-    outlook.is_for(field.day, merchant.profit_per_item),
-    field.budget == merchant.budget
+    outlook.is_for(field.day, merchant.profit_per_item)
   require group.lane(k) == field.lane(group.position[k], hour)
   require totals.sales_units <= Int.max_value()
   require 0

@@ -13,7 +13,7 @@ pub proof fn only_one_report(a: Report, b: Report, run: Run, profit_per_item: In
 }
 
 pub proof fn rules_are_safe(report: Report, day: Day, merchant: Merchant) {
-  spec run = Run.of(day, merchant.budget, report.strategy)
+  spec run = Run.of(day, merchant, report.strategy)
 
   require is_report_of(report, run, merchant.profit_per_item)
 

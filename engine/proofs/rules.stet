@@ -45,7 +45,7 @@ proof fn totals_in_period(run: Run, review: Int, end: Int) {
       run.auctions[start..end],
       run.before(review + 1).bid,
       run.strategy.highest_bid,
-      run.budget - before.spent,
+      run.merchant.budget - before.spent,
     )
   )
 
