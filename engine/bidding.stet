@@ -2,13 +2,16 @@
 
 import ./market { Auction, Day, Merchant, Rupiah, units_per_sale }
 import ./plan { Review, due, seconds_per_review }
-import ./rules { Run, Totals, in_order, outcome_of, review_splits, start_of, totals_at_review }
+import ./rules {
+  Run, Totals, in_order, limit_at, outcome_of, review_splits, start_of, totals_at_review,
+}
 import ./strategy { Strategy, bid_for }
 
 // Why an auction was missed. If several reasons apply, it's the first of them.
 pub type Reason =
   | too_expensive  // Even the strategy's highest bid would have lost.
   | out_of_budget  // What was left of the budget didn't cover the price.
+  | reserved       // It was before the evening, and the price would have dug into the reserve.
   | held_back      // The bid had been lowered, or hadn't yet risen far enough.
 
 pub type Outcome = won(cost: Rupiah) | missed(Reason)
@@ -56,7 +59,9 @@ pub fn decisions(day: Day, merchant: Merchant, strategy: Strategy) -> List<Decis
       review += 1
     }
 
-    decision = decide(auction, bid_per_sale, strategy.highest_bid, left: merchant.budget - spent)
+    locked = merchant.locked_in(auction.hour())
+    left = merchant.budget - locked - spent
+    decision = decide(auction, bid_per_sale, strategy.highest_bid, left, locked)
     spent += decision.cost()
     decided.push(decision)
   }
@@ -67,9 +72,10 @@ pub fn decisions(day: Day, merchant: Merchant, strategy: Strategy) -> List<Decis
 // The bid and the outcome are those that the rules give for this auction of the day.
 pub spec fn follows(decision: Decision, run: Run, at: Int) -> Bool {
   auction = run.auctions.get(at) else return false
-  (bid, left) = (run.bid_in(auction), run.merchant.budget - run.up_to(at).spent)
-  decision.bid == min(bid * auction.sale_chance.units / units_per_sale, left)
-    and decision.totals(auction) == outcome_of(auction, bid, run.strategy.highest_bid, left)
+  spent = run.up_to(at).spent
+  left = limit_at(run.merchant, auction.second / seconds_per_review) - spent
+  decision.bid == min(run.bid_in(auction) * auction.sale_chance.units / units_per_sale, left)
+    and decision.totals(auction) == run.outcome_in(auction, spent)
 }
 
 // The bid per sale only goes up at a review if the auctions before it cost less than is due, and
@@ -99,6 +105,7 @@ internal spec fn Decision.totals(self, auction: Auction) -> Totals {
     :won(cost) => Totals { spent: cost, sales_units: auction.sale_chance.units, won: 1 }
     :missed(:too_expensive) => Totals { too_expensive: 1 }
     :missed(:out_of_budget) => Totals { out_of_budget: 1 }
+    :missed(:reserved) => Totals { reserved: 1 }
     :missed(:held_back) => Totals { held_back: 1 }
   }
 }
@@ -116,9 +123,16 @@ spec fn is_within(decision: Decision, auction: Auction, per_sale: Int) -> Bool {
   decision.bid * units_per_sale <= per_sale * auction.sale_chance.units
 }
 
-fn decide(auction: Auction, bid_per_sale: Rupiah, highest_bid: Rupiah, left: Rupiah) -> Decision {
+// `left` is what may be spent now, and `locked` is what has to wait for the evening.
+fn decide(
+  auction: Auction,
+  bid_per_sale: Rupiah,
+  highest_bid: Rupiah,
+  left: Rupiah,
+  locked: Rupiah,
+) -> Decision {
   claim result.bid == min(bid_per_sale * auction.sale_chance.units / units_per_sale, left)
-  claim result.totals(auction) == outcome_of(auction, bid_per_sale, highest_bid, left)
+  claim result.totals(auction) == outcome_of(auction, bid_per_sale, highest_bid, left, locked)
   claim result.bid <= left and is_fair(result, auction)
   claim if bid_per_sale <= highest_bid { is_within(result, auction, highest_bid) }
 
@@ -127,8 +141,10 @@ fn decide(auction: Auction, bid_per_sale: Rupiah, highest_bid: Rupiah, left: Rup
     :won(auction.price)
   } else if auction.price > bid_for(highest_bid, auction.sale_chance) {
     :missed(:too_expensive)
-  } else if auction.price > left {
+  } else if auction.price > left + locked {
     :missed(:out_of_budget)
+  } else if auction.price > left {
+    :missed(:reserved)
   } else {
     :missed(:held_back)
   }

@@ -15,6 +15,7 @@ import ./lanes {
 import ./lineup { Lineup }
 import ./market { Day, Merchant, hours_per_day, units_per_sale }
 import ./outlook { Outlook, ceiling_holds }
+import ./rules { limit_at }
 import ./scores { Rating, find_best, is_rating_of, rank_by_rules }
 
 // A strategy's position in its lineup, and its rating.
@@ -45,7 +46,7 @@ pub fn fast_best(day: Day, merchant: Merchant, lineup: Lineup) -> Finisher {
 
   targets = parallel.map(lineup.plans, plan => targets_of(plan, merchant))
   outlook = Outlook.of(day, merchant)
-  var groups = groups_of(lineup, merchant.budget)
+  var groups = groups_of(lineup, merchant)
   spec field = Field { day, merchant, lineup }
   proof all_line_up(field, groups)
 
@@ -57,7 +58,7 @@ pub fn fast_best(day: Day, merchant: Merchant, lineup: Lineup) -> Finisher {
 
     spec before = favorites
     proof bids_are_in_range(field, favorites, hour)
-    favorites.run(day, hour, targets)
+    favorites.run(day, merchant, hour, targets)
     proof group_keeps_up(field, before, favorites, hour, targets)
   }
 
@@ -71,7 +72,7 @@ pub fn fast_best(day: Day, merchant: Merchant, lineup: Lineup) -> Finisher {
   }
 
   spec outsiders = groups
-  run_heats(edit groups, day, targets, outlook, F32(F64(worth)), race)
+  run_heats(edit groups, day, merchant, targets, outlook, F32(F64(worth)), race)
 
   var best = leader
   for number, group in groups {
@@ -138,12 +139,14 @@ inline fn misfit(opening_bid: i32, highest_bid: i32, going_rate: F32) -> F32 {
 fn run_heats(
   edit groups: [Group],
   day: Day,
+  merchant: Merchant,
   targets: [Targets],
   outlook: Outlook,
   mark: F32,
   race: ProofOnly<Race>,
 ) {
-  proved require race.is_set(day, targets, outlook, mark) and is_sound(race.field, groups, 0)
+  proved require race.is_set(day, merchant, targets, outlook, mark)
+    and is_sound(race.field, groups, 0)
   claim race.goes(old groups, 0, groups, hours_per_day)
 
   count = groups.size
@@ -154,19 +157,21 @@ fn run_heats(
     invariant groups.size == count and groups[bounds[number]..] == (old groups)[bounds[number]..]
     invariant race.goes((old groups)[..bounds[number]], 0, groups[..bounds[number]], hours_per_day)
 
-    run_heat(edit heat, day, targets, outlook, mark, race)
+    run_heat(edit heat, day, merchant, targets, outlook, mark, race)
   })
 }
 
 fn run_heat(
   edit groups: [Group],
   day: Day,
+  merchant: Merchant,
   targets: [Targets],
   outlook: Outlook,
   mark: F32,
   race: ProofOnly<Race>,
 ) {
-  proved require race.is_set(day, targets, outlook, mark) and is_sound(race.field, groups, 0)
+  proved require race.is_set(day, merchant, targets, outlook, mark)
+    and is_sound(race.field, groups, 0)
   claim race.goes(old groups, 0, groups, hours_per_day)
 
   var count = groups.size
@@ -177,7 +182,7 @@ fn run_heat(
     needed = close_ranks(edit groups[..count])
     proof idle_add_nothing(groups[..count], needed)
     count = needed
-    run_hour(edit groups[..count], day, hour, targets, race)
+    run_hour(edit groups[..count], day, merchant, hour, targets, race)
   }
 }
 
@@ -204,12 +209,14 @@ inline fn drop_hopeless(
 inline fn run_hour(
   edit groups: [Group],
   day: Day,
+  merchant: Merchant,
   hour: Size,
   targets: [Targets],
   race: ProofOnly<Race>,
 ) {
   proved require hour < hours_per_day
     and identical(race.field.day, day)
+    and race.field.merchant == merchant
     and race.field.has_targets(targets)
     and is_sound(race.field, groups, hour)
   claim race.goes(old groups, hour, groups, hour + 1)
@@ -226,7 +233,7 @@ inline fn run_hour(
     spec before = group
     proof sound_by_lanes(race.field, before, hour)
     proof bids_are_in_range(race.field, before, hour)
-    group.run(day, hour, targets)
+    group.run(day, merchant, hour, targets)
     proof group_keeps_up(race.field, before, group, hour, targets)
     proof all_go_on(race, before, hour, group, hour + 1)
   }

@@ -67,23 +67,23 @@ test "strategies that spent it all in the morning are dropped before the evening
   worth = shop.budget + 19_000
   race: ProofOnly<Race> = proof_only(Race { field: Field { day, merchant: shop, lineup }, worth })
 
-  var groups = groups_of(lineup, shop.budget)
+  var groups = groups_of(lineup, shop)
   for hour in 0..20 {
     drop_hopeless(edit groups, outlook, F32(worth), hour, race)
-    run_hour(edit groups, day, hour, targets, race)
+    run_hour(edit groups, day, shop, hour, targets, race)
   }
 
   expect groups[0].is_full() and groups[1].running == 0
 
   // The heats drop them too, when they're left to run the day.
-  var finishers = groups_of(lineup, shop.budget)
-  run_heats(edit finishers, day, targets, outlook, F32(worth), race)
+  var finishers = groups_of(lineup, shop)
+  run_heats(edit finishers, day, shop, targets, outlook, F32(worth), race)
   expect running_lanes(finishers) == running_lanes(groups)
 }
 
 test "closing ranks keeps every running lane, in as few groups as possible" (running: List<u32>) {
   masks = running.first_items(6)
-  var groups = groups_of(Lineup.of(List.filled_by(masks.size * lanes, fixed)), budget: 0)
+  var groups = groups_of(Lineup.of(List.filled_by(masks.size * lanes, fixed)), shop)
   for number, edit group in groups { group.running = masks[number] }
 
   before = running_lanes(groups)

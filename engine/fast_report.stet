@@ -9,12 +9,12 @@ import ./ladder { Ladder }
 import ./market { Auction, Day, Merchant, Rupiah, Sales, hours_per_day }
 import ./plan { due_in, reviews_per_hour }
 import ./reach {
-  Terms, all_affordable, contested, contested_and_the_rest, each_is_counted, none_affordable,
-  none_reached, one_more, out_of_reach, price_of, reached_joins, reached_skips, units_of,
-  with_the_rest,
+  Terms, all_affordable, all_reserved, contested, contested_and_the_rest, each_is_counted,
+  none_affordable, none_reached, one_more, out_of_reach, price_of, reached_joins, reached_skips,
+  units_of, with_the_rest,
 }
 import ./report { Report, Tally, is_hour_of, is_report_of, replay }
-import ./rules { Run, Totals }
+import ./rules { Run, Totals, limit_at, locked_at }
 import ./strategy { Strategy }
 
 pub fn fast_replay(day: Day, merchant: Merchant, strategy: Strategy) -> Report {
@@ -31,7 +31,8 @@ pub fn fast_replay(day: Day, merchant: Merchant, strategy: Strategy) -> Report {
   var bidder = Bidder {
     bid: i32(strategy.opening_bid),
     highest_bid: i32(strategy.highest_bid),
-    left: i32(merchant.budget),
+    left: i32(merchant.budget - merchant.reserve),
+    locked: i32(merchant.reserve),
   }
 
   var whole_day = Tally {}, hours = [Tally {}; hours_per_day]
@@ -40,6 +41,10 @@ pub fn fast_replay(day: Day, merchant: Merchant, strategy: Strategy) -> Report {
     invariant whole_day.totals() == run.before(number * reviews_per_hour).totals
     invariant every done in 0..number {
       is_hour_of(hours[done], run, done) and planned[done] == due_in(strategy.plan, done, merchant)
+    }
+
+    if number == merchant.evening_hour {
+      (bidder.left, bidder.locked) = (bidder.left + bidder.locked, 0)
     }
 
     own_due = due[number * reviews_per_hour..=(number + 1) * reviews_per_hour]
@@ -60,10 +65,17 @@ pub fn fast_replay(day: Day, merchant: Merchant, strategy: Strategy) -> Report {
   Report { strategy, expected_profit, total: whole_day, hours, planned }
 }
 
-type Bidder { bid: Amount, highest_bid: Amount, left: Amount }
+// `left` is what may be spent now, and `locked` is what has to wait for the evening.
+type Bidder { bid: Amount, highest_bid: Amount, left: Amount, locked: Amount }
 
 // These count only the auctions that cost something, and that the highest bid reaches.
-type Counts { reached: Int = 0, won: Int = 0, chance_units: Int = 0, out_of_budget: Int = 0 }
+type Counts {
+  reached: Int = 0,
+  won: Int = 0,
+  chance_units: Int = 0,
+  out_of_budget: Int = 0,
+  reserved: Int = 0,
+}
 
 simd fn Bidder.run(
   edit self,
@@ -81,23 +93,24 @@ simd fn Bidder.run(
     and hour.is_part_of(run.auctions, number)
     and auctions == run.auctions[hour.start..hour.start + hour.size()]
   proved require strategy == run.strategy and budget == run.merchant.budget and @is_at(run, first)
+  proved require @locked == locked_at(run.merchant, first)
   proved require every period, amount in due {
     amount == plan.due(strategy.plan, first + period, run.merchant)
   }
 
   claim @is_at(run, first + reviews_per_hour) and is_hour_of(result, run, number)
-  claim result.spent == old @left - @left
+  claim result.spent == old @left - @left and @locked == old @locked
 
   simd512.enable()
   left_before = @left
   var counts = Counts {}
   for period in 0..reviews_per_hour {
-    invariant @is_at(run, first + period)
+    invariant @is_at(run, first + period) and @locked == old @locked
     invariant run.before(first + period).totals == run.before(first).totals.plus(
       with_the_rest(counts.totals(left_before - @left), auctions[..hour.period_starts[period]])
     )
 
-    @bid = i32(strategy.reviewed_bid(@bid, budget - @left, due[period]))
+    @bid = i32(strategy.reviewed_bid(@bid, budget - @locked - @left, due[period]))
     spec (from, to) = (hour.period_starts[period], hour.period_starts[period + 1])
     spec terms = @terms()
     spec counted = counts.totals(left_before - @left)
@@ -118,12 +131,13 @@ simd fn Bidder.run(
     won: counts.won + hour.summary.free_count,
     too_expensive: hour.size() - hour.summary.free_count - counts.reached,
     out_of_budget: counts.out_of_budget,
-    held_back: counts.reached - counts.won - counts.out_of_budget,
+    reserved: counts.reserved,
+    held_back: counts.reached - counts.won - counts.out_of_budget - counts.reserved,
   }
 }
 
-// Counts a whole period at once, if what's left covers every price in it to the end, or none of
-// them. Otherwise it returns false, and changes nothing.
+// Counts a whole period at once, if what's left covers every price in it to the end, or if they're
+// all too much for the same reason. Otherwise it returns false, and changes nothing.
 inline fn Bidder.look_up(
   edit self,
   ladder: Ladder,
@@ -146,9 +160,15 @@ inline fn Bidder.look_up(
   )
 
   reached = ladder.count_reached(@highest_bid)
-  if @left < ladder.cheapest {
+  money = Int(@left) + @locked
+  if money < ladder.cheapest {
     proof none_affordable(auctions, from, to, terms)
     counts.out_of_budget += reached
+  } else if @left < ladder.cheapest {
+    if money < ladder.dearest { return false }
+
+    proof all_reserved(auctions, from, to, terms)
+    counts.reserved += reached
   } else {
     won = ladder.count_reached(@bid)
     total = ladder.total_within(won, @left) else return false
@@ -282,6 +302,7 @@ inline fn Bidder.visit(
       invariant left == @left - own.spent and counts.won == old counts.won + own.won
       invariant counts.chance_units == old counts.chance_units + own.sales_units
       invariant counts.out_of_budget == old counts.out_of_budget + own.out_of_budget
+      invariant counts.reserved == old counts.reserved + own.reserved
 
       proof out_of_reach(auctions, from, next, block + at, terms)
       proof one_more(auctions, from, block + at, terms)
@@ -290,7 +311,8 @@ inline fn Bidder.visit(
 
       // A branch on these would often be guessed wrong.
       wins = Int((hour.losing_bids[block + at] < @bid) & (price <= left))
-      counts.out_of_budget += Int(price > left)
+      counts.out_of_budget += Int(price > left + @locked)
+      counts.reserved += Int((price > left) & (price <= left + @locked))
       counts.won += wins
       counts.chance_units += sale_chance.units & -wins
       left -= price & -wins

@@ -30,6 +30,16 @@ test "a miss is out of budget once a win in the same period has left too little"
     == if budget == 499 { (1, 1, 0) } else { (1, 0, 1) }
 }
 
+test "a period that only the reserve could pay for has each miss under its own reason" {
+  log = [200, 300].map(price => Auction { second: 0, price, sale_chance: 1 })
+  day = Day.with_limit(log, most_quiet: each(0, 2))
+  strategy = Strategy { plan: Plan.even(), opening_bid: 300, highest_bid: 300, step: 0 }
+  (budget, reserved) = each((199, 0), (200, 1), (299, 1), (300, 2))
+  merchant = Merchant { budget, profit_per_item: 0, reserve: budget - 199 }
+  expect fast_replay(day, merchant, strategy).total
+    == Tally { out_of_budget: 2 - reserved, reserved }
+}
+
 test "a highest bid that's beyond a lane still reaches the dearest auctions" {
   day = Day.new([Auction { second: 0, price: 3_000_000_000, sale_chance: 1 }])
   strategy = Strategy { plan: Plan.even(), opening_bid: 1, highest_bid: 3_000_000_000, step: 0 }

@@ -15,7 +15,7 @@ import ./reach {
   Terms, all_affordable, contested, contested_and_the_rest, contested_joins, costs_at_least,
   free_in, highest_is_ignored, losing_bid_of, none_reached, nothing_won, units_of,
 }
-import ./rules { Run, Standing, Totals, period_of, reviewed }
+import ./rules { Run, Standing, Totals, limit_at, locked_at, period_of, reviewed }
 import ./scores { Rating, Score, are_ratings_of, plain_ratings }
 import ./strategy { Strategy }
 
@@ -42,7 +42,7 @@ fn batch_ratings(day: Day, merchant: Merchant, strategies: [Strategy]) -> List<R
   if not fits_in_lanes(lineup, merchant) { return plain_ratings(day, merchant, strategies) }
 
   targets = lineup.plans.map(plan => targets_of(plan, merchant))
-  var groups = groups_of(lineup, merchant.budget)
+  var groups = groups_of(lineup, merchant)
   spec field = Field { day, merchant, lineup }
   spec start = groups
   for hour in 0..hours_per_day {
@@ -55,7 +55,7 @@ fn batch_ratings(day: Day, merchant: Merchant, strategies: [Strategy]) -> List<R
 
       spec before = group
       proof bids_are_in_range(field, group, hour)
-      group.run(day, hour, targets)
+      group.run(day, merchant, hour, targets)
       proof group_keeps_up(field, before, group, hour, targets)
     }
   }
@@ -74,7 +74,7 @@ pub fn fits_in_lanes(lineup: Lineup, merchant: Merchant) -> Bool {
     and lineup.entries.all(entry => entry.highest_reachable_bid() <= i32.max_value())
 }
 
-// How much of the budget a plan means to have left at each review.
+// How much a plan means a lane to have left at each review.
 pub type Targets = [Amount; reviews_per_day + 1]
 
 pub fn targets_of(plan: Plan, merchant: Merchant) -> Targets {
@@ -82,7 +82,7 @@ pub fn targets_of(plan: Plan, merchant: Merchant) -> Targets {
 
   var targets: Targets = [0; reviews_per_day + 1]
   for review, amount in plan.schedule_for(merchant) {
-    targets[review] = i32(merchant.budget - amount)
+    targets[review] = i32(merchant.budget - merchant.locked_in(review / reviews_per_hour) - amount)
   }
 
   targets
@@ -99,22 +99,25 @@ pub data Group {
   highest_bid: Row = [0; lanes],
   step: Row = [0; lanes],
   bid: Row = [0; lanes],
-  left: Row = [0; lanes],
+  left: Row = [0; lanes],  // What may be spent now, so the reserve is only added in the evening.
   sales_units: [Int; lanes] = [0; lanes],
   drift: [Int; lanes] = [0; lanes],  // Over the hours that have ended.
 }
 
-pub fn groups_of(lineup: Lineup, budget: Rupiah) -> List<Group> {
+pub fn groups_of(lineup: Lineup, merchant: Merchant) -> List<Group> {
   claim result.size == lineup.entries.size.ceil_div(lanes)
-  claim every number, group in result { group.starts_with(lineup.entries, number * lanes, budget) }
+  claim every number, group in result {
+    group.starts_with(lineup.entries, number * lanes, limit_at(merchant, 0))
+  }
 
   count = lineup.entries.size.ceil_div(lanes)
-  List.filled_by(count, number => Group.of(lineup.entries, number * lanes, budget))
+  left = merchant.budget - merchant.reserve
+  List.filled_by(count, number => Group.of(lineup.entries, number * lanes, left))
 }
 
 // Takes as many entries as fit, from `start` on.
-fn Group.of(entries: [Entry], start: Size, budget: Rupiah) -> Group {
-  claim result.starts_with(entries, start, budget)
+fn Group.of(entries: [Entry], start: Size, left: Rupiah) -> Group {
+  claim result.starts_with(entries, start, left)
 
   members = entries[start..].first_items(lanes)
   var group = Group { running: u32((1 << members.size) - 1) }
@@ -127,7 +130,7 @@ fn Group.of(entries: [Entry], start: Size, budget: Rupiah) -> Group {
     // A larger step does no more, since this one already takes any bid to either limit.
     group.step[lane] = i32(min(entry.step, highest_bid))
     group.bid[lane] = i32(entry.opening_bid)
-    group.left[lane] = i32(budget)
+    group.left[lane] = i32(left)
   }
 
   group
@@ -169,12 +172,12 @@ inline fn Group.move_in(edit self, edit other: Group, from: Size) {
 }
 
 // Runs one hour of the day.
-pub fn Group.run(edit self, day: Day, hour_of_day: Size, targets: [Targets]) {
+pub fn Group.run(edit self, day: Day, merchant: Merchant, hour_of_day: Size, targets: [Targets]) {
   proved require every k in 0..lanes {
     if @is_running(k) { @bid[k] <= @highest_bid[k] }
   }
 
-  claim Course.of(day, hour_of_day, targets).is_completed(old self, self)
+  claim Course.of(day, hour_of_day, targets).is_completed(old self, self, merchant)
 
   hour = day.hours[hour_of_day]
   if hour.ladders.is_empty() {
@@ -183,7 +186,15 @@ pub fn Group.run(edit self, day: Day, hour_of_day: Size, targets: [Targets]) {
     @run_busy(hour, hour.auctions_in(day), hour_of_day, targets)
   }
 
+  if hour_of_day + 1 == merchant.evening_hour { @unlock(i32(merchant.reserve)) }
   @add_drift(hour_of_day, targets)
+}
+
+inline fn Group.unlock(edit self, reserve: Amount) {
+  claim self == Group { ..old self, left: @left }
+  claim every k in 0..lanes { @left[k] == old @left[k] + reserve }
+
+  for k in 0..lanes { @left[k] += reserve }
 }
 
 // Adds the gap between each lane and its plan, at the end of an hour.
@@ -600,6 +611,7 @@ inline fn bid_on(
   }
 }
 
+// Rates a lane that has run the whole day.
 pub fn Group.rating(self, lane: Size, merchant: Merchant) -> Rating {
   spent = merchant.budget - @left[lane]
   expected_sales = Sales.units(@sales_units[lane])

@@ -38,6 +38,11 @@ pub data Merchant {
   evening_hour: EveningHour = 18,  // When the evening starts.
 } where reserve <= budget
 
+// Returns the part of the budget that can't be spent yet, during an hour.
+internal fn Merchant.locked_in(self, hour: Int) -> Rupiah {
+  if hour < @evening_hour { @reserve } else { 0 }
+}
+
 // Returns the profit on the sales, less what the ads cost. It's rounded down to a whole rupiah, so
 // the smallest loss still shows as one.
 pub fn Merchant.expected_profit(self, sales: Sales, spent: Int) -> i128 {

@@ -15,12 +15,14 @@ import ./hour { Amount, passed_over }
 import ./lanes { Field, Group, bid_is_reachable, lanes }
 import ./levels { floor_of, level_of }
 import ./market { Auction, Day, Merchant, Rupiah, hours_per_day, units_per_sale }
-import ./plan { reviews_per_day, reviews_per_hour }
+import ./plan { reviews_per_day, reviews_per_hour, seconds_per_review }
 import ./reach {
   free_in, losing_bid_of, lower_bids_cost_less, price_of, reached, reaches_above_losing_bid,
   units_of,
 }
-import ./rules { Run, cost_of_all, start_of, starts_rise, totals_at_review }
+import ./rules {
+  Run, cost_of_all, in_order, limit_at, locked_at, start_of, starts_rise, totals_at_review,
+}
 import ./stock {
   Stock, floors_rise, floors_split, is_stock, level_floor, no_level, on_shelves, stock_precision,
 }
@@ -33,6 +35,7 @@ const stock_margin = 1.000_000_001
 const ceiling_margin: F32 = 1.000_002
 
 pub type Outlook {
+  merchant: Merchant,
   unit_takings: F32,  // On a millionth of a sale.
   free_takings: ByHour,
   levels: List<Level>,  // Those with stock that could pay, lowest first.
@@ -47,7 +50,8 @@ type ByHour = [F32; hours_per_day]
 type Level { floor: Amount, takings_per_rupiah: F32, surplus_below: ByHour, profit_up_to: ByHour }
 
 pub simd fn Outlook.of(day: Day, merchant: Merchant) -> Outlook {
-  claim result.is_for(day, merchant.profit_per_item)
+  require merchant.budget <= passed_over
+  claim result.is_for(day, merchant)
 
   simd512.enable()
   profit = merchant.profit_per_item
@@ -107,6 +111,7 @@ pub simd fn Outlook.of(day: Day, merchant: Merchant) -> Outlook {
 
   unit_takings = F32(F64(profit) / units_per_sale)
   Outlook {
+    merchant,
     unit_takings,
     free_takings: free_takings(day, profit),
     levels,
@@ -275,10 +280,15 @@ pub simd fn Outlook.might_reach(self, worth: F32, group: Group, hour: Size) -> u
 
   simd512.enable()
   var left = [F32(0); lanes], by_money = [F32.infinity(); lanes], by_bid = [F32(0); lanes]
-  for k in 0..lanes { left[k] = F32(group.left[k]) }
+
+  // A ceiling counts all the money that's left, as if the reserve could be spent at any time.
+  locked = i32(@merchant.locked_in(hour))
+  var money = group.left
+  for k in 0..lanes { money[k] += locked }
+  for k in 0..lanes { left[k] = F32(money[k]) }
   for at, level in @levels {
     invariant every k in 0..lanes {
-      identical(by_money[k], money_ceiling(@levels[..at], hour, group.left[k]))
+      identical(by_money[k], money_ceiling(@levels[..at], hour, money[k]))
         and identical(by_bid[k], bid_ceiling(@levels[..at], hour, group.highest_bid[k]))
     }
 

@@ -14,14 +14,14 @@ test "no strategy is ever said to be unable to reach the worth that it ends with
   targets = lineup.plans.map(plan => targets_of(plan, merchant))
   outlook = Outlook.of(day, merchant)
 
-  var group = groups_of(lineup, merchant.budget)[0]
+  var group = groups_of(lineup, merchant)[0]
   for hour in 0..hours_per_day {
     for lane, score in scores {
       worth = F32(F64(score.expected_profit + merchant.budget))
       expect (outlook.might_reach(worth, group, hour) >> lane) & 1 == 1
     }
 
-    group.run(day, hour, targets)
+    group.run(day, merchant, hour, targets)
   }
 }
 
@@ -46,8 +46,10 @@ test "a ceiling counts the money that's left, the highest bid and the hours to c
     (1025, 0, 9000, 0b000),
   )
 
-  outlook = Outlook.of(day, Merchant { budget, profit_per_item: 10_000 })
-  group = groups_of(Lineup.of(strategies), budget)[0]
+  // A reserve that's still locked counts as money that's left.
+  merchant = Merchant { budget, profit_per_item: 10_000, reserve: each(0, 1000) }
+  outlook = Outlook.of(day, merchant)
+  group = groups_of(Lineup.of(strategies), merchant)[0]
   expect outlook.might_reach(F32(budget + profit), group, hour) & group.running == expected
 }
 

@@ -59,10 +59,12 @@ pub spec fn free_in(auctions: [Auction]) -> List<Auction> {
   auctions.filter(auction => auction.price == 0)
 }
 
-// The bids of one period, and the money that it starts with.
-pub spec data Terms { bid: Int, highest_bid: Int, left: Int }
+// The bids of one period, the money that it may spend, and the reserve that it may not.
+pub spec data Terms { bid: Int, highest_bid: Int, left: Int, locked: Int }
 
-pub spec fn Terms.fit(self) -> Bool { 0 <= @bid <= @highest_bid <= passed_over and @left >= 0 }
+pub spec fn Terms.fit(self) -> Bool {
+  0 <= @bid <= @highest_bid <= passed_over and @left >= 0 and @locked >= 0
+}
 
 // What comes of the auctions in `from..to` that cost something, and that the highest bid reaches.
 pub spec fn contested(auctions: [Auction], from: Int, to: Int, terms: Terms) -> Totals {
@@ -83,7 +85,11 @@ pub spec fn contest_for(auction: Auction, terms: Terms, left: Int) -> Totals {
   if losing_bid_of(auction) >= terms.highest_bid {
     Totals {}
   } else if auction.price > left {
-    Totals { out_of_budget: 1 }
+    if auction.price > left + terms.locked {
+      Totals { out_of_budget: 1 }
+    } else {
+      Totals { reserved: 1 }
+    }
   } else if losing_bid_of(auction) >= terms.bid {
     Totals { held_back: 1 }
   } else {
@@ -97,6 +103,11 @@ pub spec fn with_the_rest(own: Totals, auctions: [Auction]) -> Totals {
   own.plus(Totals {
     sales_units: units_of(free),
     won: free.size,
-    too_expensive: auctions.size - free.size - own.won - own.out_of_budget - own.held_back,
+    too_expensive: auctions.size
+      - free.size
+      - own.won
+      - own.out_of_budget
+      - own.reserved
+      - own.held_back,
   })
 }

@@ -10,20 +10,21 @@ import ./rules {
 }
 import ./strategy { Strategy }
 
-// What happened in an hour, or in the whole day. The last three count the misses for each Reason.
+// What happened in an hour, or in the whole day. The last four count the misses for each Reason.
 pub data Tally {
   spent: Int = 0,
   expected_sales: Sales = 0,
   won: Int = 0,
   too_expensive: Int = 0,
   out_of_budget: Int = 0,
+  reserved: Int = 0,
   held_back: Int = 0,
 }
 
 pub fn Tally.missed(self) -> Int {
   claim @won + result == counted(self)
 
-  @too_expensive + @out_of_budget + @held_back
+  @too_expensive + @out_of_budget + @reserved + @held_back
 }
 
 internal spec fn Tally.totals(self) -> Totals {
@@ -33,6 +34,7 @@ internal spec fn Tally.totals(self) -> Totals {
     won: @won,
     too_expensive: @too_expensive,
     out_of_budget: @out_of_budget,
+    reserved: @reserved,
     held_back: @held_back,
   }
 }
@@ -48,6 +50,7 @@ fn Tally.add(edit self, auction: Auction, decision: Decision) {
     }
     :missed(:too_expensive) => @too_expensive += 1
     :missed(:out_of_budget) => @out_of_budget += 1
+    :missed(:reserved) => @reserved += 1
     :missed(:held_back) => @held_back += 1
   }
 }
@@ -58,6 +61,7 @@ internal fn Tally.include(edit self, other: Tally) {
   @won += other.won
   @too_expensive += other.too_expensive
   @out_of_budget += other.out_of_budget
+  @reserved += other.reserved
   @held_back += other.held_back
 }
 
@@ -142,6 +146,7 @@ spec fn sum_of(hours: [Tally]) -> Totals {
     won: hours.sum(hour => hour.won),
     too_expensive: hours.sum(hour => hour.too_expensive),
     out_of_budget: hours.sum(hour => hour.out_of_budget),
+    reserved: hours.sum(hour => hour.reserved),
     held_back: hours.sum(hour => hour.held_back),
   }
 }
@@ -192,5 +197,5 @@ pub fn replay(day: Day, merchant: Merchant, strategy: Strategy) -> Report {
 }
 
 spec fn counted(tally: Tally) -> Int {
-  tally.won + tally.too_expensive + tally.out_of_budget + tally.held_back
+  tally.won + tally.too_expensive + tally.out_of_budget + tally.reserved + tally.held_back
 }

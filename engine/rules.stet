@@ -14,6 +14,7 @@ pub spec data Totals {
   won: Int = 0,
   too_expensive: Int = 0,
   out_of_budget: Int = 0,
+  reserved: Int = 0,
   held_back: Int = 0,
 }
 
@@ -24,6 +25,7 @@ pub spec fn Totals.plus(self, other: Totals) -> Totals {
     won: @won + other.won,
     too_expensive: @too_expensive + other.too_expensive,
     out_of_budget: @out_of_budget + other.out_of_budget,
+    reserved: @reserved + other.reserved,
     held_back: @held_back + other.held_back,
   }
 }
@@ -35,6 +37,7 @@ pub spec fn Totals.minus(self, other: Totals) -> Totals {
     won: @won - other.won,
     too_expensive: @too_expensive - other.too_expensive,
     out_of_budget: @out_of_budget - other.out_of_budget,
+    reserved: @reserved - other.reserved,
     held_back: @held_back - other.held_back,
   }
 }
@@ -45,6 +48,7 @@ pub spec fn Totals.are_counts(self) -> Bool {
     and @won >= 0
     and @too_expensive >= 0
     and @out_of_budget >= 0
+    and @reserved >= 0
     and @held_back >= 0
 }
 
@@ -62,25 +66,50 @@ pub spec fn cost_of_all(auctions: [Auction], bid: Int) -> Int {
   auctions.filter(auction => reaches(bid, auction)).sum(auction => auction.price)
 }
 
-pub spec fn outcome_of(auction: Auction, bid: Int, highest_bid: Int, left: Int) -> Totals {
+// The part of the budget that can't be spent yet, from a review until the next one.
+pub spec fn locked_at(merchant: Merchant, review: Int) -> Int {
+  if review < merchant.evening_hour * reviews_per_hour { merchant.reserve } else { 0 }
+}
+
+// The most that can have been spent by then.
+pub spec fn limit_at(merchant: Merchant, review: Int) -> Int {
+  merchant.budget - locked_at(merchant, review)
+}
+
+// What's left of the budget is in two parts. `left` may be spent now, and `locked` may not.
+pub spec fn outcome_of(
+  auction: Auction,
+  bid: Int,
+  highest_bid: Int,
+  left: Int,
+  locked: Int,
+) -> Totals {
   if reaches(bid, auction) and auction.price <= left {
     Totals { spent: auction.price, sales_units: auction.sale_chance.units, won: 1 }
   } else if not reaches(highest_bid, auction) {
     Totals { too_expensive: 1 }
-  } else if auction.price > left {
+  } else if auction.price > left + locked {
     Totals { out_of_budget: 1 }
+  } else if auction.price > left {
+    Totals { reserved: 1 }
   } else {
     Totals { held_back: 1 }
   }
 }
 
 // What comes of some auctions that have no review between them.
-pub spec fn totals_of(auctions: [Auction], bid: Int, highest_bid: Int, left: Int) -> Totals {
+pub spec fn totals_of(
+  auctions: [Auction],
+  bid: Int,
+  highest_bid: Int,
+  left: Int,
+  locked: Int,
+) -> Totals {
   claim result.spent <= max(left, 0) and result.are_counts()
 
   last = auctions.last() else return Totals {}
-  before = totals_of(auctions[..auctions.size - 1], bid, highest_bid, left)
-  before.plus(outcome_of(last, bid, highest_bid, left - before.spent))
+  before = totals_of(auctions[..auctions.size - 1], bid, highest_bid, left, locked)
+  before.plus(outcome_of(last, bid, highest_bid, left - before.spent, locked))
 }
 
 // The bid per sale after a review, at which spending is this far behind plan.
@@ -118,7 +147,8 @@ pub spec data Standing { bid: Int, totals: Totals }
 pub spec fn Run.before(self, review: Int) -> Standing {
   decreases review
   claim 0 <= result.bid <= @strategy.highest_bid
-  claim 0 <= result.totals.spent <= @merchant.budget and result.totals.sales_units >= 0
+  claim 0 <= result.totals.spent <= limit_at(@merchant, review - 1)
+    and result.totals.sales_units >= 0
 
   if review <= 0 {
     return Standing { bid: @strategy.opening_bid, totals: Totals {} }
@@ -127,8 +157,9 @@ pub spec fn Run.before(self, review: Int) -> Standing {
   last = @before(review - 1)
   behind = due(@strategy.plan, review - 1, @merchant) - last.totals.spent
   bid = reviewed(last.bid, @strategy.step, @strategy.highest_bid, behind)
-  left = @merchant.budget - last.totals.spent
-  own = totals_of(period_of(@auctions, review - 1), bid, @strategy.highest_bid, left)
+  (left, locked) =
+    (limit_at(@merchant, review - 1) - last.totals.spent, locked_at(@merchant, review - 1))
+  own = totals_of(period_of(@auctions, review - 1), bid, @strategy.highest_bid, left, locked)
   Standing { bid, totals: last.totals.plus(own) }
 }
 
@@ -156,9 +187,14 @@ pub spec fn Run.up_to(self, count: Int) -> Totals {
 
   auction = @auctions.get(count - 1) else return Totals {}
   before = @up_to(count - 1)
-  before.plus(
-    outcome_of(auction, @bid_in(auction), @strategy.highest_bid, @merchant.budget - before.spent)
-  )
+  before.plus(@outcome_in(auction, before.spent))
+}
+
+// What comes of an auction, after this much has been spent.
+pub spec fn Run.outcome_in(self, auction: Auction, spent: Int) -> Totals {
+  review = auction.second / seconds_per_review
+  (left, locked) = (limit_at(@merchant, review) - spent, locked_at(@merchant, review))
+  outcome_of(auction, @bid_in(auction), @strategy.highest_bid, left, locked)
 }
 
 pub spec fn in_order(auctions: [Auction]) -> Bool {

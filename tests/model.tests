@@ -42,6 +42,9 @@ fn model_hours(log: [Auction], merchant: Merchant, strategy: Strategy) -> [Tally
         hour.too_expensive += 1
       } else if left < auction.price {
         hour.out_of_budget += 1
+      } else if auction.second < merchant.evening_hour * 3600
+          and left - auction.price < merchant.reserve {
+        hour.reserved += 1
       } else if bid * auction.sale_chance.units < auction.price * 1_000_000 {
         hour.held_back += 1
       } else {

@@ -1,11 +1,13 @@
 // What a reserve for the evening does to a day.
 
-import pacing { Day, Merchant, Plan, Report, Strategy }
+import pacing { Auction, Day, Decision, Merchant, Plan, Report, Strategy, Tally }
 import sim
 import tasks
 
 const shop = Merchant { budget: 2400, profit_per_item: 50_000 }
 const steady = Strategy { plan: Plan.even(), opening_bid: 24_000, highest_bid: 24_000, step: 0 }
+
+fn at(hour: Int, price: Int) -> Auction { Auction { second: hour * 3600, price, sale_chance: 0.1 } }
 
 // The advice works a report out in its own way, so both are checked.
 fn report_of(day: Day, merchant: Merchant, strategy: Strategy) -> Report {
@@ -57,4 +59,74 @@ test "an evening with no weight shares the reserve evenly" {
   weights[9] = 1
   expect planned(Merchant { ..shop, reserve: 600 }, Plan { weights })
     == List.filled(9, 0) + [1800] + List.filled(8, 0) + List.filled(6, 100)
+}
+
+test "the reserve can't be bid until the evening's first second" {
+  last_second = Auction { ..at(17, 1000), second: 18 * 3600 - 1 }
+  day = Day.new([
+    at(9, 1401),
+    at(10, 1400),
+    at(11, 2401),
+    at(12, 1001),
+    at(13, 0),
+    last_second,
+    at(18, 1000),
+  ])
+
+  saver = Merchant { ..shop, reserve: 1000 }
+  expect pacing.decisions(day, saver, steady) == [
+    Decision { bid: 1400, outcome: :missed(:reserved) },
+    Decision { bid: 1400, outcome: :won(1400) },
+    Decision { bid: 0, outcome: :missed(:too_expensive) },
+    Decision { bid: 0, outcome: :missed(:out_of_budget) },
+    Decision { bid: 0, outcome: :won(0) },
+    Decision { bid: 0, outcome: :missed(:reserved) },
+    Decision { bid: 1000, outcome: :won(1000) },
+  ]
+
+  report = report_of(day, saver, steady)
+  expect report.total == Tally {
+    spent: 2400,
+    expected_sales: 0.3,
+    won: 3,
+    too_expensive: 1,
+    out_of_budget: 1,
+    reserved: 2,
+  }
+
+  expect (report.expected_profit, report.total.missed()) == (12_600, 4)
+  expect [report.hours[9], report.hours[17]] == [Tally { reserved: 1 }, Tally { reserved: 1 }]
+}
+
+test "a price that digs into the reserve is missed for that reason, even if the bid is low too" {
+  (day, low) = (Day.new([at(9, 1400), at(9, 1401)]), Strategy { ..steady, opening_bid: 0 })
+  expect report_of(day, Merchant { ..shop, reserve: 1000 }, low).total
+    == Tally { reserved: 1, held_back: 1 }
+}
+
+test "reviews go by the amounts that leave the reserve alone" {
+  day = Day.new([at(0, 300), at(4, 100)])
+  pacer = Strategy { ..steady, opening_bid: 12_000, step: 100 }
+  (reserve, first, second) = each((0, 1200, 970), (1500, 900, 600))
+  expect pacing.decisions(day, Merchant { ..shop, reserve }, pacer)
+    == [Decision { bid: first, outcome: :won(300) }, Decision { bid: second, outcome: :won(100) }]
+}
+
+test "a reserve goes unspent if the evening has nothing to buy" {
+  day = Day.new([at(9, 1200), at(10, 1200)])
+  expect report_of(day, shop, steady).expected_profit == 7600
+  expect report_of(day, Merchant { ..shop, reserve: 1 }, steady).expected_profit == 3800
+}
+
+test "a reserve doesn't change the usual strategies, and their advice leaves it alone" (
+  log: List<Auction>,
+  merchant: Merchant,
+) {
+  day = Day.new(log)
+  without = Merchant { budget: merchant.budget, profit_per_item: merchant.profit_per_item }
+  expect pacing.usual_strategies(day, merchant) == pacing.usual_strategies(day, without)
+
+  :run_ads(best) | :leave_ads_off(best) = pacing.advise(day, merchant)
+  expect best.hours[..merchant.evening_hour].sum(hour => hour.spent)
+    <= merchant.budget - merchant.reserve
 }

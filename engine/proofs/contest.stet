@@ -21,13 +21,23 @@ spec fn Race.is_contender(self, position: Int) -> Bool {
 }
 
 spec fn Race.is_watched_by(self, outlook: Outlook, mark: F32) -> Bool {
-  outlook.is_for(@field.day, @field.merchant.profit_per_item)
+  outlook.is_for(@field.day, @field.merchant)
     and 0 <= @worth <= Int.max_value()
     and identical(mark, F32(F64(@worth)))
 }
 
-spec fn Race.is_set(self, day: Day, targets: [Targets], outlook: Outlook, mark: F32) -> Bool {
-  identical(@field.day, day) and @field.has_targets(targets) and @is_watched_by(outlook, mark)
+spec fn Race.is_set(
+  self,
+  day: Day,
+  merchant: Merchant,
+  targets: [Targets],
+  outlook: Outlook,
+  mark: F32,
+) -> Bool {
+  identical(@field.day, day)
+    and @field.merchant == merchant
+    and @field.has_targets(targets)
+    and @is_watched_by(outlook, mark)
 }
 
 spec fn holds(groups: [Group], lane: Lane) -> Bool {
@@ -90,7 +100,7 @@ proof fn sound_by_lanes(field: Field, group: Group, hour: Int) {
 proof fn all_line_up(field: Field, groups: [Group]) {
   require groups.size == field.lineup.entries.size.ceil_div(lanes)
   require every number, group in groups {
-    group.starts_with(field.lineup.entries, number * lanes, field.merchant.budget)
+    group.starts_with(field.lineup.entries, number * lanes, limit_at(field.merchant, 0))
   }
 
   claim is_sound(field, groups, 0)

@@ -1,11 +1,13 @@
 part of fast_report
 
-spec fn Bidder.terms(self) -> Terms { Terms { bid: @bid, highest_bid: @highest_bid, left: @left } }
+spec fn Bidder.terms(self) -> Terms {
+  Terms { bid: @bid, highest_bid: @highest_bid, left: @left, locked: @locked }
+}
 
 spec fn Bidder.is_at(self, run: Run, review: Int) -> Bool {
   @bid == run.before(review).bid
     and @highest_bid == run.strategy.highest_bid
-    and @left == run.merchant.budget - run.before(review).totals.spent
+    and @left + @locked == run.merchant.budget - run.before(review).totals.spent
 }
 
 spec fn Counts.totals(self, spent: Int) -> Totals {
@@ -14,7 +16,8 @@ spec fn Counts.totals(self, spent: Int) -> Totals {
     sales_units: @chance_units,
     won: @won,
     out_of_budget: @out_of_budget,
-    held_back: @reached - @won - @out_of_budget,
+    reserved: @reserved,
+    held_back: @reached - @won - @out_of_budget - @reserved,
   }
 }
 
@@ -22,6 +25,7 @@ spec fn Counts.totals(self, spent: Int) -> Totals {
 spec fn has_counted(was: Bidder, now: Bidder, before: Counts, after: Counts, own: Totals) -> Bool {
   now.bid == was.bid
     and now.highest_bid == was.highest_bid
+    and now.locked == was.locked
     and after.totals(was.left - now.left) == before.totals(0).plus(own)
 }
 
@@ -42,7 +46,8 @@ proof fn period_passes(
   require auctions == run.auctions[hour.start..hour.start + hour.size()]
   require terms.fit(),
     terms.highest_bid == run.strategy.highest_bid,
-    terms.left == run.merchant.budget - before.totals.spent
+    terms.left == limit_at(run.merchant, review) - before.totals.spent,
+    terms.locked == locked_at(run.merchant, review)
   require terms.bid == run.before(review + 1).bid
 
   claim run.before(review + 1).totals

@@ -11,7 +11,7 @@ pub spec fn Field.totals(self, position: Int) -> Totals {
   @run(position).before(reviews_per_day).totals
 }
 
-pub spec fn first_lane(entry: Entry, position: Int, budget: Int) -> Lane {
+pub spec fn first_lane(entry: Entry, position: Int, left: Int) -> Lane {
   highest_bid = min(entry.highest_bid, entry.opening_bid + entry.step * reviews_per_day)
   Lane {
     position,
@@ -19,7 +19,7 @@ pub spec fn first_lane(entry: Entry, position: Int, budget: Int) -> Lane {
     highest_bid,
     step: min(entry.step, highest_bid),
     bid: entry.opening_bid,
-    left: budget,
+    left,
     sales_units: 0,
     drift: 0,
   }
@@ -31,15 +31,16 @@ pub spec fn Field.lane(self, position: Int, hour: Int) -> Lane {
 
   claim result.position == position
   claim if hour == 0 {
-    result == first_lane(@lineup.entry_at(position), position, @merchant.budget)
+    result == first_lane(@lineup.entry_at(position), position, limit_at(@merchant, 0))
   }
 
   claim result.sales_units == @run(position).before(hour * reviews_per_hour).totals.sales_units
   claim result.left
-    == @merchant.budget - @run(position).before(hour * reviews_per_hour).totals.spent
+    == limit_at(@merchant, hour * reviews_per_hour)
+      - @run(position).before(hour * reviews_per_hour).totals.spent
   claim result.drift == @run(position).drift(hour)
 
-  first = first_lane(@lineup.entry_at(position), position, @merchant.budget)
+  first = first_lane(@lineup.entry_at(position), position, limit_at(@merchant, 0))
   lane_before(
     @run(position),
     Lane { ..first, drift: @run(position).drift(hour) },
@@ -49,13 +50,18 @@ pub spec fn Field.lane(self, position: Int, hour: Int) -> Lane {
 
 spec fn lane_before(run: Run, first: Lane, review: Int) -> Lane {
   Standing { bid, totals } = run.before(review)
-  Lane { ..first, bid, left: run.merchant.budget - totals.spent, sales_units: totals.sales_units }
+  Lane {
+    ..first,
+    bid,
+    left: limit_at(run.merchant, review) - totals.spent,
+    sales_units: totals.sales_units,
+  }
 }
 
-pub spec fn Group.starts_with(self, entries: [Entry], start: Int, budget: Int) -> Bool {
+pub spec fn Group.starts_with(self, entries: [Entry], start: Int, left: Int) -> Bool {
   start >= 0 and every k in 0..lanes {
     @is_running(k) == (start + k < entries.size)
-      and (not @is_running(k) or @lane(k) == first_lane(entries[start + k], start + k, budget))
+      and (not @is_running(k) or @lane(k) == first_lane(entries[start + k], start + k, left))
   }
 }
 
@@ -76,7 +82,9 @@ pub spec fn Field.is_after(self, start: Group, now: Group, hour: Int) -> Bool {
 }
 
 pub spec fn are_targets(targets: Targets, plan: Plan, merchant: Merchant) -> Bool {
-  every review, target in targets { target == merchant.budget - due(plan, review, merchant) }
+  every review, target in targets {
+    target == limit_at(merchant, review) - due(plan, review, merchant)
+  }
 }
 
 pub spec fn Field.has_targets(self, targets: [Targets]) -> Bool {
@@ -122,14 +130,16 @@ proof fn lane_keeps_up(course: Course, run: Run, first: Lane, periods: Int) {
   require first.step == min(run.strategy.step, first.highest_bid), first.highest_bid <= passed_over
   decreases periods
 
-  claim Lane { ..lane, sales_units: lane.sales_units + free_units }
+  spec unlocked = limit_at(run.merchant, review + periods) - limit_at(run.merchant, review)
+  claim Lane { ..lane, left: lane.left + unlocked, sales_units: lane.sales_units + free_units }
     == lane_before(run, first, review + periods)
 
   if periods > 0 {
     lane_keeps_up(course, run, first, periods - 1)
     last = review + periods - 1
     (from, to) = (course.hour.period_starts[periods - 1], course.hour.period_starts[periods])
-    (bid, left) = (run.before(last + 1).bid, run.merchant.budget - run.before(last).totals.spent)
+    (bid, left) =
+      (run.before(last + 1).bid, limit_at(run.merchant, last) - run.before(last).totals.spent)
     same_review(
       run,
       last,
@@ -138,7 +148,13 @@ proof fn lane_keeps_up(course: Course, run: Run, first: Lane, periods: Int) {
     prove lane.bid == bid
     bid_is_reachable(run, last + 1)
     prove period_of(run.auctions, last) == course.auctions[from..to]
-    highest_is_ignored(course.auctions[from..to], bid, run.strategy.highest_bid, left)
+    highest_is_ignored(
+      course.auctions[from..to],
+      bid,
+      run.strategy.highest_bid,
+      left,
+      locked_at(run.merchant, last),
+    )
     contested_and_the_rest(course.auctions, from, to, terms_of(bid, left))
     prove course.auctions[..to] == course.auctions[..from] + course.auctions[from..to]
   }
@@ -156,7 +172,7 @@ pub proof fn group_keeps_up(
   require 0 <= hour < hours_per_day,
     field.has_targets(targets),
     field.has(before, hour),
-    course.is_completed(before, after)
+    course.is_completed(before, after, field.merchant)
 
   claim field.is_after(before, after, hour + 1)
 
@@ -164,7 +180,7 @@ pub proof fn group_keeps_up(
     if before.is_running(k) { after.lane(k) == field.lane(before.position[k], hour + 1) }
   } by {
     position = before.position[k]
-    first = first_lane(field.lineup.entry_at(position), position, field.merchant.budget)
+    first = first_lane(field.lineup.entry_at(position), position, limit_at(field.merchant, 0))
     lane_keeps_up(
       course,
       field.run(position),

@@ -30,8 +30,8 @@ pub spec fn Group.lane(self, k: Int) -> Lane {
 
 pub spec fn Group.is_running(self, k: Int) -> Bool { has_bit32(@running, k) }
 
-// A lane doesn't ask why it missed an auction, so its highest bid plays no part.
-spec fn terms_of(bid: Int, left: Int) -> Terms { Terms { bid, highest_bid: bid, left } }
+// A lane doesn't ask why it missed an auction, so its highest bid and the reserve play no part.
+spec fn terms_of(bid: Int, left: Int) -> Terms { Terms { bid, highest_bid: bid, left, locked: 0 } }
 
 spec fn target_at(targets: [Targets], plan: Int, review: Int) -> Int {
   own = targets.get(plan) else return 0
@@ -103,13 +103,15 @@ spec fn gap_after(hour: Int, targets: [Targets], plan: Int, left: Int) -> Int {
   (left - target_at(targets, plan, (hour + 1) * reviews_per_hour)).abs()
 }
 
-// The hour is run, and each lane's drift has the gap at its end.
-spec fn Course.is_completed(self, before: Group, after: Group) -> Bool {
+// The hour is run, the reserve is unlocked if the evening is next, and each lane's drift has the
+// gap at the hour's end.
+spec fn Course.is_completed(self, before: Group, after: Group, merchant: Merchant) -> Bool {
+  unlocked = if @hour_of_day + 1 == merchant.evening_hour { merchant.reserve } else { 0 }
   after.running == before.running and every k in 0..lanes {
     if before.is_running(k) {
       lane = @after_all(before.lane(k))
-      gap = gap_after(@hour_of_day, @targets, lane.plan, lane.left)
-      after.lane(k) == Lane { ..lane, drift: lane.drift + gap }
+      gap = gap_after(@hour_of_day, @targets, lane.plan, lane.left + unlocked)
+      after.lane(k) == Lane { ..lane, left: lane.left + unlocked, drift: lane.drift + gap }
     }
   }
 }

@@ -355,7 +355,21 @@ spec fn bid_ceiling(levels: [Level], hour: Int, highest_bid: Int) -> F32 {
   }
 }
 
+// A lane's ceiling, if it may spend `left` now.
 pub spec fn Outlook.ceiling(
+  self,
+  hour: Int,
+  sales_units: Int,
+  left: Amount,
+  highest_bid: Amount,
+) -> F32 {
+  require 0 <= hour < hours_per_day
+
+  money = i32(min(left + locked_at(@merchant, hour * reviews_per_hour), passed_over))
+  @ceiling_with(hour, sales_units, money, highest_bid)
+}
+
+spec fn Outlook.ceiling_with(
   self,
   hour: Int,
   sales_units: Int,
@@ -416,7 +430,13 @@ spec fn are_caps(
   }
 }
 
-pub spec fn Outlook.is_for(self, day: Day, profit: Rupiah) -> Bool {
+pub spec fn Outlook.is_for(self, day: Day, merchant: Merchant) -> Bool {
+  merchant.budget <= passed_over
+    and @merchant == merchant
+    and @has_caps(day, merchant.profit_per_item)
+}
+
+spec fn Outlook.has_caps(self, day: Day, profit: Rupiah) -> Bool {
   identical(@unit_takings, F32(F64(profit) / units_per_sale)) and every hour in 0..hours_per_day {
     are_caps(@levels, hour, rest_of(day, hour), profit, passed_over)
       and is_takings(@free_takings[hour], units_of(free_in(rest_of(day, hour))), profit)
@@ -573,14 +593,14 @@ proof fn purchase_is_under_ceiling(
   spec free_units = units_of(free_in(auctions))
 
   require 0 <= hour < hours_per_day,
-    outlook.is_for(day, profit),
+    outlook.has_caps(day, profit),
     purchase.is_from(auctions),
     purchase.price <= left
   require worth * units_per_sale
     <= (sales_units + free_units + purchase.units) * profit
       + (left - purchase.price) * units_per_sale
 
-  claim outlook.ceiling(hour, sales_units, left, purchase.highest_bid) >= F32(F64(worth))
+  claim outlook.ceiling_with(hour, sales_units, left, purchase.highest_bid) >= F32(F64(worth))
 
   unfold are_caps(outlook.levels, hour, auctions, profit, passed_over)
   gain = bid_ceiling(outlook.levels, hour, purchase.highest_bid)
@@ -605,9 +625,7 @@ pub proof fn ceiling_holds(
   spec merchant = field.merchant
   spec totals = field.totals(group.position[k])
 
-  require 0 <= hour < hours_per_day,
-    0 <= k < lanes,
-    outlook.is_for(field.day, merchant.profit_per_item)
+  require 0 <= hour < hours_per_day, 0 <= k < lanes, outlook.is_for(field.day, merchant)
   require group.lane(k) == field.lane(group.position[k], hour)
   require totals.sales_units <= Int.max_value()
   require 0
@@ -653,7 +671,7 @@ pub proof fn ceiling_holds(
     merchant.profit_per_item,
     hour,
     group.sales_units[k],
-    group.left[k],
+    i32(group.left[k] + locked_at(merchant, hour * reviews_per_hour)),
     purchase,
     worth,
   )

@@ -3,7 +3,7 @@ part of reach
 pub proof fn contested_and_the_rest(auctions: [Auction], from: Int, to: Int, terms: Terms) {
   require terms.fit(), 0 <= from <= to <= auctions.size
   decreases to - from
-  claim totals_of(auctions[from..to], terms.bid, terms.highest_bid, terms.left)
+  claim totals_of(auctions[from..to], terms.bid, terms.highest_bid, terms.left, terms.locked)
     == with_the_rest(contested(auctions, from, to, terms), auctions[from..to])
 
   if from < to {
@@ -39,10 +39,10 @@ pub proof fn all_affordable(auctions: [Auction], from: Int, to: Int, terms: Term
   decreases to - from
 
   claim own.spent == price_of(wins) and own.sales_units == units_of(wins) and own.won == wins.size
-  claim own.won + own.out_of_budget + own.held_back
+  claim own.won + own.out_of_budget + own.reserved + own.held_back
     == reached(auctions[from..to], terms.highest_bid).size
   claim if costs_at_most(auctions[from..to], dearest) and price_of(wins) + dearest <= terms.left {
-    own.out_of_budget == 0
+    own.out_of_budget == 0 and own.reserved == 0
   }
 
   if from < to {
@@ -54,12 +54,23 @@ pub proof fn all_affordable(auctions: [Auction], from: Int, to: Int, terms: Term
 
 pub proof fn none_affordable(auctions: [Auction], from: Int, to: Int, terms: Terms) {
   require terms.fit(), 0 <= from <= to <= auctions.size
-  require costs_at_least(auctions[from..to], terms.highest_bid, terms.left + 1)
+  require costs_at_least(auctions[from..to], terms.highest_bid, terms.left + terms.locked + 1)
   decreases to - from
   claim contested(auctions, from, to, terms)
     == Totals { out_of_budget: reached(auctions[from..to], terms.highest_bid).size }
 
   if from < to { none_affordable(auctions, from, to - 1, terms) }
+}
+
+pub proof fn all_reserved(auctions: [Auction], from: Int, to: Int, terms: Terms) {
+  require terms.fit(), 0 <= from <= to <= auctions.size
+  require costs_at_least(auctions[from..to], terms.highest_bid, terms.left + 1)
+  require costs_at_most(auctions[from..to], terms.left + terms.locked)
+  decreases to - from
+  claim contested(auctions, from, to, terms)
+    == Totals { reserved: reached(auctions[from..to], terms.highest_bid).size }
+
+  if from < to { all_reserved(auctions, from, to - 1, terms) }
 }
 
 pub proof fn reached_joins(auctions: [Auction], from: Int, middle: Int, to: Int, bid: Int) {
@@ -79,22 +90,29 @@ pub proof fn each_is_counted(auctions: [Auction], from: Int, to: Int, terms: Ter
   require 0 <= from <= to <= auctions.size
   decreases to - from
 
-  claim own.won + own.out_of_budget + own.held_back
+  claim own.won + own.out_of_budget + own.reserved + own.held_back
     == reached(auctions[from..to], terms.highest_bid).size
 
   if from < to { each_is_counted(auctions, from, to - 1, terms) }
 }
 
-// What a bid wins doesn't depend on the highest bid, which only gives a miss its reason.
-pub proof fn highest_is_ignored(auctions: [Auction], bid: Int, highest_bid: Int, left: Int) {
+// What a bid wins doesn't depend on the highest bid or the reserve that's locked, which only give a
+// miss its reason.
+pub proof fn highest_is_ignored(
+  auctions: [Auction],
+  bid: Int,
+  highest_bid: Int,
+  left: Int,
+  locked: Int,
+) {
   decreases auctions.size
-  claim totals_of(auctions, bid, highest_bid, left).spent
-    == totals_of(auctions, bid, bid, left).spent
-  claim totals_of(auctions, bid, highest_bid, left).sales_units
-    == totals_of(auctions, bid, bid, left).sales_units
+  claim totals_of(auctions, bid, highest_bid, left, locked).spent
+    == totals_of(auctions, bid, bid, left, 0).spent
+  claim totals_of(auctions, bid, highest_bid, left, locked).sales_units
+    == totals_of(auctions, bid, bid, left, 0).sales_units
 
   if auctions.size > 0 {
-    highest_is_ignored(auctions[..auctions.size - 1], bid, highest_bid, left)
+    highest_is_ignored(auctions[..auctions.size - 1], bid, highest_bid, left, locked)
   }
 }
 

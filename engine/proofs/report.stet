@@ -36,6 +36,7 @@ proof fn first_hours_add_up(hours: [Tally], run: Run, count: Int) {
     == sum_of(first).won
       + sum_of(first).too_expensive
       + sum_of(first).out_of_budget
+      + sum_of(first).reserved
       + sum_of(first).held_back
   claim every tally in first { tally.totals().are_counts() }
 

@@ -45,7 +45,8 @@ proof fn totals_in_period(run: Run, review: Int, end: Int) {
       run.auctions[start..end],
       run.before(review + 1).bid,
       run.strategy.highest_bid,
-      run.merchant.budget - before.spent,
+      limit_at(run.merchant, review) - before.spent,
+      locked_at(run.merchant, review),
     )
   )
 
@@ -63,7 +64,12 @@ pub proof fn totals_are_fair(run: Run, count: Int) {
   require 0 <= count <= run.auctions.size
   decreases count
 
-  claim totals.won + totals.too_expensive + totals.out_of_budget + totals.held_back == count
+  claim totals.won
+      + totals.too_expensive
+      + totals.out_of_budget
+      + totals.reserved
+      + totals.held_back
+    == count
   claim totals.spent * units_per_sale <= run.strategy.highest_bid * totals.sales_units
 
   if count > 0 { totals_are_fair(run, count - 1) }
