@@ -1,4 +1,4 @@
-// Replays a day of advertising auctions under many bidding strategies, and advises a small merchant
+// Replays days of advertising auctions under many bidding strategies, and advises a small merchant
 // which one to run.
 
 pub module
@@ -14,6 +14,7 @@ import ./engine/plan
 import ./engine/report { is_report_of, is_safe, only_one_report, rules_are_safe }
 import ./engine/rules { Run, cost_of_all }
 import ./engine/scores { Rating }
+import ./engine/several_days { is_best_over, is_report_over }
 import ./engine/strategy
 
 // Each of these is described where it's declared.
@@ -33,6 +34,7 @@ pub type Outcome = bidding.Outcome
 pub type Reason = bidding.Reason
 pub type Tally = report.Tally
 pub type Report = report.Report
+pub type DaysReport = several_days.DaysReport
 pub type Score = scores.Score
 
 // Replays one strategy, and returns its bid and the outcome in each of `day.auctions`.
@@ -212,4 +214,26 @@ spec fn is_best_among(best: Report, day: Day, merchant: Merchant, strategies: [S
       own < rival or (own == rival and strategies[..=at].has(best.strategy))
     }
   }
+}
+
+// Both cases hold the best strategy's total, and its report for each day.
+pub type DaysAdvice = run_ads(DaysReport) | leave_ads_off(DaysReport)
+
+// Advises the strategy with the highest total profit over the days, unless that's under one rupiah.
+// A tie goes to the least total spending, then to the least total drift, and then to the first.
+pub fn advise_over_among(days: [Day], merchant: Merchant, strategies: [Strategy]) -> DaysAdvice {
+  spec best = days_in(result)
+
+  require not days.is_empty(), not strategies.is_empty()
+  claim (result is :run_ads(_)) == (best.expected_profit > 0)
+  claim is_best_over(best.strategy, days, merchant, strategies)
+  claim is_report_over(best, days, merchant)
+
+  winner = several_days.best_over(days, merchant, strategies)
+  if winner.expected_profit > 0 { :run_ads(winner) } else { :leave_ads_off(winner) }
+}
+
+spec fn days_in(advice: DaysAdvice) -> DaysReport {
+  :run_ads(best) | :leave_ads_off(best) = advice
+  best
 }

@@ -1,6 +1,8 @@
 // Compares the package with a slow model that's written from README.md and shares none of its code.
 
-import pacing { Auction, Day, Merchant, Plan, Sales, Score, Strategy, Tally }
+import pacing {
+  Auction, Day, DaysAdvice, DaysReport, Merchant, Plan, Report, Sales, Score, Strategy, Tally,
+}
 import random
 
 // What's due after each period of some hours that share an amount.
@@ -101,6 +103,41 @@ fn expect_as_modeled(log: [Auction], merchant: Merchant, strategies: [Strategy])
   expect best.expected_profit == -loss
   expect pacing.advise_among(day, merchant, strategies)
     == if loss < 0 { :run_ads(best) } else { :leave_ads_off(best) }
+  expect pacing.advise_over_among([day], merchant, strategies) == advice_of([best])
+
+  // The log is also dealt out into three days.
+  logs = List.filled_by(
+    3,
+    first => List.filled_by((log.size + 2 - first) / 3, at => log[first + 3 * at]),
+  )
+  expect_days_as_modeled(logs, merchant, strategies)
+}
+
+fn expect_days_as_modeled(logs: [List<Auction>], merchant: Merchant, strategies: [Strategy]) {
+  ranking = List.filled_by(strategies.size, at => {
+    var profit: i128 = 0, spent = 0, drift = 0
+    for log in logs {
+      hours = model_hours(log, merchant, strategies[at])
+      score = model_score(hours, merchant.profit_per_item)
+      profit += score.expected_profit
+      spent += score.spent
+      drift += model_drift(hours, merchant, strategies[at].plan)
+    }
+
+    (-profit, spent, drift, at)
+  })
+
+  (loss, _, _, best_at) = ranking.min() else return
+  days = logs.map(log => Day.new(log))
+  reports = days.map(day => pacing.replay(day, merchant, strategies[best_at]))
+  expect reports.sum(report => report.expected_profit) == -loss
+  expect pacing.advise_over_among(days, merchant, strategies) == advice_of(reports)
+}
+
+fn advice_of(days: [Report]) -> DaysAdvice {
+  expected_profit = days.sum(day => day.expected_profit)
+  best = DaysReport { strategy: days[0].strategy, expected_profit, days }
+  if expected_profit >= 1 { :run_ads(best) } else { :leave_ads_off(best) }
 }
 
 test "odd logs, merchants and strategies are as modeled" (
