@@ -219,6 +219,28 @@ spec fn is_best_among(best: Report, day: Day, merchant: Merchant, strategies: [S
 // Both cases hold the best strategy's total, and its report for each day.
 pub type DaysAdvice = run_ads(DaysReport) | leave_ads_off(DaysReport)
 
+// Returns 512 or more strategies that suit the merchant's money and all the days' shoppers.
+pub fn usual_strategies_over(days: [Day], merchant: Merchant) -> List<Strategy> {
+  require not days.is_empty()
+  claim result.size >= 512
+  claim every strategy in result { strategy.highest_bid <= merchant.profit_per_item }
+  claim result[0].highest_bid == merchant.profit_per_item
+  claim every at in 1..result.size { result[at - 1].highest_bid <= 3 * result[at].highest_bid + 1 }
+  claim every day in days {
+    cost_of_all(day.auctions, result[result.size - 1].highest_bid) <= merchant.budget
+  }
+
+  candidates.usual_lineup_over(days, merchant).strategies()
+}
+
+// Advises the best of the usual strategies over the days, or leaving the ads off.
+pub fn advise_over(days: [Day], merchant: Merchant) -> DaysAdvice {
+  require not days.is_empty()
+  claim result == advise_over_among(days, merchant, usual_strategies_over(days, merchant))
+
+  advise_over_among(days, merchant, usual_strategies_over(days, merchant))
+}
+
 // Advises the strategy with the highest total profit over the days, unless that's under one rupiah.
 // A tie goes to the least total spending, then to the least total drift, and then to the first.
 pub fn advise_over_among(days: [Day], merchant: Merchant, strategies: [Strategy]) -> DaysAdvice {

@@ -14,13 +14,33 @@ const highest_bids = [1000, 850, 720, 610, 520, 440, 370, 310, 250, 200, 150, 11
 const opening_bids = [250, 500, 750, 1000]
 const steps = [1, 4, 15, 50]
 
-// Returns every combination of those settings, with an even plan and one that follows shoppers.
 pub fn usual_lineup(day: Day, merchant: Merchant) -> Lineup {
   claim result.entries.size >= 512
   claim span_the_market(result.entries.map(entry => entry.highest_bid), day, merchant)
 
-  plans: List<Plan> = [Plan.following_shoppers(day), Plan.even()]
-  bids = highest_bids_for(day, merchant)
+  bids = highest_bids_down_to(lasting_on(day, merchant), merchant.profit_per_item)
+  lineup_with(Plan.following_shoppers(day), bids)
+}
+
+// The highest bids go as low as they would for any one of the days.
+pub fn usual_lineup_over(days: [Day], merchant: Merchant) -> Lineup {
+  require not days.is_empty()
+  claim result.entries.size >= 512
+  claim every day in days {
+    span_the_market(result.entries.map(entry => entry.highest_bid), day, merchant)
+  }
+
+  lasting = days.map(day => lasting_on(day, merchant)).min() else panic("there are days")
+  bids = highest_bids_down_to(lasting, merchant.profit_per_item)
+  lineup_with(Plan.following_shoppers_over(days), bids)
+}
+
+// Returns every combination of the settings, with a plan that follows shoppers and an even one.
+fn lineup_with(following_shoppers: Plan, bids: [Rupiah]) -> Lineup {
+  claim result.entries.size == bids.size * 32
+  claim every at, entry in result.entries { entry.highest_bid == bids[at / 32] }
+
+  plans: List<Plan> = [following_shoppers, Plan.even()]
   var entries = List<Entry>()
   entries.reserve(bids.size * plans.size * opening_bids.size * steps.size)
   for i, highest_bid in bids {
@@ -44,22 +64,35 @@ pub fn usual_lineup(day: Day, merchant: Merchant) -> Lineup {
   Lineup { plans, entries }
 }
 
-spec fn span_the_market(bids: [Int], day: Day, merchant: Merchant) -> Bool {
+spec fn come_down_from(bids: [Int], profit_per_item: Int) -> Bool {
   bids.size > 0
-    and bids[0] == merchant.profit_per_item
-    and (every bid in bids { bid <= merchant.profit_per_item })
+    and bids[0] == profit_per_item
+    and (every bid in bids { bid <= profit_per_item })
     and (every at in 1..bids.size { bids[at - 1] <= 3 * bids[at] + 1 })
+}
+
+spec fn span_the_market(bids: [Int], day: Day, merchant: Merchant) -> Bool {
+  come_down_from(bids, merchant.profit_per_item)
     and cost_of_all(day.auctions, bids[bids.size - 1]) <= merchant.budget
+}
+
+// Returns a bid that the whole budget could keep up all day. It looks no higher than the lowest
+// share of the profit.
+fn lasting_on(day: Day, merchant: Merchant) -> Rupiah {
+  claim every bid in 0..=result { cost_of_all(day.auctions, bid) <= merchant.budget }
+
+  lowest = share(merchant.profit_per_item, highest_bids[highest_bids.size - 1])
+  lasting_bid(day, merchant.budget, at_most: lowest)
 }
 
 // Where sales are cheap beside the profit on one, even the lowest share could spend the budget on
 // the first auctions that come. So the bids go on down until the money would last all day.
-fn highest_bids_for(day: Day, merchant: Merchant) -> List<Rupiah> {
-  claim result.size >= 16 and span_the_market(result, day, merchant)
+fn highest_bids_down_to(lasting: Rupiah, profit_per_item: Rupiah) -> List<Rupiah> {
+  claim result.size >= 16 and come_down_from(result, profit_per_item)
+  claim result[result.size - 1] <= lasting
 
-  var bids = highest_bids.map(highest => share(merchant.profit_per_item, highest))
+  var bids = highest_bids.map(highest => share(profit_per_item, highest))
   var lowest = bids[bids.size - 1]
-  lasting = lasting_bid(day, merchant.budget, at_most: lowest)
   while lowest > lasting {
     lowest = lowest * 2 / 3
     bids.push(lowest)

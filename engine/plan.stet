@@ -38,6 +38,26 @@ pub fn Plan.following_shoppers(day: Day) -> Plan {
   if weights.any(weight => weight > 0) { Plan { weights } } else { Plan.even() }
 }
 
+// Does the same for the likely sales of all the days together.
+pub fn Plan.following_shoppers_over(days: [Day]) -> Plan {
+  spec has_shoppers = any hour in 0..hours_per_day { shoppers_over(days, hour) > 0 }
+
+  claim every hour, weight in result.weights {
+    weight == if has_shoppers { shoppers_over(days, hour) } else { 1 }
+  }
+
+  var weights: [Size; hours_per_day] = [0; hours_per_day]
+  for day in days {
+    for number, hour in day.hours { weights[number] += hour.summary.chance_units }
+  }
+
+  if weights.any(weight => weight > 0) { Plan { weights } } else { Plan.even() }
+}
+
+spec fn shoppers_over(days: [Day], hour: Int) -> Int {
+  days.sum(day => shoppers_in(day.auctions, hour))
+}
+
 // The chances of a sale in an hour's auctions, in millionths.
 spec fn shoppers_in(auctions: [Auction], hour: Int) -> Int {
   auctions
