@@ -16,6 +16,8 @@ fn main() {
   var rng = random.new(2027)
   large_day(edit rng)
   small_shops(edit rng)
+  week(edit rng, auctions_per_day: 1_000_000, budgets: (50_000, 20_000_000))
+  week(edit rng, auctions_per_day: 5000, budgets: (25_000, 500_000))
 }
 
 fn large_day(edit rng: random.Rng) {
@@ -64,6 +66,30 @@ fn small_shops(edit rng: random.Rng) {
 
   day_watch.report("2,000 days of 5,000 auctions", day_digest)
   advice_watch.report("advice for 2,000 small shops", advice_digest)
+}
+
+// Each shop keeps 30% for the evening. Its advice should take about as long as its scores.
+fn week(edit rng: random.Rng, auctions_per_day: Size, budgets: (Int, Int)) {
+  days = List.filled_by(7, _ => Day.new(any_log(edit rng, auctions_per_day)))
+  var advice_watch = Stopwatch {}, score_watch = Stopwatch {}, advice_digest = 0, score_digest = 0
+  for _ in 0..100 {
+    var shop = any_shop(edit rng, budgets.0, budgets.1)
+    shop.reserve = shop.budget * 3 / 10
+    advice_watch.start()
+    :run_ads(best) | :leave_ads_off(best) = pacing.advise_over(days, shop)
+    advice_watch.stop()
+    for report in best.days { advice_digest = with_score(advice_digest, Score.of(report)) }
+
+    strategies = pacing.usual_strategies_over(days, shop)
+    score_watch.start()
+    scores = days.map(day => pacing.score_all(day, shop, strategies))
+    score_watch.stop()
+    for score in scores.flatten() { score_digest = with_score(score_digest, score) }
+  }
+
+  shops = "100 shops over a week of {auctions_per_day.with_commas()} auctions a day"
+  advice_watch.report("advice for {shops}", advice_digest)
+  score_watch.report("scores for {shops}", score_digest)
 }
 
 // The log is out of time order.
