@@ -114,11 +114,16 @@ pub fn advise(day: Day, merchant: Merchant) -> Advice {
     }
   }
 
-  claim best == replay(day, merchant, best.strategy)
+  claim if replay(day, merchant, best.strategy) returns plain { best == plain }
   claim is_safe(best, day, merchant)
   claim best.expected_profit >= 0
 
-  advice_from(day, merchant, candidates.usual_lineup(day, merchant))
+  entrants = candidates.usual_lineup(day, merchant)
+  prove if usual_strategies(day, merchant) returns usual {
+    entrants.lists(usual) and every at, tried in usual { entrants.at(at) == tried }
+  }
+
+  advice_from(day, merchant, entrants)
 }
 
 // Advises the strategy with the highest expected profit, unless it wouldn't gain even one rupiah.
@@ -128,7 +133,8 @@ pub fn advise_among(day: Day, merchant: Merchant, strategies: [Strategy]) -> Adv
 
   require not strategies.is_empty()
   claim (result is :run_ads(_)) == (best.expected_profit > 0)
-  claim strategies.has(best.strategy) and best == replay(day, merchant, best.strategy)
+  claim strategies.has(best.strategy)
+  claim if replay(day, merchant, best.strategy) returns plain { best == plain }
   claim is_safe(best, day, merchant)
   claim is_best_among(best, day, merchant, strategies)
   claim every tried in strategies {

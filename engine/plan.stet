@@ -27,14 +27,7 @@ pub fn Plan.following_shoppers(day: Day) -> Plan {
     weight == if has_shoppers { shoppers_in(day.auctions, hour) } else { 1 }
   }
 
-  prove every number, hour in day.hours {
-    hour.summary.chance_units == shoppers_in(day.auctions, number)
-  } by {
-    hour_has_its_shoppers(day, number)
-  }
-
-  var weights: [Size; hours_per_day] = [0; hours_per_day]
-  for number, hour in day.hours { weights[number] = hour.summary.chance_units }
+  weights = shoppers_by_hour(day)
   if weights.any(weight => weight > 0) { Plan { weights } } else { Plan.even() }
 }
 
@@ -47,11 +40,27 @@ pub fn Plan.following_shoppers_over(days: [Day]) -> Plan {
   }
 
   var weights: [Size; hours_per_day] = [0; hours_per_day]
-  for day in days {
-    for number, hour in day.hours { weights[number] += hour.summary.chance_units }
+  for at, day in days {
+    invariant every hour, weight in weights { weight == shoppers_over(days[..at], hour) }
+
+    for hour, units in shoppers_by_hour(day) { weights[hour] += units }
   }
 
   if weights.any(weight => weight > 0) { Plan { weights } } else { Plan.even() }
+}
+
+fn shoppers_by_hour(day: Day) -> [Size; hours_per_day] {
+  claim every hour, units in result { units == shoppers_in(day.auctions, hour) }
+
+  prove every number, hour in day.hours {
+    hour.summary.chance_units == shoppers_in(day.auctions, number)
+  } by {
+    hour_has_its_shoppers(day, number)
+  }
+
+  var shoppers: [Size; hours_per_day] = [0; hours_per_day]
+  for number, hour in day.hours { shoppers[number] = hour.summary.chance_units }
+  shoppers
 }
 
 spec fn shoppers_over(days: [Day], hour: Int) -> Int {
@@ -90,6 +99,10 @@ spec fn weight_of(weights: [Size], periods: Int) -> Int {
 // That weight's share of an amount, rounded down.
 spec fn share(weights: [Size], periods: Int, amount: Int) -> Int {
   opaque
+
+  claim if amount >= 0 and 0 <= periods <= weights.size * reviews_per_hour { 0 <= result <= amount }
+  claim if periods == 0 { result == 0 }
+  claim if periods == weights.size * reviews_per_hour and weights.sum() > 0 { result == amount }
 
   weight_of(weights, periods) * amount / max(weights.sum() * reviews_per_hour, 1)
 }
@@ -146,6 +159,10 @@ pub fn Plan.due_for(self, review: Review, merchant: Merchant) -> Rupiah {
 
 // Left as it is, the plan would have some of the reserve due when the evening starts.
 fn Plan.digs_into_reserve(self, merchant: Merchant) -> Bool {
+  spec at_evening = share(@weights, merchant.evening_hour * reviews_per_hour, merchant.budget)
+
+  claim result == (at_evening > merchant.budget - merchant.reserve)
+
   Merchant { budget, reserve, evening_hour, .. } = merchant
   reserve > 0 and @due_by(evening_hour * reviews_per_hour, budget) > budget - reserve
 }

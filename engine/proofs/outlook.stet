@@ -103,7 +103,9 @@ proof fn wins_gain_no_more(
 ) {
   spec price = run.up_to(to).spent - run.up_to(from).spent
 
-  require 0 <= from <= to <= run.auctions.size, bids_within(run, highest_bid)
+  require 0 <= from <= to <= run.auctions.size,
+    in_order(run.auctions),
+    bids_within(run, highest_bid)
   require is_all_that_pays(run.auctions[from..to], top, value, highest_bid)
   decreases to - from
 
@@ -115,7 +117,10 @@ proof fn wins_gain_no_more(
     last = run.auctions[to - 1]
     prove run.auctions[from..to] == run.auctions[from..to - 1] + [last]
     wins_gain_no_more(run, from, to - 1, highest_bid, top, value)
-    prove run.up_to(to - 1).spent <= run.merchant.budget by { never_overspends(run, to - 1) }
+    prove run.up_to(to - 1).spent <= limit_at(run.merchant, last.second / seconds_per_review) by {
+      never_overspends(run, to - 1)
+    }
+
     reaches_above_losing_bid(run.bid_in(last), last)
     auction_pays(last, value)
     one = exact_gain(last.sale_chance.units, last.price, value)
@@ -132,11 +137,13 @@ proof fn wins_gain_no_more(
   }
 }
 
-proof fn never_overspends(run: Run, count: Int) {
-  decreases count
-  claim run.up_to(count).spent <= run.merchant.budget
+// The limit only rises, so what was spent before an auction is within that auction's limit.
+proof fn never_overspends(run: Run, at: Int) {
+  require 0 <= at < run.auctions.size, in_order(run.auctions)
+  decreases at
+  claim run.up_to(at).spent <= limit_at(run.merchant, run.auctions[at].second / seconds_per_review)
 
-  if count > 0 { never_overspends(run, count - 1) }
+  if at > 0 { never_overspends(run, at - 1) }
 }
 
 // The rest is about rounding. Each step has a little more room than the one before.
