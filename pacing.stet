@@ -55,6 +55,16 @@ pub fn decisions(day: Day, merchant: Merchant, strategy: Strategy) -> List<Decis
     }
   }
 
+  // Before the evening, the reserve would still be whole if a win cost all that was bid.
+  claim every at, decision in result {
+    if day.auctions[at].second < merchant.evening_hour * market.seconds_per_hour {
+      result[..at].sum(earlier => earlier.cost()) + decision.bid
+        <= merchant.budget - merchant.reserve
+    }
+  } by {
+    bidding.costs_add_up(result, run)
+  }
+
   bidding.decisions(day, merchant, strategy)
 }
 

@@ -94,11 +94,15 @@ pub proof fn bid_keeps_to_plan(decided: [Decision], run: Run, review: Int) {
   require every at, decision in decided { follows(decision, run, at) }
   claim keeps_to_plan(decided, run, review)
 
-  prove every count in 0..=decided.size {
+  costs_add_up(decided, run)
+  totals_at_review(run, review)
+}
+
+pub proof fn costs_add_up(decided: [Decision], run: Run) {
+  require every at, decision in decided { follows(decision, run, at) }
+  claim every count in 0..=decided.size {
     decided[..count].sum(decision => decision.cost()) == run.up_to(count).spent
   }
-
-  totals_at_review(run, review)
 }
 
 internal spec fn Decision.totals(self, auction: Auction) -> Totals {

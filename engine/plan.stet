@@ -107,10 +107,28 @@ spec fn share(weights: [Size], periods: Int, amount: Int) -> Int {
   weight_of(weights, periods) * amount / max(weights.sum() * reviews_per_hour, 1)
 }
 
+proof fn share_rises(weights: [Size], early: Int, late: Int, amount: Int) {
+  require 0 <= early <= late <= weights.size * reviews_per_hour, amount >= 0
+  decreases late - early
+  claim share(weights, early, amount) <= share(weights, late, amount)
+
+  if early < late {
+    share_rises(weights, early, late - 1, amount)
+    prove weight_of(weights, late - 1) <= weight_of(weights, late)
+  }
+}
+
 // What's due by a review is its share of the budget. But if some of the reserve would then be due
 // when the evening starts, the daytime shares the rest of the budget, and the evening the reserve.
 pub spec fn due(plan: Plan, review: Int, merchant: Merchant) -> Int {
   opaque
+
+  claim if review == 0 { result == 0 }
+  claim if 0 <= review <= merchant.evening_hour * reviews_per_hour {
+    result <= merchant.budget - merchant.reserve
+  } by {
+    share_rises(plan.weights, review, merchant.evening_hour * reviews_per_hour, merchant.budget)
+  }
 
   Merchant { budget, reserve, evening_hour, .. } = merchant
   evening = evening_hour * reviews_per_hour
@@ -145,6 +163,9 @@ pub fn Plan.due_for(self, review: Review, merchant: Merchant) -> Rupiah {
   claim result <= merchant.budget
   claim if review == 0 { result == 0 }
   claim if review == reviews_per_day { result == merchant.budget }
+  claim if review <= merchant.evening_hour * reviews_per_hour {
+    result <= merchant.budget - merchant.reserve
+  }
 
   Merchant { budget, reserve, evening_hour, .. } = merchant
   if not @digs_into_reserve(merchant) { return @due_by(review, budget) }

@@ -128,9 +128,17 @@ pub spec fn is_safe(report: Report, day: Day, merchant: Merchant) -> Bool {
   is_within_bid = total.spent * units_per_sale <= strategy.highest_bid * total.expected_sales.units
   0 <= total.spent <= merchant.budget
     and hours.sum(hour => hour.spent) <= merchant.budget
+    and keeps_reserve(report, merchant)
     and is_within_bid
     and add_up(hours, total)
     and counted(total) == day.auctions.size
+}
+
+// None of the reserve is spent before the evening, or planned for then.
+spec fn keeps_reserve(report: Report, merchant: Merchant) -> Bool {
+  Merchant { budget, reserve, evening_hour, .. } = merchant
+  report.hours[..evening_hour].sum(hour => hour.spent) <= budget - reserve
+    and report.planned[..evening_hour].sum() <= budget - reserve
 }
 
 spec fn add_up(hours: [Tally], total: Tally) -> Bool {

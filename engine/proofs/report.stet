@@ -21,8 +21,19 @@ pub proof fn rules_are_safe(report: Report, day: Day, merchant: Merchant) {
   claim if report.strategy.highest_bid <= merchant.profit_per_item { report.expected_profit >= 0 }
 
   first_hours_add_up(report.hours, run, hours_per_day)
+  first_hours_add_up(report.hours, run, merchant.evening_hour)
+  planned_adds_up(report, run, merchant.evening_hour)
   totals_at_review(run, reviews_per_day)
   totals_are_fair(run, day.auctions.size)
+}
+
+proof fn planned_adds_up(report: Report, run: Run, count: Int) {
+  require 0 <= count <= hours_per_day, has_hours_of(report, run)
+  decreases count
+  claim report.planned[..count].sum()
+    == due(run.strategy.plan, count * reviews_per_hour, run.merchant)
+
+  if count > 0 { planned_adds_up(report, run, count - 1) }
 }
 
 proof fn first_hours_add_up(hours: [Tally], run: Run, count: Int) {
