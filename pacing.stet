@@ -252,6 +252,8 @@ pub fn usual_strategies_over(days: [Day], merchant: Merchant) -> List<Strategy> 
 // Advises the best of the usual strategies over the days, or leaving the ads off.
 pub fn advise_over(days: [Day], merchant: Merchant) -> DaysAdvice {
   require not days.is_empty()
+
+  // So each claim of `advise_over_among` holds of it too.
   claim result == advise_over_among(days, merchant, usual_strategies_over(days, merchant))
 
   advise_over_among(days, merchant, usual_strategies_over(days, merchant))
@@ -266,6 +268,34 @@ pub fn advise_over_among(days: [Day], merchant: Merchant, strategies: [Strategy]
   claim (result is :run_ads(_)) == (best.expected_profit > 0)
   claim is_best_over(best.strategy, days, merchant, strategies)
   claim is_report_over(best, days, merchant)
+  claim every at, shown in best.days { is_safe(shown, days[at], merchant) } by {
+    rules_are_safe(shown, days[at], merchant)
+  }
+
+  claim every at, shown in best.days {
+    if replay(days[at], merchant, best.strategy) returns plain { shown == plain }
+  } by {
+    run = Run.of(days[at], merchant, best.strategy)
+    prove every other: Report {
+      if is_report_of(other, run, merchant.profit_per_item) { shown == other }
+    } by {
+      only_one_report(shown, other, run, merchant.profit_per_item)
+    }
+  }
+
+  // No strategy's plain replays add up to more profit.
+  claim every tried in strategies {
+    every profits: List<Int> {
+      if profits.size == days.size
+          and (every at, day in days {
+            replay(day, merchant, tried) returns plain and plain.expected_profit == profits[at]
+          }) {
+        profits.sum() <= best.expected_profit
+      }
+    }
+  } by {
+    several_days.profits_add_up(profits, days, merchant, tried)
+  }
 
   winner = several_days.best_over(days, merchant, strategies)
   if winner.expected_profit > 0 { :run_ads(winner) } else { :leave_ads_off(winner) }

@@ -58,6 +58,15 @@ pub spec fn is_report_over(report: DaysReport, days: [Day], merchant: Merchant) 
     }
 }
 
+pub proof fn profits_add_up(profits: [Int], days: [Day], merchant: Merchant, strategy: Strategy) {
+  require profits.size == days.size
+  require every at, day in days {
+    profits[at] == whole_day(day, merchant, strategy).profit(merchant.profit_per_item)
+  }
+
+  claim profits.sum() == -rank_over(days, merchant, strategy).0
+}
+
 pub fn best_over(days: [Day], merchant: Merchant, strategies: [Strategy]) -> DaysReport {
   require not strategies.is_empty()
   claim is_best_over(result.strategy, days, merchant, strategies)
