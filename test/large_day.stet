@@ -1,7 +1,7 @@
 // Runs days of up to ten million auctions through built code, with its real vector instructions and
 // threads.
 
-import pacing { Auction, Day, Merchant, Plan, Report, Score, Strategy }
+import pacing { Auction, Day, DaysReport, Merchant, Plan, Report, Score, Strategy }
 import random
 import ../demo/sample_day
 
@@ -35,6 +35,51 @@ fn main() {
 
   check_identical_auctions()
   check_profit_beyond_64_bits()
+  check_reserves(edit rng)
+  check_week(day)
+}
+
+fn check_reserves(edit rng: random.Rng) {
+  for count in [300, 5000, 100_000] {
+    day = shuffled_day(edit rng, count)
+    for _ in 0..40 {
+      budget = rng.between(0, count << rng.below(11))
+      shop = Merchant {
+        budget,
+        profit_per_item: rng.between(0, 4000 << rng.below(7)),
+        reserve: if rng.chance(0.2) { budget } else { rng.between(0, budget) },
+        evening_hour: rng.between(1, 23),
+      }
+
+      best = checked_advice(day, shop, stride: 1 + count / 300)
+      if best.hours[..shop.evening_hour].sum(hour => hour.spent) > budget - shop.reserve {
+        panic("some of a reserve of {shop.reserve} was spent before the evening")
+      }
+    }
+  }
+}
+
+// The week's days run from empty to the large one.
+fn check_week(large: Day) {
+  days =
+    [0, 1, 300, 5000, 100_000, 300_000].map(count => Day.new(sample_day.auctions(count))) + [large]
+  for budget in [400_000, 80_000_000, 2_147_483_647] {
+    shop = Merchant { budget, profit_per_item: 45_000, reserve: budget * 9 / 10 }
+    strategies = pacing.usual_strategies_over(days, shop)
+    scores = days.map(day => pacing.score_all(day, shop, strategies))
+    totals = List.filled_by(strategies.size, at => scores.sum(day => day[at].expected_profit))
+
+    :run_ads(best) = pacing.advise_over(days, shop) else panic("this week pays")
+    expected = DaysReport {
+      strategy: best.strategy,
+      expected_profit: totals.max() else panic("there are usual strategies"),
+      days: days.map(day => pacing.replay(day, shop, best.strategy)),
+    }
+
+    if best != expected {
+      panic("the week's advice is wrong, with a budget of {budget}")
+    }
+  }
 }
 
 // About 200 of the usual strategies tie here, so their drift decides.
