@@ -6,16 +6,19 @@ import cpu/simd512
 import ./blocks { block_size, each_bit, mask_counts, reached_in }
 import ./hour { Amount, Hour }
 import ./ladder { Ladder }
+import ./lanes { bid_is_reachable }
 import ./market { Auction, Day, Merchant, Rupiah, Sales, hours_per_day }
-import ./plan { due_in, reviews_per_hour }
+import ./plan { due_in, reviews_per_day, reviews_per_hour }
 import ./reach {
   Terms, all_affordable, all_reserved, contested, contested_and_the_rest, each_is_counted,
   none_affordable, none_reached, one_more, out_of_reach, price_of, reached_joins, reached_skips,
   units_of, with_the_rest,
 }
 import ./report { Report, Tally, is_hour_of, is_report_of, replay }
-import ./rules { Run, Totals, limit_at, locked_at }
-import ./strategy { Strategy }
+import ./rules {
+  Run, Totals, limit_at, locked_at, period_of, reaches, starts_rise, totals_at_review, totals_of,
+}
+import ./strategy { Strategy, bid_for }
 
 pub fn fast_replay(day: Day, merchant: Merchant, strategy: Strategy) -> Report {
   spec run = Run.of(day, merchant, strategy)
@@ -23,9 +26,47 @@ pub fn fast_replay(day: Day, merchant: Merchant, strategy: Strategy) -> Report {
   claim is_report_of(result, run, merchant.profit_per_item)
   claim result.total.spent <= merchant.budget
 
-  if max(merchant.budget, strategy.highest_bid) > i32.max_value() {
-    return replay(day, merchant, strategy)
+  cap: Rupiah = i32.max_value()
+  if max(merchant.budget, strategy.highest_bid) <= cap {
+    return replay_by_hours(day, merchant, strategy)
   }
+
+  // A cap that the day's steps can't get to only changes which auctions are too expensive.
+  if max(merchant.budget, strategy.opening_bid + strategy.step * reviews_per_day) <= cap {
+    capped = replay_by_hours(day, merchant, Strategy { ..strategy, highest_bid: cap })
+    spec capped_run = Run.of(day, merchant, capped.strategy)
+    proof totals_at_review(capped_run, reviews_per_day)
+    proof starts_rise(day.auctions, 0, reviews_per_day)
+    proof none_too_expensive(capped_run, day.auctions.size)
+    if capped.total.too_expensive == 0 or none_between(day.auctions, cap, strategy.highest_bid) {
+      prove every review in 0..=reviews_per_day {
+        run.before(review) == capped_run.before(review)
+      } by {
+        cap_is_ignored(run, capped_run, review)
+      }
+
+      return Report { ..capped, strategy }
+    }
+  }
+
+  replay(day, merchant, strategy)
+}
+
+// The low bid per sale reaches every auction that the high one does.
+fn none_between(auctions: [Auction], low: Rupiah, high: Rupiah) -> Bool {
+  claim if result { reaches_as_much(low, high, auctions) }
+
+  not auctions.any(
+    each => bid_for(low, each.sale_chance) < each.price <= bid_for(high, each.sale_chance)
+  )
+}
+
+// The budget and the highest bid have to fit in a lane.
+fn replay_by_hours(day: Day, merchant: Merchant, strategy: Strategy) -> Report {
+  spec run = Run.of(day, merchant, strategy)
+
+  claim is_report_of(result, run, merchant.profit_per_item)
+  claim result.total.spent <= merchant.budget
 
   due = strategy.plan.schedule_for(merchant)
   var bidder = Bidder {

@@ -46,3 +46,25 @@ test "a highest bid that's beyond a lane still reaches the dearest auctions" {
   total = fast_replay(day, Merchant { budget: 5, profit_per_item: 0 }, strategy).total
   expect total == Tally { out_of_budget: 1 }
 }
+
+test "with no cap, only an auction that even the largest bid would lose is too expensive" {
+  (price, sale_chance, too_expensive) = each(
+    (2147, Sales.units(1), 0),
+    (2148, Sales.units(1), 0),
+    (1_000_000, Sales.units(1), 0),
+    (1_000_001, Sales.units(1), 1),
+    (6, Sales.units(0), 1),
+  )
+
+  day = Day.new([Auction { second: 0, price, sale_chance }])
+  strategy = Strategy { plan: Plan.even(), opening_bid: 1, highest_bid: 1_000_000_000_000, step: 1 }
+  report = fast_replay(day, Merchant { budget: 5, profit_per_item: 0 }, strategy)
+  expect report.strategy == strategy
+  expect report.total == Tally { too_expensive, out_of_budget: 1 - too_expensive }
+}
+
+test "strategies with no cap get the plain replay's report" (seed: u32) {
+  var sample = any_sample(seed, most_strategies: 8)
+  for edit strategy in sample.strategies { strategy.highest_bid = 1_000_000_000_000 }
+  expect_plain_reports(sample)
+}

@@ -61,3 +61,55 @@ proof fn rest_joins(first: Totals, second: Totals, auctions: [Auction], middle: 
   claim with_the_rest(first.plus(second), auctions[..end])
     == with_the_rest(first, auctions[..middle]).plus(with_the_rest(second, auctions[middle..end]))
 }
+
+spec fn reaches_as_much(low: Int, high: Int, auctions: [Auction]) -> Bool {
+  every auction in auctions { reaches(low, auction) or not reaches(high, auction) }
+}
+
+proof fn none_too_expensive(run: Run, count: Int) {
+  require 0 <= count <= run.auctions.size
+  decreases count
+  claim run.up_to(count).too_expensive >= 0
+  claim if run.up_to(count).too_expensive == 0 {
+    every at in 0..count { reaches(run.strategy.highest_bid, run.auctions[at]) }
+  }
+
+  if count > 0 { none_too_expensive(run, count - 1) }
+}
+
+proof fn cap_is_ignored(run: Run, capped: Run, review: Int) {
+  spec own = run.strategy
+  spec cap = capped.strategy.highest_bid
+
+  require 0 <= review <= reviews_per_day
+  require own.opening_bid + own.step * reviews_per_day <= cap <= own.highest_bid
+  require capped == Run { ..run, strategy: Strategy { ..own, highest_bid: cap } }
+  require reaches_as_much(cap, own.highest_bid, run.auctions)
+  decreases review
+
+  claim run.before(review) == capped.before(review)
+
+  if review > 0 {
+    last = review - 1
+    cap_is_ignored(run, capped, last)
+    bid_is_reachable(run, last)
+    same_totals(
+      period_of(run.auctions, last),
+      run.before(review).bid,
+      cap,
+      own.highest_bid,
+      limit_at(run.merchant, last) - run.before(last).totals.spent,
+      locked_at(run.merchant, last),
+    )
+  }
+}
+
+proof fn same_totals(auctions: [Auction], bid: Int, low: Int, high: Int, left: Int, locked: Int) {
+  require low <= high, reaches_as_much(low, high, auctions)
+  decreases auctions.size
+  claim totals_of(auctions, bid, low, left, locked) == totals_of(auctions, bid, high, left, locked)
+
+  if auctions.size > 0 {
+    same_totals(auctions[..auctions.size - 1], bid, low, high, left, locked)
+  }
+}
