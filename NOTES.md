@@ -27,6 +27,8 @@ None.
   starts. So a plan that's over by a fraction of a rupiah stays as it is.
 - An auction whose price is 0 is always won, even with no budget left.
 - A `Day` has hidden fields, so a pattern for one is written `Day { auctions, .. }`.
+- A `Merchant` or a `Tally` can be made without naming the reserve. A pattern that leaves out its
+  fields needs a `..`, and a `match` on a `Reason` has to cover `:reserved`.
 - A reserve or an evening that's out of range is refused when the `Merchant` is made, by a panic, as
   a budget that's out of range is. That includes a copy whose budget is lowered below its reserve.
 - An empty list of strategies or of days is the caller's mistake, and the call panics. Listing the

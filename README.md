@@ -1,6 +1,6 @@
 # pacing
 
-A Stet package that replays a day of advertising auctions under many bidding strategies, so that a
+A Stet package that replays days of advertising auctions under many bidding strategies, so that a
 small merchant's budget lasts until the evening shoppers arrive. It returns the best settings, their
 hourly spending and the reasons that auctions were missed, or it advises leaving the ads off.
 
@@ -51,20 +51,78 @@ With it, the same budget lasts past 22:00, and is expected to earn four times as
 | `usual_strategies(day, merchant)` | 512 or more strategies, none of which bids more than an auction is worth |
 | `score_all(day, merchant, strategies)` | Each strategy's spending, expected sales and expected profit |
 | `replay(day, merchant, strategy)` | One strategy's `Report`, with a `Tally` and a planned amount for each hour |
+| `advise_over(days, merchant)` | One strategy for one or more days, from the usual ones |
+| `advise_over_among(days, merchant, strategies)` | The same, from one or more of your own |
+| `usual_strategies_over(days, merchant)` | The usual strategies for those days |
 | `report.drift()` | How far a `Report`'s spending strayed from its plan, in rupiah |
 | `decisions(day, merchant, strategy)` | Its bid and the outcome in each of `day.auctions` |
+
+## A week, with a reserve for the evening
+
+Advice from one day fits that day in hindsight. For a strategy to run tomorrow, give several days'
+logs, and keep part of the budget for the evening:
+
+```stet
+import shop/pacing { Auction, Day, Merchant }
+
+fn main() {
+  // Each day has two morning auctions, and one in the evening whose price varies.
+  week = [300, 250, 280, 400, 300, 350, 900].map(evening_price => Day.new([
+    Auction { second: 9 * 3600, price: 500, sale_chance: 0.04 },
+    Auction { second: 10 * 3600, price: 500, sale_chance: 0.04 },
+    Auction { second: 20 * 3600, price: evening_price, sale_chance: 0.05 },
+  ]))
+
+  shop = Merchant { budget: 1000, profit_per_item: 45_000, reserve: 300, evening_hour: 18 }
+  match pacing.advise_over(week, shop) {
+    :run_ads(best) => {
+      Console.print("Open at Rp {best.strategy.opening_bid} a sale.")
+      Console.print("Expect Rp {best.expected_profit} of profit in a week.")
+      Console.print("Spent each day: {best.days.map(day => day.total.spent)}")
+      Console.print("Missed for the reserve: {best.days.sum(day => day.total.reserved)}")
+    }
+    :leave_ads_off(_) => Console.print("Leave the ads off.")
+  }
+}
+```
+
+    Open at Rp 22500 a sale.
+    Expect Rp 20720 of profit in a week.
+    Spent each day: [800, 750, 780, 900, 800, 850, 500]
+    Missed for the reserve: 7
+
+Advice like this takes about 0.4 ms over a week of 5,000 auctions a day, and about 6 ms over a week
+of a million a day, on four cores.
+
+Each day is replayed on its own, from the opening bid, with the whole budget and reserve. Whether or
+not the ads run, the advice holds a `DaysReport`: the `strategy`, its total `expected_profit`, and
+its `Report` for each of the `days`, in the order given.
+
+A `reserve` is from 0 to the whole budget, and `evening_hour` is from 1 to 23. Left out, they're 0
+and 18. Every call that takes a merchant obeys them.
+
+**A reserve can cost profit, or go unspent.** On the last day above, it stops the shop from buying
+the second morning auction, which would have gained Rp 1,300. The evening's auction then costs more
+than is left, so the reserve is never used.
 
 ## How a strategy bids
 
 A `Strategy` is a `plan`, an `opening_bid`, a `highest_bid` and a `step`.
 
 - It keeps a **bid per sale**, which starts at `opening_bid`. In an auction it bids that times the
-  chance of a sale, rounded down, but never more than what's left of the budget.
+  chance of a sale, rounded down, but never more than what's left of the budget. Before the evening,
+  it never bids more than what's left less the reserve.
 - A bid that reaches the competing price wins, and pays that price.
 - Every five minutes from midnight, spending is compared with the plan. The bid per sale goes up by
   `step` if it's behind, and down if it's ahead, and stays between 0 and `highest_bid`.
-- A `Plan` shares the budget among the hours by their `weights`. Write your own, or use `Plan.even()`
-  or `Plan.following_shoppers(day)`.
+- A `Plan` shares the budget among the hours by their `weights`. Write your own, or use `Plan.even()`,
+  `Plan.following_shoppers(day)` or `Plan.following_shoppers_over(days)`.
+- If some of the reserve would be due when the evening starts, the earlier hours share the budget less
+  the reserve instead. The evening's hours share the reserve by their weights, or evenly if those are
+  all 0. Reviews, planned amounts and drift all use these amounts.
+
+A plan's `due_for`, `schedule_for` and `by_hour_for` give the amounts due for a merchant. Its `due_by`,
+`schedule` and `by_hour` give them for a budget with no reserve.
 
 A missed auction gets the first of these reasons that applies:
 
@@ -72,6 +130,7 @@ A missed auction gets the first of these reasons that applies:
 |-|-|
 | `too_expensive` | Even `highest_bid` would have lost |
 | `out_of_budget` | What was left didn't cover the price |
+| `reserved` | It was before the evening, and the price would have dug into the reserve |
 | `held_back` | The bid was too low at that time, though `highest_bid` would have won |
 
 A bid is low after spending ran ahead of plan, but also while it's still climbing from a low
@@ -93,8 +152,10 @@ The best strategy is the one with:
 3. then the least drift;
 4. then the earliest place in the list.
 
+Over several days, those are its totals, with each day's profit rounded down first.
+
 If it only breaks even or loses money, the ads stay off, and the advice holds its report to show why.
-It's the best for the day in the log, with rivals who don't react, so expect less from another day.
+It's the best for the days in the logs, with rivals who don't react, so expect less from another day.
 
 No profit is given up for less drift, not even a rupiah. And the least drift doesn't always leave
 money for the evening. On an even plan for Rp 2,400, spending it all at 09:00 drifts 15,000, and
@@ -102,7 +163,9 @@ spending it all at 20:00 drifts 21,600. If they earn the same, the morning is ad
 
 The usual strategies have 16 highest bids, from the profit per item down to a hundredth of it, with
 32 strategies for each. If even the lowest of those could spend the whole budget, lower ones are
-added. They're a coarse search, so a strategy of your own may earn more.
+added. They're a coarse search, so a strategy of your own may earn more. Over several days, they
+go as low as they would for any one of the days, and the plan that follows shoppers adds up all the
+days' chances. A reserve doesn't change which strategies they are.
 
 ## Speed
 
@@ -110,7 +173,8 @@ Make a `Day` once, and use it for every merchant who bids on that day. `Day.new`
 they share, and keeps about 16 bytes for each auction beside the auction's own 24.
 
 These times are for a marketplace's nightly run, on a four-core Xeon with AVX-512. Its logs are out
-of time order, and its peak memory is 48 MB.
+of time order, and its peak memory is about 300 MB, when it holds the larger week. The shops that
+are advised over a week keep 30% for the evening.
 
 | Work | Four cores | One core |
 |-|-:|-:|
@@ -119,6 +183,10 @@ of time order, and its peak memory is 48 MB.
 | `score_all` for 16,384 strategies on that day | 14 ms | 43 ms |
 | `Day.new` for 2,000 logs of 5,000 auctions | 128 ms | 124 ms |
 | `advise` for a shop on each of those | 115 ms | 112 ms |
+| `advise_over` for 100 shops, on a week of 1,000,000 auctions a day | 640 ms | 2,550 ms |
+| `score_all` for their strategies on each of those days | 600 ms | 2,410 ms |
+| `advise_over` for 100 shops, on a week of 5,000 auctions a day | 41 ms | 115 ms |
+| `score_all` for their strategies on each of those days | 36 ms | 107 ms |
 
     stet build demo/nightly.stet -o tmp/nightly && tmp/nightly
 
@@ -126,19 +194,24 @@ Ties need no extra replays, since each lane adds up its own drift. On a day of a
 auctions, where up to about 300 usual strategies tie, `advise` takes under 4 ms. If they're all in
 one second, it takes up to 25 ms. With a budget beyond a lane (see below), it takes about a second.
 
-A small day and the usual strategies only use one core, so run many shops with `parallel.map`.
+`advise` only uses one core on a small day, so run many shops with `parallel.map`.
 `replay` and `decisions` are the plain replay, which takes about 14 ms for a million auctions.
 demo/bench.stet compares it with the lanes.
 
 - One strategy runs in each SIMD lane, 32 to a group (engine/lanes.stet).
 - In an hour with over 4,096 auctions, a lane looks up what it wins in five minutes from running
   totals, and only visits auctions when its money runs short (engine/ladder.stet).
-- The advice runs the likely winners first, and drops another strategy once it can't even tie with
-  them (engine/contest.stet).
+- The advice for one day runs the likely winners first, and drops another strategy once it can't even
+  tie with them (engine/contest.stet).
+- The advice over several days scores every strategy on each (engine/several_days.stet).
 
 A lane holds up to Rp 2,147,483,647. If the budget is larger, or some strategy's bid per sale can
 get that high, the call gives the same answers by plain replays, in batches of at least 32 to a
-core. Advice on a million auctions then takes a second or two.
+core. Advice on a million auctions then takes a second or two for each day.
+
+For no cap, give a huge `highest_bid`. Such a strategy keeps its lane if a day's steps can't take its
+bid that high. Its report only needs a plain replay if it could reach an auction that costs more per
+sale than a lane holds.
 
 ## What's proved
 
@@ -155,9 +228,18 @@ Of the advice, from `advise` or `advise_among`:
 - It's to run the ads if that report expects a profit of at least Rp 1, and otherwise to leave them
   off. So they stay off if every strategy loses money.
 
-Of every report, from `replay` or in the advice:
+Of the advice over several days, from `advise_over` or `advise_over_among`:
+
+- It names one of the strategies that were tried. Each day's report is exactly that strategy's plain
+  replay of that day, and the total is the sum of their profits.
+- None of those strategies would have earned more over the days. Ties go to the least total spending,
+  then to the least total drift, and then to the earliest.
+- It's to run the ads if the total is at least Rp 1, and otherwise to leave them off.
+
+Of every report, from `replay` or in either kind of advice:
 
 - Neither the day's spending nor the sum of its hours exceeds the budget.
+- The hours before the evening spend none of the reserve, and none of it is planned for them.
 - The hours add up to the day in every column, and each auction is counted once: as won, or as
   missed for one reason.
 - Its spending is what its `decisions` cost.
@@ -167,6 +249,7 @@ Of every report, from `replay` or in the advice:
 Of `decisions`:
 
 - Each bid and each outcome is the one that the rules give, and together they stay within the budget.
+- No bid before the evening is large enough to dig into the reserve.
 - A won auction costs its competing price, and never more than the bid. An auction is only missed if
   the bid was below that price.
 - The bid per sale only goes up at a review if the auctions before it cost less than is due, and only
@@ -175,12 +258,12 @@ Of `decisions`:
 Of the rest:
 
 - Each score from `score_all` is exactly the plain replay's, and is within the budget.
-- `usual_strategies` returns at least 512 strategies, none of which bids above the profit per item.
-  No such strategy is ever expected to lose money.
+- `usual_strategies` and `usual_strategies_over` return at least 512 strategies, none of which bids
+  above the profit per item. No such strategy is ever expected to lose money.
 - Their highest bids start at the profit per item, and never drop by more than about two thirds at a
-  time. At the last one, the budget would pay for every auction of the day that it reaches.
+  time. At the last one, the budget would pay for every auction that it reaches, on each day.
 - `Plan.following_shoppers` weighs each hour by the sum of its auctions' chances of a sale, and is
-  even if they're all 0.
+  even if they're all 0. `Plan.following_shoppers_over` does so for all the days together.
 - A `Day` has the log's auctions in time order, with those in the same second in the log's order.
   Its losing bids and running totals are true of those auctions.
 
@@ -196,7 +279,10 @@ Of the rest:
 - That the rules in engine/rules.stet are the ones on this page. They share constants with the code,
   such as the five minutes. A slow model that shares nothing checks both (tests/model.tests).
 - That the fast code returns, on generated days, merchants and strategies. test/large_day.stet also
-  runs days of up to ten million auctions, with real vector instructions and threads.
+  runs days of up to ten million auctions, reserves and a week, with real vector instructions and
+  threads.
+- That a reserve doesn't change the usual strategies, and that those for several days have just the
+  highest bids of the day that goes lowest.
 - The usual strategies' plans, opening bids and steps, and so that the advice keeps the budget for a
   much cheaper evening. On one large day, it earns at least 80% of what the best steady bid would,
   for eight shops.
