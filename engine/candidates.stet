@@ -45,13 +45,10 @@ fn lineup_with(following_shoppers: Plan, bids: [Rupiah]) -> Lineup {
   entries.reserve(bids.size * plans.size * opening_bids.size * steps.size)
   for i, highest_bid in bids {
     invariant entries.size == i * 32
-    invariant every at, entry in entries { entry.highest_bid == bids[at / 32] }
 
     var own_steps: [Rupiah; 4] = [0; 4]
     for at, step in steps { own_steps[at] = share(highest_bid, step) }
     for plan in 0..plans.size {
-      invariant entries.size == i * 32 + plan * 16
-
       for j, opening in opening_bids {
         invariant entries.size == i * 32 + plan * 16 + j * 4
 

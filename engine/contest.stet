@@ -222,6 +222,7 @@ inline fn run_hour(
   claim race.goes(old groups, hour, groups, hour + 1)
 
   for number, edit group in groups {
+    // The earlier groups have run the hour, and the rest are as they were.
     invariant every at, each in groups {
       if at < number {
         race.group_goes((old groups)[at], hour, each, hour + 1)

@@ -36,7 +36,6 @@ pub fn fast_replay(day: Day, merchant: Merchant, strategy: Strategy) -> Report {
     capped = replay_by_hours(day, merchant, Strategy { ..strategy, highest_bid: cap })
     spec capped_run = Run.of(day, merchant, capped.strategy)
     proof totals_at_review(capped_run, reviews_per_day)
-    proof starts_rise(day.auctions, 0, reviews_per_day)
     proof none_too_expensive(capped_run, day.auctions.size)
     if capped.total.too_expensive == 0 or none_between(day.auctions, cap, strategy.highest_bid) {
       prove every review in 0..=reviews_per_day {
@@ -325,6 +324,7 @@ inline fn Bidder.visit(
   var left: Int = @left
   end = hour.period_starts[period + 1]
   for block in hour.period_starts[period]..end by block_size {
+    // The period's earlier blocks have been counted and paid for.
     invariant counts.totals(@left - left)
       == (old counts).totals(0).plus(contested(auctions, from, min(block, end), terms))
 
@@ -332,7 +332,6 @@ inline fn Bidder.visit(
     reached = reached_in(hour, @highest_bid, block, end)
     counts.reached += reached.count_ones()
     proof mask_counts(reached, auctions[block..stop], @highest_bid)
-    proof reached_joins(auctions, from, block, stop, @highest_bid)
     proof each_is_counted(auctions, from, min(block, end), terms)
     proof each_is_counted(auctions, from, stop, terms)
     spec var next = block

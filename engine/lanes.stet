@@ -46,11 +46,9 @@ fn batch_ratings(day: Day, merchant: Merchant, strategies: [Strategy]) -> List<R
   spec field = Field { day, merchant, lineup }
   spec start = groups
   for hour in 0..hours_per_day {
-    invariant groups.size == start.size
     invariant every number, group in groups { field.is_after(start[number], group, hour) }
 
     for number, edit group in groups {
-      invariant groups.size == start.size
       invariant every i, each in groups { field.is_after(start[i], each, hour + Int(i < number)) }
 
       spec before = group
@@ -284,7 +282,6 @@ simd fn Group.run_quiet(
     }
 
     prove sale.is_at(end, left, gained)
-    proof unfold sale.is_at(end, left, gained)
   }
 
   (@bid, @left) = (bid, left)
