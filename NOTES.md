@@ -1,10 +1,16 @@
 # Notes
 
 ## Open questions about the spec
-None.
+- **Should the daily fee come out of the budget?** The ticket counts it as spending and doesn't
+  mention the budget, so a day whose auctions used the budget up would break rule 1. Rule 1 is kept:
+  the fee is set aside from midnight, and auctions only get the rest. A fee above the budget can't be
+  paid within it, so it's refused.
+- **May the reserve pay the fee?** It does, since the fee is charged in the evening. So the daytime
+  leaves the larger of the two, and not their sum, and the evening's auctions may only get the reserve
+  less the fee.
 
 ## Rules that must always hold
-1. I never spend more than my budget, by even one rupiah.
+1. I never spend more than my budget, by even one rupiah. That includes my daily fee.
 2. An auction that I win never costs me more than I bid.
 3. The spending that I'm shown for a strategy is exactly what a plain replay of it gives.
 4. If every strategy is expected to lose money, I'm told to leave the ads off. Over several days,
@@ -18,6 +24,8 @@ None.
 9. Before my evening starts, I never spend even one rupiah of my reserve.
 10. Before my evening starts, none of my reserve is due, so my bid isn't pushed up after it.
 11. Each day that I'm shown is exactly a plain replay of that day, within my budget.
+12. Each day's spending and profit count the fee exactly once.
+13. I'm never told to run the ads unless they're expected to earn more than their fees.
 
 ## Other rules
 - Auctions in the same second are held in the log's order, after any review in that second.
@@ -27,10 +35,13 @@ None.
   starts. So a plan that's over by a fraction of a rupiah stays as it is.
 - An auction whose price is 0 is always won, even with no budget left.
 - A `Day` has hidden fields, so a pattern for one is written `Day { auctions, .. }`.
-- A `Merchant` or a `Tally` can be made without naming the reserve. A pattern that leaves out its
-  fields needs a `..`, and a `match` on a `Reason` has to cover `:reserved`.
-- A reserve or an evening that's out of range is refused when the `Merchant` is made, by a panic, as
-  a budget that's out of range is. That includes a copy whose budget is lowered below its reserve.
+- A `Merchant` or a `Tally` can be made without naming the reserve or the fee. A pattern that leaves
+  out its fields needs a `..`, and a `match` on a `Reason` has to cover `:reserved`.
+- A reserve, an evening or a fee that's out of range is refused when the `Merchant` is made, by a
+  panic, as a budget that's out of range is. That includes a copy whose budget is lowered below its
+  reserve or its fee.
+- A plan shares out the whole budget, whatever the fee. No review counts the fee as spent, since it's
+  charged after the last one, but the last hour's gap in the drift does.
 - An empty list of strategies or of days is the caller's mistake, and the call panics. Listing the
   usual strategies for no days does too.
-- A day that's given twice counts twice.
+- A day that's given twice counts twice, and pays the fee twice.
