@@ -47,7 +47,7 @@ pub fn decisions(day: Day, merchant: Merchant, strategy: Strategy) -> List<Decis
     bidding.bid_keeps_to_plan(result, run, review)
   }
 
-  claim result.sum(decision => decision.cost()) <= merchant.budget
+  claim result.sum(decision => decision.cost()) + merchant.daily_fee <= merchant.budget
   claim every at, decision in result {
     match decision.outcome {
       :won(cost) => cost <= decision.bid and cost == day.auctions[at].price
@@ -72,7 +72,8 @@ pub fn decisions(day: Day, merchant: Merchant, strategy: Strategy) -> List<Decis
 pub fn replay(day: Day, merchant: Merchant, strategy: Strategy) -> Report {
   claim is_report_of(result, Run.of(day, merchant, strategy), merchant.profit_per_item)
   claim result.strategy == strategy and is_safe(result, day, merchant)
-  claim result.total.spent == decisions(day, merchant, strategy).sum(decision => decision.cost())
+  claim result.total.spent
+    == decisions(day, merchant, strategy).sum(decision => decision.cost()) + merchant.daily_fee
 
   report.replay(day, merchant, strategy)
 }
@@ -126,7 +127,7 @@ pub fn advise(day: Day, merchant: Merchant) -> Advice {
 
   claim if replay(day, merchant, best.strategy) returns plain { best == plain }
   claim is_safe(best, day, merchant)
-  claim best.expected_profit >= 0
+  claim best.expected_profit >= -merchant.daily_fee
 
   entrants = candidates.usual_lineup(day, merchant)
   prove if usual_strategies(day, merchant) returns usual {
@@ -185,7 +186,10 @@ fn advice_from(day: Day, merchant: Merchant, entrants: Lineup) -> Advice {
 
   claim is_report_of(shown, Run.of(day, merchant, shown.strategy), merchant.profit_per_item)
   claim is_safe(shown, day, merchant)
-  claim if shown.strategy.highest_bid <= merchant.profit_per_item { shown.expected_profit >= 0 }
+  claim if shown.strategy.highest_bid <= merchant.profit_per_item {
+    shown.expected_profit >= -merchant.daily_fee
+  }
+
   claim if replay(day, merchant, shown.strategy) returns plain { shown == plain }
 
   best = contest.fast_best(day, merchant, entrants)

@@ -10,7 +10,7 @@ import ./strategy { Strategy, bid_for }
 // Why an auction was missed. If several reasons apply, it's the first of them.
 pub type Reason =
   | too_expensive  // Even the strategy's highest bid would have lost.
-  | out_of_budget  // What was left of the budget didn't cover the price.
+  | out_of_budget  // What was left of the budget, less the fee, didn't cover the price.
   | reserved       // It was before the evening, and the price would have dug into the reserve.
   | held_back      // The bid had been lowered, or hadn't yet risen far enough.
 
@@ -32,18 +32,18 @@ pub fn decisions(day: Day, merchant: Merchant, strategy: Strategy) -> List<Decis
 
   claim every at, decision in result { follows(decision, run, at) }
   claim result.size == day.auctions.size
-  claim result.sum(decision => decision.cost()) <= merchant.budget
+  claim result.sum(decision => decision.cost()) + merchant.daily_fee <= merchant.budget
   claim every at, decision in result { is_fair(decision, day.auctions[at]) }
   claim every at, decision in result { is_within(decision, day.auctions[at], strategy.highest_bid) }
 
   var decided = List<Decision>(), spent: Rupiah = 0
-  var bid_per_sale = strategy.opening_bid, review: Review = 0, locked = merchant.reserve
+  var bid_per_sale = strategy.opening_bid, review: Review = 0, locked = merchant.auction_reserve()
   decided.reserve(day.auctions.size)
   for at, auction in day.auctions {
     invariant decided.size == at and every i, decision in decided { follows(decision, run, i) }
     invariant spent == run.up_to(at).spent
       and spent == decided.sum(decision => decision.cost())
-      and spent <= merchant.budget
+      and spent + merchant.daily_fee <= merchant.budget
     invariant bid_per_sale == run.before(review).bid and locked == locked_at(merchant, review - 1)
     invariant review
       == if at == 0 { 0 } else { day.auctions[at - 1].second / seconds_per_review + 1 }
@@ -61,7 +61,7 @@ pub fn decisions(day: Day, merchant: Merchant, strategy: Strategy) -> List<Decis
       review += 1
     }
 
-    left = merchant.budget - locked - spent
+    left = merchant.auction_budget() - locked - spent
     decision = decide(auction, bid_per_sale, strategy.highest_bid, left, locked)
     spent += decision.cost()
     decided.push(decision)

@@ -14,7 +14,7 @@ import ./reach {
   none_affordable, none_reached, one_more, out_of_reach, price_of, reached_joins, reached_skips,
   units_of, with_the_rest,
 }
-import ./report { Report, Tally, is_hour_of, is_report_of, replay }
+import ./report { Report, Tally, close_day, is_hour_of, is_report_of, replay }
 import ./rules {
   Run, Totals, limit_at, locked_at, period_of, reaches, starts_rise, totals_at_review, totals_of,
 }
@@ -71,8 +71,8 @@ fn replay_by_hours(day: Day, merchant: Merchant, strategy: Strategy) -> Report {
   var bidder = Bidder {
     bid: i32(strategy.opening_bid),
     highest_bid: i32(strategy.highest_bid),
-    left: i32(merchant.budget - merchant.reserve),
-    locked: i32(merchant.reserve),
+    left: i32(merchant.auction_budget() - merchant.auction_reserve()),
+    locked: i32(merchant.auction_reserve()),
   }
 
   var whole_day = Tally {}, hours = [Tally {}; hours_per_day]
@@ -92,7 +92,7 @@ fn replay_by_hours(day: Day, merchant: Merchant, strategy: Strategy) -> Report {
       hour,
       hour.auctions_in(day),
       strategy,
-      merchant.budget,
+      merchant.auction_budget(),
       own_due,
       proof_only(run),
       proof_only(number),
@@ -101,8 +101,7 @@ fn replay_by_hours(day: Day, merchant: Merchant, strategy: Strategy) -> Report {
     whole_day.include(hours[number])
   }
 
-  expected_profit = merchant.expected_profit(whole_day.expected_sales, whole_day.spent)
-  Report { strategy, expected_profit, total: whole_day, hours, planned }
+  close_day(merchant, strategy, whole_day, hours, planned)
 }
 
 // `left` is what may be spent now, and `locked` is what has to wait for the evening.
@@ -122,7 +121,7 @@ simd fn Bidder.run(
   hour: Hour,
   auctions: [Auction],
   strategy: Strategy,
-  budget: Rupiah,
+  auction_budget: Rupiah,
   due: [Rupiah],
   run: ProofOnly<Run>,
   number: ProofOnly<Int>,
@@ -132,7 +131,9 @@ simd fn Bidder.run(
   proved require number >= 0
     and hour.is_part_of(run.auctions, number)
     and auctions == run.auctions[hour.start..hour.start + hour.size()]
-  proved require strategy == run.strategy and budget == run.merchant.budget and @is_at(run, first)
+  proved require strategy == run.strategy
+    and auction_budget == run.merchant.auction_budget()
+    and @is_at(run, first)
   proved require @locked == locked_at(run.merchant, first)
   proved require every period, amount in due {
     amount == plan.due(strategy.plan, first + period, run.merchant)
@@ -150,7 +151,7 @@ simd fn Bidder.run(
       with_the_rest(counts.totals(left_before - @left), auctions[..hour.period_starts[period]])
     )
 
-    @bid = i32(strategy.reviewed_bid(@bid, budget - @locked - @left, due[period]))
+    @bid = i32(strategy.reviewed_bid(@bid, auction_budget - @locked - @left, due[period]))
     spec (from, to) = (hour.period_starts[period], hour.period_starts[period + 1])
     spec terms = @terms()
     spec counted = counts.totals(left_before - @left)

@@ -72,22 +72,27 @@ pub fn fits_in_lanes(lineup: Lineup, merchant: Merchant) -> Bool {
     and lineup.entries.all(entry => entry.highest_reachable_bid() <= i32.max_value())
 }
 
-// How much a plan means a lane to have left at each review.
-pub type Targets = [Amount; reviews_per_day + 1]
+// How much a plan means a lane to have left at each review. It's below 0 once some of the money
+// that's set aside for the fee is due.
+pub type Targets = [i32; reviews_per_day + 1]
 
 pub fn targets_of(plan: Plan, merchant: Merchant) -> Targets {
   claim are_targets(result, plan, merchant)
 
   var targets: Targets = [0; reviews_per_day + 1]
   for review, amount in plan.schedule_for(merchant) {
-    targets[review] = i32(merchant.budget - merchant.locked_in(review / reviews_per_hour) - amount)
+    limit = merchant.auction_budget() - merchant.locked_in(review / reviews_per_hour)
+    targets[review] = i32(limit - amount)
   }
 
+  // As the day ends, the fee is charged, and meets that much of what's due.
+  targets[reviews_per_day] += i32(merchant.daily_fee)
   targets
 }
 
 // An amount for each lane.
 type Row = [Amount; lanes]
+type TargetRow = [i32; lanes]
 
 // The strategies that run side by side. What a lane holds means nothing unless it's running.
 pub data Group {
@@ -109,7 +114,7 @@ pub fn groups_of(lineup: Lineup, merchant: Merchant) -> List<Group> {
   }
 
   count = lineup.entries.size.ceil_div(lanes)
-  left = merchant.budget - merchant.reserve
+  left = merchant.auction_budget() - merchant.auction_reserve()
   List.filled_by(count, number => Group.of(lineup.entries, number * lanes, left))
 }
 
@@ -184,7 +189,7 @@ pub fn Group.run(edit self, day: Day, merchant: Merchant, hour_of_day: Size, tar
     @run_busy(hour, hour.auctions_in(day), hour_of_day, targets)
   }
 
-  if hour_of_day + 1 == merchant.evening_hour { @unlock(i32(merchant.reserve)) }
+  if hour_of_day + 1 == merchant.evening_hour { @unlock(i32(merchant.auction_reserve())) }
   @add_drift(hour_of_day, targets)
 }
 
@@ -497,12 +502,12 @@ simd fn Group.run_short(edit self, short: u32, hour: Hour, auctions: [Auction], 
 
 // Returns each lane's target at each of the hour's reviews. It takes a pass for each different
 // plan.
-inline fn Group.targets_in(self, hour: Size, targets: [Targets]) -> [Row; reviews_per_hour] {
+inline fn Group.targets_in(self, hour: Size, targets: [Targets]) -> [TargetRow; reviews_per_hour] {
   claim every k in 0..lanes {
     if @is_running(k) { has_targets(result, k, @plan[k], hour, targets) }
   }
 
-  var rows: [Row; reviews_per_hour] = [[0; lanes]; reviews_per_hour], waiting = @running
+  var rows: [TargetRow; reviews_per_hour] = [[0; lanes]; reviews_per_hour], waiting = @running
   while waiting != 0 {
     invariant every k in 0..lanes {
       if @is_running(k) and not has_bit32(waiting, k) {
@@ -561,7 +566,7 @@ inline fn Group.top_bid_in(self, hour: Hour) -> Amount {
   i32(top)
 }
 
-inline fn Group.review(self, edit bid: Row, left: Row, target: Row) {
+inline fn Group.review(self, edit bid: Row, left: Row, target: TargetRow) {
   // A lane with more left than its target is behind plan.
   claim every k in 0..lanes {
     if old bid[k] <= @highest_bid[k] {
@@ -608,7 +613,7 @@ inline fn bid_on(
   }
 }
 
-// Rates a lane that has run the whole day.
+// Rates a lane that has run the whole day. It was never given the fee, so that counts as spent.
 pub fn Group.rating(self, lane: Size, merchant: Merchant) -> Rating {
   spent = merchant.budget - @left[lane]
   expected_sales = Sales.units(@sales_units[lane])

@@ -36,11 +36,19 @@ pub data Merchant {
   profit_per_item: Rupiah,
   reserve: Rupiah = 0,             // The part of the budget that's kept for the evening.
   evening_hour: EveningHour = 18,  // When the evening starts.
-} where reserve <= budget
+  daily_fee: Rupiah = 0,           // It's charged as each day ends, and is paid from the budget.
+} where reserve <= budget, daily_fee <= budget
 
-// Returns the part of the budget that can't be spent yet, during an hour.
+// Returns what the day's auctions may cost in all, so that the fee can still be paid.
+internal fn Merchant.auction_budget(self) -> Rupiah { @budget - @daily_fee }
+
+// Returns the part of that which has to wait for the evening. The fee is charged in the evening, so
+// what's set aside for it counts toward the reserve.
+internal fn Merchant.auction_reserve(self) -> Rupiah { max(@reserve - @daily_fee, 0) }
+
+// Returns the part of the auctions' budget that can't be spent yet, during an hour.
 internal fn Merchant.locked_in(self, hour: Int) -> Rupiah {
-  if hour < @evening_hour { @reserve } else { 0 }
+  if hour < @evening_hour { @auction_reserve() } else { 0 }
 }
 
 // Returns the profit on the sales, less what the ads cost. It's rounded down to a whole rupiah, so

@@ -1,8 +1,8 @@
 // The most that any strategy could still make of the day, from the start of each hour.
 //
-// A strategy's *worth* is its expected takings so far, plus what's left of its budget. Spending
-// that does best on the auctions that cost least per sale, so each level of stock gives two
-// ceilings:
+// A strategy's *worth* is its expected takings so far, plus what's left of its budget after the
+// fee. Spending that does best on the auctions that cost least per sale, so each level of stock
+// gives two ceilings:
 // - Say that every rupiah earns as much as it would at the level's floor. No rupiah earns more,
 //   except on the stock below that level, which earns a known surplus.
 // - A strategy that can't bid above the level gains at most the profit on all the stock up to it.
@@ -40,7 +40,7 @@ pub type Outlook {
   free_takings: ByHour,
   levels: List<Level>,  // Those with stock that could pay, lowest first.
 
-  // About the bid per sale that would spend the whole budget on the best of the day.
+  // About the bid per sale that would spend the auctions' budget on the best of the day.
   pub readonly going_rate: F32,
 }
 
@@ -55,7 +55,7 @@ pub simd fn Outlook.of(day: Day, merchant: Merchant) -> Outlook {
 
   simd512.enable()
   profit = merchant.profit_per_item
-  var levels = List<Level>(), going_rate = F64(profit), unspent = F64(merchant.budget)
+  var levels = List<Level>(), going_rate = F64(profit), unspent = F64(merchant.auction_budget())
   var up_to = [Stock {}; hours_per_day]
   (first, end) = paying_levels(day, profit)
   prove every hour in 0..hours_per_day {

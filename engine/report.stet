@@ -12,7 +12,7 @@ import ./strategy { Strategy }
 
 // What happened in an hour, or in the whole day. The last four count the misses for each Reason.
 pub data Tally {
-  spent: Int = 0,
+  spent: Int = 0,  // The last hour and the whole day include the fee.
   expected_sales: Sales = 0,
   won: Int = 0,
   too_expensive: Int = 0,
@@ -68,7 +68,7 @@ internal fn Tally.include(edit self, other: Tally) {
 // How one strategy's day went. `planned` and `hours` start with the hour after midnight.
 pub data Report {
   strategy: Strategy,
-  expected_profit: i128,  // In rupiah, after paying for the ads.
+  expected_profit: i128,  // In rupiah, after paying for the won auctions and the fee.
   total: Tally,
   hours: [Tally; hours_per_day],
   planned: [Rupiah; hours_per_day],
@@ -87,8 +87,7 @@ pub fn Report.drift(self) -> Int {
       if has_hours_of(self, run) {
         review = hour * reviews_per_hour
         drift == run.drift(hour)
-          and ahead
-            == run.before(review).totals.spent - due(run.strategy.plan, review, run.merchant)
+          and ahead == run.after(hour).spent - due(run.strategy.plan, review, run.merchant)
       }
     }
 
@@ -101,7 +100,7 @@ pub fn Report.drift(self) -> Int {
 
 // Every figure in the report is the one that the rules give.
 pub spec fn is_report_of(report: Report, run: Run, profit_per_item: Int) -> Bool {
-  whole_day = run.before(reviews_per_day).totals
+  whole_day = run.after(hours_per_day)
   report.strategy == run.strategy
     and report.total.totals() == whole_day
     and report.expected_profit == whole_day.profit(profit_per_item)
@@ -116,8 +115,7 @@ pub spec fn has_hours_of(report: Report, run: Run) -> Bool {
 }
 
 pub spec fn is_hour_of(tally: Tally, run: Run, hour: Int) -> Bool {
-  run.before(hour * reviews_per_hour).totals.plus(tally.totals())
-    == run.before((hour + 1) * reviews_per_hour).totals
+  run.after(hour).plus(tally.totals()) == run.after(hour + 1)
 }
 
 // What must never happen to a merchant, whatever the rules are.
@@ -125,8 +123,9 @@ pub spec fn is_safe(report: Report, day: Day, merchant: Merchant) -> Bool {
   Report { total, hours, strategy, .. } = report
 
   // The wins cost no more than the highest bid comes to, on their chances of a sale.
-  is_within_bid = total.spent * units_per_sale <= strategy.highest_bid * total.expected_sales.units
-  0 <= total.spent <= merchant.budget
+  cost = total.spent - merchant.daily_fee
+  is_within_bid = cost * units_per_sale <= strategy.highest_bid * total.expected_sales.units
+  merchant.daily_fee <= total.spent <= merchant.budget
     and hours.sum(hour => hour.spent) <= merchant.budget
     and keeps_reserve(report, merchant)
     and is_within_bid
@@ -166,10 +165,13 @@ pub fn replay(day: Day, merchant: Merchant, strategy: Strategy) -> Report {
   claim is_report_of(result, run, merchant.profit_per_item)
   claim result.strategy == strategy
   claim 0 <= total.spent <= merchant.budget
-  claim total.spent == decisions(day, merchant, strategy).sum(decision => decision.cost())
+  claim total.spent
+    == decisions(day, merchant, strategy).sum(decision => decision.cost()) + merchant.daily_fee
   claim is_safe(result, day, merchant) by { rules_are_safe(result, day, merchant) }
   claim result.expected_profit == merchant.expected_profit(total.expected_sales, total.spent)
-  claim if strategy.highest_bid <= merchant.profit_per_item { result.expected_profit >= 0 }
+  claim if strategy.highest_bid <= merchant.profit_per_item {
+    result.expected_profit >= -merchant.daily_fee
+  }
 
   var whole_day = Tally {}, hours = [Tally {}; hours_per_day]
   for at, decision in decisions(day, merchant, strategy) {
@@ -195,13 +197,21 @@ pub fn replay(day: Day, merchant: Merchant, strategy: Strategy) -> Report {
     totals_at_review(run, hour * reviews_per_hour)
   }
 
-  Report {
-    strategy,
-    expected_profit: merchant.expected_profit(whole_day.expected_sales, whole_day.spent),
-    total: whole_day,
-    hours,
-    planned: strategy.plan.by_hour_for(merchant),
-  }
+  close_day(merchant, strategy, whole_day, hours, strategy.plan.by_hour_for(merchant))
+}
+
+// Charges the fee on top of what came of the day's auctions, and works out the profit.
+internal inline fn close_day(
+  merchant: Merchant,
+  strategy: Strategy,
+  take total: Tally,
+  take hours: [Tally; hours_per_day],
+  planned: [Rupiah; hours_per_day],
+) -> Report {
+  total.spent += merchant.daily_fee
+  hours[hours_per_day - 1].spent += merchant.daily_fee
+  expected_profit = merchant.expected_profit(total.expected_sales, total.spent)
+  Report { strategy, expected_profit, total, hours, planned }
 }
 
 spec fn counted(tally: Tally) -> Int {

@@ -33,7 +33,8 @@ test "a report has each hour's spending, and why its auctions were missed" {
   expect total.missed() == 3
 }
 
-test "a day with no auctions costs and earns nothing" (merchant: Merchant) {
+test "a day with no auctions costs only the fee, and earns nothing" (merchant: Merchant) {
   report = replay(Day.new([]), merchant, steady)
-  expect report.total == Tally {} and report.expected_profit == 0
+  expect report.total == Tally { spent: merchant.daily_fee }
+  expect report.expected_profit == -merchant.daily_fee
 }

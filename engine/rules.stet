@@ -66,17 +66,25 @@ pub spec fn cost_of_all(auctions: [Auction], bid: Int) -> Int {
   auctions.filter(auction => reaches(bid, auction)).sum(auction => auction.price)
 }
 
-// The part of the budget that can't be spent yet, from a review until the next one.
-pub spec fn locked_at(merchant: Merchant, review: Int) -> Int {
-  if review < merchant.evening_hour * reviews_per_hour { merchant.reserve } else { 0 }
-}
-
-// The most that can have been spent by then.
+// The most that the auctions can have cost, from a review until the next one. They always leave the
+// fee, and before the evening they leave the reserve if that's more.
 pub spec fn limit_at(merchant: Merchant, review: Int) -> Int {
-  merchant.budget - locked_at(merchant, review)
+  Merchant { budget, reserve, evening_hour, daily_fee, .. } = merchant
+  budget
+    - if review < evening_hour * reviews_per_hour { max(reserve, daily_fee) } else { daily_fee }
 }
 
-// What's left of the budget is in two parts. `left` may be spent now, and `locked` may not.
+// How much more they can cost once the evening has come.
+pub spec fn locked_at(merchant: Merchant, review: Int) -> Int {
+  merchant.budget - merchant.daily_fee - limit_at(merchant, review)
+}
+
+// What has been charged by a review, apart from auctions. The fee comes as the day ends.
+pub spec fn fee_by(merchant: Merchant, review: Int) -> Int {
+  if review < reviews_per_day { 0 } else { merchant.daily_fee }
+}
+
+// What's left for auctions is in two parts. `left` may be spent now, and `locked` may not.
 pub spec fn outcome_of(
   auction: Auction,
   bid: Int,
@@ -143,7 +151,7 @@ pub spec data Run { auctions: List<Auction>, merchant: Merchant, strategy: Strat
 
 pub spec data Standing { bid: Int, totals: Totals }
 
-// How things stand just before a review.
+// How things stand just before a review. The totals are of the auctions alone.
 pub spec fn Run.before(self, review: Int) -> Standing {
   decreases review
   claim 0 <= result.bid <= @strategy.highest_bid
@@ -167,13 +175,19 @@ pub spec fn Run.of(day: Day, merchant: Merchant, strategy: Strategy) -> Run {
   Run { auctions: day.auctions, merchant, strategy }
 }
 
+// The totals of the first hours, with the fee if that's all of them.
+pub spec fn Run.after(self, hours: Int) -> Totals {
+  review = hours * reviews_per_hour
+  @before(review).totals.plus(Totals { spent: fee_by(@merchant, review) })
+}
+
 // The sum of the gaps between what's spent and what's due, at the end of each of the first hours.
 pub spec fn Run.drift(self, hours: Int) -> Int {
   decreases hours
 
   if hours <= 0 { return 0 }
   review = hours * reviews_per_hour
-  @drift(hours - 1) + (@before(review).totals.spent - due(@strategy.plan, review, @merchant)).abs()
+  @drift(hours - 1) + (@after(hours).spent - due(@strategy.plan, review, @merchant)).abs()
 }
 
 // The bid per sale in an auction, which is the one that the last review left.

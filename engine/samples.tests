@@ -48,6 +48,7 @@ pub fn any_sample(seed: Int, most_strategies: Size) -> Sample {
     profit_per_item: rng.between(0, 2 * scale / rng.between(1, 20)),
     reserve: [0, rng.between(0, budget), rng.between(0, budget), budget][rng.below(4)],
     evening_hour: rng.between(1, 23),
+    daily_fee: [0, 0, rng.between(0, budget / 10), rng.between(0, budget)][rng.below(4)],
   }
 
   Sample { day, merchant, strategies }
@@ -83,6 +84,7 @@ pub fn Case.sample(self) -> Sample {
   })
 
   budget = @merchant.budget % span
-  merchant = Merchant { ..@merchant, budget, reserve: @merchant.reserve % (budget + 1) }
+  (reserve, daily_fee) = (@merchant.reserve % (budget + 1), @merchant.daily_fee % (budget + 1))
+  merchant = Merchant { ..@merchant, budget, reserve, daily_fee }
   Sample { day: Day.with_limit(log, @most_quiet), merchant, strategies }
 }

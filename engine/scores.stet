@@ -1,7 +1,6 @@
 // The little that's needed to rank a strategy, and the plain way to work it out.
 
 import ./market { Day, Merchant, Sales, hours_per_day }
-import ./plan { reviews_per_day }
 import ./rules { Run }
 import ./report { Report, replay }
 import ./strategy { Strategy }
@@ -18,7 +17,7 @@ pub fn Score.of(report: Report) -> Score {
 
 // The score is the one that the rules give the strategy.
 pub spec fn is_score_of(score: Score, day: Day, merchant: Merchant, strategy: Strategy) -> Bool {
-  whole_day = Run.of(day, merchant, strategy).before(reviews_per_day).totals
+  whole_day = Run.of(day, merchant, strategy).after(hours_per_day)
   score.spent == whole_day.spent
     and score.expected_sales.units == whole_day.sales_units
     and score.expected_profit == whole_day.profit(merchant.profit_per_item)
@@ -53,7 +52,7 @@ pub spec fn are_ratings_of(
 // strategy has too many sales for any Score to hold.
 pub spec fn rank_by_rules(day: Day, merchant: Merchant, strategy: Strategy) -> (Int, Int, Int)? {
   run = Run.of(day, merchant, strategy)
-  whole_day = run.before(reviews_per_day).totals
+  whole_day = run.after(hours_per_day)
   if whole_day.sales_units > Int.max_value() { return none }
   (-whole_day.profit(merchant.profit_per_item), whole_day.spent, run.drift(hours_per_day))
 }

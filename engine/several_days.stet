@@ -6,7 +6,6 @@ import parallel
 import ./fast_report { fast_replay }
 import ./lanes { fast_ratings }
 import ./market { Day, Merchant, hours_per_day }
-import ./plan { reviews_per_day }
 import ./report { Report, is_report_of }
 import ./rules { Run, Totals }
 import ./scores { Rating }
@@ -23,7 +22,7 @@ pub data DaysReport {
 type Rank = (i128, i128, i128)
 
 spec fn whole_day(day: Day, merchant: Merchant, strategy: Strategy) -> Totals {
-  Run.of(day, merchant, strategy).before(reviews_per_day).totals
+  Run.of(day, merchant, strategy).after(hours_per_day)
 }
 
 // The Rank that the rules give a strategy.

@@ -42,7 +42,7 @@ fn model_hours(log: [Auction], merchant: Merchant, strategy: Strategy) -> [Tally
     for auction in log.filter(each => each.second / 300 == period).sorted_by(each => each.second) {
       if strategy.highest_bid * auction.sale_chance.units < auction.price * 1_000_000 {
         hour.too_expensive += 1
-      } else if left < auction.price {
+      } else if left - auction.price < merchant.daily_fee {
         hour.out_of_budget += 1
       } else if auction.second < merchant.evening_hour * 3600
           and left - auction.price < merchant.reserve {
@@ -58,6 +58,7 @@ fn model_hours(log: [Auction], merchant: Merchant, strategy: Strategy) -> [Tally
     }
   }
 
+  hours[23].spent += merchant.daily_fee
   hours
 }
 
@@ -176,7 +177,7 @@ test "busy days at every scale of money are as modeled" (seed: u32) {
   }
 
   merchant = Merchant { budget: rng.between(0, scale), profit_per_item: rng.between(0, scale / 4) }
-  expect_as_modeled(log, any_reserve(merchant, edit rng), strategies)
+  expect_as_modeled(log, any_fee(any_reserve(merchant, edit rng), edit rng), strategies)
 }
 
 // With one price and one chance, strategies tie whenever they win as many auctions. The larger
@@ -207,7 +208,14 @@ test "days with many ties are as modeled, at every scale of money" (seed: u32) {
     profit_per_item: rng.between(0, 60 * price),
   }
 
-  expect_as_modeled(log, any_reserve(merchant, edit rng), strategies)
+  expect_as_modeled(log, any_fee(any_reserve(merchant, edit rng), edit rng), strategies)
+}
+
+// About half of the merchants are left with no fee.
+fn any_fee(merchant: Merchant, edit rng: random.Rng) -> Merchant {
+  if rng.chance(0.5) { return merchant }
+  most = merchant.budget / rng.between(1, 10)
+  Merchant { ..merchant, daily_fee: if rng.chance(0.2) { most } else { rng.between(0, most) } }
 }
 
 // About half of the merchants are left with no reserve.

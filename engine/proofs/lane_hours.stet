@@ -39,7 +39,7 @@ spec fn target_at(targets: [Targets], plan: Int, review: Int) -> Int {
 }
 
 spec fn has_targets(
-  rows: [Row; reviews_per_hour],
+  rows: [TargetRow; reviews_per_hour],
   k: Int,
   plan: Int,
   hour: Int,

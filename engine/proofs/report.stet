@@ -18,7 +18,9 @@ pub proof fn rules_are_safe(report: Report, day: Day, merchant: Merchant) {
   require is_report_of(report, run, merchant.profit_per_item)
 
   claim is_safe(report, day, merchant)
-  claim if report.strategy.highest_bid <= merchant.profit_per_item { report.expected_profit >= 0 }
+  claim if report.strategy.highest_bid <= merchant.profit_per_item {
+    report.expected_profit >= -merchant.daily_fee
+  }
 
   first_hours_add_up(report.hours, run, hours_per_day)
   first_hours_add_up(report.hours, run, merchant.evening_hour)
@@ -42,7 +44,7 @@ proof fn first_hours_add_up(hours: [Tally], run: Run, count: Int) {
   require 0 <= count <= hours.size, every hour, tally in hours { is_hour_of(tally, run, hour) }
   decreases count
 
-  claim sum_of(first) == run.before(count * reviews_per_hour).totals
+  claim sum_of(first) == run.after(count)
   claim first.sum(counted)
     == sum_of(first).won
       + sum_of(first).too_expensive
