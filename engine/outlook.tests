@@ -46,8 +46,15 @@ test "a ceiling counts the money that's left, the highest bid and the hours to c
     (1025, 0, 9000, 0b000),
   )
 
-  // A reserve that's still locked counts as money that's left.
-  merchant = Merchant { budget, profit_per_item: 10_000, reserve: each(0, 1000) }
+  // A reserve that's still locked counts as money that's left, and what's kept for a fee doesn't.
+  daily_fee = each(0, 400)
+  merchant = Merchant {
+    budget: budget + daily_fee,
+    profit_per_item: 10_000,
+    reserve: each(0, 1000),
+    daily_fee,
+  }
+
   outlook = Outlook.of(day, merchant)
   group = groups_of(Lineup.of(strategies), merchant)[0]
   expect outlook.might_reach(F32(budget + profit), group, hour) & group.running == expected

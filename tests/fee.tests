@@ -96,3 +96,82 @@ test "the ads only run if they gain at least a rupiah more than the fee" {
   :run_ads(best) | :leave_ads_off(best) = advice
   expect (advice is :run_ads(_)) == should_run and spent_and_profit(best) == (spent, profit)
 }
+
+const small_shop = Merchant { ..shop, budget: 3000 }
+
+test "the auctions and the fee can use the last rupiah of the budget, and not one more" {
+  scale = each(1, 1_000_000)
+  merchant = Merchant { ..scaled_shop(scale, reserve: 0), budget: 3000 * scale }
+  day = Day.new([at(9, 2000 * scale + 1), at(10, 2000 * scale), at(23, 1), at(23, 0)])
+  expect pacing.decisions(day, merchant, steady(24_000 * scale)) == [
+    Decision { bid: 2000 * scale, outcome: :missed(:out_of_budget) },
+    Decision { bid: 2000 * scale, outcome: :won(2000 * scale) },
+    Decision { bid: 0, outcome: :missed(:out_of_budget) },
+    Decision { bid: 0, outcome: :won(0) },
+  ]
+
+  expect report_of(day, merchant, steady(24_000 * scale)).total
+    == Tally { spent: 3000 * scale, expected_sales: 0.2, won: 2, out_of_budget: 2 }
+}
+
+test "a fee of the whole budget leaves only the free auctions" {
+  budget = each(1000, 2_147_483_647, 2_147_483_648, 1_000_000_000_000)
+  merchant = Merchant { ..shop, budget, reserve: each(0, budget), daily_fee: budget }
+  expect report_of(Day.new([at(9, 1), at(20, 1), at(21, 0)]), merchant, steady(24_000)).total
+    == Tally { spent: budget, expected_sales: 0.1, won: 1, out_of_budget: 2 }
+}
+
+test "the daytime leaves the larger of the reserve and the fee, and the evening leaves the fee" {
+  (reserve, daytime) = each((400, 2000), (1000, 2000), (1001, 1999), (3000, 0))
+  merchant = Merchant { ..small_shop, reserve }
+  day = Day.new([
+    at(9, daytime + 1),
+    at(10, daytime),
+    at(18, 2001 - daytime),
+    at(19, 2000 - daytime),
+  ])
+  report = report_of(day, merchant, steady(24_000))
+  expect [9, 10, 18, 19, 23].map(hour => report.hours[hour].spent)
+    == [0, daytime, 0, 2000 - daytime, 1000]
+  expect (report.total.reserved, report.total.out_of_budget)
+    == if reserve > 1000 { (1, 1) } else { (0, 2) }
+}
+
+test "a fee changes neither the plan nor the reviews, and counts in the last hour's drift" {
+  (day, no_fee) =
+    (Day.new([at(0, 300), at(4, 100), at(23, 100)]), Merchant { ..small_shop, daily_fee: 0 })
+  pacer = Strategy { ..steady(12_000), opening_bid: 4000, step: 10 }
+  expect pacing.decisions(day, small_shop, pacer) == pacing.decisions(day, no_fee, pacer)
+
+  (charged, free) = (report_of(day, small_shop, pacer), report_of(day, no_fee, pacer))
+  expect charged.planned == free.planned and charged.drift() == free.drift() - 1000
+}
+
+test "a fee doesn't change the usual strategies, and their advice never loses more than it" (
+  log: List<Auction>,
+  merchant: Merchant,
+) {
+  day = Day.new(log)
+  expect pacing.usual_strategies(day, merchant)
+    == pacing.usual_strategies(day, Merchant { ..merchant, daily_fee: 0 })
+
+  :run_ads(best) | :leave_ads_off(best) = pacing.advise(day, merchant)
+  expect merchant.daily_fee <= best.total.spent <= merchant.budget
+  expect best.expected_profit >= -merchant.daily_fee
+}
+
+test "each day pays its own fee, and the total decides" {
+  days = [Day.new([at(9, 2000)]), Day.new([at(9, 2400)]), Day.new([])]
+  (daily_fee, should_run, profits, total) = each(
+    (1000, true, [2000, 1600, -1000], 2600),
+    (1866, true, [1134, 734, -1866], 2),
+    (1867, false, [1133, 733, -1867], -1),
+  )
+
+  merchant = Merchant { ..shop, daily_fee }
+  advice = pacing.advise_over_among(days, merchant, [steady(24_000)])
+  :run_ads(best) | :leave_ads_off(best) = advice
+  expect (advice is :run_ads(_)) == should_run and best.expected_profit == total
+  expect best.days.map(day => Int(day.expected_profit)) == profits.list()
+  expect best.days == days.map(day => pacing.replay(day, merchant, steady(24_000)))
+}
