@@ -36,6 +36,7 @@ fn main() {
   check_identical_auctions()
   check_profit_beyond_64_bits()
   check_reserves(edit rng)
+  check_fees(edit rng, day)
   check_week(day)
 }
 
@@ -59,12 +60,46 @@ fn check_reserves(edit rng: random.Rng) {
   }
 }
 
+fn check_fees(edit rng: random.Rng, large: Day) {
+  for count in [300, 5000, 100_000] {
+    day = shuffled_day(edit rng, count)
+    for _ in 0..40 {
+      budget = rng.between(0, count << rng.below(11))
+      shop = Merchant {
+        budget,
+        profit_per_item: rng.between(0, 4000 << rng.below(7)),
+        reserve: if rng.chance(0.5) { 0 } else { rng.between(0, budget) },
+        daily_fee: rng.between(0, budget >> rng.below(5)),
+      }
+
+      check_fee(day, shop, stride: 1 + count / 300)
+    }
+  }
+
+  for budget in [400_000, 2_147_483_647] {
+    check_fee(
+      large,
+      Merchant { budget, profit_per_item: 45_000, daily_fee: budget / 2 },
+      stride: 33,
+    )
+  }
+}
+
+fn check_fee(day: Day, shop: Merchant, stride: Int) {
+  best = checked_advice(day, shop, stride)
+  cost = pacing.decisions(day, shop, best.strategy).sum(decision => decision.cost())
+  if best.total.spent != cost + shop.daily_fee {
+    panic("a fee of {shop.daily_fee} wasn't counted exactly once")
+  }
+}
+
 // The week's days run from empty to the large one.
 fn check_week(large: Day) {
   days =
     [0, 1, 300, 5000, 100_000, 300_000].map(count => Day.new(sample_day.auctions(count))) + [large]
-  for budget in [400_000, 80_000_000, 2_147_483_647] {
-    shop = Merchant { budget, profit_per_item: 45_000, reserve: budget * 9 / 10 }
+  budgets_and_fees = [(400_000, 0), (80_000_000, 0), (2_147_483_647, 0), (400_000, 50_000)]
+  for (budget, daily_fee) in budgets_and_fees {
+    shop = Merchant { budget, profit_per_item: 45_000, reserve: budget * 9 / 10, daily_fee }
     strategies = pacing.usual_strategies_over(days, shop)
     scores = days.map(day => pacing.score_all(day, shop, strategies))
     totals = List.filled_by(strategies.size, at => scores.sum(day => day[at].expected_profit))
