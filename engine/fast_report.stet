@@ -14,7 +14,7 @@ import ./reach {
   none_affordable, none_reached, one_more, out_of_reach, price_of, reached_joins, reached_skips,
   units_of, with_the_rest,
 }
-import ./report { Report, Tally, close_day, is_hour_of, is_report_of, replay }
+import ./report { Report, Tally, close_day, has_auctions_of, is_report_of, replay }
 import ./rules {
   Run, Totals, limit_at, locked_at, period_of, reaches, starts_rise, totals_at_review, totals_of,
 }
@@ -80,7 +80,8 @@ fn replay_by_hours(day: Day, merchant: Merchant, strategy: Strategy) -> Report {
   for number, hour in day.hours {
     invariant whole_day.totals() == run.before(number * reviews_per_hour).totals
     invariant every done in 0..number {
-      is_hour_of(hours[done], run, done) and planned[done] == due_in(strategy.plan, done, merchant)
+      has_auctions_of(hours[done], run, done)
+        and planned[done] == due_in(strategy.plan, done, merchant)
     }
 
     if number == merchant.evening_hour {
@@ -139,7 +140,7 @@ simd fn Bidder.run(
     amount == plan.due(strategy.plan, first + period, run.merchant)
   }
 
-  claim @is_at(run, first + reviews_per_hour) and is_hour_of(result, run, number)
+  claim @is_at(run, first + reviews_per_hour) and has_auctions_of(result, run, number)
   claim result.spent == old @left - @left and @locked == old @locked
 
   simd512.enable()

@@ -15,7 +15,7 @@ import ./reach {
   Terms, all_affordable, contested, contested_and_the_rest, contested_joins, costs_at_least,
   free_in, highest_is_ignored, losing_bid_of, none_reached, nothing_won, units_of,
 }
-import ./rules { Run, Standing, Totals, limit_at, locked_at, period_of, reviewed }
+import ./rules { Run, Standing, Totals, fee_by, limit_at, locked_at, period_of, reviewed }
 import ./scores { Rating, Score, are_ratings_of, plain_ratings }
 import ./strategy { Strategy }
 

@@ -114,8 +114,14 @@ pub spec fn has_hours_of(report: Report, run: Run) -> Bool {
   }
 }
 
-pub spec fn is_hour_of(tally: Tally, run: Run, hour: Int) -> Bool {
+spec fn is_hour_of(tally: Tally, run: Run, hour: Int) -> Bool {
   run.after(hour).plus(tally.totals()) == run.after(hour + 1)
+}
+
+// The tally is of an hour's auctions alone, before any fee.
+pub spec fn has_auctions_of(tally: Tally, run: Run, hour: Int) -> Bool {
+  run.before(hour * reviews_per_hour).totals.plus(tally.totals())
+    == run.before((hour + 1) * reviews_per_hour).totals
 }
 
 // What must never happen to a merchant, whatever the rules are.

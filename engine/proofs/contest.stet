@@ -248,5 +248,8 @@ proof fn winner_is_found(
     }
   } by {
     unfold chosen.has(field.lane(position, 0))
+
+    // One that isn't a contender earns less than the leader, and any other has run to the end.
+    cases race.is_contender(position)
   }
 }

@@ -7,9 +7,7 @@ pub spec data Field { day: Day, merchant: Merchant, lineup: Lineup }
 
 pub spec fn Field.run(self, position: Int) -> Run { Run.of(@day, @merchant, @lineup.at(position)) }
 
-pub spec fn Field.totals(self, position: Int) -> Totals {
-  @run(position).before(reviews_per_day).totals
-}
+pub spec fn Field.totals(self, position: Int) -> Totals { @run(position).after(hours_per_day) }
 
 pub spec fn first_lane(entry: Entry, position: Int, left: Int) -> Lane {
   highest_bid = min(entry.highest_bid, entry.opening_bid + entry.step * reviews_per_day)
@@ -83,7 +81,7 @@ pub spec fn Field.is_after(self, start: Group, now: Group, hour: Int) -> Bool {
 
 pub spec fn are_targets(targets: Targets, plan: Plan, merchant: Merchant) -> Bool {
   every review, target in targets {
-    target == limit_at(merchant, review) - due(plan, review, merchant)
+    target == limit_at(merchant, review) + fee_by(merchant, review) - due(plan, review, merchant)
   }
 }
 

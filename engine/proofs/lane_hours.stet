@@ -106,7 +106,7 @@ spec fn gap_after(hour: Int, targets: [Targets], plan: Int, left: Int) -> Int {
 // The hour is run, the reserve is unlocked if the evening is next, and each lane's drift has the
 // gap at the hour's end.
 spec fn Course.is_completed(self, before: Group, after: Group, merchant: Merchant) -> Bool {
-  unlocked = if @hour_of_day + 1 == merchant.evening_hour { merchant.reserve } else { 0 }
+  unlocked = if @hour_of_day + 1 == merchant.evening_hour { locked_at(merchant, 0) } else { 0 }
   after.running == before.running and every k in 0..lanes {
     if before.is_running(k) {
       lane = @after_all(before.lane(k))

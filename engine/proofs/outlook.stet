@@ -657,7 +657,7 @@ pub proof fn ceiling_holds(
   wins_gain_no_more(run, from, to, highest_bid, 0, 0)
   purchase = Purchase {
     units: paid_units(run, from, to),
-    price: i32(totals.spent - run.up_to(from).spent),
+    price: i32(run.up_to(to).spent - run.up_to(from).spent),
     highest_bid,
   }
 
