@@ -11,8 +11,8 @@ import ./engine/lanes
 import ./engine/lineup { Lineup }
 import ./engine/market
 import ./engine/plan
-import ./engine/report { is_report_of, is_safe, only_one_report, rules_are_safe }
-import ./engine/rules { Run, cost_of_all }
+import ./engine/report { has_auctions_of, is_report_of, is_safe, only_one_report, rules_are_safe }
+import ./engine/rules { Run, cost_of_all, gain_before_fee }
 import ./engine/scores { Rating }
 import ./engine/several_days { is_best_over, is_report_over }
 import ./engine/strategy
@@ -55,6 +55,14 @@ pub fn decisions(day: Day, merchant: Merchant, strategy: Strategy) -> List<Decis
     }
   }
 
+  // The fee could still be paid if a win cost all that was bid.
+  claim every at, decision in result {
+    result[..at].sum(earlier => earlier.cost()) + decision.bid + merchant.daily_fee
+      <= merchant.budget
+  } by {
+    bidding.costs_add_up(result, run)
+  }
+
   // Before the evening, the reserve would still be whole if a win cost all that was bid.
   claim every at, decision in result {
     if day.auctions[at].second < merchant.evening_hour * market.seconds_per_hour {
@@ -72,8 +80,19 @@ pub fn decisions(day: Day, merchant: Merchant, strategy: Strategy) -> List<Decis
 pub fn replay(day: Day, merchant: Merchant, strategy: Strategy) -> Report {
   claim is_report_of(result, Run.of(day, merchant, strategy), merchant.profit_per_item)
   claim result.strategy == strategy and is_safe(result, day, merchant)
+
+  // The fee is counted exactly once, as spending in the last hour, and changes no other figure.
   claim result.total.spent
     == decisions(day, merchant, strategy).sum(decision => decision.cost()) + merchant.daily_fee
+  claim result.expected_profit == gain_before_fee(day, merchant, strategy) - merchant.daily_fee
+  claim every hour, tally in result.hours {
+    fee = if hour == 23 { merchant.daily_fee } else { 0 }
+    has_auctions_of(
+      Tally { ..tally, spent: tally.spent - fee },
+      Run.of(day, merchant, strategy),
+      hour,
+    )
+  }
 
   report.replay(day, merchant, strategy)
 }
@@ -111,6 +130,8 @@ pub fn advise(day: Day, merchant: Merchant) -> Advice {
   spec best = report_in(result)
 
   claim (result is :run_ads(_)) == (best.expected_profit > 0)
+  claim (result is :run_ads(_))
+    == (gain_before_fee(day, merchant, best.strategy) > merchant.daily_fee)
   claim if usual_strategies(day, merchant) returns usual {
     usual.has(best.strategy) and is_best_among(best, day, merchant, usual)
   }
@@ -144,6 +165,8 @@ pub fn advise_among(day: Day, merchant: Merchant, strategies: [Strategy]) -> Adv
 
   require not strategies.is_empty()
   claim (result is :run_ads(_)) == (best.expected_profit > 0)
+  claim (result is :run_ads(_))
+    == (gain_before_fee(day, merchant, best.strategy) > merchant.daily_fee)
   claim strategies.has(best.strategy)
   claim if replay(day, merchant, best.strategy) returns plain { best == plain }
   claim is_safe(best, day, merchant)
@@ -270,6 +293,12 @@ pub fn advise_over_among(days: [Day], merchant: Merchant, strategies: [Strategy]
 
   require not days.is_empty(), not strategies.is_empty()
   claim (result is :run_ads(_)) == (best.expected_profit > 0)
+  claim (result is :run_ads(_))
+      == (days.sum(day => gain_before_fee(day, merchant, best.strategy))
+        > days.size * merchant.daily_fee) by {
+    several_days.fees_add_up(best.days, days, merchant, best.strategy)
+  }
+
   claim is_best_over(best.strategy, days, merchant, strategies)
   claim is_report_over(best, days, merchant)
   claim every at, shown in best.days { is_safe(shown, days[at], merchant) } by {

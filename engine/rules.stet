@@ -181,6 +181,11 @@ pub spec fn Run.after(self, hours: Int) -> Totals {
   @before(review).totals.plus(Totals { spent: fee_by(@merchant, review) })
 }
 
+// What the day's won auctions are expected to earn, less what they cost, before any fee.
+pub spec fn gain_before_fee(day: Day, merchant: Merchant, strategy: Strategy) -> Int {
+  Run.of(day, merchant, strategy).before(reviews_per_day).totals.profit(merchant.profit_per_item)
+}
+
 // The sum of the gaps between what's spent and what's due, at the end of each of the first hours.
 pub spec fn Run.drift(self, hours: Int) -> Int {
   decreases hours

@@ -7,7 +7,7 @@ import ./fast_report { fast_replay }
 import ./lanes { fast_ratings }
 import ./market { Day, Merchant, hours_per_day }
 import ./report { Report, is_report_of }
-import ./rules { Run, Totals }
+import ./rules { Run, Totals, gain_before_fee }
 import ./scores { Rating }
 import ./strategy { Strategy }
 
@@ -64,6 +64,21 @@ pub proof fn profits_add_up(profits: [Int], days: [Day], merchant: Merchant, str
   }
 
   claim profits.sum() == -rank_over(days, merchant, strategy).0
+}
+
+pub proof fn fees_add_up(reports: [Report], days: [Day], merchant: Merchant, strategy: Strategy) {
+  require reports.size == days.size
+  require every at, day in days {
+    reports[at].expected_profit == gain_before_fee(day, merchant, strategy) - merchant.daily_fee
+  }
+
+  decreases days.size
+  claim reports.sum(report => report.expected_profit)
+    == days.sum(day => gain_before_fee(day, merchant, strategy)) - days.size * merchant.daily_fee
+
+  if days.size > 0 {
+    fees_add_up(reports[..days.size - 1], days[..days.size - 1], merchant, strategy)
+  }
 }
 
 pub fn best_over(days: [Day], merchant: Merchant, strategies: [Strategy]) -> DaysReport {
