@@ -105,18 +105,56 @@ and 18. Every call that takes a merchant obeys them.
 the second morning auction, which would have gained Rp 1,300. The evening's auction then costs more
 than is left, so the reserve is never used.
 
+## A daily fee
+
+If you pay a flat fee for each day that your ads are on, give it as `daily_fee`. It's from 0 to the
+whole budget, and is 0 if it's left out.
+
+```stet
+import shop/pacing { Auction, Day, Merchant }
+
+fn main() {
+  // This auction gains Rp 3,000, which doesn't cover the fee.
+  day = Day.new([Auction { second: 20 * 3600, price: 2000, sale_chance: 0.1 }])
+  shop = Merchant { budget: 100_000, profit_per_item: 50_000, daily_fee: 5000 }
+  match pacing.advise(day, shop) {
+    :run_ads(_) => Console.print("Run the ads.")
+    :leave_ads_off(best) => {
+      Console.print("Leave the ads off.")
+      Console.print("They'd spend Rp {best.total.spent}, and lose Rp {-best.expected_profit}.")
+    }
+  }
+}
+```
+
+    Leave the ads off.
+    They'd spend Rp 7000, and lose Rp 2000.
+
+- The fee is charged once as each day ends, after its last auction, even if it had none.
+- It's spending. It's in the last hour's `spent`, the day's and a score's, so it comes off the
+  expected profit and counts in the drift. It's never won or missed, and isn't in `decisions`.
+- The advice goes by the profit after the fee. Over several days, each day pays its own. If the ads
+  stay off, the report shows what running them would have done, with the fee.
+
+**The fee comes out of the budget.** It's set aside from midnight, so with a budget of Rp 3,000 and a
+fee of Rp 1,000, the auctions get Rp 2,000. To give them all Rp 3,000, add the fee to the budget.
+
+Since it's charged in the evening, the fee may be paid from a reserve. With a reserve of Rp 1,500,
+that shop's auctions can cost Rp 1,500 before the evening, and still Rp 2,000 in all. To keep an
+amount for the evening's auctions alone, add the fee to the reserve too.
+
 ## How a strategy bids
 
 A `Strategy` is a `plan`, an `opening_bid`, a `highest_bid` and a `step`.
 
 - It keeps a **bid per sale**, which starts at `opening_bid`. In an auction it bids that times the
-  chance of a sale, rounded down, but never more than what's left of the budget. Before the evening,
-  it never bids more than what's left less the reserve.
+  chance of a sale, rounded down, but never more than what's left of the budget less the fee. Before
+  the evening, it never bids more than what's left less the reserve, either.
 - A bid that reaches the competing price wins, and pays that price.
 - Every five minutes from midnight, spending is compared with the plan. The bid per sale goes up by
   `step` if it's behind, and down if it's ahead, and stays between 0 and `highest_bid`.
-- A `Plan` shares the budget among the hours by their `weights`. Write your own, or use `Plan.even()`,
-  `Plan.following_shoppers(day)` or `Plan.following_shoppers_over(days)`.
+- A `Plan` shares the whole budget among the hours by their `weights`, whatever the fee. Write your
+  own, or use `Plan.even()`, `Plan.following_shoppers(day)` or `Plan.following_shoppers_over(days)`.
 - If some of the reserve would be due when the evening starts, the earlier hours share the budget less
   the reserve instead. The evening's hours share the reserve by their weights, or evenly if those are
   all 0. Reviews, planned amounts and drift all use these amounts.
@@ -129,7 +167,7 @@ A missed auction gets the first of these reasons that applies:
 | Reason | Meaning |
 |-|-|
 | `too_expensive` | Even `highest_bid` would have lost |
-| `out_of_budget` | What was left didn't cover the price |
+| `out_of_budget` | What was left, less the fee, didn't cover the price |
 | `reserved` | It was before the evening, and the price would have dug into the reserve |
 | `held_back` | The bid was too low at that time, though `highest_bid` would have won |
 
@@ -139,7 +177,7 @@ A bid is low after spending ran ahead of plan, but also while it's still climbin
 ## Which strategy is best
 
 Expected profit is the won auctions' chances times the profit per item, less the spending, rounded
-down to a rupiah.
+down to a rupiah. The spending is what the won auctions cost, plus the fee.
 
 A strategy's **drift** says how far it strayed from its own plan. At the end of each of the 24 hours,
 take the gap between all that it has spent so far and all that it had planned so far, by its report's
@@ -165,7 +203,7 @@ The usual strategies have 16 highest bids, from the profit per item down to a hu
 32 strategies for each. If even the lowest of those could spend the whole budget, lower ones are
 added. They're a coarse search, so a strategy of your own may earn more. Over several days, they
 go as low as they would for any one of the days, and the plan that follows shoppers adds up all the
-days' chances. A reserve doesn't change which strategies they are.
+days' chances. Neither a reserve nor a fee changes which strategies they are.
 
 ## Speed
 
@@ -189,6 +227,9 @@ are advised over a week keep 30% for the evening.
 | `score_all` for their strategies on each of those days | 36 ms | 107 ms |
 
     stet build demo/nightly.stet -o tmp/nightly && tmp/nightly
+
+Those shops have no fee. With fees from 1% to 90% of the budget, `advise` on the large day took up to
+half as long again, and the other calls up to a fifth longer. The largest fees made the advice faster.
 
 Ties need no extra replays, since each lane adds up its own drift. On a day of a million identical
 auctions, where up to about 300 usual strategies tie, `advise` takes under 4 ms. If they're all in
@@ -215,9 +256,9 @@ sale than a lane holds.
 
 ## What's proved
 
-engine/rules.stet states the rules under "How a strategy bids", and the drift, with the amounts due
-in engine/plan.stet. The plain replay, the lanes and the advice's report are each proved to follow
-them, for every day, merchant and strategy. The longer proofs are in engine/proofs/.
+engine/rules.stet states the rules under "How a strategy bids", the fee and the drift, with the
+amounts due in engine/plan.stet. The plain replay, the lanes and the advice's report are each proved
+to follow them, for every day, merchant and strategy. The longer proofs are in engine/proofs/.
 
 Of the advice, from `advise` or `advise_among`:
 
@@ -226,7 +267,8 @@ Of the advice, from `advise` or `advise_among`:
   none drifts less, and a tie on all three goes to the earliest. This covers budgets and bids of
   every size, the strategies that are dropped early, and the rounding of the floats that drop them.
 - It's to run the ads if that report expects a profit of at least Rp 1, and otherwise to leave them
-  off. So they stay off if every strategy loses money.
+  off. So they only run if the won auctions gain more than the fee, and they stay off if every
+  strategy loses money.
 
 Of the advice over several days, from `advise_over` or `advise_over_among`:
 
@@ -234,22 +276,25 @@ Of the advice over several days, from `advise_over` or `advise_over_among`:
   replay of that day, and the total is the sum of their profits.
 - None of those strategies would have earned more over the days. Ties go to the least total spending,
   then to the least total drift, and then to the earliest.
-- It's to run the ads if the total is at least Rp 1, and otherwise to leave them off.
+- It's to run the ads if the total is at least Rp 1, and otherwise to leave them off. So they only run
+  if the won auctions gain more than all the days' fees.
 
 Of every report, from `replay` or in either kind of advice:
 
-- Neither the day's spending nor the sum of its hours exceeds the budget.
+- Neither the day's spending nor the sum of its hours exceeds the budget. Both include the fee.
 - The hours before the evening spend none of the reserve, and none of it is planned for them.
 - The hours add up to the day in every column, and each auction is counted once: as won, or as
   missed for one reason.
-- Its spending is what its `decisions` cost.
+- The fee is counted exactly once. The spending is what its `decisions` cost plus the fee, and the
+  profit is what they gain less the fee. The fee is in the last hour's spending, and in no other hour's.
 - Each hour's figures, the planned amounts, the drift and the expected profit are those that the
   rules give.
 
 Of `decisions`:
 
-- Each bid and each outcome is the one that the rules give, and together they stay within the budget.
-- No bid before the evening is large enough to dig into the reserve.
+- Each bid and each outcome is the one that the rules give, and together they leave enough of the
+  budget for the fee.
+- No bid is large enough to leave the fee unpaid, and none before the evening to dig into the reserve.
 - A won auction costs its competing price, and never more than the bid. An auction is only missed if
   the bid was below that price.
 - The bid per sale only goes up at a review if the auctions before it cost less than is due, and only
@@ -259,9 +304,10 @@ Of the rest:
 
 - Each score from `score_all` is exactly the plain replay's, and is within the budget.
 - `usual_strategies` and `usual_strategies_over` return at least 512 strategies, none of which bids
-  above the profit per item. No such strategy is ever expected to lose money.
+  above the profit per item. No such strategy is ever expected to lose more than the fee in a day.
 - Their highest bids start at the profit per item, and never drop by more than about two thirds at a
-  time. At the last one, the budget would pay for every auction that it reaches, on each day.
+  time. At the last one, the budget would pay for every auction that it reaches, on each day, though
+  it might not pay for the fee as well.
 - `Plan.following_shoppers` weighs each hour by the sum of its auctions' chances of a sale, and is
   even if they're all 0. `Plan.following_shoppers_over` does so for all the days together.
 - A `Day` has the log's auctions in time order, with those in the same second in the log's order.
@@ -279,10 +325,10 @@ Of the rest:
 - That the rules in engine/rules.stet are the ones on this page. They share constants with the code,
   such as the five minutes. A slow model that shares nothing checks both (tests/model.tests).
 - That the fast code returns, on generated days, merchants and strategies. test/large_day.stet also
-  runs days of up to ten million auctions, reserves and a week, with real vector instructions and
-  threads.
-- That a reserve doesn't change the usual strategies, and that those for several days have just the
-  highest bids of the day that goes lowest.
+  runs days of up to ten million auctions, reserves, fees and a week, with real vector instructions
+  and threads.
+- That neither a reserve nor a fee changes the usual strategies, and that those for several days have
+  just the highest bids of the day that goes lowest.
 - The usual strategies' plans, opening bids and steps, and so that the advice keeps the budget for a
   much cheaper evening. On one large day, it earns at least 80% of what the best steady bid would,
   for eight shops.
