@@ -69,8 +69,6 @@ pub fn decisions(day: Day, merchant: Merchant, strategy: Strategy) -> List<Decis
       result[..at].sum(earlier => earlier.cost()) + decision.bid
         <= merchant.budget - merchant.reserve
     }
-  } by {
-    bidding.costs_add_up(result, run)
   }
 
   bidding.decisions(day, merchant, strategy)

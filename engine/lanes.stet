@@ -46,6 +46,7 @@ fn batch_ratings(day: Day, merchant: Merchant, strategies: [Strategy]) -> List<R
   spec field = Field { day, merchant, lineup }
   spec start = groups
   for hour in 0..hours_per_day {
+    // Each lane is where the rules put its strategy at the start of the hour.
     invariant every number, group in groups { field.is_after(start[number], group, hour) }
 
     for number, edit group in groups {
@@ -285,8 +286,6 @@ simd fn Group.run_quiet(
 
       proof sale_skips(sale, top_bid, next, min(block + block_size, end), left, gained)
     }
-
-    prove sale.is_at(end, left, gained)
   }
 
   (@bid, @left) = (bid, left)
@@ -509,6 +508,7 @@ inline fn Group.targets_in(self, hour: Size, targets: [Targets]) -> [TargetRow; 
 
   var rows: [TargetRow; reviews_per_hour] = [[0; lanes]; reviews_per_hour], waiting = @running
   while waiting != 0 {
+    // The lanes that are no longer waiting have their targets.
     invariant every k in 0..lanes {
       if @is_running(k) and not has_bit32(waiting, k) {
         has_targets(rows, k, @plan[k], hour, targets)

@@ -196,6 +196,8 @@ pub fn replay(day: Day, merchant: Merchant, strategy: Strategy) -> Report {
   }
 
   proof starts_rise(day.auctions, 0, reviews_per_day)
+
+  // At each hour's end, going an auction at a time has come to the totals that the rules give.
   prove every hour in 0..=hours_per_day {
     run.up_to(start_of(day.auctions, hour * reviews_per_hour))
       == run.before(hour * reviews_per_hour).totals

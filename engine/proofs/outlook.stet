@@ -645,10 +645,8 @@ pub proof fn ceiling_holds(
   run = field.run(group.position[k])
   (from, to) = (start_of(run.auctions, hour * reviews_per_hour), run.auctions.size)
   highest_bid = group.highest_bid[k]
-  unfold field.lane(group.position[k], hour)
   prove every review in 0..=reviews_per_day { run.before(review).bid <= highest_bid } by {
     bid_is_reachable(run, review)
-    prove run.strategy.step * review <= run.strategy.step * reviews_per_day
   }
 
   starts_rise(run.auctions, 0, reviews_per_day)
