@@ -264,8 +264,8 @@ Of the advice, from `advise` or `advise_among`:
 
 - Its report is exactly the plain replay of one of the strategies that were tried.
 - None of those would have earned more, or as much for less. Of those that earn and spend the same,
-  none drifts less, and a tie on all three goes to the earliest. This covers budgets and bids of
-  every size, the strategies that are dropped early, and the rounding of the floats that drop them.
+  none drifts less, and a tie on all three goes to the earliest. This holds for budgets and bids of
+  every size, and includes the strategies that the search drops early.
 - It's to run the ads if that report expects a profit of at least Rp 1, and otherwise to leave them
   off. So they only run if the won auctions gain more than the fee, and they stay off if every
   strategy loses money.
@@ -306,15 +306,19 @@ Of the rest:
 - `usual_strategies` and `usual_strategies_over` return at least 512 strategies, none of which bids
   above the profit per item. No such strategy is ever expected to lose more than the fee in a day.
 - Their highest bids start at the profit per item, and never drop by more than about two thirds at a
-  time. At the last one, the budget would pay for every auction that it reaches, on each day, though
-  it might not pay for the fee as well.
+  time. The last is so low that the whole budget could buy every auction that it's high enough for,
+  on each day. That takes no account of a fee or a reserve.
 - `Plan.following_shoppers` weighs each hour by the sum of its auctions' chances of a sale, and is
   even if they're all 0. `Plan.following_shoppers_over` does so for all the days together.
 - A `Day` has the log's auctions in time order, with those in the same second in the log's order.
-  Its losing bids and running totals are true of those auctions.
+  The figures that it works out in advance, for speed, agree with those auctions.
 
 ## Where the proofs stop
 
+- The advice is only proved to be the best of the strategies that were tried. One that wasn't tried
+  may earn much more, even when the advice is to leave the ads off. With a fee or a reserve, the
+  usual strategies can all bid too high to wait for far cheaper auctions later in the day. REVIEWS.md
+  has examples.
 - They're about calls that return. That a valid call doesn't panic, or run forever, is only tested.
   A comparison with the plain replay also supposes that it returns.
 - They take the compiler, the standard library and the processor on trust. The winner's score and drift
@@ -329,9 +333,10 @@ Of the rest:
   and threads.
 - That neither a reserve nor a fee changes the usual strategies, and that those for several days have
   just the highest bids of the day that goes lowest.
-- The usual strategies' plans, opening bids and steps, and so that the advice keeps the budget for a
-  much cheaper evening. On one large day, it earns at least 80% of what the best steady bid would,
-  for eight shops.
+- The usual strategies' plans, opening bids and steps.
+- That the usual advice keeps the budget for a much cheaper evening, for a shop with no fee or
+  reserve. For eight such shops on one large day, it earns at least 80% of what the best steady bid
+  would.
 - That the search drops strategies which can't tie, when it's given the leader's profit.
 - Reading a log from CSV.
 
