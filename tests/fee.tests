@@ -175,3 +175,22 @@ test "each day pays its own fee, and the total decides" {
   expect best.days.map(day => Int(day.expected_profit)) == profits.list()
   expect best.days == days.map(day => pacing.replay(day, merchant, steady(24_000)))
 }
+
+test "the fee leaves the reserve for the evening's auctions, at any size" {
+  scale = each(1, 1_000_000)
+  (reserve, first_bid, profit) =
+    each((1000, 1000, 7000), (2000, 0, 3000), (2500, 0, 3000), (3000, 0, 3000))
+  merchant = Merchant { ..scaled_shop(scale, reserve), budget: 3000 * scale }
+  (price, strategy) = (1000 * scale, steady(24_000 * scale))
+  day = Day.new([at(9, price), at(10, price), at(20, price)])
+  expect pacing.decisions(day, merchant, strategy) == [
+    Decision {
+      bid: first_bid * scale,
+      outcome: if first_bid > 0 { :won(price) } else { :missed(:reserved) },
+    },
+    Decision { bid: 0, outcome: :missed(:reserved) },
+    Decision { bid: price, outcome: :won(price) },
+  ]
+
+  expect report_of(day, merchant, strategy).expected_profit == profit * scale
+}
