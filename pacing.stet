@@ -63,11 +63,12 @@ pub fn decisions(day: Day, merchant: Merchant, strategy: Strategy) -> List<Decis
     bidding.costs_add_up(result, run)
   }
 
-  // Before the evening, the reserve would still be whole if a win cost all that was bid.
+  // Before the evening, that would leave the reserve too, or all that the fee leaves if that's
+  // less.
   claim every at, decision in result {
     if day.auctions[at].second < merchant.evening_hour * market.seconds_per_hour {
       result[..at].sum(earlier => earlier.cost()) + decision.bid
-        <= merchant.budget - merchant.reserve
+        <= max(merchant.budget - merchant.daily_fee - merchant.reserve, 0)
     }
   }
 

@@ -139,10 +139,11 @@ pub spec fn is_safe(report: Report, day: Day, merchant: Merchant) -> Bool {
     and counted(total) == day.auctions.size
 }
 
-// None of the reserve is spent before the evening, or planned for then.
+// The hours before the evening only spend what's left after both the fee and the reserve, and none
+// of the reserve is planned for them.
 spec fn keeps_reserve(report: Report, merchant: Merchant) -> Bool {
-  Merchant { budget, reserve, evening_hour, .. } = merchant
-  report.hours[..evening_hour].sum(hour => hour.spent) <= budget - reserve
+  Merchant { budget, reserve, evening_hour, daily_fee, .. } = merchant
+  report.hours[..evening_hour].sum(hour => hour.spent) <= max(budget - daily_fee - reserve, 0)
     and report.planned[..evening_hour].sum() <= budget - reserve
 }
 

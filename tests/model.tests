@@ -45,7 +45,7 @@ fn model_hours(log: [Auction], merchant: Merchant, strategy: Strategy) -> [Tally
       } else if left - auction.price < merchant.daily_fee {
         hour.out_of_budget += 1
       } else if auction.second < merchant.evening_hour * 3600
-          and left - auction.price < merchant.reserve {
+          and auction.price > max(left - merchant.daily_fee - merchant.reserve, 0) {
         hour.reserved += 1
       } else if bid * auction.sale_chance.units < auction.price * 1_000_000 {
         hour.held_back += 1
