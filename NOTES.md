@@ -1,13 +1,7 @@
 # Notes
 
 ## Open questions about the spec
-- **Should the daily fee come out of the budget?** The ticket counts it as spending and doesn't
-  mention the budget, so a day whose auctions used the budget up would break rule 1. Rule 1 is kept:
-  the fee is set aside from midnight, and auctions only get the rest. A fee above the budget can't be
-  paid within it, so it's refused.
-- **May the reserve pay the fee?** It does, since the fee is charged in the evening. So the daytime
-  leaves the larger of the two, and not their sum, and the evening's auctions may only get the reserve
-  less the fee.
+None.
 
 ## Rules that must always hold
 1. I never spend more than my budget, by even one rupiah. That includes my daily fee.
@@ -21,7 +15,7 @@
 7. My bid only goes up when I'm behind plan, and only goes down when I'm ahead of it.
 8. Of the strategies that earn me the most for the least spending, I'm advised one that keeps closest
    to its plan.
-9. Before my evening starts, I never spend even one rupiah of my reserve.
+9. Before my evening starts, I only spend what's left after both my fee and my reserve.
 10. Before my evening starts, none of my reserve is due, so my bid isn't pushed up after it.
 11. Each day that I'm shown is exactly a plain replay of that day, within my budget.
 12. Each day's spending and profit count the fee exactly once.

@@ -139,9 +139,9 @@ fn main() {
 **The fee comes out of the budget.** It's set aside from midnight, so with a budget of Rp 3,000 and a
 fee of Rp 1,000, the auctions get Rp 2,000. To give them all Rp 3,000, add the fee to the budget.
 
-Since it's charged in the evening, the fee may be paid from a reserve. With a reserve of Rp 1,500,
-that shop's auctions can cost Rp 1,500 before the evening, and still Rp 2,000 in all. To keep an
-amount for the evening's auctions alone, add the fee to the reserve too.
+**A reserve is for the evening's auctions,** so the daytime leaves both it and the fee. With a reserve
+of Rp 1,500, that shop's auctions can cost Rp 500 before the evening, and still Rp 2,000 in all. The
+two together may exceed the budget, and then all that the fee leaves waits for the evening.
 
 ## How a strategy bids
 
@@ -149,7 +149,7 @@ A `Strategy` is a `plan`, an `opening_bid`, a `highest_bid` and a `step`.
 
 - It keeps a **bid per sale**, which starts at `opening_bid`. In an auction it bids that times the
   chance of a sale, rounded down, but never more than what's left of the budget less the fee. Before
-  the evening, it never bids more than what's left less the reserve, either.
+  the evening, the reserve comes off that too, and it bids 0 if nothing remains.
 - A bid that reaches the competing price wins, and pays that price.
 - Every five minutes from midnight, spending is compared with the plan. The bid per sale goes up by
   `step` if it's behind, and down if it's ahead, and stays between 0 and `highest_bid`.
@@ -282,7 +282,8 @@ Of the advice over several days, from `advise_over` or `advise_over_among`:
 Of every report, from `replay` or in either kind of advice:
 
 - Neither the day's spending nor the sum of its hours exceeds the budget. Both include the fee.
-- The hours before the evening spend none of the reserve, and none of it is planned for them.
+- The hours before the evening only spend what's left after both the fee and the reserve. None of
+  the reserve is planned for them.
 - The hours add up to the day in every column, and each auction is counted once: as won, or as
   missed for one reason.
 - The fee is counted exactly once. The spending is what its `decisions` cost plus the fee, and the
@@ -294,7 +295,8 @@ Of `decisions`:
 
 - Each bid and each outcome is the one that the rules give, and together they leave enough of the
   budget for the fee.
-- No bid is large enough to leave the fee unpaid, and none before the evening to dig into the reserve.
+- No bid is large enough to leave the fee unpaid, and none before the evening is more than what's
+  left after both the fee and the reserve.
 - A won auction costs its competing price, and never more than the bid. An auction is only missed if
   the bid was below that price.
 - The bid per sale only goes up at a review if the auctions before it cost less than is due, and only

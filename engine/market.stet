@@ -34,7 +34,7 @@ pub type EveningHour = Int where 1 <= it < hours_per_day
 pub data Merchant {
   budget: Rupiah,
   profit_per_item: Rupiah,
-  reserve: Rupiah = 0,             // The part of the budget that's kept for the evening.
+  reserve: Rupiah = 0,             // The part of the budget that's kept for the evening's auctions.
   evening_hour: EveningHour = 18,  // When the evening starts.
   daily_fee: Rupiah = 0,           // It's charged as each day ends, and is paid from the budget.
 } where reserve <= budget, daily_fee <= budget
@@ -42,9 +42,8 @@ pub data Merchant {
 // Returns what the day's auctions may cost in all, so that the fee can still be paid.
 internal fn Merchant.auction_budget(self) -> Rupiah { @budget - @daily_fee }
 
-// Returns the part of that which has to wait for the evening. The fee is charged in the evening, so
-// what's set aside for it counts toward the reserve.
-internal fn Merchant.auction_reserve(self) -> Rupiah { max(@reserve - @daily_fee, 0) }
+// Returns the part of that which has to wait for the evening.
+internal fn Merchant.auction_reserve(self) -> Rupiah { min(@reserve, @auction_budget()) }
 
 // Returns the part of the auctions' budget that can't be spent yet, during an hour.
 internal fn Merchant.locked_in(self, hour: Int) -> Rupiah {

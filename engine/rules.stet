@@ -67,11 +67,10 @@ pub spec fn cost_of_all(auctions: [Auction], bid: Int) -> Int {
 }
 
 // The most that the auctions can have cost, from a review until the next one. They always leave the
-// fee, and before the evening they leave the reserve if that's more.
+// fee, and before the evening they leave the reserve too, as far as the budget goes.
 pub spec fn limit_at(merchant: Merchant, review: Int) -> Int {
   Merchant { budget, reserve, evening_hour, daily_fee, .. } = merchant
-  budget
-    - if review < evening_hour * reviews_per_hour { max(reserve, daily_fee) } else { daily_fee }
+  max(budget - daily_fee - if review < evening_hour * reviews_per_hour { reserve } else { 0 }, 0)
 }
 
 // How much more they can cost once the evening has come.

@@ -121,8 +121,9 @@ test "a fee of the whole budget leaves only the free auctions" {
     == Tally { spent: budget, expected_sales: 0.1, won: 1, out_of_budget: 2 }
 }
 
-test "the daytime leaves the larger of the reserve and the fee, and the evening leaves the fee" {
-  (reserve, daytime) = each((400, 2000), (1000, 2000), (1001, 1999), (3000, 0))
+test "the daytime leaves both the reserve and the fee, and the evening leaves the fee" {
+  (reserve, daytime) =
+    each((0, 2000), (400, 1600), (1000, 1000), (1001, 999), (1999, 1), (2000, 0), (3000, 0))
   merchant = Merchant { ..small_shop, reserve }
   day = Day.new([
     at(9, daytime + 1),
@@ -134,7 +135,7 @@ test "the daytime leaves the larger of the reserve and the fee, and the evening 
   expect [9, 10, 18, 19, 23].map(hour => report.hours[hour].spent)
     == [0, daytime, 0, 2000 - daytime, 1000]
   expect (report.total.reserved, report.total.out_of_budget)
-    == if reserve > 1000 { (1, 1) } else { (0, 2) }
+    == if reserve > 0 { (1, 1) } else { (0, 2) }
 }
 
 test "a fee changes neither the plan nor the reviews, and counts in the last hour's drift" {
@@ -189,7 +190,7 @@ test "the fee leaves the reserve for the evening's auctions, at any size" {
       outcome: if first_bid > 0 { :won(price) } else { :missed(:reserved) },
     },
     Decision { bid: 0, outcome: :missed(:reserved) },
-    Decision { bid: price, outcome: :won(price) },
+    Decision { bid: (2000 - first_bid) * scale, outcome: :won(price) },
   ]
 
   expect report_of(day, merchant, strategy).expected_profit == profit * scale
