@@ -3,6 +3,7 @@
 import pacing { Auction, Day, Decision, Merchant, Plan, Report, Score, Strategy, Tally }
 import sim
 import tasks
+import ./advice { usual_advice }
 
 const shop = Merchant { budget: 100_000, profit_per_item: 50_000, daily_fee: 1000 }
 
@@ -194,4 +195,45 @@ test "the fee leaves the reserve for the evening's auctions, at any size" {
   ]
 
   expect report_of(day, merchant, strategy).expected_profit == profit * scale
+}
+
+test "with a fee, the ads last as long as with the same money for auctions and no fee" {
+  day = Day.new(List.filled_by(2880, i => Auction {
+    second: i * 30,
+    price: 200,
+    sale_chance: 0.02,
+  }))
+
+  no_fee = Merchant { budget: 10_000, profit_per_item: 60_000 }
+  charged = usual_advice(day, Merchant { ..no_fee, budget: 20_000, daily_fee: 10_000 })
+  expect charged.total.won == 50 and charged.expected_profit == 40_000
+  expect charged.hours[18..].sum(hour => hour.won) > 0
+
+  free = usual_advice(day, no_fee)
+  expect charged.strategy == free.strategy and charged.drift() == free.drift()
+  expect charged.hours.map(hour => hour.won) == free.hours.map(hour => hour.won)
+}
+
+const half_in_fees = Merchant { ..shop, budget: 4800, daily_fee: 2400 }
+
+test "a plan shares out the budget less the fee, which is planned for the last hour" {
+  report = report_of(Day.new([]), half_in_fees, steady(0))
+  expect report.planned[..23].all(amount => amount == 100) and report.planned[23] == 2500
+  expect report.drift() == 30_000
+}
+
+test "a plan makes room for both the fee and the reserve" {
+  planned = report_of(Day.new([]), Merchant { ..half_in_fees, reserve: 1200 }, steady(0)).planned
+  expect planned[..18].sum() == 1200 and planned[18..] == [200, 200, 200, 200, 200, 2600]
+}
+
+test "the fee never pushes a bid up" {
+  day = Day.new([at(0, 100), at(1, 1000)])
+  pacer = Strategy { ..steady(20_000), opening_bid: 10_000, step: 100 }
+  expect pacing.decisions(day, half_in_fees, pacer) == [
+    Decision { bid: 1000, outcome: :won(100) },
+    Decision { bid: 890, outcome: :missed(:held_back) },
+  ]
+
+  expect report_of(day, half_in_fees, pacer).total.held_back == 1
 }
