@@ -237,7 +237,7 @@ fn advice_from(day: Day, merchant: Merchant, entrants: Lineup) -> Advice {
   if winner.expected_profit > 0 { :run_ads(winner) } else { :leave_ads_off(winner) }
 }
 
-spec fn report_in(advice: Advice) -> Report {
+internal spec fn report_in(advice: Advice) -> Report {
   :run_ads(best) | :leave_ads_off(best) = advice
   best
 }
@@ -333,7 +333,7 @@ pub fn advise_over_among(days: [Day], merchant: Merchant, strategies: [Strategy]
   if winner.expected_profit > 0 { :run_ads(winner) } else { :leave_ads_off(winner) }
 }
 
-spec fn days_in(advice: DaysAdvice) -> DaysReport {
+internal spec fn days_in(advice: DaysAdvice) -> DaysReport {
   :run_ads(best) | :leave_ads_off(best) = advice
   best
 }

@@ -1,7 +1,7 @@
 // How a merchant means to spread the budget over the day.
 
 import ./market { Auction, Day, Merchant, Rupiah, hours_per_day, seconds_per_hour }
-import ./rules { review_splits, start_of }
+import ./rules { fee_by, is_twin, review_splits, start_of }
 
 // Spending is compared with the plan every five minutes, starting at midnight.
 pub const reviews_per_hour = 12
@@ -141,6 +141,12 @@ pub spec fn due(plan: Plan, review: Int, merchant: Merchant) -> Int {
   } else {
     budget - reserve + share(even_weights[evening_hour..], review - evening, reserve)
   }
+}
+
+// Until the day ends, no more or less is due than for a shop with no fee to pay.
+pub proof fn fee_is_due_last(plan: Plan, review: Int, merchant: Merchant, twin: Merchant) {
+  require is_twin(twin, merchant)
+  claim due(plan, review, merchant) == due(plan, review, twin) + fee_by(merchant, review)
 }
 
 pub spec fn due_in(plan: Plan, hour: Int, merchant: Merchant) -> Int {

@@ -139,12 +139,12 @@ pub spec fn is_safe(report: Report, day: Day, merchant: Merchant) -> Bool {
     and counted(total) == day.auctions.size
 }
 
-// The hours before the evening only spend what's left after both the fee and the reserve, and none
-// of the reserve is planned for them.
+// The hours before the evening only spend and plan what's left after both the fee and the reserve.
 spec fn keeps_reserve(report: Report, merchant: Merchant) -> Bool {
   Merchant { budget, reserve, evening_hour, daily_fee, .. } = merchant
-  report.hours[..evening_hour].sum(hour => hour.spent) <= max(budget - daily_fee - reserve, 0)
-    and report.planned[..evening_hour].sum() <= budget - reserve
+  spare = max(budget - daily_fee - reserve, 0)
+  report.hours[..evening_hour].sum(hour => hour.spent) <= spare
+    and report.planned[..evening_hour].sum() <= spare
 }
 
 spec fn add_up(hours: [Tally], total: Tally) -> Bool {

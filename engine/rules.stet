@@ -3,8 +3,8 @@
 
 part proofs/rules
 
-import ./market { Auction, Day, Merchant, units_per_sale }
-import ./plan { due, reviews_per_day, reviews_per_hour, seconds_per_review }
+import ./market { Auction, Day, Merchant, hours_per_day, units_per_sale }
+import ./plan { due, fee_is_due_last, reviews_per_day, reviews_per_hour, seconds_per_review }
 import ./strategy { Strategy }
 
 // A Tally whose numbers have no limits.
@@ -81,6 +81,16 @@ pub spec fn locked_at(merchant: Merchant, review: Int) -> Int {
 // What has been charged by a review, apart from auctions. The fee comes as the day ends.
 pub spec fn fee_by(merchant: Merchant, review: Int) -> Int {
   if review < reviews_per_day { 0 } else { merchant.daily_fee }
+}
+
+// A merchant's *twin* has no fee, and a budget that's smaller by that much. Its reserve is the
+// merchant's, or all of that budget if that's less.
+pub spec fn is_twin(twin: Merchant, merchant: Merchant) -> Bool {
+  twin.daily_fee == 0
+    and twin.budget == merchant.budget - merchant.daily_fee
+    and twin.reserve == min(merchant.reserve, twin.budget)
+    and twin.profit_per_item == merchant.profit_per_item
+    and twin.evening_hour == merchant.evening_hour
 }
 
 // What's left for auctions is in two parts. `left` may be spent now, and `locked` may not.

@@ -19,15 +19,19 @@ fn model_rise(weights: [Size], amount: Int) -> List<Int> {
 
 // What's due at midnight, and then every five minutes.
 fn model_due(plan: Plan, merchant: Merchant) -> List<Int> {
-  (evening, for_daytime) = (merchant.evening_hour, merchant.budget - merchant.reserve)
-  usual = [0] + model_rise(plan.weights, merchant.budget)
-  if usual[evening * 12] <= for_daytime { return usual }
+  (evening, shared_out) = (merchant.evening_hour, merchant.budget - merchant.daily_fee)
+  for_daytime = max(shared_out - merchant.reserve, 0)
+  var due = [0] + model_rise(plan.weights, shared_out)
+  if due[evening * 12] > for_daytime {
+    var late = copy plan.weights[evening..]
+    if late.all(weight => weight == 0) { late = List<Size>.filled(late.size, 1) }
+    due = [0]
+      + model_rise(plan.weights[..evening], for_daytime)
+      + model_rise(late, shared_out - for_daytime).map(amount => for_daytime + amount)
+  }
 
-  var late = copy plan.weights[evening..]
-  if late.all(weight => weight == 0) { late = List<Size>.filled(late.size, 1) }
-  [0]
-    + model_rise(plan.weights[..evening], for_daytime)
-    + model_rise(late, merchant.reserve).map(amount => for_daytime + amount)
+  due[288] += merchant.daily_fee
+  due
 }
 
 // Walks through the day five minutes at a time, and searches the unsorted log for each period.

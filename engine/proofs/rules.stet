@@ -82,3 +82,41 @@ pub proof fn totals_grow(run: Run, early: Int, late: Int) {
 
   if early < late { totals_grow(run, early, late - 1) }
 }
+
+spec fn is_twin_run(twin: Run, run: Run) -> Bool {
+  is_twin(twin.merchant, run.merchant) and twin == Run { ..run, merchant: twin.merchant }
+}
+
+pub proof fn twins_stand_alike(run: Run, twin: Run, review: Int) {
+  require is_twin_run(twin, run), review <= reviews_per_day
+  decreases review
+  claim run.before(review) == twin.before(review)
+
+  if review > 0 {
+    twins_stand_alike(run, twin, review - 1)
+    fee_is_due_last(run.strategy.plan, review - 1, run.merchant, twin.merchant)
+  }
+}
+
+pub proof fn twins_count_alike(run: Run, twin: Run, count: Int) {
+  require is_twin_run(twin, run)
+  decreases count
+  claim run.up_to(count) == twin.up_to(count)
+
+  if run.auctions.get(count - 1) is some(auction) {
+    twins_count_alike(run, twin, count - 1)
+    twins_stand_alike(run, twin, auction.second / seconds_per_review + 1)
+  }
+}
+
+pub proof fn twins_drift_alike(run: Run, twin: Run, hours: Int) {
+  require is_twin_run(twin, run), hours <= hours_per_day
+  decreases hours
+  claim run.drift(hours) == twin.drift(hours)
+
+  if hours > 0 {
+    twins_drift_alike(run, twin, hours - 1)
+    twins_stand_alike(run, twin, hours * reviews_per_hour)
+    fee_is_due_last(run.strategy.plan, hours * reviews_per_hour, run.merchant, twin.merchant)
+  }
+}

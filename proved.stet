@@ -1,0 +1,110 @@
+// Laws that compare several calls of the package.
+
+import ./engine/market { Day, Merchant, hours_per_day }
+import ./engine/plan { reviews_per_day }
+import ./engine/rules { Run, is_twin, twins_count_alike, twins_drift_alike, twins_stand_alike }
+import ./engine/several_days { rank_over }
+import ./engine/strategy { Strategy }
+import ./pacing { advise_among, advise_over_among, days_in, decisions, replay, report_in }
+
+// A merchant and its twin have the same bids, outcomes and drift.
+pub proof fn twins_replay_alike(day: Day, merchant: Merchant, twin: Merchant, strategy: Strategy) {
+  require is_twin(twin, merchant)
+  claim if decisions(day, merchant, strategy) returns own
+      and decisions(day, twin, strategy) returns its {
+    own == its
+  }
+
+  claim if replay(day, merchant, strategy) returns own and replay(day, twin, strategy) returns its {
+    if own.drift() returns own_drift and its.drift() returns its_drift { own_drift == its_drift }
+  }
+
+  (run, other) = (Run.of(day, merchant, strategy), Run.of(day, twin, strategy))
+  prove every review in 0..=reviews_per_day { run.before(review) == other.before(review) } by {
+    twins_stand_alike(run, other, review)
+  }
+
+  prove every count in 0..day.auctions.size { run.up_to(count) == other.up_to(count) } by {
+    twins_count_alike(run, other, count)
+  }
+
+  twins_drift_alike(run, other, hours_per_day)
+}
+
+// They have the same best strategy, though only the twin may find that it pays.
+pub proof fn twins_choose_alike(day: Day, merchant: Merchant, twin: Merchant, tried: [Strategy]) {
+  require is_twin(twin, merchant), not tried.is_empty()
+  claim if advise_among(day, merchant, tried) returns own
+      and advise_among(day, twin, tried) returns its {
+    report_in(own).strategy == report_in(its).strategy
+  }
+
+  if advise_among(day, merchant, tried) returns own and advise_among(day, twin, tried) returns its {
+    (a, b) = (report_in(own).strategy, report_in(its).strategy)
+    twins_end_alike(day, merchant, twin, a)
+    twins_end_alike(day, merchant, twin, b)
+    only_one_is_first(tried, a, b)
+  }
+}
+
+pub proof fn twins_choose_alike_over(
+  days: [Day],
+  merchant: Merchant,
+  twin: Merchant,
+  tried: [Strategy],
+) {
+  require is_twin(twin, merchant), not days.is_empty(), not tried.is_empty()
+  claim if advise_over_among(days, merchant, tried) returns own
+      and advise_over_among(days, twin, tried) returns its {
+    days_in(own).strategy == days_in(its).strategy
+  }
+
+  if advise_over_among(days, merchant, tried) returns own
+      and advise_over_among(days, twin, tried) returns its {
+    (a, b) = (days_in(own).strategy, days_in(its).strategy)
+    twins_differ_by_fees(days, merchant, twin, a)
+    twins_differ_by_fees(days, merchant, twin, b)
+    only_one_is_first(tried, a, b)
+  }
+}
+
+proof fn only_one_is_first(tried: [Strategy], a: Strategy, b: Strategy) {
+  require tried.has(a)
+  require every at, each in tried {
+    if each == a or each == b { tried[..=at].has(a) and tried[..=at].has(b) }
+  }
+
+  decreases tried.size
+  claim a == b
+
+  earlier = tried[..tried.size - 1]
+  if earlier.has(a) { only_one_is_first(earlier, a, b) }
+}
+
+proof fn twins_end_alike(day: Day, merchant: Merchant, twin: Merchant, strategy: Strategy) {
+  spec run = Run.of(day, merchant, strategy)
+  spec other = Run.of(day, twin, strategy)
+
+  require is_twin(twin, merchant)
+
+  claim run.before(reviews_per_day) == other.before(reviews_per_day)
+  claim run.drift(hours_per_day) == other.drift(hours_per_day)
+
+  twins_stand_alike(run, other, reviews_per_day)
+  twins_drift_alike(run, other, hours_per_day)
+}
+
+proof fn twins_differ_by_fees(days: [Day], merchant: Merchant, twin: Merchant, strategy: Strategy) {
+  spec its = rank_over(days, twin, strategy)
+  spec fees = days.size * merchant.daily_fee
+
+  require is_twin(twin, merchant)
+  decreases days.size
+
+  claim rank_over(days, merchant, strategy) == (its.0 + fees, its.1 + fees, its.2)
+
+  if days.last() is some(last) {
+    twins_differ_by_fees(days[..days.size - 1], merchant, twin, strategy)
+    twins_end_alike(last, merchant, twin, strategy)
+  }
+}
