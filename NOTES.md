@@ -20,6 +20,9 @@ None.
 11. Each day that I'm shown is exactly a plain replay of that day, within my budget.
 12. Each day's spending and profit count the fee exactly once.
 13. I'm never told to run the ads unless they're expected to earn more than their fees.
+14. With a fee, I'm treated exactly as a shop with no fee whose budget is smaller by that much, and
+    whose reserve is mine, or all of that budget if it's less. We have the same usual strategies,
+    bids, outcomes, drift and best strategy.
 
 ## Other rules
 - Auctions in the same second are held in the log's order, after any review in that second.
@@ -34,8 +37,6 @@ None.
 - A reserve, an evening or a fee that's out of range is refused when the `Merchant` is made, by a
   panic, as a budget that's out of range is. That includes a copy whose budget is lowered below its
   reserve or its fee.
-- A plan shares out the whole budget, whatever the fee. No review counts the fee as spent, since it's
-  charged after the last one, but the last hour's gap in the drift does.
 - An empty list of strategies or of days is the caller's mistake, and the call panics. Listing the
   usual strategies for no days does too.
 - A day that's given twice counts twice, and pays the fee twice.

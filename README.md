@@ -132,7 +132,8 @@ fn main() {
 
 - The fee is charged once as each day ends, after its last auction, even if it had none.
 - It's spending. It's in the last hour's `spent`, the day's and a score's, so it comes off the
-  expected profit and counts in the drift. It's never won or missed, and isn't in `decisions`.
+  expected profit. It's never won or missed, and isn't in `decisions`.
+- It's in the last hour's planned amount too, so it never pushes a bid up or adds to the drift.
 - The advice goes by the profit after the fee. Over several days, each day pays its own. If the ads
   stay off, the report shows what running them would have done, with the fee.
 
@@ -153,14 +154,16 @@ A `Strategy` is a `plan`, an `opening_bid`, a `highest_bid` and a `step`.
 - A bid that reaches the competing price wins, and pays that price.
 - Every five minutes from midnight, spending is compared with the plan. The bid per sale goes up by
   `step` if it's behind, and down if it's ahead, and stays between 0 and `highest_bid`.
-- A `Plan` shares the whole budget among the hours by their `weights`, whatever the fee. Write your
-  own, or use `Plan.even()`, `Plan.following_shoppers(day)` or `Plan.following_shoppers_over(days)`.
-- If some of the reserve would be due when the evening starts, the earlier hours share the budget less
-  the reserve instead. The evening's hours share the reserve by their weights, or evenly if those are
-  all 0. Reviews, planned amounts and drift all use these amounts.
+- A `Plan` shares the budget less the fee among the hours, by their `weights`. Write your own, or use
+  `Plan.even()`, `Plan.following_shoppers(day)` or `Plan.following_shoppers_over(days)`.
+- If some of the reserve would be due when the evening starts, the earlier hours only share what's
+  left after both the fee and the reserve. The evening's hours share the rest by their weights, or
+  evenly if those are all 0.
+- The fee falls due as the day ends, so the hours add up to the budget. Reviews, planned amounts and
+  drift all use these amounts.
 
 A plan's `due_for`, `schedule_for` and `by_hour_for` give the amounts due for a merchant. Its `due_by`,
-`schedule` and `by_hour` give them for a budget with no reserve.
+`schedule` and `by_hour` give them for a budget with no reserve or fee.
 
 A missed auction gets the first of these reasons that applies:
 
@@ -282,8 +285,7 @@ Of the advice over several days, from `advise_over` or `advise_over_among`:
 Of every report, from `replay` or in either kind of advice:
 
 - Neither the day's spending nor the sum of its hours exceeds the budget. Both include the fee.
-- The hours before the evening only spend what's left after both the fee and the reserve. None of
-  the reserve is planned for them.
+- The hours before the evening only spend and plan what's left after both the fee and the reserve.
 - The hours add up to the day in every column, and each auction is counted once: as won, or as
   missed for one reason.
 - The fee is counted exactly once. The spending is what its `decisions` cost plus the fee, and the
@@ -301,6 +303,12 @@ Of `decisions`:
   the bid was below that price.
 - The bid per sale only goes up at a review if the auctions before it cost less than is due, and only
   goes down if they cost more.
+
+Of a shop with a fee, and one with none whose budget is smaller by that much (proved.stet). The second
+has the same reserve, or all of its budget if that's less:
+
+- Any strategy has the same bids, outcomes and drift for both.
+- Any list of strategies has the same best one for both, over one day or several.
 
 Of the rest:
 

@@ -73,8 +73,7 @@ pub fn fits_in_lanes(lineup: Lineup, merchant: Merchant) -> Bool {
     and lineup.entries.all(entry => entry.highest_reachable_bid() <= i32.max_value())
 }
 
-// How much a plan means a lane to have left at each review. It's below 0 once some of the money
-// that's set aside for the fee is due.
+// How much a plan means a lane to have left at each review.
 pub type Targets = [i32; reviews_per_day + 1]
 
 pub fn targets_of(plan: Plan, merchant: Merchant) -> Targets {

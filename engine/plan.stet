@@ -1,6 +1,6 @@
 // How a merchant means to spread the budget over the day.
 
-import ./market { Auction, Day, Merchant, Rupiah, hours_per_day, seconds_per_hour }
+import ./market { Auction, Day, EveningHour, Merchant, Rupiah, hours_per_day, seconds_per_hour }
 import ./rules { fee_by, is_twin, review_splits, start_of }
 
 // Spending is compared with the plan every five minutes, starting at midnight.
@@ -11,7 +11,7 @@ pub const seconds_per_review = seconds_per_hour / reviews_per_hour
 // Review 0 is at the start of the day, and the last one is at its end.
 pub type Review = Int where 0 <= it <= reviews_per_day
 
-// Each hour gets a share of the budget in proportion to its weight, and spreads it evenly.
+// Each hour gets a share of the budget less the fee, by its weight, and spreads it evenly.
 pub data Plan { weights: [Size; hours_per_day] } where weights.any(weight => weight > 0)
 
 const even_weights: [Size; hours_per_day] = [1; hours_per_day]
@@ -118,19 +118,34 @@ proof fn share_rises(weights: [Size], early: Int, late: Int, amount: Int) {
   }
 }
 
-// What's due by a review is its share of the budget. But if some of the reserve would then be due
-// when the evening starts, the daytime shares the rest of the budget, and the evening the reserve.
+// The plan shares out the budget less the fee, and the fee falls due as the day ends.
 pub spec fn due(plan: Plan, review: Int, merchant: Merchant) -> Int {
   opaque
 
   claim if review == 0 { result == 0 }
   claim if 0 <= review <= merchant.evening_hour * reviews_per_hour {
-    result <= merchant.budget - merchant.reserve
-  } by {
-    share_rises(plan.weights, review, merchant.evening_hour * reviews_per_hour, merchant.budget)
+    result <= max(merchant.budget - merchant.daily_fee - merchant.reserve, 0)
   }
 
-  Merchant { budget, reserve, evening_hour, .. } = merchant
+  budget = merchant.budget - merchant.daily_fee
+  shared_out(plan, review, budget, min(merchant.reserve, budget), merchant.evening_hour)
+    + fee_by(merchant, review)
+}
+
+// What's due by a review is its share of a budget. But if some of the reserve would then be due
+// when the evening starts, the daytime shares the rest of the budget, and the evening the reserve.
+spec fn shared_out(
+  plan: Plan,
+  review: Int,
+  budget: Rupiah,
+  reserve: Rupiah,
+  evening_hour: EveningHour,
+) -> Int {
+  require reserve <= budget
+  claim if 0 <= review <= evening_hour * reviews_per_hour { result <= budget - reserve } by {
+    share_rises(plan.weights, review, evening_hour * reviews_per_hour, budget)
+  }
+
   evening = evening_hour * reviews_per_hour
   if share(plan.weights, evening, budget) <= budget - reserve {
     share(plan.weights, review, budget)
@@ -153,7 +168,7 @@ pub spec fn due_in(plan: Plan, hour: Int, merchant: Merchant) -> Int {
   due(plan, (hour + 1) * reviews_per_hour, merchant) - due(plan, hour * reviews_per_hour, merchant)
 }
 
-// Returns how much of a budget with no reserve should be spent by a review, rounded down.
+// Returns how much of a budget with no reserve or fee should be spent by a review, rounded down.
 pub fn Plan.due_by(self, review: Review, budget: Rupiah) -> Rupiah {
   claim result == share(@weights, review, budget)
   claim result <= budget
@@ -170,12 +185,15 @@ pub fn Plan.due_for(self, review: Review, merchant: Merchant) -> Rupiah {
   claim if review == 0 { result == 0 }
   claim if review == reviews_per_day { result == merchant.budget }
   claim if review <= merchant.evening_hour * reviews_per_hour {
-    result <= merchant.budget - merchant.reserve
+    result <= max(merchant.budget - merchant.daily_fee - merchant.reserve, 0)
   }
 
-  Merchant { budget, reserve, evening_hour, .. } = merchant
+  if review == reviews_per_day { return merchant.budget }
+
+  (budget, reserve) = (merchant.auction_budget(), merchant.auction_reserve())
   if not @digs_into_reserve(merchant) { return @due_by(review, budget) }
 
+  evening_hour = merchant.evening_hour
   evening = evening_hour * reviews_per_hour
   if review <= evening {
     return share_after(@weights[..evening_hour], review, budget - reserve)
@@ -186,12 +204,13 @@ pub fn Plan.due_for(self, review: Review, merchant: Merchant) -> Rupiah {
 
 // Left as it is, the plan would have some of the reserve due when the evening starts.
 fn Plan.digs_into_reserve(self, merchant: Merchant) -> Bool {
-  spec at_evening = share(@weights, merchant.evening_hour * reviews_per_hour, merchant.budget)
+  spec at_evening =
+    share(@weights, merchant.evening_hour * reviews_per_hour, merchant.auction_budget())
 
-  claim result == (at_evening > merchant.budget - merchant.reserve)
+  claim result == (at_evening > merchant.auction_budget() - merchant.auction_reserve())
 
-  Merchant { budget, reserve, evening_hour, .. } = merchant
-  reserve > 0 and @due_by(evening_hour * reviews_per_hour, budget) > budget - reserve
+  (budget, reserve) = (merchant.auction_budget(), merchant.auction_reserve())
+  reserve > 0 and @due_by(merchant.evening_hour * reviews_per_hour, budget) > budget - reserve
 }
 
 // Returns the weights of the rest of the day, or even ones if those are all 0.
@@ -234,13 +253,18 @@ pub fn Plan.schedule(self, budget: Rupiah) -> Schedule {
 pub fn Plan.schedule_for(self, merchant: Merchant) -> Schedule {
   claim every review in 0..=reviews_per_day { result[review] == due(self, review, merchant) }
 
-  Merchant { budget, reserve, evening_hour, .. } = merchant
-  if not @digs_into_reserve(merchant) { return @schedule(budget) }
-
+  (budget, reserve) = (merchant.auction_budget(), merchant.auction_reserve())
   var schedule: Schedule = [0; reviews_per_day + 1]
-  (evening, daytime) = (evening_hour * reviews_per_hour, budget - reserve)
-  spread(edit schedule[evening..], @weights_from(evening_hour), reserve, on_top_of: daytime)
-  spread(edit schedule[..=evening], @weights[..evening_hour], daytime, on_top_of: 0)
+  if @digs_into_reserve(merchant) {
+    evening_hour = merchant.evening_hour
+    (evening, daytime) = (evening_hour * reviews_per_hour, budget - reserve)
+    spread(edit schedule[evening..], @weights_from(evening_hour), reserve, on_top_of: daytime)
+    spread(edit schedule[..=evening], @weights[..evening_hour], daytime, on_top_of: 0)
+  } else {
+    schedule = @schedule(budget)
+  }
+
+  schedule[reviews_per_day] += merchant.daily_fee
   schedule
 }
 
@@ -295,7 +319,7 @@ inline fn spread(edit schedule: [Rupiah], weights: [Size], amount: Rupiah, on_to
   }
 }
 
-// Returns how much of a budget with no reserve falls due in each hour.
+// Returns how much of a budget with no reserve or fee falls due in each hour.
 pub fn Plan.by_hour(self, budget: Rupiah) -> [Rupiah; hours_per_day] {
   claim every hour, amount in result {
     amount

@@ -139,14 +139,23 @@ test "the daytime leaves both the reserve and the fee, and the evening leaves th
     == if reserve > 0 { (1, 1) } else { (0, 2) }
 }
 
-test "a fee changes neither the plan nor the reviews, and counts in the last hour's drift" {
-  (day, no_fee) =
-    (Day.new([at(0, 300), at(4, 100), at(23, 100)]), Merchant { ..small_shop, daily_fee: 0 })
-  pacer = Strategy { ..steady(12_000), opening_bid: 4000, step: 10 }
-  expect pacing.decisions(day, small_shop, pacer) == pacing.decisions(day, no_fee, pacer)
+// The shop with no fee that a merchant should be treated as.
+fn twin_of(merchant: Merchant) -> Merchant {
+  budget = merchant.budget - merchant.daily_fee
+  Merchant { ..merchant, budget, reserve: min(merchant.reserve, budget), daily_fee: 0 }
+}
 
-  (charged, free) = (report_of(day, small_shop, pacer), report_of(day, no_fee, pacer))
-  expect charged.planned == free.planned and charged.drift() == free.drift() - 1000
+test "a merchant has its twin's bids, outcomes, drift and plan, with the fee in the last hour" (
+  log: List<Auction>,
+  merchant: Merchant,
+  strategy: Strategy,
+) {
+  (day, twin) = (Day.new(log), twin_of(merchant))
+  expect pacing.decisions(day, merchant, strategy) == pacing.decisions(day, twin, strategy)
+
+  (charged, free) = (report_of(day, merchant, strategy), report_of(day, twin, strategy))
+  expect charged.planned[..23] == free.planned[..23] and charged.planned.sum() == merchant.budget
+  expect charged.drift() == free.drift()
 }
 
 test "a fee doesn't change the usual strategies, and their advice never loses more than it" (
