@@ -12,7 +12,7 @@ import ./engine/lineup { Lineup }
 import ./engine/market
 import ./engine/plan
 import ./engine/report { has_auctions_of, is_report_of, is_safe, only_one_report, rules_are_safe }
-import ./engine/rules { Run, cost_of_all, gain_before_fee }
+import ./engine/rules { Run, gain_before_fee, lasts }
 import ./engine/scores { Rating }
 import ./engine/several_days { is_best_over, is_report_over }
 import ./engine/strategy
@@ -115,11 +115,11 @@ pub fn usual_strategies(day: Day, merchant: Merchant) -> List<Strategy> {
   claim result.size >= 512
   claim every strategy in result { strategy.highest_bid <= merchant.profit_per_item }
 
-  // The highest bids come down from the profit per item with no wide gap, to one that the budget
-  // can keep up all day.
+  // The highest bids come down from the profit per item with no wide gap, to one that can be kept
+  // up all day, despite the fee and the reserve.
   claim result[0].highest_bid == merchant.profit_per_item
   claim every at in 1..result.size { result[at - 1].highest_bid <= 3 * result[at].highest_bid + 1 }
-  claim cost_of_all(day.auctions, result[result.size - 1].highest_bid) <= merchant.budget
+  claim lasts(result[result.size - 1].highest_bid, day.auctions, merchant)
 
   candidates.usual_lineup(day, merchant).strategies()
 }
@@ -269,7 +269,7 @@ pub fn usual_strategies_over(days: [Day], merchant: Merchant) -> List<Strategy> 
   claim result[0].highest_bid == merchant.profit_per_item
   claim every at in 1..result.size { result[at - 1].highest_bid <= 3 * result[at].highest_bid + 1 }
   claim every day in days {
-    cost_of_all(day.auctions, result[result.size - 1].highest_bid) <= merchant.budget
+    lasts(result[result.size - 1].highest_bid, day.auctions, merchant)
   }
 
   candidates.usual_lineup_over(days, merchant).strategies()

@@ -2,12 +2,75 @@
 
 import ./engine/market { Day, Merchant, hours_per_day }
 import ./engine/plan { reviews_per_day }
-import ./engine/rules { Run, is_twin, twins_count_alike, twins_drift_alike, twins_stand_alike }
+import ./engine/rules {
+  Run, is_twin, lasts, never_runs_short, totals_at_review, twins_count_alike, twins_drift_alike,
+  twins_stand_alike,
+}
 import ./engine/several_days { rank_over }
 import ./engine/strategy { Strategy }
-import ./pacing { advise_among, advise_over_among, days_in, decisions, replay, report_in }
+import ./pacing {
+  advise_among, advise_over_among, days_in, decisions, replay, report_in, usual_strategies,
+  usual_strategies_over,
+}
 
-// A merchant and its twin have the same bids, outcomes and drift.
+// A strategy with the lowest usual highest bid, steady or not, never misses an auction for money.
+pub proof fn lowest_bid_lasts(day: Day, merchant: Merchant, strategy: Strategy) {
+  claim if usual_strategies(day, merchant) returns usual
+      and replay(day, merchant, strategy) returns report {
+    if is_lowest(strategy, usual) {
+      report.total.out_of_budget == 0 and report.total.reserved == 0
+    }
+  }
+
+  if usual_strategies(day, merchant) returns usual and is_lowest(strategy, usual) {
+    lasts_all_day(day, merchant, strategy, usual[usual.size - 1].highest_bid)
+  }
+}
+
+pub proof fn lowest_bid_lasts_over(days: [Day], day: Size, merchant: Merchant, strategy: Strategy) {
+  require day < days.size
+  claim if usual_strategies_over(days, merchant) returns usual
+      and replay(days[day], merchant, strategy) returns report {
+    if is_lowest(strategy, usual) {
+      report.total.out_of_budget == 0 and report.total.reserved == 0
+    }
+  }
+
+  if usual_strategies_over(days, merchant) returns usual and is_lowest(strategy, usual) {
+    lasts_all_day(days[day], merchant, strategy, usual[usual.size - 1].highest_bid)
+  }
+}
+
+spec fn is_lowest(strategy: Strategy, usual: [Strategy]) -> Bool {
+  every other in usual { strategy.highest_bid <= other.highest_bid }
+}
+
+proof fn lasts_all_day(day: Day, merchant: Merchant, strategy: Strategy, bid: Int) {
+  spec run = Run.of(day, merchant, strategy)
+  spec totals = run.after(hours_per_day)
+
+  require strategy.highest_bid <= bid, lasts(bid, day.auctions, merchant)
+
+  claim totals.out_of_budget == 0 and totals.reserved == 0
+
+  totals_at_review(run, reviews_per_day)
+  never_runs_short(run, day.auctions.size, bid)
+}
+
+// A merchant and its twin have the same usual strategies.
+pub proof fn twins_try_alike(day: Day, days: [Day], merchant: Merchant, twin: Merchant) {
+  require is_twin(twin, merchant), not days.is_empty()
+  claim if usual_strategies(day, merchant) returns own and usual_strategies(day, twin) returns its {
+    own == its
+  }
+
+  claim if usual_strategies_over(days, merchant) returns own
+      and usual_strategies_over(days, twin) returns its {
+    own == its
+  }
+}
+
+// They have the same bids, outcomes and drift.
 pub proof fn twins_replay_alike(day: Day, merchant: Merchant, twin: Merchant, strategy: Strategy) {
   require is_twin(twin, merchant)
   claim if decisions(day, merchant, strategy) returns own

@@ -66,6 +66,14 @@ pub spec fn cost_of_all(auctions: [Auction], bid: Int) -> Int {
   auctions.filter(auction => reaches(bid, auction)).sum(auction => auction.price)
 }
 
+// The merchant could pay for all of those and the fee, and leave the reserve until the evening.
+pub spec fn lasts(bid: Int, auctions: [Auction], merchant: Merchant) -> Bool {
+  Merchant { budget, reserve, evening_hour, daily_fee, .. } = merchant
+  daytime = auctions[..start_of(auctions, evening_hour * reviews_per_hour)]
+  cost_of_all(auctions, bid) <= budget - daily_fee
+    and cost_of_all(daytime, bid) <= max(budget - daily_fee - reserve, 0)
+}
+
 // The most that the auctions can have cost, from a review until the next one. They always leave the
 // fee, and before the evening they leave the reserve too, as far as the budget goes.
 pub spec fn limit_at(merchant: Merchant, review: Int) -> Int {

@@ -1,6 +1,7 @@
 // Whether the usual highest bids can tell a day's cheaper auctions from its dearer ones.
 
-import pacing { Auction, Chance, Day, Merchant }
+import pacing { Auction, Chance, Day, Merchant, Plan, Sales, Strategy }
+import random
 import ./advice { usual_advice }
 
 fn at(hour: Int, price: Int, sale_chance: Chance) -> Auction {
@@ -23,4 +24,36 @@ test "the ads run if the little that a fee leaves can buy an evening that pays i
   day = Day.new([at(9, 10, 0.01), at(20, 100, 1)])
   best = usual_advice(day, Merchant { budget: 5100, profit_per_item: 500_000, daily_fee: 5000 })
   expect (best.total.won, best.hours[20].won) == (1, 1) and best.expected_profit == 494_900
+}
+
+// The prices and the budget are drawn on one scale, so that they compete.
+test "the lowest highest bid, held steady, wins all that it's high enough for" (seed: u32) {
+  var rng = random.new(seed)
+  scale = 1 << rng.below(37)
+  days = List.filled_by(rng.between(1, 3), _ => Day.new(List.filled_by(rng.below(30), _ => {
+    Auction {
+      second: rng.below(24) * 3600 + [0, 3599][rng.below(2)],
+      price: rng.between(0, scale),
+      sale_chance: Sales.units(rng.below(1_000_001)),
+    }
+  })))
+
+  budget = rng.between(0, 10 * scale)
+  merchant = Merchant {
+    budget,
+    profit_per_item: rng.between(0, 1_000_000_000_000 >> rng.below(20)),
+    reserve: rng.between(0, budget) * rng.below(2),
+    evening_hour: rng.between(1, 23),
+    daily_fee: rng.between(0, budget) * rng.below(2),
+  }
+
+  over_all = pacing.usual_strategies_over(days, merchant)
+  for day in days {
+    for usual in [pacing.usual_strategies(day, merchant), over_all] {
+      bid = usual.map(strategy => strategy.highest_bid).min() else panic("there are strategies")
+      steady = Strategy { plan: Plan.even(), opening_bid: bid, highest_bid: bid, step: 0 }
+      total = pacing.replay(day, merchant, steady).total
+      expect total.missed() == total.too_expensive
+    }
+  }
 }

@@ -120,3 +120,30 @@ pub proof fn twins_drift_alike(run: Run, twin: Run, hours: Int) {
     fee_is_due_last(run.strategy.plan, hours * reviews_per_hour, run.merchant, twin.merchant)
   }
 }
+
+pub proof fn never_runs_short(run: Run, count: Int, bid: Int) {
+  spec totals = run.up_to(count)
+
+  require in_order(run.auctions), 0 <= count <= run.auctions.size
+  require run.strategy.highest_bid <= bid, lasts(bid, run.auctions, run.merchant)
+  decreases count
+
+  claim totals.out_of_budget == 0 and totals.reserved == 0
+  claim totals.spent <= cost_of_all(run.auctions[..count], bid)
+
+  if count > 0 {
+    never_runs_short(run, count - 1, bid)
+    evening = run.merchant.evening_hour * reviews_per_hour
+    review_splits(run.auctions, evening)
+    start = start_of(run.auctions, evening)
+    costs_rise(run.auctions, count, if count <= start { start } else { run.auctions.size }, bid)
+    prove run.auctions[..count] == run.auctions[..count - 1] + [run.auctions[count - 1]]
+  }
+}
+
+proof fn costs_rise(auctions: [Auction], early: Int, late: Int, bid: Int) {
+  require 0 <= early <= late <= auctions.size
+  claim cost_of_all(auctions[..early], bid) <= cost_of_all(auctions[..late], bid)
+
+  prove auctions[..late] == auctions[..early] + auctions[early..late]
+}
