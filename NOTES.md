@@ -23,6 +23,8 @@ None.
 14. With a fee, I'm treated exactly as a shop with no fee whose budget is smaller by that much, and
     whose reserve is mine, or all of that budget if it's less. We have the same usual strategies,
     bids, outcomes, drift and best strategy.
+15. The lowest usual highest bid, held steady, never misses an auction as `out_of_budget` or
+    `reserved`.
 
 ## Other rules
 - Auctions in the same second are held in the log's order, after any review in that second.

@@ -203,10 +203,10 @@ money for the evening. On an even plan for Rp 2,400, spending it all at 09:00 dr
 spending it all at 20:00 drifts 21,600. If they earn the same, the morning is advised.
 
 The usual strategies have 16 highest bids, from the profit per item down to a hundredth of it, with
-32 strategies for each. If even the lowest of those could spend the whole budget, lower ones are
-added. They're a coarse search, so a strategy of your own may earn more. Over several days, they
-go as low as they would for any one of the days, and the plan that follows shoppers adds up all the
-days' chances. Neither a reserve nor a fee changes which strategies they are.
+32 strategies for each. Lower ones are added until the lowest, held steady, would win every auction
+that it's high enough for, despite the fee and the reserve. They're a coarse search, so a strategy of
+your own may earn more. Over several days, they go as low as they would for any one of the days, and
+the plan that follows shoppers adds up all the days' chances.
 
 ## Speed
 
@@ -307,6 +307,7 @@ Of `decisions`:
 Of a shop with a fee, and one with none whose budget is smaller by that much (proved.stet). The second
 has the same reserve, or all of its budget if that's less:
 
+- They have the same usual strategies, over one day or several.
 - Any strategy has the same bids, outcomes and drift for both.
 - Any list of strategies has the same best one for both, over one day or several.
 
@@ -316,8 +317,9 @@ Of the rest:
 - `usual_strategies` and `usual_strategies_over` return at least 512 strategies, none of which bids
   above the profit per item. No such strategy is ever expected to lose more than the fee in a day.
 - Their highest bids start at the profit per item, and never drop by more than about two thirds at a
-  time. The last is so low that the whole budget could buy every auction that it's high enough for,
-  on each day. That takes no account of a fee or a reserve.
+  time. The lowest can pay for every auction that it's high enough for, despite the fee and the
+  reserve. So a strategy with that highest bid, steady or not, never misses one as `out_of_budget` or
+  `reserved`, on any of the days.
 - `Plan.following_shoppers` weighs each hour by the sum of its auctions' chances of a sale, and is
   even if they're all 0. `Plan.following_shoppers_over` does so for all the days together.
 - A `Day` has the log's auctions in time order, with those in the same second in the log's order.
@@ -326,9 +328,7 @@ Of the rest:
 ## Where the proofs stop
 
 - The advice is only proved to be the best of the strategies that were tried. One that wasn't tried
-  may earn much more, even when the advice is to leave the ads off. With a fee or a reserve, the
-  usual strategies can all bid too high to wait for far cheaper auctions later in the day. REVIEWS.md
-  has examples.
+  may earn much more, even when the advice is to leave the ads off.
 - They're about calls that return. That a valid call doesn't panic, or run forever, is only tested.
   A comparison with the plain replay also supposes that it returns.
 - They take the compiler, the standard library and the processor on trust. The winner's score and drift
@@ -341,12 +341,11 @@ Of the rest:
 - That the fast code returns, on generated days, merchants and strategies. test/large_day.stet also
   runs days of up to ten million auctions, reserves, fees and a week, with real vector instructions
   and threads.
-- That neither a reserve nor a fee changes the usual strategies, and that those for several days have
+- That a reserve or a fee only adds to the usual strategies, and that those for several days have
   just the highest bids of the day that goes lowest.
 - The usual strategies' plans, opening bids and steps.
-- That the usual advice keeps the budget for a much cheaper evening, for a shop with no fee or
-  reserve. For eight such shops on one large day, it earns at least 80% of what the best steady bid
-  would.
+- That the usual advice keeps the budget for much cheaper auctions later on. For eight shops with no
+  fee or reserve, on one large day, it earns at least 80% of what the best steady bid would.
 - That the search drops strategies which can't tie, when it's given the leader's profit.
 - Reading a log from CSV.
 

@@ -4,7 +4,7 @@ import ./lineup { Entry, Lineup }
 import ./market { Day, Merchant, Rupiah }
 import ./outlook { lasting_bid }
 import ./plan { Plan }
-import ./rules { cost_of_all }
+import ./rules { lasts }
 
 // The settings to combine, in thousandths. A highest bid is a share of the profit per item, since
 // an auction that only a higher bid would win is expected to lose money.
@@ -70,16 +70,18 @@ spec fn come_down_from(bids: [Int], profit_per_item: Int) -> Bool {
 
 spec fn span_the_market(bids: [Int], day: Day, merchant: Merchant) -> Bool {
   come_down_from(bids, merchant.profit_per_item)
-    and cost_of_all(day.auctions, bids[bids.size - 1]) <= merchant.budget
+    and lasts(bids[bids.size - 1], day.auctions, merchant)
 }
 
-// Returns a bid that the whole budget could keep up all day. It looks no higher than the lowest
+// Returns a bid that the merchant could keep up all day. It looks no higher than the lowest
 // share of the profit.
 fn lasting_on(day: Day, merchant: Merchant) -> Rupiah {
-  claim every bid in 0..=result { cost_of_all(day.auctions, bid) <= merchant.budget }
+  claim every bid in 0..=result { lasts(bid, day.auctions, merchant) }
 
   lowest = share(merchant.profit_per_item, highest_bids[highest_bids.size - 1])
-  lasting_bid(day, merchant.budget, at_most: lowest)
+  budget = merchant.auction_budget()
+  for_daytime = budget - merchant.auction_reserve()
+  lasting_bid(day, budget, for_daytime, merchant.evening_hour, at_most: lowest)
 }
 
 // Where sales are cheap beside the profit on one, even the lowest share could spend the budget on

@@ -14,7 +14,7 @@ import cpu/simd512
 import ./hour { Amount, passed_over }
 import ./lanes { Field, Group, bid_is_reachable, lanes }
 import ./levels { floor_of, level_of }
-import ./market { Auction, Day, Merchant, Rupiah, hours_per_day, units_per_sale }
+import ./market { Auction, Day, EveningHour, Merchant, Rupiah, hours_per_day, units_per_sale }
 import ./plan { reviews_per_day, reviews_per_hour, seconds_per_review }
 import ./reach {
   free_in, losing_bid_of, lower_bids_cost_less, price_of, reached, reaches_above_losing_bid,
@@ -119,10 +119,21 @@ pub simd fn Outlook.of(day: Day, merchant: Merchant) -> Outlook {
   }
 }
 
-// Returns a bid per sale that's low enough for the budget to pay for every auction that it reaches.
-// It's only below `at_most` if the next level would cost too much, or is beyond a lane.
-pub fn lasting_bid(day: Day, budget: Rupiah, at_most: Rupiah) -> Rupiah {
-  claim every bid in 0..=result { cost_of_all(day.auctions, bid) <= budget }
+// Returns a bid per sale that's low enough for the budget to pay for every auction that it reaches,
+// and `for_daytime` for those before the evening. It's only below `at_most` if the next level would
+// cost too much, or is beyond a lane.
+pub fn lasting_bid(
+  day: Day,
+  budget: Rupiah,
+  for_daytime: Rupiah,
+  evening: EveningHour,
+  at_most: Rupiah,
+) -> Rupiah {
+  spec daytime = day.auctions[..start_of(day.auctions, evening * reviews_per_hour)]
+
+  claim every bid in 0..=result {
+    cost_of_all(day.auctions, bid) <= budget and cost_of_all(daytime, bid) <= for_daytime
+  }
 
   var up_to = [Stock {}; hours_per_day]
   (first, end) = paying_levels(day, at_most)
@@ -133,15 +144,20 @@ pub fn lasting_bid(day: Day, budget: Rupiah, at_most: Rupiah) -> Rupiah {
   }
 
   proof starts_rise(day.auctions, 0, reviews_per_day)
+  prove day.auctions == daytime + rest_of(day, evening)
   for number in first..end {
-    invariant up_to[0].price <= budget
+    invariant up_to[0].price <= budget and up_to[0].price - up_to[evening].price <= for_daytime
 
     proof lower_bids_cost_less(day.auctions, level_floor(number))
+    proof lower_bids_cost_less(daytime, level_floor(number))
     _ = add_level(edit up_to, day, number)
-    if up_to[0].price > budget { return floor_of(number, stock_precision) }
+    if up_to[0].price > budget or up_to[0].price - up_to[evening].price > for_daytime {
+      return floor_of(number, stock_precision)
+    }
   }
 
   proof lower_bids_cost_less(day.auctions, level_floor(end))
+  proof lower_bids_cost_less(daytime, level_floor(end))
   min(at_most, passed_over)
 }
 

@@ -158,15 +158,16 @@ test "a merchant has its twin's bids, outcomes, drift and plan, with the fee in 
   expect charged.drift() == free.drift()
 }
 
-test "a fee doesn't change the usual strategies, and their advice never loses more than it" (
+test "a merchant has its twin's usual strategies and best one, and loses at most the fee" (
   log: List<Auction>,
   merchant: Merchant,
 ) {
   day = Day.new(log)
-  expect pacing.usual_strategies(day, merchant)
-    == pacing.usual_strategies(day, Merchant { ..merchant, daily_fee: 0 })
+  expect pacing.usual_strategies(day, merchant) == pacing.usual_strategies(day, twin_of(merchant))
 
   :run_ads(best) | :leave_ads_off(best) = pacing.advise(day, merchant)
+  :run_ads(free) | :leave_ads_off(free) = pacing.advise(day, twin_of(merchant))
+  expect best.strategy == free.strategy
   expect merchant.daily_fee <= best.total.spent <= merchant.budget
   expect best.expected_profit >= -merchant.daily_fee
 }

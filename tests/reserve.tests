@@ -118,13 +118,14 @@ test "a reserve goes unspent if the evening has nothing to buy" {
   expect report_of(day, Merchant { ..shop, reserve: 1 }, steady).expected_profit == 3800
 }
 
-test "a reserve doesn't change the usual strategies, and their advice leaves it alone" (
+test "a reserve only adds to the usual strategies, and their advice leaves it alone" (
   log: List<Auction>,
   merchant: Merchant,
 ) {
   day = Day.new(log)
   without = Merchant { budget: merchant.budget, profit_per_item: merchant.profit_per_item }
-  expect pacing.usual_strategies(day, merchant) == pacing.usual_strategies(day, without)
+  usual = pacing.usual_strategies(day, without)
+  expect pacing.usual_strategies(day, merchant).first_items(usual.size) == usual
 
   :run_ads(best) | :leave_ads_off(best) = pacing.advise(day, merchant)
   expect best.hours[..merchant.evening_hour].sum(hour => hour.spent)
