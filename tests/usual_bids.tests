@@ -57,3 +57,24 @@ test "the lowest highest bid, held steady, wins all that it's high enough for" (
     }
   }
 }
+
+test "on a thin margin, the advice buys just the cheaper auctions" {
+  day = Day.new(List.filled_by(1440, minute => {
+    Auction {
+      second: minute * 60,
+      price: if minute % 5 == 0 { 920 } else { 980 },
+      sale_chance: 0.02,
+    }
+  }))
+
+  (budget, daily_fee, profit) = each((264_960, 0, 23_040), (279_960, 15_000, 8040))
+  best = usual_advice(day, Merchant { budget, profit_per_item: 50_000, daily_fee })
+  expect (best.total.won, best.total.spent) == (288, 288 * 920 + daily_fee)
+  expect best.expected_profit == profit
+}
+
+test "the advice passes up an auction that breaks even, for one that barely pays" {
+  day = Day.new([at(14, 800, 0.02), at(14, 750, 0.02)])
+  best = usual_advice(day, Merchant { budget: 1500, profit_per_item: 40_000 })
+  expect (best.total.won, best.total.spent) == (1, 750) and best.expected_profit == 50
+}
