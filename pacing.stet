@@ -4,7 +4,7 @@
 pub module
 
 import ./engine/bidding
-import ./engine/candidates
+import ./engine/candidates { are_close }
 import ./engine/contest
 import ./engine/fast_report
 import ./engine/lanes
@@ -118,7 +118,10 @@ pub fn usual_strategies(day: Day, merchant: Merchant) -> List<Strategy> {
   // The highest bids come down from the profit per item with no wide gap, to one that can be kept
   // up all day, despite the fee and the reserve.
   claim result[0].highest_bid == merchant.profit_per_item
-  claim every at in 1..result.size { result[at - 1].highest_bid <= 3 * result[at].highest_bid + 1 }
+  claim every at in 1..result.size {
+    are_close(result[at - 1].highest_bid, result[at].highest_bid, merchant.profit_per_item)
+  }
+
   claim lasts(result[result.size - 1].highest_bid, day.auctions, merchant)
 
   candidates.usual_lineup(day, merchant).strategies()
@@ -267,7 +270,10 @@ pub fn usual_strategies_over(days: [Day], merchant: Merchant) -> List<Strategy> 
   claim result.size >= 512
   claim every strategy in result { strategy.highest_bid <= merchant.profit_per_item }
   claim result[0].highest_bid == merchant.profit_per_item
-  claim every at in 1..result.size { result[at - 1].highest_bid <= 3 * result[at].highest_bid + 1 }
+  claim every at in 1..result.size {
+    are_close(result[at - 1].highest_bid, result[at].highest_bid, merchant.profit_per_item)
+  }
+
   claim every day in days {
     lasts(result[result.size - 1].highest_bid, day.auctions, merchant)
   }

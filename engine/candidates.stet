@@ -61,11 +61,18 @@ fn lineup_with(following_shoppers: Plan, bids: [Rupiah]) -> Lineup {
   Lineup { plans, entries }
 }
 
+// From one highest bid to the next is a drop of at most two thirds. Above 85% of the profit per
+// item, it's at most 3% of that profit. Each of those is give or take a rupiah.
+pub spec fn are_close(bid: Int, next: Int, profit_per_item: Int) -> Bool {
+  bid <= 3 * next + 1
+    and (100 * (bid - 1) < 85 * profit_per_item or 100 * (bid - next - 1) <= 3 * profit_per_item)
+}
+
 spec fn come_down_from(bids: [Int], profit_per_item: Int) -> Bool {
   bids.size > 0
     and bids[0] == profit_per_item
     and (every bid in bids { bid <= profit_per_item })
-    and (every at in 1..bids.size { bids[at - 1] <= 3 * bids[at] + 1 })
+    and (every at in 1..bids.size { are_close(bids[at - 1], bids[at], profit_per_item) })
 }
 
 spec fn span_the_market(bids: [Int], day: Day, merchant: Merchant) -> Bool {

@@ -78,3 +78,13 @@ test "the advice passes up an auction that breaks even, for one that barely pays
   best = usual_advice(day, Merchant { budget: 1500, profit_per_item: 40_000 })
   expect (best.total.won, best.total.spent) == (1, 750) and best.expected_profit == 50
 }
+
+// The budget pays for either auction, and the dearer one comes first.
+test "on any thin margin, the advice tells apart prices that differ by three points" (seed: u32) {
+  var rng = random.new(seed)
+  profit_per_item = rng.between(100, 100 << rng.below(25))
+  gap = (profit_per_item * 3).ceil_div(100) + 1
+  cheap = rng.between(profit_per_item * 85 / 100, profit_per_item - gap)
+  day = Day.new([at(14, cheap + gap, 1), at(14, cheap, 1)])
+  expect usual_advice(day, Merchant { budget: cheap + gap, profit_per_item }).total.spent == cheap
+}
