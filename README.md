@@ -48,7 +48,7 @@ With it, the same budget lasts past 22:00, and is expected to earn four times as
 |-|-|
 | `advise(day, merchant)` | The advice, from the usual strategies |
 | `advise_among(day, merchant, strategies)` | The advice, from one or more of your own |
-| `usual_strategies(day, merchant)` | 512 or more strategies, none of which bids more than an auction is worth |
+| `usual_strategies(day, merchant)` | 640 or more strategies, none of which bids more than an auction is worth |
 | `score_all(day, merchant, strategies)` | Each strategy's spending, expected sales and expected profit |
 | `replay(day, merchant, strategy)` | One strategy's `Report`, with a `Tally` and a planned amount for each hour |
 | `advise_over(days, merchant)` | One strategy for one or more days, from the usual ones |
@@ -202,11 +202,15 @@ No profit is given up for less drift, not even a rupiah. And the least drift doe
 money for the evening. On an even plan for Rp 2,400, spending it all at 09:00 drifts 15,000, and
 spending it all at 20:00 drifts 21,600. If they earn the same, the morning is advised.
 
-The usual strategies have 16 highest bids, from the profit per item down to a hundredth of it, with
+The usual strategies have 20 highest bids, from the profit per item down to a hundredth of it, with
 32 strategies for each. Lower ones are added until the lowest, held steady, would win every auction
-that it's high enough for, despite the fee and the reserve. They're a coarse search, so a strategy of
-your own may earn more. Over several days, they go as low as they would for any one of the days, and
-the plan that follows shoppers adds up all the days' chances.
+that it's high enough for, despite the fee and the reserve. Over several days, they go as low as they
+would for any one of the days, and the plan that follows shoppers adds up all the days' chances.
+
+**They're a coarse search.** From 85% to 100% of the profit per item, the highest bids are three
+percentage points apart, give or take a rupiah. Below that they're up to 13 points apart. The advice
+may not tell apart auctions whose costs per sale lie between the same two bids. So a strategy of your
+own may earn more, even when the advice is to leave the ads off.
 
 ## Speed
 
@@ -314,12 +318,13 @@ has the same reserve, or all of its budget if that's less:
 Of the rest:
 
 - Each score from `score_all` is exactly the plain replay's, and is within the budget.
-- `usual_strategies` and `usual_strategies_over` return at least 512 strategies, none of which bids
+- `usual_strategies` and `usual_strategies_over` return at least 640 strategies, none of which bids
   above the profit per item. No such strategy is ever expected to lose more than the fee in a day.
 - Their highest bids start at the profit per item, and never drop by more than about two thirds at a
-  time. The lowest can pay for every auction that it's high enough for, despite the fee and the
-  reserve. So a strategy with that highest bid, steady or not, never misses one as `out_of_budget` or
-  `reserved`, on any of the days.
+  time. Down to 85% of that profit, they're at most three points apart, give or take a rupiah.
+- The lowest can pay for every auction that it's high enough for, despite the fee and the reserve. So
+  a strategy with that highest bid, steady or not, never misses one as `out_of_budget` or `reserved`,
+  on any of the days.
 - `Plan.following_shoppers` weighs each hour by the sum of its auctions' chances of a sale, and is
   even if they're all 0. `Plan.following_shoppers_over` does so for all the days together.
 - A `Day` has the log's auctions in time order, with those in the same second in the log's order.

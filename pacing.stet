@@ -110,9 +110,9 @@ pub fn score_all(day: Day, merchant: Merchant, strategies: [Strategy]) -> List<S
 // Both cases hold the best strategy's report. With the ads off, it shows why that didn't pay.
 pub type Advice = run_ads(Report) | leave_ads_off(Report)
 
-// Returns 512 or more strategies that suit the merchant's money and the day's shoppers.
+// Returns 640 or more strategies that suit the merchant's money and the day's shoppers.
 pub fn usual_strategies(day: Day, merchant: Merchant) -> List<Strategy> {
-  claim result.size >= 512
+  claim result.size >= 640
   claim every strategy in result { strategy.highest_bid <= merchant.profit_per_item }
 
   // The highest bids come down from the profit per item with no wide gap, to one that can be kept
@@ -264,10 +264,10 @@ spec fn is_best_among(best: Report, day: Day, merchant: Merchant, strategies: [S
 // Both cases hold the best strategy's total, and its report for each day.
 pub type DaysAdvice = run_ads(DaysReport) | leave_ads_off(DaysReport)
 
-// Returns 512 or more strategies that suit the merchant's money and all the days' shoppers.
+// Returns 640 or more strategies that suit the merchant's money and all the days' shoppers.
 pub fn usual_strategies_over(days: [Day], merchant: Merchant) -> List<Strategy> {
   require not days.is_empty()
-  claim result.size >= 512
+  claim result.size >= 640
   claim every strategy in result { strategy.highest_bid <= merchant.profit_per_item }
   claim result[0].highest_bid == merchant.profit_per_item
   claim every at in 1..result.size {

@@ -41,13 +41,20 @@ test "a tie goes to the strategy that spends less, and then to the first" {
   expect advice is :run_ads(best) and best.strategy == fixed(4000)
 }
 
-test "there are 512 usual strategies, and each can move its bid" {
+test "there are 640 usual strategies, and each can move its bid" {
   // With a profit much below this, the smallest steps round up to the same Rp 1.
   strategies = usual_strategies(Day.new([at(9, 300)]), Merchant { ..shop, profit_per_item: 40_000 })
-  expect strategies.size == 512 and Set.of(strategies).size == 512
+  expect strategies.size == 640 and Set.of(strategies).size == 640
 
   small = usual_strategies(Day.new([]), Merchant { ..shop, profit_per_item: 1 })
   expect small.all(strategy => strategy.step == 1)
+}
+
+test "the highest bids are these shares of the profit per item" {
+  strategies = usual_strategies(Day.new([]), Merchant { ..shop, profit_per_item: 1000 })
+  expect Set.of(strategies.map(strategy => Int(strategy.highest_bid))).keys() == [
+    1000, 970, 940, 910, 880, 850, 720, 610, 520, 440, 370, 310, 250, 200, 150, 110, 80, 50, 25, 10,
+  ]
 }
 
 test "each highest bid is tried with both plans, and with low and high openings and steps" {

@@ -7,15 +7,18 @@ import ./plan { Plan }
 import ./rules { lasts }
 
 // The settings to combine, in thousandths. A highest bid is a share of the profit per item, since
-// an auction that only a higher bid would win is expected to lose money.
-const highest_bids = [1000, 850, 720, 610, 520, 440, 370, 310, 250, 200, 150, 110, 80, 50, 25, 10]
+// an auction that only a higher bid would win is expected to lose money. They're closest at the
+// top, where a few points are all of an auction's margin.
+const highest_bids = [
+  1000, 970, 940, 910, 880, 850, 720, 610, 520, 440, 370, 310, 250, 200, 150, 110, 80, 50, 25, 10,
+]
 
 // These are shares of the highest bid.
 const opening_bids = [250, 500, 750, 1000]
 const steps = [1, 4, 15, 50]
 
 pub fn usual_lineup(day: Day, merchant: Merchant) -> Lineup {
-  claim result.entries.size >= 512
+  claim result.entries.size >= 640
   claim span_the_market(result.entries.map(entry => entry.highest_bid), day, merchant)
 
   bids = highest_bids_down_to(lasting_on(day, merchant), merchant.profit_per_item)
@@ -25,7 +28,7 @@ pub fn usual_lineup(day: Day, merchant: Merchant) -> Lineup {
 // The highest bids go as low as they would for any one of the days.
 pub fn usual_lineup_over(days: [Day], merchant: Merchant) -> Lineup {
   require not days.is_empty()
-  claim result.entries.size >= 512
+  claim result.entries.size >= 640
   claim every day in days {
     span_the_market(result.entries.map(entry => entry.highest_bid), day, merchant)
   }
@@ -94,7 +97,7 @@ fn lasting_on(day: Day, merchant: Merchant) -> Rupiah {
 // Where sales are cheap beside the profit on one, even the lowest share could spend the budget on
 // the first auctions that come. So the bids go on down until the money would last all day.
 fn highest_bids_down_to(lasting: Rupiah, profit_per_item: Rupiah) -> List<Rupiah> {
-  claim result.size >= 16 and come_down_from(result, profit_per_item)
+  claim result.size >= 20 and come_down_from(result, profit_per_item)
   claim result[result.size - 1] <= lasting
 
   var bids = highest_bids.map(highest => share(profit_per_item, highest))

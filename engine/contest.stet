@@ -21,8 +21,9 @@ import ./scores { Rating, find_best, is_rating_of, rank_by_rules }
 // A strategy's position in its lineup, and its rating.
 pub data Finisher { position: Size, rating: Rating }
 
-// The groups in a heat share their free lanes, and each heat can have a core.
-const groups_per_heat = 16
+// The groups in a heat share their free lanes, and each heat can have a core. Most usual lineups
+// fit in one, since a second isn't worth waking a core for on a small day.
+const groups_per_heat = 20
 
 // No strategy of the lineup would have earned more, or as much for less, or the same with less
 // drift, or tied on all three from an earlier position.

@@ -117,7 +117,7 @@ test "the usual strategies need a day too" {
 test "the usual advice follows the shoppers of all the days" {
   days = [day_of(monday), day_of(tuesday)]
   usual = pacing.usual_strategies_over(days, shop)
-  expect usual.size == 512
+  expect usual.size == 640
 
   var weights: [Size; 24] = [0; 24]
   for hour in [8, 9, 22] { weights[hour] = 100_000 }
@@ -145,7 +145,7 @@ test "the highest bids go as low as they would for the cheapest day, wherever it
   days.insert(each(0..=2), cheap)
 
   usual = pacing.usual_strategies_over(days, Merchant { ..shop, reserve: each(0, 2400) })
-  expect usual.size == 672
+  expect usual.size == 800
   expect highest_bids(usual) == highest_bids(pacing.usual_strategies(cheap, shop))
 }
 
