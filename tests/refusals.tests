@@ -1,6 +1,6 @@
 // What a program is told when a shop's figures are wrong.
 
-import pacing { Merchant }
+import pacing { Merchant, Rupiah }
 import runtime
 import sim
 import tasks
@@ -18,4 +18,29 @@ test "a merchant that's refused says which figure is above the budget" {
   sim.allow_panics(1)
   expect stop_message(() => Merchant { ..shop, reserve, daily_fee })
     == "the {figure} is above the budget"
+}
+
+test "however a merchant is made or changed, it's refused for the first figure above the budget" (
+  budget: Rupiah,
+  reserve: Rupiah,
+  daily_fee: Rupiah,
+) {
+  expected: Text? = if reserve > budget {
+    "the reserve is above the budget"
+  } else if daily_fee > budget {
+    "the daily fee is above the budget"
+  } else {
+    none
+  }
+
+  sim.allow_panics(3)
+  richer = Merchant { ..shop, budget: 1_000_000_000_000, reserve, daily_fee }
+  expect stop_message(() => Merchant { budget, profit_per_item: 0, reserve, daily_fee }) == expected
+  expect stop_message(() => Merchant { ..richer, budget }) == expected
+  expect stop_message(() => with_budget(richer, budget)) == expected
+}
+
+fn with_budget(take merchant: Merchant, budget: Rupiah) -> Merchant {
+  merchant.budget = budget
+  merchant
 }
