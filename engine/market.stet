@@ -37,7 +37,14 @@ pub data Merchant {
   reserve: Rupiah = 0,             // The part of the budget that's kept for the evening's auctions.
   evening_hour: EveningHour = 18,  // When the evening starts.
   daily_fee: Rupiah = 0,           // It's charged as each day ends, and is paid from the budget.
-} where reserve <= budget, daily_fee <= budget
+} where fits_or_panics(budget, reserve, daily_fee), reserve <= budget, daily_fee <= budget
+
+// A `where` that's false doesn't say which of its conditions failed, so this comes first and does.
+fn fits_or_panics(budget: Rupiah, reserve: Rupiah, daily_fee: Rupiah) -> Bool {
+  if reserve > budget { panic("the reserve is above the budget") }
+  if daily_fee > budget { panic("the daily fee is above the budget") }
+  true
+}
 
 // Returns what the day's auctions may cost in all, so that the fee can still be paid.
 internal fn Merchant.auction_budget(self) -> Rupiah { @budget - @daily_fee }
