@@ -36,9 +36,8 @@ None.
 - A `Day` has hidden fields, so a pattern for one is written `Day { auctions, .. }`.
 - A `Merchant` or a `Tally` can be made without naming the reserve or the fee. A pattern that leaves
   out its fields needs a `..`, and a `match` on a `Reason` has to cover `:reserved`.
-- A reserve, an evening or a fee that's out of range is refused when the `Merchant` is made, by a
-  panic, as a budget that's out of range is. That includes a copy whose budget is lowered below its
-  reserve or its fee.
+- A `Merchant` whose budget is lowered below its reserve or its fee panics, as one that's made that way
+  does. If both are above the budget, the message names the reserve.
 - An empty list of strategies or of days is the caller's mistake, and the call panics. Listing the
   usual strategies for no days does too.
 - A day that's given twice counts twice, and pays the fee twice.

@@ -54,6 +54,7 @@ With it, the same budget lasts past 22:00, and is expected to earn four times as
 | `advise_over(days, merchant)` | One strategy for one or more days, from the usual ones |
 | `advise_over_among(days, merchant, strategies)` | The same, from one or more of your own |
 | `usual_strategies_over(days, merchant)` | The usual strategies for those days |
+| `Merchant.from_figures(budget, …)` | A merchant from five whole numbers, or it fails with the reason |
 | `report.drift()` | How far a `Report`'s spending strayed from its plan, in rupiah |
 | `decisions(day, merchant, strategy)` | Its bid and the outcome in each of `day.auctions` |
 
@@ -143,6 +144,35 @@ fee of Rp 1,000, the auctions get Rp 2,000. To give them all Rp 3,000, add the f
 **A reserve is for the evening's auctions,** so the daytime leaves both it and the fee. With a reserve
 of Rp 1,500, that shop's auctions can cost Rp 500 before the evening, and still Rp 2,000 in all. The
 two together may exceed the budget, and then all that the fee leaves waits for the evening.
+
+## Many shops, some with mistakes
+
+Writing `Merchant { … }` with a figure that's out of range stops the program. For a reserve or a fee
+above the budget, the message says which. For figures that come from a shop, call
+`Merchant.from_figures` instead. It takes any whole numbers, and returns the merchant or fails with a
+`Refusal` that you can catch:
+
+```stet
+import shop/pacing { Merchant }
+
+fn main() {
+  shops = [("Batik", 3000, 50_000, 0, 18, 5000), ("Kopi", 3000, 50_000, 1000, 19, 500)]
+  for (name, budget, profit, reserve, evening, fee) in shops {
+    shop = Merchant.from_figures(budget, profit, reserve, evening, fee) catch refusal {
+      Console.print("{name} is refused: {refusal}.")
+      continue
+    }
+
+    Console.print("{name} keeps Rp {shop.reserve} until {shop.evening_hour}:00.")
+  }
+}
+```
+
+    Batik is refused: the daily fee is negative, or above the budget.
+    Kopi keeps Rp 1000 until 19:00.
+
+A `Refusal` is the first wrong figure of `:budget`, `:profit_per_item`, `:reserve`, `:evening_hour` and
+`:daily_fee`. The last three figures can be left out, as they can in a `Merchant`.
 
 ## How a strategy bids
 
@@ -317,6 +347,8 @@ has the same reserve, or all of its budget if that's less:
 
 Of the rest:
 
+- `Merchant.from_figures` never panics. It fails for the first figure that's out of range, and otherwise
+  returns the merchant with just those figures.
 - Each score from `score_all` is exactly the plain replay's, and is within the budget.
 - `usual_strategies` and `usual_strategies_over` return at least 640 strategies, none of which bids
   above the profit per item. No such strategy is ever expected to lose more than the fee in a day.
@@ -352,6 +384,6 @@ Of the rest:
 - That the usual advice keeps the budget for much cheaper auctions later on. For eight shops with no
   fee or reserve, on one large day, it earns at least 80% of what the best steady bid would.
 - That the search drops strategies which can't tie, when it's given the leader's profit.
-- Reading a log from CSV.
+- Reading a log from CSV, and the words that a merchant is refused with.
 
 Nothing checks the speed. Time demo/nightly.stet after a change.

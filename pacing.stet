@@ -25,6 +25,7 @@ pub type SecondOfDay = market.SecondOfDay
 pub type EveningHour = market.EveningHour
 pub type Auction = market.Auction
 pub type Merchant = market.Merchant
+pub type Refusal = market.Refusal
 pub type Day = market.Day
 pub type Plan = plan.Plan
 pub type Review = plan.Review

@@ -30,13 +30,14 @@ pub fn Auction.hour(self) -> Int { @second / seconds_per_hour }
 
 // Both the evening and the daytime before it have at least an hour.
 pub type EveningHour = Int where 1 <= it < hours_per_day
+const usual_evening_hour = 18
 
 pub data Merchant {
   budget: Rupiah,
   profit_per_item: Rupiah,
-  reserve: Rupiah = 0,             // The part of the budget that's kept for the evening's auctions.
-  evening_hour: EveningHour = 18,  // When the evening starts.
-  daily_fee: Rupiah = 0,           // It's charged as each day ends, and is paid from the budget.
+  reserve: Rupiah = 0,                             // It's kept for the evening's auctions.
+  evening_hour: EveningHour = usual_evening_hour,  // When the evening starts.
+  daily_fee: Rupiah = 0,                           // It's paid from the budget as each day ends.
 } where fits_or_panics(budget, reserve, daily_fee), reserve <= budget, daily_fee <= budget
 
 // A `where` that's false doesn't say which of its conditions failed, so this comes first and does.
@@ -44,6 +45,52 @@ fn fits_or_panics(budget: Rupiah, reserve: Rupiah, daily_fee: Rupiah) -> Bool {
   if reserve > budget { panic("the reserve is above the budget") }
   if daily_fee > budget { panic("the daily fee is above the budget") }
   true
+}
+
+// Which of a shop's figures is out of range.
+pub type Refusal = budget | profit_per_item | reserve | evening_hour | daily_fee
+
+pub Refusal is Shown {
+  fn text(self) -> LogLine {
+    match self {
+      :budget => "the budget is negative, or above a trillion rupiah"
+      :profit_per_item => "the profit per item is negative, or above a trillion rupiah"
+      :reserve => "the reserve is negative, or above the budget"
+      :evening_hour => "the evening hour isn't from 1 to 23"
+      :daily_fee => "the daily fee is negative, or above the budget"
+    }
+  }
+}
+
+// Makes a merchant from any whole numbers, or fails for the first one that's out of range.
+pub fn Merchant.from_figures(
+  budget: Int,
+  profit_per_item: Int,
+  reserve: Int = 0,
+  evening_hour: Int = usual_evening_hour,
+  daily_fee: Int = 0,
+) -> Merchant fails Refusal {
+  claim never panics
+  claim if not (0 <= budget <= 1_000_000_000_000) {
+    fails :budget
+  } else if not (0 <= profit_per_item <= 1_000_000_000_000) {
+    fails :profit_per_item
+  } else if not (0 <= reserve <= budget) {
+    fails :reserve
+  } else if not (1 <= evening_hour <= 23) {
+    fails :evening_hour
+  } else if not (0 <= daily_fee <= budget) {
+    fails :daily_fee
+  } else {
+    succeeds and result == Merchant { budget, profit_per_item, reserve, evening_hour, daily_fee }
+  }
+
+  if Rupiah.of(budget) is none { fail :budget }
+  if Rupiah.of(profit_per_item) is none { fail :profit_per_item }
+  if reserve < 0 or reserve > budget { fail :reserve }
+  if EveningHour.of(evening_hour) is none { fail :evening_hour }
+  if daily_fee < 0 or daily_fee > budget { fail :daily_fee }
+  Merchant { budget, profit_per_item, reserve, evening_hour, daily_fee }
 }
 
 // Returns what the day's auctions may cost in all, so that the fee can still be paid.

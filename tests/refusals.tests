@@ -1,6 +1,6 @@
 // What a program is told when a shop's figures are wrong.
 
-import pacing { Merchant, Rupiah }
+import pacing { Merchant, Refusal, Rupiah }
 import runtime
 import sim
 import tasks
@@ -44,3 +44,57 @@ fn with_budget(take merchant: Merchant, budget: Rupiah) -> Merchant {
   merchant.budget = budget
   merchant
 }
+
+test "a program hands over six shops in turn, and is never stopped" {
+  var refusals = List<Refusal>(), merchants = List<Merchant>()
+  shops = [
+    (3000, 0, 18, 3001),
+    (3000, 0, 18, -1),
+    (3000, 5000, 18, 5000),
+    (3000, 0, 24, 0),
+    (-1, 0, 18, 0),
+    (3000, 3000, 18, 3000),
+  ]
+
+  for (budget, reserve, evening_hour, daily_fee) in shops {
+    merchant = Merchant.from_figures(
+      budget,
+      50_000,
+      reserve,
+      evening_hour,
+      daily_fee,
+    ) catch refusal {
+      refusals.push(refusal)
+      continue
+    }
+
+    merchants.push(merchant)
+  }
+
+  expect refusals == [:daily_fee, :daily_fee, :reserve, :evening_hour, :budget]
+  expect merchants == [Merchant { ..shop, reserve: 3000, daily_fee: 3000 }]
+}
+
+test "the first wrong figure is the reason, and its text names it" {
+  (first, name) = each(
+    (0, "budget"),
+    (1, "profit per item"),
+    (2, "reserve"),
+    (3, "evening hour"),
+    (4, "daily fee"),
+  )
+  wrong = each(Int.min_value(), -1, 1_000_000_000_001, Int.max_value())
+  var figures = [3000, 50_000, 0, 18, 0]
+  for edit figure in figures[first..] { figure = wrong }
+  [budget, profit_per_item, reserve, evening_hour, daily_fee] = figures
+  _ = Merchant.from_figures(
+    budget, profit_per_item, reserve, evening_hour, daily_fee,
+  ) catch refusal {
+    expect "{refusal}".starts_with("the {name} is")
+    return
+  }
+
+  panic("a wrong figure was accepted")
+}
+
+expect Merchant.from_figures(3000, 50_000) == shop
