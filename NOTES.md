@@ -38,6 +38,6 @@ None.
   out its fields needs a `..`, and a `match` on a `Reason` has to cover `:reserved`.
 - A `Merchant` whose budget is lowered below its reserve or its fee panics, as one that's made that way
   does. If both are above the budget, the message names the reserve.
-- An empty list of strategies or of days is the caller's mistake, and the call panics. Listing the
-  usual strategies for no days does too.
+- Asking for advice with no strategies or no days is the caller's mistake, and the call panics. Listing
+  the usual strategies for no days does too. Scoring no strategies returns no scores.
 - A day that's given twice counts twice, and pays the fee twice.

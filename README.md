@@ -106,6 +106,9 @@ and 18. Every call that takes a merchant obeys them.
 the second morning auction, which would have gained Rp 1,300. The evening's auction then costs more
 than is left, so the reserve is never used.
 
+**It can even keep the ads off,** if it leaves the daytime too little and the evening has nothing worth
+buying. The report's `reserved` count shows what it stopped the shop from buying.
+
 ## A daily fee
 
 If you pay a flat fee for each day that your ads are on, give it as `daily_fee`. It's from 0 to the

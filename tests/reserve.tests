@@ -118,6 +118,13 @@ test "a reserve goes unspent if the evening has nothing to buy" {
   expect report_of(day, Merchant { ..shop, reserve: 1 }, steady).expected_profit == 3800
 }
 
+test "a reserve can keep the ads off, and the report shows why" {
+  (day, rich) = (Day.new(List.filled(10, at(9, 1000))), Merchant { ..shop, budget: 10_000 })
+  expect pacing.advise(day, rich) is :run_ads(_)
+  expect pacing.advise(day, Merchant { ..rich, reserve: 9500 }) is :leave_ads_off(best)
+    and best.total == Tally { reserved: 10 }
+}
+
 test "a reserve only adds to the usual strategies, and their advice leaves it alone" (
   log: List<Auction>,
   merchant: Merchant,
