@@ -76,10 +76,10 @@ fn check_fees(edit rng: random.Rng, large: Day) {
     }
   }
 
-  for budget in [400_000, 2_147_483_647] {
+  for (budget, reserve) in [(400_000, 0), (400_000, 300_000), (2_147_483_647, 0)] {
     check_fee(
       large,
-      Merchant { budget, profit_per_item: 45_000, daily_fee: budget / 2 },
+      Merchant { budget, profit_per_item: 45_000, reserve, daily_fee: budget / 2 },
       stride: 33,
     )
   }
@@ -90,6 +90,13 @@ fn check_fee(day: Day, shop: Merchant, stride: Int) {
   cost = pacing.decisions(day, shop, best.strategy).sum(decision => decision.cost())
   if best.total.spent != cost + shop.daily_fee {
     panic("a fee of {shop.daily_fee} wasn't counted exactly once")
+  }
+
+  budget = shop.budget - shop.daily_fee
+  twin = Merchant { ..shop, budget, reserve: min(shop.reserve, budget), daily_fee: 0 }
+  :run_ads(free) | :leave_ads_off(free) = pacing.advise(day, twin)
+  if (best.strategy, cost, best.drift()) != (free.strategy, free.total.spent, free.drift()) {
+    panic("a fee of {shop.daily_fee} did more than shrink the budget")
   }
 }
 
@@ -117,7 +124,7 @@ fn check_week(large: Day) {
   }
 }
 
-// About 200 of the usual strategies tie here, so their drift decides.
+// Hundreds of the usual strategies tie here, so their drift decides.
 fn check_identical_auctions() {
   count = 1_000_000
   day = Day.new(List.filled_by(count, at => Auction {
@@ -187,6 +194,11 @@ fn checked_advice(day: Day, shop: Merchant, stride: Int) -> Report {
       panic("strategy {at} differs from its plain replay, with a budget of {shop.budget}")
     }
   }
+
+  lowest = strategies.map(each => each.highest_bid).min() else panic("there are usual strategies")
+  steady = Strategy { plan: Plan.even(), opening_bid: lowest, highest_bid: lowest, step: 0 }
+  total = pacing.replay(day, shop, steady).total
+  if total.missed() != total.too_expensive { panic("the lowest usual bid ran short of money") }
 
   ranks = scores.map(score => (-score.expected_profit, score.spent))
   best_rank = ranks.min()
