@@ -88,6 +88,7 @@ pub proof fn twins_replay_alike(day: Day, merchant: Merchant, twin: Merchant, st
   }
 
   prove every count in 0..day.auctions.size { run.up_to(count) == other.up_to(count) } by {
+    // With the same bids and the same money, each auction ends the same way.
     twins_count_alike(run, other, count)
   }
 

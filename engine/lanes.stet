@@ -274,6 +274,8 @@ simd fn Group.run_quiet(
       spec var next = block
       each_bit(mask, at => {
         invariant block <= next and none_reached(auctions, next, min(block + at, end), top_bid)
+
+        // Each lane has bought what it would of the auctions before `next`.
         invariant sale.is_at(next, left, gained)
 
         proof sale_skips(sale, top_bid, next, block + at, left, gained)

@@ -202,8 +202,6 @@ pub fn replay(day: Day, merchant: Merchant, strategy: Strategy) -> Report {
   prove every hour in 0..=hours_per_day {
     run.up_to(start_of(day.auctions, hour * reviews_per_hour))
       == run.before(hour * reviews_per_hour).totals
-  } by {
-    totals_at_review(run, hour * reviews_per_hour)
   }
 
   close_day(merchant, strategy, whole_day, hours, strategy.plan.by_hour_for(merchant))

@@ -94,6 +94,8 @@ pub proof fn twins_stand_alike(run: Run, twin: Run, review: Int) {
 
   if review > 0 {
     twins_stand_alike(run, twin, review - 1)
+
+    // The fee isn't due at any review that moves the bid.
     fee_is_due_last(run.strategy.plan, review - 1, run.merchant, twin.merchant)
   }
 }
@@ -117,10 +119,13 @@ pub proof fn twins_drift_alike(run: Run, twin: Run, hours: Int) {
   if hours > 0 {
     twins_drift_alike(run, twin, hours - 1)
     twins_stand_alike(run, twin, hours * reviews_per_hour)
+
+    // The fee falls due just as it's charged, so it leaves the gap as it was.
     fee_is_due_last(run.strategy.plan, hours * reviews_per_hour, run.merchant, twin.merchant)
   }
 }
 
+// A strategy that stays within a lasting bid can always pay for an auction that it reaches.
 pub proof fn never_runs_short(run: Run, count: Int, bid: Int) {
   spec totals = run.up_to(count)
 
@@ -144,6 +149,4 @@ pub proof fn never_runs_short(run: Run, count: Int, bid: Int) {
 proof fn costs_rise(auctions: [Auction], early: Int, late: Int, bid: Int) {
   require 0 <= early <= late <= auctions.size
   claim cost_of_all(auctions[..early], bid) <= cost_of_all(auctions[..late], bid)
-
-  prove auctions[..late] == auctions[..early] + auctions[early..late]
 }
