@@ -92,7 +92,7 @@ fn main() {
     Spent each day: [800, 750, 780, 900, 800, 850, 500]
     Missed for the reserve: 7
 
-Advice like this takes about 0.4 ms over a week of 5,000 auctions a day, and about 6 ms over a week
+Advice like this takes about 0.6 ms over a week of 5,000 auctions a day, and about 11 ms over a week
 of a million a day, on four cores.
 
 Each day is replayed on its own, from the opening bid, with the whole budget and reserve. Whether or
@@ -250,30 +250,30 @@ own may earn more, even when the advice is to leave the ads off.
 Make a `Day` once, and use it for every merchant who bids on that day. `Day.new` does the work that
 they share, and keeps about 16 bytes for each auction beside the auction's own 24.
 
-These times are for a marketplace's nightly run, on a four-core Xeon with AVX-512. Its logs are out
+These times are for a marketplace's nightly run, on a four-core EPYC with AVX-512. Its logs are out
 of time order, and its peak memory is about 300 MB, when it holds the larger week. The shops that
 are advised over a week keep 30% for the evening.
 
 | Work | Four cores | One core |
 |-|-:|-:|
-| `Day.new` for 1,000,000 auctions | 20 ms | 52 ms |
-| `advise` for 100 shops on that day | 40 ms | 35 ms |
-| `score_all` for 16,384 strategies on that day | 14 ms | 43 ms |
-| `Day.new` for 2,000 logs of 5,000 auctions | 128 ms | 124 ms |
-| `advise` for a shop on each of those | 115 ms | 112 ms |
-| `advise_over` for 100 shops, on a week of 1,000,000 auctions a day | 640 ms | 2,550 ms |
-| `score_all` for their strategies on each of those days | 600 ms | 2,410 ms |
-| `advise_over` for 100 shops, on a week of 5,000 auctions a day | 41 ms | 115 ms |
-| `score_all` for their strategies on each of those days | 36 ms | 107 ms |
+| `Day.new` for 1,000,000 auctions | 13 ms | 36 ms |
+| `advise` for 100 shops on that day | 34 ms | 33 ms |
+| `score_all` for 16,384 strategies on that day | 12 ms | 39 ms |
+| `Day.new` for 2,000 logs of 5,000 auctions | 73 ms | 75 ms |
+| `advise` for a shop on each of those | 104 ms | 106 ms |
+| `advise_over` for 100 shops, on a week of 1,000,000 auctions a day | 1,110 ms | 3,130 ms |
+| `score_all` for their strategies on each of those days | 1,060 ms | 3,000 ms |
+| `advise_over` for 100 shops, on a week of 5,000 auctions a day | 61 ms | 184 ms |
+| `score_all` for their strategies on each of those days | 56 ms | 174 ms |
 
     stet build demo/nightly.stet -o tmp/nightly && tmp/nightly
 
-Those shops have no fee. With fees from 1% to 90% of the budget, `advise` on the large day took up to
-half as long again, and the other calls up to a fifth longer. The largest fees made the advice faster.
+Those shops have no fee. A shop with one takes about as long as one with that much less budget and no
+fee. A large fee or reserve can add lower bids, and so more strategies to try.
 
 Ties need no extra replays, since each lane adds up its own drift. On a day of a million identical
-auctions, where up to about 300 usual strategies tie, `advise` takes under 4 ms. If they're all in
-one second, it takes up to 25 ms. With a budget beyond a lane (see below), it takes about a second.
+auctions, where hundreds of usual strategies tie, `advise` takes under 4 ms. If they're all in
+one second, it takes up to 40 ms. With a budget beyond a lane (see below), it takes about a second.
 
 `advise` only uses one core on a small day, so run many shops with `parallel.map`.
 `replay` and `decisions` are the plain replay, which takes about 14 ms for a million auctions.
