@@ -72,3 +72,16 @@ test "the daytime and the evening are exact for the largest weights and budget" 
   expect (schedule[9 * 12], schedule[21 * 12]) == (200_000_000_000, 700_000_000_000)
   expect schedule.list() == List.filled_by(289, review => plan.due_for(review, merchant))
 }
+
+test "a fee is only due at the last review" {
+  (review, amount) = each((144, 1200), (287, 2391), (288, 4800))
+  merchant = Merchant { budget: 4800, profit_per_item: 50_000, daily_fee: 2400 }
+  expect Plan.even().due_for(review, merchant) == amount
+  expect Plan.even().schedule_for(merchant)[review] == amount
+}
+
+test "a plain budget is all shared out by the plan" {
+  (review, amount) = each((144, 2400), (287, 4783), (288, 4800))
+  expect Plan.even().due_by(review, 4800) == amount and Plan.even().schedule(4800)[review] == amount
+  expect Plan.even().by_hour(4800) == [200; 24]
+}

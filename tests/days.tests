@@ -172,3 +172,12 @@ test "over one day, the usual advice is the one-day advice" (
   expect (alone is :run_ads(_)) == (over is :run_ads(_))
   expect best.strategy == report.strategy and best.days == [report]
 }
+
+test "each day has its own fee and reserve, and one that's given twice counts twice" {
+  merchant = Merchant { ..shop, budget: 3000, reserve: 1000, daily_fee: 1000 }
+  (twice, once) = (day_of([(9, 1000), (10, 1000), (20, 1000)]), day_of([(9, 1500), (20, 2000)]))
+  best = advised([twice, twice, once], merchant, [steady(10_000), steady(24_000)])
+  expect best.strategy == steady(24_000) and best.expected_profit == 16_000
+  expect best.days.all(day => day.total.spent == 3000 and day.total.reserved == 1)
+  expect best.days.map(day => Int(day.expected_profit)) == [7000, 7000, 2000]
+}

@@ -247,3 +247,40 @@ test "the fee never pushes a bid up" {
 
   expect report_of(day, half_in_fees, pacer).total.held_back == 1
 }
+
+test "a reserve that's more than the fee leaves has all of that planned for the evening" {
+  merchant = Merchant { ..shop, budget: 3000, reserve: 2500, daily_fee: 1200 }
+  report = report_of(Day.new([]), merchant, steady(0))
+  expect report.planned.map(amount => Int(amount))
+    == List.filled(18, 0) + List.filled(5, 300) + [1500]
+  expect report.drift() == 6300
+}
+
+test "an evening of only the last hour has both the reserve and the fee" {
+  merchant = Merchant { ..half_in_fees, reserve: 1250, evening_hour: 23 }
+  day = Day.new([at(22, 1151), at(22, 1150), at(23, 1251), at(23, 1250)])
+  expect pacing.decisions(day, merchant, steady(24_000)) == [
+    Decision { bid: 1150, outcome: :missed(:reserved) },
+    Decision { bid: 1150, outcome: :won(1150) },
+    Decision { bid: 1250, outcome: :missed(:out_of_budget) },
+    Decision { bid: 1250, outcome: :won(1250) },
+  ]
+
+  report = report_of(day, merchant, steady(24_000))
+  expect report.planned.map(amount => Int(amount)) == List.filled(23, 50) + [3650]
+  expect spent_and_profit(report) == (4800, 5200) and report.drift() == 12_650
+}
+
+test "a reserve of the whole budget leaves the first hour nothing, though it has all the weight" {
+  merchant = Merchant { ..shop, budget: 3000, reserve: 3000, evening_hour: 1, daily_fee: 700 }
+  var weights: [Size; 24] = [0; 24]
+  weights[0] = 1
+  early = Strategy { ..steady(24_000), plan: Plan { weights } }
+  day = Day.new([at(0, 1), at(0, 0), at(1, 2300), at(23, 1)])
+  expect pacing.decisions(day, merchant, early).map(decision => decision.outcome)
+    == [:missed(:reserved), :won(0), :won(2300), :missed(:out_of_budget)]
+
+  report = report_of(day, merchant, early)
+  expect report.planned.map(amount => Int(amount)) == [0] + List.filled(22, 100) + [800]
+  expect report.expected_profit == 7000 and report.drift() == 25_300
+}

@@ -98,3 +98,19 @@ test "the first wrong figure is the reason, and its text names it" {
 }
 
 expect Merchant.from_figures(3000, 50_000) == shop
+
+test "the figures can be at either end of their ranges" {
+  (amount, evening_hour) = each((1_000_000_000_000, 23), (0, 1))
+  expect Merchant.from_figures(amount, amount, amount, evening_hour, amount) == Merchant {
+    budget: amount,
+    profit_per_item: amount,
+    reserve: amount,
+    evening_hour,
+    daily_fee: amount,
+  }
+}
+
+test "an evening from midnight is refused, even beside the largest amounts" {
+  most = 1_000_000_000_000
+  expect Merchant.from_figures(most, most, most, 0, most) fails :evening_hour
+}

@@ -88,3 +88,11 @@ test "on any thin margin, the advice tells apart prices that differ by three poi
   day = Day.new([at(14, cheap + gap, 1), at(14, cheap, 1)])
   expect usual_advice(day, Merchant { budget: cheap + gap, profit_per_item }).total.spent == cheap
 }
+
+test "the less that a reserve leaves for the daytime, the lower the highest bids go" {
+  (reserve, count, lowest) = each((0, 640, 50_000), (5000, 800, 6584), (10_000, 928, 1300))
+  day = Day.new(List.filled(5, at(9, 1000, 0.1)) + List.filled(5, at(15, 1000, 0.5)))
+  merchant = Merchant { budget: 10_000, profit_per_item: 5_000_000, reserve }
+  usual = pacing.usual_strategies(day, merchant)
+  expect usual.size == count and usual.map(strategy => Int(strategy.highest_bid)).min() == lowest
+}
