@@ -1,5 +1,6 @@
 // The plain replay: one strategy bids its way through a day, an auction at a time.
 
+import ./allowance { Allowance }
 import ./market { Auction, Day, Merchant, Rupiah, units_per_sale }
 import ./plan { Review, due, reviews_per_hour, seconds_per_review }
 import ./rules {
@@ -36,33 +37,38 @@ pub fn decisions(day: Day, merchant: Merchant, strategy: Strategy) -> List<Decis
   claim every at, decision in result { is_fair(decision, day.auctions[at]) }
   claim every at, decision in result { is_within(decision, day.auctions[at], strategy.highest_bid) }
 
+  allowance = Allowance.of(merchant)
   var decided = List<Decision>(), spent: Rupiah = 0
-  var bid_per_sale = strategy.opening_bid, review: Review = 0, locked = merchant.auction_reserve()
+  var bid_per_sale = strategy.opening_bid, review: Review = 0
+  var limit = allowance.limit_in(0), locked = allowance.locked_in(0)
   decided.reserve(day.auctions.size)
   for at, auction in day.auctions {
     invariant decided.size == at and every i, decision in decided { follows(decision, run, i) }
     invariant spent == run.up_to(at).spent
       and spent == decided.sum(decision => decision.cost())
       and spent + merchant.daily_fee <= merchant.budget
-    invariant bid_per_sale == run.before(review).bid and locked == locked_at(merchant, review - 1)
+    invariant bid_per_sale == run.before(review).bid
+    invariant limit == limit_at(merchant, review - 1) and locked == locked_at(merchant, review - 1)
     invariant review
       == if at == 0 { 0 } else { day.auctions[at - 1].second / seconds_per_review + 1 }
 
     // Reviews go on while there are no auctions, and one comes before an auction in its own second.
     while review * seconds_per_review <= auction.second {
-      invariant bid_per_sale == run.before(review).bid and locked == locked_at(merchant, review - 1)
+      invariant bid_per_sale == run.before(review).bid
+      invariant limit == limit_at(merchant, review - 1)
+        and locked == locked_at(merchant, review - 1)
       invariant review <= auction.second / seconds_per_review + 1
 
       prove start_of(day.auctions, review) == at by { review_splits(day.auctions, review) }
       proof totals_at_review(run, review)
       bid_per_sale =
         strategy.reviewed_bid(bid_per_sale, spent, strategy.plan.due_for(review, merchant))
-      locked = merchant.locked_in(review / reviews_per_hour)
+      hour = review / reviews_per_hour
+      (limit, locked) = (allowance.limit_in(hour), allowance.locked_in(hour))
       review += 1
     }
 
-    left = merchant.auction_budget() - locked - spent
-    decision = decide(auction, bid_per_sale, strategy.highest_bid, left, locked)
+    decision = decide(auction, bid_per_sale, strategy.highest_bid, limit - spent, locked)
     spent += decision.cost()
     decided.push(decision)
   }

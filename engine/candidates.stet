@@ -1,5 +1,6 @@
 // The strategies to try for a merchant who has none in mind.
 
+import ./allowance { Allowance }
 import ./lineup { Entry, Lineup }
 import ./market { Day, Merchant, Rupiah }
 import ./outlook { lasting_bid }
@@ -89,9 +90,7 @@ fn lasting_on(day: Day, merchant: Merchant) -> Rupiah {
   claim every bid in 0..=result { lasts(bid, day.auctions, merchant) }
 
   lowest = share(merchant.profit_per_item, highest_bids[highest_bids.size - 1])
-  budget = merchant.auction_budget()
-  for_daytime = budget - merchant.auction_reserve()
-  lasting_bid(day, budget, for_daytime, merchant.evening_hour, at_most: lowest)
+  lasting_bid(day, Allowance.of(merchant), at_most: lowest)
 }
 
 // Where sales are cheap beside the profit on one, even the lowest share could spend the budget on

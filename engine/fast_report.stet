@@ -3,6 +3,7 @@
 part proofs/fast_report
 
 import cpu/simd512
+import ./allowance { Allowance }
 import ./blocks { block_size, each_bit, mask_counts, reached_in }
 import ./hour { Amount, Hour }
 import ./ladder { Ladder }
@@ -67,13 +68,9 @@ fn replay_by_hours(day: Day, merchant: Merchant, strategy: Strategy) -> Report {
   claim is_report_of(result, run, merchant.profit_per_item)
   claim result.total.spent <= merchant.budget
 
+  allowance = Allowance.of(merchant)
   due = strategy.plan.schedule_for(merchant)
-  var bidder = Bidder {
-    bid: i32(strategy.opening_bid),
-    highest_bid: i32(strategy.highest_bid),
-    left: i32(merchant.auction_budget() - merchant.auction_reserve()),
-    locked: i32(merchant.auction_reserve()),
-  }
+  var bidder = Bidder { bid: i32(strategy.opening_bid), highest_bid: i32(strategy.highest_bid) }
 
   var whole_day = Tally {}, hours = [Tally {}; hours_per_day]
   var planned: [Rupiah; hours_per_day] = [0; hours_per_day]
@@ -84,16 +81,14 @@ fn replay_by_hours(day: Day, merchant: Merchant, strategy: Strategy) -> Report {
         and planned[done] == due_in(strategy.plan, done, merchant)
     }
 
-    if number == merchant.evening_hour {
-      (bidder.left, bidder.locked) = (bidder.left + bidder.locked, 0)
-    }
-
+    limit = allowance.limit_in(number)
+    (bidder.left, bidder.locked) = (i32(limit - whole_day.spent), i32(allowance.locked_in(number)))
     own_due = due[number * reviews_per_hour..=(number + 1) * reviews_per_hour]
     hours[number] = bidder.run(
       hour,
       hour.auctions_in(day),
       strategy,
-      merchant.auction_budget(),
+      limit,
       own_due,
       proof_only(run),
       proof_only(number),
@@ -106,7 +101,7 @@ fn replay_by_hours(day: Day, merchant: Merchant, strategy: Strategy) -> Report {
 }
 
 // `left` is what may be spent now, and `locked` is what has to wait for the evening.
-type Bidder { bid: Amount, highest_bid: Amount, left: Amount, locked: Amount }
+type Bidder { bid: Amount, highest_bid: Amount, left: Amount = 0, locked: Amount = 0 }
 
 // These count only the auctions that cost something, and that the highest bid reaches.
 type Counts {
@@ -122,7 +117,7 @@ simd fn Bidder.run(
   hour: Hour,
   auctions: [Auction],
   strategy: Strategy,
-  auction_budget: Rupiah,
+  limit: Rupiah,
   due: [Rupiah],
   run: ProofOnly<Run>,
   number: ProofOnly<Int>,
@@ -133,7 +128,7 @@ simd fn Bidder.run(
     and hour.is_part_of(run.auctions, number)
     and auctions == run.auctions[hour.start..hour.start + hour.size()]
   proved require strategy == run.strategy
-    and auction_budget == run.merchant.auction_budget()
+    and limit == limit_at(run.merchant, first)
     and @is_at(run, first)
   proved require @locked == locked_at(run.merchant, first)
   proved require every period, amount in due {
@@ -152,7 +147,7 @@ simd fn Bidder.run(
       with_the_rest(counts.totals(left_before - @left), auctions[..hour.period_starts[period]])
     )
 
-    @bid = i32(strategy.reviewed_bid(@bid, auction_budget - @locked - @left, due[period]))
+    @bid = i32(strategy.reviewed_bid(@bid, spent: limit - @left, due: due[period]))
     spec (from, to) = (hour.period_starts[period], hour.period_starts[period + 1])
     spec terms = @terms()
     spec counted = counts.totals(left_before - @left)

@@ -5,6 +5,7 @@ part proofs/lane_days, proofs/lane_hours
 import masks
 import parallel
 import cpu/simd512
+import ./allowance { Allowance }
 import ./blocks { Marks, block_size, each_bit, is_mask, reached_in }
 import ./hour { Amount, Hour, Lot, is_lot, passed_over, quiet_limit }
 import ./ladder { Ladder, answers }
@@ -79,10 +80,10 @@ pub type Targets = [i32; reviews_per_day + 1]
 pub fn targets_of(plan: Plan, merchant: Merchant) -> Targets {
   claim are_targets(result, plan, merchant)
 
+  allowance = Allowance.of(merchant)
   var targets: Targets = [0; reviews_per_day + 1]
   for review, amount in plan.schedule_for(merchant) {
-    limit = merchant.auction_budget() - merchant.locked_in(review / reviews_per_hour)
-    targets[review] = i32(limit - amount)
+    targets[review] = i32(allowance.limit_in(review / reviews_per_hour) - amount)
   }
 
   // As the day ends, the fee is charged, and meets that much of what's due.
@@ -114,7 +115,7 @@ pub fn groups_of(lineup: Lineup, merchant: Merchant) -> List<Group> {
   }
 
   count = lineup.entries.size.ceil_div(lanes)
-  left = merchant.auction_budget() - merchant.auction_reserve()
+  left = Allowance.of(merchant).limit_in(0)
   List.filled_by(count, number => Group.of(lineup.entries, number * lanes, left))
 }
 
@@ -189,7 +190,8 @@ pub fn Group.run(edit self, day: Day, merchant: Merchant, hour_of_day: Size, tar
     @run_busy(hour, hour.auctions_in(day), hour_of_day, targets)
   }
 
-  if hour_of_day + 1 == merchant.evening_hour { @unlock(i32(merchant.auction_reserve())) }
+  allowance = Allowance.of(merchant)
+  if hour_of_day + 1 == allowance.evening_hour { @unlock(i32(allowance.for_evening())) }
   @add_drift(hour_of_day, targets)
 }
 

@@ -93,17 +93,6 @@ pub fn Merchant.from_figures(
   Merchant { budget, profit_per_item, reserve, evening_hour, daily_fee }
 }
 
-// Returns what the day's auctions may cost in all, so that the fee can still be paid.
-internal fn Merchant.auction_budget(self) -> Rupiah { @budget - @daily_fee }
-
-// Returns the part of that which has to wait for the evening.
-internal fn Merchant.auction_reserve(self) -> Rupiah { min(@reserve, @auction_budget()) }
-
-// Returns the part of the auctions' budget that can't be spent yet, during an hour.
-internal fn Merchant.locked_in(self, hour: Int) -> Rupiah {
-  if hour < @evening_hour { @auction_reserve() } else { 0 }
-}
-
 // Returns the profit on the sales, less what the ads cost. It's rounded down to a whole rupiah, so
 // the smallest loss still shows as one.
 pub fn Merchant.expected_profit(self, sales: Sales, spent: Int) -> i128 {

@@ -11,10 +11,11 @@ part proofs/outlook
 
 import masks
 import cpu/simd512
+import ./allowance { Allowance }
 import ./hour { Amount, passed_over }
 import ./lanes { Field, Group, bid_is_reachable, lanes }
 import ./levels { floor_of, level_of }
-import ./market { Auction, Day, EveningHour, Merchant, Rupiah, hours_per_day, units_per_sale }
+import ./market { Auction, Day, Merchant, Rupiah, hours_per_day, units_per_sale }
 import ./plan { reviews_per_day, reviews_per_hour, seconds_per_review }
 import ./reach {
   free_in, losing_bid_of, lower_bids_cost_less, price_of, reached, reaches_above_losing_bid,
@@ -55,7 +56,8 @@ pub simd fn Outlook.of(day: Day, merchant: Merchant) -> Outlook {
 
   simd512.enable()
   profit = merchant.profit_per_item
-  var levels = List<Level>(), going_rate = F64(profit), unspent = F64(merchant.auction_budget())
+  var levels = List<Level>()
+  var going_rate = F64(profit), unspent = F64(Allowance.of(merchant).whole_day)
   var up_to = [Stock {}; hours_per_day]
   (first, end) = paying_levels(day, profit)
   prove every hour in 0..hours_per_day {
@@ -119,22 +121,17 @@ pub simd fn Outlook.of(day: Day, merchant: Merchant) -> Outlook {
   }
 }
 
-// Returns a bid per sale that's low enough for the budget to pay for every auction that it reaches,
-// and `for_daytime` for those before the evening. It's only below `at_most` if the next level would
-// cost too much, or is beyond a lane.
-pub fn lasting_bid(
-  day: Day,
-  budget: Rupiah,
-  for_daytime: Rupiah,
-  evening: EveningHour,
-  at_most: Rupiah,
-) -> Rupiah {
-  spec daytime = day.auctions[..start_of(day.auctions, evening * reviews_per_hour)]
+// Returns a bid per sale that's low enough for the allowance to pay for every auction that it
+// reaches. It's only below `at_most` if the next level would cost too much, or is beyond a lane.
+pub fn lasting_bid(day: Day, allowance: Allowance, at_most: Rupiah) -> Rupiah {
+  spec daytime = day.auctions[..start_of(day.auctions, allowance.evening_hour * reviews_per_hour)]
 
   claim every bid in 0..=result {
-    cost_of_all(day.auctions, bid) <= budget and cost_of_all(daytime, bid) <= for_daytime
+    cost_of_all(day.auctions, bid) <= allowance.whole_day
+      and cost_of_all(daytime, bid) <= allowance.daytime
   }
 
+  evening = allowance.evening_hour
   var up_to = [Stock {}; hours_per_day]
   (first, end) = paying_levels(day, at_most)
   prove every hour in 0..hours_per_day {
@@ -146,12 +143,14 @@ pub fn lasting_bid(
   proof starts_rise(day.auctions, 0, reviews_per_day)
   prove day.auctions == daytime + rest_of(day, evening)
   for number in first..end {
-    invariant up_to[0].price <= budget and up_to[0].price - up_to[evening].price <= for_daytime
+    invariant up_to[0].price <= allowance.whole_day
+    invariant up_to[0].price - up_to[evening].price <= allowance.daytime
 
     proof lower_bids_cost_less(day.auctions, level_floor(number))
     proof lower_bids_cost_less(daytime, level_floor(number))
     _ = add_level(edit up_to, day, number)
-    if up_to[0].price > budget or up_to[0].price - up_to[evening].price > for_daytime {
+    (cost, daytime_cost) = (up_to[0].price, up_to[0].price - up_to[evening].price)
+    if cost > allowance.whole_day or daytime_cost > allowance.daytime {
       return floor_of(number, stock_precision)
     }
   }
@@ -298,7 +297,7 @@ pub simd fn Outlook.might_reach(self, worth: F32, group: Group, hour: Size) -> u
   var left = [F32(0); lanes], by_money = [F32.infinity(); lanes], by_bid = [F32(0); lanes]
 
   // A ceiling counts all the money that's left, as if the reserve could be spent at any time.
-  locked = i32(@merchant.locked_in(hour))
+  locked = i32(Allowance.of(@merchant).locked_in(hour))
   var money = group.left
   for k in 0..lanes { money[k] += locked }
   for k in 0..lanes { left[k] = F32(money[k]) }

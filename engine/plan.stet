@@ -1,5 +1,6 @@
 // How a merchant means to spread the budget over the day.
 
+import ./allowance { Allowance }
 import ./market { Auction, Day, EveningHour, Merchant, Rupiah, hours_per_day, seconds_per_hour }
 import ./rules { fee_by, is_twin, review_splits, start_of }
 
@@ -190,27 +191,26 @@ pub fn Plan.due_for(self, review: Review, merchant: Merchant) -> Rupiah {
 
   if review == reviews_per_day { return merchant.budget }
 
-  (budget, reserve) = (merchant.auction_budget(), merchant.auction_reserve())
-  if not @digs_into_reserve(merchant) { return @due_by(review, budget) }
+  allowance = Allowance.of(merchant)
+  Allowance { whole_day, daytime, evening_hour } = allowance
+  if not @digs_into_reserve(allowance) { return @due_by(review, whole_day) }
 
-  evening_hour = merchant.evening_hour
   evening = evening_hour * reviews_per_hour
   if review <= evening {
-    return share_after(@weights[..evening_hour], review, budget - reserve)
+    return share_after(@weights[..evening_hour], review, daytime)
   }
 
-  budget - reserve + share_after(@weights_from(evening_hour), review - evening, reserve)
+  daytime + share_after(@weights_from(evening_hour), review - evening, allowance.for_evening())
 }
 
 // Left as it is, the plan would have some of the reserve due when the evening starts.
-fn Plan.digs_into_reserve(self, merchant: Merchant) -> Bool {
-  spec at_evening =
-    share(@weights, merchant.evening_hour * reviews_per_hour, merchant.auction_budget())
+fn Plan.digs_into_reserve(self, allowance: Allowance) -> Bool {
+  spec at_evening = share(@weights, allowance.evening_hour * reviews_per_hour, allowance.whole_day)
 
-  claim result == (at_evening > merchant.auction_budget() - merchant.auction_reserve())
+  claim result == (at_evening > allowance.daytime)
 
-  (budget, reserve) = (merchant.auction_budget(), merchant.auction_reserve())
-  reserve > 0 and @due_by(merchant.evening_hour * reviews_per_hour, budget) > budget - reserve
+  Allowance { whole_day, daytime, evening_hour } = allowance
+  allowance.for_evening() > 0 and @due_by(evening_hour * reviews_per_hour, whole_day) > daytime
 }
 
 // Returns the weights of the rest of the day, or even ones if those are all 0.
@@ -253,15 +253,15 @@ pub fn Plan.schedule(self, budget: Rupiah) -> Schedule {
 pub fn Plan.schedule_for(self, merchant: Merchant) -> Schedule {
   claim every review in 0..=reviews_per_day { result[review] == due(self, review, merchant) }
 
-  (budget, reserve) = (merchant.auction_budget(), merchant.auction_reserve())
+  allowance = Allowance.of(merchant)
+  Allowance { whole_day, daytime, evening_hour } = allowance
   var schedule: Schedule = [0; reviews_per_day + 1]
-  if @digs_into_reserve(merchant) {
-    evening_hour = merchant.evening_hour
-    (evening, daytime) = (evening_hour * reviews_per_hour, budget - reserve)
+  if @digs_into_reserve(allowance) {
+    (evening, reserve) = (evening_hour * reviews_per_hour, allowance.for_evening())
     spread(edit schedule[evening..], @weights_from(evening_hour), reserve, on_top_of: daytime)
     spread(edit schedule[..=evening], @weights[..evening_hour], daytime, on_top_of: 0)
   } else {
-    schedule = @schedule(budget)
+    schedule = @schedule(whole_day)
   }
 
   schedule[reviews_per_day] += merchant.daily_fee

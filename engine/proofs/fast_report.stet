@@ -7,7 +7,8 @@ spec fn Bidder.terms(self) -> Terms {
 spec fn Bidder.is_at(self, run: Run, review: Int) -> Bool {
   @bid == run.before(review).bid
     and @highest_bid == run.strategy.highest_bid
-    and @left + @locked == run.merchant.auction_budget() - run.before(review).totals.spent
+    and @left + @locked
+      == run.merchant.budget - run.merchant.daily_fee - run.before(review).totals.spent
 }
 
 spec fn Counts.totals(self, spent: Int) -> Totals {
