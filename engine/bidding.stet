@@ -62,7 +62,7 @@ pub fn decisions(day: Day, merchant: Merchant, strategy: Strategy) -> List<Decis
       prove start_of(day.auctions, review) == at by { review_splits(day.auctions, review) }
       proof totals_at_review(run, review)
       bid_per_sale =
-        strategy.reviewed_bid(bid_per_sale, spent, strategy.plan.due_for(review, merchant))
+        strategy.reviewed_bid(bid_per_sale, spent, strategy.plan.due_within(review, allowance))
       hour = review / reviews_per_hour
       (limit, locked) = (allowance.limit_in(hour), allowance.locked_in(hour))
       review += 1

@@ -82,12 +82,10 @@ pub fn targets_of(plan: Plan, merchant: Merchant) -> Targets {
 
   allowance = Allowance.of(merchant)
   var targets: Targets = [0; reviews_per_day + 1]
-  for review, amount in plan.schedule_for(merchant) {
+  for review, amount in plan.schedule_within(allowance) {
     targets[review] = i32(allowance.limit_in(review / reviews_per_hour) - amount)
   }
 
-  // As the day ends, the fee is charged, and meets that much of what's due.
-  targets[reviews_per_day] += i32(merchant.daily_fee)
   targets
 }
 

@@ -133,6 +133,11 @@ pub spec fn due(plan: Plan, review: Int, merchant: Merchant) -> Int {
     + fee_by(merchant, review)
 }
 
+spec fn auctions_due(plan: Plan, review: Int, allowance: Allowance) -> Int {
+  Allowance { whole_day, daytime, evening_hour } = allowance
+  shared_out(plan, review, whole_day, whole_day - daytime, evening_hour)
+}
+
 // What's due by a review is its share of a budget. But if some of the reserve would then be due
 // when the evening starts, the daytime shares the rest of the budget, and the evening the reserve.
 spec fn shared_out(
@@ -189,9 +194,23 @@ pub fn Plan.due_for(self, review: Review, merchant: Merchant) -> Rupiah {
     result <= max(merchant.budget - merchant.daily_fee - merchant.reserve, 0)
   }
 
-  if review == reviews_per_day { return merchant.budget }
+  @due_within(review, Allowance.of(merchant)) + fee_due_by(review, merchant)
+}
 
-  allowance = Allowance.of(merchant)
+// The fee is charged as the day ends, and only falls due then. So it never moves a bid or adds to
+// the drift, and code that bids can go by the auctions' part of what's due.
+const fee_review = reviews_per_day
+
+fn fee_due_by(review: Review, merchant: Merchant) -> Rupiah {
+  if review == fee_review { merchant.daily_fee } else { 0 }
+}
+
+// Returns how much the auctions should have cost by a review, rounded down.
+internal fn Plan.due_within(self, review: Review, allowance: Allowance) -> Rupiah {
+  claim result == auctions_due(self, review, allowance)
+  claim result <= allowance.whole_day
+  claim if review == reviews_per_day { result == allowance.whole_day }
+
   Allowance { whole_day, daytime, evening_hour } = allowance
   if not @digs_into_reserve(allowance) { return @due_by(review, whole_day) }
 
@@ -253,18 +272,24 @@ pub fn Plan.schedule(self, budget: Rupiah) -> Schedule {
 pub fn Plan.schedule_for(self, merchant: Merchant) -> Schedule {
   claim every review in 0..=reviews_per_day { result[review] == due(self, review, merchant) }
 
-  allowance = Allowance.of(merchant)
-  Allowance { whole_day, daytime, evening_hour } = allowance
-  var schedule: Schedule = [0; reviews_per_day + 1]
-  if @digs_into_reserve(allowance) {
-    (evening, reserve) = (evening_hour * reviews_per_hour, allowance.for_evening())
-    spread(edit schedule[evening..], @weights_from(evening_hour), reserve, on_top_of: daytime)
-    spread(edit schedule[..=evening], @weights[..evening_hour], daytime, on_top_of: 0)
-  } else {
-    schedule = @schedule(whole_day)
+  var schedule = @schedule_within(Allowance.of(merchant))
+  schedule[fee_review] += fee_due_by(fee_review, merchant)
+  schedule
+}
+
+// Returns every review's `due_within`.
+internal fn Plan.schedule_within(self, allowance: Allowance) -> Schedule {
+  claim every review in 0..=reviews_per_day {
+    result[review] == auctions_due(self, review, allowance)
   }
 
-  schedule[reviews_per_day] += merchant.daily_fee
+  Allowance { whole_day, daytime, evening_hour } = allowance
+  if not @digs_into_reserve(allowance) { return @schedule(whole_day) }
+
+  (evening, reserve) = (evening_hour * reviews_per_hour, allowance.for_evening())
+  var schedule: Schedule = [0; reviews_per_day + 1]
+  spread(edit schedule[evening..], @weights_from(evening_hour), reserve, on_top_of: daytime)
+  spread(edit schedule[..=evening], @weights[..evening_hour], daytime, on_top_of: 0)
   schedule
 }
 
@@ -327,17 +352,22 @@ pub fn Plan.by_hour(self, budget: Rupiah) -> [Rupiah; hours_per_day] {
         - share(@weights, hour * reviews_per_hour, budget)
   }
 
-  @by_hour_for(Merchant { budget, profit_per_item: 0 })
+  each_hour(review => @due_by(review, budget))
 }
 
 // Returns how much of the merchant's budget falls due in each hour.
 pub fn Plan.by_hour_for(self, merchant: Merchant) -> [Rupiah; hours_per_day] {
   claim every hour, amount in result { amount == due_in(self, hour, merchant) }
 
+  each_hour(review => @due_for(review, merchant))
+}
+
+// Returns how much more is due as each hour ends than as it starts.
+inline fn each_hour(due_at: fn(Review) -> Rupiah) -> [Rupiah; hours_per_day] {
   var amounts: [Rupiah; hours_per_day] = [0; hours_per_day]
   for hour in 0..hours_per_day {
     start = hour * reviews_per_hour
-    amounts[hour] = @due_for(start + reviews_per_hour, merchant) - @due_for(start, merchant)
+    amounts[hour] = due_at(start + reviews_per_hour) - due_at(start)
   }
 
   amounts
