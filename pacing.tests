@@ -1,44 +1,37 @@
 import random
-
-const shop = Merchant { budget: 1000, profit_per_item: 10_000 }
+import ./tests/helpers { at, steady }
 
 // With one chance in ten, each auction is worth Rp 1,000 to the shop.
-fn at(hour: Int, price: Rupiah) -> Auction {
-  Auction { second: hour * 3600, price, sale_chance: 0.1 }
-}
-
-fn fixed(bid: Rupiah) -> Strategy {
-  Strategy { plan: Plan.even(), opening_bid: bid, highest_bid: bid, step: 0 }
-}
+const shop = Merchant { budget: 1000, profit_per_item: 10_000 }
 
 test "the advice keeps the budget for the evening when that earns more" {
   day = Day.new([at(9, 900), at(20, 300), at(20, 300), at(21, 300)])
-  strategies = [fixed(9000), fixed(3000), fixed(1000)]
+  strategies = [steady(9000), steady(3000), steady(1000)]
   expect score_all(day, shop, strategies) == [
     Score { spent: 900, expected_sales: 0.1, expected_profit: 100 },
     Score { spent: 900, expected_sales: 0.3, expected_profit: 2100 },
     Score { spent: 0, expected_sales: 0, expected_profit: 0 },
   ]
 
-  expect advise_among(day, shop, strategies) == :run_ads(replay(day, shop, fixed(3000)))
+  expect advise_among(day, shop, strategies) == :run_ads(replay(day, shop, steady(3000)))
 }
 
 test "the ads stay off if every strategy loses money" {
   day = Day.new([at(9, 1100), at(20, 1500)])
   merchant = Merchant { ..shop, budget: 5000 }
-  advice = advise_among(day, merchant, [fixed(15_000), fixed(11_000)])
+  advice = advise_among(day, merchant, [steady(15_000), steady(11_000)])
   expect advice is :leave_ads_off(best) and best.expected_profit == -100
 }
 
 test "breaking even isn't worth it, and one rupiah is" {
-  expect advise_among(Day.new([at(9, 1000)]), shop, [fixed(10_000)]) is :leave_ads_off(_)
-  expect advise_among(Day.new([at(9, 999)]), shop, [fixed(10_000)]) is :run_ads(_)
+  expect advise_among(Day.new([at(9, 1000)]), shop, [steady(10_000)]) is :leave_ads_off(_)
+  expect advise_among(Day.new([at(9, 999)]), shop, [steady(10_000)]) is :run_ads(_)
 }
 
 test "a tie goes to the strategy that spends less, and then to the first" {
   day = Day.new([at(9, 300), at(20, 1000)])
-  advice = advise_among(day, Merchant { ..shop, budget: 5000 }, [10_000, 4000, 3000].map(fixed))
-  expect advice is :run_ads(best) and best.strategy == fixed(4000)
+  advice = advise_among(day, Merchant { ..shop, budget: 5000 }, [10_000, 4000, 3000].map(steady))
+  expect advice is :run_ads(best) and best.strategy == steady(4000)
 }
 
 test "there are 640 usual strategies, and each can move its bid" {

@@ -3,10 +3,7 @@ import ./plan { Plan }
 import ./samples { Case, Sample, any_sample }
 import ./scores { plain_ratings }
 import ./strategy { Strategy }
-
-fn fixed(bid: Int) -> Strategy {
-  Strategy { plan: Plan.even(), opening_bid: bid, highest_bid: bid, step: 0 }
-}
+import ../tests/helpers { steady }
 
 fn expect_plain_winner(sample: Sample) {
   expect fast_best(sample.day, sample.merchant, Lineup.of(sample.strategies))
@@ -33,12 +30,12 @@ const shop = Merchant { budget: 9000, profit_per_item: 20_000 }
 test "an outsider wins from any place in any heat" {
   size = lanes * (groups_per_heat + 1) + 1
   position = each(0, lanes, lanes * groups_per_heat - 1, lanes * groups_per_heat, size - 1)
-  strategies = List.filled_by(size, at => fixed(if at == position { 1000 } else { 9000 }))
+  strategies = List.filled_by(size, at => steady(if at == position { 1000 } else { 9000 }))
   expect fast_best(day, shop, Lineup.of(strategies)).position == position
 }
 
 test "a tie goes to the first strategy, though the favorites have already set its score" {
-  strategies = [fixed(1000)] + List.filled(2 * lanes, fixed(8999))
+  strategies = [steady(1000)] + List.filled(2 * lanes, steady(8999))
   expect fast_best(day, shop, Lineup.of(strategies)).position == 0
 }
 
@@ -49,16 +46,16 @@ test "a tied outsider wins by its drift from any place, in the lanes or beside a
   position = each(1, lanes * groups_per_heat - 1, size - 1)
 
   // Half of these are dropped after the morning, so the winner may have to change lanes.
-  var strategies = List.filled_by(size, at => fixed(if at % 2 == 0 { 8999 } else { 20_000 }))
-  strategies[0] = fixed(each(8999, 3_000_000_000))
-  strategies[position] = Strategy { ..fixed(1000), plan: Plan { weights } }
+  var strategies = List.filled_by(size, at => steady(if at % 2 == 0 { 8999 } else { 20_000 }))
+  strategies[0] = steady(each(8999, 3_000_000_000))
+  strategies[position] = Strategy { ..steady(1000), plan: Plan { weights } }
 
   best = fast_best(day, shop, Lineup.of(strategies))
   expect (best.position, best.rating.drift) == (position, 20 * 1000 + 4 * 8000)
 }
 
 test "strategies that spent it all in the morning are dropped before the evening" {
-  lineup = Lineup.of(List.filled(lanes, fixed(8999)) + List.filled(lanes, fixed(20_000)))
+  lineup = Lineup.of(List.filled(lanes, steady(8999)) + List.filled(lanes, steady(20_000)))
   best = fast_best(day, shop, lineup)
   expect (best.position, best.rating.score.expected_profit) == (0, 19_000)
 
@@ -83,7 +80,7 @@ test "strategies that spent it all in the morning are dropped before the evening
 
 test "closing ranks keeps every running lane, in as few groups as possible" (running: List<u32>) {
   masks = running.first_items(6)
-  var groups = groups_of(Lineup.of(List.filled_by(masks.size * lanes, fixed)), shop)
+  var groups = groups_of(Lineup.of(List.filled_by(masks.size * lanes, steady)), shop)
   for number, edit group in groups { group.running = masks[number] }
 
   before = running_lanes(groups)

@@ -1,5 +1,6 @@
 import ./plan { Plan }
 import ./samples { Case, Sample, any_sample }
+import ../tests/helpers { steady }
 
 fn expect_plain_reports(sample: Sample) {
   for strategy in sample.strategies {
@@ -33,10 +34,9 @@ test "a miss is out of budget once a win in the same period has left too little"
 test "a period that only the reserve could pay for has each miss under its own reason" {
   log = [200, 300].map(price => Auction { second: 0, price, sale_chance: 1 })
   day = Day.with_limit(log, most_quiet: each(0, 2))
-  strategy = Strategy { plan: Plan.even(), opening_bid: 300, highest_bid: 300, step: 0 }
   (budget, reserved) = each((199, 0), (200, 1), (299, 1), (300, 2))
   merchant = Merchant { budget, profit_per_item: 0, reserve: budget - 199 }
-  expect fast_replay(day, merchant, strategy).total
+  expect fast_replay(day, merchant, steady(300)).total
     == Tally { out_of_budget: 2 - reserved, reserved }
 }
 

@@ -1,8 +1,5 @@
 import ./samples { Case, Sample, any_sample }
-
-fn fixed(bid: Rupiah) -> Strategy {
-  Strategy { plan: Plan.even(), opening_bid: bid, highest_bid: bid, step: 0 }
-}
+import ../tests/helpers { steady }
 
 fn fast_scores(day: Day, merchant: Merchant, strategies: [Strategy]) -> List<Score> {
   fast_ratings(day, merchant, strategies).map(rating => rating.score)
@@ -14,14 +11,14 @@ test "each strategy gets its own score, however full the last group is" {
   scores = fast_scores(
     day,
     Merchant { budget: 9999, profit_per_item: 0 },
-    List.filled_by(count, bid => fixed(bid)),
+    List.filled_by(count, bid => steady(bid)),
   )
   expect scores.map(score => score.spent) == List.filled_by(count, bid => bid * (bid + 1) / 2)
 }
 
 test "a rush of sure sales between two reviews doesn't overflow a lane" {
   day = Day.new(List.filled(9000, Auction { second: 70_000, price: 1, sale_chance: 1 }))
-  expect fast_scores(day, Merchant { budget: 8999, profit_per_item: 3 }, [fixed(1)])
+  expect fast_scores(day, Merchant { budget: 8999, profit_per_item: 3 }, [steady(1)])
     == [Score { spent: 8999, expected_sales: 8999, expected_profit: 2 * 8999 }]
 }
 
@@ -47,8 +44,9 @@ test "an auction is bid on in its own period only, wherever that ends in a block
   }))
 
   // This is ahead of plan after its first win, so it stops bidding at the next review.
-  quitter = Strategy { ..fixed(1), step: 1 }
-  scores = fast_scores(day, Merchant { budget: early + 3, profit_per_item: 0 }, [quitter, fixed(1)])
+  quitter = Strategy { ..steady(1), step: 1 }
+  scores =
+    fast_scores(day, Merchant { budget: early + 3, profit_per_item: 0 }, [quitter, steady(1)])
   expect scores.map(score => score.spent) == [early, early + 3]
 }
 
@@ -61,11 +59,11 @@ test "a free auction is won with no bid and no budget, and a hopeless one never 
 
   free = Score { spent: 0, expected_sales: 0.5, expected_profit: 5 }
   merchant = Merchant { budget: each(0, 100), profit_per_item: 10 }
-  expect fast_scores(day, merchant, [fixed(0), fixed(2_147_483_647)]) == [free, free]
+  expect fast_scores(day, merchant, [steady(0), steady(2_147_483_647)]) == [free, free]
 }
 
 test "a strategy with no real cap fits in a lane, and climbs all day" {
-  climber = Strategy { ..fixed(1_000_000_000_000), opening_bid: 10, step: 1 }
+  climber = Strategy { ..steady(1_000_000_000_000), opening_bid: 10, step: 1 }
   expect Lineup.of([climber]).entries[0].highest_reachable_bid() <= i32.max_value()
 
   // Nothing is due at the first review, so the other 287 raise the bid.

@@ -1,10 +1,8 @@
 import ./lanes { groups_of, targets_of }
 import ./lineup { Lineup }
-import ./market { Auction }
-import ./plan { Plan }
 import ./samples { any_sample }
 import ./scores { plain_ratings }
-import ./strategy { Strategy }
+import ../tests/helpers { at, steady }
 
 test "no strategy is ever said to be unable to reach the worth that it ends with" (seed: u32) {
   sample = any_sample(seed, most_strategies: 12)
@@ -27,13 +25,8 @@ test "no strategy is ever said to be unable to reach the worth that it ends with
 
 test "a ceiling counts the money that's left, the highest bid and the hours to come" {
   // The morning's auctions cost Rp 1,025 a sale, and the evening's Rp 4,097.
-  day = Day.new([(9, 1025), (9, 1025), (20, 4097)].map(((hour, price)) => {
-    Auction { second: hour * 3600, price, sale_chance: 1 }
-  }))
-
-  strategies = [1024, 2000, 9000].map(bid => {
-    Strategy { plan: Plan.even(), opening_bid: bid, highest_bid: bid, step: 0 }
-  })
+  day = Day.new([at(9, 1025, 1), at(9, 1025, 1), at(20, 4097, 1)])
+  strategies = [1024, 2000, 9000].map(steady)
 
   (budget, hour, profit, expected) = each(
     (9000, 0, 0, 0b111),

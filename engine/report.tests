@@ -1,6 +1,6 @@
 import ./plan { Plan }
 
-const steady = Strategy { plan: Plan.even(), opening_bid: 5000, highest_bid: 8000, step: 0 }
+const from_5000 = Strategy { plan: Plan.even(), opening_bid: 5000, highest_bid: 8000, step: 0 }
 
 test "a report has each hour's spending, and why its auctions were missed" {
   day = Day.new([
@@ -12,7 +12,7 @@ test "a report has each hour's spending, and why its auctions were missed" {
     Auction { second: 24 * 3600 - 1, price: 100, sale_chance: 0.025 },
   ])
 
-  report = replay(day, Merchant { budget: 2400, profit_per_item: 10_000 }, steady)
+  report = replay(day, Merchant { budget: 2400, profit_per_item: 10_000 }, from_5000)
 
   var hours = [Tally {}; 24]
   hours[8] = Tally { spent: 1900, expected_sales: 0.5, won: 2, held_back: 1 }
@@ -29,12 +29,12 @@ test "a report has each hour's spending, and why its auctions were missed" {
   }
 
   expect report
-    == Report { strategy: steady, expected_profit: 3250, total, hours, planned: [100; 24] }
+    == Report { strategy: from_5000, expected_profit: 3250, total, hours, planned: [100; 24] }
   expect total.missed() == 3
 }
 
 test "a day with no auctions costs only the fee, and earns nothing" (merchant: Merchant) {
-  report = replay(Day.new([]), merchant, steady)
+  report = replay(Day.new([]), merchant, from_5000)
   expect report.total == Tally { spent: merchant.daily_fee }
   expect report.expected_profit == -merchant.daily_fee
 }

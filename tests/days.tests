@@ -3,18 +3,13 @@
 import pacing { Auction, Day, DaysReport, Merchant, Plan, Strategy }
 import sim
 import tasks
+import ./helpers { at, climbing, steady }
 
 const shop = Merchant { budget: 2400, profit_per_item: 50_000 }
 
-fn steady(bid: Int) -> Strategy {
-  Strategy { plan: Plan.even(), opening_bid: bid, highest_bid: bid, step: 0 }
-}
-
 // Each pair is an hour and a price.
 fn day_of(auctions: [(Int, Int)], scale: Int = 1) -> Day {
-  Day.new(auctions.map(((hour, price)) => {
-    Auction { second: hour * 3600, price: price * scale, sale_chance: 0.1 }
-  }))
+  Day.new(auctions.map(((hour, price)) => at(hour, price * scale)))
 }
 
 const monday = [(8, 2400), (9, 800), (19, 600), (20, 600), (21, 600), (22, 600)]
@@ -63,8 +58,6 @@ test "each day is rounded down on its own, and the ads run if the total is at le
   ahead = [day_of([(9, 400)]), day_of([(9, 1599)]), day_of([])]
   expect advised(ahead, merchant, [steady(24_000)]).expected_profit == 1
 }
-
-const climbing = Strategy { ..steady(24_000), opening_bid: 0, step: 100 }
 
 fn total_drift(days: [Day], strategy: Strategy) -> Int {
   days.sum(day => pacing.replay(day, shop, strategy).drift())
@@ -140,7 +133,7 @@ fn highest_bids(strategies: [Strategy]) -> List<Int> {
 }
 
 test "the highest bids go as low as they would for the cheapest day, wherever it is" {
-  cheap = Day.new(List.filled(30, Auction { second: 12 * 3600, price: 100, sale_chance: 1 }))
+  cheap = Day.new(List.filled(30, at(12, 100, 1)))
   var days: List<Day> = [day_of(monday), day_of(tuesday)]
   days.insert(each(0..=2), cheap)
 

@@ -1,29 +1,15 @@
 // What a daily fee does to a day, and to the advice.
 
-import pacing { Auction, Day, Decision, Merchant, Plan, Report, Score, Strategy, Tally }
+import pacing { Auction, Day, Decision, Merchant, Plan, Report, Strategy, Tally }
 import sim
 import tasks
-import ./advice { usual_advice }
+import ./helpers { at, report_of, steady, usual_advice }
 
 const shop = Merchant { budget: 100_000, profit_per_item: 50_000, daily_fee: 1000 }
-
-fn steady(bid: Int) -> Strategy {
-  Strategy { plan: Plan.even(), opening_bid: bid, highest_bid: bid, step: 0 }
-}
-
-fn at(hour: Int, price: Int) -> Auction { Auction { second: hour * 3600, price, sale_chance: 0.1 } }
 
 fn three_auctions(scale: Int = 1) -> Day {
   last_second = Auction { ..at(23, 2000 * scale), second: 86_399 }
   Day.new([at(9, 1500 * scale), at(12, 2401 * scale), last_second])
-}
-
-// The scores and the advice each work a day out in their own way, so all three are checked.
-fn report_of(day: Day, merchant: Merchant, strategy: Strategy) -> Report {
-  plain = pacing.replay(day, merchant, strategy)
-  :run_ads(best) | :leave_ads_off(best) = pacing.advise_among(day, merchant, [strategy])
-  expect best == plain and pacing.score_all(day, merchant, [strategy]) == [Score.of(plain)]
-  plain
 }
 
 fn spent_and_profit(report: Report) -> (Int, Int) {

@@ -1,23 +1,15 @@
 // What a reserve for the evening does to a day.
 
-import pacing { Auction, Day, Decision, Merchant, Plan, Report, Strategy, Tally }
+import pacing { Auction, Day, Decision, Merchant, Plan, Strategy, Tally }
 import sim
 import tasks
+import ./helpers { at, report_of, steady }
 
 const shop = Merchant { budget: 2400, profit_per_item: 50_000 }
-const steady = Strategy { plan: Plan.even(), opening_bid: 24_000, highest_bid: 24_000, step: 0 }
-
-fn at(hour: Int, price: Int) -> Auction { Auction { second: hour * 3600, price, sale_chance: 0.1 } }
-
-// The advice works a report out in its own way, so both are checked.
-fn report_of(day: Day, merchant: Merchant, strategy: Strategy) -> Report {
-  :run_ads(best) | :leave_ads_off(best) = pacing.advise_among(day, merchant, [strategy])
-  expect best == pacing.replay(day, merchant, strategy) and best.strategy == strategy
-  best
-}
 
 fn planned(merchant: Merchant, plan: Plan = Plan.even()) -> List<Int> {
-  report_of(Day.new([]), merchant, Strategy { ..steady, plan }).planned.map(amount => Int(amount))
+  report_of(Day.new([]), merchant, Strategy { ..steady(24_000), plan }).planned
+    .map(amount => Int(amount))
 }
 
 expect (shop.reserve, shop.evening_hour) == (0, 18)
@@ -46,7 +38,7 @@ test "one rupiah more of reserve moves one rupiah to the evening" {
 test "the daytime shares the rest of the budget, and the evening the reserve" {
   saver = Merchant { ..shop, reserve: 1500 }
   expect planned(saver) == List.filled(18, 50) + List.filled(6, 250)
-  expect report_of(Day.new([]), saver, steady).drift() == 19_200
+  expect report_of(Day.new([]), saver, steady(24_000)).drift() == 19_200
 }
 
 test "the whole budget can be kept for a later evening" {
@@ -74,7 +66,7 @@ test "the reserve can't be bid until the evening's first second" {
   ])
 
   saver = Merchant { ..shop, reserve: 1000 }
-  expect pacing.decisions(day, saver, steady) == [
+  expect pacing.decisions(day, saver, steady(24_000)) == [
     Decision { bid: 1400, outcome: :missed(:reserved) },
     Decision { bid: 1400, outcome: :won(1400) },
     Decision { bid: 0, outcome: :missed(:too_expensive) },
@@ -84,7 +76,7 @@ test "the reserve can't be bid until the evening's first second" {
     Decision { bid: 1000, outcome: :won(1000) },
   ]
 
-  report = report_of(day, saver, steady)
+  report = report_of(day, saver, steady(24_000))
   expect report.total == Tally {
     spent: 2400,
     expected_sales: 0.3,
@@ -99,14 +91,14 @@ test "the reserve can't be bid until the evening's first second" {
 }
 
 test "a price that digs into the reserve is missed for that reason, even if the bid is low too" {
-  (day, low) = (Day.new([at(9, 1400), at(9, 1401)]), Strategy { ..steady, opening_bid: 0 })
+  (day, low) = (Day.new([at(9, 1400), at(9, 1401)]), Strategy { ..steady(24_000), opening_bid: 0 })
   expect report_of(day, Merchant { ..shop, reserve: 1000 }, low).total
     == Tally { reserved: 1, held_back: 1 }
 }
 
 test "reviews go by the amounts that leave the reserve alone" {
   day = Day.new([at(0, 300), at(4, 100)])
-  pacer = Strategy { ..steady, opening_bid: 12_000, step: 100 }
+  pacer = Strategy { ..steady(24_000), opening_bid: 12_000, step: 100 }
   (reserve, first, second) = each((0, 1200, 970), (1500, 900, 600))
   expect pacing.decisions(day, Merchant { ..shop, reserve }, pacer)
     == [Decision { bid: first, outcome: :won(300) }, Decision { bid: second, outcome: :won(100) }]
@@ -114,8 +106,8 @@ test "reviews go by the amounts that leave the reserve alone" {
 
 test "a reserve goes unspent if the evening has nothing to buy" {
   day = Day.new([at(9, 1200), at(10, 1200)])
-  expect report_of(day, shop, steady).expected_profit == 7600
-  expect report_of(day, Merchant { ..shop, reserve: 1 }, steady).expected_profit == 3800
+  expect report_of(day, shop, steady(24_000)).expected_profit == 7600
+  expect report_of(day, Merchant { ..shop, reserve: 1 }, steady(24_000)).expected_profit == 3800
 }
 
 test "a reserve can keep the ads off, and the report shows why" {

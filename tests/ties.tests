@@ -1,6 +1,7 @@
 // Which strategy is advised, when several earn about as much.
 
 import pacing { Auction, Day, Merchant, Plan, Report, Strategy }
+import ./helpers { at, climbing, steady }
 
 test "on a day of identical auctions, the advice lasts until the last hour" {
   day = Day.new(List.filled_by(1440, at => Auction {
@@ -21,10 +22,6 @@ test "on a day of identical auctions, the advice lasts until the last hour" {
 }
 
 const shop = Merchant { budget: 2400, profit_per_item: 50_000 }
-const steady = Strategy { plan: Plan.even(), opening_bid: 24_000, highest_bid: 24_000, step: 0 }
-const climbing = Strategy { ..steady, opening_bid: 0, step: 100 }
-
-fn at(hour: Int, price: Int) -> Auction { Auction { second: hour * 3600, price, sale_chance: 0.1 } }
 
 // The steady strategy buys the earlier auction, and the climbing one buys the evening's.
 fn day_with(earlier: Auction) -> Day { Day.new([earlier, at(20, 2400)]) }
@@ -42,7 +39,7 @@ test "of two that earn and spend the same, the one that drifts less wins, at any
   scale = each(1, 10_000_000)
   day = Day.new([at(1, 2400 * scale), at(20, 2400 * scale)])
   merchant = Merchant { budget: 2400 * scale, profit_per_item: 50_000 * scale }
-  both = [steady, climbing].map(small => Strategy {
+  both = [steady(24_000), climbing].map(small => Strategy {
     plan: small.plan,
     opening_bid: small.opening_bid * scale,
     highest_bid: small.highest_bid * scale,
@@ -57,34 +54,35 @@ test "of two that earn and spend the same, the one that drifts less wins, at any
 
 test "not even a rupiah of profit is given up for less drift" {
   day = day_with(at(1, 2399))
-  best = advised(day, shop, each([steady, climbing], [climbing, steady]))
-  expect (best.strategy, best.expected_profit, best.drift()) == (steady, 2601, 25_379)
+  best = advised(day, shop, each([steady(24_000), climbing], [climbing, steady(24_000)]))
+  expect (best.strategy, best.expected_profit, best.drift()) == (steady(24_000), 2601, 25_379)
 }
 
 test "spending less counts for more than drifting less" {
   day = day_with(Auction { ..at(1, 2350), sale_chance: 0.099 })
-  best = advised(day, shop, each([steady, climbing], [climbing, steady]))
-  expect (best.strategy, best.expected_profit, best.drift()) == (steady, 2600, 24_350)
+  best = advised(day, shop, each([steady(24_000), climbing], [climbing, steady(24_000)]))
+  expect (best.strategy, best.expected_profit, best.drift()) == (steady(24_000), 2600, 24_350)
 }
 
 test "being behind plan is drift too, so the winner may spend it all in the morning" {
   day = day_with(at(9, 2400))
-  expect drifts(day, shop, [steady, climbing]) == [15_000, 21_600]
-  expect advised(day, shop, each([steady, climbing], [climbing, steady])).strategy == steady
+  expect drifts(day, shop, [steady(24_000), climbing]) == [15_000, 21_600]
+  expect advised(day, shop, each([steady(24_000), climbing], [climbing, steady(24_000)])).strategy
+    == steady(24_000)
 }
 
 test "of two that also drift the same, the first wins" {
   day = day_with(at(3, 2400))
-  expect drifts(day, shop, [steady, climbing]) == [21_600, 21_600]
-  both = each([steady, climbing], [climbing, steady])
+  expect drifts(day, shop, [steady(24_000), climbing]) == [21_600, 21_600]
+  both = each([steady(24_000), climbing], [climbing, steady(24_000)])
   expect advised(day, shop, both).strategy == both[0]
 }
 
 test "with the ads off, the report is of the strategy that drifts least" {
   var weights: [Size; 24] = [0; 24]
   weights[20] = 1
-  (day, late) = (Day.new([]), Strategy { ..steady, plan: Plan { weights } })
-  expect drifts(day, shop, [steady, late]) == [30_000, 9600]
-  expect pacing.advise_among(day, shop, [steady, late])
+  (day, late) = (Day.new([]), Strategy { ..steady(24_000), plan: Plan { weights } })
+  expect drifts(day, shop, [steady(24_000), late]) == [30_000, 9600]
+  expect pacing.advise_among(day, shop, [steady(24_000), late])
     == :leave_ads_off(pacing.replay(day, shop, late))
 }

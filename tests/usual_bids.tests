@@ -1,12 +1,8 @@
 // Whether the usual highest bids can tell a day's cheaper auctions from its dearer ones.
 
-import pacing { Auction, Chance, Day, Merchant, Plan, Sales, Strategy }
+import pacing { Auction, Day, Merchant, Sales }
 import random
-import ./advice { usual_advice }
-
-fn at(hour: Int, price: Int, sale_chance: Chance) -> Auction {
-  Auction { second: hour * 3600, price, sale_chance }
-}
+import ./helpers { at, steady, usual_advice }
 
 test "the advice waits for far cheaper sales, despite a fee or a reserve" {
   (later, budget, reserve, daily_fee, profit) = each(
@@ -51,8 +47,7 @@ test "the lowest highest bid, held steady, wins all that it's high enough for" (
   for day in days {
     for usual in [pacing.usual_strategies(day, merchant), over_all] {
       bid = usual.map(strategy => strategy.highest_bid).min() else panic("there are strategies")
-      steady = Strategy { plan: Plan.even(), opening_bid: bid, highest_bid: bid, step: 0 }
-      total = pacing.replay(day, merchant, steady).total
+      total = pacing.replay(day, merchant, steady(bid)).total
       expect total.missed() == total.too_expensive
     }
   }
