@@ -3,17 +3,7 @@
 import pacing { Auction, Day, DaysReport, Merchant, Plan, Strategy }
 import sim
 import tasks
-import ./helpers { at, climbing, steady }
-
-const shop = Merchant { budget: 2400, profit_per_item: 50_000 }
-
-// Each pair is an hour and a price.
-fn day_of(auctions: [(Int, Int)], scale: Int = 1) -> Day {
-  Day.new(auctions.map(((hour, price)) => at(hour, price * scale)))
-}
-
-const monday = [(8, 2400), (9, 800), (19, 600), (20, 600), (21, 600), (22, 600)]
-const tuesday = [(19, 700), (20, 700), (21, 1000)]
+import ./helpers { climbing, day_of, monday, shop, steady, tuesday }
 
 fn advised(days: [Day], merchant: Merchant, strategies: [Strategy]) -> DaysReport {
   :run_ads(best) = pacing.advise_over_among(days, merchant, strategies) else panic("the days pay")
@@ -95,61 +85,10 @@ test "giving no days or no strategies is a mistake" {
   }) fails tasks.StopReport { .. }
 }
 
-test "the usual strategies need a day too" {
-  is_advice = each(false, true)
-  sim.allow_panics(1)
-  expect tasks.isolated(() => {
-    if is_advice {
-      _ = pacing.advise_over([], shop)
-    } else {
-      _ = pacing.usual_strategies_over([], shop)
-    }
-  }) fails tasks.StopReport { .. }
-}
-
-test "the usual advice follows the shoppers of all the days" {
-  days = [day_of(monday), day_of(tuesday)]
-  usual = pacing.usual_strategies_over(days, shop)
-  expect usual.size == 640
-
-  var weights: [Size; 24] = [0; 24]
-  for hour in [8, 9, 22] { weights[hour] = 100_000 }
-  for hour in [19, 20, 21] { weights[hour] = 200_000 }
-  plan = Plan { weights }
-  expect Set.of(usual.map(strategy => strategy.plan)) == Set.of([plan, Plan.even()])
-  expect pacing.advise_over(days, shop) is :run_ads(best)
-    and best.strategy == Strategy { plan, opening_bid: 7625, highest_bid: 30_500, step: 31 }
-    and best.expected_profit == 30_200
-}
-
 test "a day with no shoppers adds no weight, and the plan is even if none has any" {
   (empty, busy) = (day_of([]), day_of(tuesday))
   expect Plan.following_shoppers_over([empty, busy, empty]) == Plan.following_shoppers(busy)
   expect Plan.following_shoppers_over([empty, empty]) == Plan.even()
-}
-
-fn highest_bids(strategies: [Strategy]) -> List<Int> {
-  strategies.map(strategy => Int(strategy.highest_bid))
-}
-
-test "the highest bids go as low as they would for the cheapest day, wherever it is" {
-  cheap = Day.new(List.filled(30, at(12, 100, 1)))
-  var days: List<Day> = [day_of(monday), day_of(tuesday)]
-  days.insert(each(0..=2), cheap)
-
-  usual = pacing.usual_strategies_over(days, Merchant { ..shop, reserve: each(0, 2400) })
-  expect usual.size == 800
-  expect highest_bids(usual) == highest_bids(pacing.usual_strategies(cheap, shop))
-}
-
-test "generated days have the highest bids of the one that goes lowest" (
-  logs: [List<Auction>; 3],
-  merchant: Merchant,
-) {
-  days = logs.map(log => Day.new(log))
-  alone = days.map(day => highest_bids(pacing.usual_strategies(day, merchant)))
-  expect highest_bids(pacing.usual_strategies_over(days, merchant))
-    == alone.max_by(bids => bids.size)
 }
 
 test "over one day, the usual advice is the one-day advice" (

@@ -3,7 +3,7 @@
 import pacing { Auction, Day, Decision, Merchant, Plan, Report, Strategy, Tally }
 import sim
 import tasks
-import ./helpers { at, report_of, steady, usual_advice }
+import ./helpers { at, report_of, steady, twin_of, usual_advice }
 
 const shop = Merchant { budget: 100_000, profit_per_item: 50_000, daily_fee: 1000 }
 
@@ -125,12 +125,6 @@ test "the daytime leaves both the reserve and the fee, and the evening leaves th
     == if reserve > 0 { (1, 1) } else { (0, 2) }
 }
 
-// The shop with no fee that a merchant should be treated as.
-fn twin_of(merchant: Merchant) -> Merchant {
-  budget = merchant.budget - merchant.daily_fee
-  Merchant { ..merchant, budget, reserve: min(merchant.reserve, budget), daily_fee: 0 }
-}
-
 test "a merchant has its twin's bids, outcomes, drift and plan, with the fee in the last hour" (
   log: List<Auction>,
   merchant: Merchant,
@@ -142,20 +136,6 @@ test "a merchant has its twin's bids, outcomes, drift and plan, with the fee in 
   (charged, free) = (report_of(day, merchant, strategy), report_of(day, twin, strategy))
   expect charged.planned[..23] == free.planned[..23] and charged.planned.sum() == merchant.budget
   expect charged.drift() == free.drift()
-}
-
-test "a merchant has its twin's usual strategies and best one, and loses at most the fee" (
-  log: List<Auction>,
-  merchant: Merchant,
-) {
-  day = Day.new(log)
-  expect pacing.usual_strategies(day, merchant) == pacing.usual_strategies(day, twin_of(merchant))
-
-  :run_ads(best) | :leave_ads_off(best) = pacing.advise(day, merchant)
-  :run_ads(free) | :leave_ads_off(free) = pacing.advise(day, twin_of(merchant))
-  expect best.strategy == free.strategy
-  expect merchant.daily_fee <= best.total.spent <= merchant.budget
-  expect best.expected_profit >= -merchant.daily_fee
 }
 
 test "each day pays its own fee, and the total decides" {

@@ -3,9 +3,7 @@
 import pacing { Auction, Day, Decision, Merchant, Plan, Strategy, Tally }
 import sim
 import tasks
-import ./helpers { at, report_of, steady }
-
-const shop = Merchant { budget: 2400, profit_per_item: 50_000 }
+import ./helpers { at, report_of, shop, steady }
 
 fn planned(merchant: Merchant, plan: Plan = Plan.even()) -> List<Int> {
   report_of(Day.new([]), merchant, Strategy { ..steady(24_000), plan }).planned
@@ -115,18 +113,4 @@ test "a reserve can keep the ads off, and the report shows why" {
   expect pacing.advise(day, rich) is :run_ads(_)
   expect pacing.advise(day, Merchant { ..rich, reserve: 9500 }) is :leave_ads_off(best)
     and best.total == Tally { reserved: 10 }
-}
-
-test "a reserve only adds to the usual strategies, and their advice leaves it alone" (
-  log: List<Auction>,
-  merchant: Merchant,
-) {
-  day = Day.new(log)
-  without = Merchant { budget: merchant.budget, profit_per_item: merchant.profit_per_item }
-  usual = pacing.usual_strategies(day, without)
-  expect pacing.usual_strategies(day, merchant).first_items(usual.size) == usual
-
-  :run_ads(best) | :leave_ads_off(best) = pacing.advise(day, merchant)
-  expect best.hours[..merchant.evening_hour].sum(hour => hour.spent)
-    <= merchant.budget - merchant.reserve
 }

@@ -1,7 +1,7 @@
 // Which strategy is advised, when several earn about as much.
 
 import pacing { Auction, Day, Merchant, Plan, Report, Strategy }
-import ./helpers { at, climbing, steady }
+import ./helpers { at, climbing, shop, steady }
 
 test "on a day of identical auctions, the advice lasts until the last hour" {
   day = Day.new(List.filled_by(1440, at => Auction {
@@ -20,8 +20,6 @@ test "on a day of identical auctions, the advice lasts until the last hour" {
   expect (best.expected_profit, best.drift()) == (250_000, 6996)
   expect drifts(day, merchant, [Strategy { ..best.strategy, step: 60 }]) == [495_008]
 }
-
-const shop = Merchant { budget: 2400, profit_per_item: 50_000 }
 
 // The steady strategy buys the earlier auction, and the climbing one buys the evening's.
 fn day_with(earlier: Auction) -> Day { Day.new([earlier, at(20, 2400)]) }
