@@ -1,9 +1,9 @@
 // Which strategy is advised over several days.
 
-import pacing { Auction, Day, DaysReport, Merchant, Plan, Strategy }
+import pacing { Auction, Day, DaysReport, Merchant, Strategy }
 import sim
 import tasks
-import ./helpers { climbing, day_of, monday, shop, steady, tuesday }
+import ./helpers { at, climbing, day_of, fee_payer, monday, shop, steady, tuesday }
 
 fn advised(days: [Day], merchant: Merchant, strategies: [Strategy]) -> DaysReport {
   :run_ads(best) = pacing.advise_over_among(days, merchant, strategies) else panic("the days pay")
@@ -85,12 +85,6 @@ test "giving no days or no strategies is a mistake" {
   }) fails tasks.StopReport { .. }
 }
 
-test "a day with no shoppers adds no weight, and the plan is even if none has any" {
-  (empty, busy) = (day_of([]), day_of(tuesday))
-  expect Plan.following_shoppers_over([empty, busy, empty]) == Plan.following_shoppers(busy)
-  expect Plan.following_shoppers_over([empty, empty]) == Plan.even()
-}
-
 test "over one day, the usual advice is the one-day advice" (
   log: List<Auction>,
   merchant: Merchant,
@@ -103,6 +97,22 @@ test "over one day, the usual advice is the one-day advice" (
   :run_ads(best) | :leave_ads_off(best) = over
   expect (alone is :run_ads(_)) == (over is :run_ads(_))
   expect best.strategy == report.strategy and best.days == [report]
+}
+
+test "each day pays its own fee, and the total decides" {
+  days = [Day.new([at(9, 2000)]), Day.new([at(9, 2400)]), Day.new([])]
+  (daily_fee, should_run, profits, total) = each(
+    (1000, true, [2000, 1600, -1000], 2600),
+    (1866, true, [1134, 734, -1866], 2),
+    (1867, false, [1133, 733, -1867], -1),
+  )
+
+  merchant = Merchant { ..fee_payer, daily_fee }
+  advice = pacing.advise_over_among(days, merchant, [steady(24_000)])
+  :run_ads(best) | :leave_ads_off(best) = advice
+  expect (advice is :run_ads(_)) == should_run and best.expected_profit == total
+  expect best.days.map(day => Int(day.expected_profit)) == profits.list()
+  expect best.days == days.map(day => pacing.replay(day, merchant, steady(24_000)))
 }
 
 test "each day has its own fee and reserve, and one that's given twice counts twice" {

@@ -7,6 +7,18 @@ pub const shop = Merchant { budget: 2400, profit_per_item: 50_000 }
 // With one chance in ten, each auction is worth Rp 1,000 to it.
 pub const stall = Merchant { budget: 1000, profit_per_item: 10_000 }
 
+pub const fee_payer = Merchant { budget: 100_000, profit_per_item: 50_000, daily_fee: 1000 }
+
+// It's `fee_payer` with a reserve, and with all of its money multiplied.
+pub fn scaled_fee_payer(scale: Int, reserve: Int) -> Merchant {
+  Merchant {
+    budget: 100_000 * scale,
+    profit_per_item: 50_000 * scale,
+    reserve: reserve * scale,
+    daily_fee: 1000 * scale,
+  }
+}
+
 // An auction in the first second of an hour.
 pub fn at(hour: Int, price: Int, sale_chance: Chance = 0.1) -> Auction {
   Auction { second: hour * 3600, price, sale_chance }
@@ -32,6 +44,10 @@ pub const climbing = Strategy { ..steady(24_000), opening_bid: 0, step: 100 }
 pub fn twin_of(merchant: Merchant) -> Merchant {
   budget = merchant.budget - merchant.daily_fee
   Merchant { ..merchant, budget, reserve: min(merchant.reserve, budget), daily_fee: 0 }
+}
+
+pub fn spent_and_profit(report: Report) -> (Int, Int) {
+  (report.total.spent, Int(report.expected_profit))
 }
 
 // The scores and the advice each work a day out in their own way, so all three are checked.

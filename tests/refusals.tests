@@ -4,13 +4,26 @@ import pacing { Merchant, Refusal, Rupiah }
 import runtime
 import sim
 import tasks
-
-const shop = Merchant { budget: 3000, profit_per_item: 50_000 }
+import ./helpers { fee_payer, shop }
 
 // Returns the message that making a merchant stops with, if it stops.
 fn stop_message(make: fn() -> Merchant) -> Text? {
   _ = tasks.isolated(() => make()) catch _ { return runtime.last_stop()?.message }
   none
+}
+
+test "a reserve or an evening hour that's out of range is refused" {
+  (reserve, evening_hour) = each((2401, 18), (-1, 18), (0, 0), (0, 24))
+  sim.allow_panics(1)
+  expect tasks.isolated(() => Merchant { ..shop, reserve, evening_hour }) fails tasks.StopReport {
+    ..,
+  }
+}
+
+test "a fee that's negative, or more than the budget, is refused" {
+  daily_fee = each(-1, 100_001)
+  sim.allow_panics(1)
+  expect tasks.isolated(() => Merchant { ..fee_payer, daily_fee }) fails tasks.StopReport { .. }
 }
 
 test "a merchant that's refused says which figure is above the budget" {
@@ -72,7 +85,7 @@ test "a program hands over six shops in turn, and is never stopped" {
   }
 
   expect refusals == [:daily_fee, :daily_fee, :reserve, :evening_hour, :budget]
-  expect merchants == [Merchant { ..shop, reserve: 3000, daily_fee: 3000 }]
+  expect merchants == [Merchant { ..shop, budget: 3000, reserve: 3000, daily_fee: 3000 }]
 }
 
 test "the first wrong figure is the reason, and its text names it" {
@@ -97,7 +110,8 @@ test "the first wrong figure is the reason, and its text names it" {
   panic("a wrong figure was accepted")
 }
 
-expect Merchant.from_figures(3000, 50_000) == shop
+expect (shop.reserve, shop.evening_hour) == (0, 18)
+expect Merchant.from_figures(2400, 50_000) == shop
 
 test "the figures can be at either end of their ranges" {
   (amount, evening_hour) = each((1_000_000_000_000, 23), (0, 1))

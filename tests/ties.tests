@@ -1,7 +1,7 @@
 // Which strategy is advised, when several earn about as much.
 
 import pacing { Auction, Day, Merchant, Plan, Report, Strategy }
-import ./helpers { at, climbing, shop, steady }
+import ./helpers { at, climbing, shop, stall, steady }
 
 test "on a day of identical auctions, the advice lasts until the last hour" {
   day = Day.new(List.filled_by(1440, at => Auction {
@@ -19,6 +19,13 @@ test "on a day of identical auctions, the advice lasts until the last hour" {
   expect best.strategy == Strategy { plan, opening_bid: 15_000, highest_bid: 60_000, step: 3000 }
   expect (best.expected_profit, best.drift()) == (250_000, 6996)
   expect drifts(day, merchant, [Strategy { ..best.strategy, step: 60 }]) == [495_008]
+}
+
+test "a tie goes to the strategy that spends less, and then to the first" {
+  day = Day.new([at(9, 300), at(20, 1000)])
+  advice =
+    pacing.advise_among(day, Merchant { ..stall, budget: 5000 }, [10_000, 4000, 3000].map(steady))
+  expect advice is :run_ads(best) and best.strategy == steady(4000)
 }
 
 // The steady strategy buys the earlier auction, and the climbing one buys the evening's.
