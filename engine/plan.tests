@@ -55,7 +55,8 @@ test "with a reserve, what's due never falls, and none of the reserve is due bef
 ) {
   amounts = List.filled_by(289, review => plan.due_for(review, merchant))
   expect amounts.is_sorted() and amounts == plan.schedule_for(merchant).list()
-  expect amounts[merchant.evening_hour * 12] <= merchant.budget - merchant.reserve
+  expect amounts[merchant.evening_hour * 12]
+    <= max(merchant.budget - merchant.daily_fee - merchant.reserve, 0)
   expect plan.by_hour_for(merchant).sum() == merchant.budget
 }
 

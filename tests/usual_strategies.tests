@@ -92,7 +92,7 @@ test "a reserve only adds to the usual strategies, and their advice leaves it al
 
   :run_ads(best) | :leave_ads_off(best) = pacing.advise(day, merchant)
   expect best.hours[..merchant.evening_hour].sum(hour => hour.spent)
-    <= merchant.budget - merchant.reserve
+    <= max(merchant.budget - merchant.daily_fee - merchant.reserve, 0)
 }
 
 test "a merchant has its twin's usual strategies and best one, and loses at most the fee" (
