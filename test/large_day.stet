@@ -23,81 +23,51 @@ fn main() {
     }
   }
 
-  // The largest of these has both quiet hours and busy ones.
-  for count in [300, 5000, 100_000] {
-    smaller = shuffled_day(edit rng, count)
-    for _ in 0..40 {
-      budget = rng.between(0, count << rng.below(11))
-      shop = Merchant { budget, profit_per_item: rng.between(0, 4000 << rng.below(7)) }
-      _ = checked_advice(smaller, shop, stride: 1 + count / 300)
-    }
+  for extra in Extra.all { check_drawn_shops(edit rng, extra) }
+  for (budget, reserve) in [(400_000, 0), (400_000, 300_000), (2_147_483_647, 0)] {
+    shop = Merchant { budget, profit_per_item: 45_000, reserve, daily_fee: budget / 2 }
+    _ = checked_advice(day, shop, stride: 33)
   }
 
   check_identical_auctions()
   check_profit_beyond_64_bits()
-  check_reserves(edit rng)
-  check_fees(edit rng, day)
   check_week(day)
 }
 
-fn check_reserves(edit rng: random.Rng) {
+// What a drawn shop has besides its budget. Half of those with a fee have a reserve too.
+type Extra = nothing | reserve | fee
+
+fn check_drawn_shops(edit rng: random.Rng, extra: Extra) {
+  // The largest of these has both quiet hours and busy ones.
   for count in [300, 5000, 100_000] {
     day = shuffled_day(edit rng, count)
     for _ in 0..40 {
-      budget = rng.between(0, count << rng.below(11))
-      shop = Merchant {
-        budget,
-        profit_per_item: rng.between(0, 4000 << rng.below(7)),
-        reserve: if rng.chance(0.2) { budget } else { rng.between(0, budget) },
-        evening_hour: rng.between(1, 23),
-      }
-
-      best = checked_advice(day, shop, stride: 1 + count / 300)
-      if best.hours[..shop.evening_hour].sum(hour => hour.spent) > budget - shop.reserve {
-        panic("some of a reserve of {shop.reserve} was spent before the evening")
-      }
+      _ = checked_advice(day, any_shop(edit rng, count, extra), stride: 1 + count / 300)
     }
   }
 }
 
-fn check_fees(edit rng: random.Rng, large: Day) {
-  for count in [300, 5000, 100_000] {
-    day = shuffled_day(edit rng, count)
-    for _ in 0..40 {
-      budget = rng.between(0, count << rng.below(11))
-      shop = Merchant {
-        budget,
-        profit_per_item: rng.between(0, 4000 << rng.below(7)),
-        reserve: if rng.chance(0.5) { 0 } else { rng.between(0, budget) },
-        daily_fee: rng.between(0, budget >> rng.below(5)),
-      }
-
-      check_fee(day, shop, stride: 1 + count / 300)
+// Its budget is on the scale of a day with this many auctions.
+fn any_shop(edit rng: random.Rng, count: Size, extra: Extra) -> Merchant {
+  budget = rng.between(0, count << rng.below(11))
+  shop = Merchant { budget, profit_per_item: rng.between(0, 4000 << rng.below(7)) }
+  match extra {
+    :nothing => shop
+    :reserve => Merchant {
+      ..shop,
+      reserve: if rng.chance(0.2) { budget } else { rng.between(0, budget) },
+      evening_hour: rng.between(1, 23),
     }
-  }
-
-  for (budget, reserve) in [(400_000, 0), (400_000, 300_000), (2_147_483_647, 0)] {
-    check_fee(
-      large,
-      Merchant { budget, profit_per_item: 45_000, reserve, daily_fee: budget / 2 },
-      stride: 33,
-    )
+    :fee => Merchant {
+      ..shop,
+      reserve: if rng.chance(0.5) { 0 } else { rng.between(0, budget) },
+      daily_fee: rng.between(0, budget >> rng.below(5)),
+    }
   }
 }
 
-fn check_fee(day: Day, shop: Merchant, stride: Int) {
-  best = checked_advice(day, shop, stride)
-  cost = pacing.decisions(day, shop, best.strategy).sum(decision => decision.cost())
-  if best.total.spent != cost + shop.daily_fee {
-    panic("a fee of {shop.daily_fee} wasn't counted exactly once")
-  }
-
-  budget = shop.budget - shop.daily_fee
-  twin = Merchant { ..shop, budget, reserve: min(shop.reserve, budget), daily_fee: 0 }
-  :run_ads(free) | :leave_ads_off(free) = pacing.advise(day, twin)
-  if (best.strategy, cost, best.drift()) != (free.strategy, free.total.spent, free.drift()) {
-    panic("a fee of {shop.daily_fee} did more than shrink the budget")
-  }
+fn steady(bid: Int) -> Strategy {
+  Strategy { plan: Plan.even(), opening_bid: bid, highest_bid: bid, step: 0 }
 }
 
 // The week's days run from empty to the large one.
@@ -139,11 +109,8 @@ fn check_identical_auctions() {
 
 // With hindsight, one well-chosen bid for the whole day is about as good as any strategy can be.
 fn check_against_steady_bids(day: Day, shop: Merchant) {
-  steady = List.filled_by(1000, at => {
-    Strategy { plan: Plan.even(), opening_bid: 20 * at, highest_bid: 20 * at, step: 0 }
-  })
-
-  :run_ads(rival) = pacing.advise_among(day, shop, steady) else panic("a steady bid pays")
+  rivals = List.filled_by(1000, at => steady(20 * at))
+  :run_ads(rival) = pacing.advise_among(day, shop, rivals) else panic("a steady bid pays")
   :run_ads(best) = pacing.advise(day, shop) else panic("this day pays")
   if best.expected_profit * 5 < rival.expected_profit * 4 {
     panic("the advice earns under 80% of a steady bid, at {shop.profit_per_item} an item")
@@ -181,7 +148,8 @@ fn shuffled_day(edit rng: random.Rng, count: Size) -> Day {
   day
 }
 
-// Checks some scores against plain replays, and then the advice against all the scores.
+// Checks some scores against plain replays, and then the advice against all the scores, the
+// reserve and the fee.
 fn checked_advice(day: Day, shop: Merchant, stride: Int) -> Report {
   require stride > 0
 
@@ -196,8 +164,7 @@ fn checked_advice(day: Day, shop: Merchant, stride: Int) -> Report {
   }
 
   lowest = strategies.map(each => each.highest_bid).min() else panic("there are usual strategies")
-  steady = Strategy { plan: Plan.even(), opening_bid: lowest, highest_bid: lowest, step: 0 }
-  total = pacing.replay(day, shop, steady).total
+  total = pacing.replay(day, shop, steady(lowest)).total
   if total.missed() != total.too_expensive { panic("the lowest usual bid ran short of money") }
 
   ranks = scores.map(score => (-score.expected_profit, score.spent))
@@ -218,5 +185,28 @@ fn checked_advice(day: Day, shop: Merchant, stride: Int) -> Report {
     panic("the advice isn't the best strategy's plain replay, with a budget of {shop.budget}")
   }
 
+  check_reserve(shop, best)
+  check_fee(day, shop, best)
   best
+}
+
+fn check_reserve(shop: Merchant, best: Report) {
+  daytime = best.hours[..shop.evening_hour].sum(hour => hour.spent)
+  if daytime > max(shop.budget - shop.daily_fee - shop.reserve, 0) {
+    panic("some of a reserve of {shop.reserve} was spent before the evening")
+  }
+}
+
+fn check_fee(day: Day, shop: Merchant, best: Report) {
+  cost = pacing.decisions(day, shop, best.strategy).sum(decision => decision.cost())
+  if best.total.spent != cost + shop.daily_fee {
+    panic("a fee of {shop.daily_fee} wasn't counted exactly once")
+  }
+
+  budget = shop.budget - shop.daily_fee
+  twin = Merchant { ..shop, budget, reserve: min(shop.reserve, budget), daily_fee: 0 }
+  :run_ads(free) | :leave_ads_off(free) = pacing.advise(day, twin)
+  if (best.strategy, cost, best.drift()) != (free.strategy, free.total.spent, free.drift()) {
+    panic("a fee of {shop.daily_fee} did more than shrink the budget")
+  }
 }
