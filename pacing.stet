@@ -1,19 +1,22 @@
 // Replays days of advertising auctions under many bidding strategies, and advises a small merchant
 // which one to run.
+//
+// Each call begins with the promises that are proved of it. promises.stet spells most of them out.
 
 pub module
 
-import ./engine/bidding
+part promises, proofs/pacing
+
+import ./engine/bidding { follows, is_fair, keeps_to_plan }
 import ./engine/candidates { are_close }
-import ./engine/contest
-import ./engine/fast_report
+import ./engine/contest { is_winners_report }
 import ./engine/lanes
 import ./engine/lineup { Lineup }
 import ./engine/market
 import ./engine/plan
 import ./engine/report { has_auctions_of, is_report_of, is_safe, only_one_report, rules_are_safe }
 import ./engine/rules { Run, gain_before_fee, lasts }
-import ./engine/scores { Rating }
+import ./engine/scores
 import ./engine/several_days { is_best_over, is_report_over }
 import ./engine/strategy
 
@@ -43,56 +46,20 @@ pub fn decisions(day: Day, merchant: Merchant, strategy: Strategy) -> List<Decis
   spec run = Run.of(day, merchant, strategy)
 
   claim result.size == day.auctions.size
-  claim every at, decision in result { bidding.follows(decision, run, at) }
-  claim every review in 0..plan.reviews_per_day { bidding.keeps_to_plan(result, run, review) } by {
-    bidding.bid_keeps_to_plan(result, run, review)
-  }
+  claim every at, decision in result { follows(decision, run, at) }
+  claim every review in 0..plan.reviews_per_day { keeps_to_plan(result, run, review) }
+  claim every at, decision in result { is_fair(decision, day.auctions[at]) }
+  claim leave_the_fee(result, merchant) and leave_the_reserve(result, day, merchant)
 
-  claim result.sum(decision => decision.cost()) + merchant.daily_fee <= merchant.budget
-  claim every at, decision in result {
-    match decision.outcome {
-      :won(cost) => cost <= decision.bid and cost == day.auctions[at].price
-      :missed(_) => decision.bid < day.auctions[at].price
-    }
-  }
-
-  // The fee could still be paid if a win cost all that was bid.
-  claim every at, decision in result {
-    result[..at].sum(earlier => earlier.cost()) + decision.bid + merchant.daily_fee
-      <= merchant.budget
-  } by {
-    bidding.costs_add_up(result, run)
-  }
-
-  // Before the evening, that would leave the reserve too, or all that the fee leaves if that's
-  // less.
-  claim every at, decision in result {
-    if day.auctions[at].second < merchant.evening_hour * market.seconds_per_hour {
-      result[..at].sum(earlier => earlier.cost()) + decision.bid
-        <= max(merchant.budget - merchant.daily_fee - merchant.reserve, 0)
-    }
-  }
-
-  bidding.decisions(day, merchant, strategy)
+  decided = bidding.decisions(day, merchant, strategy)
+  proof decisions_keep_promises(decided, day, merchant, strategy)
+  decided
 }
 
 // Replays one strategy, and returns its hourly spending and the reasons that it missed auctions.
 pub fn replay(day: Day, merchant: Merchant, strategy: Strategy) -> Report {
   claim is_report_of(result, Run.of(day, merchant, strategy), merchant.profit_per_item)
-  claim result.strategy == strategy and is_safe(result, day, merchant)
-
-  // The fee is counted exactly once, as spending in the last hour, and changes no other figure.
-  claim result.total.spent
-    == decisions(day, merchant, strategy).sum(decision => decision.cost()) + merchant.daily_fee
-  claim result.expected_profit == gain_before_fee(day, merchant, strategy) - merchant.daily_fee
-  claim every hour, tally in result.hours {
-    fee = if hour == 23 { merchant.daily_fee } else { 0 }
-    has_auctions_of(
-      Tally { ..tally, spent: tally.spent - fee },
-      Run.of(day, merchant, strategy),
-      hour,
-    )
-  }
+  claim is_safe(result, day, merchant) and counts_the_fee_once(result, day, merchant)
 
   report.replay(day, merchant, strategy)
 }
@@ -113,17 +80,8 @@ pub type Advice = run_ads(Report) | leave_ads_off(Report)
 
 // Returns 640 or more strategies that suit the merchant's money and the day's shoppers.
 pub fn usual_strategies(day: Day, merchant: Merchant) -> List<Strategy> {
-  claim result.size >= 640
-  claim every strategy in result { strategy.highest_bid <= merchant.profit_per_item }
-
-  // The highest bids come down from the profit per item with no wide gap, to one that can be kept
-  // up all day, despite the fee and the reserve.
-  claim result[0].highest_bid == merchant.profit_per_item
-  claim every at in 1..result.size {
-    are_close(result[at - 1].highest_bid, result[at].highest_bid, merchant.profit_per_item)
-  }
-
-  claim lasts(result[result.size - 1].highest_bid, day.auctions, merchant)
+  claim cover_the_bids(result, merchant)
+  claim lowest_lasts(result, day, merchant)
 
   candidates.usual_lineup(day, merchant).strategies()
 }
@@ -132,32 +90,15 @@ pub fn usual_strategies(day: Day, merchant: Merchant) -> List<Strategy> {
 pub fn advise(day: Day, merchant: Merchant) -> Advice {
   spec best = report_in(result)
 
-  claim (result is :run_ads(_)) == (best.expected_profit > 0)
-  claim (result is :run_ads(_))
-    == (gain_before_fee(day, merchant, best.strategy) > merchant.daily_fee)
-  claim if usual_strategies(day, merchant) returns usual {
-    usual.has(best.strategy) and is_best_among(best, day, merchant, usual)
-  }
-
-  claim if usual_strategies(day, merchant) returns usual {
-    every tried in usual {
-      if replay(day, merchant, tried) returns other {
-        if best.drift() returns own and other.drift() returns rival and are_tied(best, other) {
-          own <= rival
-        }
-      }
-    }
-  }
-
-  claim if replay(day, merchant, best.strategy) returns plain { best == plain }
-  claim is_safe(best, day, merchant)
+  claim runs_if_it_pays(result, day, merchant)
+  claim is_plain_replay(best, day, merchant) and is_safe(best, day, merchant)
   claim best.expected_profit >= -merchant.daily_fee
+  claim if usual_strategies(day, merchant) returns usual {
+    is_best_among(best, day, merchant, usual) and drifts_least_in_a_tie(best, day, merchant, usual)
+  }
 
   entrants = candidates.usual_lineup(day, merchant)
-  prove if usual_strategies(day, merchant) returns usual {
-    entrants.lists(usual) and every at, tried in usual { entrants.at(at) == tried }
-  }
-
+  proof usual_are_entered(entrants, day, merchant)
   advice_from(day, merchant, entrants)
 }
 
@@ -167,99 +108,29 @@ pub fn advise_among(day: Day, merchant: Merchant, strategies: [Strategy]) -> Adv
   spec best = report_in(result)
 
   require not strategies.is_empty()
-  claim (result is :run_ads(_)) == (best.expected_profit > 0)
-  claim (result is :run_ads(_))
-    == (gain_before_fee(day, merchant, best.strategy) > merchant.daily_fee)
-  claim strategies.has(best.strategy)
-  claim if replay(day, merchant, best.strategy) returns plain { best == plain }
-  claim is_safe(best, day, merchant)
+  claim runs_if_it_pays(result, day, merchant)
+  claim is_plain_replay(best, day, merchant) and is_safe(best, day, merchant)
   claim is_best_among(best, day, merchant, strategies)
-  claim every tried in strategies {
-    if replay(day, merchant, tried) returns other { other.expected_profit <= best.expected_profit }
-  }
-
-  claim every tried in strategies {
-    if replay(day, merchant, tried) returns other {
-      if best.drift() returns own and other.drift() returns rival and are_tied(best, other) {
-        own <= rival
-      }
-    }
-  }
-
-  claim if every tried in strategies {
-    replay(day, merchant, tried) returns plain and plain.expected_profit < 0
-  } {
-    result is :leave_ads_off(_)
-  }
+  claim no_replay_earns_more(best, day, merchant, strategies)
+  claim drifts_least_in_a_tie(best, day, merchant, strategies)
+  claim if all_lose_money(day, merchant, strategies) { result is :leave_ads_off(_) }
 
   advice_from(day, merchant, Lineup.of(strategies))
 }
 
 fn advice_from(day: Day, merchant: Merchant, entrants: Lineup) -> Advice {
-  spec shown = report_in(result)
+  spec best = report_in(result)
 
   require not entrants.entries.is_empty()
-  claim (result is :run_ads(_)) == (shown.expected_profit > 0)
-  claim any at: Size {
-    entrants.has_at(at, shown.strategy)
-      and contest.is_winner(
-        contest.Finisher { position: at, rating: Rating.of(shown) },
-        day,
-        merchant,
-        entrants,
-      )
+  claim runs_if_it_pays(result, day, merchant) and is_winners_report(best, day, merchant, entrants)
+  claim is_plain_replay(best, day, merchant) and is_safe(best, day, merchant)
+  claim if best.strategy.highest_bid <= merchant.profit_per_item {
+    best.expected_profit >= -merchant.daily_fee
   }
 
-  claim is_report_of(shown, Run.of(day, merchant, shown.strategy), merchant.profit_per_item)
-  claim is_safe(shown, day, merchant)
-  claim if shown.strategy.highest_bid <= merchant.profit_per_item {
-    shown.expected_profit >= -merchant.daily_fee
-  }
-
-  claim if replay(day, merchant, shown.strategy) returns plain { shown == plain }
-
-  best = contest.fast_best(day, merchant, entrants)
-
-  // The lanes only choose the winner. The figures that the merchant sees are worked out again.
-  winner = fast_report.fast_replay(day, merchant, entrants.strategy(best.position))
-  spec run = Run.of(day, merchant, winner.strategy)
-  proof rules_are_safe(winner, day, merchant)
-
-  // The plain replay follows the same rules, so its report is this one.
-  prove every other: Report {
-    if is_report_of(other, run, merchant.profit_per_item) { winner == other }
-  } by {
-    // The rules fix every figure of a report.
-    only_one_report(winner, other, run, merchant.profit_per_item)
-  }
-
-  rating = Rating.of(winner)
-
-  // So only a fault outside the proofs, such as in the processor, could set off this panic.
-  prove rating == best.rating
-  if rating != best.rating { panic("the lanes disagree with the winner's report") }
+  winner = contest.winners_report(day, merchant, entrants)
+  proof report_keeps_promises(winner, day, merchant)
   if winner.expected_profit > 0 { :run_ads(winner) } else { :leave_ads_off(winner) }
-}
-
-internal spec fn report_in(advice: Advice) -> Report {
-  :run_ads(best) | :leave_ads_off(best) = advice
-  best
-}
-
-spec fn are_tied(a: Report, b: Report) -> Bool {
-  a.expected_profit == b.expected_profit and a.total.spent == b.total.spent
-}
-
-// No strategy would have earned more, or as much for less, or the same with less drift. If one ties
-// on all three, it isn't earlier.
-spec fn is_best_among(best: Report, day: Day, merchant: Merchant, strategies: [Strategy]) -> Bool {
-  drift = Run.of(day, merchant, best.strategy).drift(market.hours_per_day)
-  every at, tried in strategies {
-    if scores.rank_by_rules(day, merchant, tried) is some(rival) {
-      own = (-best.expected_profit, best.total.spent, drift)
-      own < rival or (own == rival and strategies[..=at].has(best.strategy))
-    }
-  }
 }
 
 // Both cases hold the best strategy's total, and its report for each day.
@@ -268,16 +139,8 @@ pub type DaysAdvice = run_ads(DaysReport) | leave_ads_off(DaysReport)
 // Returns 640 or more strategies that suit the merchant's money and all the days' shoppers.
 pub fn usual_strategies_over(days: [Day], merchant: Merchant) -> List<Strategy> {
   require not days.is_empty()
-  claim result.size >= 640
-  claim every strategy in result { strategy.highest_bid <= merchant.profit_per_item }
-  claim result[0].highest_bid == merchant.profit_per_item
-  claim every at in 1..result.size {
-    are_close(result[at - 1].highest_bid, result[at].highest_bid, merchant.profit_per_item)
-  }
-
-  claim every day in days {
-    lasts(result[result.size - 1].highest_bid, day.auctions, merchant)
-  }
+  claim cover_the_bids(result, merchant)
+  claim every day in days { lowest_lasts(result, day, merchant) }
 
   candidates.usual_lineup_over(days, merchant).strategies()
 }
@@ -298,49 +161,16 @@ pub fn advise_over_among(days: [Day], merchant: Merchant, strategies: [Strategy]
   spec best = days_in(result)
 
   require not days.is_empty(), not strategies.is_empty()
-  claim (result is :run_ads(_)) == (best.expected_profit > 0)
-  claim (result is :run_ads(_))
-      == (days.sum(day => gain_before_fee(day, merchant, best.strategy))
-        > days.size * merchant.daily_fee) by {
-    several_days.fees_add_up(best.days, days, merchant, best.strategy)
+  claim runs_if_it_pays_over(result, days, merchant)
+  claim is_report_over(best, days, merchant)
+  claim every at, shown in best.days {
+    is_plain_replay(shown, days[at], merchant) and is_safe(shown, days[at], merchant)
   }
 
   claim is_best_over(best.strategy, days, merchant, strategies)
-  claim is_report_over(best, days, merchant)
-  claim every at, shown in best.days { is_safe(shown, days[at], merchant) } by {
-    rules_are_safe(shown, days[at], merchant)
-  }
-
-  claim every at, shown in best.days {
-    if replay(days[at], merchant, best.strategy) returns plain { shown == plain }
-  } by {
-    run = Run.of(days[at], merchant, best.strategy)
-    prove every other: Report {
-      if is_report_of(other, run, merchant.profit_per_item) { shown == other }
-    } by {
-      only_one_report(shown, other, run, merchant.profit_per_item)
-    }
-  }
-
-  // No strategy's plain replays add up to more profit.
-  claim every tried in strategies {
-    every profits: List<Int> {
-      if profits.size == days.size
-          and (every at, day in days {
-            replay(day, merchant, tried) returns plain and plain.expected_profit == profits[at]
-          }) {
-        profits.sum() <= best.expected_profit
-      }
-    }
-  } by {
-    several_days.profits_add_up(profits, days, merchant, tried)
-  }
+  claim no_replay_earns_more_over(best, days, merchant, strategies)
 
   winner = several_days.best_over(days, merchant, strategies)
+  proof days_keep_promises(winner, days, merchant, strategies)
   if winner.expected_profit > 0 { :run_ads(winner) } else { :leave_ads_off(winner) }
-}
-
-internal spec fn days_in(advice: DaysAdvice) -> DaysReport {
-  :run_ads(best) | :leave_ads_off(best) = advice
-  best
 }

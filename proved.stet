@@ -2,15 +2,17 @@
 
 import ./engine/market { Day, Merchant, hours_per_day }
 import ./engine/plan { reviews_per_day }
+import ./engine/report { Report }
 import ./engine/rules {
   Run, is_twin, lasts, never_runs_short, totals_at_review, twins_count_alike, twins_drift_alike,
   twins_stand_alike,
 }
+import ./engine/scores { rank_by_rules }
 import ./engine/several_days { rank_over }
 import ./engine/strategy { Strategy }
 import ./pacing {
-  advise_among, advise_over_among, days_in, decisions, replay, report_in, usual_strategies,
-  usual_strategies_over,
+  advise_among, advise_over_among, days_in, decisions, is_best_among, replay, report_in,
+  usual_strategies, usual_strategies_over,
 }
 
 // A strategy with the lowest usual highest bid, steady or not, never misses an auction for money.
@@ -104,11 +106,32 @@ pub proof fn twins_choose_alike(day: Day, merchant: Merchant, twin: Merchant, tr
   }
 
   if advise_among(day, merchant, tried) returns own and advise_among(day, twin, tried) returns its {
-    (a, b) = (report_in(own).strategy, report_in(its).strategy)
-    twins_end_alike(day, merchant, twin, a)
-    twins_end_alike(day, merchant, twin, b)
-    only_one_is_first(tried, a, b)
+    bests_are_alike(report_in(own), report_in(its), day, merchant, twin, tried)
   }
+}
+
+proof fn bests_are_alike(
+  own: Report,
+  its: Report,
+  day: Day,
+  merchant: Merchant,
+  twin: Merchant,
+  tried: [Strategy],
+) {
+  require is_twin(twin, merchant)
+  require is_best_among(own, day, merchant, tried), is_best_among(its, day, twin, tried)
+  require has_its_rank(own, day, merchant), has_its_rank(its, day, twin)
+  claim own.strategy == its.strategy
+
+  twins_end_alike(day, merchant, twin, own.strategy)
+  twins_end_alike(day, merchant, twin, its.strategy)
+  only_one_is_first(tried, own.strategy, its.strategy)
+}
+
+spec fn has_its_rank(report: Report, day: Day, merchant: Merchant) -> Bool {
+  rank_by_rules(day, merchant, report.strategy) is some((loss, spent, _))
+    and loss == -report.expected_profit
+    and spent == report.total.spent
 }
 
 pub proof fn twins_choose_alike_over(

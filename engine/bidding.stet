@@ -122,7 +122,7 @@ internal spec fn Decision.totals(self, auction: Auction) -> Totals {
 }
 
 // An auction is won exactly when the bid reaches the competing price, and that's what it costs.
-spec fn is_fair(decision: Decision, auction: Auction) -> Bool {
+pub spec fn is_fair(decision: Decision, auction: Auction) -> Bool {
   match decision.outcome {
     :won(cost) => cost <= decision.bid and cost == auction.price
     :missed(_) => decision.bid < auction.price

@@ -8,6 +8,7 @@ part proofs/contest
 import masks
 import parallel
 import ./blocks { each_bit }
+import ./fast_report { fast_replay }
 import ./lanes {
   Field, Group, Lane, Targets, bids_are_in_range, fast_ratings, fits_in_lanes, group_keeps_up,
   groups_of, lanes, targets_of,
@@ -15,7 +16,8 @@ import ./lanes {
 import ./lineup { Lineup }
 import ./market { Day, Merchant, hours_per_day, units_per_sale }
 import ./outlook { Outlook, ceiling_holds }
-import ./rules { limit_at }
+import ./report { Report, is_report_of }
+import ./rules { Run, limit_at }
 import ./scores { Rating, find_best, is_rating_of, rank_by_rules }
 
 // A strategy's position in its lineup, and its rating.
@@ -37,7 +39,37 @@ pub spec fn is_winner(best: Finisher, day: Day, merchant: Merchant, lineup: Line
     }
 }
 
-pub fn fast_best(day: Day, merchant: Merchant, lineup: Lineup) -> Finisher {
+// The report is the one that the rules give the lineup's winner.
+pub spec fn is_winners_report(
+  report: Report,
+  day: Day,
+  merchant: Merchant,
+  lineup: Lineup,
+) -> Bool {
+  is_report_of(report, Run.of(day, merchant, report.strategy), merchant.profit_per_item)
+    and any at: Size {
+      lineup.has_at(at, report.strategy)
+        and is_winner(Finisher { position: at, rating: Rating.of(report) }, day, merchant, lineup)
+    }
+}
+
+pub fn winners_report(day: Day, merchant: Merchant, lineup: Lineup) -> Report {
+  require not lineup.entries.is_empty()
+  claim is_winners_report(result, day, merchant, lineup)
+
+  best = fast_best(day, merchant, lineup)
+
+  // The lanes only choose the winner. The figures that the merchant sees are worked out again.
+  report = fast_replay(day, merchant, lineup.strategy(best.position))
+  rating = Rating.of(report)
+
+  // So only a fault outside the proofs, such as in the processor, could set off this panic.
+  prove rating == best.rating
+  if rating != best.rating { panic("the lanes disagree with the winner's report") }
+  report
+}
+
+fn fast_best(day: Day, merchant: Merchant, lineup: Lineup) -> Finisher {
   require not lineup.entries.is_empty()
   claim is_winner(result, day, merchant, lineup)
 
