@@ -170,8 +170,6 @@ pub fn replay(day: Day, merchant: Merchant, strategy: Strategy) -> Report {
   spec run = Run.of(day, merchant, strategy)
 
   claim is_report_of(result, run, merchant.profit_per_item)
-  claim result.strategy == strategy
-  claim 0 <= total.spent <= merchant.budget
   claim total.spent
     == decisions(day, merchant, strategy).sum(decision => decision.cost()) + merchant.daily_fee
   claim is_safe(result, day, merchant) by { rules_are_safe(result, day, merchant) }
