@@ -7,10 +7,10 @@ pub module
 
 part promises, proofs/pacing
 
+import ./engine/batches
 import ./engine/bidding { follows, is_fair, keeps_to_plan }
 import ./engine/candidates { are_close }
 import ./engine/contest { is_winners_report }
-import ./engine/lanes
 import ./engine/lineup { Lineup }
 import ./engine/market
 import ./engine/plan
@@ -72,7 +72,7 @@ pub fn score_all(day: Day, merchant: Merchant, strategies: [Strategy]) -> List<S
     if replay(day, merchant, strategies[at]) returns plain { score == Score.of(plain) }
   }
 
-  lanes.fast_ratings(day, merchant, strategies).map(rating => rating.score)
+  batches.fast_ratings(day, merchant, strategies).map(rating => rating.score)
 }
 
 // Both cases hold the best strategy's report. With the ads off, it shows why that didn't pay.

@@ -7,11 +7,11 @@ part proofs/contest
 
 import masks
 import parallel
+import ./batches { fast_ratings }
 import ./blocks { each_bit }
 import ./fast_report { fast_replay }
 import ./lanes {
-  Field, Group, Lane, Targets, bids_are_in_range, fast_ratings, fits_in_lanes, group_keeps_up,
-  groups_of, lanes, targets_of,
+  Field, Group, Lane, bids_are_in_range, fits_in_lanes, group_keeps_up, groups_of, lanes,
 }
 import ./lineup { Lineup }
 import ./market { Day, Merchant, hours_per_day, units_per_sale }
@@ -19,6 +19,7 @@ import ./outlook { Outlook, ceiling_holds }
 import ./report { Report, is_report_of }
 import ./rules { Run, limit_at }
 import ./scores { Rating, find_best, is_rating_of, rank_by_rules }
+import ./targets { Targets, targets_of }
 
 // A strategy's position in its lineup, and its rating.
 pub data Finisher { position: Size, rating: Rating }

@@ -3,7 +3,6 @@
 part proofs/lane_days, proofs/lane_hours
 
 import masks
-import parallel
 import cpu/simd512
 import ./allowance { Allowance }
 import ./blocks { Marks, block_size, each_bit, is_mask, reached_in }
@@ -11,82 +10,22 @@ import ./hour { Amount, Hour, Lot, is_lot, passed_over, quiet_limit }
 import ./ladder { Ladder, answers }
 import ./lineup { Entry, Lineup }
 import ./market { Auction, Day, Merchant, Rupiah, Sales, hours_per_day, units_per_sale }
-import ./plan { Plan, due, reviews_per_day, reviews_per_hour }
+import ./plan { due, reviews_per_day, reviews_per_hour }
 import ./reach {
   Terms, all_affordable, contested, contested_and_the_rest, contested_joins, costs_at_least,
   free_in, highest_is_ignored, losing_bid_of, none_reached, nothing_won, units_of,
 }
-import ./rules { Run, Standing, Totals, fee_by, limit_at, locked_at, period_of, reviewed }
-import ./scores { Rating, Score, are_ratings_of, plain_ratings }
-import ./strategy { Strategy }
+import ./rules { Run, Standing, Totals, limit_at, locked_at, period_of, reviewed }
+import ./scores { Rating, Score }
+import ./targets { Targets, are_targets }
 
 // Four AVX2 vectors, which is enough to hide the wait for each lane's budget to be updated.
 pub const lanes = 32
-
-// The groups in a batch take turns at each hour, while it's in their core's cache.
-const batches = 32
-
-pub fn fast_ratings(day: Day, merchant: Merchant, strategies: [Strategy]) -> List<Rating> {
-  claim are_ratings_of(result, day, merchant, strategies)
-
-  batch_size = max(strategies.size.ceil_div(batches), 1).round_up(lanes)
-  parts = strategies.chunks(batch_size).list()
-  rated = parallel.map(parts, batch => batch_ratings(day, merchant, batch))
-  proof batches_join(rated, parts, day, merchant)
-  rated.flatten()
-}
-
-fn batch_ratings(day: Day, merchant: Merchant, strategies: [Strategy]) -> List<Rating> {
-  claim are_ratings_of(result, day, merchant, strategies)
-
-  lineup = Lineup.of(strategies)
-  if not fits_in_lanes(lineup, merchant) { return plain_ratings(day, merchant, strategies) }
-
-  targets = lineup.plans.map(plan => targets_of(plan, merchant))
-  var groups = groups_of(lineup, merchant)
-  spec field = Field { day, merchant, lineup }
-  spec start = groups
-  for hour in 0..hours_per_day {
-    // Each lane is where the rules put its strategy at the start of the hour.
-    invariant every number, group in groups { field.is_after(start[number], group, hour) }
-
-    for number, edit group in groups {
-      invariant every i, each in groups { field.is_after(start[i], each, hour + Int(i < number)) }
-
-      spec before = group
-      proof bids_are_in_range(field, group, hour)
-      group.run(day, merchant, hour, targets)
-      proof group_keeps_up(field, before, group, hour, targets)
-    }
-  }
-
-  prove every at, strategy in strategies {
-    groups[at / lanes].lane(at % lanes) == field.lane(at, hours_per_day)
-      and lineup.at(at) == strategy
-  }
-
-  List.filled_by(strategies.size, at => groups[at / lanes].rating(at % lanes, merchant))
-}
 
 // Money from Rp 2,147,483,648 up doesn't fit, and gets the plain replay.
 pub fn fits_in_lanes(lineup: Lineup, merchant: Merchant) -> Bool {
   merchant.budget <= i32.max_value()
     and lineup.entries.all(entry => entry.highest_reachable_bid() <= i32.max_value())
-}
-
-// How much a plan means a lane to have left at each review.
-pub type Targets = [i32; reviews_per_day + 1]
-
-pub fn targets_of(plan: Plan, merchant: Merchant) -> Targets {
-  claim are_targets(result, plan, merchant)
-
-  allowance = Allowance.of(merchant)
-  var targets: Targets = [0; reviews_per_day + 1]
-  for review, amount in plan.schedule_within(allowance) {
-    targets[review] = i32(allowance.limit_in(review / reviews_per_hour) - amount)
-  }
-
-  targets
 }
 
 // An amount for each lane.

@@ -1,4 +1,8 @@
+import ./batches { fast_ratings }
+import ./plan { Plan }
 import ./samples { Case, Sample, any_sample }
+import ./scores { plain_ratings }
+import ./strategy { Strategy }
 import ../tests/helpers { steady }
 
 fn fast_scores(day: Day, merchant: Merchant, strategies: [Strategy]) -> List<Score> {

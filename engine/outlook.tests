@@ -1,7 +1,8 @@
-import ./lanes { groups_of, targets_of }
+import ./lanes { groups_of }
 import ./lineup { Lineup }
 import ./samples { any_sample }
 import ./scores { plain_ratings }
+import ./targets { targets_of }
 import ../tests/helpers { at, steady }
 
 test "no strategy is ever said to be unable to reach the worth that it ends with" (seed: u32) {

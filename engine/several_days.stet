@@ -3,8 +3,8 @@
 // No strategy is dropped early, as in a contest for one day, since a poor day can be made up for.
 
 import parallel
+import ./batches { fast_ratings }
 import ./fast_report { fast_replay }
-import ./lanes { fast_ratings }
 import ./market { Day, Merchant, hours_per_day }
 import ./report { Report, is_report_of }
 import ./rules { Run, Totals, gain_before_fee }

@@ -79,12 +79,6 @@ pub spec fn Field.is_after(self, start: Group, now: Group, hour: Int) -> Bool {
   }
 }
 
-pub spec fn are_targets(targets: Targets, plan: Plan, merchant: Merchant) -> Bool {
-  every review, target in targets {
-    target == limit_at(merchant, review) + fee_by(merchant, review) - due(plan, review, merchant)
-  }
-}
-
 pub spec fn Field.has_targets(self, targets: [Targets]) -> Bool {
   targets.size == @lineup.plans.size
     and every plan, own in targets { are_targets(own, @lineup.plans[plan], @merchant) }
@@ -185,22 +179,6 @@ pub proof fn group_keeps_up(
       Lane { ..first, drift: before.drift[k] },
       reviews_per_hour,
     )
-  }
-}
-
-proof fn batches_join(rated: [List<Rating>], parts: [[Strategy]], day: Day, merchant: Merchant) {
-  require rated.size == parts.size,
-    every at, ratings in rated { are_ratings_of(ratings, day, merchant, parts[at]) }
-  decreases parts.size
-  claim are_ratings_of(
-    rated.flat_map(ratings => ratings),
-    day,
-    merchant,
-    parts.flat_map(part => part),
-  )
-
-  if parts.size > 0 {
-    batches_join(rated[..parts.size - 1], parts[..parts.size - 1], day, merchant)
   }
 }
 
