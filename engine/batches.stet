@@ -40,7 +40,7 @@ fn batch_ratings(day: Day, merchant: Merchant, strategies: [Strategy]) -> List<R
 
       spec before = group
       proof bids_are_in_range(field, group, hour)
-      group.run(day, merchant, hour, targets)
+      group.advance(day, merchant, hour, targets)
       proof group_keeps_up(field, before, group, hour, targets)
     }
   }

@@ -92,7 +92,7 @@ fn fast_best(day: Day, merchant: Merchant, lineup: Lineup) -> Finisher {
 
     spec before = favorites
     proof bids_are_in_range(field, favorites, hour)
-    favorites.run(day, merchant, hour, targets)
+    favorites.advance(day, merchant, hour, targets)
     proof group_keeps_up(field, before, favorites, hour, targets)
   }
 
@@ -268,7 +268,7 @@ inline fn run_hour(
     spec before = group
     proof sound_by_lanes(race.field, before, hour)
     proof bids_are_in_range(race.field, before, hour)
-    group.run(day, merchant, hour, targets)
+    group.advance(day, merchant, hour, targets)
     proof group_keeps_up(race.field, before, group, hour, targets)
     proof all_go_on(race, before, hour, group, hour + 1)
   }

@@ -1,4 +1,7 @@
 // The fast replay: each SIMD lane runs one strategy, and a group of lanes runs an hour at a time.
+//
+// To follow an hour, start at `Group.advance`. Its auctions are run by lanes/quiet.stet, or else by
+// lanes/busy.stet, which hands a period to lanes/short.stet if some lane runs short of money.
 
 part lanes/bids, lanes/busy, lanes/moves, lanes/quiet, lanes/short
 part proofs/lane_days, proofs/lane_hours
@@ -77,13 +80,30 @@ fn Group.of(entries: [Entry], start: Size, left: Rupiah) -> Group {
   group
 }
 
-// Runs one hour of the day.
-pub fn Group.run(edit self, day: Day, merchant: Merchant, hour_of_day: Size, targets: [Targets]) {
+// Takes the lanes from the start of an hour to the start of the next. They bid in its auctions, get
+// the reserve if the evening is next, and add the gap from their plans to their drift.
+pub fn Group.advance(edit self, day: Day, merchant: Merchant, hour: Size, targets: [Targets]) {
   proved require every k in 0..lanes {
     if @is_running(k) { @bid[k] <= @highest_bid[k] }
   }
 
-  claim Course.of(day, hour_of_day, targets).is_completed(old self, self, merchant)
+  claim Course.of(day, hour, targets).is_completed(old self, self, merchant)
+
+  @run_auctions(day, hour, targets)
+
+  // The target at an hour's end is for the next hour's limit, so this comes before the drift.
+  allowance = Allowance.of(merchant)
+  if hour + 1 == allowance.evening_hour { @unlock(i32(allowance.for_evening())) }
+  @add_drift(hour, targets)
+}
+
+// Has the lanes review their bids and bid, through each period of an hour.
+inline fn Group.run_auctions(edit self, day: Day, hour_of_day: Size, targets: [Targets]) {
+  proved require every k in 0..lanes {
+    if @is_running(k) { @bid[k] <= @highest_bid[k] }
+  }
+
+  claim Course.of(day, hour_of_day, targets).is_run(old self, self)
 
   hour = day.hours[hour_of_day]
   if hour.ladders.is_empty() {
@@ -91,10 +111,6 @@ pub fn Group.run(edit self, day: Day, merchant: Merchant, hour_of_day: Size, tar
   } else {
     @run_busy(hour, hour.auctions_in(day), hour_of_day, targets)
   }
-
-  allowance = Allowance.of(merchant)
-  if hour_of_day + 1 == allowance.evening_hour { @unlock(i32(allowance.for_evening())) }
-  @add_drift(hour_of_day, targets)
 }
 
 inline fn Group.unlock(edit self, reserve: Amount) {

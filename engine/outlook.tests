@@ -20,7 +20,7 @@ test "no strategy is ever said to be unable to reach the worth that it ends with
       expect (outlook.might_reach(worth, group, hour) >> lane) & 1 == 1
     }
 
-    group.run(day, merchant, hour, targets)
+    group.advance(day, merchant, hour, targets)
   }
 }
 
