@@ -1,11 +1,15 @@
 // The strategies to try for a merchant who has none in mind.
 
 import ./allowance { Allowance }
+import ./day_stock { add_level, is_all_of, nothing_below, paying_levels, rest_of }
+import ./hour { passed_over }
+import ./levels { floor_of }
 import ./lineup { Entry, Lineup }
-import ./market { Day, Merchant, Rupiah }
-import ./outlook { lasting_bid }
-import ./plan { Plan }
-import ./rules { lasts }
+import ./market { Day, Merchant, Rupiah, hours_per_day }
+import ./plan { Plan, reviews_per_day, reviews_per_hour }
+import ./reach { lower_bids_cost_less }
+import ./rules { cost_of_all, lasts, start_of, starts_rise }
+import ./stock { Stock, level_floor, stock_precision }
 
 // The settings to combine, in thousandths. A highest bid is a share of the profit per item, since
 // an auction that only a higher bid would win is expected to lose money. They're closest at the
@@ -91,6 +95,45 @@ fn lasting_on(day: Day, merchant: Merchant) -> Rupiah {
 
   lowest = share(merchant.profit_per_item, highest_bids[highest_bids.size - 1])
   lasting_bid(day, Allowance.of(merchant), at_most: lowest)
+}
+
+// Returns a bid per sale that's low enough for the allowance to pay for every auction that it
+// reaches. It's only below `at_most` if the next level would cost too much, or is beyond a lane.
+fn lasting_bid(day: Day, allowance: Allowance, at_most: Rupiah) -> Rupiah {
+  spec daytime = day.auctions[..start_of(day.auctions, allowance.evening_hour * reviews_per_hour)]
+
+  claim every bid in 0..=result {
+    cost_of_all(day.auctions, bid) <= allowance.whole_day
+      and cost_of_all(daytime, bid) <= allowance.daytime
+  }
+
+  evening = allowance.evening_hour
+  var up_to = [Stock {}; hours_per_day]
+  (first, end) = paying_levels(day, at_most)
+  prove every hour in 0..hours_per_day {
+    is_all_of(up_to[hour], rest_of(day, hour), level_floor(first))
+  } by {
+    nothing_below(day, hour, first)
+  }
+
+  proof starts_rise(day.auctions, 0, reviews_per_day)
+  prove day.auctions == daytime + rest_of(day, evening)
+  for number in first..end {
+    invariant up_to[0].price <= allowance.whole_day
+    invariant up_to[0].price - up_to[evening].price <= allowance.daytime
+
+    proof lower_bids_cost_less(day.auctions, level_floor(number))
+    proof lower_bids_cost_less(daytime, level_floor(number))
+    _ = add_level(edit up_to, day, number)
+    (cost, daytime_cost) = (up_to[0].price, up_to[0].price - up_to[evening].price)
+    if cost > allowance.whole_day or daytime_cost > allowance.daytime {
+      return floor_of(number, stock_precision)
+    }
+  }
+
+  proof lower_bids_cost_less(day.auctions, level_floor(end))
+  proof lower_bids_cost_less(daytime, level_floor(end))
+  min(at_most, passed_over)
 }
 
 // Where sales are cheap beside the profit on one, even the lowest share could spend the budget on

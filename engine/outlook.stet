@@ -12,21 +12,17 @@ part proofs/outlook
 import masks
 import cpu/simd512
 import ./allowance { Allowance }
+import ./day_stock {
+  add_level, is_all_of, none_between, nothing_below, paying_levels, rest_of, rest_splits,
+}
 import ./hour { Amount, passed_over }
 import ./lanes { Field, Group, bid_is_reachable, lanes }
-import ./levels { floor_of, level_of }
+import ./levels { floor_of }
 import ./market { Auction, Day, Merchant, Rupiah, hours_per_day, units_per_sale }
 import ./plan { reviews_per_day, reviews_per_hour, seconds_per_review }
-import ./reach {
-  free_in, losing_bid_of, lower_bids_cost_less, price_of, reached, reaches_above_losing_bid,
-  units_of,
-}
-import ./rules {
-  Run, cost_of_all, in_order, limit_at, locked_at, start_of, starts_rise, totals_at_review,
-}
-import ./stock {
-  Stock, floors_rise, floors_split, is_stock, level_floor, no_level, on_shelves, stock_precision,
-}
+import ./reach { free_in, losing_bid_of, price_of, reached, reaches_above_losing_bid, units_of }
+import ./rules { Run, in_order, limit_at, locked_at, start_of, starts_rise, totals_at_review }
+import ./stock { Stock, floors_rise, level_floor, stock_precision }
 
 // Rounding must never put a ceiling too low. Stock is counted as this much richer than it is, which
 // covers each subtraction in F64, since what's taken away is no more than the takings.
@@ -121,76 +117,6 @@ pub simd fn Outlook.of(day: Day, merchant: Merchant) -> Outlook {
   }
 }
 
-// Returns a bid per sale that's low enough for the allowance to pay for every auction that it
-// reaches. It's only below `at_most` if the next level would cost too much, or is beyond a lane.
-pub fn lasting_bid(day: Day, allowance: Allowance, at_most: Rupiah) -> Rupiah {
-  spec daytime = day.auctions[..start_of(day.auctions, allowance.evening_hour * reviews_per_hour)]
-
-  claim every bid in 0..=result {
-    cost_of_all(day.auctions, bid) <= allowance.whole_day
-      and cost_of_all(daytime, bid) <= allowance.daytime
-  }
-
-  evening = allowance.evening_hour
-  var up_to = [Stock {}; hours_per_day]
-  (first, end) = paying_levels(day, at_most)
-  prove every hour in 0..hours_per_day {
-    is_all_of(up_to[hour], rest_of(day, hour), level_floor(first))
-  } by {
-    nothing_below(day, hour, first)
-  }
-
-  proof starts_rise(day.auctions, 0, reviews_per_day)
-  prove day.auctions == daytime + rest_of(day, evening)
-  for number in first..end {
-    invariant up_to[0].price <= allowance.whole_day
-    invariant up_to[0].price - up_to[evening].price <= allowance.daytime
-
-    proof lower_bids_cost_less(day.auctions, level_floor(number))
-    proof lower_bids_cost_less(daytime, level_floor(number))
-    _ = add_level(edit up_to, day, number)
-    (cost, daytime_cost) = (up_to[0].price, up_to[0].price - up_to[evening].price)
-    if cost > allowance.whole_day or daytime_cost > allowance.daytime {
-      return floor_of(number, stock_precision)
-    }
-  }
-
-  proof lower_bids_cost_less(day.auctions, level_floor(end))
-  proof lower_bids_cost_less(daytime, level_floor(end))
-  min(at_most, passed_over)
-}
-
-// Adds a level's stock to what the rest of the day has from each hour, and returns the whole day's.
-inline fn add_level(edit stock: [Stock; hours_per_day], day: Day, number: Size) -> Stock {
-  proved require number < no_level
-  proved require every hour in 0..hours_per_day {
-    is_all_of(stock[hour], rest_of(day, hour), level_floor(number))
-  }
-
-  claim every hour in 0..hours_per_day {
-    is_all_of(stock[hour], rest_of(day, hour), level_floor(number + 1))
-  }
-
-  claim is_stock(result, rest_of(day, 0), number)
-
-  var later = Stock {}
-  proof starts_rise(day.auctions, 0, reviews_per_day)
-  for hour in reverse 0..hours_per_day {
-    invariant is_stock(later, rest_of(day, hour), number)
-    invariant every each in 0..hours_per_day {
-      is_all_of(stock[each], rest_of(day, each), level_floor(number + Int(each >= hour)))
-    }
-
-    proof rest_splits(day, hour)
-    proof on_shelves(day.hours[hour].shelves, own_auctions(day, hour), number)
-    later.include(day.hours[hour].shelves.at(number))
-    prove is_stock(later, rest_of(day, hour), number)
-    stock[hour].include(later)
-  }
-
-  later
-}
-
 inline fn Level.of(
   low: Amount,
   high: Amount,
@@ -255,34 +181,6 @@ inline fn free_takings(day: Day, profit: Rupiah) -> ByHour {
   }
 
   takings
-}
-
-// Returns the range of levels that might have stock which costs less per sale than the profit on
-// one.
-fn paying_levels(day: Day, profit: Rupiah) -> (Size, Size) {
-  spec first = result.0
-  spec end = result.1
-
-  claim first <= end <= no_level and level_floor(end) >= min(profit, passed_over)
-  claim every number in first..end { level_floor(number) < profit }
-  claim every hour in day.hours { first <= hour.shelves.lowest_level }
-
-  if profit == 0 { return (0, 0) }
-
-  lowest = day.hours.map(hour => hour.shelves.lowest_level).min() else panic("a day has hours")
-  dearest = i32(min(profit, passed_over) - 1)
-  past_dearest = level_of(dearest, stock_precision) + 1
-  prove every hour, each in day.hours { each.shelves.lowest_level <= no_level } by {
-    on_shelves(each.shelves, own_auctions(day, hour), 0)
-  }
-
-  prove every number in 0..=no_level {
-    (past_dearest <= number) == (dearest < level_floor(number))
-  } by {
-    floors_split(dearest, number)
-  }
-
-  (lowest, max(lowest, past_dearest))
 }
 
 // Returns a bit for each lane that might still end the day with at least this worth.

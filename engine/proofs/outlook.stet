@@ -5,33 +5,6 @@ part of outlook
 // The prover only follows a conversion to a float from 64 bits.
 type Count = Int where 0 <= it <= Int.max_value()
 
-spec fn rest_of(day: Day, hour: Int) -> [Auction] {
-  day.auctions[start_of(day.auctions, hour * reviews_per_hour)..]
-}
-
-spec fn own_auctions(day: Day, number: Int) -> [Auction] {
-  require 0 <= number < hours_per_day
-
-  hour = day.hours[number]
-  day.auctions[hour.start..hour.start + hour.size()]
-}
-
-proof fn rest_splits(day: Day, hour: Int) {
-  require 0 <= hour < hours_per_day
-  claim rest_of(day, hour) == own_auctions(day, hour) + rest_of(day, hour + 1)
-  claim day.hours[hour].describes(own_auctions(day, hour))
-}
-
-// The stock is all that a bid reaches.
-spec fn is_all_of(stock: Stock, auctions: [Auction], bid: Int) -> Bool {
-  stock.price == price_of(reached(auctions, bid))
-    and stock.chance_units == units_of(reached(auctions, bid))
-}
-
-spec fn none_between(auctions: [Auction], low: Int, high: Int) -> Bool {
-  every auction in auctions { not (low <= losing_bid_of(auction) < high) }
-}
-
 // In millionths of a rupiah, if each sale is worth `value`.
 spec fn exact_gain(units: Int, price: Int, value: Int) -> Int {
   units * value - price * units_per_sale
@@ -464,18 +437,6 @@ proof fn gains_at_most(
 
   gain_is_positive(auctions, top, value)
   gain_rounds_up(stock, value, purchase)
-}
-
-proof fn nothing_below(day: Day, hour: Int, number: Size) {
-  require 0 <= hour <= hours_per_day,
-    every each in day.hours { number <= each.shelves.lowest_level }
-  decreases hours_per_day - hour
-  claim none_between(rest_of(day, hour), 0, level_floor(number))
-
-  if hour < hours_per_day {
-    nothing_below(day, hour + 1, number)
-    on_shelves(day.hours[hour].shelves, own_auctions(day, hour), number)
-  }
 }
 
 proof fn caps_start(auctions: [Auction], hour: Int, profit: Rupiah, top: Int) {
