@@ -1,4 +1,7 @@
 // The strategies to try for a merchant who has none in mind.
+//
+// The highest bids start at the profit per item, and come down to a bid that the merchant's money
+// would last at all day. Each is tried with every plan, opening bid and step.
 
 import ./allowance { Allowance }
 import ./day_stock { add_level, is_all_of, nothing_below, paying_levels, rest_of }
@@ -22,8 +25,17 @@ const highest_bids = [
 const opening_bids = [250, 500, 750, 1000]
 const steps = [1, 4, 15, 50]
 
+// One plan follows the shoppers, and the other is even.
+const plan_count = 2
+
+const strategies_per_plan = opening_bids.size * steps.size
+const strategies_per_bid = plan_count * strategies_per_plan
+
+// There are just this many, unless the highest bids have to go lower than the list above.
+pub const fewest_usual = highest_bids.size * strategies_per_bid
+
 pub fn usual_lineup(day: Day, merchant: Merchant) -> Lineup {
-  claim result.entries.size >= 640
+  claim result.entries.size >= fewest_usual
   claim span_the_market(result.entries.map(entry => entry.highest_bid), day, merchant)
 
   bids = highest_bids_down_to(lasting_on(day, merchant), merchant.profit_per_item)
@@ -33,7 +45,7 @@ pub fn usual_lineup(day: Day, merchant: Merchant) -> Lineup {
 // The highest bids go as low as they would for any one of the days.
 pub fn usual_lineup_over(days: [Day], merchant: Merchant) -> Lineup {
   require not days.is_empty()
-  claim result.entries.size >= 640
+  claim result.entries.size >= fewest_usual
   claim every day in days {
     span_the_market(result.entries.map(entry => entry.highest_bid), day, merchant)
   }
@@ -43,30 +55,31 @@ pub fn usual_lineup_over(days: [Day], merchant: Merchant) -> Lineup {
   lineup_with(Plan.following_shoppers_over(days), bids)
 }
 
-// Returns every combination of the settings, with a plan that follows shoppers and an even one.
+// Returns every combination of the settings.
 fn lineup_with(following_shoppers: Plan, bids: [Rupiah]) -> Lineup {
-  claim result.entries.size == bids.size * 32
-  claim every at, entry in result.entries { entry.highest_bid == bids[at / 32] }
+  claim result.entries.size == bids.size * strategies_per_bid
+  claim every at, entry in result.entries { entry.highest_bid == bids[at / strategies_per_bid] }
 
-  plans: List<Plan> = [following_shoppers, Plan.even()]
+  plans: [Plan; plan_count] = [following_shoppers, Plan.even()]
   var entries = List<Entry>()
-  entries.reserve(bids.size * plans.size * opening_bids.size * steps.size)
+  entries.reserve(bids.size * strategies_per_bid)
   for i, highest_bid in bids {
-    invariant entries.size == i * 32
+    invariant entries.size == i * strategies_per_bid
 
-    var own_steps: [Rupiah; 4] = [0; 4]
-    for at, step in steps { own_steps[at] = share(highest_bid, step) }
+    var own_steps: [Rupiah; steps.size] = [0; steps.size]
+    for at, step in steps { own_steps[at] = thousandths_of(highest_bid, step) }
     for plan in 0..plans.size {
       for j, opening in opening_bids {
-        invariant entries.size == i * 32 + plan * 16 + j * 4
+        invariant entries.size
+          == i * strategies_per_bid + plan * strategies_per_plan + j * steps.size
 
-        opening_bid = share(highest_bid, opening)
+        opening_bid = thousandths_of(highest_bid, opening)
         for step in own_steps { entries.push(Entry { plan, opening_bid, highest_bid, step }) }
       }
     }
   }
 
-  Lineup { plans, entries }
+  Lineup { plans: plans.list(), entries }
 }
 
 // From one highest bid to the next is a drop of at most two thirds. Above 85% of the profit per
@@ -93,7 +106,7 @@ spec fn span_the_market(bids: [Int], day: Day, merchant: Merchant) -> Bool {
 fn lasting_on(day: Day, merchant: Merchant) -> Rupiah {
   claim every bid in 0..=result { lasts(bid, day.auctions, merchant) }
 
-  lowest = share(merchant.profit_per_item, highest_bids[highest_bids.size - 1])
+  lowest = thousandths_of(merchant.profit_per_item, highest_bids[highest_bids.size - 1])
   lasting_bid(day, Allowance.of(merchant), at_most: lowest)
 }
 
@@ -139,10 +152,10 @@ fn lasting_bid(day: Day, allowance: Allowance, at_most: Rupiah) -> Rupiah {
 // Where sales are cheap beside the profit on one, even the lowest share could spend the budget on
 // the first auctions that come. So the bids go on down until the money would last all day.
 fn highest_bids_down_to(lasting: Rupiah, profit_per_item: Rupiah) -> List<Rupiah> {
-  claim result.size >= 20 and come_down_from(result, profit_per_item)
+  claim result.size >= highest_bids.size and come_down_from(result, profit_per_item)
   claim result[result.size - 1] <= lasting
 
-  var bids = highest_bids.map(highest => share(profit_per_item, highest))
+  var bids = highest_bids.map(highest => thousandths_of(profit_per_item, highest))
   var lowest = bids[bids.size - 1]
   while lowest > lasting {
     lowest = lowest * 2 / 3
@@ -153,7 +166,7 @@ fn highest_bids_down_to(lasting: Rupiah, profit_per_item: Rupiah) -> List<Rupiah
 }
 
 // Rounds up, so that a small bid still has a step that moves it.
-fn share(amount: Rupiah, thousandths: Int) -> Rupiah {
+fn thousandths_of(amount: Rupiah, thousandths: Int) -> Rupiah {
   require 0 <= thousandths <= 1000
 
   (amount * thousandths).ceil_div(1000)

@@ -9,6 +9,7 @@ import masks
 import parallel
 import ./batches { fast_ratings }
 import ./blocks { each_bit }
+import ./candidates { fewest_usual }
 import ./fast_report { fast_replay }
 import ./lanes {
   Field, Group, Lane, bids_are_in_range, fits_in_lanes, group_keeps_up, groups_of, lanes,
@@ -26,7 +27,7 @@ pub data Finisher { position: Size, rating: Rating }
 
 // The groups in a heat share their free lanes, and each heat can have a core. Most usual lineups
 // fit in one, since a second isn't worth waking a core for on a small day.
-const groups_per_heat = 20
+const groups_per_heat = fewest_usual.ceil_div(lanes)
 
 // No strategy of the lineup would have earned more, or as much for less, or the same with less
 // drift, or tied on all three from an earlier position.
