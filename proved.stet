@@ -150,6 +150,8 @@ pub proof fn twins_choose_alike_over(
       and advise_over_among(days, twin, tried) returns its {
     (a, b) = (days_in(own).strategy, days_in(its).strategy)
     twins_differ_by_fees(days, merchant, twin, a)
+
+    // The fees take just as much from the twin's choice, so the two are ranked alike.
     twins_differ_by_fees(days, merchant, twin, b)
     only_one_is_first(tried, a, b)
   }
@@ -178,6 +180,8 @@ proof fn twins_end_alike(day: Day, merchant: Merchant, twin: Merchant, strategy:
   claim run.drift(hours_per_day) == other.drift(hours_per_day)
 
   twins_stand_alike(run, other, reviews_per_day)
+
+  // Drift settles a tie, so that has to agree too.
   twins_drift_alike(run, other, hours_per_day)
 }
 

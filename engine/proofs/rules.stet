@@ -118,6 +118,8 @@ pub proof fn twins_drift_alike(run: Run, twin: Run, hours: Int) {
 
   if hours > 0 {
     twins_drift_alike(run, twin, hours - 1)
+
+    // Their auctions have cost the same by the end of this hour.
     twins_stand_alike(run, twin, hours * reviews_per_hour)
 
     // The fee falls due just as it's charged, so it leaves the gap as it was.
