@@ -2,6 +2,7 @@
 // threads.
 
 import pacing { Auction, Day, DaysReport, Merchant, Plan, Report, Score, Strategy }
+import parallel
 import random
 import ../demo/sample_day
 
@@ -169,12 +170,14 @@ fn checked_advice(day: Day, shop: Merchant, stride: Int) -> Report {
 
   ranks = scores.map(score => (-score.expected_profit, score.spent))
   best_rank = ranks.min()
-  var tied = List<Report>()
+  var tied = List<Strategy>()
   for at, rank in ranks {
-    if rank == best_rank { tied.push(pacing.replay(day, shop, strategies[at])) }
+    if rank == best_rank { tied.push(strategies[at]) }
   }
 
-  best = tied.min_by(report => report.drift()) else panic("there are usual strategies")
+  // Hundreds can tie, and their plain replays are most of this script's time.
+  reports = parallel.map(tied, strategy => pacing.replay(day, shop, strategy))
+  best = reports.min_by(report => report.drift()) else panic("there are usual strategies")
   expected: pacing.Advice = if best.expected_profit > 0 {
     :run_ads(best)
   } else {
